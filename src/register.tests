@@ -1,0 +1,83 @@
+fn problem(variants: Str, experiment: Str = `"status": "running", "groups": ["default"]`) -> Text {
+  source = "\{\"variants\": \{{variants}}, \"experiments\": \{\"e\": \{{experiment}}}}"
+  _ = parse(source) catch e { return e.message }
+  "accepted"
+}
+
+test "a register reads back as it was written" {
+  source = """
+    \{
+      "variants": \{
+        "short": \{},
+        "bold": \{
+          "base": "short",
+          "hides": [
+            "img/banner.svg"
+          ]
+        }
+      },
+      "experiments": \{
+        "copy": \{
+          "status": "finished",
+          "groups": [
+            "default",
+            "bold"
+          ],
+          "winner": "bold"
+        }
+      }
+    }
+
+    """
+  expect parse(source).text() == source
+}
+
+test "bases come before the variants that are built on them" {
+  register = parse(
+    `{"variants": {"c": {"base": "b"}, "d": {}, "b": {"base": "a"}, "a": {}}, "experiments": {}}`
+  )
+  expect register.bases_first() == ["a", "b", "c", "d"]
+}
+
+test "a variant has to be built on another, and not in a circle" {
+  expect problem(`"a": {"base": "b"}, "b": {}`) == "accepted"
+  expect problem(`"a": {"base": "b"}`) == `variant "a" is built on "b", which isn't a variant`
+  expect problem(`"a": {"base": "a"}`) == `variant "a" is built on itself`
+  expect problem(`"c": {"base": "a"}, "a": {"base": "b"}, "b": {"base": "a"}`)
+    == `variant "a" is built on itself`
+}
+
+test "a name or a path can't lead out of its folder" {
+  name = each("", ".", "..", "../default", "a/", "/a")
+  expect problem("\"{name}\": \{}") == "variant \"{name}\" needs a name that one folder can have"
+  expect problem("\"a\": \{\"hides\": [\"{name}\"]}")
+    == "variant \"a\" hides \"{name}\", which isn't a path such as signup/title.txt"
+}
+
+test "no variant is called default" {
+  expect problem(`"default": {}`)
+    == `variant "default" has the name that stands for the default assets`
+}
+
+test "a misspelled or repeated name is refused" {
+  expect problem(`"a": {"bsae": "b"}, "b": {}`).contains("bsae")
+  expect problem(`"a": {"base": "b"}, "b": {}, "a": {}`) != "accepted"
+  expect problem("", `"status": "runing", "groups": ["default"]`).contains("status")
+}
+
+test "an experiment's groups and winner have to make sense" {
+  (experiment, expected) = each(
+    (`"status": "running", "groups": []`, "has no groups"),
+    (`"status": "running", "groups": ["x"]`, `has the group "x", which isn't a variant`),
+    (`"status": "running", "groups": ["a"], "winner": "a"`, `has a winner, but isn't "finished"`),
+    (
+      `"status": "finished", "groups": ["a"]`,
+      `is finished, but has no winner ("default" if none won)`,
+    ),
+    (
+      `"status": "finished", "groups": ["a"], "winner": "b"`,
+      `has the winner "b", which isn't one of its groups`,
+    ),
+  )
+  expect problem(`"a": {}, "b": {}`, experiment) == "experiment \"e\" {expected}"
+}
