@@ -1,0 +1,102 @@
+// A product's assets and experiments as plain values, and what each test group sees of them.
+import ./register { Register, default_name }
+
+// Files are compared by the SHA-256 of their bytes, so that pictures needn't be held in memory.
+pub type Digest = [u8; 32]
+pub type Files = Map<Text, Digest>
+
+// What a variant does at one path.
+pub type Entry = file(Digest) | hidden
+pub type Entries = Map<Text, Entry>
+
+// A position in the product's variants, or none for the default assets.
+pub type Group = Size?
+
+pub data Variant { name: Text, base: Group, entries: Entries }
+pub data Experiment { name: Text, groups: List<Group>, stage: Stage }
+pub type Stage = running | finished(winner: Group)
+
+pub data Product { defaults: Files, variants: List<Variant>, experiments: List<Experiment> }
+  where bases_come_first(variants)
+
+fn bases_come_first(variants: [Variant]) -> Bool {
+  every at, variant in variants { variant.base is not some(base) or base < at }
+}
+
+// A file that a group sees, and the variant that it comes from.
+pub data Asset { path: Text, digest: Digest, source: Group }
+
+// `register` has to come from `register.parse`. `folders` has the files of each variant that has a
+// folder.
+pub fn Product.new(register: Register, take defaults: Files, folders: Map<Text, Files>) -> Product {
+  var variants = List<Variant>(), groups = Map<Text, Group>()
+  groups[default_name] = none
+  for name in register.bases_first() {
+    declared = register.variants[name]
+    entries = own_entries(name, declared.hides, folders.get(name))
+    groups[name] = variants.size
+    variants.push(Variant { name, base: groups[declared.base else default_name], entries })
+  }
+
+  experiments = register.experiments.map((name, declared) => Experiment {
+    name,
+    groups: declared.groups.map(group => groups[group]),
+    stage: match declared.status {
+      :running => :running
+      :finished => :finished(groups[declared.winner else panic("parse requires a winner")])
+    },
+  })
+
+  Product { defaults, variants, experiments }
+}
+
+fn own_entries(name: Str, hides: [Text], folder: read Files?) -> Entries {
+  var entries = Entries()
+  if folder is some(files) {
+    for path, digest in files { entries[path] = :file(digest) }
+  } else if hides.is_empty() {
+    // Taken for empty, a misplaced winner would be reported as promoted and its rivals removed.
+    fail register.Invalid { message: "variant \"{name}\" has no folder, and hides nothing" }
+  }
+
+  for path in hides {
+    if entries.get(path) is some(:file(_)) {
+      fail register.Invalid { message: "variant \"{name}\" both has and hides \"{path}\"" }
+    }
+
+    entries[path] = :hidden
+  }
+
+  entries
+}
+
+pub fn Product.name_of(self, group: Group) -> Str {
+  if group is some(at) { @variants[at].name } else { default_name }
+}
+
+// Returns the group's own variant, then that one's base, and so on.
+pub fn Product.lineage(self, group: Group) -> List<Size> {
+  var lineage = List<Size>(), next = group
+  while next is some(at) {
+    lineage.push(at)
+    next = @variants[at].base
+  }
+
+  lineage
+}
+
+// Returns every file that the group sees, in order of their paths.
+pub fn Product.view(self, group: Group) -> List<Asset> {
+  var assets = Map<Text, Asset>()
+  for path, digest in @defaults { assets[path] = Asset { path, digest, source: none } }
+  for at in reverse @lineage(group) {
+    for path, entry in @variants[at].entries {
+      match entry {
+        :file(digest) => assets[path] = Asset { path, digest, source: at }
+        :hidden => _ = assets.swap_remove(path)
+      }
+    }
+  }
+
+  assets.values().sorted_by(asset => asset.path[..])
+}
