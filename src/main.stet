@@ -2,6 +2,7 @@
 import cli
 import io
 import system
+import ./plan { Plan }
 import ./product { Group, Product }
 import ./register
 import ./report
@@ -11,6 +12,7 @@ import ./store
 data Options { command: Command }
 
 type Command =
+  | preview(product: cli.File)            // say what a cleanup would do, and change nothing
   | show(product: cli.File, group: Text)  // list the files that a variant, or "default", sees
 
 Options is cli.Cli { command as "COMMAND" }
@@ -21,8 +23,14 @@ data Refused { message: Text }
 // Returns what to print.
 fn run(command: Command) -> Text {
   match command {
+    :preview(folder) => preview(folder.path())
     :show(folder, group) => show(folder.path(), group)
   }
+}
+
+fn preview(folder: Path) -> Text {
+  snapshot = store.read_snapshot(folder)
+  report.preview(snapshot.product, Plan(snapshot.product))
 }
 
 fn show(folder: Path, name: Str) -> Text {

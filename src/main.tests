@@ -1,4 +1,5 @@
 // These tests run the real main on a simulated machine, where the product's folder is p.
+import json
 import server/scenarios { CommandResult, run_command, write_file }
 
 const assets: List<(Text, Text)> = [
@@ -21,6 +22,16 @@ fn write_register(experiments: [Text], declared: Str = variants) {
   )
 }
 
+fn running(name: Str, groups: Str) -> Text {
+  "\"{name}\": \{\"status\": \"running\", \"groups\": {json.encode(groups.words().list())}}"
+}
+
+// The first group is the winner.
+fn finished(name: Str, groups: Str) -> Text {
+  winner = groups.cut(' ').0
+  running(name, groups).replace(`"running"`, "\"finished\", \"winner\": \"{winner}\"")
+}
+
 fn with_product(experiments: [Text], scene: fn()) {
   scenarios.run(main, autostart: false, () => {
     for (path, contents) in assets { write_file("p/{path}", contents) }
@@ -34,6 +45,15 @@ fn lines_of(arguments: Str) -> List<Text> {
   result = run_command(arguments)
   expect (result.exit_code, result.stderr) == (0, "")
   result.stdout.lines().map(line => Text(line))
+}
+
+// Returns the lines of one section of the preview, without their first indent.
+fn previewed(title: Str) -> List<Text> {
+  for section in lines_of("preview p").split_where(line => line == "") {
+    if section[0] == title { return section[1..].map(line => Text(line[2..])) }
+  }
+
+  []
 }
 
 fn refusal(message: Str) -> CommandResult {
@@ -83,5 +103,48 @@ test "a missing product and a wrong command are reported" with scenarios {
     expect run_command("show q default") == refusal("q: no such file or folder")
     expect run_command("shew p default").exit_code == 2
     expect run_command("--help").stdout.contains("usage")
+  })
+}
+
+test "a winner is promoted with what it inherits" with scenarios {
+  with_product([finished("copy", "bold long default"), finished("pets", "default cats")], () => {
+    write_file("p/variants/bold/img/hero.svg", "crowd")
+    expect previewed("Safe promotions") == [
+      "copy, won by bold",
+      "  no change img/hero.svg",
+      "  remove    legal.txt",
+      "  add       style.css",
+      "  replace   title.txt",
+      "pets, won by default",
+    ]
+    expect previewed("Held back").is_empty()
+  })
+}
+
+test "each running group that would see a change blocks the whole winner" with scenarios {
+  with_product([finished("copy", "bold default"), running("pets", "cats long")], () => {
+    write_file("p/variants/bold/a.txt", "new")
+    expect previewed("Safe promotions").is_empty()
+    expect previewed("Held back") == [
+      "copy, won by bold",
+      "  blocked by pets: its group cats would see a change to a.txt, legal.txt, style.css and 1 more",
+      "  blocked by pets: its group long would see a change to a.txt, legal.txt, style.css",
+    ]
+  })
+}
+
+test "a group that overrides or inherits a path doesn't block it, but a control does"
+    with scenarios {
+  with_product([finished("copy", "long default"), running("weight", "short bold")], () => {
+    expect previewed("Safe promotions") == ["copy, won by long", "  replace   title.txt"]
+
+    write_register([finished("copy", "long default"), running("weight", "default bold")])
+    expect previewed("Held back") == [
+      "copy, won by long",
+      "  blocked by weight: its group default would see a change to title.txt",
+    ]
+
+    write_file("p/variants/long/title.txt", "Join us")
+    expect previewed("Safe promotions") == ["copy, won by long", "  no change title.txt"]
   })
 }

@@ -85,6 +85,35 @@ pub fn Product.lineage(self, group: Group) -> List<Size> {
   lineage
 }
 
+// Returns what the group's variants do at this path, or none if the default shows through.
+pub fn Product.override(self, group: Group, path: Str) -> Entry? {
+  var next = group
+  while next is some(at) {
+    if @variants[at].entries.get(path) is some(entry) { return entry }
+    next = @variants[at].base
+  }
+
+  none
+}
+
+// Returns the group's `override` at every path that has one.
+pub fn Product.overrides(self, group: Group) -> Entries {
+  var found = Entries(), next = group
+  while next is some(at) {
+    for path, entry in @variants[at].entries {
+      if not found.has(path) { found[path] = entry }
+    }
+
+    next = @variants[at].base
+  }
+
+  found
+}
+
+pub fn Product.default_entry(self, path: Str) -> Entry {
+  if @defaults.get(path) is some(digest) { :file(digest) } else { :hidden }
+}
+
 // Returns every file that the group sees, in order of their paths.
 pub fn Product.view(self, group: Group) -> List<Asset> {
   var assets = Map<Text, Asset>()
