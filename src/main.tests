@@ -148,3 +148,58 @@ test "a group that overrides or inherits a path doesn't block it, but a control 
     expect previewed("Safe promotions") == ["copy, won by long", "  no change title.txt"]
   })
 }
+
+test "winners that change one path differently both wait, and others go ahead" with scenarios {
+  experiments = [finished("a", "short"), finished("b", "long"), finished("c", "cats")]
+  with_product(experiments, () => {
+    expect previewed("Safe promotions") == ["c, won by cats", "  replace   img/hero.svg"]
+    expect previewed("Clashing winners") == [
+      "title.txt",
+      "  a, won by short, has the file fd30fe681b4b",
+      "  b, won by long, has the file deefeb2e4b7f",
+    ]
+    expect previewed("Held back") == [
+      "a, won by short",
+      "  waits for a choice at title.txt",
+      "b, won by long",
+      "  waits for a choice at title.txt",
+    ]
+
+    write_file("p/variants/long/title.txt", "Join")
+    expect previewed("Held back").is_empty()
+  })
+}
+
+test "hiding clashes with keeping, even if the rival is blocked" with scenarios {
+  experiments = [finished("a", "bold"), finished("b", "cats"), running("c", "bold")]
+  with_product(experiments, () => {
+    write_file("p/variants/cats/legal.txt", "Terms")
+    expect previewed("Safe promotions").is_empty()
+    expect previewed("Clashing winners")
+      == ["legal.txt", "  a, won by bold, hides it", "  b, won by cats, has the file ede548996483"]
+  })
+}
+
+test "one winner's file clashes with another's folder" with scenarios {
+  with_product([finished("a", "short"), finished("b", "cats")], () => {
+    write_file("p/variants/short/faq", "Join")
+    write_file("p/variants/cats/faq/en/1.txt", "Why cats?")
+    expect previewed("Clashing winners") == [
+      "faq",
+      "  a, won by short, has the file fd30fe681b4b",
+      "  b, won by cats, has a folder there",
+    ]
+  })
+}
+
+test "a winner waits if it would leave a file and a folder with one name" with scenarios {
+  (added, path) = each(("img", "img"), ("legal.txt/en", "legal.txt"))
+  with_product([finished("a", "short")], () => {
+    write_file("p/variants/short/{added}", "new")
+    expect previewed("Held back")
+      == ["a, won by short", "  would need both a file and a folder at {path}"]
+
+    write_register([finished("a", "short")], `"short": {"hides": ["img/hero.svg", "legal.txt"]}`)
+    expect previewed("Held back").is_empty()
+  })
+}

@@ -2,14 +2,15 @@
 import codec
 import printf
 import ./plan { Plan, Verdict }
-import ./product { Group, Product }
+import ./product { Digest, Group, Product }
 import ./winners { Winner }
 
-// A line about a blocking group names this many paths, and counts the rest.
+// A reason for holding a winner back names this many paths, and counts the rest.
 const named_paths = 3
 
 pub fn preview(product: Product, plan: Plan) -> Text {
   section("Safe promotions", promotions(product, plan))
+    + section("Clashing winners", clashes(product, plan))
     + section("Held back", held_back(product, plan))
     + "This was a preview, and changed nothing.\n"
 }
@@ -38,6 +39,23 @@ fn action(product: Product, winner: Winner, path: Str) -> Str {
   if wish is :hidden { "remove" } else if product.defaults.has(path) { "replace" } else { "add" }
 }
 
+fn clashes(product: Product, plan: Plan) -> List<Text> {
+  var sides = Map<Text, List<Text>>()
+  for verdict in plan.verdicts {
+    for path in verdict.clashes {
+      side = "  {title(product, verdict.winner)}, {demand(verdict.winner, path)}"
+      sides.get_or_insert(path, []).push(side)
+    }
+  }
+
+  sides.keys().sorted().flat_map(path => [path] + sides[path])
+}
+
+fn demand(winner: Winner, path: Str) -> Text {
+  if winner.wishes.get(path) is some(:file(digest)) { return "has the file {short_hex(digest)}" }
+  if winner.folders.has(path) { "has a folder there" } else { "hides it" }
+}
+
 fn held_back(product: Product, plan: Plan) -> List<Text> {
   var lines = List<Text>()
   for verdict in plan.verdicts {
@@ -50,11 +68,21 @@ fn held_back(product: Product, plan: Plan) -> List<Text> {
 }
 
 fn reasons(product: Product, verdict: Verdict) -> List<Text> {
-  verdict.blocks.map(block => {
+  var lines = verdict.blocks.map(block => {
     test_name = product.experiments[block.experiment].name
     "blocked by {test_name}: its group {product.name_of(block.group)} would see a change to "
       + some_paths(block.paths)
   })
+
+  if not verdict.clashes.is_empty() {
+    lines.push("waits for a choice at {some_paths(verdict.clashes)}")
+  }
+
+  if not verdict.misfits.is_empty() {
+    lines.push("would need both a file and a folder at {some_paths(verdict.misfits)}")
+  }
+
+  lines
 }
 
 fn some_paths(paths: [Text]) -> Text {
@@ -69,11 +97,13 @@ fn title(product: Product, winner: Winner) -> Text {
 // Lists the files that a group sees, each with the start of its SHA-256 and where it comes from.
 pub fn view(product: Product, group: Group) -> Text {
   lines = product.view(group).map(asset => {
-    "{codec.hex(asset.digest[..6])}  {asset.path}  (from {product.name_of(asset.source)})"
+    "{short_hex(asset.digest)}  {asset.path}  (from {product.name_of(asset.source)})"
   })
 
   join_lines(lines)
 }
+
+fn short_hex(digest: Digest) -> Text { codec.hex(digest[..6]) }
 
 // Names come from other people's files, so they mustn't be able to forge a line of the report.
 fn join_lines(lines: [Text]) -> Text {

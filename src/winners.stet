@@ -1,8 +1,20 @@
 // The winners of finished experiments, and the running groups that each would disturb.
+import ./asset_paths { folders_above }
 import ./product { Entries, Group, Product }
 
-// `wishes` is what the winner needs the defaults to become, including what it inherits.
-pub data Winner { experiment: Size, group: Group, wishes: Entries }
+pub data Winner {
+  experiment: Size,
+  group: Group,
+  wishes: Entries,     // What it needs the defaults to become, including what it inherits.
+  folders: Set<Text>,  // The folders that its files are in.
+}
+
+pub fn Winner.wants_file(self, path: Str) -> Bool { @wishes.get(path) is some(:file(_)) }
+
+// Returns every path at which it wants a file, a folder or nothing.
+pub fn Winner.paths(self) -> List<Text> {
+  @wishes.keys() + @folders.keys().filter(path => not @wishes.has(path))
+}
 
 // A running group, and the paths at which it would see a winner's promotion.
 pub data Block { experiment: Size, group: Group, paths: List<Text> }
@@ -11,7 +23,9 @@ pub fn find_winners(product: Product) -> List<Winner> {
   var winners = List<Winner>()
   for at, experiment in product.experiments {
     :finished(group) = experiment.stage else continue
-    winners.push(Winner { experiment: at, group, wishes: product.overrides(group) })
+    wishes = product.overrides(group)
+    folders = folders_above(wishes.keys().filter(path => wishes[path] is :file(_)))
+    winners.push(Winner { experiment: at, group, wishes, folders })
   }
 
   winners

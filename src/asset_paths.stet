@@ -1,0 +1,20 @@
+// Paths such as signup/img/hero.svg, which are relative to the defaults or to a variant's folder.
+
+// Returns every folder that holds one of these paths, at any depth.
+pub fn folders_above(paths: [Text]) -> Set<Text> {
+  var folders = Set<Text>()
+  for path in paths {
+    for at, byte in path.bytes {
+      if byte == '/' { folders.add(path[..at]) }
+    }
+  }
+
+  folders
+}
+
+pub fn is_below(path: Str, folder: Str) -> Bool {
+  path.strip_prefix(folder) is some(rest) and rest.starts_with("/")
+}
+
+expect folders_above(["a/b/c", "d", "a/é/f"]) == Set.of(["a", "a/b", "a/é"].map(s => Text(s)))
+expect is_below("a/b/c", "a") and not is_below("ab/c", "a") and not is_below("a", "a")

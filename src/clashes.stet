@@ -1,0 +1,37 @@
+// Paths at which winners can't all have their way. Besides wanting different contents, they may
+// want a file and a folder of the same name, which a group can see but no one folder can hold.
+import ./asset_paths { is_below }
+import ./product { Product }
+import ./winners { Winner }
+
+pub fn disagree(one: Winner, other: Winner, path: Str) -> Bool {
+  if one.wishes.get(path) is some(wish) and other.wishes.get(path) is some(rival_wish) {
+    if wish != rival_wish { return true }
+  }
+
+  (one.wants_file(path) and other.folders.has(path))
+    or (one.folders.has(path) and other.wants_file(path))
+}
+
+// Returns the paths at which this winner disagrees with another.
+pub fn find_clashes(winner: Winner, winners: [Winner]) -> List<Text> {
+  winner.paths().filter(path => {
+    winners.any(other => other.experiment != winner.experiment and disagree(winner, other, path))
+  })
+}
+
+// Returns the paths that this winner alone would make both a file and a folder in the defaults.
+// `default_folders` has every folder that holds a default file.
+pub fn find_misfits(product: Product, default_folders: Set<Text>, winner: Winner) -> List<Text> {
+  winner.paths().filter(path => {
+    if not is_file_after(product, winner, path) { return false }
+    if winner.folders.has(path) { return true }
+    default_folders.has(path) and product.defaults.any((below, _) => {
+      is_below(below, path) and is_file_after(product, winner, below)
+    })
+  })
+}
+
+fn is_file_after(product: Product, winner: Winner, path: Str) -> Bool {
+  (winner.wishes.get(path) else product.default_entry(path)) is :file(_)
+}
