@@ -203,3 +203,44 @@ test "a winner waits if it would leave a file and a folder with one name" with s
     expect previewed("Held back").is_empty()
   })
 }
+
+test "losers and promoted winners are retired, but not a winner that waits" with scenarios {
+  with_product([finished("copy", "bold short long")], () => {
+    expect previewed("Variants")
+      == ["keep   cats: it's in no experiment", "retire bold", "retire long", "retire short"]
+
+    write_register([finished("copy", "bold short long"), running("pets", "default cats")])
+    expect previewed("Variants") == [
+      "keep   bold: it won copy, and is held back",
+      "keep   cats: it's running in pets",
+      "keep   short: bold is built on it",
+      "retire long",
+    ]
+  })
+}
+
+test "a loser stays while a running variant inherits from it, however distantly" with scenarios {
+  with_product([], () => {
+    write_register(
+      [running("pets", "cats"), finished("copy", "default long bold short")],
+      `"cats": {"base": "bold"}, "bold": {"base": "short"}, "short": {}, "long": {"base": "short"}`,
+    )
+    expect previewed("Variants") == [
+      "keep   bold: cats is built on it",
+      "keep   cats: it's running in pets",
+      "keep   short: bold is built on it",
+      "retire long",
+    ]
+  })
+}
+
+test "a loser stays if it's running elsewhere, or a draft is built on it" with scenarios {
+  with_product([running("again", "long"), finished("copy", "default long short cats")], () => {
+    expect previewed("Variants") == [
+      "keep   bold: it's in no experiment",
+      "keep   long: it's running in again",
+      "keep   short: bold is built on it",
+      "retire cats",
+    ]
+  })
+}

@@ -2,6 +2,7 @@
 import ./asset_paths { folders_above }
 import ./clashes { find_clashes, find_misfits }
 import ./product { Product }
+import ./retirement { Fate, find_fates }
 import ./winners { Block, Winner, find_blocks, find_winners }
 
 // A winner, and all that holds it back.
@@ -11,7 +12,10 @@ pub fn Verdict.is_safe(self) -> Bool {
   @blocks.is_empty() and @clashes.is_empty() and @misfits.is_empty()
 }
 
-pub type Plan { pub readonly verdicts: List<Verdict> }
+pub type Plan {
+  pub readonly verdicts: List<Verdict>,
+  pub readonly fates: List<Fate>,  // One for each of the product's variants.
+}
 
 pub fn Plan.new(product: Product) -> Plan {
   winners = find_winners(product)
@@ -25,5 +29,6 @@ pub fn Plan.new(product: Product) -> Plan {
     misfits: find_misfits(product, default_folders, winner),
   })
 
-  Plan { verdicts }
+  waiting = verdicts.filter(verdict => not verdict.is_safe()).map(verdict => verdict.winner)
+  Plan { verdicts, fates: find_fates(product, waiting) }
 }

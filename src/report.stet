@@ -3,6 +3,7 @@ import codec
 import printf
 import ./plan { Plan, Verdict }
 import ./product { Digest, Group, Product }
+import ./retirement { Fate }
 import ./winners { Winner }
 
 // A reason for holding a winner back names this many paths, and counts the rest.
@@ -12,6 +13,7 @@ pub fn preview(product: Product, plan: Plan) -> Text {
   section("Safe promotions", promotions(product, plan))
     + section("Clashing winners", clashes(product, plan))
     + section("Held back", held_back(product, plan))
+    + section("Variants", variants(product, plan))
     + "This was a preview, and changed nothing.\n"
 }
 
@@ -88,6 +90,25 @@ fn reasons(product: Product, verdict: Verdict) -> List<Text> {
 fn some_paths(paths: [Text]) -> Text {
   named = paths.sorted().first_items(named_paths).join(", ")
   if paths.size > named_paths { "{named} and {paths.size - named_paths} more" } else { named }
+}
+
+fn variants(product: Product, plan: Plan) -> List<Text> {
+  var lines = List<Text>()
+  for at, variant in product.variants {
+    lines.push(fate_line(product, variant.name, plan.fates[at]))
+  }
+
+  lines.sorted()
+}
+
+fn fate_line(product: Product, name: Str, fate: Fate) -> Text {
+  match fate {
+    :retired => "retire {name}"
+    :running(at) => "keep   {name}: it's running in {product.experiments[at].name}"
+    :waiting(at) => "keep   {name}: it won {product.experiments[at].name}, and is held back"
+    :inherited(heir) => "keep   {name}: {product.name_of(heir)} is built on it"
+    :untested => "keep   {name}: it's in no experiment"
+  }
 }
 
 fn title(product: Product, winner: Winner) -> Text {
