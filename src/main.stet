@@ -12,10 +12,16 @@ import ./store
 data Options { command: Command }
 
 type Command =
-  | preview(product: cli.File)            // say what a cleanup would do, and change nothing
-  | show(product: cli.File, group: Text)  // list the files that a variant, or "default", sees
+  | preview(product: cli.File)  // say what a cleanup would do, and change nothing
+  // list the files that a variant, or "default", sees
+  | show(product: cli.File, group: Text, ShowOptions)
+
+data ShowOptions {
+  after: Bool,  // as it would be after the cleanup
+}
 
 Options is cli.Cli { command as "COMMAND" }
+ShowOptions is cli.Cli
 
 // A request that can't be met, with the message for the user.
 data Refused { message: Text }
@@ -24,7 +30,7 @@ data Refused { message: Text }
 fn run(command: Command) -> Text {
   match command {
     :preview(folder) => preview(folder.path())
-    :show(folder, group) => show(folder.path(), group)
+    :show(folder, group, options) => show(folder.path(), group, options)
   }
 }
 
@@ -33,9 +39,17 @@ fn preview(folder: Path) -> Text {
   report.preview(snapshot.product, Plan(snapshot.product))
 }
 
-fn show(folder: Path, name: Str) -> Text {
+fn show(folder: Path, name: Str, options: ShowOptions) -> Text {
   snapshot = store.read_snapshot(folder)
-  report.view(snapshot.product, find_group(snapshot.product, name))
+  group = find_group(snapshot.product, name)
+  if not options.after { return report.view(snapshot.product, group) }
+
+  plan = Plan(snapshot.product)
+  if group is some(at) and plan.fates[at] is :retired {
+    fail Refused { message: "the cleanup would retire \"{name}\"" }
+  }
+
+  report.view(plan.outcome(snapshot.product), group)
 }
 
 fn find_group(product: Product, name: Str) -> Group {

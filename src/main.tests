@@ -244,3 +244,20 @@ test "a loser stays if it's running elsewhere, or a draft is built on it" with s
     ]
   })
 }
+
+test "the preview and show --after say what the remaining groups would see" with scenarios {
+  with_product([finished("copy", "long default"), running("weight", "short bold")], () => {
+    write_file("p/variants/short/extra.txt", "more")
+    expect previewed("Running groups afterward") == [
+      "weight: short on default sees the same 4 files",
+      "weight: bold on short on default sees the same 4 files",
+    ]
+    expect lines_of("show p bold --after") == lines_of("show p bold")
+    expect lines_of("show p cats --after") == [
+      "d936608baaac  img/hero.svg  (from cats)",
+      "ede548996483  legal.txt  (from default)",
+      "deefeb2e4b7f  title.txt  (from default)",
+    ]
+    expect run_command("show p long --after") == refusal(`the cleanup would retire "long"`)
+  })
+}

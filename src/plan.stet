@@ -1,7 +1,7 @@
 // Decides what a cleanup does.
 import ./asset_paths { folders_above }
 import ./clashes { find_clashes, find_misfits }
-import ./product { Product }
+import ./product { Entries, Product }
 import ./retirement { Fate, find_fates }
 import ./winners { Block, Winner, find_blocks, find_winners }
 
@@ -14,6 +14,7 @@ pub fn Verdict.is_safe(self) -> Bool {
 
 pub type Plan {
   pub readonly verdicts: List<Verdict>,
+  pub readonly changes: Entries,   // What to write to the defaults, and what to remove from them.
   pub readonly fates: List<Fate>,  // One for each of the product's variants.
 }
 
@@ -30,5 +31,30 @@ pub fn Plan.new(product: Product) -> Plan {
   })
 
   waiting = verdicts.filter(verdict => not verdict.is_safe()).map(verdict => verdict.winner)
-  Plan { verdicts, fates: find_fates(product, waiting) }
+  Plan { verdicts, changes: safe_changes(product, verdicts), fates: find_fates(product, waiting) }
+}
+
+fn safe_changes(product: Product, verdicts: [Verdict]) -> Entries {
+  var changes = Entries()
+  for verdict in verdicts {
+    if not verdict.is_safe() { continue }
+    for path, wish in verdict.winner.wishes {
+      if wish != product.default_entry(path) { changes[path] = wish }
+    }
+  }
+
+  changes
+}
+
+// Returns the product with the defaults that the cleanup would leave. Retired variants are still
+// in it, so that every group keeps its position.
+pub fn Plan.outcome(self, take product: Product) -> Product {
+  for path, change in @changes {
+    match change {
+      :file(digest) => product.defaults[path] = digest
+      :hidden => _ = product.defaults.swap_remove(path)
+    }
+  }
+
+  product
 }

@@ -114,6 +114,13 @@ pub fn Product.default_entry(self, path: Str) -> Entry {
   if @defaults.get(path) is some(digest) { :file(digest) } else { :hidden }
 }
 
+// Returns the size of the group's `view`, without going through the defaults.
+pub fn Product.file_count(self, group: Group) -> Int {
+  overrides = @overrides(group)
+  covered = overrides.count((path, _) => @defaults.has(path))
+  @defaults.size - covered + overrides.count((_, entry) => entry is :file(_))
+}
+
 // Returns every file that the group sees, in order of their paths.
 pub fn Product.view(self, group: Group) -> List<Asset> {
   var assets = Map<Text, Asset>()

@@ -14,6 +14,7 @@ pub fn preview(product: Product, plan: Plan) -> Text {
     + section("Clashing winners", clashes(product, plan))
     + section("Held back", held_back(product, plan))
     + section("Variants", variants(product, plan))
+    + section("Running groups afterward", running_groups(plan.outcome(product)))
     + "This was a preview, and changed nothing.\n"
 }
 
@@ -109,6 +110,20 @@ fn fate_line(product: Product, name: Str, fate: Fate) -> Text {
     :inherited(heir) => "keep   {name}: {product.name_of(heir)} is built on it"
     :untested => "keep   {name}: it's in no experiment"
   }
+}
+
+fn running_groups(outcome: Product) -> List<Text> {
+  var lines = List<Text>()
+  for experiment in outcome.experiments {
+    if experiment.stage is not :running { continue }
+    for group in experiment.groups {
+      layers = outcome.lineage(group).map(at => outcome.name_of(at)) + [outcome.name_of(none)]
+      files = outcome.file_count(group).with_noun("file", "files")
+      lines.push("{experiment.name}: {layers.join(" on ")} sees the same {files}")
+    }
+  }
+
+  lines
 }
 
 fn title(product: Product, winner: Winner) -> Text {
