@@ -4,7 +4,11 @@ import json { Json }
 // The name of the default assets: as a folder, as a control group and as a winner.
 pub const default_name = "default"
 
-pub data Register { variants: Map<Text, Variant> = Map(), experiments: Map<Text, Experiment> }
+pub data Register {
+  variants: Map<Text, Variant> = Map(),
+  experiments: Map<Text, Experiment>,
+  clearing: List<Text> = [],  // Retired variants whose folders a cleanup has yet to remove.
+}
 
 // A variant with no base is built on the defaults.
 pub data Variant { base: Text? = none, hides: List<Text> = [] }
@@ -12,7 +16,8 @@ pub data Variant { base: Text? = none, hides: List<Text> = [] }
 // Each group is named after the variant that it sees.
 pub data Experiment { status: Status, groups: List<Text>, winner: Text? = none }
 
-pub type Status = running | finished
+// An experiment is `promoted` once its winner is in the defaults.
+pub type Status = running | finished | promoted
 
 pub Register is Json { omits_defaults = true }
 pub Variant is Json { omits_defaults = true }
@@ -32,6 +37,12 @@ pub fn parse(source: [u8]) -> Register {
   for name, experiment in register.experiments {
     if register.experiment_problem(experiment) is some(problem) {
       fail Invalid { message: "experiment \"{name}\" {problem}" }
+    }
+  }
+
+  for name in register.clearing {
+    if not is_file_name(name) or register.variants.has(name) {
+      fail Invalid { message: "\"clearing\" has \"{name}\", which isn't a retired variant" }
     }
   }
 

@@ -81,3 +81,11 @@ test "an experiment's groups and winner have to make sense" {
   )
   expect problem(`"a": {}, "b": {}`, experiment) == "experiment \"e\" {expected}"
 }
+
+test "only a retired variant's folder can be due for removal" {
+  name = each("a", "", "..", "../default")
+  source = `{"variants": {"a": {}}, "experiments": {}, "clearing": ["NAME"]}`.replace("NAME", name)
+  expect parse(source) fails Invalid {
+    message: "\"clearing\" has \"{name}\", which isn't a retired variant",
+  }
+}
