@@ -2,6 +2,7 @@
 import cli
 import io
 import system
+import ./cleanup
 import ./plan { Plan }
 import ./product { Group, Product }
 import ./register
@@ -14,6 +15,7 @@ data Options { command: Command }
 type Command =
   | preview(product: cli.File)  // say what a cleanup would do, and change nothing
   // list the files that a variant, or "default", sees
+  | apply(product: cli.File)    // promote the safe winners, and retire the variants that can go
   | show(product: cli.File, group: Text, ShowOptions)
 
 data ShowOptions {
@@ -30,13 +32,28 @@ data Refused { message: Text }
 fn run(command: Command) -> Text {
   match command {
     :preview(folder) => preview(folder.path())
+    :apply(folder) => apply(folder.path())
     :show(folder, group, options) => show(folder.path(), group, options)
   }
 }
 
 fn preview(folder: Path) -> Text {
   snapshot = store.read_snapshot(folder)
-  report.preview(snapshot.product, Plan(snapshot.product))
+  plan = Plan(snapshot.product)
+  clearing = snapshot.register.clearing
+  report.cleanup(snapshot.product, plan, clearing)
+    + "Preview only. Applying it would leave {report.totals(plan, clearing)}.\n"
+}
+
+fn apply(folder: Path) -> Text {
+  store.change(folder, (edit session) => {
+    plan = Plan(session.product)
+    clearing = session.register.clearing
+    output =
+      report.cleanup(session.product, plan, clearing) + "Done: {report.totals(plan, clearing)}.\n"
+    cleanup.carry_out(edit session, plan)
+    output
+  })
 }
 
 fn show(folder: Path, name: Str, options: ShowOptions) -> Text {

@@ -1,6 +1,6 @@
 // These tests run the real main on a simulated machine, where the product's folder is p.
 import json
-import server/scenarios { CommandResult, run_command, write_file }
+import server/scenarios { CommandResult, read_file, run_command, write_file }
 
 const assets: List<(Text, Text)> = [
   ("default/title.txt", "Join us"),
@@ -259,5 +259,57 @@ test "the preview and show --after say what the remaining groups would see" with
       "deefeb2e4b7f  title.txt  (from default)",
     ]
     expect run_command("show p long --after") == refusal(`the cleanup would retire "long"`)
+  })
+}
+
+test "apply does what the preview said, and then has nothing to do" with scenarios {
+  with_product([finished("copy", "bold short long"), finished("pets", "cats")], () => {
+    preview = lines_of("preview p")
+    expect preview.last()
+      == "Preview only. Applying it would leave 2 winners promoted, 0 held back, 4 variants retired."
+    expect read_file("p/default/title.txt") == "Join us"
+
+    expect lines_of("apply p")
+      == preview[..preview.size - 1]
+        + ["Done: 2 winners promoted, 0 held back, 4 variants retired."]
+    expect lines_of("show p default") == [
+      "d936608baaac  img/hero.svg  (from default)",
+      "e0007a5bca8d  style.css  (from default)",
+      "fd30fe681b4b  title.txt  (from default)",
+    ]
+    expect assets.all(((path, _)) => path.starts_with("default") or read_file("p/{path}") is none)
+    expect read_file("p/experiments.json") == "\{\n  \"experiments\": \{}\n}\n"
+    expect lines_of("apply p") == ["Done: 0 winners promoted, 0 held back, 0 variants retired."]
+  })
+}
+
+test "what a running test held back goes ahead once it has finished" with scenarios {
+  with_product([finished("copy", "long short"), running("weight", "default bold")], () => {
+    before = (lines_of("show p default"), lines_of("show p bold"))
+    expect lines_of("apply p").last()
+      == "Done: 0 winners promoted, 1 held back, 0 variants retired."
+    expect (lines_of("show p default"), lines_of("show p bold")) == before
+
+    write_register([finished("copy", "long short"), finished("weight", "default bold")])
+    expect lines_of("apply p").last()
+      == "Done: 2 winners promoted, 0 held back, 3 variants retired."
+    expect read_file("p/default/title.txt") == "Join us today"
+  })
+}
+
+test "a file can take a folder's place, and a folder a file's" with scenarios {
+  with_product([], () => {
+    write_register([finished("a", "short")], `"short": {"hides": ["img/hero.svg", "legal.txt"]}`)
+    write_file("p/variants/short/img", "Join")
+    write_file("p/variants/short/legal.txt/en", "Terms")
+    _ = lines_of("apply p")
+    expect lines_of("show p default") == [
+      "fd30fe681b4b  img  (from default)",
+      "ede548996483  legal.txt/en  (from default)",
+      "fd30fe681b4b  title.txt  (from default)",
+    ]
+
+    // A folder that the register doesn't name is left alone.
+    expect read_file("p/variants/long/title.txt") == "Join us today"
   })
 }

@@ -46,6 +46,11 @@ fn safe_changes(product: Product, verdicts: [Verdict]) -> Entries {
   changes
 }
 
+// Returns each path at which a promoted winner has or hides a file.
+pub fn Plan.promoted_paths(self) -> List<Text> {
+  @verdicts.flat_map(verdict => if verdict.is_safe() { verdict.winner.wishes.keys() } else { [] })
+}
+
 // Returns the product with the defaults that the cleanup would leave. Retired variants are still
 // in it, so that every group keeps its position.
 pub fn Plan.outcome(self, take product: Product) -> Product {

@@ -9,13 +9,20 @@ import ./winners { Winner }
 // A reason for holding a winner back names this many paths, and counts the rest.
 const named_paths = 3
 
-pub fn preview(product: Product, plan: Plan) -> Text {
+// `clearing` has the variants that an interrupted cleanup retired, but didn't remove.
+pub fn cleanup(product: Product, plan: Plan, clearing: [Text]) -> Text {
   section("Safe promotions", promotions(product, plan))
     + section("Clashing winners", clashes(product, plan))
     + section("Held back", held_back(product, plan))
-    + section("Variants", variants(product, plan))
+    + section("Variants", variants(product, plan, clearing))
     + section("Running groups afterward", running_groups(plan.outcome(product)))
-    + "This was a preview, and changed nothing.\n"
+}
+
+pub fn totals(plan: Plan, clearing: [Text]) -> Text {
+  promoted = plan.verdicts.count(verdict => verdict.is_safe())
+  retired = plan.fates.count(fate => fate is :retired) + clearing.size
+  "{promoted.with_noun("winner", "winners")} promoted, {plan.verdicts.size - promoted} held back, "
+    + "{retired.with_noun("variant", "variants")} retired"
 }
 
 fn section(title: Str, lines: [Text]) -> Text {
@@ -93,8 +100,8 @@ fn some_paths(paths: [Text]) -> Text {
   if paths.size > named_paths { "{named} and {paths.size - named_paths} more" } else { named }
 }
 
-fn variants(product: Product, plan: Plan) -> List<Text> {
-  var lines = List<Text>()
+fn variants(product: Product, plan: Plan, clearing: [Text]) -> List<Text> {
+  var lines = clearing.map(name => fate_line(product, name, :retired))
   for at, variant in product.variants {
     lines.push(fate_line(product, variant.name, plan.fates[at]))
   }

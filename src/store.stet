@@ -1,18 +1,81 @@
-// The product's folder on disk. This is the only module that uses files.
+// The product's folder on disk: reading all of it, and changing one file at a time.
 import io
 import sha256
 import ./product { Digest, Files, Product }
 import ./register { Register, default_name }
 
 pub const register_name = "experiments.json"
-const variants_name = "variants"
+pub const variants_name = "variants"
+
+// New files are written here and then renamed, so that no group can see a temporary or partial one.
+const staging_name = ".expfold-staging"
 
 // What a product's folder held when it was read.
 pub data Snapshot { register: Register, product: Product }
 
+// A product's folder that this run may change, while other runs wait.
+pub type Session {
+  pub readonly folder: io.Folder,
+  pub readonly register: Register,
+  pub readonly product: Product,
+}
+
 pub fn read_snapshot(path: Path) -> Snapshot {
   folder = io.Folder.open_to_read(path)
+  _lock = folder.lock(shared: true)
   load(folder)
+}
+
+pub fn change<T: Owned, E>(path: Path, work: fn(edit Session) -> T fails E) -> T {
+  folder = io.Folder.open_to_edit(path)
+  _lock = folder.lock()
+  Snapshot { register, product } = load(folder)
+
+  // An interrupted run may have left copies, or a register that a power cut could still undo.
+  folder.remove_tree(staging_name)
+  folder.make_folders(staging_name)
+  folder.sync()
+
+  var session = Session { folder, register, product }
+  outcome = work(edit session) catch failure {
+    // The first failure is the one to report, and the next run removes whatever is left.
+    session.folder.remove_tree(staging_name) catch _ {}
+    fail failure
+  }
+
+  session.folder.remove_tree(staging_name)
+  outcome
+}
+
+// People and their editors don't take the lock.
+pub fn Session.require_same_register(self) {
+  if register.parse(@folder.read(register_name)) != @register {
+    fail @folder.error(register_name, :changed)
+  }
+}
+
+pub fn Session.save_register(edit self, take amended: Register) {
+  if amended == @register { return }
+  staged = "{staging_name}/{register_name}"
+  @folder.stage(register_name, amended.text(), at: staged)
+  @require_same_register()
+  @folder.rename(staged, register_name)
+  @register = amended
+}
+
+// Copies a file that has to have this digest, and returns the path of the copy, which isn't synced.
+// It gets the permissions of the file that it will be `replacing`.
+pub fn Session.stage_copy(self, from: Str, digest: Digest, name: Str, replacing: Str?) -> Text {
+  staged = "{staging_name}/{name}"
+  file = @folder.create_new(staged, replacing)
+  var hash = sha256.Sha256.new()
+  @folder.open(from).read_with(chunk => {
+    hash.add(chunk)
+    file.add(chunk)
+  })
+
+  if hash.digest() != digest { fail @folder.error(from, :changed) }
+  staged
 }
 
 fn load(folder: io.Folder) -> Snapshot {
@@ -26,7 +89,7 @@ fn load(folder: io.Folder) -> Snapshot {
   Snapshot { register: declared, product }
 }
 
-fn variant_folder_names(folder: io.Folder) -> List<Text> {
+pub fn variant_folder_names(folder: io.Folder) -> List<Text> {
   folder.list_names(variants_name) catch io.Error { reason: :missing, .. } { [] }
 }
 
