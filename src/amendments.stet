@@ -1,7 +1,27 @@
 // The changes that the commands make to the register.
+import ./clashes { concessions }
 import ./plan { Plan }
 import ./product { Product }
 import ./register { Experiment, Register, default_name }
+import ./winners { Winner }
+
+// Records a choice on the winners that lost it. There it still holds if the chosen winner is
+// promoted long before they are.
+pub fn after_choice(
+  take register: Register,
+  product: Product,
+  winners: [Winner],
+  chosen: Winner,
+  path: Str,
+) -> Register {
+  for other in winners {
+    if other.experiment == chosen.experiment { continue }
+    edit experiment = register.experiments[product.experiments[other.experiment].name]
+    experiment.leave_out.append(concessions(chosen, other, path))
+  }
+
+  register
+}
 
 // Returns the register for when the defaults have been changed, and the retired variants' folders
 // are still to be removed.

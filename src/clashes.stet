@@ -20,6 +20,14 @@ pub fn find_clashes(winner: Winner, winners: [Winner]) -> List<Text> {
   })
 }
 
+// Returns the paths that `other` has to give up, for `chosen` to have its way at `path`.
+pub fn concessions(chosen: Winner, other: Winner, path: Str) -> List<Text> {
+  if not disagree(chosen, other, path) { return [] }
+  other.wishes.keys().filter(own => {
+    own == path or (chosen.wants_file(path) and other.wants_file(own) and is_below(own, path))
+  })
+}
+
 // Returns the paths that this winner alone would make both a file and a folder in the defaults.
 // `default_folders` has every folder that holds a default file.
 pub fn find_misfits(product: Product, default_folders: Set<Text>, winner: Winner) -> List<Text> {

@@ -2,12 +2,15 @@
 import cli
 import io
 import system
+import ./amendments
+import ./clashes { find_clashes }
 import ./cleanup
 import ./plan { Plan }
 import ./product { Group, Product }
 import ./register
 import ./report
 import ./store
+import ./winners { find_winners }
 
 // Folds the winners of finished experiments into a product's default assets.
 data Options { command: Command }
@@ -16,6 +19,8 @@ type Command =
   | preview(product: cli.File)  // say what a cleanup would do, and change nothing
   // list the files that a variant, or "default", sees
   | apply(product: cli.File)    // promote the safe winners, and retire the variants that can go
+  // settle a clash in favor of this experiment
+  | choose(product: cli.File, path: Text, experiment: Text)
   | show(product: cli.File, group: Text, ShowOptions)
 
 data ShowOptions {
@@ -33,6 +38,7 @@ fn run(command: Command) -> Text {
   match command {
     :preview(folder) => preview(folder.path())
     :apply(folder) => apply(folder.path())
+    :choose(folder, path, experiment) => choose(folder.path(), path, experiment)
     :show(folder, group, options) => show(folder.path(), group, options)
   }
 }
@@ -53,6 +59,22 @@ fn apply(folder: Path) -> Text {
       report.cleanup(session.product, plan, clearing) + "Done: {report.totals(plan, clearing)}.\n"
     cleanup.carry_out(edit session, plan)
     output
+  })
+}
+
+fn choose(folder: Path, path: Str, name: Str) -> Text {
+  store.change(folder, (edit session) => {
+    product = session.product
+    winners = find_winners(product)
+    chosen = winners.first_where(winner => product.experiments[winner.experiment].name == name)
+      else fail Refused { message: "there's no finished experiment \"{name}\"" }
+    if not find_clashes(chosen, winners).has(path) {
+      fail Refused { message: "the winner of \"{name}\" has no clash at \"{path}\"" }
+    }
+
+    amended = amendments.after_choice(session.register, product, winners, chosen, path)
+    session.save_register(amended)
+    report.choice(path, name)
   })
 }
 

@@ -15,6 +15,8 @@ const assets: List<(Text, Text)> = [
 const variants =
   `"bold": {"base": "short", "hides": ["legal.txt"]}, "short": {}, "long": {}, "cats": {}`
 
+const choice_hint = "To settle one, run: expfold choose PRODUCT PATH EXPERIMENT"
+
 fn write_register(experiments: [Text], declared: Str = variants) {
   write_file(
     "p/experiments.json",
@@ -157,6 +159,7 @@ test "winners that change one path differently both wait, and others go ahead" w
       "title.txt",
       "  a, won by short, has the file fd30fe681b4b",
       "  b, won by long, has the file deefeb2e4b7f",
+      choice_hint,
     ]
     expect previewed("Held back") == [
       "a, won by short",
@@ -175,8 +178,12 @@ test "hiding clashes with keeping, even if the rival is blocked" with scenarios 
   with_product(experiments, () => {
     write_file("p/variants/cats/legal.txt", "Terms")
     expect previewed("Safe promotions").is_empty()
-    expect previewed("Clashing winners")
-      == ["legal.txt", "  a, won by bold, hides it", "  b, won by cats, has the file ede548996483"]
+    expect previewed("Clashing winners") == [
+      "legal.txt",
+      "  a, won by bold, hides it",
+      "  b, won by cats, has the file ede548996483",
+      choice_hint,
+    ]
   })
 }
 
@@ -188,6 +195,7 @@ test "one winner's file clashes with another's folder" with scenarios {
       "faq",
       "  a, won by short, has the file fd30fe681b4b",
       "  b, won by cats, has a folder there",
+      choice_hint,
     ]
   })
 }
@@ -311,5 +319,52 @@ test "a file can take a folder's place, and a folder a file's" with scenarios {
 
     // A folder that the register doesn't name is left alone.
     expect read_file("p/variants/long/title.txt") == "Join us today"
+  })
+}
+
+test "a choice settles a clash, and the rest of the other winner is promoted too" with scenarios {
+  with_product([finished("a", "bold"), finished("b", "long")], () => {
+    expect run_command("choose p title.txt c") == refusal(`there's no finished experiment "c"`)
+    expect run_command("choose p style.css a")
+      == refusal(`the winner of "a" has no clash at "style.css"`)
+    expect lines_of("choose p title.txt b")
+      == ["Recorded: the winner of b has its way at title.txt."]
+    expect previewed("Safe promotions") == [
+      "a, won by bold",
+      "  remove    legal.txt",
+      "  add       style.css",
+      "  leave out title.txt",
+      "b, won by long",
+      "  replace   title.txt",
+    ]
+
+    _ = lines_of("apply p")
+    expect read_file("p/default/title.txt") == "Join us today"
+    expect read_file("p/default/style.css") == "bold"
+  })
+}
+
+test "a choice still holds when the other winner is promoted later" with scenarios {
+  with_product([finished("a", "bold"), finished("b", "long"), running("c", "short")], () => {
+    _ = lines_of("choose p title.txt b")
+    expect lines_of("apply p").last() == "Done: 1 winner promoted, 1 held back, 1 variant retired."
+
+    saved = read_file("p/experiments.json") else panic("apply keeps the register")
+    write_file("p/experiments.json", saved.replace(`"running"`, `"finished", "winner": "default"`))
+    expect lines_of("apply p").last()
+      == "Done: 2 winners promoted, 0 held back, 2 variants retired."
+    expect read_file("p/default/title.txt") == "Join us today"
+    expect read_file("p/default/style.css") == "bold"
+  })
+}
+
+test "a choice can be between a file and a folder" with scenarios {
+  (chosen, kept) = each(("a", "faq"), ("b", "faq/en/1.txt"))
+  with_product([finished("a", "short"), finished("b", "cats")], () => {
+    write_file("p/variants/short/faq", "faq")
+    write_file("p/variants/cats/faq/en/1.txt", "faq/en/1.txt")
+    _ = lines_of("choose p faq {chosen}")
+    expect lines_of("apply p").last() == "Done: 2 winners promoted, 0 held back, 1 variant retired."
+    expect read_file("p/default/{kept}") == kept
   })
 }

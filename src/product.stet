@@ -14,7 +14,7 @@ pub type Group = Size?
 
 pub data Variant { name: Text, base: Group, entries: Entries }
 pub data Experiment { name: Text, groups: List<Group>, stage: Stage }
-pub type Stage = running | finished(winner: Group) | promoted
+pub type Stage = running | finished(winner: Group, left_out: Set<Text>) | promoted
 
 pub data Product { defaults: Files, variants: List<Variant>, experiments: List<Experiment> }
   where bases_come_first(variants)
@@ -43,7 +43,10 @@ pub fn Product.new(register: Register, take defaults: Files, folders: Map<Text, 
     groups: declared.groups.map(group => groups[group]),
     stage: match declared.status {
       :running => :running
-      :finished => :finished(groups[declared.winner else panic("parse requires a winner")])
+      :finished => :finished(
+        groups[declared.winner else panic("parse requires a winner")],
+        Set.of(declared.leave_out),
+      )
       :promoted => :promoted
     },
   })

@@ -13,8 +13,12 @@ pub data Register {
 // A variant with no base is built on the defaults.
 pub data Variant { base: Text? = none, hides: List<Text> = [] }
 
-// Each group is named after the variant that it sees.
-pub data Experiment { status: Status, groups: List<Text>, winner: Text? = none }
+pub data Experiment {
+  status: Status,
+  groups: List<Text>,  // Each is named after the variant that it sees.
+  winner: Text? = none,
+  leave_out: List<Text> = [],  // The paths at which a person chose against this winner.
+}
 
 // An experiment is `promoted` once its winner is in the defaults.
 pub type Status = running | finished | promoted
@@ -92,7 +96,9 @@ fn Register.experiment_problem(self, experiment: Experiment) -> Text? {
   }
 
   if experiment.status is not :finished {
-    return if experiment.winner is none { none } else { "has a winner, but isn't \"finished\"" }
+    if experiment.winner is not none { return "has a winner, but isn't \"finished\"" }
+    if not experiment.leave_out.is_empty() { return "leaves out paths, but isn't \"finished\"" }
+    return none
   }
 
   winner = experiment.winner else return "is finished, but has no winner (\"default\" if none won)"

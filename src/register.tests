@@ -71,6 +71,10 @@ test "an experiment's groups and winner have to make sense" {
     (`"status": "running", "groups": ["x"]`, `has the group "x", which isn't a variant`),
     (`"status": "running", "groups": ["a"], "winner": "a"`, `has a winner, but isn't "finished"`),
     (
+      `"status": "running", "groups": ["a"], "leave_out": ["x"]`,
+      `leaves out paths, but isn't "finished"`,
+    ),
+    (
       `"status": "finished", "groups": ["a"]`,
       `is finished, but has no winner ("default" if none won)`,
     ),

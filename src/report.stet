@@ -38,6 +38,10 @@ fn promotions(product: Product, plan: Plan) -> List<Text> {
     for path in verdict.winner.wishes.keys().sorted() {
       lines.push("  {action(product, verdict.winner, path).pad_end(9)} {path}")
     }
+
+    if product.experiments[verdict.winner.experiment].stage is :finished(_, left_out) {
+      for path in left_out.keys().sorted() { lines.push("  leave out {path}") }
+    }
   }
 
   lines
@@ -58,7 +62,9 @@ fn clashes(product: Product, plan: Plan) -> List<Text> {
     }
   }
 
+  if sides.is_empty() { return [] }
   sides.keys().sorted().flat_map(path => [path] + sides[path])
+    + ["To settle one, run: expfold choose PRODUCT PATH EXPERIMENT"]
 }
 
 fn demand(winner: Winner, path: Str) -> Text {
@@ -135,6 +141,10 @@ fn running_groups(outcome: Product) -> List<Text> {
 
 fn title(product: Product, winner: Winner) -> Text {
   "{product.experiments[winner.experiment].name}, won by {product.name_of(winner.group)}"
+}
+
+pub fn choice(path: Str, experiment: Str) -> Text {
+  join_lines(["Recorded: the winner of {experiment} has its way at {path}."])
 }
 
 // Lists the files that a group sees, each with the start of its SHA-256 and where it comes from.

@@ -22,8 +22,9 @@ pub data Block { experiment: Size, group: Group, paths: List<Text> }
 pub fn find_winners(product: Product) -> List<Winner> {
   var winners = List<Winner>()
   for at, experiment in product.experiments {
-    :finished(group) = experiment.stage else continue
-    wishes = product.overrides(group)
+    :finished(group, left_out) = experiment.stage else continue
+    var wishes = product.overrides(group)
+    wishes.retain((path, _) => not left_out.has(path))
     folders = folders_above(wishes.keys().filter(path => wishes[path] is :file(_)))
     winners.push(Winner { experiment: at, group, wishes, folders })
   }
