@@ -14,16 +14,45 @@ expect_refusal() {
   fi
 }
 
-mkdir -p p/default p/variants/short
+mkdir -p p/default/old p/default/new/empty/inside p/variants/short p/variants/long
 printf 'Join us' > p/default/title.txt
+printf 'Sale' > p/default/old/banner.txt
 printf 'Join' > p/variants/short/title.txt
-echo '{"variants": {"short": {}}, "experiments": {}}' > p/experiments.json
-"$PROGRAM" show p short | grep -qF 'title.txt  (from short)'
+printf 'New' > p/variants/short/new
+printf 'Join us today' > p/variants/long/title.txt
+not_utf8=$(printf 'caf\351')
+printf '\000\377' > "p/variants/short/$not_utf8"
+chmod 640 p/default/title.txt
+cat > p/experiments.json <<'END'
+{
+  "variants": {"short": {"hides": ["old/banner.txt"]}, "long": {}},
+  "experiments": {"copy": {"status": "finished", "groups": ["short", "long"], "winner": "short"}}
+}
+END
 
 # Links and pipes are refused.
-ln -s ../variants/short/title.txt p/default/link
-expect_refusal 'default/link' show p default
+ln -s ../variants/long/title.txt p/default/link
+expect_refusal 'default/link' apply p
 rm p/default/link
 mkfifo p/variants/short/pipe
-expect_refusal 'short/pipe' show p default
+expect_refusal 'short/pipe' apply p
 rm p/variants/short/pipe
+mv p/variants/long long
+ln -s ../default p/variants/long
+expect_refusal 'variants/long' apply p
+rm p/variants/long
+mv long p/variants/long
+
+# Looking changes nothing, and nor does a refused choice.
+cp -R p before
+"$PROGRAM" preview p | grep -qF 'replace   title.txt'
+"$PROGRAM" show p short | grep -qF 'title.txt  (from short)'
+expect_refusal 'no clash' choose p title.txt copy
+diff -r before p
+
+# The winner's files become the defaults, a replaced one keeps its mode, and nothing else is left.
+"$PROGRAM" apply p > out
+diff -r before/variants/short p/default
+[ -n "$(find p/default/title.txt -perm 640)" ]
+[ "$(ls -A p | tr '\n' ' ')" = 'default experiments.json variants ' ]
+[ -z "$(ls -A p/variants)" ]
