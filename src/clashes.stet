@@ -13,8 +13,18 @@ pub fn disagree(one: Winner, other: Winner, path: Str) -> Bool {
     or (one.folders.has(path) and other.wants_file(path))
 }
 
+pub spec fn differ(one: Winner, other: Winner) -> Bool {
+  any path, wish in one.wishes {
+    other.wishes.get(path) is some(rival_wish) and wish != rival_wish
+  }
+}
+
 // Returns the paths at which this winner disagrees with another.
 pub fn find_clashes(winner: Winner, winners: [Winner]) -> List<Text> {
+  claim every other in winners {
+    if other.experiment != winner.experiment and differ(winner, other) { not result.is_empty() }
+  }
+
   winner.paths().filter(path => {
     winners.any(other => other.experiment != winner.experiment and disagree(winner, other, path))
   })

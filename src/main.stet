@@ -44,6 +44,8 @@ fn run(command: Command) -> Text {
 }
 
 fn preview(folder: Path) -> Text {
+  claim never uses files except [files.read, io.Folder.lock]
+
   snapshot = store.read_snapshot(folder)
   plan = Plan(snapshot.product)
   clearing = snapshot.register.clearing
@@ -79,6 +81,8 @@ fn choose(folder: Path, path: Str, name: Str) -> Text {
 }
 
 fn show(folder: Path, name: Str, options: ShowOptions) -> Text {
+  claim never uses files except [files.read, io.Folder.lock]
+
   snapshot = store.read_snapshot(folder)
   group = find_group(snapshot.product, name)
   if not options.after { return report.view(snapshot.product, group) }

@@ -1,5 +1,6 @@
 // A product's assets and experiments as plain values, and what each test group sees of them.
 import ./register { Register, default_name }
+import ./terms { override_at }
 
 // Files are compared by the SHA-256 of their bytes, so that pictures needn't be held in memory.
 pub type Digest = [u8; 32]
@@ -91,8 +92,12 @@ pub fn Product.lineage(self, group: Group) -> List<Size> {
 
 // Returns what the group's variants do at this path, or none if the default shows through.
 pub fn Product.override(self, group: Group, path: Str) -> Entry? {
+  claim result == override_at(@variants, group, path)
+
   var next = group
   while next is some(at) {
+    invariant override_at(@variants, next, path) == override_at(@variants, group, path)
+
     if @variants[at].entries.get(path) is some(entry) { return entry }
     next = @variants[at].base
   }
@@ -102,8 +107,15 @@ pub fn Product.override(self, group: Group, path: Str) -> Entry? {
 
 // Returns the group's `override` at every path that has one.
 pub fn Product.overrides(self, group: Group) -> Entries {
+  claim every path: Text { result.get(path) == override_at(@variants, group, path) }
+
   var found = Entries(), next = group
   while next is some(at) {
+    invariant every path: Text {
+      (found.get(path) else override_at(@variants, next, path))
+        == override_at(@variants, group, path)
+    }
+
     for path, entry in @variants[at].entries {
       if not found.has(path) { found[path] = entry }
     }

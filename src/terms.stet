@@ -1,0 +1,113 @@
+// The terms in which the claims are stated. None of the program's own lookups is used here.
+import ./product { Entries, Entry, Files, Group, Product, Variant }
+import ./retirement { Fate }
+
+pub spec fn rank(group: Group) -> Int {
+  if group is some(at) { at + 1 } else { 0 }
+}
+
+// What the group's variant, or else the nearest one that it's built on, does at this path.
+pub spec fn override_at(variants: [Variant], group: Group, path: Str) -> Entry? {
+  decreases rank(group)
+
+  at = group else return none
+  variant = variants.get(at) else return none
+  if variant.entries.get(path) is some(entry) { return entry }
+  if variant.base is some(base) and base < at { override_at(variants, base, path) } else { none }
+}
+
+// The same, once the retired variants are gone.
+pub spec fn override_after(variants: [Variant], fates: [Fate], group: Group, path: Str) -> Entry? {
+  decreases rank(group)
+
+  at = group else return none
+  variant = variants.get(at) else return none
+  if not stays(fates, at) { return none }
+  if variant.entries.get(path) is some(entry) { return entry }
+  if variant.base is some(base) and base < at {
+    override_after(variants, fates, base, path)
+  } else {
+    none
+  }
+}
+
+pub spec fn default_before(defaults: Files, path: Str) -> Entry {
+  if defaults.get(path) is some(digest) { :file(digest) } else { :hidden }
+}
+
+pub spec fn default_after(defaults: Files, changes: Entries, path: Str) -> Entry {
+  changes.get(path) else default_before(defaults, path)
+}
+
+pub spec fn seen_before(product: Product, group: Group, path: Str) -> Entry {
+  override_at(product.variants, group, path) else default_before(product.defaults, path)
+}
+
+pub spec fn seen_after(
+  product: Product,
+  changes: Entries,
+  fates: [Fate],
+  group: Group,
+  path: Str,
+) -> Entry {
+  override_after(product.variants, fates, group, path)
+    else default_after(product.defaults, changes, path)
+}
+
+pub spec fn stays(fates: [Fate], at: Int) -> Bool {
+  fates.get(at) is some(fate) and fate is not :retired
+}
+
+// Whether the group's variant stays, along with every one that it's built on.
+pub spec fn stays_whole(variants: [Variant], fates: [Fate], group: Group) -> Bool {
+  decreases rank(group)
+
+  at = group else return true
+  variant = variants.get(at) else return false
+  if not stays(fates, at) { return false }
+  base = variant.base else return true
+  base < at and stays_whole(variants, fates, base)
+}
+
+// Whether some running group gets this path from the defaults.
+pub spec fn shows_through(product: Product, path: Str) -> Bool {
+  any experiment in product.experiments {
+    experiment.stage is :running
+      and any group in experiment.groups { override_at(product.variants, group, path) is none }
+  }
+}
+
+pub spec fn group_stays(fates: [Fate], group: Group) -> Bool {
+  if group is some(at) { stays(fates, at) } else { true }
+}
+
+// Whether each variant that stays, from position `from` on, has a base that stays.
+pub spec fn bases_stay(variants: [Variant], fates: [Fate], from: Int) -> Bool {
+  every at, variant in variants {
+    if at >= from and stays(fates, at) { group_stays(fates, variant.base) }
+  }
+}
+
+pub proof fn staying_is_whole(product: Product, fates: [Fate], group: Group) {
+  require fates.size == product.variants.size and bases_stay(product.variants, fates, 0)
+  claim if group_stays(fates, group) { stays_whole(product.variants, fates, group) }
+  decreases rank(group)
+
+  if group is some(at) and at < fates.size {
+    staying_is_whole(product, fates, product.variants[at].base)
+  }
+}
+
+pub proof fn whole_keeps_overrides(variants: [Variant], fates: [Fate], group: Group) {
+  claim if stays_whole(variants, fates, group) {
+    every path: Text {
+      override_after(variants, fates, group, path) == override_at(variants, group, path)
+    }
+  }
+
+  decreases rank(group)
+
+  if group is some(at) and variants.get(at) is some(variant) and rank(variant.base) <= at {
+    whole_keeps_overrides(variants, fates, variant.base)
+  }
+}
