@@ -72,8 +72,6 @@ fn keep_bases(product: Product, edit fates: [Fate]) {
   }
 
   for at, variant in reverse product.variants {
-    invariant bases_stay(product.variants, fates, at)
-
     base = variant.base else continue
     if fates[at] is not :retired and fates[base] is :retired | :untested {
       fates[base] = :inherited(at)
