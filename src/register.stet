@@ -23,7 +23,11 @@ pub data Experiment {
 // An experiment is `promoted` once its winner is in the defaults.
 pub type Status = running | finished | promoted
 
-pub Register is Json { omits_defaults = true }
+pub Register is Json {
+  omits_defaults = true
+  is_saved = true
+}
+
 pub Variant is Json { omits_defaults = true }
 pub Experiment is Json { omits_defaults = true }
 
