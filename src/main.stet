@@ -16,11 +16,13 @@ import ./winners { find_winners }
 data Options { command: Command }
 
 type Command =
-  | preview(product: cli.File)  // say what a cleanup would do, and change nothing
-  // list the files that a variant, or "default", sees
-  | apply(product: cli.File)    // promote the safe winners, and retire the variants that can go
+  // say what a cleanup would do, and change nothing
+  | preview(product: cli.File)
+  // promote the safe winners, and retire the variants that can go
+  | apply(product: cli.File)
   // settle a clash in favor of this experiment
   | choose(product: cli.File, path: Text, experiment: Text)
+  // list the files that a variant, or "default", sees
   | show(product: cli.File, group: Text, ShowOptions)
 
 data ShowOptions {

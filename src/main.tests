@@ -105,6 +105,7 @@ test "a missing product and a wrong command are reported" with scenarios {
     expect run_command("show q default") == refusal("q: no such file or folder")
     expect run_command("shew p default").exit_code == 2
     expect run_command("--help").stdout.contains("usage")
+    expect run_command("show --help").stdout.contains("list the files")
   })
 }
 
