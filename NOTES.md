@@ -18,3 +18,26 @@
 5. Nothing gets into the defaults, or out of them, unless a promoted winner asked for it.
 6. A preview changes nothing.
 7. A cleanup that's cut short disturbs no running group, and running it again finishes it.
+
+## Other rules
+- A winner brings what it inherits from its bases. A win by `default` asks for nothing, so it
+  clashes with nobody.
+- A blocked winner still clashes with its rivals. A winner that has already been promoted doesn't.
+- One winner's file clashes with another's folder of the same name. A winner that would put a file
+  and a folder of one name in the defaults waits until its variant hides one of them.
+- A choice only takes the disputed path from the other winners, and the rest of each is promoted.
+- Losers are retired even while their experiment's winner waits.
+- A variant that's in no experiment stays, along with its bases. A folder in variants/ that the
+  register doesn't name is neither read nor changed.
+- A variant has to have a folder, unless it hides something. It can't both have and hide a path.
+- An unknown field in the register is refused, and so is a link, a pipe or a device among the assets.
+- Every file is an asset, even one whose name begins with a dot. Paths are compared byte for byte,
+  so on a disk that ignores case, each has to be spelled one way.
+- A replaced default keeps its permissions, and a new one gets the usual ones. A folder that a
+  promotion empties is removed.
+- `apply` makes a fresh plan, and prints it. The defaults change a file at a time, so people who are
+  in no experiment may see part of a winner until it ends, or until an interrupted one is run again.
+- An interrupted run may leave `clearing` in the register, and .expfold-staging beside it. The next
+  `apply` removes both.
+- Runs on one product take turns. An edit by hand during `apply` is only noticed if it's to the
+  register, or to a file that has yet to be copied.

@@ -1,0 +1,1 @@
+Read our terms.

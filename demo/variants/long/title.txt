@@ -1,0 +1,1 @@
+Join millions of people today
