@@ -74,7 +74,7 @@ These are proved of the plan, for every product. Files are compared by their SHA
 
 - Every running group sees the same file, or none, at every path after the planned cleanup.
 - Its variant stays, and so does every variant that this is built on.
-- Two winners that want different things at one path are both held back.
+- Two winners that want different things at one path are both held back, unless one leaves it out.
 - A promoted winner's files are all in the defaults afterward and its hidden ones are gone, apart
   from the paths in its `leave_out`. A winner that's held back keeps its variant and all its bases.
 - The defaults only change as a promoted winner asks.
