@@ -1,0 +1,183 @@
+// A plain model of the rules, and small random products to try it on. It uses none of the program.
+import json
+import random
+import system { FakeDisk }
+
+// With so few paths and contents, variants often overlap. d is a file in some and a folder in
+// others.
+pub const paths: List<Text> = ["a", "b", "d", "d/x", "d/e/y"]
+
+// A file's contents by its path, where "" hides it.
+pub type Layer = Map<Text, Text>
+
+pub data ModelVariant { base: Text, layer: Layer }
+
+pub data ModelTest {
+  groups: List<Text>,
+  winner: Text? = none,
+  leave_out: List<Text> = [],
+  is_promoted: Bool = false,
+}
+
+pub data World { defaults: Layer, variants: Map<Text, ModelVariant>, tests: Map<Text, ModelTest> }
+
+pub fn ModelTest.is_running(self) -> Bool { @winner is none and not @is_promoted }
+
+fn is_tree(layer: Layer) -> Bool {
+  files = layer.keys().filter(path => layer[path] != "")
+  not files.any(outer => files.any(inner => inner.starts_with("{outer}/")))
+}
+
+fn random_layer(edit rng: random.Rng, choices: [Text]) -> Layer {
+  loop {
+    var layer = Layer()
+    for path in paths {
+      if rng.below(3) == 0 { layer[path] = choices[rng.below(choices.size)] }
+    }
+
+    if is_tree(layer) and not layer.is_empty() { return layer }
+  }
+}
+
+pub fn World.group_names(self) -> List<Text> { [Text("default")] + @variants.keys() }
+
+fn World.random_group(self, edit rng: random.Rng) -> Text {
+  @group_names()[rng.below(@variants.size + 1)]
+}
+
+pub fn World.random_variant(self, edit rng: random.Rng) -> ModelVariant {
+  ModelVariant { base: @random_group(edit rng), layer: random_layer(edit rng, ["1", "2", ""]) }
+}
+
+pub fn World.random_groups(self, edit rng: random.Rng) -> List<Text> {
+  List.filled_by(1 + rng.below(2), _ => @random_group(edit rng))
+}
+
+pub fn random_world(edit rng: random.Rng) -> World {
+  var world = World { defaults: random_layer(edit rng, ["1", "2"]), variants: Map(), tests: Map() }
+  for at in 0..6 { world.variants["v{at}"] = world.random_variant(edit rng) }
+  for at in 0..=rng.below(4) {
+    groups = world.random_groups(edit rng)
+    winner: Text? = if rng.below(3) == 0 { none } else { groups[0] }
+    world.tests["e{at}"] = ModelTest { groups, winner }
+  }
+
+  world
+}
+
+fn World.ancestry(self, name: Str) -> List<Text> {
+  if name == "default" { [] } else { @ancestry(@variants[name].base) + [Text(name)] }
+}
+
+fn laid_over(take below: Layer, above: Layer) -> Layer {
+  for path, contents in above { below[path] = contents }
+  below
+}
+
+fn seen_through(defaults: Layer, layer: Layer) -> Layer {
+  var seen = laid_over(defaults, layer)
+  seen.retain((_, contents) => contents != "")
+  seen
+}
+
+fn World.layer(self, name: Str) -> Layer {
+  var layer = Layer()
+  for ancestor in @ancestry(name) { layer = laid_over(layer, @variants[ancestor].layer) }
+  layer
+}
+
+pub fn World.sees(self, name: Str) -> Layer { seen_through(@defaults, @layer(name)) }
+
+pub fn World.running_groups(self) -> List<Text> {
+  @tests.values().filter(each_test => each_test.is_running()).flat_map(running => running.groups)
+}
+
+// What this test's winner asks of the defaults, which is nothing unless it's finished.
+fn World.wishes(self, name: Str) -> Layer {
+  var wishes = @layer(@tests[name].winner else "default")
+  wishes.retain((path, _) => not @tests[name].leave_out.has(path))
+  wishes
+}
+
+fn layers_clash(one: Layer, other: Layer) -> Bool {
+  one.any((path, contents) => other.any((other_path, other_contents) => {
+    nests = path.starts_with("{other_path}/") or other_path.starts_with("{path}/")
+    (path == other_path and contents != other_contents)
+      or (nests and contents != "" and other_contents != "")
+  }))
+}
+
+// Tries the promotion, and looks at what every running group would see.
+fn World.can_promote(self, name: Str) -> Bool {
+  if @tests.any((other, _) => other != name and layers_clash(@wishes(name), @wishes(other))) {
+    return false
+  }
+
+  tried = World { ..self, defaults: seen_through(@defaults, @wishes(name)) }
+  is_tree(tried.defaults) and @running_groups().all(group => tried.sees(group) == @sees(group))
+}
+
+pub fn World.cleaned(self) -> World {
+  var after = copy self, needed = @running_groups()
+  for name, finished in @tests {
+    winner = finished.winner else continue
+    if @can_promote(name) {
+      after.defaults = seen_through(after.defaults, @wishes(name))
+      after.tests[name] = ModelTest { groups: finished.groups, is_promoted: true }
+    } else {
+      needed.push(winner)
+    }
+  }
+
+  needed.append(@variants.keys().filter(name => not @tests.any((_, used) => used.groups.has(name))))
+  after.variants.retain((name, _) => needed.any(heir => @ancestry(heir).has(name)))
+
+  remaining = after.group_names()
+  for _, edit each_test in after.tests { each_test.groups.retain(group => remaining.has(group)) }
+  after.tests.retain((_, kept) => {
+    not kept.is_promoted or kept.groups.any(group => group != "default")
+  })
+
+  after
+}
+
+// Every file of the product but its register.
+pub fn World.files(self) -> Map<Text, List<u8>> {
+  var files = Map<Text, List<u8>>()
+  for path, contents in @defaults { files["p/default/{path}"] = copy contents.bytes }
+  for name, variant in @variants {
+    for path, contents in variant.layer {
+      if contents != "" { files["p/variants/{name}/{path}"] = copy contents.bytes }
+    }
+  }
+
+  files
+}
+
+// The variants are in reverse, so that each comes before its base.
+pub fn World.register_text(self) -> Text {
+  variants = @variants.map((name, variant) => {
+    hides = json.encode(variant.layer.keys().filter(path => variant.layer[path] == ""))
+    base = if variant.base == "default" { "null" } else { json.quote(variant.base) }
+    "\"{name}\": \{\"base\": {base}, \"hides\": {hides}}"
+  })
+
+  tests = @tests.map((name, each_test) => {
+    "\"{name}\": \{\"groups\": {json.encode(each_test.groups)}, \"status\": {each_test.status()}}"
+  })
+
+  "\{\"variants\": \{{variants.reversed().join(",")}}, \"experiments\": \{{tests.join(",")}}}"
+}
+
+fn ModelTest.status(self) -> Text {
+  if @is_promoted { return `"promoted"` }
+  winner = @winner else return `"running"`
+  "\"finished\", \"winner\": \"{winner}\", \"leave_out\": {json.encode(@leave_out)}"
+}
+
+pub fn World.disk(self) -> FakeDisk {
+  var disk = FakeDisk.new()
+  for path, contents in @files() { disk.files[path] = contents }
+  disk.files["p/experiments.json"] = @register_text().into_bytes()
+  disk
+}
