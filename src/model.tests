@@ -107,6 +107,34 @@ fn layers_clash(one: Layer, other: Layer) -> Bool {
   }))
 }
 
+// The part of a layer that bears on what's at this path: its own entry, and any files below it.
+fn part_at(take layer: Layer, path: Str) -> Layer {
+  layer.retain((own, contents) => own == path or (own.starts_with("{path}/") and contents != ""))
+  layer
+}
+
+// The other tests whose winners want something else at this path.
+pub fn World.rivals(self, name: Str, path: Str) -> List<Text> {
+  own = part_at(@wishes(name), path)
+  @tests.keys().filter(other => {
+    theirs = part_at(@wishes(other), path)
+    other != name and (clashes_at(own, theirs, path) or clashes_at(theirs, own, path))
+  })
+}
+
+fn clashes_at(one: Layer, other: Layer, path: Str) -> Bool {
+  one.get(path) is some(contents) and layers_clash(Map.of_pairs([(Text(path), contents)]), other)
+}
+
+// The rivals give up the path, and their files below it if it's to be a file.
+pub fn World.choose(edit self, name: Str, path: Str) {
+  is_file = (@wishes(name).get(path) else "") != ""
+  for rival in @rivals(name, path) {
+    lost = part_at(@wishes(rival), path).keys().filter(own => own == path or is_file)
+    @tests[rival].leave_out.append(lost)
+  }
+}
+
 // Tries the promotion, and looks at what every running group would see.
 fn World.can_promote(self, name: Str) -> Bool {
   if @tests.any((other, _) => other != name and layers_clash(@wishes(name), @wishes(other))) {

@@ -1,0 +1,176 @@
+// Takes random products through a history of commands and people's edits. The real main runs on a
+// simulated machine, and after each step its files and its register are compared with the model's.
+import codec
+import io
+import random
+import sha256
+import server/scenarios { main_host, run_command, write_file }
+import ./main
+import ./model { Layer, ModelTest, World, paths, random_world }
+import ./register { Register }
+
+type Step = apply | choose | undo_choice | start_test | finish_test
+
+// How often the rarer cases came up, since a history that never reached them would pass too.
+data Reached {
+  choices: Int = 0,
+  refused_choices: Int = 0,
+  promotions_after_a_choice: Int = 0,
+  late_retirements: Int = 0,
+}
+
+fn output_of(arguments: Str) -> Text {
+  result = run_command(arguments)
+  expect (result.exit_code, result.stderr) == (0, "")
+  result.stdout
+}
+
+// Returns the lines that `show` prints, without where each file comes from.
+fn shown(arguments: Str) -> List<Text> {
+  output_of("show p {arguments}").lines().map(line => Text(line.cut_text("  (from").0))
+}
+
+fn listing(seen: Layer) -> List<Text> {
+  seen.keys().sorted().map(path => "{codec.hex(sha256.sha256(seen[path])[..6])}  {path}")
+}
+
+fn normalized(source: [u8]) -> Register {
+  var declared = register.parse(source)
+  for _, edit experiment in declared.experiments { experiment.leave_out.sort() }
+  declared
+}
+
+fn expect_disk_holds(world: World) {
+  var files = main_host().edit_disk(disk => copy disk.files)
+  saved = files.swap_remove("p/experiments.json") else panic("no command removes the register")
+  expect normalized(saved) == normalized(world.register_text())
+  expect files == world.files()
+}
+
+fn write_register(world: World) { write_file("p/experiments.json", world.register_text()) }
+
+fn apply(edit world: World, edit reached: Reached) {
+  after = world.cleaned()
+  preview = output_of("preview p")
+  expect_report(preview.lines(), world, after)
+  for group in after.group_names() {
+    expect shown("{group} --after") == listing(after.sees(group))
+  }
+
+  expect_disk_holds(world)
+
+  before = world.running_groups().map(group => shown(group))
+  expect output_of("apply p").cut_text("Done").0 == preview.cut_text("Preview only").0
+  expect world.running_groups().map(group => shown(group)) == before
+
+  for name, each_test in world.tests {
+    if not each_test.leave_out.is_empty() and after.tests.get(name)?.winner is none {
+      reached.promotions_after_a_choice += 1
+    }
+
+    if each_test.is_promoted and not after.tests.has(name) { reached.late_retirements += 1 }
+  }
+
+  world = after
+}
+
+fn expect_report(lines: [Str], world: World, after: World) {
+  retired = world.variants.keys().filter(name => not after.variants.has(name))
+  expect lines.filter_map(line => line.strip_prefix("  retire ")).map(name => Text(name))
+    == retired.sorted()
+
+  disputed = paths.filter(path => world.tests.any((name, _) => world.rivals(name, path).size > 0))
+  expect paths.filter(path => lines.has("  {path}")) == disputed
+
+  expect lines.filter_map(line => line.cut_text(" sees the same ").1).map(count => Text(count))
+    == world.running_groups().map(group => world.sees(group).size.with_noun("file", "files"))
+
+  waiting = after.tests.count((_, each_test) => each_test.winner is not none)
+  promoted = world.tests.count((_, each_test) => each_test.winner is not none) - waiting
+  expect lines[lines.size - 1].ends_with(
+    " {promoted.with_noun("winner", "winners")} promoted, {waiting} held back, "
+      + "{retired.size.with_noun("variant", "variants")} retired."
+  )
+}
+
+// Asks for one choice at random, and then for one that settles a clash, if there is any.
+fn choose(edit world: World, edit rng: random.Rng, edit reached: Reached) {
+  requests = world.tests.keys().flat_map(name => paths.map(path => (name, path)))
+  if rng.choice(requests) is some((name, path)) and world.rivals(name, path).is_empty() {
+    expect run_command("choose p {path} {name}").exit_code == 1
+    expect_disk_holds(world)
+    reached.refused_choices += 1
+  }
+
+  clashes = requests.filter(((name, path)) => not world.rivals(name, path).is_empty())
+  (name, path) = rng.choice(clashes) else return
+  _ = output_of("choose p {path} {name}")
+  world.choose(name, path)
+  reached.choices += 1
+}
+
+fn undo_choice(edit world: World, edit rng: random.Rng) {
+  names = world.tests.keys()
+  name = rng.choice(names) else return
+  _ = world.tests[name].leave_out.pop()
+  write_register(world)
+}
+
+fn start_test(edit world: World, edit rng: random.Rng, name: Str) {
+  groups = [Text(name)] + world.random_groups(edit rng)[1..]
+  world.variants[name] = world.random_variant(edit rng)
+  world.tests[name] = ModelTest { groups }
+  for path, contents in world.variants[name].layer {
+    if contents != "" { write_file("p/variants/{name}/{path}", contents) }
+  }
+
+  write_register(world)
+}
+
+fn finish_test(edit world: World, edit rng: random.Rng) {
+  running = world.tests.keys().filter(name => world.tests[name].is_running())
+  name = rng.choice(running) else return
+  candidates = world.tests[name].groups + [Text("default")]
+  world.tests[name].winner = candidates[rng.below(candidates.size)]
+  write_register(world)
+}
+
+const steps: List<Step> = [
+  :apply,
+  :apply,
+  :choose,
+  :choose,
+  :choose,
+  :undo_choice,
+  :start_test,
+  :finish_test,
+  :finish_test,
+]
+
+test "a history of choices, cleanups and new tests goes as the model says" with scenarios {
+  set_time_limit(120s)
+  scenarios.run(main.main, autostart: false, () => {
+    var rng = random.new(3), reached = Reached {}
+    for _ in 0..200 {
+      var world = random_world(edit rng)
+      main_host().run_function(() => io.remove_tree("p"))
+      for path, contents in world.files() { write_file(path, contents) }
+      write_register(world)
+
+      for at in 0..20 {
+        match steps[rng.below(steps.size)] {
+          :apply => apply(edit world, edit reached)
+          :choose => choose(edit world, edit rng, edit reached)
+          :undo_choice => undo_choice(edit world, edit rng)
+          :start_test => start_test(edit world, edit rng, "n{at}")
+          :finish_test => finish_test(edit world, edit rng)
+        }
+
+        expect_disk_holds(world)
+      }
+    }
+
+    expect reached.choices >= 100 and reached.refused_choices >= 100
+    expect reached.promotions_after_a_choice >= 50 and reached.late_retirements >= 10
+  })
+}
