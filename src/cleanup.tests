@@ -1,10 +1,12 @@
 // Crashes, failing disks and other people's edits, while the real main runs on a simulated machine.
+import random
 import sim
 import server/scenarios {
   check_all_or_nothing, check_concurrent, read_file, run_command, write_file,
 }
 import system { FakeDisk }
 import ./main
+import ./model { Layer, World, random_world }
 
 // `won` is safe to promote, `x` and `y` clash, and `live` is running on the loser `lost`.
 const declared = `
@@ -104,4 +106,75 @@ test "an edit made after the plan stops the cleanup before the defaults change"
   }) fails io.Error { reason: :changed, .. }
 
   expect Fs.files == expected
+}
+
+fn clean_up(edit disk: FakeDisk) {
+  with Fs, Disk, FileInfo, FileControl = edit disk {
+    store.change("p", (edit session) => carry_out(edit session, Plan(session.product)))
+  }
+}
+
+// Returns the bytes that the group gets at each path, going by the register and files on the disk.
+fn seen_on(edit disk: FakeDisk, name: Str) -> Layer {
+  with Fs, Disk, FileInfo, FileControl = edit disk {
+    product = store.read_snapshot("p").product
+    group = product.variants.find_where(variant => variant.name == name)
+    Map.of(product.view(group), asset => {
+      folder = if asset.source is none { "" } else { "variants/" }
+      (asset.path, Fs.files["p/{folder}{product.name_of(asset.source)}/{asset.path}"].utf8_lossy())
+    })
+  }
+}
+
+fn expect_recovery(edit disk: FakeDisk, world: World) {
+  for group in world.running_groups() { expect seen_on(edit disk, group) == world.sees(group) }
+
+  // One promotion can make room for another, so it takes as many runs as it would have anyway.
+  var expected = copy world
+  while expected.cleaned() != expected {
+    clean_up(edit disk)
+    expected = expected.cleaned()
+  }
+
+  disk.restart(0)
+  saved = disk.files.swap_remove("p/experiments.json") else panic("a cleanup keeps the register")
+  expect register.parse(saved) == register.parse(expected.register_text())
+  expect disk.files == expected.files()
+}
+
+fn swaps_file_and_folder(world: World) -> Bool {
+  before = world.defaults.keys()
+  after = world.cleaned().defaults.keys()
+  before.has("d") != after.has("d") and (before + after).any(path => path.starts_with("d/"))
+}
+
+test "a random cleanup can be cut short at any change, even as a file and a folder swap" {
+  set_time_limit(120s)
+  var rng = random.new(4)
+  for round in 0..16 {
+    var world = random_world(edit rng)
+    while world.running_groups().is_empty()
+        or world.cleaned().defaults == world.defaults
+        or (round % 2 == 0 and not swaps_file_and_folder(world)) {
+      world = random_world(edit rng)
+    }
+
+    var uninterrupted = world.disk()
+    clean_up(edit uninterrupted)
+    for change in 0..uninterrupted.changes_tried {
+      var failing = world.disk()
+      failing.failing_changes = [change]
+      clean_up(edit failing) catch _ {}
+      expect_recovery(edit failing, world)
+
+      // Each seed loses a different part of what wasn't synced.
+      for seed in 0..10 {
+        var unplugged = world.disk()
+        unplugged.power_loss_after = change
+        clean_up(edit unplugged) catch _ {}
+        unplugged.restart(seed)
+        expect_recovery(edit unplugged, world)
+      }
+    }
+  }
 }
