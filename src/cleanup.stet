@@ -31,7 +31,15 @@ fn promote(session: Session, plan: Plan) {
   promoted = plan.promoted_paths().map(path => "{default_name}/{path}")
   folders = folders_above(promoted).keys().sorted()
   for path in reverse folders {
-    if path != default_name { _ = folder.remove_folder_if_empty(path, durable: false) }
+    if path == default_name { continue }
+
+    // A hidden path comes from the register, so it may be one that this disk can't have.
+    _ = folder.remove_folder_if_empty(
+      path,
+      durable: false,
+    ) catch io.Error { reason: :invalid, .. } {
+      false
+    }
   }
 
   for path in folders_above(copies.keys()) { folder.make_folders(path, durable: false) }

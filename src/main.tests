@@ -323,6 +323,15 @@ test "a file can take a folder's place, and a folder a file's" with scenarios {
   })
 }
 
+test "hiding a path that no disk could hold doesn't stop a promotion halfway" with scenarios {
+  with_product([], () => {
+    hides = json.encode([Text("legal.txt"), "{"n".repeat(300)}/x"])
+    write_register([finished("a", "short")], "\"short\": \{\"hides\": {hides}}")
+    expect lines_of("apply p").last() == "Done: 1 winner promoted, 0 held back, 1 variant retired."
+    expect read_file("p/default/legal.txt") is none and read_file("p/default/title.txt") == "Join"
+  })
+}
+
 test "a choice settles a clash, and the rest of the other winner is promoted too" with scenarios {
   with_product([finished("a", "bold"), finished("b", "long")], () => {
     expect run_command("choose p title.txt c") == refusal(`there's no finished experiment "c"`)
