@@ -108,6 +108,21 @@ test "an edit made after the plan stops the cleanup before the defaults change"
   expect Fs.files == expected
 }
 
+test "an edit to the register isn't overwritten, however late it comes"
+    with Fs, Disk, FileInfo, FileControl = FakeDisk.new() {
+  for (path, contents) in assets { Fs.files["p/{path}"] = copy contents.bytes }
+  Fs.files["p/experiments.json"] = copy declared.bytes
+  edited = declared.replace(`["live"]`, `["live", "won"]`)
+  expect store.change("p", (edit session) => {
+    plan = Plan(session.product)
+    promote(session, plan)
+    Fs.files["p/experiments.json"] = copy edited.bytes
+    session.save_register(amendments.after_promotions(session.register, session.product, plan))
+  }) fails io.Error { reason: :changed, .. }
+
+  expect Fs.files["p/experiments.json"] == edited.bytes
+}
+
 fn clean_up(edit disk: FakeDisk) {
   with Fs, Disk, FileInfo, FileControl = edit disk {
     store.change("p", (edit session) => carry_out(edit session, Plan(session.product)))

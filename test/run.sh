@@ -56,3 +56,46 @@ diff -r before/variants/short p/default
 [ -n "$(find p/default/title.txt -perm 640)" ]
 [ "$(ls -A p | tr '\n' ' ')" = 'default experiments.json variants ' ]
 [ -z "$(ls -A p/variants)" ]
+
+# A choice can name a file that isn't UTF-8, and is still about that file once it has been saved.
+rm -rf p
+mkdir -p p/default p/variants/a p/variants/b
+printf 'A' > "p/variants/a/$not_utf8"
+printf 'B' > "p/variants/b/$not_utf8"
+chmod 600 "p/variants/b/$not_utf8"
+cat > p/experiments.json <<'END'
+{
+  "variants": {"a": {}, "b": {}},
+  "experiments": {
+    "one": {"status": "finished", "groups": ["a"], "winner": "a"},
+    "two": {"status": "finished", "groups": ["b"], "winner": "b"}
+  }
+}
+END
+"$PROGRAM" choose p "$not_utf8" two > out
+(umask 022 && "$PROGRAM" apply p > out)
+[ "$(cat "p/default/$not_utf8")" = B ]
+
+# A new default gets the usual mode, and not the variant's.
+[ -n "$(find "p/default/$not_utf8" -perm 644)" ]
+
+# Hiding needs no variants folder. It only removes files, even if it names a folder, a path below a
+# file or one that's too long for the disk.
+rm -rf p
+mkdir -p p/default/img p/default/old
+touch p/default/title.txt p/default/img/hero.svg p/default/old/banner.txt
+cat > p/experiments.json <<END
+{
+  "variants": {"a": {"hides": ["old/banner.txt", "img", "title.txt/x/y", "$(printf '%0300d' 0)/x"]}},
+  "experiments": {"one": {"status": "finished", "groups": ["a"], "winner": "a"}}
+}
+END
+"$PROGRAM" apply p > out
+[ "$(cd p/default && find . | LC_ALL=C sort | tr '\n' ' ')" = '. ./img ./img/hero.svg ./title.txt ' ]
+
+# A report that can't be printed has an exit code of its own.
+if [ -w /dev/full ]; then
+  code=0
+  "$PROGRAM" apply p > /dev/full 2> err || code=$?
+  [ "$code" = 3 ]
+fi
