@@ -1,7 +1,12 @@
 // Paths such as signup/img/hero.svg, which are relative to the defaults or to a variant's folder.
+import ./terms { lies_below }
 
 // Returns every folder that holds one of these paths, at any depth.
 pub fn folders_above(paths: [Text]) -> Set<Text> {
+  claim every folder: Text {
+    result.has(folder) == any path in paths { lies_below(path, folder) }
+  }
+
   var folders = Set<Text>()
   for path in paths {
     for at, byte in path.bytes {
@@ -13,6 +18,8 @@ pub fn folders_above(paths: [Text]) -> Set<Text> {
 }
 
 pub fn is_below(path: Str, folder: Str) -> Bool {
+  claim result == lies_below(path, folder)
+
   path.strip_prefix(folder) is some(rest) and rest.starts_with("/")
 }
 

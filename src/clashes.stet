@@ -2,9 +2,12 @@
 // want a file and a folder of the same name, which a group can see but no one folder can hold.
 import ./asset_paths { is_below }
 import ./product { Product }
+import ./terms { conflict_at, has_folder, lies_below, misfit_at }
 import ./winners { Winner }
 
 pub fn disagree(one: Winner, other: Winner, path: Str) -> Bool {
+  claim result == conflict_at(one.wishes, other.wishes, path)
+
   if one.wishes.get(path) is some(wish) and other.wishes.get(path) is some(rival_wish) {
     if wish != rival_wish { return true }
   }
@@ -19,8 +22,15 @@ pub spec fn differ(one: Winner, other: Winner) -> Bool {
   }
 }
 
+pub spec fn has_rival_at(winner: Winner, winners: [Winner], path: Str) -> Bool {
+  any other in winners {
+    other.experiment != winner.experiment and conflict_at(winner.wishes, other.wishes, path)
+  }
+}
+
 // Returns the paths at which this winner disagrees with another.
 pub fn find_clashes(winner: Winner, winners: [Winner]) -> List<Text> {
+  claim every path: Text { result.has(path) == has_rival_at(winner, winners, path) }
   claim every other in winners {
     if other.experiment != winner.experiment and differ(winner, other) { not result.is_empty() }
   }
@@ -39,8 +49,15 @@ pub fn concessions(chosen: Winner, other: Winner, path: Str) -> List<Text> {
 }
 
 // Returns the paths that this winner alone would make both a file and a folder in the defaults.
-// `default_folders` has every folder that holds a default file.
 pub fn find_misfits(product: Product, default_folders: Set<Text>, winner: Winner) -> List<Text> {
+  proved require every folder: Text {
+    default_folders.has(folder) == any path, _ in product.defaults { lies_below(path, folder) }
+  }
+
+  claim every path: Text {
+    result.has(path) == misfit_at(product.defaults, winner.wishes, path)
+  }
+
   winner.paths().filter(path => {
     if not is_file_after(product, winner, path) { return false }
     if winner.folders.has(path) { return true }

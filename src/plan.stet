@@ -1,10 +1,13 @@
 // Decides what a cleanup does.
+part proofs/plan
+
 import ./asset_paths { folders_above }
 import ./clashes { differ, find_clashes, find_misfits }
-import ./product { Entries, Group, Product }
+import ./product { Entries, Files, Group, Product }
 import ./retirement { Fate, find_fates }
 import ./terms {
-  default_after, default_before, seen_after, seen_before, stays_whole, whole_keeps_overrides,
+  default_after, default_before, conflict_at, has_file, is_file_with, lies_below, misfit_at,
+  seen_after, seen_before, stays_whole, whole_keeps_overrides,
 }
 import ./winners { Block, Winner, find_blocks, find_winners, is_winner_of, would_disturb }
 
@@ -12,7 +15,49 @@ import ./winners { Block, Winner, find_blocks, find_winners, is_winner_of, would
 pub data Verdict { winner: Winner, blocks: List<Block>, clashes: List<Text>, misfits: List<Text> }
 
 pub fn Verdict.is_safe(self) -> Bool {
+  // The other claims call this, so they'd still hold if it let no winner through.
+  claim result == (@blocks.size + @clashes.size + @misfits.size == 0)
+
   @blocks.is_empty() and @clashes.is_empty() and @misfits.is_empty()
+}
+
+spec fn has_rival_among(verdicts: [Verdict], winner: Winner, path: Str) -> Bool {
+  any other in verdicts {
+    other.winner.experiment != winner.experiment
+      and conflict_at(winner.wishes, other.winner.wishes, path)
+  }
+}
+
+// Whether each of the register's winners has a verdict, which lists just what really stands in its
+// way. So a winner that nothing stands in the way of is safe.
+pub spec fn are_verdicts_on(product: Product, verdicts: [Verdict]) -> Bool {
+  (every at, experiment in product.experiments {
+    if experiment.stage is :finished(_, _) {
+      any verdict in verdicts { verdict.winner.experiment == at }
+    }
+  })
+    and every verdict in verdicts {
+      is_winner_of(product, verdict.winner)
+        and verdict.blocks.is_empty() == not would_disturb(product, verdict.winner)
+        and (every path: Text {
+          verdict.clashes.has(path) == has_rival_among(verdicts, verdict.winner, path)
+        })
+        and every path: Text {
+          verdict.misfits.has(path) == misfit_at(product.defaults, verdict.winner.wishes, path)
+        }
+    }
+}
+
+spec fn is_asked_for(verdicts: [Verdict], changes: Entries) -> Bool {
+  every path, change in changes {
+    any verdict in verdicts {
+      verdict.is_safe() and verdict.winner.wishes.get(path) == change
+    }
+  }
+}
+
+spec fn is_granted(defaults: Files, changes: Entries, winner: Winner) -> Bool {
+  every path, wish in winner.wishes { default_after(defaults, changes, path) == wish }
 }
 
 pub type Plan {
@@ -34,13 +79,7 @@ pub fn Plan.new(product: Product) -> Plan {
     }
   }
 
-  // The verdicts are about the register's winners, and none is missing.
-  claim every verdict in result.verdicts { is_winner_of(product, verdict.winner) }
-  claim every at, experiment in product.experiments {
-    if experiment.stage is :finished(_, _) {
-      any verdict in result.verdicts { verdict.winner.experiment == at }
-    }
-  }
+  claim are_verdicts_on(product, result.verdicts)
 
   // Winners that want different things at one path both wait.
   claim every one in result.verdicts {
@@ -51,40 +90,22 @@ pub fn Plan.new(product: Product) -> Plan {
     }
   }
 
-  // A winner is only said to be blocked if a running group would see its promotion.
-  claim every verdict in result.verdicts {
-    verdict.blocks.is_empty() == not would_disturb(product, verdict.winner)
-  }
+  // Together, the promoted winners never make one name both a file and a folder.
+  claim every path: Text { not misfit_at(product.defaults, result.changes, path) }
 
   // No winning work is lost: it's all in the defaults afterward, or its variants all stay.
   claim every verdict in result.verdicts {
     if verdict.is_safe() {
-      every path, wish in verdict.winner.wishes {
-        default_after(product.defaults, result.changes, path) == wish
-      }
+      is_granted(product.defaults, result.changes, verdict.winner)
     } else {
       stays_whole(product.variants, result.fates, verdict.winner.group)
     }
   }
 
   // The defaults only change as a promoted winner asks.
-  claim every path, change in result.changes {
-    any verdict in result.verdicts {
-      verdict.is_safe() and verdict.winner.wishes.get(path) == change
-    }
-  }
+  claim is_asked_for(result.verdicts, result.changes)
 
-  winners = find_winners(product)
-  default_folders = folders_above(product.defaults.keys())
-
-  // A blocked winner still counts as a rival, or the first to be free would win with nobody asked.
-  verdicts = winners.map(winner => Verdict {
-    winner,
-    blocks: find_blocks(product, winner),
-    clashes: find_clashes(winner, winners),
-    misfits: find_misfits(product, default_folders, winner),
-  })
-
+  verdicts = find_verdicts(product)
   waiting = verdicts.filter(verdict => not verdict.is_safe()).map(verdict => verdict.winner)
   fates = find_fates(product, waiting)
   prove every group: Group {
@@ -98,7 +119,31 @@ pub fn Plan.new(product: Product) -> Plan {
     whole_keeps_overrides(product.variants, fates, group)
   }
 
-  Plan { verdicts, changes: safe_changes(product, verdicts), fates }
+  changes = safe_changes(product, verdicts)
+  prove every verdict in verdicts {
+    if verdict.is_safe() { is_granted(product.defaults, changes, verdict.winner) }
+  }
+
+  prove every path: Text { not misfit_at(product.defaults, changes, path) } by {
+    promotions_fit(product, verdicts, changes, path)
+  }
+
+  Plan { verdicts, changes, fates }
+}
+
+fn find_verdicts(product: Product) -> List<Verdict> {
+  claim are_verdicts_on(product, result)
+
+  winners = find_winners(product)
+  default_folders = folders_above(product.defaults.keys())
+
+  // A blocked winner still counts as a rival, or the first to be free would win with nobody asked.
+  winners.map(winner => Verdict {
+    winner,
+    blocks: find_blocks(product, winner),
+    clashes: find_clashes(winner, winners),
+    misfits: find_misfits(product, default_folders, winner),
+  })
 }
 
 fn safe_changes(product: Product, verdicts: [Verdict]) -> Entries {

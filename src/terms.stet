@@ -54,6 +54,42 @@ pub spec fn seen_after(
     else default_after(product.defaults, changes, path)
 }
 
+pub spec fn lies_below(path: Str, folder: Str) -> Bool {
+  path.size > folder.size and path.bytes[..folder.size] == folder.bytes and path[folder.size] == '/'
+}
+
+pub spec fn has_file(entries: Entries, path: Str) -> Bool { entries.get(path) is some(:file(_)) }
+
+pub spec fn has_folder(entries: Entries, path: Str) -> Bool {
+  any below, entry in entries { entry is :file(_) and lies_below(below, path) }
+}
+
+// Whether the two want different things at this path: other bytes, a file and none, or a file and
+// a folder.
+pub spec fn conflict_at(one: Entries, other: Entries, path: Str) -> Bool {
+  opaque
+
+  (one.has(path) and other.has(path) and one.get(path) != other.get(path))
+    or (has_file(one, path) and has_folder(other, path))
+    or (has_folder(one, path) and has_file(other, path))
+}
+
+pub spec fn is_file_with(defaults: Files, changes: Entries, path: Str) -> Bool {
+  default_after(defaults, changes, path) is :file(_)
+}
+
+// Whether these changes would leave a file at this path and another below it, one of them their
+// own.
+pub spec fn misfit_at(defaults: Files, changes: Entries, path: Str) -> Bool {
+  opaque
+
+  is_file_with(defaults, changes, path) and any below: Text {
+    lies_below(below, path)
+      and is_file_with(defaults, changes, below)
+      and (changes.has(path) or changes.has(below))
+  }
+}
+
 pub spec fn stays(fates: [Fate], at: Int) -> Bool {
   fates.get(at) is some(fate) and fate is not :retired
 }

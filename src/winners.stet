@@ -1,19 +1,24 @@
 // The winners of finished experiments, and the running groups that each would disturb.
 import ./asset_paths { folders_above }
 import ./product { Entries, Group, Product }
-import ./terms { default_before, override_at, shows_through }
+import ./terms { default_before, has_folder, override_at, shows_through }
 
-pub data Winner {
-  experiment: Size,
-  group: Group,
-  wishes: Entries,     // What it needs the defaults to become, including what it inherits.
-  folders: Set<Text>,  // The folders that its files are in.
+pub type Winner {
+  pub readonly experiment: Size,
+  pub readonly group: Group,
+  pub readonly wishes: Entries,  // What it needs the defaults to become, with what it inherits.
+  pub readonly folders: Set<Text>,
 }
+  claim every path: Text { @folders.has(path) == has_folder(@wishes, path) }
 
 pub fn Winner.wants_file(self, path: Str) -> Bool { @wishes.get(path) is some(:file(_)) }
 
 // Returns every path at which it wants a file, a folder or nothing.
 pub fn Winner.paths(self) -> List<Text> {
+  claim every path: Text {
+    result.has(path) == (@wishes.has(path) or @folders.has(path))
+  }
+
   @wishes.keys() + @folders.keys().filter(path => not @wishes.has(path))
 }
 
