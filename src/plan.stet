@@ -4,10 +4,10 @@ part proofs/plan
 import ./asset_paths { folders_above }
 import ./clashes { differ, find_clashes, find_misfits }
 import ./product { Entries, Files, Group, Product }
-import ./retirement { Fate, find_fates }
+import ./retirement { Fate, are_justified, find_fates }
 import ./terms {
-  default_after, default_before, conflict_at, has_file, is_file_with, lies_below, misfit_at,
-  seen_after, seen_before, stays_whole, whole_keeps_overrides,
+  bases_stay, default_after, default_before, conflict_at, has_file, is_file_with, lies_below,
+  misfit_at, seen_after, seen_before, stays_whole, whole_keeps_overrides,
 }
 import ./winners { Block, Winner, find_blocks, find_winners, is_winner_of, would_disturb }
 
@@ -60,6 +60,10 @@ spec fn is_granted(defaults: Files, changes: Entries, winner: Winner) -> Bool {
   every path, wish in winner.wishes { default_after(defaults, changes, path) == wish }
 }
 
+spec fn held_back(verdicts: [Verdict]) -> [Winner] {
+  verdicts.filter(verdict => not verdict.is_safe()).map(verdict => verdict.winner)
+}
+
 pub type Plan {
   pub readonly verdicts: List<Verdict>,
   pub readonly changes: Entries,   // What to write to the defaults, and what to remove from them.
@@ -104,6 +108,10 @@ pub fn Plan.new(product: Product) -> Plan {
 
   // The defaults only change as a promoted winner asks.
   claim is_asked_for(result.verdicts, result.changes)
+
+  // Every variant that can go does, and each one that stays keeps its base.
+  claim are_justified(product, held_back(result.verdicts), result.fates)
+  claim bases_stay(product.variants, result.fates, 0)
 
   verdicts = find_verdicts(product)
   waiting = verdicts.filter(verdict => not verdict.is_safe()).map(verdict => verdict.winner)
