@@ -85,16 +85,13 @@ fn choose(folder: Path, path: Str, name: Str) -> Text {
 fn show(folder: Path, name: Str, options: ShowOptions) -> Text {
   claim never uses files except [files.read, io.Folder.lock]
 
-  snapshot = store.read_snapshot(folder)
-  group = find_group(snapshot.product, name)
-  if not options.after { return report.view(snapshot.product, group) }
+  product = store.read_snapshot(folder).product
+  group = find_group(product, name)
+  if not options.after { return report.view(product, product.view(group)) }
 
-  plan = Plan(snapshot.product)
-  if group is some(at) and plan.fates[at] is :retired {
-    fail Refused { message: "the cleanup would retire \"{name}\"" }
-  }
-
-  report.view(plan.outcome(snapshot.product), group)
+  assets = Plan(product).view_after(product, group)
+    else fail Refused { message: "the cleanup would retire \"{name}\"" }
+  report.view(product, assets)
 }
 
 fn find_group(product: Product, name: Str) -> Group {

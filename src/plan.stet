@@ -3,11 +3,11 @@ part proofs/plan
 
 import ./asset_paths { folders_above }
 import ./clashes { differ, find_clashes, find_misfits }
-import ./product { Entries, Files, Group, Product }
+import ./product { Asset, Entries, Files, Group, Product, listed_at, overlay }
 import ./retirement { Fate, are_justified, find_fates }
 import ./terms {
-  bases_stay, default_after, default_before, conflict_at, has_file, is_file_with, lies_below,
-  misfit_at, seen_after, seen_before, stays_whole, whole_keeps_overrides,
+  bases_stay, default_after, default_before, conflict_at, group_stays, has_file, is_file_with,
+  lies_below, misfit_at, seen_after, seen_before, stays_whole, whole_keeps_overrides,
 }
 import ./winners { Block, Winner, find_blocks, find_winners, is_winner_of, would_disturb }
 
@@ -70,18 +70,22 @@ pub type Plan {
   pub readonly fates: List<Fate>,  // One for each of the product's variants.
 }
 
-pub fn Plan.new(product: Product) -> Plan {
-  // Every running group sees the same at every path, and keeps every variant that it's built on.
-  claim every experiment in product.experiments {
+// Whether every running group sees the same at every path, and keeps every variant that it's built
+// on.
+pub spec fn Plan.spares_running_groups(self, product: Product) -> Bool {
+  every experiment in product.experiments {
     if experiment.stage is :running {
       every group in experiment.groups {
-        stays_whole(product.variants, result.fates, group) and every path: Text {
-          seen_after(product, result.changes, result.fates, group, path)
-            == seen_before(product, group, path)
+        stays_whole(product.variants, @fates, group) and every path: Text {
+          seen_after(product, @changes, @fates, group, path) == seen_before(product, group, path)
         }
       }
     }
   }
+}
+
+pub fn Plan.new(product: Product) -> Plan {
+  claim result.spares_running_groups(product)
 
   claim are_verdicts_on(product, result.verdicts)
 
@@ -188,12 +192,36 @@ pub fn Plan.promoted_paths(self) -> List<Text> {
 // Returns the product with the defaults that the cleanup would leave. Retired variants are still
 // in it, so that every group keeps its position.
 pub fn Plan.outcome(self, take product: Product) -> Product {
-  for path, change in @changes {
-    match change {
-      :file(digest) => product.defaults[path] = digest
-      :hidden => _ = product.defaults.swap_remove(path)
+  claim identical(result, Product { ..old product, defaults: result.defaults })
+  claim every path: Text {
+    default_before(result.defaults, path) == default_after((old product).defaults, @changes, path)
+  }
+
+  claim every group: Group {
+    if stays_whole((old product).variants, @fates, group) {
+      every path: Text {
+        seen_before(result, group, path) == seen_after(old product, @changes, @fates, group, path)
+      }
+    }
+  } by {
+    whole_keeps_overrides((old product).variants, @fates, group)
+  }
+
+  product.defaults = overlay(take product.defaults, @changes)
+  product
+}
+
+// Returns every file that the group would see after the cleanup, or none if that retires it.
+pub fn Plan.view_after(self, product: Product, group: Group) -> List<Asset>? {
+  proved require @fates.size == product.variants.size and bases_stay(product.variants, @fates, 0)
+  claim (result is not none) == group_stays(@fates, group)
+  claim if result is some(assets) {
+    every path: Text {
+      listed_at(assets, path) == seen_after(product, @changes, @fates, group, path)
     }
   }
 
-  product
+  if group is some(at) and @fates[at] is :retired { return none }
+  proof terms.staying_is_whole(product, @fates, group)
+  @outcome(product).view(group)
 }

@@ -1,6 +1,6 @@
 // A product's assets and experiments as plain values, and what each test group sees of them.
 import ./register { Register, default_name }
-import ./terms { override_at }
+import ./terms { default_after, default_before, override_at, seen_before }
 
 // Files are compared by the SHA-256 of their bytes, so that pictures needn't be held in memory.
 pub type Digest = [u8; 32]
@@ -81,8 +81,18 @@ pub fn Product.name_of(self, group: Group) -> Str {
 
 // Returns the group's own variant, then that one's base, and so on.
 pub fn Product.lineage(self, group: Group) -> List<Size> {
+  claim result.first() == group
+  claim every step, at in result {
+    at < @variants.size and @variants[at].base == result.get(step + 1)
+  }
+
   var lineage = List<Size>(), next = group
   while next is some(at) {
+    invariant (lineage.first() else next) == group
+    invariant every step, done in lineage {
+      done < @variants.size and @variants[done].base == (lineage.get(step + 1) else next)
+    }
+
     lineage.push(at)
     next = @variants[at].base
   }
@@ -130,19 +140,101 @@ pub fn Product.default_entry(self, path: Str) -> Entry {
   if @defaults.get(path) is some(digest) { :file(digest) } else { :hidden }
 }
 
+// Returns the files with these added, replaced or hidden.
+pub fn overlay(take files: Files, entries: Entries) -> Files {
+  claim every path: Text {
+    default_before(result, path) == default_after(old files, entries, path)
+  }
+
+  claim result.size
+    == (old files).size
+      - entries.count((path, _) => (old files).has(path))
+      + entries.count((_, entry) => entry is :file(_))
+
+  spec var done = 0
+  for path, entry in entries {
+    invariant done == entries.size - _rest.size()
+    invariant every own: Text {
+      files.get(own)
+        == if _rest.has(own) or not entries.has(own) {
+          (old files).get(own)
+        } else if entries[own] is :file(digest) {
+          digest
+        } else {
+          none
+        }
+    }
+
+    invariant files.size
+      == (old files).size
+        - entries.entry_list()[..done].count(each_entry => (old files).has(each_entry.key))
+        + entries.entry_list()[..done].count(each_entry => each_entry.value is :file(_))
+
+    spec done += 1
+    match entry {
+      :file(digest) => files[path] = digest
+      :hidden => _ = files.swap_remove(path)
+    }
+  }
+
+  files
+}
+
 // Returns the size of the group's `view`, without going through the defaults.
 pub fn Product.file_count(self, group: Group) -> Int {
+  claim if overlay(@defaults, @overrides(group)) returns seen {
+    result == seen.size
+      and every path: Text { default_before(seen, path) == seen_before(self, group, path) }
+  }
+
   overrides = @overrides(group)
   covered = overrides.count((path, _) => @defaults.has(path))
   @defaults.size - covered + overrides.count((_, entry) => entry is :file(_))
 }
 
+spec fn Product.holds(self, asset: Asset) -> Bool {
+  if asset.source is some(at) {
+    @variants.get(at) is some(variant) and variant.entries.get(asset.path) == :file(asset.digest)
+  } else {
+    @defaults.get(asset.path) == asset.digest
+  }
+}
+
+// What a list of assets says is at this path.
+pub spec fn listed_at(assets: [Asset], path: Str) -> Entry {
+  if assets.first_where(asset => asset.path == path) is some(asset) {
+    :file(asset.digest)
+  } else {
+    :hidden
+  }
+}
+
 // Returns every file that the group sees, in order of their paths.
 pub fn Product.view(self, group: Group) -> List<Asset> {
+  claim every path: Text { listed_at(result, path) == seen_before(self, group, path) }
+  claim result.all_distinct(asset => asset.path) and every asset in result { @holds(asset) }
+
   var assets = Map<Text, Asset>()
   for path, digest in @defaults { assets[path] = Asset { path, digest, source: none } }
-  for at in reverse @lineage(group) {
-    for path, entry in @variants[at].entries {
+  prove every path: Text { entry_of(assets, path) == default_before(@defaults, path) }
+  lineage = @lineage(group)
+  for step, at in reverse lineage {
+    invariant every path, asset in assets { asset.path == path and @holds(asset) }
+    invariant every path: Text {
+      entry_of(assets, path) == seen_before(self, lineage.get(step), path)
+    }
+
+    entries = @variants[at].entries
+    for path, entry in entries {
+      invariant every own, asset in assets { asset.path == own and @holds(asset) }
+      invariant every own: Text {
+        entry_of(assets, own) == seen_before(
+          self,
+          if entries.has(own) and not _rest.has(own) { at } else { @variants[at].base },
+          own,
+        )
+      }
+
       match entry {
         :file(digest) => assets[path] = Asset { path, digest, source: at }
         :hidden => _ = assets.swap_remove(path)
@@ -151,4 +243,8 @@ pub fn Product.view(self, group: Group) -> List<Asset> {
   }
 
   assets.values().sorted_by(asset => asset.path[..])
+}
+
+spec fn entry_of(assets: Map<Text, Asset>, path: Str) -> Entry {
+  if assets.get(path) is some(asset) { :file(asset.digest) } else { :hidden }
 }

@@ -2,8 +2,9 @@
 import codec
 import printf
 import ./plan { Plan, Verdict }
-import ./product { Digest, Group, Product }
+import ./product { Asset, Digest, Group, Product }
 import ./retirement { Fate }
+import ./terms { seen_before }
 import ./winners { Winner }
 
 // A reason for holding a winner back names this many paths, and counts the rest.
@@ -11,11 +12,13 @@ const named_paths = 3
 
 // `clearing` has the variants that an interrupted cleanup retired, but didn't remove.
 pub fn cleanup(product: Product, plan: Plan, clearing: [Text]) -> Text {
+  proved require plan.spares_running_groups(product)
+
   section("Safe promotions", promotions(product, plan))
     + section("Clashing winners", clashes(product, plan))
     + section("Held back", held_back(product, plan))
     + section("Variants", variants(product, plan, clearing))
-    + section("Running groups afterward", running_groups(plan.outcome(product)))
+    + section("Running groups afterward", running_groups(product, plan))
 }
 
 pub fn totals(plan: Plan, clearing: [Text]) -> Text {
@@ -125,18 +128,29 @@ fn fate_line(product: Product, name: Str, fate: Fate) -> Text {
   }
 }
 
-fn running_groups(outcome: Product) -> List<Text> {
+fn running_groups(product: Product, plan: Plan) -> List<Text> {
+  proved require plan.spares_running_groups(product)
+
+  outcome = plan.outcome(product)
   var lines = List<Text>()
-  for experiment in outcome.experiments {
+  for experiment in product.experiments {
     if experiment.stage is not :running { continue }
     for group in experiment.groups {
-      layers = outcome.lineage(group).map(at => outcome.name_of(at)) + [outcome.name_of(none)]
-      files = outcome.file_count(group).with_noun("file", "files")
-      lines.push("{experiment.name}: {layers.join(" on ")} sees the same {files}")
+      lines.push("{experiment.name}: {sees_the_same(product, outcome, group)}")
     }
   }
 
   lines
+}
+
+// The two views are compared by the proof, so the report needn't go through every group's files.
+fn sees_the_same(product: Product, outcome: Product, group: Group) -> Text {
+  proved require every path: Text {
+    seen_before(outcome, group, path) == seen_before(product, group, path)
+  }
+
+  layers = product.lineage(group).map(at => product.name_of(at)) + [product.name_of(none)]
+  "{layers.join(" on ")} sees the same {outcome.file_count(group).with_noun("file", "files")}"
 }
 
 fn title(product: Product, winner: Winner) -> Text {
@@ -148,8 +162,8 @@ pub fn choice(path: Str, experiment: Str) -> Text {
 }
 
 // Lists the files that a group sees, each with the start of its SHA-256 and where it comes from.
-pub fn view(product: Product, group: Group) -> Text {
-  lines = product.view(group).map(asset => {
+pub fn view(product: Product, assets: [Asset]) -> Text {
+  lines = assets.map(asset => {
     "{short_hex(asset.digest)}  {asset.path}  (from {product.name_of(asset.source)})"
   })
 
