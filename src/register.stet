@@ -33,9 +33,55 @@ pub Experiment is Json { omits_defaults = true }
 
 pub data Invalid { message: Text }
 
+// Whether `parse` accepts this register.
+pub spec fn Register.is_valid(self) -> Bool {
+  (every name, variant in @variants { @is_valid_variant(name, variant) })
+    and (every _, experiment in @experiments { @is_valid_experiment(experiment) })
+    and (every name in @clearing { is_file_name(name) and not @variants.has(name) })
+    and any order: List<Text> { @has_bases_first_in(order) }
+}
+
+spec fn Register.is_valid_variant(self, name: Str, variant: Variant) -> Bool {
+  name != default_name
+    and is_file_name(name)
+    and (variant.base is not some(base) or @variants.has(base))
+    and every path in variant.hides { is_asset_path(path) }
+}
+
+spec fn Register.is_valid_experiment(self, experiment: Experiment) -> Bool {
+  experiment.groups.size > 0
+    and (every group in experiment.groups { group == default_name or @variants.has(group) })
+    and if experiment.status is :finished {
+      experiment.winner is some(winner)
+        and (winner == default_name or experiment.groups.has(winner))
+    } else {
+      experiment.winner is none and experiment.leave_out.size == 0
+    }
+}
+
+// There's only such an order if no variant is built on itself.
+pub spec fn Register.has_bases_first_in(self, order: [Text]) -> Bool {
+  every name, variant in @variants {
+    order.has(name) and (variant.base is not some(base) or place(order, base) < place(order, name))
+  }
+}
+
+spec fn place(order: [Text], name: Str) -> Int {
+  order.find_where(listed => listed == name) else order.size
+}
+
 // Unknown fields are refused, because a misspelled "base" would let a needed variant be retired.
 pub fn parse(source: [u8]) -> Register {
+  claim if succeeds { result.is_valid() }
+
   register = json.decode_strict<Register>(source) catch e { fail Invalid { message: "{e}" } }
+  check(register)
+  register
+}
+
+fn check(register: Register) {
+  claim succeeds == register.is_valid()
+
   for name, variant in register.variants {
     if register.variant_problem(name, variant) is some(problem) {
       fail Invalid { message: "variant \"{name}\" {problem}" }
@@ -55,17 +101,50 @@ pub fn parse(source: [u8]) -> Register {
   }
 
   _ = register.bases_first()
-  register
 }
 
-pub fn Register.text(self) -> Text { json.pretty(json.encode(self)) + "\n" }
+// Returns text that `parse` reads as this register, if it's valid.
+pub fn Register.text(self) -> Text {
+  text = json.pretty(json.encode(self)) + "\n"
+
+  // No proof covers the strict reading of indented JSON, and a bad register would stop every
+  // command.
+  read_back = json.decode_strict<Register>(text) catch _ {
+    panic("the register's JSON is unreadable")
+  }
+
+  if read_back != self { panic("the register's JSON reads back differently") }
+  text
+}
 
 // Returns the variants' names, each after that of its base.
 pub fn Register.bases_first(self) -> List<Text> {
+  claim if succeeds {
+    @has_bases_first_in(result) and result.all_distinct(name => name)
+  }
+
+  claim every order: List<Text> {
+    if @has_bases_first_in(order) { succeeds }
+  }
+
   var ordered = Set<Text>()
   for start, _ in @variants {
+    invariant every name, _ in @variants { _rest.has(name) or ordered.has(name) }
+    invariant @follow_their_bases(ordered.keys())
+
     var chain = Set<Text>(), next: Text? = start
     while next is some(name) and not ordered.has(name) {
+      invariant (chain.keys().first() else next) == start
+      invariant every at, link in chain.keys() {
+        not ordered.has(link) and @base_of(link) == (chain.keys().get(at + 1) else next)
+      }
+
+      invariant every order: List<Text> {
+        if @has_bases_first_in(order) and next is some(last) {
+          every link in chain { place(order, last) < place(order, link) }
+        }
+      }
+
       if chain.has(name) {
         fail Invalid { message: "variant \"{name}\" is built on itself" }
       }
@@ -74,13 +153,27 @@ pub fn Register.bases_first(self) -> List<Text> {
       next = @variants.get(name)?.base
     }
 
-    ordered.extend(chain.keys().reversed())
+    for at, link in reverse chain.keys() {
+      invariant @follow_their_bases(ordered.keys())
+      invariant every done in chain.keys()[at..] { ordered.has(done) }
+      invariant next is not some(last) or ordered.has(last)
+
+      ordered.add(link)
+    }
   }
 
   ordered.keys()
 }
 
+spec fn Register.base_of(self, name: Str) -> Text? { @variants.get(name)?.base }
+
+spec fn Register.follow_their_bases(self, names: [Text]) -> Bool {
+  every at, name in names { @base_of(name) is not some(base) or names[..at].has(base) }
+}
+
 fn Register.variant_problem(self, name: Str, variant: Variant) -> Text? {
+  claim (result is none) == @is_valid_variant(name, variant)
+
   if name == default_name { return "has the name that stands for the default assets" }
   if not is_file_name(name) { return "needs a name that one folder can have" }
   if variant.base is some(base) and not @variants.has(base) {
@@ -92,6 +185,8 @@ fn Register.variant_problem(self, name: Str, variant: Variant) -> Text? {
 }
 
 fn Register.experiment_problem(self, experiment: Experiment) -> Text? {
+  claim (result is none) == @is_valid_experiment(experiment)
+
   if experiment.groups.is_empty() { return "has no groups" }
   for group in experiment.groups {
     if group != default_name and not @variants.has(group) {

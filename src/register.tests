@@ -32,6 +32,22 @@ test "a register reads back as it was written" {
   expect parse(source).text() == source
 }
 
+test "any names and paths can be written and read back" (
+  name: Text,
+  path: Text,
+  hides: List<Text>,
+) {
+  written = Register {
+    variants: Map.of_pairs([(name, Variant { base: path, hides })]),
+    experiments: Map.of_pairs([
+      (name, Experiment { status: :finished, groups: [name], winner: name, leave_out: [path] }),
+    ]),
+    clearing: [path],
+  }
+
+  expect json.decode_strict<Register>(written.text()) == written
+}
+
 test "bases come before the variants that are built on them" {
   register = parse(
     `{"variants": {"c": {"base": "b"}, "d": {}, "b": {"base": "a"}, "a": {}}, "experiments": {}}`
