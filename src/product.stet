@@ -27,18 +27,103 @@ fn bases_come_first(variants: [Variant]) -> Bool {
 // A file that a group sees, and the variant that it comes from.
 pub data Asset { path: Text, digest: Digest, source: Group }
 
-// `register` has to come from `register.parse`. `folders` has the files of each variant that has a
-// folder.
+// Whether this is the register's name for the group.
+pub spec fn is_named(variants: [Variant], group: Group, name: Str) -> Bool {
+  if group is some(at) {
+    variants.get(at) is some(variant) and variant.name == name
+  } else {
+    name == default_name
+  }
+}
+
+// Whether these are the register's variants, each once, and with the base that it declares.
+pub spec fn are_variants_of(declared: Register, variants: [Variant]) -> Bool {
+  variants.all_distinct(variant => variant.name)
+    and (every name, _ in declared.variants {
+      any variant in variants { variant.name == name }
+    })
+    and every variant in variants {
+      declared.variants.get(variant.name) is some(own)
+        and is_named(variants, variant.base, own.base else default_name)
+    }
+}
+
+pub spec fn is_declared_as(
+  variants: [Variant],
+  experiment: Experiment,
+  declared: register.Experiment,
+) -> Bool {
+  experiment.groups.size == declared.groups.size
+    and (every at, group in experiment.groups { is_named(variants, group, declared.groups[at]) })
+    and match experiment.stage {
+      :running => declared.status is :running
+      :promoted => declared.status is :promoted
+      :finished(group, left_out) => declared.status is :finished
+        and declared.winner is some(name)
+        and is_named(variants, group, name)
+        and every path: Text { left_out.has(path) == declared.leave_out.has(path) }
+    }
+}
+
+pub spec fn Product.is_read_from(self, declared: Register) -> Bool {
+  are_variants_of(declared, @variants)
+    and @experiments.all_distinct(experiment => experiment.name)
+    and (every name, _ in declared.experiments {
+      any experiment in @experiments { experiment.name == name }
+    })
+    and every experiment in @experiments {
+      declared.experiments.get(experiment.name) is some(own)
+        and is_declared_as(@variants, experiment, own)
+    }
+}
+
+spec fn has_own_entries(entries: Entries, hides: [Text], folder: read Files?) -> Bool {
+  every path: Text {
+    entries.get(path)
+      == if hides.has(path) {
+        :hidden
+      } else if folder is some(files) and files.get(path) is some(digest) {
+        :file(digest)
+      } else {
+        none
+      }
+  }
+}
+
+// `folders` has the files of each variant that has a folder.
 pub fn Product.new(register: Register, take defaults: Files, folders: Map<Text, Files>) -> Product {
+  proved require register.is_valid()
+  claim if succeeds {
+    result.is_read_from(register) and result.defaults == old defaults
+  }
+
+  claim if succeeds {
+    every variant in result.variants {
+      register.variants.get(variant.name) is some(declared)
+        and has_own_entries(variant.entries, declared.hides, folders.get(variant.name))
+    }
+  }
+
   var variants = List<Variant>(), groups = Map<Text, Group>()
   groups[default_name] = none
-  for name in register.bases_first() {
+  names = register.bases_first()
+  for at, name in names {
+    invariant variants.size == at
+      and every done, variant in variants { variant.name == names[done] }
+    invariant every known, group in groups { is_named(variants, group, known) }
+    invariant every variant in variants {
+      register.variants.get(variant.name) is some(own)
+        and is_named(variants, variant.base, own.base else default_name)
+        and has_own_entries(variant.entries, own.hides, folders.get(variant.name))
+    }
+
     declared = register.variants[name]
     entries = own_entries(name, declared.hides, folders.get(name))
     groups[name] = variants.size
     variants.push(Variant { name, base: groups[declared.base else default_name], entries })
   }
 
+  prove are_variants_of(register, variants)
   experiments = register.experiments.map((name, declared) => Experiment {
     name,
     groups: declared.groups.map(group => groups[group]),
@@ -56,6 +141,8 @@ pub fn Product.new(register: Register, take defaults: Files, folders: Map<Text, 
 }
 
 fn own_entries(name: Str, hides: [Text], folder: read Files?) -> Entries {
+  claim if succeeds { has_own_entries(result, hides, folder) }
+
   var entries = Entries()
   if folder is some(files) {
     for path, digest in files { entries[path] = :file(digest) }
