@@ -1,8 +1,11 @@
 // The changes that the commands make to the register.
+part proofs/amendments
+
 import ./clashes { concessions }
-import ./plan { Plan }
-import ./product { Product }
+import ./plan { Plan, Verdict, are_verdicts_on }
+import ./product { Product, is_declared_as }
 import ./register { Experiment, Register, default_name }
+import ./terms { stays }
 import ./winners { Winner }
 
 // Records a choice on the winners that lost it. There it still holds if the chosen winner is
@@ -26,25 +29,130 @@ pub fn after_choice(
 // Returns the register for when the defaults have been changed, and the retired variants' folders
 // are still to be removed.
 pub fn after_promotions(take register: Register, product: Product, plan: Plan) -> Register {
+  proved require register.is_valid() and product.is_read_from(register) and plan.is_for(product)
+  claim result.is_valid()
+
+  // The retired variants go, and each of the others keeps its base and what it hides.
+  claim every at, variant in product.variants {
+    result.variants.has(variant.name) == stays(plan.fates, at)
+  }
+
+  claim drops_only_variants(old register, result)
+
+  // A running experiment is left just as it was.
+  claim every name, was in (old register).experiments {
+    if was.status is :running { result.experiments.get(name) == was }
+  }
+
+  // A promoted winner is never promoted again, and one that waits keeps the choices against it.
+  claim every verdict in plan.verdicts {
+    product.experiments.get(verdict.winner.experiment) is some(experiment)
+      and (old register).experiments.get(experiment.name) is some(was)
+      and if verdict.is_safe() {
+        result.experiments.get(experiment.name) is not some(now) or now.status is :promoted
+      } else {
+        result.experiments.get(experiment.name) is some(now)
+          and now.status is :finished
+          and now.winner == was.winner
+          and now.leave_out == was.leave_out
+      }
+  }
+
+  // A variant that stays is in the same experiments as before, so a later cleanup can retire it.
+  claim every name, was in (old register).experiments {
+    every group, _ in result.variants {
+      was.groups.has(group) == (result.experiments.get(name) is some(now) and now.groups.has(group))
+    }
+  }
+
+  claim every name, _ in result.experiments { (old register).experiments.has(name) }
+
+  spec before = register
+  retired = retired_names(product, plan)
+  mark_promoted(edit register, product, plan)
+  proof retired_can_go(before, register, product, plan, retired)
+  drop_variants(edit register, retired)
+  register
+}
+
+// Whether no variant is added or changed, and those that are dropped join the ones to clear.
+pub spec fn drops_only_variants(before: Register, after: Register) -> Bool {
+  (every name, variant in after.variants { before.variants.get(name) == variant })
+    and every name: Text {
+      after.clearing.has(name)
+        == (before.clearing.has(name)
+          or (before.variants.has(name) and not after.variants.has(name)))
+    }
+}
+
+fn mark_promoted(edit register: Register, product: Product, plan: Plan) {
+  claim marks_promoted(old register, register, product, plan)
+
   for verdict in plan.verdicts {
     if not verdict.is_safe() { continue }
     edit experiment = register.experiments[product.experiments[verdict.winner.experiment].name]
     experiment = Experiment { status: :promoted, groups: experiment.groups }
   }
+}
+
+fn retired_names(product: Product, plan: Plan) -> Set<Text> {
+  claim are_retired(product, plan, result)
 
   var retired = Set<Text>()
   for at, variant in product.variants {
     if plan.fates[at] is :retired { retired.add(variant.name) }
   }
 
-  register.variants.retain((name, _) => not retired.has(name))
-  register.clearing.extend(retired.keys())
-  for _, edit experiment in register.experiments {
-    experiment.groups.retain(group => not retired.has(group))
+  retired
+}
+
+fn drop_variants(edit register: Register, retired: Set<Text>) {
+  proved require register.is_valid() and can_go(register, retired)
+  claim register.is_valid() and drops_only_variants(old register, register)
+  claim every name, _ in (old register).variants {
+    register.variants.has(name) == not retired.has(name)
   }
 
-  register.experiments.retain((_, experiment) => not is_spent(experiment))
-  register
+  claim drops_groups((old register).experiments, register.experiments, retired)
+
+  register.variants.retain((name, _) => not retired.has(name))
+  register.clearing.extend(retired.keys())
+  drop_groups(edit register.experiments, retired)
+  prove every name, variant in register.variants {
+    (old register).variants.get(name) == variant
+      and (old register).is_valid_variant(name, variant)
+      and register.is_valid_variant(name, variant)
+  }
+
+  prove every name, now in register.experiments { register.is_valid_experiment(now) } by {
+    prove (old register).experiments.get(name) is some(was)
+      and (old register).is_valid_experiment(was)
+      and can_spare(was, retired)
+      and is_left_of(was, now, retired)
+      and not is_spent(now)
+    prove now.groups.size > 0
+  }
+
+  prove every order: List<Text> {
+    if (old register).has_bases_first_in(order) { register.has_bases_first_in(order) }
+  }
+}
+
+fn drop_groups(edit experiments: Map<Text, Experiment>, retired: Set<Text>) {
+  claim drops_groups(old experiments, experiments, retired)
+
+  for _, edit experiment in experiments { drop_from(edit experiment, retired) }
+  prove every name, was in old experiments {
+    experiments.get(name) is some(now) and is_left_of(was, now, retired)
+  }
+
+  experiments.retain((_, experiment) => not is_spent(experiment))
+}
+
+fn drop_from(edit experiment: Experiment, retired: Set<Text>) {
+  claim is_left_of(old experiment, experiment, retired)
+
+  experiment.groups.retain(group => not retired.has(group))
 }
 
 // A promoted experiment is only kept so that a later cleanup retires the variants it has left.

@@ -28,14 +28,15 @@ spec fn has_rival_among(verdicts: [Verdict], winner: Winner, path: Str) -> Bool 
   }
 }
 
-// Whether each of the register's winners has a verdict, which lists just what really stands in its
-// way. So a winner that nothing stands in the way of is safe.
+// Whether each of the register's winners has one verdict, which lists just what really stands in
+// its way. So a winner that nothing stands in the way of is safe.
 pub spec fn are_verdicts_on(product: Product, verdicts: [Verdict]) -> Bool {
   (every at, experiment in product.experiments {
     if experiment.stage is :finished(_, _) {
       any verdict in verdicts { verdict.winner.experiment == at }
     }
   })
+    and verdicts.all_distinct(verdict => verdict.winner.experiment)
     and every verdict in verdicts {
       is_winner_of(product, verdict.winner)
         and verdict.blocks.is_empty() == not would_disturb(product, verdict.winner)
@@ -84,7 +85,19 @@ pub spec fn Plan.spares_running_groups(self, product: Product) -> Bool {
   }
 }
 
+// What the register's amendments and the cleanup rely on.
+pub spec fn Plan.is_for(self, product: Product) -> Bool {
+  @spares_running_groups(product)
+    and are_verdicts_on(product, @verdicts)
+    and @fates.size == product.variants.size
+    and bases_stay(product.variants, @fates, 0)
+    and every verdict in @verdicts {
+      verdict.is_safe() or group_stays(@fates, verdict.winner.group)
+    }
+}
+
 pub fn Plan.new(product: Product) -> Plan {
+  claim result.is_for(product)
   claim result.spares_running_groups(product)
 
   claim are_verdicts_on(product, result.verdicts)

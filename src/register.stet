@@ -41,14 +41,14 @@ pub spec fn Register.is_valid(self) -> Bool {
     and any order: List<Text> { @has_bases_first_in(order) }
 }
 
-spec fn Register.is_valid_variant(self, name: Str, variant: Variant) -> Bool {
+pub spec fn Register.is_valid_variant(self, name: Str, variant: Variant) -> Bool {
   name != default_name
     and is_file_name(name)
     and (variant.base is not some(base) or @variants.has(base))
     and every path in variant.hides { is_asset_path(path) }
 }
 
-spec fn Register.is_valid_experiment(self, experiment: Experiment) -> Bool {
+pub spec fn Register.is_valid_experiment(self, experiment: Experiment) -> Bool {
   experiment.groups.size > 0
     and (every group in experiment.groups { group == default_name or @variants.has(group) })
     and if experiment.status is :finished {

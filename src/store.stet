@@ -79,6 +79,10 @@ pub fn Session.stage_copy(self, from: Str, digest: Digest, name: Str, replacing:
 }
 
 fn load(folder: io.Folder) -> Snapshot {
+  claim if succeeds {
+    result.register.is_valid() and result.product.is_read_from(result.register)
+  }
+
   declared = register.parse(folder.read(register_name))
   var folders = Map<Text, Files>()
   for name in variant_folder_names(folder) {

@@ -39,6 +39,7 @@ pub spec fn is_winner_of(product: Product, winner: Winner) -> Bool {
 
 pub fn find_winners(product: Product) -> List<Winner> {
   claim every winner in result { is_winner_of(product, winner) }
+  claim result.all_distinct(winner => winner.experiment)
   claim every at, experiment in product.experiments {
     if experiment.stage is :finished(_, _) {
       any winner in result { winner.experiment == at }
@@ -47,6 +48,8 @@ pub fn find_winners(product: Product) -> List<Winner> {
 
   var winners = List<Winner>()
   for at, experiment in product.experiments {
+    invariant every winner in winners { winner.experiment < at }
+
     :finished(group, left_out) = experiment.stage else continue
     var wishes = product.overrides(group)
     wishes.retain((path, _) => not left_out.has(path))

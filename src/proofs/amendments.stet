@@ -1,0 +1,158 @@
+// What each step of an amendment does, and why the plan leaves a valid register.
+part of amendments
+
+spec fn is_promoted(product: Product, verdicts: [Verdict], name: Str) -> Bool {
+  any verdict in verdicts {
+    verdict.is_safe() and product.experiments.get(verdict.winner.experiment)?.name == name
+  }
+}
+
+spec fn marks_promoted(before: Register, after: Register, product: Product, plan: Plan) -> Bool {
+  identical(after, Register { ..before, experiments: after.experiments })
+    and (every name, _ in after.experiments { before.experiments.has(name) })
+    and every name, was in before.experiments {
+      after.experiments.get(name) is some(now)
+        and now.groups == was.groups
+        and if is_promoted(product, plan.verdicts, name) {
+          now.status is :promoted and now.winner is none and now.leave_out.size == 0
+        } else {
+          now == was
+        }
+    }
+}
+
+spec fn are_retired(product: Product, plan: Plan, names: Set<Text>) -> Bool {
+  every name: Text {
+    names.has(name)
+      == any at, variant in product.variants { variant.name == name and not stays(plan.fates, at) }
+  }
+}
+
+// Whether these are variants that nothing which is left in the register needs.
+spec fn can_go(register: Register, retired: Set<Text>) -> Bool {
+  (every name in retired { register.variants.has(name) })
+    and (every name, variant in register.variants {
+      retired.has(name) or variant.base is not some(base) or not retired.has(base)
+    })
+    and every _, experiment in register.experiments { can_spare(experiment, retired) }
+}
+
+spec fn can_spare(experiment: Experiment, retired: Set<Text>) -> Bool {
+  match experiment.status {
+    :running => every group in experiment.groups { not retired.has(group) }
+    :finished =>
+      experiment.winner is some(winner) and winner != default_name and not retired.has(winner)
+    :promoted => true
+  }
+}
+
+// Whether `now` is `was` without its retired groups.
+spec fn is_left_of(was: Experiment, now: Experiment, retired: Set<Text>) -> Bool {
+  now.status == was.status
+    and now.winner == was.winner
+    and now.leave_out == was.leave_out
+    and (every group: Text {
+      now.groups.has(group) == (was.groups.has(group) and not retired.has(group))
+    })
+    and (now.groups == was.groups or any group in was.groups { retired.has(group) })
+}
+
+spec fn drops_groups(
+  before: Map<Text, Experiment>,
+  after: Map<Text, Experiment>,
+  retired: Set<Text>,
+) -> Bool {
+  (every name, _ in after { before.has(name) }) and every name, was in before {
+    if after.get(name) is some(now) {
+      is_left_of(was, now, retired) and not is_spent(now)
+    } else {
+      was.status is :promoted
+        and every group in was.groups { group == default_name or retired.has(group) }
+    }
+  }
+}
+
+// A win by the defaults never waits, so it can't be left in the register with all its groups gone.
+proof fn default_is_safe(product: Product, verdicts: [Verdict]) {
+  require are_verdicts_on(product, verdicts)
+  claim every verdict in verdicts {
+    if verdict.winner.group is none { verdict.is_safe() }
+  }
+
+  prove every verdict in verdicts {
+    if verdict.winner.group is none { verdict.is_safe() }
+  } by {
+    prove every path: Text { not verdict.winner.wishes.has(path) }
+    prove every path: Text {
+      not verdict.clashes.has(path) and not verdict.misfits.has(path)
+    }
+
+    prove verdict.clashes.first() is none
+    prove verdict.misfits.first() is none
+  }
+}
+
+proof fn retired_can_go(
+  before: Register,
+  marked: Register,
+  product: Product,
+  plan: Plan,
+  retired: Set<Text>,
+) {
+  require before.is_valid(), product.is_read_from(before), plan.is_for(product)
+  require marks_promoted(before, marked, product, plan), are_retired(product, plan, retired)
+  claim marked.is_valid() and can_go(marked, retired)
+  claim every name, was in before.experiments {
+    if was.status is :running { not is_promoted(product, plan.verdicts, name) }
+  }
+
+  prove every order: List<Text> {
+    if before.has_bases_first_in(order) { marked.has_bases_first_in(order) }
+  }
+
+  prove marked.is_valid()
+
+  prove every at, variant in product.variants {
+    retired.has(variant.name) == not stays(plan.fates, at)
+  }
+
+  prove not retired.has(default_name)
+  prove every at, experiment in product.experiments {
+    before.experiments.get(experiment.name) is some(was)
+      and (is_promoted(product, plan.verdicts, experiment.name) or can_spare(was, retired))
+  } by {
+    experiment_can_spare(before, product, plan, retired, at)
+  }
+}
+
+proof fn experiment_can_spare(
+  before: Register,
+  product: Product,
+  plan: Plan,
+  retired: Set<Text>,
+  at: Int,
+) {
+  require before.is_valid(), product.is_read_from(before), plan.is_for(product)
+  require 0 <= at < product.experiments.size, not retired.has(default_name)
+  require every position, variant in product.variants {
+    retired.has(variant.name) == not stays(plan.fates, position)
+  }
+
+  claim before.experiments.get(product.experiments[at].name) is some(was)
+    and (is_promoted(product, plan.verdicts, product.experiments[at].name)
+      or can_spare(was, retired))
+
+  experiment = product.experiments[at]
+  was = before.experiments[experiment.name]
+  prove is_declared_as(product.variants, experiment, was)
+  if experiment.stage is :finished(group, _) {
+    default_is_safe(product, plan.verdicts)
+    prove any verdict in plan.verdicts {
+      verdict.winner.experiment == at and verdict.winner.group == group
+    }
+
+    prove is_promoted(product, plan.verdicts, experiment.name)
+      or (group is some(own) and stays(plan.fates, own))
+    prove every variant in product.variants { variant.name != default_name }
+  }
+}
