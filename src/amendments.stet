@@ -1,12 +1,12 @@
 // The changes that the commands make to the register.
 part proofs/amendments
 
-import ./clashes { concessions }
+import ./clashes { concessions, gives_up }
 import ./plan { Plan, Verdict, are_verdicts_on }
 import ./product { Product, is_declared_as }
 import ./register { Experiment, Register, default_name }
 import ./terms { stays }
-import ./winners { Winner }
+import ./winners { Winner, is_winner_of }
 
 // Records a choice on the winners that lost it. There it still holds if the chosen winner is
 // promoted long before they are.
@@ -17,13 +17,65 @@ pub fn after_choice(
   chosen: Winner,
   path: Str,
 ) -> Register {
-  for other in winners {
+  proved require register.is_valid() and product.is_read_from(register)
+  proved require every winner in winners { is_winner_of(product, winner) }
+  claim result.is_valid()
+  claim records_choice(old register, result, product, winners, chosen, path)
+
+  spec before = register
+  for at, other in winners {
+    invariant records_choice(before, register, product, winners[..at], chosen, path)
+    invariant every _, now in register.experiments {
+      now.status is :finished or now.leave_out.size == 0
+    }
+
     if other.experiment == chosen.experiment { continue }
     edit experiment = register.experiments[product.experiments[other.experiment].name]
     experiment.leave_out.append(concessions(chosen, other, path))
   }
 
+  prove every order: List<Text> {
+    if before.has_bases_first_in(order) { register.has_bases_first_in(order) }
+  }
+
   register
+}
+
+// Whether nothing changes but what's left out, and that grows by just what the rivals give up.
+spec fn records_choice(
+  before: Register,
+  after: Register,
+  product: Product,
+  winners: [Winner],
+  chosen: Winner,
+  path: Str,
+) -> Bool {
+  identical(after, Register { ..before, experiments: after.experiments })
+    and (every name, _ in after.experiments { before.experiments.has(name) })
+    and every name, was in before.experiments {
+      after.experiments.get(name) is some(now)
+        and now == Experiment { ..was, leave_out: now.leave_out }
+        and every own: Text {
+          now.leave_out.has(own)
+            == (was.leave_out.has(own) or is_lost(product, winners, chosen, path, name, own))
+        }
+    }
+}
+
+// Whether the choice takes the path `own` from the experiment with this name.
+spec fn is_lost(
+  product: Product,
+  winners: [Winner],
+  chosen: Winner,
+  path: Str,
+  name: Str,
+  own: Str,
+) -> Bool {
+  any other in winners {
+    other.experiment != chosen.experiment
+      and product.experiments.get(other.experiment)?.name == name
+      and gives_up(chosen, other, path, own)
+  }
 }
 
 // Returns the register for when the defaults have been changed, and the retired variants' folders

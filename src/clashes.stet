@@ -1,8 +1,8 @@
 // Paths at which winners can't all have their way. Besides wanting different contents, they may
 // want a file and a folder of the same name, which a group can see but no one folder can hold.
 import ./asset_paths { is_below }
-import ./product { Product }
-import ./terms { conflict_at, has_folder, lies_below, misfit_at }
+import ./product { Entries, Product }
+import ./terms { conflict_at, has_file, lies_below, misfit_at }
 import ./winners { Winner }
 
 pub fn disagree(one: Winner, other: Winner, path: Str) -> Bool {
@@ -40,8 +40,28 @@ pub fn find_clashes(winner: Winner, winners: [Winner]) -> List<Text> {
   })
 }
 
+// Whether `other` loses its path `own`, if `chosen` has its way at `path`. That's the path itself,
+// and any file below it if it's to be a file.
+pub spec fn gives_up(chosen: Winner, other: Winner, path: Str, own: Str) -> Bool {
+  conflict_at(chosen.wishes, other.wishes, path)
+    and other.wishes.has(own)
+    and (own == path
+      or (has_file(chosen.wishes, path) and has_file(other.wishes, own) and lies_below(own, path)))
+}
+
 // Returns the paths that `other` has to give up, for `chosen` to have its way at `path`.
 pub fn concessions(chosen: Winner, other: Winner, path: Str) -> List<Text> {
+  claim every own: Text { result.has(own) == gives_up(chosen, other, path, own) }
+
+  // It's enough to settle the clash.
+  claim every rest: Entries {
+    if every own: Text {
+      rest.get(own) == if result.has(own) { none } else { other.wishes.get(own) }
+    } {
+      not conflict_at(chosen.wishes, rest, path)
+    }
+  }
+
   if not disagree(chosen, other, path) { return [] }
   other.wishes.keys().filter(own => {
     own == path or (chosen.wants_file(path) and other.wants_file(own) and is_below(own, path))

@@ -12,8 +12,7 @@ import ./register { default_name }
 import ./store { Session, variants_name }
 
 pub fn carry_out(edit session: Session, plan: Plan) {
-  proved require session.register.is_valid() and session.product.is_read_from(session.register)
-  proved require plan.is_for(session.product)
+  proved require session.product.is_read_from(session.register) and plan.is_for(session.product)
 
   promote(session, plan)
   session.save_register(amendments.after_promotions(session.register, session.product, plan))

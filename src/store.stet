@@ -19,6 +19,7 @@ pub type Session {
   pub readonly register: Register,
   pub readonly product: Product,
 }
+  claim @register.is_valid()
 
 pub fn read_snapshot(path: Path) -> Snapshot {
   folder = io.Folder.open_to_read(path)
@@ -55,6 +56,8 @@ pub fn Session.require_same_register(self) {
 }
 
 pub fn Session.save_register(edit self, take amended: Register) {
+  proved require amended.is_valid()
+
   if amended == @register { return }
   staged = "{staging_name}/{register_name}"
   @folder.stage(register_name, amended.text(), at: staged)
