@@ -14,12 +14,45 @@ import ./store { Session, variants_name }
 pub fn carry_out(edit session: Session, plan: Plan) {
   proved require session.product.is_read_from(session.register) and plan.is_for(session.product)
 
+  // The register never calls a winner promoted too soon, and no folder goes while it's needed.
+  claim before Session.save_register(_, _) { promote returned _ }
+  claim before io.Folder.remove_tree(_, _, _) { Session.save_register returned _ }
+  claim never uses files except [promote, Session.save_register, clear]
+
   promote(session, plan)
   session.save_register(amendments.after_promotions(session.register, session.product, plan))
   clear(edit session)
 }
 
 fn promote(session: Session, plan: Plan) {
+  // Only the files that the plan changes are removed or replaced, and only once they're all copied.
+  claim before io.Folder.remove(_, target, _) {
+    any path, change in plan.changes { change is :hidden and target == "default/{path}" }
+  }
+
+  claim before io.Folder.rename(_, _, target, _, _) {
+    any path, change in plan.changes { change is :file(_) and target == "default/{path}" }
+  }
+
+  claim before io.Folder.remove(_, _, _) {
+    stage_copies returned _ and Session.require_same_register returned _
+  }
+
+  claim before io.Folder.rename(_, _, _, _, _) {
+    stage_copies returned _ and Session.require_same_register returned _
+  }
+
+  claim never uses files except [
+    files.read,
+    Session.stage_copy,
+    io.Folder.remove,
+    io.Folder.rename,
+    io.Folder.make_folders,
+    io.Folder.remove_folder_if_empty,
+    io.Folder.sync_all,
+    file_changes.sync_reachable,
+  ]
+
   // Everything is copied first, so that a full disk or an edit meanwhile leaves the defaults alone.
   copies = stage_copies(session, plan)
   session.require_same_register()
@@ -55,6 +88,12 @@ fn promote(session: Session, plan: Plan) {
 
 // Returns the name of each copy, by the path that it's for.
 fn stage_copies(session: Session, plan: Plan) -> Map<Text, Text> {
+  claim if succeeds {
+    every target, _ in result {
+      any path, change in plan.changes { change is :file(_) and target == "default/{path}" }
+    }
+  }
+
   sources = variant_files(session.product)
   var copies = Map<Text, Text>()
   for path, change in plan.changes {
@@ -91,6 +130,20 @@ fn remove_empty_tree(folder: io.Folder, path: Str) {
 }
 
 fn clear(edit session: Session) {
+  // Only a retired variant's folder is removed.
+  claim before io.Folder.remove_tree(_, target, _) {
+    any name in (old session).register.clearing {
+      target == "variants/{name}" and not (old session).register.variants.has(name)
+    }
+  }
+
+  claim never uses files except [
+    files.read,
+    io.Folder.remove_tree,
+    file_changes.sync_reachable,
+    Session.save_register,
+  ]
+
   if session.register.clearing.is_empty() { return }
 
   // Going by the listing matches names exactly, even on a disk that ignores their case.

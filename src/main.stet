@@ -56,6 +56,8 @@ fn preview(folder: Path) -> Text {
 }
 
 fn apply(folder: Path) -> Text {
+  claim never uses files except [store.change, cleanup.carry_out]
+
   store.change(folder, (edit session) => {
     plan = Plan(session.product)
     clearing = session.register.clearing
@@ -67,6 +69,8 @@ fn apply(folder: Path) -> Text {
 }
 
 fn choose(folder: Path, path: Str, name: Str) -> Text {
+  claim never uses files except [store.change, store.Session.save_register]
+
   store.change(folder, (edit session) => {
     product = session.product
     winners = find_winners(product)
