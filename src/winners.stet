@@ -48,7 +48,7 @@ pub fn find_winners(product: Product) -> List<Winner> {
 
   var winners = List<Winner>()
   for at, experiment in product.experiments {
-    invariant every winner in winners { winner.experiment < at }
+    invariant every winner in winners { winner.experiment < at and is_winner_of(product, winner) }
 
     :finished(group, left_out) = experiment.stage else continue
     var wishes = product.overrides(group)
