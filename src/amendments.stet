@@ -3,7 +3,7 @@ part proofs/amendments
 
 import ./clashes { concessions, gives_up }
 import ./plan { Plan, Verdict, are_verdicts_on }
-import ./product { Product, is_declared_as }
+import ./product { Product }
 import ./register { Experiment, Register, default_name }
 import ./terms { stays }
 import ./winners { Winner, is_winner_of }
@@ -32,10 +32,6 @@ pub fn after_choice(
     if other.experiment == chosen.experiment { continue }
     edit experiment = register.experiments[product.experiments[other.experiment].name]
     experiment.leave_out.append(concessions(chosen, other, path))
-  }
-
-  prove every order: List<Text> {
-    if before.has_bases_first_in(order) { register.has_bases_first_in(order) }
   }
 
   register

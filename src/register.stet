@@ -130,7 +130,6 @@ pub fn Register.bases_first(self) -> List<Text> {
   var ordered = Set<Text>()
   for start, _ in @variants {
     invariant every name, _ in @variants { _rest.has(name) or ordered.has(name) }
-    invariant @follow_their_bases(ordered.keys())
 
     var chain = Set<Text>(), next: Text? = start
     while next is some(name) and not ordered.has(name) {

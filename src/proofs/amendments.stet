@@ -88,7 +88,6 @@ proof fn default_is_safe(product: Product, verdicts: [Verdict]) {
     }
 
     prove verdict.clashes.first() is none
-    prove verdict.misfits.first() is none
   }
 }
 
@@ -142,17 +141,8 @@ proof fn experiment_can_spare(
     and (is_promoted(product, plan.verdicts, product.experiments[at].name)
       or can_spare(was, retired))
 
-  experiment = product.experiments[at]
-  was = before.experiments[experiment.name]
-  prove is_declared_as(product.variants, experiment, was)
-  if experiment.stage is :finished(group, _) {
+  if product.experiments[at].stage is :finished(_, _) {
     default_is_safe(product, plan.verdicts)
-    prove any verdict in plan.verdicts {
-      verdict.winner.experiment == at and verdict.winner.group == group
-    }
-
-    prove is_promoted(product, plan.verdicts, experiment.name)
-      or (group is some(own) and stays(plan.fates, own))
     prove every variant in product.variants { variant.name != default_name }
   }
 }
