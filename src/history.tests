@@ -79,6 +79,11 @@ fn expect_report(lines: [Str], world: World, after: World) {
   expect lines.filter_map(line => line.strip_prefix("  retire ")).map(name => Text(name))
     == retired.sorted()
 
+  blocks = lines.filter_map(line => line.strip_prefix("    blocked by "))
+  blockers = world.tests.keys().flat_map(name => world.blockers(name))
+  expect blocks.map(line => Text(line.cut_text(" would see").0))
+    == blockers.map(((name, group)) => "{name}: its group {group}")
+
   disputed = paths.filter(path => world.tests.any((name, _) => world.rivals(name, path).size > 0))
   expect paths.filter(path => lines.has("  {path}")) == disputed
 

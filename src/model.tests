@@ -135,6 +135,17 @@ pub fn World.choose(edit self, name: Str, path: Str) {
   }
 }
 
+// Each running test and group that would see this winner's promotion.
+pub fn World.blockers(self, name: Str) -> List<(Text, Text)> {
+  tried = World { ..self, defaults: seen_through(@defaults, @wishes(name)) }
+  running = @tests.keys().filter(other => @tests[other].is_running())
+  running.flat_map(other => {
+    @tests[other].groups
+      .filter(group => tried.sees(group) != @sees(group))
+      .map(group => (other, group))
+  })
+}
+
 // Tries the promotion, and looks at what every running group would see.
 fn World.can_promote(self, name: Str) -> Bool {
   if @tests.any((other, _) => other != name and layers_clash(@wishes(name), @wishes(other))) {

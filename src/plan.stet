@@ -9,7 +9,9 @@ import ./terms {
   bases_stay, default_after, default_before, conflict_at, group_stays, has_file, is_file_with,
   lies_below, misfit_at, seen_after, seen_before, stays_whole, whole_keeps_overrides,
 }
-import ./winners { Block, Winner, find_blocks, find_winners, is_winner_of, would_disturb }
+import ./winners {
+  Block, Winner, are_blocks_of, find_blocks, find_winners, is_winner_of, would_disturb,
+}
 
 // A winner, and all that holds it back.
 pub data Verdict { winner: Winner, blocks: List<Block>, clashes: List<Text>, misfits: List<Text> }
@@ -39,6 +41,7 @@ pub spec fn are_verdicts_on(product: Product, verdicts: [Verdict]) -> Bool {
     and verdicts.all_distinct(verdict => verdict.winner.experiment)
     and every verdict in verdicts {
       is_winner_of(product, verdict.winner)
+        and are_blocks_of(product, verdict.winner, verdict.blocks)
         and verdict.blocks.is_empty() == not would_disturb(product, verdict.winner)
         and (every path: Text {
           verdict.clashes.has(path) == has_rival_among(verdicts, verdict.winner, path)
@@ -97,10 +100,8 @@ pub spec fn Plan.is_for(self, product: Product) -> Bool {
 }
 
 pub fn Plan.new(product: Product) -> Plan {
+  claim result.spares_running_groups(product) and are_verdicts_on(product, result.verdicts)
   claim result.is_for(product)
-  claim result.spares_running_groups(product)
-
-  claim are_verdicts_on(product, result.verdicts)
 
   // Winners that want different things at one path both wait.
   claim every one in result.verdicts {

@@ -70,8 +70,51 @@ spec fn covers(product: Product, group: Group, paths: [Text]) -> Bool {
   every path in paths { override_at(product.variants, group, path) is not none }
 }
 
+spec fn would_see(product: Product, winner: Winner, group: Group, path: Str) -> Bool {
+  winner.wishes.get(path) is some(wish)
+    and wish != default_before(product.defaults, path)
+    and override_at(product.variants, group, path) is none
+}
+
+// Whether this is a running group, with just the paths at which it would see the promotion.
+spec fn is_real_block(product: Product, winner: Winner, block: Block) -> Bool {
+  product.experiments.get(block.experiment) is some(experiment)
+    and experiment.stage is :running
+    and experiment.groups.has(block.group)
+    and block.paths.size > 0
+    and every path: Text {
+      block.paths.has(path) == would_see(product, winner, block.group, path)
+    }
+}
+
+spec fn accounts_for(
+  product: Product,
+  winner: Winner,
+  blocks: [Block],
+  at: Int,
+  groups: [Group],
+) -> Bool {
+  every group in groups {
+    (any block in blocks { block.experiment == at and block.group == group })
+      or every path: Text { not would_see(product, winner, group, path) }
+  }
+}
+
+// Whether these are all the running groups that would see the promotion, and no others.
+pub spec fn are_blocks_of(product: Product, winner: Winner, blocks: [Block]) -> Bool {
+  opaque
+
+  (every block in blocks { is_real_block(product, winner, block) })
+    and every at, experiment in product.experiments {
+      if experiment.stage is :running {
+        accounts_for(product, winner, blocks, at, experiment.groups)
+      }
+    }
+}
+
 pub fn find_blocks(product: Product, winner: Winner) -> List<Block> {
   claim result.is_empty() == not would_disturb(product, winner)
+  claim are_blocks_of(product, winner, result)
 
   changed = winner.wishes.keys().filter(path => winner.wishes[path] != product.default_entry(path))
   var blocks = List<Block>()
@@ -82,14 +125,25 @@ pub fn find_blocks(product: Product, winner: Winner) -> List<Block> {
       }
     }
 
+    invariant every block in blocks { is_real_block(product, winner, block) }
+    invariant every earlier, done in product.experiments[..at] {
+      if done.stage is :running { accounts_for(product, winner, blocks, earlier, done.groups) }
+    }
+
     if experiment.stage is not :running { continue }
     spec was_empty = blocks.is_empty()
     for position, group in experiment.groups {
       invariant blocks.is_empty()
         == (was_empty
           and every done in experiment.groups[..position] { covers(product, done, changed) })
+      invariant every block in blocks { is_real_block(product, winner, block) }
+      invariant accounts_for(product, winner, blocks, at, experiment.groups[..position])
+      invariant every earlier, done in product.experiments[..at] {
+        if done.stage is :running { accounts_for(product, winner, blocks, earlier, done.groups) }
+      }
 
       paths = changed.filter(path => product.override(group, path) is none)
+      prove every path: Text { paths.has(path) == would_see(product, winner, group, path) }
       if not paths.is_empty() { blocks.push(Block { experiment: at, group, paths }) }
     }
   }
