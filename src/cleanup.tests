@@ -163,17 +163,20 @@ fn swaps_file_and_folder(world: World) -> Bool {
   before.has("d") != after.has("d") and (before + after).any(path => path.starts_with("d/"))
 }
 
+// Returns a product whose defaults change while a test is running.
+fn busy_world(edit rng: random.Rng, with_swap: Bool = false) -> World {
+  loop {
+    world = random_world(edit rng)
+    if world.running_groups().is_empty() or world.cleaned().defaults == world.defaults { continue }
+    if not with_swap or swaps_file_and_folder(world) { return world }
+  }
+}
+
 test "a random cleanup can be cut short at any change, even as a file and a folder swap" {
   set_time_limit(120s)
   var rng = random.new(4)
   for round in 0..16 {
-    var world = random_world(edit rng)
-    while world.running_groups().is_empty()
-        or world.cleaned().defaults == world.defaults
-        or (round % 2 == 0 and not swaps_file_and_folder(world)) {
-      world = random_world(edit rng)
-    }
-
+    world = busy_world(edit rng, with_swap: round % 2 == 0)
     var uninterrupted = world.disk()
     clean_up(edit uninterrupted)
     for change in 0..uninterrupted.changes_tried {
@@ -190,6 +193,29 @@ test "a random cleanup can be cut short at any change, even as a file and a fold
         unplugged.restart(seed)
         expect_recovery(edit unplugged, world)
       }
+    }
+  }
+}
+
+test "a cleanup that's killed can lose power while it's run again" {
+  set_time_limit(120s)
+  var rng = random.new(5)
+  var world = busy_world(edit rng, with_swap: true)
+  while world.cleaned().variants == world.variants { world = busy_world(edit rng, with_swap: true) }
+
+  var uninterrupted = world.disk()
+  clean_up(edit uninterrupted)
+  for killed_at in 0..uninterrupted.changes_tried {
+    for unplugged_at in 0..uninterrupted.changes_tried {
+      var first = world.disk()
+      first.snapshot_at = killed_at
+      clean_up(edit first)
+
+      var second = first.at_snapshot()
+      second.power_loss_after = unplugged_at
+      clean_up(edit second) catch _ {}
+      second.restart(rng.below(10))
+      expect_recovery(edit second, world)
     }
   }
 }

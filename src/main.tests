@@ -292,6 +292,17 @@ test "apply does what the preview said, and then has nothing to do" with scenari
   })
 }
 
+test "what an interrupted cleanup left to clear is reported, and then removed" with scenarios {
+  with_product([], () => {
+    write_file("p/experiments.json", `{"experiments": {}, "clearing": ["long"]}`)
+    expect previewed("Variants") == ["retire long"]
+    expect lines_of("apply p").last() == "Done: 0 winners promoted, 0 held back, 1 variant retired."
+    expect read_file("p/variants/long/title.txt") is none
+    expect read_file("p/variants/short/title.txt") == "Join"
+    expect read_file("p/experiments.json") == "\{\n  \"experiments\": \{}\n}\n"
+  })
+}
+
 test "what a running test held back goes ahead once it has finished" with scenarios {
   with_product([finished("copy", "long short"), running("weight", "default bold")], () => {
     before = (lines_of("show p default"), lines_of("show p bold"))

@@ -57,6 +57,12 @@ diff -r before/variants/short p/default
 [ "$(ls -A p | tr '\n' ' ')" = 'default experiments.json variants ' ]
 [ -z "$(ls -A p/variants)" ]
 
+# A folder that the register doesn't name isn't read, or its pipe would be refused.
+mkdir p/variants/stray
+mkfifo p/variants/stray/pipe
+"$PROGRAM" apply p > out
+[ -p p/variants/stray/pipe ]
+
 # A choice can name a file that isn't UTF-8, and is still about that file once it has been saved.
 rm -rf p
 mkdir -p p/default p/variants/a p/variants/b
