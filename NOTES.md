@@ -24,8 +24,11 @@
   clashes with nobody.
 - A blocked winner still clashes with its rivals. A winner that has already been promoted doesn't.
 - One winner's file clashes with another's folder of the same name. A winner that would put a file
-  and a folder of one name in the defaults waits until its variant hides one of them.
-- A choice only takes the disputed path from the other winners, and the rest of each is promoted.
+  and a folder of one name in the defaults waits until its variant hides one of them, or an earlier
+  `apply` has removed it.
+- A choice only takes the disputed path from the winners that disagree there, along with their files
+  below it if it's to be a file. The rest of each is promoted.
+- Hiding a path at which there's no file does nothing, even if it's a folder.
 - Losers are retired even while their experiment's winner waits.
 - A variant that's in no experiment stays, along with its bases. A folder in variants/ that the
   register doesn't name is neither read nor changed.
@@ -33,8 +36,8 @@
 - An unknown field in the register is refused, and so is a link, a pipe or a device among the assets.
 - Every file is an asset, even one whose name begins with a dot. Paths are compared byte for byte,
   so on a disk that ignores case, each has to be spelled one way.
-- A replaced default keeps its permissions, and a new one gets the usual ones. A folder that a
-  promotion empties is removed.
+- A replaced default keeps its permissions, and a new one gets the usual ones. A folder above a
+  promoted path is removed if it's left empty, even if it was empty before.
 - `apply` makes a fresh plan, and prints it. The defaults change a file at a time, so people who are
   in no experiment may see part of a winner until it ends, or until an interrupted one is run again.
 - An interrupted run may leave `clearing` in the register, and .expfold-staging beside it. The next

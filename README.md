@@ -70,22 +70,55 @@ experiment `promoted` once its winner is in. The experiment is dropped with its 
 
 ## What's proved, and what's tested
 
-These are proved of the plan, for every product. Files are compared by their SHA-256.
+The proofs hold for every product, and compare files by their SHA-256. They're about calls that
+return, so they don't rule out a crash.
 
-- Every running group sees the same file, or none, at every path after the planned cleanup.
-- Its variant stays, and so does every variant that this is built on.
+**Proved of the plan.** It's made from just the variants, bases, hides, groups, winners and choices
+that the register declares, and the files that were read.
+
+- Every running group sees the same file, or none, at every path after the planned cleanup. Its
+  variant stays, and so does every variant that this is built on.
 - Two winners that want different things at one path are both held back, unless one leaves it out.
+  That includes a file against a folder.
+- A winner is held back exactly when it has such a clash, would change a file for a running group,
+  or would need a file and a folder of one name. The plan has just those paths and groups.
 - A promoted winner's files are all in the defaults afterward and its hidden ones are gone, apart
   from the paths in its `leave_out`. A winner that's held back keeps its variant and all its bases.
-- The defaults only change as a promoted winner asks.
-- A winner is blocked exactly when its promotion would change a file for a running group.
+- The defaults only change as a promoted winner asks, and never come to need a file and a folder of
+  one name.
+- A variant stays exactly when it's running, is a winner that's held back, is in no experiment, or
+  is the base of one that stays. The plan's reason for keeping it is true.
 
-The compiler also checks that `preview` and `show` do nothing to files but read and lock them.
+**Proved of the register** that each command works out. These stop short of its JSON.
 
-The rest is only tested: reading the register and the folders, carrying out the plan, recording a
-choice, the report, clashes between a file and a folder, and that every winner which can be promoted
-is and every variant which can go does. The tests compare whole cleanups of random products with a
-plain model, and simulate kills, power cuts, failing disks and two runs at once.
+- A cleanup leaves running experiments as they were. It drops just the retired variants, and adds
+  just those to `clearing`. Every other variant keeps its base, its hides and its experiments.
+- A promoted winner's experiment is marked or dropped. One that waits keeps its winner and its
+  `leave_out`.
+- A choice only adds to the `leave_out` of the winners that disagree at that path. It adds the path
+  itself, and their files below it if it's to be a file. What they have left doesn't clash there
+  with the chosen winner.
+- Every register that's saved passes the checks that are made when one is read.
 
-On every `apply`, it's checked that the copied files and the register are still the ones that were
-planned from.
+**Proved of what's shown.** These stop short of the printed text.
+
+- The list of files behind `show` is just what the group sees, or with `--after` what it would see.
+- The report can only say that a group "sees the same" if it does, and its count of files is right.
+
+**Proved of the disk.** These limit what's done, and don't show that it all gets done.
+
+- `apply` only removes or replaces a default file that the plan changes, and only after the step
+  that copies the new files has succeeded. It saves the register after that.
+- It only removes a variant's folder after saving the register, and only if that has the name under
+  `clearing` and not among its variants.
+- `preview` and `show` do nothing to files but read and lock them. `choose` only opens the product
+  and saves its register.
+
+**Checked at run time.** Each register's JSON is read back before it's saved. On every `apply`, the
+copied files and the register have to be still the ones that were planned from.
+
+**Only tested:** reading the JSON and the folders, which names and paths are allowed, finding the
+experiment or group that a command names, the report's text, that the right bytes and register reach
+the disk, and taking turns and recovering from a crash. The tests compare random products with a
+plain model, through histories of choices, cleanups and new experiments. They also simulate kills,
+power cuts, failing disks and two runs at once, and run the built program on a real disk.
