@@ -129,6 +129,42 @@ fn clean_up(edit disk: FakeDisk) {
   }
 }
 
+test "on a disk that ignores case, one winner's file doesn't overwrite another's" {
+  var disk = FakeDisk.new()
+  disk.ignores_case = true
+  disk.files["p/default/title"] = copy "old".bytes
+  disk.files["p/variants/cats/Hero.svg"] = copy "cats".bytes
+  disk.files["p/variants/dogs/hero.svg"] = copy "dogs".bytes
+  disk.files["p/experiments.json"] = copy `
+    {
+      "variants": {"cats": {}, "dogs": {}},
+      "experiments": {
+        "spring": {"status": "finished", "groups": ["cats"], "winner": "cats"},
+        "summer": {"status": "finished", "groups": ["dogs"], "winner": "dogs"}
+      }
+    }
+    `.bytes
+
+  var expected = copy disk.files
+  expected["p/default/Hero.svg"] = copy "cats".bytes
+  expect clean_up(edit disk) fails io.Error { reason: :exists, .. }
+  expect disk.files == expected
+}
+
+test "a default that's added by hand after the plan isn't overwritten"
+    with Fs, Disk, FileInfo, FileControl = FakeDisk.new() {
+  for (path, contents) in assets { Fs.files["p/{path}"] = copy contents.bytes }
+  Fs.files["p/experiments.json"] = copy declared.bytes
+  expect store.change("p", (edit session) => {
+    plan = Plan(session.product)
+    Fs.files["p/default/new/added"] = copy "by hand".bytes
+    carry_out(edit session, plan)
+  }) fails io.Error { reason: :exists, .. }
+
+  expect Fs.files["p/default/new/added"] == "by hand".bytes
+  expect Fs.files["p/variants/won/new/added"] == "added".bytes
+}
+
 // Returns the bytes that the group gets at each path, going by the register and files on the disk.
 fn seen_on(edit disk: FakeDisk, name: Str) -> Layer {
   with Fs, Disk, FileInfo, FileControl = edit disk {
