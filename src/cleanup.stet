@@ -34,6 +34,11 @@ fn promote(session: Session, plan: Plan) {
     any path, change in plan.changes { change is :file(_) and target == "default/{path}" }
   }
 
+  // A file that the plan never saw isn't overwritten.
+  claim before io.Folder.rename(_, _, target, _, _) {
+    any path, _ in session.product.defaults { target == "default/{path}" }
+  }
+
   claim before io.Folder.remove(_, _, _) {
     stage_copies returned _ and Session.require_same_register returned _
   }
