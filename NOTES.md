@@ -36,6 +36,8 @@
 - An unknown field in the register is refused, and so is a link, a pipe or a device among the assets.
 - Every file is an asset, even one whose name begins with a dot. Paths are compared byte for byte,
   so on a disk that ignores case, each has to be spelled one way.
+- A new default never overwrites a file. If its name turns out to be taken, as by another spelling,
+  `apply` stops there with an error, and keeps every variant.
 - A replaced default keeps its permissions, and a new one gets the usual ones. A folder above a
   promoted path is removed if it's left empty, even if it was empty before.
 - `apply` makes a fresh plan, and prints it. The defaults change a file at a time, so people who are

@@ -34,6 +34,10 @@ fn promote(session: Session, plan: Plan) {
     any path, change in plan.changes { change is :file(_) and target == "default/{path}" }
   }
 
+  claim before io.Folder.rename_new(_, _, target, _, _) {
+    any path, change in plan.changes { change is :file(_) and target == "default/{path}" }
+  }
+
   // A file that the plan never saw isn't overwritten.
   claim before io.Folder.rename(_, _, target, _, _) {
     any path, _ in session.product.defaults { target == "default/{path}" }
@@ -47,11 +51,16 @@ fn promote(session: Session, plan: Plan) {
     stage_copies returned _ and Session.require_same_register returned _
   }
 
+  claim before io.Folder.rename_new(_, _, _, _, _) {
+    stage_copies returned _ and Session.require_same_register returned _
+  }
+
   claim never uses files except [
     files.read,
     Session.stage_copy,
     io.Folder.remove,
     io.Folder.rename,
+    io.Folder.rename_new,
     io.Folder.make_folders,
     io.Folder.remove_folder_if_empty,
     io.Folder.sync_all,
@@ -82,10 +91,19 @@ fn promote(session: Session, plan: Plan) {
     }
   }
 
-  for path in folders_above(copies.keys()) { folder.make_folders(path, durable: false) }
+  for path in folders_above(copies.keys().map(path => "{default_name}/{path}")) {
+    folder.make_folders(path, durable: false)
+  }
+
   for path, staged in copies {
-    remove_empty_tree(folder, path)
-    folder.rename(staged, path, durable: false)
+    target = "{default_name}/{path}"
+    if session.product.defaults.has(path) {
+      folder.rename(staged, target, durable: false)
+    } else {
+      // The name may be taken even so: by hand, or in another spelling if the disk ignores case.
+      remove_empty_tree(folder, target)
+      folder.rename_new(staged, target, durable: false)
+    }
   }
 
   file_changes.sync_reachable(folder, folders)
@@ -94,9 +112,7 @@ fn promote(session: Session, plan: Plan) {
 // Returns the name of each copy, by the path that it's for.
 fn stage_copies(session: Session, plan: Plan) -> Map<Text, Text> {
   claim if succeeds {
-    every target, _ in result {
-      any path, change in plan.changes { change is :file(_) and target == "default/{path}" }
-    }
+    every path, _ in result { plan.changes.get(path) is some(:file(_)) }
   }
 
   sources = variant_files(session.product)
@@ -105,7 +121,7 @@ fn stage_copies(session: Session, plan: Plan) -> Map<Text, Text> {
     :file(digest) = change else continue
     target = "{default_name}/{path}"
     replacing: Str? = if session.product.defaults.has(path) { target } else { none }
-    copies[target] = session.stage_copy(sources[digest], digest, "{copies.size}", replacing)
+    copies[path] = session.stage_copy(sources[digest], digest, "{copies.size}", replacing)
   }
 
   session.folder.sync_all(copies.values())
