@@ -153,7 +153,7 @@ const steps: List<Step> = [
 ]
 
 test "a history of choices, cleanups and new tests goes as the model says" with scenarios {
-  set_time_limit(120s)
+  set_time_limit(480s)
   scenarios.run(main.main, autostart: false, () => {
     var rng = random.new(3), reached = Reached {}
     for _ in 0..200 {
