@@ -99,6 +99,21 @@ END
 "$PROGRAM" apply p > out
 [ "$(cd p/default && find . | LC_ALL=C sort | tr '\n' ' ')" = '. ./img ./img/hero.svg ./title.txt ' ]
 
+# A private folder stays private, even if all of its files are swapped for others.
+rm -rf p
+mkdir -p p/default/staff p/variants/a/staff
+touch p/default/staff/old.txt p/variants/a/staff/new.txt
+chmod 700 p/default/staff
+cat > p/experiments.json <<'END'
+{
+  "variants": {"a": {"hides": ["staff/old.txt"]}},
+  "experiments": {"one": {"status": "finished", "groups": ["a"], "winner": "a"}}
+}
+END
+(umask 022 && "$PROGRAM" apply p > out)
+[ "$(ls p/default/staff)" = new.txt ]
+[ -n "$(find p/default/staff -prune -perm 700)" ]
+
 # A report that can't be printed has an exit code of its own.
 if [ -w /dev/full ]; then
   code=0
