@@ -1,4 +1,6 @@
 // Compares whole cleanups of small random products with a plain model of the rules.
+import file_details
+import io
 import random
 import ./amendments
 import ./cleanup
@@ -44,6 +46,47 @@ test "a cleanup leaves the files that the model does" {
 
   // The hardest case has to come up often enough to be tested.
   expect promotions_beside_a_test >= 20
+}
+
+// Returns the mode of each file and folder among the defaults. A folder's path ends with a slash.
+fn default_modes() -> Map<Text, Int> {
+  Map.of(io.walk("p/default", _ => true), entry => {
+    found = file_details.metadata(in_defaults(entry.name), false) else panic("it was just listed")
+    (entry.name + if found.kind is :folder { "/" } else { "" }, found.mode)
+  })
+}
+
+fn in_defaults(name: Str) -> Path {
+  top: Path = "p/default"
+  top.inside(name) else panic("a listed name is inside its folder")
+}
+
+test "every file and folder that's in the defaults before and after keeps its permissions" {
+  set_time_limit(120s)
+  private_mode = 0x1c0  // rwx------
+  var rng = random.new(6), refilled_folders = 0
+  for _ in 0..500 {
+    world = random_world(edit rng)
+    with Fs, Disk, FileInfo, FileControl = world.disk() {
+      if not world.defaults.has("d") and rng.below(2) == 0 { io.make_folders("p/default/d/e") }
+      for entry in io.walk("p/default", _ => true) {
+        file_details.chmod(in_defaults(entry.name), private_mode)
+      }
+
+      before = default_modes()
+      clean_up()
+      after = default_modes()
+      for path, mode in after { expect not before.has(path) or mode == private_mode }
+
+      files_below = after.keys().filter(path => path.starts_with("d/") and not path.ends_with("/"))
+      if before.has("d/") and after.has("d/") and not files_below.any(path => before.has(path)) {
+        refilled_folders += min(files_below.size, 1)
+      }
+    }
+  }
+
+  // The hardest case is a folder that stays while none of its files do.
+  expect refilled_folders >= 10
 }
 
 test "any clash can be settled, and no choice disturbs a running group" {
