@@ -38,8 +38,9 @@
   so on a disk that ignores case, each has to be spelled one way.
 - A new default never overwrites a file. If its name turns out to be taken, as by another spelling,
   `apply` stops there with an error, and keeps every variant.
-- A replaced default keeps its permissions, and a new one gets the usual ones. A folder above a
-  promoted path is removed if it's left empty, even if it was empty before.
+- A replaced default keeps its permissions, and so does every folder that stays. A new one gets the
+  usual ones. A folder above a promoted path is removed if it's left empty, even if it was empty
+  before.
 - `apply` makes a fresh plan, and prints it. The defaults change a file at a time, so people who are
   in no experiment may see part of a winner until it ends, or until an interrupted one is run again.
 - An interrupted run may leave `clearing` in the register, and .expfold-staging beside it. The next

@@ -76,11 +76,14 @@ fn promote(session: Session, plan: Plan) {
     if change is :hidden { folder.remove("{default_name}/{path}", durable: false) }
   }
 
+  // A folder that's about to get a file stays, since a new one wouldn't have its mode or owner.
+  needed = folders_above(copies.keys().map(path => "{default_name}/{path}"))
+
   // These cover what an interrupted run changed too, which is no longer among the plan's changes.
   promoted = plan.promoted_paths().map(path => "{default_name}/{path}")
   folders = folders_above(promoted).keys().sorted()
   for path in reverse folders {
-    if path == default_name { continue }
+    if path == default_name or needed.has(path) { continue }
 
     // A hidden path comes from the register, so it may be one that this disk can't have.
     _ = folder.remove_folder_if_empty(
@@ -91,10 +94,7 @@ fn promote(session: Session, plan: Plan) {
     }
   }
 
-  for path in folders_above(copies.keys().map(path => "{default_name}/{path}")) {
-    folder.make_folders(path, durable: false)
-  }
-
+  for path in needed { folder.make_folders(path, durable: false) }
   for path, staged in copies {
     target = "{default_name}/{path}"
     if session.product.defaults.has(path) {
