@@ -108,6 +108,21 @@ test "an edit made after the plan stops the cleanup before the defaults change"
   expect Fs.files == expected
 }
 
+test "an edit to a winner's file is noticed, even if a loser had the same bytes"
+    with Fs, Disk, FileInfo, FileControl = FakeDisk.new() {
+  for (path, contents) in assets { Fs.files["p/{path}"] = copy contents.bytes }
+  Fs.files["p/experiments.json"] = copy declared.bytes
+  Fs.files["p/variants/lost/title"] = copy "won".bytes
+  expect store.change("p", (edit session) => {
+    plan = Plan(session.product)
+    Fs.files["p/variants/won/title"] = copy "corrected".bytes
+    carry_out(edit session, plan)
+  }) fails io.Error { reason: :changed, .. }
+
+  expect Fs.files["p/variants/won/title"] == "corrected".bytes
+  expect Fs.files["p/default/title"] == "old".bytes
+}
+
 test "an edit to the register isn't overwritten, however late it comes"
     with Fs, Disk, FileInfo, FileControl = FakeDisk.new() {
   for (path, contents) in assets { Fs.files["p/{path}"] = copy contents.bytes }
