@@ -6,7 +6,7 @@ import server/scenarios {
 }
 import system { FakeDisk }
 import ./main
-import ./model { Layer, World, random_world }
+import ./model { Layer, World, paths, random_world }
 
 // `won` is safe to promote, `x` and `y` clash, and `live` is running on the loser `lost`.
 const declared = `
@@ -246,6 +246,42 @@ test "a random cleanup can be cut short at any change, even as a file and a fold
       }
     }
   }
+}
+
+fn clean_up_with_edits(edit disk: FakeDisk, edited: [Text]) {
+  with Fs, Disk, FileInfo, FileControl = edit disk {
+    store.change("p", (edit session) => {
+      plan = Plan(session.product)
+      for path in edited { Fs.files[path] = copy "edited".bytes }
+      carry_out(edit session, plan)
+    })
+  }
+}
+
+test "each promoted file is read from its winner, whichever other variants have its bytes" {
+  set_time_limit(120s)
+  var rng = random.new(7), promoted_files = 0
+  for _ in 0..300 {
+    world = random_world(edit rng)
+    for path in paths {
+      if world.winning_files(path).is_empty() { continue }
+      promoted_files += 1
+      var disk = world.disk()
+      expect clean_up_with_edits(edit disk, world.winning_files(path)) fails io.Error {
+        reason: :changed,
+        ..,
+      }
+    }
+
+    winning = paths.flat_map(path => world.winning_files(path))
+    others =
+      world.files().keys().filter(file => file.starts_with("p/variants/") and not winning.has(file))
+    var disk = world.disk()
+    clean_up_with_edits(edit disk, others)
+    expect seen_on(edit disk, "default") == world.cleaned().defaults
+  }
+
+  expect promoted_files >= 30
 }
 
 test "a cleanup that's killed can lose power while it's run again" {

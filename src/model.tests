@@ -180,6 +180,16 @@ pub fn World.cleaned(self) -> World {
   after
 }
 
+// Where the promoted winners keep the file that would become the default at this path.
+pub fn World.winning_files(self, path: Str) -> List<Text> {
+  @tests.keys().filter_map(name => {
+    wish = try @wishes(name).get(path)
+    if wish == "" or wish == @defaults.get(path) or not @can_promote(name) { return none }
+    owner = try @ancestry(try @tests[name].winner).last_where(own => @variants[own].layer.has(path))
+    "p/variants/{owner}/{path}"
+  })
+}
+
 // Every file of the product but its register.
 pub fn World.files(self) -> Map<Text, List<u8>> {
   var files = Map<Text, List<u8>>()
