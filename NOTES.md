@@ -46,4 +46,5 @@
 - An interrupted run may leave `clearing` in the register, and .expfold-staging beside it. The next
   `apply` removes both.
 - Runs on one product take turns. An edit by hand during `apply` is only noticed if it's to the
-  register, or to a file that has yet to be copied.
+  register, or to a winner's file that has yet to be copied. Where winners agree on a file, just one
+  of theirs is copied.

@@ -7,7 +7,7 @@ import io
 import ./amendments
 import ./asset_paths { folders_above }
 import ./plan { Plan }
-import ./product { Digest, Product }
+import ./product { Product }
 import ./register { default_name }
 import ./store { Session, variants_name }
 
@@ -115,25 +115,32 @@ fn stage_copies(session: Session, plan: Plan) -> Map<Text, Text> {
     every path, _ in result { plan.changes.get(path) is some(:file(_)) }
   }
 
-  sources = variant_files(session.product)
+  sources = winning_files(session.product, plan)
   var copies = Map<Text, Text>()
   for path, change in plan.changes {
     :file(digest) = change else continue
     target = "{default_name}/{path}"
     replacing: Str? = if session.product.defaults.has(path) { target } else { none }
-    copies[path] = session.stage_copy(sources[digest], digest, "{copies.size}", replacing)
+    copies[path] = session.stage_copy(sources[path], digest, "{copies.size}", replacing)
   }
 
   session.folder.sync_all(copies.values())
   copies
 }
 
-// Says where a file with each digest can be read.
-fn variant_files(product: Product) -> Map<Digest, Text> {
-  var sources = Map<Digest, Text>()
-  for variant in product.variants {
-    for path, entry in variant.entries {
-      if entry is :file(digest) { sources[digest] = "{variants_name}/{variant.name}/{path}" }
+// Says where a promoted winner keeps its file for each path. Another variant's file with the same
+// bytes wouldn't do, since an edit to the winner's would go unnoticed.
+fn winning_files(product: Product, plan: Plan) -> Map<Text, Text> {
+  var sources = Map<Text, Text>()
+  for verdict in plan.verdicts {
+    if not verdict.is_safe() { continue }
+    for at in reverse product.lineage(verdict.winner.group) {
+      variant = product.variants[at]
+      for path, _ in variant.entries {
+        if verdict.winner.wants_file(path) {
+          sources[path] = "{variants_name}/{variant.name}/{path}"
+        }
+      }
     }
   }
 
