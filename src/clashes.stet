@@ -1,19 +1,27 @@
 // Paths at which winners can't all have their way. Besides wanting different contents, they may
 // want a file and a folder of the same name, which a group can see but no one folder can hold.
 import ./asset_paths { is_below }
-import ./product { Entries, Product }
+import ./product { Entries, Entry, Product }
 import ./terms { conflict_at, has_file, lies_below, misfit_at }
 import ./winners { Winner }
 
-pub fn disagree(one: Winner, other: Winner, path: Str) -> Bool {
+// What a winner wants at one path.
+data Stance { wish: Entry?, has_folder: Bool }
+
+fn stance_at(winner: Winner, path: Str) -> Stance {
+  Stance { wish: winner.wishes.get(path), has_folder: winner.folders.has(path) }
+}
+
+fn Stance.opposes(self, other: Stance) -> Bool {
+  (@wish is not none and other.wish is not none and @wish != other.wish)
+    or (@wish is some(:file(_)) and other.has_folder)
+    or (@has_folder and other.wish is some(:file(_)))
+}
+
+fn disagree(one: Winner, other: Winner, path: Str) -> Bool {
   claim result == conflict_at(one.wishes, other.wishes, path)
 
-  if one.wishes.get(path) is some(wish) and other.wishes.get(path) is some(rival_wish) {
-    if wish != rival_wish { return true }
-  }
-
-  (one.wants_file(path) and other.folders.has(path))
-    or (one.folders.has(path) and other.wants_file(path))
+  stance_at(one, path).opposes(stance_at(other, path))
 }
 
 pub spec fn differ(one: Winner, other: Winner) -> Bool {
@@ -28,15 +36,118 @@ pub spec fn has_rival_at(winner: Winner, winners: [Winner], path: Str) -> Bool {
   }
 }
 
-// Returns the paths at which this winner disagrees with another.
-pub fn find_clashes(winner: Winner, winners: [Winner]) -> List<Text> {
-  claim every path: Text { result.has(path) == has_rival_at(winner, winners, path) }
-  claim every other in winners {
-    if other.experiment != winner.experiment and differ(winner, other) { not result.is_empty() }
+// For each path, the experiments whose winners take each stance there. Winners that agree, as those
+// on one base do, then count as one rival.
+type Sides = Map<Text, Map<Stance, List<Size>>>
+
+spec fn lists(sides: Sides, path: Str, stance: Stance, experiment: Size) -> Bool {
+  sides.get(path) is some(stances)
+    and stances.get(stance) is some(experiments)
+    and experiments.has(experiment)
+}
+
+spec fn takes(winner: Winner, path: Str, stance: Stance, experiment: Size) -> Bool {
+  winner.experiment == experiment
+    and (winner.wishes.has(path) or winner.folders.has(path))
+    and stance == stance_at(winner, path)
+}
+
+spec fn are_sides_of(winners: [Winner], sides: Sides) -> Bool {
+  every path: Text, stance: Stance, experiment: Size {
+    lists(sides, path, stance, experiment)
+      == any winner in winners { takes(winner, path, stance, experiment) }
+  }
+}
+
+fn find_sides(winners: [Winner]) -> Sides {
+  claim are_sides_of(winners, result)
+
+  var sides = Sides()
+  for at, winner in winners {
+    invariant are_sides_of(winners[..at], sides)
+
+    add_stances(edit sides, winner)
   }
 
-  winner.paths().filter(path => {
-    winners.any(other => other.experiment != winner.experiment and disagree(winner, other, path))
+  sides
+}
+
+fn add_stances(edit sides: Sides, winner: Winner) {
+  claim every path: Text, stance: Stance, experiment: Size {
+    lists(sides, path, stance, experiment)
+      == (lists(old sides, path, stance, experiment) or takes(winner, path, stance, experiment))
+  }
+
+  paths = winner.paths()
+  for at, own in paths {
+    invariant every path: Text, stance: Stance, experiment: Size {
+      lists(sides, path, stance, experiment)
+        == (lists(old sides, path, stance, experiment)
+          or (paths[..at].has(path) and takes(winner, path, stance, experiment)))
+    }
+
+    edit stances = sides.get_or_insert(own, Map())
+    stances.get_or_insert(stance_at(winner, own), []).push(winner.experiment)
+  }
+}
+
+// Returns, for each winner, the paths at which it disagrees with another.
+pub fn find_clashes(winners: [Winner]) -> List<List<Text>> {
+  claim result.size == winners.size
+  claim every at, winner in winners {
+    every path: Text { result[at].has(path) == has_rival_at(winner, winners, path) }
+  }
+
+  claim every at, winner in winners {
+    every other in winners {
+      if other.experiment != winner.experiment and differ(winner, other) {
+        not result[at].is_empty()
+      }
+    }
+  }
+
+  sides = find_sides(winners)
+  winners.map(winner => clashes_of(sides, winner))
+}
+
+fn clashes_of(sides: Sides, winner: Winner) -> List<Text> {
+  claim every winners: List<Winner> {
+    if are_sides_of(winners, sides) {
+      every path: Text { result.has(path) == has_rival_at(winner, winners, path) }
+    }
+  }
+
+  claim every winners: List<Winner> {
+    if are_sides_of(winners, sides) {
+      every other in winners {
+        if other.experiment != winner.experiment and differ(winner, other) { not result.is_empty() }
+      }
+    }
+  }
+
+  winner.paths().filter(path => is_opposed(sides, winner, path))
+}
+
+fn is_opposed(sides: Sides, winner: Winner, path: Str) -> Bool {
+  claim every winners: List<Winner> {
+    if are_sides_of(winners, sides) { result == has_rival_at(winner, winners, path) }
+  }
+
+  own = stance_at(winner, path)
+  prove every winners: List<Winner> {
+    if are_sides_of(winners, sides) {
+      every other in winners {
+        if conflict_at(winner.wishes, other.wishes, path) {
+          takes(other, path, stance_at(other, path), other.experiment)
+            and lists(sides, path, stance_at(other, path), other.experiment)
+            and own.opposes(stance_at(other, path))
+        }
+      }
+    }
+  }
+
+  sides[path].any((stance, experiments) => {
+    own.opposes(stance) and experiments.any(other => other != winner.experiment)
   })
 }
 

@@ -74,13 +74,13 @@ fn choose(folder: Path, path: Str, name: Str) -> Text {
   store.change(folder, (edit session) => {
     product = session.product
     winners = find_winners(product)
-    chosen = winners.first_where(winner => product.experiments[winner.experiment].name == name)
+    at = winners.find_where(winner => product.experiments[winner.experiment].name == name)
       else fail Refused { message: "there's no finished experiment \"{name}\"" }
-    if not find_clashes(chosen, winners).has(path) {
+    if not find_clashes(winners)[at].has(path) {
       fail Refused { message: "the winner of \"{name}\" has no clash at \"{path}\"" }
     }
 
-    amended = amendments.after_choice(session.register, product, winners, chosen, path)
+    amended = amendments.after_choice(session.register, product, winners, winners[at], path)
     session.save_register(amended)
     report.choice(path, name)
   })

@@ -164,11 +164,12 @@ fn find_verdicts(product: Product) -> List<Verdict> {
   default_folders = folders_above(product.defaults.keys())
 
   // A blocked winner still counts as a rival, or the first to be free would win with nobody asked.
-  winners.map(winner => Verdict {
-    winner,
-    blocks: find_blocks(product, winner),
-    clashes: find_clashes(winner, winners),
-    misfits: find_misfits(product, default_folders, winner),
+  clashes = find_clashes(winners)
+  List.filled_by(winners.size, at => Verdict {
+    winner: winners[at],
+    blocks: find_blocks(product, winners[at]),
+    clashes: clashes[at],
+    misfits: find_misfits(product, default_folders, winners[at]),
   })
 }
 
