@@ -9,6 +9,23 @@
 - **Is a winner's unchanged copy of a default file a change?** For clashes this takes it that it is,
   since that's the file which the winning group saw. Otherwise the copy could later undo another
   winner's change with nobody asked.
+- **Should a winner ask before it undoes an earlier promotion or choice?** It doesn't: only winners
+  that are waiting clash. In the demo, `apply` promotes the title of `short`. If `long-green` wins
+  later, it brings back the title of the loser `long`, which it inherits. To ask, the register would
+  have to remember what was promoted.
+- **Should hiding a folder, or a misspelled path, be refused?** It does nothing. The preview says
+  "no change", and the winner is promoted and deleted. But a refusal would also hit a variant whose
+  hidden file an earlier cleanup removed.
+- **Should a variant that hides something need a folder?** It doesn't, since git keeps no empty
+  folders. So if its folder is misnamed, it's promoted without its files, and its rivals are deleted.
+- **Should paths that differ only in case be refused?** They aren't, as on Linux they're different
+  files. On a disk that ignores case, the preview misses a clash between them, and `apply` stops
+  when it finds the name taken, with the first winner's file already in the defaults.
+- **Should `apply` move retired variants aside, and not delete them?** It deletes them, so a file
+  that's added to a winner while it runs is lost without a word.
+- **Should files such as .DS_Store be ignored?** They aren't, so they clash, block and get promoted.
+- **Should a new default take its folder's group?** It doesn't, even if that folder is setgid, since
+  it's made beside the register. That matters if a server reads the assets through that group.
 
 ## Rules that must always hold
 1. Every group in a running experiment sees exactly the same files and bytes after cleanup.
