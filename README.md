@@ -70,7 +70,8 @@ experiment `promoted` once its winner is in. The experiment is dropped with its 
 
 ## What's proved, and what's tested
 
-The proofs hold for every product, and compare files by their SHA-256. They're about calls that
+The proofs hold for every product, and compare files by their SHA-256. They compare paths byte for
+byte, so they miss two spellings of one name on a disk that ignores case. They're about calls that
 return, so they don't rule out a crash.
 
 **Proved of the plan.** It's made from just the variants, bases, hides, groups, winners and choices
@@ -105,10 +106,12 @@ that the register declares, and the files that were read.
 - The list of files behind `show` is just what the group sees, or with `--after` what it would see.
 - The report can only say that a group "sees the same" if it does, and its count of files is right.
 
-**Proved of the disk.** These limit what's done, and don't show that it all gets done.
+**Proved of the disk.** These limit what's done, and don't show that it all gets done. They leave
+out the temporary files in .expfold-staging, and the removal of empty folders.
 
 - `apply` only removes or replaces a default file that the plan changes, and only after the step
   that copies the new files has succeeded. It saves the register after that.
+- It only overwrites a default at a path where it read one.
 - It only removes a variant's folder after saving the register, and only if that has the name under
   `clearing` and not among its variants.
 - `preview` and `show` do nothing to files but read and lock them. `choose` only opens the product
@@ -119,6 +122,7 @@ copied files and the register have to be still the ones that were planned from.
 
 **Only tested:** reading the JSON and the folders, which names and paths are allowed, finding the
 experiment or group that a command names, the report's text, that the right bytes and register reach
-the disk, and taking turns and recovering from a crash. The tests compare random products with a
-plain model, through histories of choices, cleanups and new experiments. They also simulate kills,
-power cuts, failing disks and two runs at once, and run the built program on a real disk.
+the disk, that files and folders keep their permissions, and taking turns and recovering from a
+crash. The tests compare random products with a plain model, through histories of choices, cleanups
+and new experiments. They also simulate kills, power cuts, failing disks and two runs at once, and
+run the built program on a real disk, with hundreds of winners too.
