@@ -17,7 +17,8 @@
   "no change", and the winner is promoted and deleted. But a refusal would also hit a variant whose
   hidden file an earlier cleanup removed.
 - **Should a variant that hides something need a folder?** It doesn't, since git keeps no empty
-  folders. So if its folder is misnamed, it's promoted without its files, and its rivals are deleted.
+  folders. So if its folder is misnamed, it's promoted without its files, and its rivals are
+  deleted.
 - **Should paths that differ only in case be refused?** They aren't, as on Linux they're different
   files. On a disk that ignores case, the preview misses a clash between them, and `apply` stops
   when it finds the name taken, with the first winner's file already in the defaults.
