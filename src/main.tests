@@ -389,3 +389,55 @@ test "a choice can be between a file and a folder" with scenarios {
     expect read_file("p/default/{kept}") == kept
   })
 }
+
+fn with_files(files: [(Str, Str)], scene: fn()) {
+  scenarios.run(main, autostart: false, () => {
+    for (path, contents) in files { write_file("p/{path}", contents) }
+    scene()
+  })
+}
+
+fn saved_register() -> register.Register {
+  register.parse(read_file("p/experiments.json") else panic("no command removes the register"))
+}
+
+// Edits the register as a person would, and leaves the rest of it as the commands wrote it.
+fn finish(name: Str, winner: Str) {
+  var declared = saved_register()
+  declared.experiments[name].status = :finished
+  declared.experiments[name].winner = winner
+  write_file("p/experiments.json", declared.text())
+}
+
+test "a later winner doesn't undo a promotion or a choice with nobody asked" with scenarios {
+  files: List<(Str, Str)> = [
+    ("default/title.txt", "Welcome"),
+    ("default/hero.svg", "crowd"),
+    ("variants/short/title.txt", "Join us"),
+    ("variants/long/title.txt", "Join millions"),
+    ("variants/long/hero.svg", "crowd"),
+    ("variants/green/button.txt", "Go green"),
+    ("variants/cats/hero.svg", "cats"),
+    ("variants/dogs/hero.svg", "dogs"),
+  ]
+
+  with_files(files, () => {
+    write_register(
+      [
+        finished("headline", "short long"),
+        finished("spring", "cats default"),
+        finished("summer", "dogs default"),
+        running("color", "long green"),
+      ],
+      `"short": {}, "long": {}, "green": {"base": "long"}, "cats": {}, "dogs": {}`,
+    )
+    _ = lines_of("choose p hero.svg spring")
+    _ = lines_of("apply p")
+    finish("color", "green")
+    _ = lines_of("apply p")
+    expect read_file("p/default/title.txt") == "Join us"
+    expect read_file("p/default/hero.svg") == "cats"
+    expect previewed("Held back")
+      == ["color, won by green", "  waits for a choice at hero.svg, title.txt"]
+  })
+}
