@@ -1,4 +1,5 @@
 // Crashes, failing disks and other people's edits, while the real main runs on a simulated machine.
+import io
 import random
 import sim
 import server/scenarios {
@@ -305,4 +306,58 @@ test "a cleanup that's killed can lose power while it's run again" {
       expect_recovery(edit second, world)
     }
   }
+}
+
+fn saved_register(disk: FakeDisk) -> register.Register {
+  register.parse(disk.files["p/experiments.json"])
+}
+
+fn finish(edit disk: FakeDisk, name: Str, winner: Str) {
+  var edited = saved_register(disk)
+  edited.experiments[name].status = :finished
+  edited.experiments[name].winner = winner
+  with Fs, Disk, FileInfo, FileControl = edit disk { io.save("p/experiments.json", edited.text()) }
+}
+
+// Nobody chooses here, so of two winners that want different things, only one can ever be promoted.
+test "tests that overlapped never undo each other, in any order, even if cleanups are cut short" {
+  set_time_limit(120s)
+  var rng = random.new(8), late_rivals = 0
+  for _ in 0..1000 {
+    var world = random_world(edit rng)
+    for _, edit each_test in world.tests { each_test.winner = none }
+    var disk = world.disk(), order = world.tests.keys(), promoted = Map<Text, Layer>()
+    rng.shuffle(edit order)
+    for name in order {
+      winner = world.tests[name].groups[0]
+      is_late_rival = promoted.any((_, wishes) => {
+        wishes.any((path, wish) => (world.layer(winner).get(path) else wish) != wish)
+      })
+
+      if is_late_rival { late_rivals += 1 }
+      finish(edit disk, name, winner)
+      if rng.below(2) == 0 {
+        disk.power_loss_after = rng.below(25)
+        clean_up(edit disk) catch _ {}
+        disk.restart(rng.below(10))
+        disk.power_loss_after = -1
+      }
+
+      // Sometimes the next test finishes before the cleanup is run again.
+      if rng.below(4) > 0 { clean_up(edit disk) }
+      saved = saved_register(disk)
+      for other, each_test in world.tests {
+        if saved.experiments.get(other)?.status is none | some(:promoted) {
+          promoted[other] = world.layer(each_test.groups[0])
+        }
+      }
+
+      defaults = seen_on(edit disk, "default")
+      for _, wishes in promoted {
+        for path, wish in wishes { expect (defaults.get(path) else "") == wish }
+      }
+    }
+  }
+
+  expect late_rivals >= 30
 }

@@ -80,7 +80,7 @@ fn seen_through(defaults: Layer, layer: Layer) -> Layer {
   seen
 }
 
-fn World.layer(self, name: Str) -> Layer {
+pub fn World.layer(self, name: Str) -> Layer {
   var layer = Layer()
   for ancestor in @ancestry(name) { layer = laid_over(layer, @variants[ancestor].layer) }
   layer
