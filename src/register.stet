@@ -18,6 +18,10 @@ pub data Experiment {
   groups: List<Text>,  // Each is named after the variant that it sees.
   winner: Text? = none,
   leave_out: List<Text> = [],  // The paths at which a person chose against this winner.
+
+  // The paths that it tests at which another experiment was promoted while it ran, and that one's
+  // name.
+  overtaken: Map<Text, Text> = Map(),
 }
 
 // An experiment is `promoted` once its winner is in the defaults.
@@ -51,6 +55,9 @@ pub spec fn Register.is_valid_variant(self, name: Str, variant: Variant) -> Bool
 pub spec fn Register.is_valid_experiment(self, experiment: Experiment) -> Bool {
   experiment.groups.size > 0
     and (every group in experiment.groups { group == default_name or @variants.has(group) })
+    and (every path, _ in experiment.overtaken {
+      experiment.status is not :promoted and is_asset_path(path)
+    })
     and if experiment.status is :finished {
       experiment.winner is some(winner)
         and (winner == default_name or experiment.groups.has(winner))
@@ -190,6 +197,13 @@ fn Register.experiment_problem(self, experiment: Experiment) -> Text? {
   for group in experiment.groups {
     if group != default_name and not @variants.has(group) {
       return "has the group \"{group}\", which isn't a variant"
+    }
+  }
+
+  for path, _ in experiment.overtaken {
+    if experiment.status is :promoted { return "is overtaken, but is already \"promoted\"" }
+    if not is_asset_path(path) {
+      return "is overtaken at \"{path}\", which isn't a path such as signup/title.txt"
     }
   }
 

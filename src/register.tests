@@ -40,7 +40,16 @@ test "any names and paths can be written and read back" (
   written = Register {
     variants: Map.of_pairs([(name, Variant { base: path, hides })]),
     experiments: Map.of_pairs([
-      (name, Experiment { status: :finished, groups: [name], winner: name, leave_out: [path] }),
+      (
+        name,
+        Experiment {
+          status: :finished,
+          groups: [name],
+          winner: name,
+          leave_out: [path],
+          overtaken: Map.of_pairs([(path, name)]),
+        },
+      ),
     ]),
     clearing: [path],
   }
@@ -108,4 +117,16 @@ test "only a retired variant's folder can be due for removal" {
   expect parse(source) fails Invalid {
     message: "\"clearing\" has \"{name}\", which isn't a retired variant",
   }
+}
+
+test "an experiment that's running or finished can be overtaken, even by one that's gone" {
+  overtaken = `"groups": ["default"], "overtaken": {"img/a": "gone"}, "status": `
+  expect problem("", overtaken + `"running"`) == "accepted"
+  expect problem("", overtaken + `"finished", "winner": "default"`) == "accepted"
+  expect problem("", overtaken + `"promoted"`)
+    == `experiment "e" is overtaken, but is already "promoted"`
+
+  path = each("", ".", "..", "../default", "a/", "/a")
+  expect problem("", overtaken.replace("img/a", path) + `"running"`)
+    == "experiment \"e\" is overtaken at \"{path}\", which isn't a path such as signup/title.txt"
 }
