@@ -3,9 +3,9 @@ part proofs/amendments
 
 import ./clashes { concessions, gives_up }
 import ./plan { Plan, Verdict, are_verdicts_on }
-import ./product { Product }
-import ./register { Experiment, Register, default_name }
-import ./terms { stays }
+import ./product { Group, Product }
+import ./register { Experiment, Register, default_name, is_asset_path }
+import ./terms { is_overridden, stays }
 import ./winners { Winner, is_winner_of }
 
 // Records a choice on the winners that lost it. There it still holds if the chosen winner is
@@ -87,9 +87,14 @@ pub fn after_promotions(take register: Register, product: Product, plan: Plan) -
 
   claim drops_only_variants(old register, result)
 
-  // A running experiment is left just as it was.
-  claim every name, was in (old register).experiments {
-    if was.status is :running { result.experiments.get(name) == was }
+  // A running experiment is left as it was, except that it's overtaken at each promoted path that
+  // one of its groups has or hides.
+  claim every experiment in product.experiments {
+    if experiment.stage is :running {
+      (old register).experiments.get(experiment.name) is some(was)
+        and result.experiments.get(experiment.name) is some(now)
+        and records_promotions(product, plan, experiment.groups, was, now)
+    }
   }
 
   // A promoted winner is never promoted again, and one that waits keeps the choices against it.
@@ -103,6 +108,7 @@ pub fn after_promotions(take register: Register, product: Product, plan: Plan) -
           and now.status is :finished
           and now.winner == was.winner
           and now.leave_out == was.leave_out
+          and now.overtaken == was.overtaken
       }
   }
 
@@ -120,7 +126,24 @@ pub fn after_promotions(take register: Register, product: Product, plan: Plan) -
   mark_promoted(edit register, product, plan)
   proof retired_can_go(before, register, product, plan, retired)
   drop_variants(edit register, retired)
+  mark_overtaken(edit register, product, plan)
   register
+}
+
+spec fn records_promotions(
+  product: Product,
+  plan: Plan,
+  groups: [Group],
+  was: Experiment,
+  now: Experiment,
+) -> Bool {
+  now == Experiment { ..was, overtaken: now.overtaken } and every path: Text {
+    if plan.promotes(path) and is_overridden(product.variants, groups, path) {
+      now.overtaken.get(path) is some(name) and plan.promotes_for(product, name, path)
+    } else {
+      now.overtaken.get(path) == was.overtaken.get(path)
+    }
+  }
 }
 
 // Whether no variant is added or changed, and those that are dropped join the ones to clear.
@@ -140,6 +163,21 @@ fn mark_promoted(edit register: Register, product: Product, plan: Plan) {
     if not verdict.is_safe() { continue }
     edit experiment = register.experiments[product.experiments[verdict.winner.experiment].name]
     experiment = Experiment { status: :promoted, groups: experiment.groups }
+  }
+}
+
+// A path with "no change" counts too, since an interrupted run may have changed it already.
+fn mark_overtaken(edit register: Register, product: Product, plan: Plan) {
+  promoters = plan.promoters(product)
+  for experiment in product.experiments {
+    if experiment.stage is not :running { continue }
+    for group in experiment.groups {
+      for path, _ in product.overrides(group) {
+        name = promoters.get(path) else continue
+        if not is_asset_path(path) { panic("a folder's listing has only valid paths") }
+        register.experiments[experiment.name].overtaken[path] = name
+      }
+    }
   }
 }
 

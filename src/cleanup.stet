@@ -80,7 +80,7 @@ fn promote(session: Session, plan: Plan) {
   needed = folders_above(copies.keys().map(path => "{default_name}/{path}"))
 
   // These cover what an interrupted run changed too, which is no longer among the plan's changes.
-  promoted = plan.promoted_paths().map(path => "{default_name}/{path}")
+  promoted = plan.promoters(session.product).keys().map(path => "{default_name}/{path}")
   folders = folders_above(promoted).keys().sorted()
   for path in reverse folders {
     if path == default_name or needed.has(path) { continue }

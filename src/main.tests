@@ -441,3 +441,61 @@ test "a later winner doesn't undo a promotion or a choice with nobody asked" wit
       == ["color, won by green", "  waits for a choice at hero.svg, title.txt"]
   })
 }
+
+fn overtaken(name: Str) -> List<Text> {
+  saved_register().experiments[name].overtaken.map((path, by) => "{path}: {by}").sorted()
+}
+
+test "a promotion is noted on a running experiment that tests the same path" with scenarios {
+  files: List<(Str, Str)> = [
+    ("default/title.txt", "Welcome\n"),
+    ("default/button.txt", "Go\n"),
+    ("variants/short/title.txt", "Join us\n"),
+    ("variants/long/title.txt", "Join millions\n"),
+    ("variants/green/button.txt", "Go green\n"),
+  ]
+
+  with_files(files, () => {
+    write_register(
+      [finished("headline", "short long"), running("color", "long green")],
+      `"short": {}, "long": {}, "green": {"base": "long"}`,
+    )
+    expect lines_of("apply p") == [
+      "Safe promotions",
+      "  headline, won by short",
+      "    replace   title.txt",
+      "",
+      "Variants",
+      "  keep   green: it's running in color",
+      "  keep   long: it's running in color",
+      "  retire short",
+      "",
+      "Running groups afterward",
+      "  color: long on default sees the same 2 files",
+      "  color: green on long on default sees the same 2 files",
+      "",
+      "Done: 1 winner promoted, 0 held back, 1 variant retired.",
+    ]
+    expect overtaken("color") == ["title.txt: headline"]
+  })
+}
+
+test "a path with no change is noted too, under the last promotion's name" with scenarios {
+  experiments = [
+    finished("z", "long"),
+    finished("a", "long"),
+    running("next", "long"),
+    running("weight", "default bold"),
+    running("pets", "cats"),
+  ]
+
+  with_product(experiments, () => {
+    write_file("p/variants/long/title.txt", "Join us")
+    _ = lines_of("apply p")
+    expect overtaken("weight") == ["title.txt: a"] and overtaken("pets").is_empty()
+
+    finish("next", "long")
+    _ = lines_of("apply p")
+    expect overtaken("weight") == ["title.txt: next"]
+  })
+}

@@ -16,6 +16,7 @@ pub data ModelTest {
   groups: List<Text>,
   winner: Text? = none,
   leave_out: List<Text> = [],
+  overtaken: Map<Text, Text> = Map(),
   is_promoted: Bool = false,
 }
 
@@ -163,6 +164,13 @@ pub fn World.cleaned(self) -> World {
     if @can_promote(name) {
       after.defaults = seen_through(after.defaults, @wishes(name))
       after.tests[name] = ModelTest { groups: finished.groups, is_promoted: true }
+      for other, running in @tests {
+        for path, _ in @wishes(name) {
+          if running.is_running() and running.groups.any(group => @layer(group).has(path)) {
+            after.tests[other].overtaken[path] = name
+          }
+        }
+      }
     } else {
       needed.push(winner)
     }
@@ -220,8 +228,9 @@ pub fn World.register_text(self) -> Text {
 
 fn ModelTest.status(self) -> Text {
   if @is_promoted { return `"promoted"` }
-  winner = @winner else return `"running"`
-  "\"finished\", \"winner\": \"{winner}\", \"leave_out\": {json.encode(@leave_out)}"
+  overtaken = "\"overtaken\": {json.encode(@overtaken)}"
+  winner = @winner else return "\"running\", {overtaken}"
+  "\"finished\", \"winner\": \"{winner}\", \"leave_out\": {json.encode(@leave_out)}, {overtaken}"
 }
 
 pub fn World.disk(self) -> FakeDisk {

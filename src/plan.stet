@@ -199,9 +199,34 @@ fn safe_changes(product: Product, verdicts: [Verdict]) -> Entries {
   changes
 }
 
-// Returns each path at which a promoted winner has or hides a file.
-pub fn Plan.promoted_paths(self) -> List<Text> {
-  @verdicts.flat_map(verdict => if verdict.is_safe() { verdict.winner.wishes.keys() } else { [] })
+// Whether a promoted winner has or hides a file at this path.
+pub spec fn Plan.promotes(self, path: Str) -> Bool {
+  any verdict in @verdicts { verdict.is_safe() and verdict.winner.wishes.has(path) }
+}
+
+// The same, of the winner of the experiment with this name.
+pub spec fn Plan.promotes_for(self, product: Product, name: Str, path: Str) -> Bool {
+  any verdict in @verdicts {
+    verdict.is_safe()
+      and verdict.winner.wishes.has(path)
+      and product.experiments.get(verdict.winner.experiment)?.name == name
+  }
+}
+
+// Returns each path at which a promoted winner has or hides a file, with the name of the last such
+// experiment in the register.
+pub fn Plan.promoters(self, product: Product) -> Map<Text, Text> {
+  claim every path: Text { result.has(path) == @promotes(path) }
+  claim every path, name in result { @promotes_for(product, name, path) }
+
+  var promoters = Map<Text, Text>()
+  for verdict in @verdicts {
+    if not verdict.is_safe() { continue }
+    name = product.experiments[verdict.winner.experiment].name
+    for path, _ in verdict.winner.wishes { promoters[path] = name }
+  }
+
+  promoters
 }
 
 // Returns the product with the defaults that the cleanup would leave. Retired variants are still

@@ -222,4 +222,4 @@ fn is_file_name(name: Str) -> Bool {
   name is not "" | "." | ".." and not name.has('/') and not name.has(0)
 }
 
-fn is_asset_path(path: Str) -> Bool { path.split('/').all(name => is_file_name(name)) }
+pub fn is_asset_path(path: Str) -> Bool { path.split('/').all(name => is_file_name(name)) }

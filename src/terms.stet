@@ -16,7 +16,12 @@ pub spec fn override_at(variants: [Variant], group: Group, path: Str) -> Entry? 
   if variant.base is some(base) and base < at { override_at(variants, base, path) } else { none }
 }
 
-// The same, once the retired variants are gone.
+// Whether one of these groups has a variant, or a base of one, that has or hides this path.
+pub spec fn is_overridden(variants: [Variant], groups: [Group], path: Str) -> Bool {
+  any group in groups { override_at(variants, group, path) is not none }
+}
+
+// Like `override_at`, once the retired variants are gone.
 pub spec fn override_after(variants: [Variant], fates: [Fate], group: Group, path: Str) -> Entry? {
   decreases rank(group)
 

@@ -14,7 +14,10 @@ spec fn marks_promoted(before: Register, after: Register, product: Product, plan
       after.experiments.get(name) is some(now)
         and now.groups == was.groups
         and if is_promoted(product, plan.verdicts, name) {
-          now.status is :promoted and now.winner is none and now.leave_out.size == 0
+          now.status is :promoted
+            and now.winner is none
+            and now.leave_out.size == 0
+            and now.overtaken.size == 0
         } else {
           now == was
         }
@@ -51,6 +54,7 @@ spec fn is_left_of(was: Experiment, now: Experiment, retired: Set<Text>) -> Bool
   now.status == was.status
     and now.winner == was.winner
     and now.leave_out == was.leave_out
+    and now.overtaken == was.overtaken
     and (every group: Text {
       now.groups.has(group) == (was.groups.has(group) and not retired.has(group))
     })
