@@ -9,10 +9,6 @@
 - **Is a winner's unchanged copy of a default file a change?** For clashes this takes it that it is,
   since that's the file which the winning group saw. Otherwise the copy could later undo another
   winner's change with nobody asked.
-- **Should a winner ask before it undoes an earlier promotion or choice?** It doesn't: only winners
-  that are waiting clash. In the demo, `apply` promotes the title of `short`. If `long-green` wins
-  later, it brings back the title of the loser `long`, which it inherits. To ask, the register would
-  have to remember what was promoted.
 - **Should hiding a folder, or a misspelled path, be refused?** It does nothing. The preview says
   "no change", and the winner is promoted and deleted. But a refusal would also hit a variant whose
   hidden file an earlier cleanup removed.
@@ -30,7 +26,8 @@
 
 ## Rules that must always hold
 1. Every group in a running experiment sees exactly the same files and bytes after cleanup.
-2. Two winners that change one path differently both wait until a person chooses.
+2. Two winners that change one path differently both wait until a person chooses. If their tests
+   overlapped and one is already promoted, the other waits, even if an `apply` was cut short.
 3. A variant stays while a running one inherits from it, however distantly.
 4. No winning work is lost: a winner is promoted whole, or it waits with all of its folders.
 5. Nothing gets into the defaults, or out of them, unless a promoted winner asked for it.
@@ -40,7 +37,14 @@
 ## Other rules
 - A winner brings what it inherits from its bases. A win by `default` asks for nothing, so it
   clashes with nobody.
-- A blocked winner still clashes with its rivals. A winner that has already been promoted doesn't.
+- A blocked winner still clashes with its rivals. One that has already been promoted only clashes
+  through `overtaken`, so not with an experiment that started after its promotion.
+- A promoted path is noted in `overtaken` even if it was "no change", but not if it was left out. A
+  later promotion replaces the name, and of several at once, the last in the register is named.
+- `overtaken` is only allowed on running and finished experiments, and its keys have to be valid
+  paths. The experiments that it names needn't exist.
+- Under a path, the report has one `default` line for each name that the clashing winners have there
+  in `overtaken`, in sorted order.
 - One winner's file clashes with another's folder of the same name. A winner that would put a file
   and a folder of one name in the defaults waits until its variant hides one of them, or an earlier
   `apply` has removed it.

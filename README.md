@@ -68,6 +68,16 @@ The commands rewrite the register. `choose` adds the path to the `leave_out` of 
 lost it, and removing it there undoes the choice. `apply` drops retired variants, and marks an
 experiment `promoted` once its winner is in. The experiment is dropped with its last variant.
 
+A test that's running may have or hide a path that's promoted. `apply` then notes on it which
+experiment that was, as in `"overtaken": {"title.txt": "headline"}`. If its winner wants something
+other than the present default there, that's a clash:
+
+    title.txt
+      color, won by green, has the file 5f0aa2c493d9
+      default, from headline, has the file c45a07cddcc7
+
+Choosing `color` removes the path from its `overtaken`.
+
 ## What's proved, and what's tested
 
 The proofs hold for every product, and compare files by their SHA-256. They compare paths byte for

@@ -9,7 +9,7 @@ import ./terms { is_overridden, stays }
 import ./winners { Winner, is_winner_of }
 
 // Records a choice on the winners that lost it. There it still holds if the chosen winner is
-// promoted long before they are.
+// promoted long before they are. It also lets the chosen winner undo an earlier promotion there.
 pub fn after_choice(
   take register: Register,
   product: Product,
@@ -29,15 +29,19 @@ pub fn after_choice(
       now.status is :finished or now.leave_out.size == 0
     }
 
-    if other.experiment == chosen.experiment { continue }
     edit experiment = register.experiments[product.experiments[other.experiment].name]
-    experiment.leave_out.append(concessions(chosen, other, path))
+    if other.experiment == chosen.experiment {
+      experiment.overtaken.retain((own, _) => own != path)
+    } else {
+      experiment.leave_out.append(concessions(chosen, other, path))
+    }
   }
 
   register
 }
 
-// Whether nothing changes but what's left out, and that grows by just what the rivals give up.
+// Whether the only changes are that the rivals leave out what they give up, and that the chosen
+// winner is no longer overtaken at the path.
 spec fn records_choice(
   before: Register,
   after: Register,
@@ -50,12 +54,27 @@ spec fn records_choice(
     and (every name, _ in after.experiments { before.experiments.has(name) })
     and every name, was in before.experiments {
       after.experiments.get(name) is some(now)
-        and now == Experiment { ..was, leave_out: now.leave_out }
+        and now == Experiment { ..was, leave_out: now.leave_out, overtaken: now.overtaken }
+        and (every own: Text {
+          now.overtaken.get(own)
+            == if own == path and is_chosen(product, winners, chosen, name) {
+              none
+            } else {
+              was.overtaken.get(own)
+            }
+        })
         and every own: Text {
           now.leave_out.has(own)
             == (was.leave_out.has(own) or is_lost(product, winners, chosen, path, name, own))
         }
     }
+}
+
+spec fn is_chosen(product: Product, winners: [Winner], chosen: Winner, name: Str) -> Bool {
+  any winner in winners {
+    winner.experiment == chosen.experiment
+      and product.experiments.get(winner.experiment)?.name == name
+  }
 }
 
 // Whether the choice takes the path `own` from the experiment with this name.

@@ -2,7 +2,7 @@
 // want a file and a folder of the same name, which a group can see but no one folder can hold.
 import ./asset_paths { is_below }
 import ./product { Entries, Entry, Product }
-import ./terms { conflict_at, has_file, lies_below, misfit_at }
+import ./terms { conflict_at, default_before, has_file, lies_below, misfit_at }
 import ./winners { Winner }
 
 // What a winner wants at one path.
@@ -149,6 +149,22 @@ fn is_opposed(sides: Sides, winner: Winner, path: Str) -> Bool {
   sides[path].any((stance, experiments) => {
     own.opposes(stance) and experiments.any(other => other != winner.experiment)
   })
+}
+
+// Whether the winner would change the defaults at a path that was promoted while its test ran.
+pub spec fn reverses_at(product: Product, winner: Winner, path: Str) -> Bool {
+  product.experiments.get(winner.experiment) is some(experiment)
+    and experiment.overtaken.has(path)
+    and winner.wishes.get(path) is some(wish)
+    and wish != default_before(product.defaults, path)
+}
+
+// Returns the paths at which the winner clashes with an earlier promotion.
+pub fn find_reversals(product: Product, winner: Winner) -> List<Text> {
+  claim every path: Text { result.has(path) == reverses_at(product, winner, path) }
+
+  overtaken = product.experiments[winner.experiment].overtaken
+  overtaken.keys().filter(path => winner.would_change(product, path))
 }
 
 // Whether `other` loses its path `own`, if `chosen` has its way at `path`. That's the path itself,

@@ -15,6 +15,7 @@ type Step = apply | choose | undo_choice | start_test | finish_test
 data Reached {
   choices: Int = 0,
   refused_choices: Int = 0,
+  choices_against_a_promotion: Int = 0,
   promotions_after_a_choice: Int = 0,
   late_retirements: Int = 0,
 }
@@ -84,8 +85,17 @@ fn expect_report(lines: [Str], world: World, after: World) {
   expect blocks.map(line => Text(line.cut_text(" would see").0))
     == blockers.map(((name, group)) => "{name}: its group {group}")
 
-  disputed = paths.filter(path => world.tests.any((name, _) => world.rivals(name, path).size > 0))
+  disputed = paths.filter(path => world.tests.any((name, _) => world.has_clash(name, path)))
   expect paths.filter(path => lines.has("  {path}")) == disputed
+
+  undone = paths.sorted().flat_map(path => {
+    Set.of(world.tests.keys().filter_map(name => world.undone(name, path))).keys().sorted()
+  })
+
+  expect lines
+      .filter_map(line => line.strip_prefix("    default, from "))
+      .map(line => Text(line.cut(',').0))
+    == undone
 
   expect lines.filter_map(line => line.cut_text(" sees the same ").1).map(count => Text(count))
     == world.running_groups().map(group => world.sees(group).size.with_noun("file", "files"))
@@ -101,15 +111,16 @@ fn expect_report(lines: [Str], world: World, after: World) {
 // Asks for one choice at random, and then for one that settles a clash, if there is any.
 fn choose(edit world: World, edit rng: random.Rng, edit reached: Reached) {
   requests = world.tests.keys().flat_map(name => paths.map(path => (name, path)))
-  if rng.choice(requests) is some((name, path)) and world.rivals(name, path).is_empty() {
+  if rng.choice(requests) is some((name, path)) and not world.has_clash(name, path) {
     expect run_command("choose p {path} {name}").exit_code == 1
     expect_disk_holds(world)
     reached.refused_choices += 1
   }
 
-  clashes = requests.filter(((name, path)) => not world.rivals(name, path).is_empty())
+  clashes = requests.filter(((name, path)) => world.has_clash(name, path))
   (name, path) = rng.choice(clashes) else return
   _ = output_of("choose p {path} {name}")
+  if world.undone(name, path) is not none { reached.choices_against_a_promotion += 1 }
   world.choose(name, path)
   reached.choices += 1
 }
@@ -177,5 +188,6 @@ test "a history of choices, cleanups and new tests goes as the model says" with 
 
     expect reached.choices >= 100 and reached.refused_choices >= 100
     expect reached.promotions_after_a_choice >= 50 and reached.late_retirements >= 10
+    expect reached.choices_against_a_promotion >= 10
   })
 }

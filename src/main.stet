@@ -3,7 +3,7 @@ import cli
 import io
 import system
 import ./amendments
-import ./clashes { find_clashes }
+import ./clashes { find_clashes, find_reversals }
 import ./cleanup
 import ./plan { Plan }
 import ./product { Group, Product }
@@ -76,7 +76,8 @@ fn choose(folder: Path, path: Str, name: Str) -> Text {
     winners = find_winners(product)
     at = winners.find_where(winner => product.experiments[winner.experiment].name == name)
       else fail Refused { message: "there's no finished experiment \"{name}\"" }
-    if not find_clashes(winners)[at].has(path) {
+    if not find_clashes(winners)[at].has(path)
+        and not find_reversals(product, winners[at]).has(path) {
       fail Refused { message: "the winner of \"{name}\" has no clash at \"{path}\"" }
     }
 

@@ -499,3 +499,101 @@ test "a path with no change is noted too, under the last promotion's name" with 
     expect overtaken("weight") == ["title.txt: next"]
   })
 }
+
+// `headline` and `spring` were promoted while `color` ran.
+const overtaken_product: List<(Str, Str)> = [
+  ("default/title.txt", "Join us\n"),
+  ("default/button.txt", "Go\n"),
+  ("default/hero.svg", "cats\n"),
+  ("variants/long/title.txt", "Join millions\n"),
+  ("variants/long/hero.svg", "cats\n"),
+  ("variants/green/button.txt", "Go green\n"),
+  (
+    "experiments.json",
+    `
+      {
+        "variants": {"long": {}, "green": {"base": "long"}},
+        "experiments": {
+          "headline": {"status": "promoted", "groups": ["long"]},
+          "color": {
+            "status": "finished", "groups": ["long", "green"], "winner": "green",
+            "overtaken": {"hero.svg": "spring", "title.txt": "headline"}
+          }
+        }
+      }
+      `,
+  ),
+]
+
+test "a winner clashes where it's overtaken, unless it agrees with the defaults" with scenarios {
+  with_files(overtaken_product, () => {
+    expect lines_of("apply p") == [
+      "Clashing winners",
+      "  title.txt",
+      "    color, won by green, has the file 5f0aa2c493d9",
+      "    default, from headline, has the file c45a07cddcc7",
+      "  {choice_hint}",
+      "",
+      "Held back",
+      "  color, won by green",
+      "    waits for a choice at title.txt",
+      "",
+      "Variants",
+      "  keep   green: it won color, and is held back",
+      "  keep   long: green is built on it",
+      "",
+      "Done: 0 winners promoted, 1 held back, 0 variants retired.",
+    ]
+    expect run_command("choose p hero.svg color")
+      == refusal(`the winner of "color" has no clash at "hero.svg"`)
+  })
+}
+
+test "a winner that's chosen over an earlier promotion replaces it" with scenarios {
+  with_files(overtaken_product, () => {
+    expect lines_of("choose p title.txt color")
+      == ["Recorded: the winner of color has its way at title.txt."]
+    expect overtaken("color") == ["hero.svg: spring"]
+    expect lines_of("apply p") == [
+      "Safe promotions",
+      "  color, won by green",
+      "    replace   button.txt",
+      "    no change hero.svg",
+      "    replace   title.txt",
+      "",
+      "Variants",
+      "  retire green",
+      "  retire long",
+      "",
+      "Done: 1 winner promoted, 0 held back, 2 variants retired.",
+    ]
+  })
+}
+
+fn overtaken_by(promoter: Str, path: Str, experiment: Str) -> Text {
+  experiment.replace(`"groups"`, "\"overtaken\": \{\"{path}\": \"{promoter}\"}, \"groups\"")
+}
+
+test "each earlier promotion is named once, in order, after the winners" with scenarios {
+  experiments = [
+    overtaken_by("zed", "faq", finished("a", "short")),
+    overtaken_by("old", "faq", finished("b", "cats")),
+    overtaken_by("zed", "faq", finished("c", "cats")),
+    overtaken_by("moot", "faq", finished("d", "default")),
+  ]
+
+  with_product(experiments, () => {
+    write_file("p/variants/short/faq", "Join")
+    write_file("p/variants/cats/faq", "cats")
+    expect previewed("Clashing winners") == [
+      "faq",
+      "  a, won by short, has the file fd30fe681b4b",
+      "  b, won by cats, has the file d936608baaac",
+      "  c, won by cats, has the file d936608baaac",
+      "  default, from old, hides it",
+      "  default, from zed, hides it",
+      choice_hint,
+    ]
+    expect previewed("Held back")[..2] == ["a, won by short", "  waits for a choice at faq"]
+  })
+}

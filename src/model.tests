@@ -127,6 +127,19 @@ fn clashes_at(one: Layer, other: Layer, path: Str) -> Bool {
   one.get(path) is some(contents) and layers_clash(Map.of_pairs([(Text(path), contents)]), other)
 }
 
+fn World.would_change(self, name: Str, path: Str) -> Bool {
+  @wishes(name).get(path) is some(wish) and wish != (@defaults.get(path) else "")
+}
+
+// The earlier promotion that this test's winner would undo at this path.
+pub fn World.undone(self, name: Str, path: Str) -> Text? {
+  if @would_change(name, path) { @tests[name].overtaken.get(path) } else { none }
+}
+
+pub fn World.has_clash(self, name: Str, path: Str) -> Bool {
+  not @rivals(name, path).is_empty() or @undone(name, path) is not none
+}
+
 // The rivals give up the path, and their files below it if it's to be a file.
 pub fn World.choose(edit self, name: Str, path: Str) {
   is_file = (@wishes(name).get(path) else "") != ""
@@ -134,6 +147,8 @@ pub fn World.choose(edit self, name: Str, path: Str) {
     lost = part_at(@wishes(rival), path).keys().filter(own => own == path or is_file)
     @tests[rival].leave_out.append(lost)
   }
+
+  _ = @tests[name].overtaken.swap_remove(path)
 }
 
 // Each running test and group that would see this winner's promotion.
@@ -153,6 +168,7 @@ fn World.can_promote(self, name: Str) -> Bool {
     return false
   }
 
+  if paths.any(path => @undone(name, path) is not none) { return false }
   tried = World { ..self, defaults: seen_through(@defaults, @wishes(name)) }
   is_tree(tried.defaults) and @running_groups().all(group => tried.sees(group) == @sees(group))
 }

@@ -2,7 +2,7 @@
 part proofs/plan
 
 import ./asset_paths { folders_above }
-import ./clashes { differ, find_clashes, find_misfits }
+import ./clashes { differ, find_clashes, find_misfits, find_reversals, reverses_at }
 import ./product { Asset, Entries, Files, Group, Product, listed_at, overlay }
 import ./retirement { Fate, are_justified, find_fates }
 import ./terms {
@@ -14,14 +14,23 @@ import ./winners {
 }
 
 // A winner, and all that holds it back.
-pub data Verdict { winner: Winner, blocks: List<Block>, clashes: List<Text>, misfits: List<Text> }
+pub data Verdict {
+  winner: Winner,
+  blocks: List<Block>,
+  clashes: List<Text>,    // With other winners.
+  reversals: List<Text>,  // Its clashes with earlier promotions.
+  misfits: List<Text>,
+}
 
 pub fn Verdict.is_safe(self) -> Bool {
   // The other claims call this, so they'd still hold if it let no winner through.
-  claim result == (@blocks.size + @clashes.size + @misfits.size == 0)
+  claim result == (@blocks.size + @clashes.size + @reversals.size + @misfits.size == 0)
 
-  @blocks.is_empty() and @clashes.is_empty() and @misfits.is_empty()
+  @blocks.is_empty() and @clashes.is_empty() and @reversals.is_empty() and @misfits.is_empty()
 }
+
+// Returns the paths at which it waits for a person's choice.
+pub fn Verdict.disputes(self) -> List<Text> { Set.of(@clashes + @reversals).keys() }
 
 spec fn has_rival_among(verdicts: [Verdict], winner: Winner, path: Str) -> Bool {
   any other in verdicts {
@@ -45,6 +54,9 @@ pub spec fn are_verdicts_on(product: Product, verdicts: [Verdict]) -> Bool {
         and verdict.blocks.is_empty() == not would_disturb(product, verdict.winner)
         and (every path: Text {
           verdict.clashes.has(path) == has_rival_among(verdicts, verdict.winner, path)
+        })
+        and (every path: Text {
+          verdict.reversals.has(path) == reverses_at(product, verdict.winner, path)
         })
         and every path: Text {
           verdict.misfits.has(path) == misfit_at(product.defaults, verdict.winner.wishes, path)
@@ -112,6 +124,16 @@ pub fn Plan.new(product: Product) -> Plan {
     }
   }
 
+  // A default that was promoted while a test ran is never changed for that test's winner.
+  claim every verdict in result.verdicts {
+    if verdict.is_safe()
+        and product.experiments.get(verdict.winner.experiment) is some(experiment) {
+      every path, _ in experiment.overtaken {
+        not (verdict.winner.wishes.has(path) and result.changes.has(path))
+      }
+    }
+  }
+
   // Together, the promoted winners never make one name both a file and a folder.
   claim every path: Text { not misfit_at(product.defaults, result.changes, path) }
 
@@ -169,6 +191,7 @@ fn find_verdicts(product: Product) -> List<Verdict> {
     winner: winners[at],
     blocks: find_blocks(product, winners[at]),
     clashes: clashes[at],
+    reversals: find_reversals(product, winners[at]),
     misfits: find_misfits(product, default_folders, winners[at]),
   })
 }

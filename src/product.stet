@@ -14,7 +14,7 @@ pub type Entries = Map<Text, Entry>
 pub type Group = Size?
 
 pub data Variant { name: Text, base: Group, entries: Entries }
-pub data Experiment { name: Text, groups: List<Group>, stage: Stage }
+pub data Experiment { name: Text, groups: List<Group>, stage: Stage, overtaken: Map<Text, Text> }
 pub type Stage = running | finished(winner: Group, left_out: Set<Text>) | promoted
 
 pub data Product { defaults: Files, variants: List<Variant>, experiments: List<Experiment> }
@@ -55,6 +55,7 @@ pub spec fn is_declared_as(
 ) -> Bool {
   experiment.groups.size == declared.groups.size
     and (every at, group in experiment.groups { is_named(variants, group, declared.groups[at]) })
+    and identical(experiment.overtaken, declared.overtaken)
     and match experiment.stage {
       :running => declared.status is :running
       :promoted => declared.status is :promoted
@@ -135,6 +136,7 @@ pub fn Product.new(register: Register, take defaults: Files, folders: Map<Text, 
       )
       :promoted => :promoted
     },
+    overtaken: declared.overtaken,
   })
 
   Product { defaults, variants, experiments }

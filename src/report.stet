@@ -2,7 +2,7 @@
 import codec
 import printf
 import ./plan { Plan, Verdict }
-import ./product { Asset, Digest, Group, Product }
+import ./product { Asset, Digest, Entry, Group, Product }
 import ./retirement { Fate }
 import ./terms { seen_before }
 import ./winners { Winner }
@@ -57,11 +57,20 @@ fn action(product: Product, winner: Winner, path: Str) -> Str {
 }
 
 fn clashes(product: Product, plan: Plan) -> List<Text> {
-  var sides = Map<Text, List<Text>>()
+  var sides = Map<Text, List<Text>>(), promoters = Map<Text, Set<Text>>()
   for verdict in plan.verdicts {
-    for path in verdict.clashes {
+    for path in verdict.disputes() {
       side = "  {title(product, verdict.winner)}, {demand(verdict.winner, path)}"
       sides.get_or_insert(path, []).push(side)
+    }
+
+    overtaken = product.experiments[verdict.winner.experiment].overtaken
+    for path in verdict.reversals { promoters.get_or_insert(path, Set()).add(overtaken[path]) }
+  }
+
+  for path, names in promoters {
+    for name in names.keys().sorted() {
+      sides[path].push("  default, from {name}, {has_or_hides(product.default_entry(path))}")
     }
   }
 
@@ -71,8 +80,12 @@ fn clashes(product: Product, plan: Plan) -> List<Text> {
 }
 
 fn demand(winner: Winner, path: Str) -> Text {
-  if winner.wishes.get(path) is some(:file(digest)) { return "has the file {short_hex(digest)}" }
-  if winner.folders.has(path) { "has a folder there" } else { "hides it" }
+  if winner.folders.has(path) and not winner.wants_file(path) { return "has a folder there" }
+  has_or_hides(winner.wishes[path])
+}
+
+fn has_or_hides(entry: Entry) -> Text {
+  if entry is :file(digest) { "has the file {short_hex(digest)}" } else { "hides it" }
 }
 
 fn held_back(product: Product, plan: Plan) -> List<Text> {
@@ -93,9 +106,8 @@ fn reasons(product: Product, verdict: Verdict) -> List<Text> {
       + some_paths(block.paths)
   })
 
-  if not verdict.clashes.is_empty() {
-    lines.push("waits for a choice at {some_paths(verdict.clashes)}")
-  }
+  disputes = verdict.disputes()
+  if not disputes.is_empty() { lines.push("waits for a choice at {some_paths(disputes)}") }
 
   if not verdict.misfits.is_empty() {
     lines.push("would need both a file and a folder at {some_paths(verdict.misfits)}")

@@ -13,6 +13,10 @@ pub type Winner {
 
 pub fn Winner.wants_file(self, path: Str) -> Bool { @wishes.get(path) is some(:file(_)) }
 
+pub fn Winner.would_change(self, product: Product, path: Str) -> Bool {
+  @wishes.get(path) is some(wish) and wish != product.default_entry(path)
+}
+
 // Returns every path at which it wants a file, a folder or nothing.
 pub fn Winner.paths(self) -> List<Text> {
   claim every path: Text {
@@ -116,7 +120,7 @@ pub fn find_blocks(product: Product, winner: Winner) -> List<Block> {
   claim result.is_empty() == not would_disturb(product, winner)
   claim are_blocks_of(product, winner, result)
 
-  changed = winner.wishes.keys().filter(path => winner.wishes[path] != product.default_entry(path))
+  changed = winner.wishes.keys().filter(path => winner.would_change(product, path))
   var blocks = List<Block>()
   for at, experiment in product.experiments {
     invariant blocks.is_empty() == every done in product.experiments[..at] {

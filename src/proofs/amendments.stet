@@ -88,7 +88,9 @@ proof fn default_is_safe(product: Product, verdicts: [Verdict]) {
   } by {
     prove every path: Text { not verdict.winner.wishes.has(path) }
     prove every path: Text {
-      not verdict.clashes.has(path) and not verdict.misfits.has(path)
+      not verdict.clashes.has(path)
+        and not verdict.reversals.has(path)
+        and not verdict.misfits.has(path)
     }
 
     prove verdict.clashes.first() is none
