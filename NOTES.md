@@ -9,6 +9,9 @@
 - **Is a winner's unchanged copy of a default file a change?** For clashes this takes it that it is,
   since that's the file which the winning group saw. Otherwise the copy could later undo another
   winner's change with nobody asked.
+- **Is a winner that's free to go ahead "waiting", when a person chooses `default`?** This takes it
+  that it is, so every finished experiment's winner that would change the path leaves it out.
+  Otherwise the next `apply` could change a default that was just said to stay as it is.
 - **Should hiding a folder, or a misspelled path, be refused?** It does nothing. The preview says
   "no change", and the winner is promoted and deleted. But a refusal would also hit a variant whose
   hidden file an earlier cleanup removed.
@@ -45,6 +48,8 @@
   paths. The experiments that it names needn't exist.
 - Under a path, the report has one `default` line for each name that the clashing winners have there
   in `overtaken`, in sorted order.
+- Choosing `default` is refused where the report has no `default` line. It takes just that path, and
+  none below it. If a finished experiment is named `default`, the name means that experiment.
 - One winner's file clashes with another's folder of the same name. A winner that would put a file
   and a folder of one name in the defaults waits until its variant hides one of them, or an earlier
   `apply` has removed it.

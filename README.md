@@ -76,7 +76,8 @@ other than the present default there, that's a clash:
       color, won by green, has the file 5f0aa2c493d9
       default, from headline, has the file c45a07cddcc7
 
-Choosing `color` removes the path from its `overtaken`.
+Choosing `color` removes the path from its `overtaken`. To keep what's there, run
+`expfold choose PRODUCT title.txt default`.
 
 ## What's proved, and what's tested
 

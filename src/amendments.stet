@@ -5,7 +5,7 @@ import ./clashes { concessions, gives_up }
 import ./plan { Plan, Verdict, are_verdicts_on }
 import ./product { Group, Product }
 import ./register { Experiment, Register, default_name, is_asset_path }
-import ./terms { is_overridden, stays }
+import ./terms { default_before, is_overridden, stays }
 import ./winners { Winner, is_winner_of }
 
 // Records a choice on the winners that lost it. There it still holds if the chosen winner is
@@ -90,6 +90,61 @@ spec fn is_lost(
     other.experiment != chosen.experiment
       and product.experiments.get(other.experiment)?.name == name
       and gives_up(chosen, other, path, own)
+  }
+}
+
+// Takes the path from every winner that would change it, even one that clashes with nothing.
+pub fn after_keeping_default(
+  take register: Register,
+  product: Product,
+  winners: [Winner],
+  path: Str,
+) -> Register {
+  proved require register.is_valid() and product.is_read_from(register)
+  proved require every winner in winners { is_winner_of(product, winner) }
+  claim result.is_valid()
+  claim keeps_default(old register, result, product, winners, path)
+
+  spec before = register
+  for at, winner in winners {
+    invariant keeps_default(before, register, product, winners[..at], path)
+    invariant every _, now in register.experiments {
+      now.status is :finished or now.leave_out.size == 0
+    }
+
+    if not winner.would_change(product, path) { continue }
+    register.experiments[product.experiments[winner.experiment].name].leave_out.push(path)
+  }
+
+  register
+}
+
+// Whether the only change is that the winners that differ from the defaults leave the path out.
+spec fn keeps_default(
+  before: Register,
+  after: Register,
+  product: Product,
+  winners: [Winner],
+  path: Str,
+) -> Bool {
+  identical(after, Register { ..before, experiments: after.experiments })
+    and (every name, _ in after.experiments { before.experiments.has(name) })
+    and every name, was in before.experiments {
+      after.experiments.get(name) is some(now)
+        and now == Experiment { ..was, leave_out: now.leave_out }
+        and every own: Text {
+          now.leave_out.has(own)
+            == (was.leave_out.has(own)
+              or (own == path and differs_from_default(product, winners, name, path)))
+        }
+    }
+}
+
+spec fn differs_from_default(product: Product, winners: [Winner], name: Str, path: Str) -> Bool {
+  any winner in winners {
+    product.experiments.get(winner.experiment)?.name == name
+      and winner.wishes.get(path) is some(wish)
+      and wish != default_before(product.defaults, path)
   }
 }
 

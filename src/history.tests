@@ -9,13 +9,14 @@ import ./main
 import ./model { Layer, ModelTest, World, paths, random_world }
 import ./register { Register }
 
-type Step = apply | choose | undo_choice | start_test | finish_test
+type Step = apply | choose | keep_default | undo_choice | start_test | finish_test
 
 // How often the rarer cases came up, since a history that never reached them would pass too.
 data Reached {
   choices: Int = 0,
   refused_choices: Int = 0,
   choices_against_a_promotion: Int = 0,
+  kept_defaults: Int = 0,
   promotions_after_a_choice: Int = 0,
   late_retirements: Int = 0,
 }
@@ -125,6 +126,18 @@ fn choose(edit world: World, edit rng: random.Rng, edit reached: Reached) {
   reached.choices += 1
 }
 
+// Asks to keep the default at every path, which is refused wherever no winner would undo it.
+fn keep_default(edit world: World, edit reached: Reached) {
+  for path in paths {
+    is_disputed = world.tests.any((name, _) => world.undone(name, path) is not none)
+    expect run_command("choose p {path} default").exit_code == if is_disputed { 0 } else { 1 }
+    if is_disputed {
+      world.keep_default(path)
+      reached.kept_defaults += 1
+    }
+  }
+}
+
 fn undo_choice(edit world: World, edit rng: random.Rng) {
   names = world.tests.keys()
   name = rng.choice(names) else return
@@ -157,6 +170,7 @@ const steps: List<Step> = [
   :choose,
   :choose,
   :choose,
+  :keep_default,
   :undo_choice,
   :start_test,
   :finish_test,
@@ -173,10 +187,11 @@ test "a history of choices, cleanups and new tests goes as the model says" with 
       for path, contents in world.files() { write_file(path, contents) }
       write_register(world)
 
-      for at in 0..20 {
+      for at in 0..24 {
         match steps[rng.below(steps.size)] {
           :apply => apply(edit world, edit reached)
           :choose => choose(edit world, edit rng, edit reached)
+          :keep_default => keep_default(edit world, edit reached)
           :undo_choice => undo_choice(edit world, edit rng)
           :start_test => start_test(edit world, edit rng, "n{at}")
           :finish_test => finish_test(edit world, edit rng)
@@ -188,6 +203,6 @@ test "a history of choices, cleanups and new tests goes as the model says" with 
 
     expect reached.choices >= 100 and reached.refused_choices >= 100
     expect reached.promotions_after_a_choice >= 50 and reached.late_retirements >= 10
-    expect reached.choices_against_a_promotion >= 10
+    expect reached.choices_against_a_promotion >= 10 and reached.kept_defaults >= 10
   })
 }

@@ -20,7 +20,7 @@ type Command =
   | preview(product: cli.File)
   // promote the safe winners, and retire the variants that can go
   | apply(product: cli.File)
-  // settle a clash in favor of this experiment
+  // settle a clash in favor of this experiment, or of "default"
   | choose(product: cli.File, path: Text, experiment: Text)
   // list the files that a variant, or "default", sees
   | show(product: cli.File, group: Text, ShowOptions)
@@ -74,8 +74,19 @@ fn choose(folder: Path, path: Str, name: Str) -> Text {
   store.change(folder, (edit session) => {
     product = session.product
     winners = find_winners(product)
-    at = winners.find_where(winner => product.experiments[winner.experiment].name == name)
-      else fail Refused { message: "there's no finished experiment \"{name}\"" }
+    found = winners.find_where(winner => product.experiments[winner.experiment].name == name)
+    if found is none and name == register.default_name {
+      if not winners.any(winner => find_reversals(product, winner).has(path)) {
+        fail Refused { message: "no winner clashes with the defaults at \"{path}\"" }
+      }
+
+      session.save_register(
+        amendments.after_keeping_default(session.register, product, winners, path)
+      )
+      return report.kept_default(path)
+    }
+
+    at = found else fail Refused { message: "there's no finished experiment \"{name}\"" }
     if not find_clashes(winners)[at].has(path)
         and not find_reversals(product, winners[at]).has(path) {
       fail Refused { message: "the winner of \"{name}\" has no clash at \"{path}\"" }

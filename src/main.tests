@@ -597,3 +597,55 @@ test "each earlier promotion is named once, in order, after the winners" with sc
     expect previewed("Held back")[..2] == ["a, won by short", "  waits for a choice at faq"]
   })
 }
+
+test "choosing the defaults keeps an earlier promotion, and the rest goes ahead" with scenarios {
+  with_files(overtaken_product, () => {
+    expect run_command("choose p hero.svg default")
+      == refusal(`no winner clashes with the defaults at "hero.svg"`)
+    expect lines_of("choose p title.txt default")
+      == ["Recorded: the defaults stay as they are at title.txt."]
+    expect lines_of("apply p") == [
+      "Safe promotions",
+      "  color, won by green",
+      "    replace   button.txt",
+      "    no change hero.svg",
+      "    leave out title.txt",
+      "",
+      "Variants",
+      "  retire green",
+      "  retire long",
+      "",
+      "Done: 1 winner promoted, 0 held back, 2 variants retired.",
+    ]
+    expect read_file("p/default/title.txt") == "Join us\n"
+  })
+}
+
+test "choosing the defaults also stops a winner that wasn't overtaken" with scenarios {
+  with_product(
+    [overtaken_by("old", "title.txt", finished("a", "long")), finished("b", "long")],
+    () => {
+      expect previewed("Safe promotions") == ["b, won by long", "  replace   title.txt"]
+      _ = lines_of("choose p title.txt default")
+      expect lines_of("apply p").last()
+        == "Done: 2 winners promoted, 0 held back, 1 variant retired."
+      expect read_file("p/default/title.txt") == "Join us"
+    },
+  )
+}
+
+test "the name default means a finished experiment, if there's one" with scenarios {
+  waiting = overtaken_by("old", "title.txt", finished("a", "long"))
+  with_product([waiting, finished("default", "short")], () => {
+    expect lines_of("choose p title.txt default")
+      == ["Recorded: the winner of default has its way at title.txt."]
+
+    write_register([waiting, finished("default", "cats")])
+    expect run_command("choose p title.txt default")
+      == refusal(`the winner of "default" has no clash at "title.txt"`)
+
+    write_register([waiting, running("default", "short")])
+    expect lines_of("choose p title.txt default")
+      == ["Recorded: the defaults stay as they are at title.txt."]
+  })
+}

@@ -151,6 +151,12 @@ pub fn World.choose(edit self, name: Str, path: Str) {
   _ = @tests[name].overtaken.swap_remove(path)
 }
 
+pub fn World.keep_default(edit self, path: Str) {
+  for name in @tests.keys() {
+    if @would_change(name, path) { @tests[name].leave_out.push(path) }
+  }
+}
+
 // Each running test and group that would see this winner's promotion.
 pub fn World.blockers(self, name: Str) -> List<(Text, Text)> {
   tried = World { ..self, defaults: seen_through(@defaults, @wishes(name)) }

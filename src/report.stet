@@ -173,6 +173,10 @@ pub fn choice(path: Str, experiment: Str) -> Text {
   join_lines(["Recorded: the winner of {experiment} has its way at {path}."])
 }
 
+pub fn kept_default(path: Str) -> Text {
+  join_lines(["Recorded: the defaults stay as they are at {path}."])
+}
+
 // Lists the files that a group sees, each with the start of its SHA-256 and where it comes from.
 pub fn view(product: Product, assets: [Asset]) -> Text {
   lines = assets.map(asset => {
