@@ -649,3 +649,29 @@ test "the name default means a finished experiment, if there's one" with scenari
       == ["Recorded: the defaults stay as they are at title.txt."]
   })
 }
+
+test "a winner that hides a folder waits, unless it lists the files too" with scenarios {
+  with_files([("default/promo/a.txt", "Sale\n"), ("default/tips/a.txt", "Tip\n")], () => {
+    write_register(
+      [finished("banner", "quiet default"), finished("help", "bare default")],
+      `"quiet": {"hides": ["promo"]}, "bare": {"hides": ["gone.txt", "tips", "tips/a.txt"]}`,
+    )
+    expect lines_of("apply p") == [
+      "Safe promotions",
+      "  help, won by bare",
+      "    no change gone.txt",
+      "    no change tips",
+      "    remove    tips/a.txt",
+      "",
+      "Held back",
+      "  banner, won by quiet",
+      "    hides a folder at promo: list its files instead",
+      "",
+      "Variants",
+      "  keep   quiet: it won banner, and is held back",
+      "  retire bare",
+      "",
+      "Done: 1 winner promoted, 1 held back, 1 variant retired.",
+    ]
+  })
+}
