@@ -7,7 +7,8 @@ import ./product { Asset, Entries, Files, Group, Product, listed_at, overlay }
 import ./retirement { Fate, are_justified, find_fates }
 import ./terms {
   bases_stay, default_after, default_before, conflict_at, group_stays, has_file, is_file_with,
-  lies_below, misfit_at, seen_after, seen_before, stays_whole, whole_keeps_overrides,
+  lies_below, misfit_at, seen_after, seen_before, sees_from_under, stays_whole,
+  whole_keeps_overrides,
 }
 import ./winners {
   Block, Winner, are_blocks_of, find_blocks, find_winners, is_winner_of, would_disturb,
@@ -143,6 +144,18 @@ pub fn Plan.new(product: Product) -> Plan {
       is_granted(product.defaults, result.changes, verdict.winner)
     } else {
       stays_whole(product.variants, result.fates, verdict.winner.group)
+    }
+  }
+
+  // If a promoted winner hides a path, each file that it sees below that is the hiding variant's
+  // own, or an heir's. None is one that it was meant to hide.
+  claim every verdict in result.verdicts {
+    every path, wish in verdict.winner.wishes {
+      every below: Text {
+        if verdict.is_safe() and wish is :hidden and lies_below(below, path) {
+          not sees_from_under(product, verdict.winner.group, path, below)
+        }
+      }
     }
   }
 

@@ -16,6 +16,16 @@ pub spec fn override_at(variants: [Variant], group: Group, path: Str) -> Entry? 
   if variant.base is some(base) and base < at { override_at(variants, base, path) } else { none }
 }
 
+// The variant whose entry that is, or none if there's no such entry.
+pub spec fn source_at(variants: [Variant], group: Group, path: Str) -> Group {
+  decreases rank(group)
+
+  at = group else return none
+  variant = variants.get(at) else return none
+  if variant.entries.has(path) { return at }
+  if variant.base is some(base) and base < at { source_at(variants, base, path) } else { none }
+}
+
 // Whether one of these groups has a variant, or a base of one, that has or hides this path.
 pub spec fn is_overridden(variants: [Variant], groups: [Group], path: Str) -> Bool {
   any group in groups { override_at(variants, group, path) is not none }
@@ -46,6 +56,14 @@ pub spec fn default_after(defaults: Files, changes: Entries, path: Str) -> Entry
 
 pub spec fn seen_before(product: Product, group: Group, path: Str) -> Entry {
   override_at(product.variants, group, path) else default_before(product.defaults, path)
+}
+
+// Whether the group sees a file at `below` that comes from the defaults, or from a base of the
+// variant that has or hides `path`.
+pub spec fn sees_from_under(product: Product, group: Group, path: Str, below: Str) -> Bool {
+  seen_before(product, group, below) is :file(_)
+    and rank(source_at(product.variants, group, below))
+      < rank(source_at(product.variants, group, path))
 }
 
 pub spec fn seen_after(
