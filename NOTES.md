@@ -12,9 +12,6 @@
 - **Is a winner that's free to go ahead "waiting", when a person chooses `default`?** This takes it
   that it is, so every finished experiment's winner that would change the path leaves it out.
   Otherwise the next `apply` could change a default that was just said to stay as it is.
-- **Should hiding a folder, or a misspelled path, be refused?** It does nothing. The preview says
-  "no change", and the winner is promoted and deleted. But a refusal would also hit a variant whose
-  hidden file an earlier cleanup removed.
 - **Should a variant that hides something need a folder?** It doesn't, since git keeps no empty
   folders. So if its folder is misnamed, it's promoted without its files, and its rivals are
   deleted.
@@ -55,7 +52,9 @@
   `apply` has removed it.
 - A choice only takes the disputed path from the winners that disagree there, along with their files
   below it if it's to be a file. The rest of each is promoted.
-- Hiding a path at which there's no file does nothing, even if it's a folder.
+- Hiding a folder doesn't change what a group sees. A winner waits if it hides a path, doesn't leave
+  that out, and still sees a file below it from the defaults or from a base of the hiding variant,
+  even one that it leaves out. Hiding a path with nothing at or below it is "no change".
 - Losers are retired even while their experiment's winner waits.
 - A variant that's in no experiment stays, along with its bases. A folder in variants/ that the
   register doesn't name is neither read nor changed.

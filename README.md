@@ -62,7 +62,8 @@ done but its report couldn't be printed.
 
 A group is named after the variant that it sees, and `default` is a control group. At each path it
 gets what its variant has or hides there, or else what that one's `base` does, and so on down to the
-defaults. `hides` lists files, and not folders. If nothing won, the `winner` is `default`.
+defaults. `hides` lists files, and not folders: a winner that hides a folder is held back until it
+lists the files in it. If nothing won, the `winner` is `default`.
 
 The commands rewrite the register. `choose` adds the path to the `leave_out` of the winners that
 lost it, and removing it there undoes the choice. `apply` drops retired variants, and marks an

@@ -98,6 +98,11 @@ fn expect_report(lines: [Str], world: World, after: World) {
       .map(line => Text(line.cut(',').0))
     == undone
 
+  expect lines
+      .filter_map(line => line.strip_prefix("    hides a folder at "))
+      .map(line => Text(line.cut(':').0))
+    == world.tests.keys().flat_map(name => world.hidden_folders(name))
+
   expect lines.filter_map(line => line.cut_text(" sees the same ").1).map(count => Text(count))
     == world.running_groups().map(group => world.sees(group).size.with_noun("file", "files"))
 
@@ -183,6 +188,10 @@ test "a history of choices, cleanups and new tests goes as the model says" with 
     var rng = random.new(3), reached = Reached {}
     for _ in 0..200 {
       var world = random_world(edit rng)
+      for _, edit each_test in world.tests {
+        each_test.overtaken[paths[rng.below(paths.size)]] = "gone{rng.below(2)}"
+      }
+
       main_host().run_function(() => io.remove_tree("p"))
       for path, contents in world.files() { write_file(path, contents) }
       write_register(world)
@@ -203,6 +212,6 @@ test "a history of choices, cleanups and new tests goes as the model says" with 
 
     expect reached.choices >= 100 and reached.refused_choices >= 100
     expect reached.promotions_after_a_choice >= 50 and reached.late_retirements >= 10
-    expect reached.choices_against_a_promotion >= 10 and reached.kept_defaults >= 10
+    expect reached.choices_against_a_promotion >= 30 and reached.kept_defaults >= 30
   })
 }

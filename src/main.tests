@@ -675,3 +675,44 @@ test "a winner that hides a folder waits, unless it lists the files too" with sc
     ]
   })
 }
+
+test "a hidden folder's files count if they're from a base, but not the hider's or an heir's"
+    with scenarios {
+  with_product([], () => {
+    write_file("p/variants/short/faq/en/1.txt", "Why?")
+    write_register(
+      [finished("a", "bold")],
+      `"short": {}, "bold": {"base": "short", "hides": ["faq"]}`,
+    )
+    expect previewed("Held back")
+      == ["a, won by bold", "  hides a folder at faq: list its files instead"]
+
+    not_held = each(
+      `"short": {"hides": ["faq"]}, "bold": {"base": "short"}`,
+      `"bold": {"base": "short"}, "short": {"base": "long"}, "long": {"hides": ["faq"]}`,
+      `"short": {}, "bold": {"base": "short", "hides": ["fa", "faq", "faq/en/1.txt"]}`,
+    )
+    write_register([finished("a", "bold")], not_held)
+    expect previewed("Held back").is_empty()
+  })
+}
+
+test "hidden folders are a winner's last reason, unless it leaves them out" with scenarios {
+  hider = `"short": {"hides": ["img", "c", "a/b", "a"]}`
+  with_product([], () => {
+    for path in ["a/b/x", "c/x"] { write_file("p/default/{path}", "old") }
+    write_file("p/variants/short/legal.txt/en", "Terms")
+    write_register([finished("a", "short")], hider)
+    expect previewed("Held back") == [
+      "a, won by short",
+      "  would need both a file and a folder at legal.txt",
+      "  hides a folder at a, a/b, c and 1 more: list its files instead",
+    ]
+    expect lines_of("show p short").has("5b4535bdd79f  img/hero.svg  (from default)")
+
+    left_out = `"leave_out": ["a", "a/b", "c", "legal.txt/en"], "groups"`
+    write_register([finished("a", "short").replace(`"groups"`, left_out)], hider)
+    expect previewed("Held back")
+      == ["a, won by short", "  hides a folder at img: list its files instead"]
+  })
+}

@@ -168,6 +168,19 @@ pub fn World.blockers(self, name: Str) -> List<(Text, Text)> {
   })
 }
 
+// The paths that this test's winner hides, though it sees a file below that no variant has touched
+// from the hiding one up.
+pub fn World.hidden_folders(self, name: Str) -> List<Text> {
+  winner = @tests[name].winner else "default"
+  layers = @ancestry(winner).map(own => @variants[own].layer)
+  paths.filter(path => {
+    hider = layers.find_last_where(layer => layer.has(path)) else return false
+    @wishes(name).get(path) == "" and @sees(winner).any((below, _) => {
+      below.starts_with("{path}/") and not layers[hider..].any(layer => layer.has(below))
+    })
+  })
+}
+
 // Tries the promotion, and looks at what every running group would see.
 fn World.can_promote(self, name: Str) -> Bool {
   if @tests.any((other, _) => other != name and layers_clash(@wishes(name), @wishes(other))) {
@@ -175,6 +188,7 @@ fn World.can_promote(self, name: Str) -> Bool {
   }
 
   if paths.any(path => @undone(name, path) is not none) { return false }
+  if not @hidden_folders(name).is_empty() { return false }
   tried = World { ..self, defaults: seen_through(@defaults, @wishes(name)) }
   is_tree(tried.defaults) and @running_groups().all(group => tried.sees(group) == @sees(group))
 }

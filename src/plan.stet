@@ -3,6 +3,7 @@ part proofs/plan
 
 import ./asset_paths { folders_above }
 import ./clashes { differ, find_clashes, find_misfits, find_reversals, reverses_at }
+import ./hidden_folders { find_hidden_folders, hides_folder_at }
 import ./product { Asset, Entries, Files, Group, Product, listed_at, overlay }
 import ./retirement { Fate, are_justified, find_fates }
 import ./terms {
@@ -21,13 +22,19 @@ pub data Verdict {
   clashes: List<Text>,    // With other winners.
   reversals: List<Text>,  // Its clashes with earlier promotions.
   misfits: List<Text>,
+  hidden_folders: List<Text>,
 }
 
 pub fn Verdict.is_safe(self) -> Bool {
   // The other claims call this, so they'd still hold if it let no winner through.
-  claim result == (@blocks.size + @clashes.size + @reversals.size + @misfits.size == 0)
+  claim result
+    == (@blocks.size + @clashes.size + @reversals.size + @misfits.size + @hidden_folders.size == 0)
 
-  @blocks.is_empty() and @clashes.is_empty() and @reversals.is_empty() and @misfits.is_empty()
+  @blocks.is_empty()
+    and @clashes.is_empty()
+    and @reversals.is_empty()
+    and @misfits.is_empty()
+    and @hidden_folders.is_empty()
 }
 
 // Returns the paths at which it waits for a person's choice.
@@ -58,6 +65,9 @@ pub spec fn are_verdicts_on(product: Product, verdicts: [Verdict]) -> Bool {
         })
         and (every path: Text {
           verdict.reversals.has(path) == reverses_at(product, verdict.winner, path)
+        })
+        and (every path: Text {
+          verdict.hidden_folders.has(path) == hides_folder_at(product, verdict.winner, path)
         })
         and every path: Text {
           verdict.misfits.has(path) == misfit_at(product.defaults, verdict.winner.wishes, path)
@@ -206,6 +216,7 @@ fn find_verdicts(product: Product) -> List<Verdict> {
     clashes: clashes[at],
     reversals: find_reversals(product, winners[at]),
     misfits: find_misfits(product, default_folders, winners[at]),
+    hidden_folders: find_hidden_folders(product, default_folders, winners[at]),
   })
 }
 

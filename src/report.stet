@@ -113,6 +113,10 @@ fn reasons(product: Product, verdict: Verdict) -> List<Text> {
     lines.push("would need both a file and a folder at {some_paths(verdict.misfits)}")
   }
 
+  if not verdict.hidden_folders.is_empty() {
+    lines.push("hides a folder at {some_paths(verdict.hidden_folders)}: list its files instead")
+  }
+
   lines
 }
 

@@ -85,8 +85,8 @@ END
 # A new default gets the usual mode, and not the variant's.
 [ -n "$(find "p/default/$not_utf8" -perm 644)" ]
 
-# Hiding needs no variants folder. It only removes files, even if it names a folder, a path below a
-# file or one that's too long for the disk.
+# Hiding needs no variants folder. A winner that hides a folder waits. Otherwise it only removes
+# files, even if it names a path below a file or one that's too long for the disk.
 rm -rf p
 mkdir -p p/default/img p/default/old
 touch p/default/title.txt p/default/img/hero.svg p/default/old/banner.txt
@@ -96,6 +96,11 @@ cat > p/experiments.json <<END
   "experiments": {"one": {"status": "finished", "groups": ["a"], "winner": "a"}}
 }
 END
+"$PROGRAM" apply p > out
+grep -qF 'hides a folder at img: list its files instead' out
+[ -f p/default/old/banner.txt ]
+sed 's/"img", //' p/experiments.json > edited
+mv edited p/experiments.json
 "$PROGRAM" apply p > out
 [ "$(cd p/default && find . | LC_ALL=C sort | tr '\n' ' ')" = '. ./img ./img/hero.svg ./title.txt ' ]
 

@@ -91,6 +91,7 @@ proof fn default_is_safe(product: Product, verdicts: [Verdict]) {
       not verdict.clashes.has(path)
         and not verdict.reversals.has(path)
         and not verdict.misfits.has(path)
+        and not verdict.hidden_folders.has(path)
     }
 
     prove verdict.clashes.first() is none

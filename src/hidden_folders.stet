@@ -1,0 +1,68 @@
+// Hiding only removes a file. A winner that hides a folder would be promoted with its files left
+// in.
+import ./asset_paths { folders_above }
+import ./product { Group, Product }
+import ./terms { lies_below, rank, sees_from_under, source_at }
+import ./winners { Winner }
+
+pub spec fn hides_folder_at(product: Product, winner: Winner, path: Str) -> Bool {
+  opaque
+
+  winner.wishes.get(path) is some(:hidden) and any below: Text {
+    lies_below(below, path) and sees_from_under(product, winner.group, path, below)
+  }
+}
+
+// Returns the paths that the winner hides, and below which it still sees a file from the defaults
+// or from a base of the hiding variant.
+pub fn find_hidden_folders(
+  product: Product,
+  default_folders: Set<Text>,
+  winner: Winner,
+) -> List<Text> {
+  proved require every folder: Text {
+    default_folders.has(folder) == any path, _ in product.defaults { lies_below(path, folder) }
+  }
+
+  claim every path: Text { result.has(path) == hides_folder_at(product, winner, path) }
+
+  hidden = Set.of(winner.wishes.keys().filter(path => winner.wishes[path] is :hidden))
+  if hidden.is_empty() { return [] }
+
+  // Few winners hide a folder of the defaults, and the others needn't go through them.
+  var paths = product.overrides(winner.group).keys()
+  if hidden.has_any(default_folders) { paths.append(product.defaults.keys()) }
+
+  var found = Set<Text>()
+  for below in paths {
+    for folder in folders_above([below]) {
+      if hidden.has(folder) and shows_from_under(product, winner.group, folder, below) {
+        found.add(folder)
+      }
+    }
+  }
+
+  found.keys()
+}
+
+fn shows_from_under(product: Product, group: Group, folder: Str, below: Str) -> Bool {
+  claim result == sees_from_under(product, group, folder, below)
+
+  (product.override(group, below) else product.default_entry(below)) is :file(_)
+    and source_rank(product, group, below) < source_rank(product, group, folder)
+}
+
+// Ranks the nearest variant that has or hides the path above its bases, and the defaults lowest.
+fn source_rank(product: Product, group: Group, path: Str) -> Int {
+  claim result == rank(source_at(product.variants, group, path))
+
+  var next = group
+  while next is some(at) {
+    invariant source_at(product.variants, next, path) == source_at(product.variants, group, path)
+
+    if product.variants[at].entries.has(path) { return at + 1 }
+    next = product.variants[at].base
+  }
+
+  0
+}
