@@ -7,7 +7,7 @@ import server/scenarios {
 }
 import system { FakeDisk }
 import ./main
-import ./model { Layer, World, paths, random_world }
+import ./model { Layer, ModelTest, ModelVariant, World, paths, random_world }
 
 // `won` is safe to promote, `x` and `y` clash, and `live` is running on the loser `lost`.
 const declared = `
@@ -224,29 +224,48 @@ fn busy_world(edit rng: random.Rng, with_swap: Bool = false) -> World {
   }
 }
 
+fn expect_recovery_from_any_cut(world: World) {
+  var uninterrupted = world.disk()
+  clean_up(edit uninterrupted)
+  for change in 0..uninterrupted.changes_tried {
+    var failing = world.disk()
+    failing.failing_changes = [change]
+    clean_up(edit failing) catch _ {}
+    expect_recovery(edit failing, world)
+
+    // Each seed loses a different part of what wasn't synced.
+    for seed in 0..10 {
+      var unplugged = world.disk()
+      unplugged.power_loss_after = change
+      clean_up(edit unplugged) catch _ {}
+      unplugged.restart(seed)
+      expect_recovery(edit unplugged, world)
+    }
+  }
+}
+
 test "a random cleanup can be cut short at any change, even as a file and a folder swap" {
   set_time_limit(120s)
   var rng = random.new(4)
   for round in 0..16 {
-    world = busy_world(edit rng, with_swap: round % 2 == 0)
-    var uninterrupted = world.disk()
-    clean_up(edit uninterrupted)
-    for change in 0..uninterrupted.changes_tried {
-      var failing = world.disk()
-      failing.failing_changes = [change]
-      clean_up(edit failing) catch _ {}
-      expect_recovery(edit failing, world)
-
-      // Each seed loses a different part of what wasn't synced.
-      for seed in 0..10 {
-        var unplugged = world.disk()
-        unplugged.power_loss_after = change
-        clean_up(edit unplugged) catch _ {}
-        unplugged.restart(seed)
-        expect_recovery(edit unplugged, world)
-      }
-    }
+    expect_recovery_from_any_cut(busy_world(edit rng, with_swap: round % 2 == 0))
   }
+}
+
+test "a cleanup can be cut short after one winner has filled a path that another hides" {
+  var world = World { defaults: Map.of_pairs([("a", "1")]), variants: Map(), tests: Map() }
+  world.variants["quiet"] = ModelVariant {
+    base: "default",
+    layer: Map.of_pairs([("d", ""), ("a", "2")]),
+  }
+
+  world.variants["loud"] = ModelVariant { base: "default", layer: Map.of_pairs([("d/x", "1")]) }
+  for name in ["loud", "quiet"] {
+    world.tests[name] = ModelTest { groups: [name], winner: name }
+  }
+
+  expect world.cleaned().tests.is_empty()
+  expect_recovery_from_any_cut(world)
 }
 
 fn clean_up_with_edits(edit disk: FakeDisk, edited: [Text]) {
