@@ -268,6 +268,25 @@ test "a cleanup can be cut short after one winner has filled a path that another
   expect_recovery_from_any_cut(world)
 }
 
+// Whether the cleanup's own changes would hold back one of the winners that it promotes.
+fn turns_on_a_winner(world: World) -> Bool {
+  after = world.cleaned()
+  halfway = World { ..world, defaults: after.defaults }.cleaned()
+  halfway.tests.any(
+    (name, waiting) => waiting.winner is not none and after.tests.get(name)?.winner is none
+  )
+}
+
+test "a random cleanup that's cut short isn't held back by its own changes" {
+  set_time_limit(120s)
+  var rng = random.new(9)
+  for _ in 0..8 {
+    var world = random_world(edit rng)
+    while not turns_on_a_winner(world) { world = random_world(edit rng) }
+    expect_recovery_from_any_cut(world)
+  }
+}
+
 fn clean_up_with_edits(edit disk: FakeDisk, edited: [Text]) {
   with Fs, Disk, FileInfo, FileControl = edit disk {
     store.change("p", (edit session) => {
