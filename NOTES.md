@@ -71,6 +71,9 @@
   in no experiment may see part of a winner until it ends, or until an interrupted one is run again.
 - An interrupted run may leave `clearing` in the register, and .expfold-staging beside it. The next
   `apply` removes both.
+- A winner may be promoted along with another that adds a file below a path that it hides. `apply`
+  first marks its experiment `"promoting": true`, so that after an interruption it isn't held back
+  for hiding that folder. The mark goes when it's promoted.
 - Runs on one product take turns. An edit by hand during `apply` is only noticed if it's to the
   register, or to a winner's file that has yet to be copied. Where winners agree on a file, just one
   of theirs is copied.

@@ -1,7 +1,9 @@
 // The changes that the commands make to the register.
 part proofs/amendments
 
+import ./asset_paths { folders_above }
 import ./clashes { concessions, gives_up }
+import ./hidden_folders { find_hidden_folders }
 import ./plan { Plan, Verdict, are_verdicts_on }
 import ./product { Group, Product }
 import ./register { Experiment, Register, default_name, is_asset_path }
@@ -26,7 +28,7 @@ pub fn after_choice(
   for at, other in winners {
     invariant records_choice(before, register, product, winners[..at], chosen, path)
     invariant every _, now in register.experiments {
-      now.status is :finished or now.leave_out.size == 0
+      now.status is :finished or (now.leave_out.size == 0 and not now.promoting)
     }
 
     edit experiment = register.experiments[product.experiments[other.experiment].name]
@@ -109,7 +111,7 @@ pub fn after_keeping_default(
   for at, winner in winners {
     invariant keeps_default(before, register, product, winners[..at], path)
     invariant every _, now in register.experiments {
-      now.status is :finished or now.leave_out.size == 0
+      now.status is :finished or (now.leave_out.size == 0 and not now.promoting)
     }
 
     if not winner.would_change(product, path) { continue }
@@ -148,6 +150,31 @@ spec fn differs_from_default(product: Product, winners: [Winner], name: Str, pat
   }
 }
 
+// Returns the register for while the defaults are being changed. One winner may add a file below a
+// path that another hides, and a second run mustn't then take that one for hiding a folder.
+pub fn before_promotions(take register: Register, product: Product, plan: Plan) -> Register {
+  proved require register.is_valid() and product.is_read_from(register) and plan.is_for(product)
+  claim result.is_valid() and result.only_marks_promoting(old register)
+
+  // No winner that's held back is let off.
+  claim every name, now in result.experiments {
+    if now.promoting {
+      (old register).experiments.get(name)?.promoting == true
+        or is_promoted(product, plan.verdicts, name)
+    }
+  }
+
+  outcome = plan.outcome(product)
+  folders = folders_above(outcome.defaults.keys())
+  for verdict in plan.verdicts {
+    if verdict.is_safe() and not find_hidden_folders(outcome, folders, verdict.winner).is_empty() {
+      register.experiments[product.experiments[verdict.winner.experiment].name].promoting = true
+    }
+  }
+
+  register
+}
+
 // Returns the register for when the defaults have been changed, and the retired variants' folders
 // are still to be removed.
 pub fn after_promotions(take register: Register, product: Product, plan: Plan) -> Register {
@@ -183,6 +210,7 @@ pub fn after_promotions(take register: Register, product: Product, plan: Plan) -
           and now.winner == was.winner
           and now.leave_out == was.leave_out
           and now.overtaken == was.overtaken
+          and now.promoting == was.promoting
       }
   }
 

@@ -1,7 +1,8 @@
 // Carries out a plan. Each step is safe to stop after, and to do again:
-// 1. The defaults change a file at a time, and no running group sees any of those files.
-// 2. The register records the promotions, and lists the retired variants under "clearing".
-// 3. Those variants' folders are removed, and then the list is.
+// 1. The register marks any winner that the next step would hold back, if it were cut short.
+// 2. The defaults change a file at a time, and no running group sees any of those files.
+// 3. The register records the promotions, and lists the retired variants under "clearing".
+// 4. Those variants' folders are removed, and then the list is.
 import file_changes
 import io
 import ./amendments
@@ -17,10 +18,12 @@ pub fn carry_out(edit session: Session, plan: Plan) {
   // The register never calls a winner promoted too soon, and no folder goes while it's needed.
   claim before Session.save_register(_, _) { promote returned _ }
   claim before io.Folder.remove_tree(_, _, _) { Session.save_register returned _ }
-  claim never uses files except [promote, Session.save_register, clear]
+  claim never uses files except [Session.save_marks, promote, Session.save_register, clear]
 
+  amended = amendments.after_promotions(session.register, session.product, plan)
+  session.save_marks(amendments.before_promotions(session.register, session.product, plan))
   promote(session, plan)
-  session.save_register(amendments.after_promotions(session.register, session.product, plan))
+  session.save_register(amended)
   clear(edit session)
 }
 

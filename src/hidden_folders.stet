@@ -5,10 +5,16 @@ import ./product { Group, Product }
 import ./terms { lies_below, rank, sees_from_under, source_at }
 import ./winners { Winner }
 
+// A winner whose promotion was cut short has passed this test already, and any file that's now in
+// its way came from that same cleanup.
+pub spec fn is_resumed(product: Product, winner: Winner) -> Bool {
+  product.experiments.get(winner.experiment) is some(experiment) and experiment.is_promoting
+}
+
 pub spec fn hides_folder_at(product: Product, winner: Winner, path: Str) -> Bool {
   opaque
 
-  winner.wishes.get(path) is some(:hidden) and any below: Text {
+  not is_resumed(product, winner) and winner.wishes.get(path) is some(:hidden) and any below: Text {
     lies_below(below, path) and sees_from_under(product, winner.group, path, below)
   }
 }
@@ -27,7 +33,7 @@ pub fn find_hidden_folders(
   claim every path: Text { result.has(path) == hides_folder_at(product, winner, path) }
 
   hidden = Set.of(winner.wishes.keys().filter(path => winner.wishes[path] is :hidden))
-  if hidden.is_empty() { return [] }
+  if hidden.is_empty() or product.experiments[winner.experiment].is_promoting { return [] }
 
   // Few winners hide a folder of the defaults, and the others needn't go through them.
   var paths = product.overrides(winner.group).keys()

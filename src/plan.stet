@@ -3,7 +3,7 @@ part proofs/plan
 
 import ./asset_paths { folders_above }
 import ./clashes { differ, find_clashes, find_misfits, find_reversals, reverses_at }
-import ./hidden_folders { find_hidden_folders, hides_folder_at }
+import ./hidden_folders { find_hidden_folders, hides_folder_at, is_resumed }
 import ./product { Asset, Entries, Files, Group, Product, listed_at, overlay }
 import ./retirement { Fate, are_justified, find_fates }
 import ./terms {
@@ -158,12 +158,14 @@ pub fn Plan.new(product: Product) -> Plan {
   }
 
   // If a promoted winner hides a path, each file that it sees below that is the hiding variant's
-  // own, or an heir's. None is one that it was meant to hide.
+  // own, or an heir's. None is one that it was meant to hide. That's settled when its promotion
+  // begins.
   claim every verdict in result.verdicts {
     every path, wish in verdict.winner.wishes {
       every below: Text {
         if verdict.is_safe() and wish is :hidden and lies_below(below, path) {
-          not sees_from_under(product, verdict.winner.group, path, below)
+          is_resumed(product, verdict.winner)
+            or not sees_from_under(product, verdict.winner.group, path, below)
         }
       }
     }

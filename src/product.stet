@@ -14,7 +14,15 @@ pub type Entries = Map<Text, Entry>
 pub type Group = Size?
 
 pub data Variant { name: Text, base: Group, entries: Entries }
-pub data Experiment { name: Text, groups: List<Group>, stage: Stage, overtaken: Map<Text, Text> }
+
+pub data Experiment {
+  name: Text,
+  groups: List<Group>,
+  stage: Stage,
+  overtaken: Map<Text, Text>,
+  is_promoting: Bool,
+}
+
 pub type Stage = running | finished(winner: Group, left_out: Set<Text>) | promoted
 
 pub data Product { defaults: Files, variants: List<Variant>, experiments: List<Experiment> }
@@ -56,6 +64,7 @@ pub spec fn is_declared_as(
   experiment.groups.size == declared.groups.size
     and (every at, group in experiment.groups { is_named(variants, group, declared.groups[at]) })
     and identical(experiment.overtaken, declared.overtaken)
+    and experiment.is_promoting == declared.promoting
     and match experiment.stage {
       :running => declared.status is :running
       :promoted => declared.status is :promoted
@@ -137,6 +146,7 @@ pub fn Product.new(register: Register, take defaults: Files, folders: Map<Text, 
       :promoted => :promoted
     },
     overtaken: declared.overtaken,
+    is_promoting: declared.promoting,
   })
 
   Product { defaults, variants, experiments }

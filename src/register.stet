@@ -22,6 +22,10 @@ pub data Experiment {
   // The paths that it tests at which another experiment was promoted while it ran, and that one's
   // name.
   overtaken: Map<Text, Text> = Map(),
+
+  // A cleanup has begun to promote its winner, and to add another's files below a path that it
+  // hides.
+  promoting: Bool = false,
 }
 
 // An experiment is `promoted` once its winner is in the defaults.
@@ -62,7 +66,16 @@ pub spec fn Register.is_valid_experiment(self, experiment: Experiment) -> Bool {
       experiment.winner is some(winner)
         and (winner == default_name or experiment.groups.has(winner))
     } else {
-      experiment.winner is none and experiment.leave_out.size == 0
+      experiment.winner is none and experiment.leave_out.size == 0 and not experiment.promoting
+    }
+}
+
+// Whether this is the same as `before`, apart from which experiments are `promoting`.
+pub spec fn Register.only_marks_promoting(self, before: Register) -> Bool {
+  identical(self, Register { ..before, experiments: @experiments })
+    and (every name, _ in @experiments { before.experiments.has(name) })
+    and every name, was in before.experiments {
+      @experiments.get(name) is some(now) and now == Experiment { ..was, promoting: now.promoting }
     }
 }
 
@@ -210,6 +223,7 @@ fn Register.experiment_problem(self, experiment: Experiment) -> Text? {
   if experiment.status is not :finished {
     if experiment.winner is not none { return "has a winner, but isn't \"finished\"" }
     if not experiment.leave_out.is_empty() { return "leaves out paths, but isn't \"finished\"" }
+    if experiment.promoting { return "is being promoted, but isn't \"finished\"" }
     return none
   }
 

@@ -100,6 +100,10 @@ test "an experiment's groups and winner have to make sense" {
       `leaves out paths, but isn't "finished"`,
     ),
     (
+      `"status": "running", "groups": ["a"], "promoting": true`,
+      `is being promoted, but isn't "finished"`,
+    ),
+    (
       `"status": "finished", "groups": ["a"]`,
       `is finished, but has no winner ("default" if none won)`,
     ),

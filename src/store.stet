@@ -58,6 +58,19 @@ pub fn Session.require_same_register(self) {
 pub fn Session.save_register(edit self, take amended: Register) {
   proved require amended.is_valid()
 
+  @replace_register(amended)
+}
+
+// Unlike `save_register`, this may come before the defaults have changed.
+pub fn Session.save_marks(edit self, take marked: Register) {
+  proved require marked.is_valid() and marked.only_marks_promoting(@register)
+
+  @replace_register(marked)
+}
+
+fn Session.replace_register(edit self, take amended: Register) {
+  proved require amended.is_valid()
+
   if amended == @register { return }
   staged = "{staging_name}/{register_name}"
   @folder.stage(register_name, amended.text(), at: staged)

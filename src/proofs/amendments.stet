@@ -18,6 +18,7 @@ spec fn marks_promoted(before: Register, after: Register, product: Product, plan
             and now.winner is none
             and now.leave_out.size == 0
             and now.overtaken.size == 0
+            and not now.promoting
         } else {
           now == was
         }
@@ -55,6 +56,7 @@ spec fn is_left_of(was: Experiment, now: Experiment, retired: Set<Text>) -> Bool
     and now.winner == was.winner
     and now.leave_out == was.leave_out
     and now.overtaken == was.overtaken
+    and now.promoting == was.promoting
     and (every group: Text {
       now.groups.has(group) == (was.groups.has(group) and not retired.has(group))
     })
