@@ -716,3 +716,24 @@ test "hidden folders are a winner's last reason, unless it leaves them out" with
       == ["a, won by short", "  hides a folder at img: list its files instead"]
   })
 }
+
+test "every command refuses a product in which a variant's folder is misnamed" with scenarios {
+  files: List<(Str, Str)> = [
+    ("default/title.txt", "Welcome\n"),
+    ("default/legal.txt", "Terms\n"),
+    ("variants/shrot/title.txt", "Join us\n"),
+    ("variants/long/title.txt", "Join millions\n"),
+  ]
+
+  command = each("apply p", "preview p", "show p long", "choose p title.txt headline")
+  with_files(files, () => {
+    write_register(
+      [finished("headline", "short long")],
+      `"short": {"hides": ["legal.txt"]}, "long": {}`,
+    )
+    expect run_command(command) == refusal(
+      `experiments.json: variant "short" has no folder, and the folder "shrot" is no variant's`
+    )
+    for (path, contents) in files { expect read_file("p/{path}") == contents }
+  })
+}
