@@ -399,3 +399,25 @@ test "tests that overlapped never undo each other, in any order, even if cleanup
 
   expect late_rivals >= 30
 }
+
+test "whichever variant's folder is misnamed, a cleanup refuses and changes nothing" {
+  set_time_limit(120s)
+  var rng = random.new(10), hiding_variants = 0
+  for _ in 0..100 {
+    world = random_world(edit rng)
+    for name, variant in world.variants {
+      var disk = world.disk()
+      with Fs, Disk, FileInfo, FileControl = edit disk {
+        if not io.exists("p/variants/{name}") { continue }
+        io.rename("p/variants/{name}", "p/variants/{name}-typo")
+      }
+
+      before = copy disk.files
+      expect clean_up(edit disk) fails register.Invalid { .. }
+      expect disk.files == before
+      if variant.layer.values().has("") { hiding_variants += 1 }
+    }
+  }
+
+  expect hiding_variants >= 100
+}
