@@ -12,9 +12,6 @@
 - **Is a winner that's free to go ahead "waiting", when a person chooses `default`?** This takes it
   that it is, so every finished experiment's winner that would change the path leaves it out.
   Otherwise the next `apply` could change a default that was just said to stay as it is.
-- **Should a variant that hides something need a folder?** It doesn't, since git keeps no empty
-  folders. So if its folder is misnamed, it's promoted without its files, and its rivals are
-  deleted.
 - **Should paths that differ only in case be refused?** They aren't, as on Linux they're different
   files. On a disk that ignores case, the preview misses a clash between them, and `apply` stops
   when it finds the name taken, with the first winner's file already in the defaults.
@@ -59,6 +56,8 @@
 - A variant that's in no experiment stays, along with its bases. A folder in variants/ that the
   register doesn't name is neither read nor changed.
 - A variant has to have a folder, unless it hides something. It can't both have and hide a path.
+- Every command refuses a product in which a variant has no folder while variants/ has a folder
+  that's neither a variant nor under `clearing`. A plain file or a link there doesn't count.
 - An unknown field in the register is refused, and so is a link, a pipe or a device among the assets.
 - Every file is an asset, even one whose name begins with a dot. Paths are compared byte for byte,
   so on a disk that ignores case, each has to be spelled one way.

@@ -65,6 +65,9 @@ gets what its variant has or hides there, or else what that one's `base` does, a
 defaults. `hides` lists files, and not folders: a winner that hides a folder is held back until it
 lists the files in it. If nothing won, the `winner` is `default`.
 
+A variant that only hides files needs no folder. But then variants/ can't have a folder that the
+register doesn't name, since that may be the variant's own, misspelled.
+
 The commands rewrite the register. `choose` adds the path to the `leave_out` of the winners that
 lost it, and removing it there undoes the choice. `apply` drops retired variants, and marks an
 experiment `promoted` once its winner is in. The experiment is dropped with its last variant.

@@ -179,9 +179,9 @@ fn clear(edit session: Session) {
 
   // Going by the listing matches names exactly, even on a disk that ignores their case.
   clearing = Set.of(session.register.clearing)
-  for name in store.variant_folder_names(session.folder) {
-    if clearing.has(name) {
-      session.folder.remove_tree("{variants_name}/{name}", durable: false)
+  for entry in store.list_variants(session.folder) {
+    if clearing.has(entry.name) {
+      session.folder.remove_tree("{variants_name}/{entry.name}", durable: false)
     }
   }
 

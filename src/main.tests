@@ -80,11 +80,11 @@ test "a variant overrides, adds and hides files, on top of its base" with scenar
 
 test "a variant's folder has to agree with the register" with scenarios {
   with_product([], () => {
-    write_register([], `"dogs": {}`)
+    write_register([], variants + `, "dogs": {}`)
     expect run_command("show p default")
       == refusal(`experiments.json: variant "dogs" has no folder, and hides nothing`)
 
-    write_register([], `"dogs": {"hides": ["legal.txt", "title.txt"]}`)
+    write_register([], variants + `, "dogs": {"hides": ["legal.txt", "title.txt"]}`)
     expect lines_of("show p dogs") == ["5b4535bdd79f  img/hero.svg  (from default)"]
 
     write_register([], `"short": {"hides": ["title.txt"]}`)
@@ -735,5 +735,20 @@ test "every command refuses a product in which a variant's folder is misnamed" w
       `experiments.json: variant "short" has no folder, and the folder "shrot" is no variant's`
     )
     for (path, contents) in files { expect read_file("p/{path}") == contents }
+  })
+}
+
+test "a plain file, or a folder that's being cleared, isn't a misnamed folder" with scenarios {
+  with_files([("default/a", ""), ("variants/notes.txt", ""), ("variants/old/a", "")], () => {
+    source = `{"variants": {"bare": {"hides": ["a"]}}, "experiments": {}, "clearing": ["old"]}`
+    write_file("p/experiments.json", source)
+    expect lines_of("apply p").last() == "Done: 0 winners promoted, 0 held back, 1 variant retired."
+
+    // The stray folder is named even if the variant hides nothing.
+    write_file("p/variants/bear/a", "")
+    write_register([], `"bare": {}`)
+    expect run_command("preview p") == refusal(
+      `experiments.json: variant "bare" has no folder, and the folder "bear" is no variant's`
+    )
   })
 }

@@ -100,17 +100,37 @@ fn load(folder: io.Folder) -> Snapshot {
   }
 
   declared = register.parse(folder.read(register_name))
+  entries = list_variants(folder)
+  refuse_misnamed_folder(declared, entries)
   var folders = Map<Text, Files>()
-  for name in variant_folder_names(folder) {
-    if declared.variants.has(name) { folders[name] = read_files(folder, "{variants_name}/{name}") }
+  for entry in entries {
+    if declared.variants.has(entry.name) {
+      folders[entry.name] = read_files(folder, "{variants_name}/{entry.name}")
+    }
   }
 
   product = Product(declared, read_files(folder, default_name), folders)
   Snapshot { register: declared, product }
 }
 
-pub fn variant_folder_names(folder: io.Folder) -> List<Text> {
-  folder.list_names(variants_name) catch io.Error { reason: :missing, .. } { [] }
+pub fn list_variants(folder: io.Folder) -> List<io.Entry> {
+  folder.list(variants_name) catch io.Error { reason: :missing, .. } { [] }
+}
+
+// A variant that hides something needs no folder, but a stray one may have been meant for it.
+fn refuse_misnamed_folder(declared: Register, entries: [io.Entry]) {
+  names = entries.filter(entry => entry.stat.kind is :folder).map(entry => entry.name)
+  present = Set.of(names)
+  clearing = Set.of(declared.clearing)
+  stray = names.first_where(name => not declared.variants.has(name) and not clearing.has(name))
+    else return
+  for name, _ in declared.variants {
+    if not present.has(name) {
+      fail register.Invalid {
+        message: "variant \"{name}\" has no folder, and the folder \"{stray}\" is no variant's",
+      }
+    }
+  }
 }
 
 // A link is refused when it's opened. It could lead to a file that the cleanup changes or removes.
