@@ -190,37 +190,13 @@ pub fn after_promotions(take register: Register, product: Product, plan: Plan) -
 
   // A running experiment is left as it was, except that it's overtaken at each promoted path that
   // one of its groups has or hides.
-  claim every experiment in product.experiments {
-    if experiment.stage is :running {
-      (old register).experiments.get(experiment.name) is some(was)
-        and result.experiments.get(experiment.name) is some(now)
-        and records_promotions(product, plan, experiment.groups, was, now)
-    }
-  }
+  claim marks_overtaken(old register, result, product, plan, product.experiments)
 
   // A promoted winner is never promoted again, and one that waits keeps the choices against it.
-  claim every verdict in plan.verdicts {
-    product.experiments.get(verdict.winner.experiment) is some(experiment)
-      and (old register).experiments.get(experiment.name) is some(was)
-      and if verdict.is_safe() {
-        result.experiments.get(experiment.name) is not some(now) or now.status is :promoted
-      } else {
-        result.experiments.get(experiment.name) is some(now)
-          and now.status is :finished
-          and now.winner == was.winner
-          and now.leave_out == was.leave_out
-          and now.overtaken == was.overtaken
-          and now.promoting == was.promoting
-      }
-  }
+  claim records_verdicts(old register, result, product, plan)
 
   // A variant that stays is in the same experiments as before, so a later cleanup can retire it.
-  claim every name, was in (old register).experiments {
-    every group, _ in result.variants {
-      was.groups.has(group) == (result.experiments.get(name) is some(now) and now.groups.has(group))
-    }
-  }
-
+  claim keeps_groups(old register, result)
   claim every name, _ in result.experiments { (old register).experiments.has(name) }
 
   spec before = register
@@ -228,8 +204,56 @@ pub fn after_promotions(take register: Register, product: Product, plan: Plan) -
   mark_promoted(edit register, product, plan)
   proof retired_can_go(before, register, product, plan, retired)
   drop_variants(edit register, retired)
+  prove every name, was in before.experiments {
+    if was.status is :running {
+      register.experiments.get(name) is some(now) and identical(now, was)
+    }
+  }
+
+  prove records_verdicts(before, register, product, plan) and keeps_groups(before, register)
   mark_overtaken(edit register, product, plan)
   register
+}
+
+spec fn records_verdicts(before: Register, after: Register, product: Product, plan: Plan) -> Bool {
+  every verdict in plan.verdicts {
+    product.experiments.get(verdict.winner.experiment) is some(experiment)
+      and before.experiments.get(experiment.name) is some(was)
+      and if verdict.is_safe() {
+        after.experiments.get(experiment.name) is not some(now) or now.status is :promoted
+      } else {
+        after.experiments.get(experiment.name) is some(now)
+          and now.status is :finished
+          and now.winner == was.winner
+          and now.leave_out == was.leave_out
+          and identical(now.overtaken, was.overtaken)
+          and now.promoting == was.promoting
+      }
+  }
+}
+
+spec fn keeps_groups(before: Register, after: Register) -> Bool {
+  every name, was in before.experiments {
+    every group, _ in after.variants {
+      was.groups.has(group) == (after.experiments.get(name) is some(now) and now.groups.has(group))
+    }
+  }
+}
+
+spec fn marks_overtaken(
+  before: Register,
+  after: Register,
+  product: Product,
+  plan: Plan,
+  experiments: [product.Experiment],
+) -> Bool {
+  every experiment in experiments {
+    if experiment.stage is :running {
+      before.experiments.get(experiment.name) is some(was)
+        and after.experiments.get(experiment.name) is some(now)
+        and records_promotions(product, plan, experiment.groups, was, now)
+    }
+  }
 }
 
 spec fn records_promotions(
@@ -239,7 +263,9 @@ spec fn records_promotions(
   was: Experiment,
   now: Experiment,
 ) -> Bool {
-  now == Experiment { ..was, overtaken: now.overtaken } and every path: Text {
+  opaque
+
+  identical(now, Experiment { ..was, overtaken: now.overtaken }) and every path: Text {
     if plan.promotes(path) and is_overridden(product.variants, groups, path) {
       now.overtaken.get(path) is some(name) and plan.promotes_for(product, name, path)
     } else {
@@ -270,16 +296,56 @@ fn mark_promoted(edit register: Register, product: Product, plan: Plan) {
 
 // A path with "no change" counts too, since an interrupted run may have changed it already.
 fn mark_overtaken(edit register: Register, product: Product, plan: Plan) {
-  promoters = plan.promoters(product)
-  for experiment in product.experiments {
-    if experiment.stage is not :running { continue }
-    for group in experiment.groups {
-      for path, _ in product.overrides(group) {
-        name = promoters.get(path) else continue
-        if not is_asset_path(path) { panic("a folder's listing has only valid paths") }
-        register.experiments[experiment.name].overtaken[path] = name
-      }
+  proved require register.is_valid()
+    and product.experiments.all_distinct(experiment => experiment.name)
+  proved require every experiment in product.experiments {
+    if experiment.stage is :running {
+      register.experiments.get(experiment.name) is some(own) and own.status is :running
     }
+  }
+
+  claim register.is_valid() and only_marks_overtaken(old register, register)
+  claim marks_overtaken(old register, register, product, plan, product.experiments)
+
+  spec before = register
+  promoters = plan.promoters(product)
+  for at, experiment in product.experiments {
+    invariant only_marks_overtaken(before, register)
+    invariant marks_overtaken(before, register, product, plan, product.experiments[..at])
+    invariant every later in product.experiments[at..] {
+      identical(register.experiments.get(later.name), before.experiments.get(later.name))
+    }
+
+    if experiment.stage is not :running { continue }
+    paths = experiment.groups.flat_map(group => product.overrides(group).keys())
+    prove every path: Text {
+      paths.has(path) == is_overridden(product.variants, experiment.groups, path)
+    }
+
+    overtake(edit register.experiments[experiment.name], paths, promoters)
+    prove before.experiments.get(experiment.name) is some(was)
+      and register.experiments.get(experiment.name) is some(now)
+      and records_promotions(product, plan, experiment.groups, was, now)
+  }
+
+  proof notes_are_valid(before, register)
+}
+
+fn overtake(edit experiment: Experiment, paths: [Text], promoters: Map<Text, Text>) {
+  claim adds_notes(old experiment, experiment)
+  claim every path: Text {
+    experiment.overtaken.get(path)
+      == if paths.has(path) and promoters.has(path) {
+        promoters.get(path)
+      } else {
+        (old experiment).overtaken.get(path)
+      }
+  }
+
+  for path in paths {
+    name = promoters.get(path) else continue
+    if not is_asset_path(path) { panic("a folder's listing has only valid paths") }
+    experiment.overtaken[path] = name
   }
 }
 

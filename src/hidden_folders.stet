@@ -39,13 +39,26 @@ pub fn find_hidden_folders(
   var paths = product.overrides(winner.group).keys()
   if hidden.has_any(default_folders) { paths.append(product.defaults.keys()) }
 
-  var found = Set<Text>()
-  for below in paths {
-    for folder in folders_above([below]) {
-      if hidden.has(folder) and shows_from_under(product, winner.group, folder, below) {
-        found.add(folder)
-      }
+  prove every path: Text, below: Text {
+    if hidden.has(path)
+        and lies_below(below, path)
+        and sees_from_under(product, winner.group, path, below) {
+      paths.has(below)
     }
+  }
+
+  var found = Set<Text>()
+  for at, below in paths {
+    invariant every path: Text {
+      found.has(path)
+        == (hidden.has(path) and any done in paths[..at] {
+          lies_below(done, path) and sees_from_under(product, winner.group, path, done)
+        })
+    }
+
+    found.extend(folders_above([below]).keys().filter(folder => {
+      hidden.has(folder) and shows_from_under(product, winner.group, folder, below)
+    }))
   }
 
   found.keys()

@@ -20,9 +20,34 @@ spec fn marks_promoted(before: Register, after: Register, product: Product, plan
             and now.overtaken.size == 0
             and not now.promoting
         } else {
-          now == was
+          identical(now, was)
         }
     }
+}
+
+// Whether `now` only differs from `was` in where it's overtaken, and any new path there is valid.
+spec fn adds_notes(was: Experiment, now: Experiment) -> Bool {
+  identical(now, Experiment { ..was, overtaken: now.overtaken })
+    and every path, _ in now.overtaken { was.overtaken.has(path) or is_asset_path(path) }
+}
+
+spec fn only_marks_overtaken(before: Register, after: Register) -> Bool {
+  identical(after, Register { ..before, experiments: after.experiments })
+    and (every name, _ in after.experiments { before.experiments.has(name) })
+    and every name, was in before.experiments {
+      after.experiments.get(name) is some(now)
+        and adds_notes(was, now)
+        and (was.status is :running or identical(now, was))
+    }
+}
+
+proof fn notes_are_valid(before: Register, after: Register) {
+  require before.is_valid(), only_marks_overtaken(before, after)
+  claim after.is_valid()
+
+  prove every order: List<Text> {
+    if before.has_bases_first_in(order) { after.has_bases_first_in(order) }
+  }
 }
 
 spec fn are_retired(product: Product, plan: Plan, names: Set<Text>) -> Bool {
@@ -55,7 +80,7 @@ spec fn is_left_of(was: Experiment, now: Experiment, retired: Set<Text>) -> Bool
   now.status == was.status
     and now.winner == was.winner
     and now.leave_out == was.leave_out
-    and now.overtaken == was.overtaken
+    and identical(now.overtaken, was.overtaken)
     and now.promoting == was.promoting
     and (every group: Text {
       now.groups.has(group) == (was.groups.has(group) and not retired.has(group))
