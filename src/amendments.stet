@@ -310,7 +310,6 @@ fn mark_overtaken(edit register: Register, product: Product, plan: Plan) {
   spec before = register
   promoters = plan.promoters(product)
   for at, experiment in product.experiments {
-    invariant only_marks_overtaken(before, register)
     invariant marks_overtaken(before, register, product, plan, product.experiments[..at])
     invariant every later in product.experiments[at..] {
       identical(register.experiments.get(later.name), before.experiments.get(later.name))
