@@ -57,5 +57,7 @@ assert Path("p/default/page0/0.txt").read_bytes() == picture
 for page in range(page_count):
     expected = f"win{page}" if page % 2 == 0 else "old"
     assert Path(f"p/default/page{page}/1.txt").read_text() == expected, page
+overtaken = json.loads(Path("p/experiments.json").read_text())["experiments"]["live"]["overtaken"]
+assert overtaken == {f"page{p}/{n}": f"test{p}" for p in range(0, page_count, 2) for n in names[:3]}
 waiting = {f"win{page}" for page in range(3, page_count, 2)}
 assert set(os.listdir("p/variants")) == waiting | {"lose1"} | {f"link{n}" for n in range(depth)}

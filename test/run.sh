@@ -85,6 +85,29 @@ END
 # A new default gets the usual mode, and not the variant's.
 [ -n "$(find "p/default/$not_utf8" -perm 644)" ]
 
+# A promotion of such a file is noted on a running test, whose winner then waits for a choice.
+mkdir p/variants/a p/variants/b
+printf 'first' > "p/variants/a/$not_utf8"
+printf 'late' > "p/variants/b/$not_utf8"
+cat > p/experiments.json <<'END'
+{
+  "variants": {"a": {}, "b": {}},
+  "experiments": {
+    "one": {"status": "finished", "groups": ["a"], "winner": "a"},
+    "two": {"status": "running", "groups": ["b"]}
+  }
+}
+END
+"$PROGRAM" apply p > out
+sed 's/"running"/"finished", "winner": "b"/' p/experiments.json > edited
+mv edited p/experiments.json
+"$PROGRAM" apply p > out
+grep -qF 'default, from one, has the file' out
+"$PROGRAM" choose p "$not_utf8" default > out
+"$PROGRAM" apply p > out
+[ "$(cat "p/default/$not_utf8")" = first ]
+[ -z "$(ls -A p/variants)" ]
+
 # Hiding needs no variants folder. A winner that hides a folder waits. Otherwise it only removes
 # files, even if it names a path below a file or one that's too long for the disk.
 rm -rf p
