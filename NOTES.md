@@ -1,25 +1,12 @@
 # Notes
 
 ## Open questions
-- **Does a running group see every default file?** The spec says that it sees "exactly the same
-  files and bytes", so this takes it that it does. A running experiment with a plain control group
-  therefore blocks every winner that would change the defaults, even on an unrelated page. If an
-  experiment only ever reads one part of the assets, the register could say so and more would be
-  promoted, but nothing here could check that it's true.
-- **Is a winner's unchanged copy of a default file a change?** For clashes this takes it that it is,
-  since that's the file which the winning group saw. Otherwise the copy could later undo another
-  winner's change with nobody asked.
 - **Is a winner that's free to go ahead "waiting", when a person chooses `default`?** This takes it
   that it is, so every finished experiment's winner that would change the path leaves it out.
   Otherwise the next `apply` could change a default that was just said to stay as it is.
-- **Should paths that differ only in case be refused?** They aren't, as on Linux they're different
-  files. On a disk that ignores case, the preview misses a clash between them, and `apply` stops
-  when it finds the name taken, with the first winner's file already in the defaults.
-- **Should `apply` move retired variants aside, and not delete them?** It deletes them, so a file
-  that's added to a winner while it runs is lost without a word.
-- **Should files such as .DS_Store be ignored?** They aren't, so they clash, block and get promoted.
-- **Should a new default take its folder's group?** It doesn't, even if that folder is setgid, since
-  it's made beside the register. That matters if a server reads the assets through that group.
+- **Should a winner that hides a path clash with one that adds a file below it?** They don't, so if
+  both are ready they're promoted together, and the file goes in. If the file is promoted first, the
+  other winner is held back for hiding a folder.
 
 ## Rules that must always hold
 1. Every group in a running experiment sees exactly the same files and bytes after cleanup.
@@ -32,6 +19,9 @@
 7. A cleanup that's cut short disturbs no running group, and running it again finishes it.
 
 ## Other rules
+- A running group sees every default file that it doesn't override or hide. So a plain control group
+  blocks every winner that would change the defaults, even on an unrelated page.
+- A winner's unchanged copy of a default file counts in a clash, since its group saw that file.
 - A winner brings what it inherits from its bases. A win by `default` asks for nothing, so it
   clashes with nobody.
 - A blocked winner still clashes with its rivals. One that has already been promoted only clashes
@@ -58,14 +48,16 @@
 - A variant has to have a folder, unless it hides something. It can't both have and hide a path.
 - Every command refuses a product in which a variant has no folder while variants/ has a folder
   that's neither a variant nor under `clearing`. A plain file or a link there doesn't count.
-- An unknown field in the register is refused, and so is a link, a pipe or a device among the assets.
-- Every file is an asset, even one whose name begins with a dot. Paths are compared byte for byte,
-  so on a disk that ignores case, each has to be spelled one way.
+- An unknown field in the register is refused, and so is a link, a pipe or a device among the
+  assets.
+- Every file is an asset, so one such as .DS_Store can clash, block and be promoted.
+- Paths are compared byte for byte, and two that differ only in case aren't refused.
 - A new default never overwrites a file. If its name turns out to be taken, as by another spelling,
   `apply` stops there with an error, and keeps every variant.
 - A replaced default keeps its permissions, and so does every folder that stays. A new one gets the
-  usual ones. A folder above a promoted path is removed if it's left empty, even if it was empty
-  before.
+  usual ones, and doesn't take a setgid folder's group. A folder above a promoted path is removed if
+  it's left empty, even if it was empty before.
+- Retired variants are deleted, and not moved aside.
 - `apply` makes a fresh plan, and prints it. The defaults change a file at a time, so people who are
   in no experiment may see part of a winner until it ends, or until an interrupted one is run again.
 - An interrupted run may leave `clearing` in the register, and .expfold-staging beside it. The next

@@ -70,7 +70,8 @@ register doesn't name, since that may be the variant's own, misspelled.
 
 The commands rewrite the register. `choose` adds the path to the `leave_out` of the winners that
 lost it, and removing it there undoes the choice. `apply` drops retired variants, and marks an
-experiment `promoted` once its winner is in. The experiment is dropped with its last variant.
+experiment `promoted` once its winner is in. The experiment is dropped with its last variant. An
+interrupted `apply` may leave `clearing` or `promoting` in the register, for the next to finish.
 
 A test that's running may have or hide a path that's promoted. `apply` then notes on it which
 experiment that was, as in `"overtaken": {"title.txt": "headline"}`. If its winner wants something
@@ -83,21 +84,36 @@ other than the present default there, that's a clash:
 Choosing `color` removes the path from its `overtaken`. To keep what's there, run
 `expfold choose PRODUCT title.txt default`.
 
+## Limits
+
+- **Case.** Paths are compared byte for byte, so on a disk that ignores case, spell each one way.
+  There the preview misses a clash between Hero.svg and hero.svg. `apply` stops when it finds the
+  name taken, with the first winner's file already in the defaults, and keeps every variant.
+- **Edits during `apply`.** It only notices an edit to the register, or to a winner's file that it
+  has yet to copy. A file that's added to a winner meanwhile is deleted with it, without a word.
+- **A setgid folder.** A new default doesn't take its folder's group, since it's made beside the
+  register. If a server reads the assets through that group, set the group after `apply`.
+- **Older promotions.** One that was made before `overtaken` existed isn't noted anywhere. To guard
+  it, add the entry by hand.
+
 ## What's proved, and what's tested
 
 The proofs hold for every product, and compare files by their SHA-256. They compare paths byte for
 byte, so they miss two spellings of one name on a disk that ignores case. They're about calls that
 return, so they don't rule out a crash.
 
-**Proved of the plan.** It's made from just the variants, bases, hides, groups, winners and choices
-that the register declares, and the files that were read.
+**Proved of the plan.** It's made from just what the register declares of its variants and
+experiments, and the files that were read.
 
 - Every running group sees the same file, or none, at every path after the planned cleanup. Its
   variant stays, and so does every variant that this is built on.
 - Two winners that want different things at one path are both held back, unless one leaves it out.
   That includes a file against a folder.
-- A winner is held back exactly when it has such a clash, would change a file for a running group,
-  or would need a file and a folder of one name. The plan has just those paths and groups.
+- A winner is held back exactly when it has such a clash, would change a default at a path in its
+  `overtaken`, would change a file for a running group, would need a file and a folder of one name,
+  or hides a folder in which it still sees a file from the defaults or from a base of the hiding
+  variant. The last doesn't apply to one that's marked `promoting`. The plan has just those paths
+  and groups.
 - A promoted winner's files are all in the defaults afterward and its hidden ones are gone, apart
   from the paths in its `leave_out`. A winner that's held back keeps its variant and all its bases.
 - The defaults only change as a promoted winner asks, and never come to need a file and a folder of
@@ -107,13 +123,16 @@ that the register declares, and the files that were read.
 
 **Proved of the register** that each command works out. These stop short of its JSON.
 
-- A cleanup leaves running experiments as they were. It drops just the retired variants, and adds
-  just those to `clearing`. Every other variant keeps its base, its hides and its experiments.
-- A promoted winner's experiment is marked or dropped. One that waits keeps its winner and its
-  `leave_out`.
-- A choice only adds to the `leave_out` of the winners that disagree at that path. It adds the path
-  itself, and their files below it if it's to be a file. What they have left doesn't clash there
-  with the chosen winner.
+- A cleanup only changes a running experiment's `overtaken`. It sets just the promoted paths that a
+  group has or hides, each to the name of an experiment that was promoted there.
+- It drops just the retired variants, and adds just those to `clearing`. Every other variant keeps
+  its base, its hides and its experiments.
+- A promoted winner's experiment is marked or dropped. One that waits keeps its winner, its
+  `leave_out` and its `overtaken`. Only one that's being promoted gets marked `promoting`.
+- Choosing a winner removes the path from its `overtaken`. Otherwise it only adds to the `leave_out`
+  of the winners that disagree at that path. It adds the path itself, and their files below it if
+  it's to be a file. What they have left doesn't clash there with the chosen winner.
+- Choosing `default` only adds the path to the `leave_out` of the winners that would change it.
 - Every register that's saved passes the checks that are made when one is read.
 
 **Proved of what's shown.** These stop short of the printed text.
@@ -125,7 +144,8 @@ that the register declares, and the files that were read.
 out the temporary files in .expfold-staging, and the removal of empty folders.
 
 - `apply` only removes or replaces a default file that the plan changes, and only after the step
-  that copies the new files has succeeded. It saves the register after that.
+  that copies the new files has succeeded. It saves the register after that, apart from the
+  `promoting` marks.
 - It only overwrites a default at a path where it read one.
 - It only removes a variant's folder after saving the register, and only if that has the name under
   `clearing` and not among its variants.
@@ -133,11 +153,15 @@ out the temporary files in .expfold-staging, and the removal of empty folders.
   and saves its register.
 
 **Checked at run time.** Each register's JSON is read back before it's saved. On every `apply`, the
-copied files and the register have to be still the ones that were planned from.
+copied files and the register have to be still the ones that were planned from, and each path
+that's noted in `overtaken` has to be valid.
 
-**Only tested:** reading the JSON and the folders, which names and paths are allowed, finding the
-experiment or group that a command names, the report's text, that the right bytes and register reach
-the disk, that files and folders keep their permissions, and taking turns and recovering from a
-crash. The tests compare random products with a plain model, through histories of choices, cleanups
-and new experiments. They also simulate kills, power cuts, failing disks and two runs at once, and
-run the built program on a real disk, with hundreds of winners too.
+**Only tested:** reading the JSON and the folders, which names and paths are allowed, refusing a
+misnamed folder, finding the experiment or group that a command names, when a choice is refused,
+which of several promotions `overtaken` names, the report's text, that the right bytes and register
+reach the disk, that files and folders keep their permissions, and taking turns and recovering from
+a crash. Each proof is about one command, so it's also only tested that experiments which overlapped
+never undo each other over several cleanups. The tests compare random products with a plain model,
+through histories of choices, cleanups and new experiments. They also simulate kills, power cuts,
+failing disks and two runs at once, and run the built program on a real disk, with hundreds of
+winners too.

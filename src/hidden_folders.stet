@@ -1,5 +1,4 @@
-// Hiding only removes a file. A winner that hides a folder would be promoted with its files left
-// in.
+// Finds the folders that a winner hides, whose files its promotion would leave in the defaults.
 import ./asset_paths { folders_above }
 import ./product { Group, Product }
 import ./terms { lies_below, rank, sees_from_under, source_at }
