@@ -1,15 +1,13 @@
 # Notes
 
 ## Open questions
-- **Is a winner that's free to go ahead "waiting", when a person chooses `default`?** This takes it
-  that it is, so every finished experiment's winner that would change the path leaves it out.
-  Otherwise the next `apply` could change a default that was just said to stay as it is.
-- **Should a winner that hides a path clash with one that adds a file below it?** They don't, so if
-  both are ready they're promoted together, and the file goes in. If the file is promoted first, the
-  other winner is held back for hiding a folder.
+- **Should a new file above a scope's entry be blocked?** With the scope `faq/1.txt`, a file named
+  `faq` is out of scope, so it's promoted. If that test's winner has faq/1.txt, it later waits for
+  needing a file and a folder of one name, which `choose` can't settle. The scope `faq` prevents it.
 
 ## Rules that must always hold
-1. Every group in a running experiment sees exactly the same files and bytes after cleanup.
+1. Every group in a running experiment sees exactly the same files and bytes in that experiment's
+   scope after cleanup. Without a scope, that's every path.
 2. Two winners that change one path differently both wait until a person chooses. If their tests
    overlapped and one is already promoted, the other waits, even if an `apply` was cut short.
 3. A variant stays while a running one inherits from it, however distantly.
@@ -17,10 +15,24 @@
 5. Nothing gets into the defaults, or out of them, unless a promoted winner asked for it.
 6. A preview changes nothing.
 7. A cleanup that's cut short disturbs no running group, and running it again finishes it.
+8. No command accepts a scope that leaves out something its running experiment tests, and no cleanup
+   turns an accepted scope into a refused one.
+9. A scope only lifts blocks. It never lets a clash through, or retires a variant that a running one
+   inherits from.
 
 ## Other rules
-- A running group sees every default file that it doesn't override or hide. So a plain control group
-  blocks every winner that would change the defaults, even on an unrelated page.
+- A running group sees every default file in its experiment's scope that it doesn't override or
+  hide. So a plain control group blocks every winner that would change the defaults there, and with
+  no scope, even on an unrelated page. A variant in two running experiments is judged for each.
+- A finished experiment's scope has no effect, though it has to be a list of valid paths that isn't
+  empty. Commands keep a scope's order and repeats. `"scope": null` is the same as no scope.
+- A refused scope's message is about the first experiment at fault. It names the first invalid path,
+  or else the paths left out and the entries with nothing there, cut short as in a reason.
+- `show --experiment` lists every file that the group sees if that experiment has no scope.
+- Under "Running groups afterward", a scope's entries appear once each, sorted and cut short as in a
+  reason. One that lies below another is still named.
+- Under "Blocking tests", a winner counts once for an experiment, however many of its groups block
+  it. Those that block most come first, with ties in the register's order.
 - A winner's unchanged copy of a default file counts in a clash, since its group saw that file.
 - A winner brings what it inherits from its bases. A win by `default` asks for nothing, so it
   clashes with nobody.
@@ -34,6 +46,11 @@
   in `overtaken`, in sorted order.
 - Choosing `default` is refused where the report has no `default` line. It takes just that path, and
   none below it. If a finished experiment is named `default`, the name means that experiment.
+- Choosing `default` takes the path from every finished experiment's winner that would change it,
+  even one that's free to go ahead.
+- A winner that hides a path doesn't clash with one that adds a file below it. If both are ready
+  they're promoted together, and the file goes in. If the file is promoted first, the other winner
+  is held back for hiding a folder.
 - One winner's file clashes with another's folder of the same name. A winner that would put a file
   and a folder of one name in the defaults waits until its variant hides one of them, or an earlier
   `apply` has removed it.
