@@ -290,7 +290,7 @@ fn mark_promoted(edit register: Register, product: Product, plan: Plan) {
   for verdict in plan.verdicts {
     if not verdict.is_safe() { continue }
     edit experiment = register.experiments[product.experiments[verdict.winner.experiment].name]
-    experiment = Experiment { status: :promoted, groups: experiment.groups }
+    experiment = Experiment { status: :promoted, groups: experiment.groups, scope: none }
   }
 }
 

@@ -752,3 +752,27 @@ test "a plain file, or a folder that's being cleared, isn't a misnamed folder" w
     )
   })
 }
+
+fn scoped(entries: Str, experiment: Str) -> Text {
+  experiment.replace(`"groups"`, "\"scope\": {json.encode(entries.words().list())}, \"groups\"")
+}
+
+fn saved_scope(name: Str) -> Text? { saved_register().experiments[name].scope?.join(" ") }
+
+test "commands keep a scope as written, until its experiment is promoted" with scenarios {
+  experiments = [
+    scoped("title.txt gone", finished("a", "bold")),
+    scoped("title.txt", finished("b", "long short")),
+    scoped("title.txt legal.txt img/hero.svg img legal.txt", running("c", "short")),
+  ]
+
+  with_product(experiments, () => {
+    _ = lines_of("choose p title.txt b")
+    expect saved_scope("b") == "title.txt"
+
+    _ = lines_of("apply p")
+    expect saved_register().experiments["b"].status is :promoted and saved_scope("b") is none
+    expect saved_scope("a") == "title.txt gone"
+    expect saved_scope("c") == "title.txt legal.txt img/hero.svg img legal.txt"
+  })
+}

@@ -16,6 +16,10 @@ pub data Variant { base: Text? = none, hides: List<Text> = [] }
 pub data Experiment {
   status: Status,
   groups: List<Text>,  // Each is named after the variant that it sees.
+
+  // The files and folders that its people are shown, or none if that may be any of them.
+  scope: List<Text>? = none,
+
   winner: Text? = none,
   leave_out: List<Text> = [],  // The paths at which a person chose against this winner.
 
@@ -59,6 +63,10 @@ pub spec fn Register.is_valid_variant(self, name: Str, variant: Variant) -> Bool
 pub spec fn Register.is_valid_experiment(self, experiment: Experiment) -> Bool {
   experiment.groups.size > 0
     and (every group in experiment.groups { group == default_name or @variants.has(group) })
+    and (experiment.scope is not some(scope)
+      or (experiment.status is not :promoted
+        and scope.size > 0
+        and every entry in scope { is_asset_path(entry) }))
     and (every path, _ in experiment.overtaken {
       experiment.status is not :promoted and is_asset_path(path)
     })
@@ -210,6 +218,14 @@ fn Register.experiment_problem(self, experiment: Experiment) -> Text? {
   for group in experiment.groups {
     if group != default_name and not @variants.has(group) {
       return "has the group \"{group}\", which isn't a variant"
+    }
+  }
+
+  if experiment.scope is some(scope) {
+    if experiment.status is :promoted { return "has a scope, but is already \"promoted\"" }
+    if scope.is_empty() { return "has an empty scope" }
+    if scope.first_where(entry => not is_asset_path(entry)) is some(entry) {
+      return "has \"{entry}\" in its scope, which isn't a path such as signup/title.txt"
     }
   }
 

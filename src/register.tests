@@ -45,6 +45,7 @@ test "any names and paths can be written and read back" (
         Experiment {
           status: :finished,
           groups: [name],
+          scope: hides,
           winner: name,
           leave_out: [path],
           overtaken: Map.of_pairs([(path, name)]),
@@ -133,4 +134,22 @@ test "an experiment that's running or finished can be overtaken, even by one tha
   path = each("", ".", "..", "../default", "a/", "/a")
   expect problem("", overtaken.replace("img/a", path) + `"running"`)
     == "experiment \"e\" is overtaken at \"{path}\", which isn't a path such as signup/title.txt"
+}
+
+test "a running or finished experiment can have a scope, which lists one or more valid paths" {
+  status = each(`"running"`, `"finished", "winner": "default"`)
+  scoped = `"groups": ["default"], "scope": SCOPE, "status": ` + status
+  expect problem("", scoped.replace("SCOPE", `["img", "img/a", "img"]`)) == "accepted"
+  expect problem("", scoped.replace("SCOPE", "null")) == "accepted"
+  expect problem("", scoped.replace("SCOPE", "[]")) == `experiment "e" has an empty scope`
+  expect problem("", scoped.replace("SCOPE", `"img"`)).contains("scope")
+
+  path = each("", ".", "..", "../default", "a/", "/a", "a//b")
+  expect problem("", scoped.replace("SCOPE", "[\"img\", \"{path}\"]"))
+    == "experiment \"e\" has \"{path}\" in its scope, which isn't a path such as signup/title.txt"
+}
+
+test "a promoted experiment can't have a scope" {
+  expect problem("", `"status": "promoted", "groups": ["default"], "scope": ["img"]`)
+    == `experiment "e" has a scope, but is already "promoted"`
 }
