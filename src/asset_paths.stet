@@ -1,6 +1,9 @@
 // Paths such as signup/img/hero.svg, which are relative to the defaults or to a variant's folder.
 import ./terms { lies_below }
 
+// A message names this many paths, and counts the rest.
+const named_paths = 3
+
 // Returns every folder that holds one of these paths, at any depth.
 pub fn folders_above(paths: [Text]) -> Set<Text> {
   claim every folder: Text {
@@ -21,6 +24,11 @@ pub fn is_below(path: Str, folder: Str) -> Bool {
   claim result == lies_below(path, folder)
 
   path.strip_prefix(folder) is some(rest) and rest.starts_with("/")
+}
+
+pub fn some_paths(paths: [Text]) -> Text {
+  named = paths.sorted().first_items(named_paths).join(", ")
+  if paths.size > named_paths { "{named} and {paths.size - named_paths} more" } else { named }
 }
 
 expect folders_above(["a/b/c", "d", "a/é/f"]) == Set.of(["a", "a/b", "a/é"].map(s => Text(s)))

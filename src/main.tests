@@ -776,3 +776,99 @@ test "commands keep a scope as written, until its experiment is promoted" with s
     expect saved_scope("c") == "title.txt legal.txt img/hero.svg img legal.txt"
   })
 }
+
+// Writes the defaults of a site with several pages, and these files of its variants.
+fn with_site(variant_files: [(Str, Str)], scene: fn()) {
+  defaults: List<(Str, Str)> = [
+    ("default/signup/title.txt", "Welcome\n"),
+    ("default/signup/button.txt", "Go\n"),
+    ("default/signup-old/title.txt", "Hello\n"),
+    ("default/feed/empty.txt", "Nothing yet\n"),
+    ("default/shared/logo.svg", "bird\n"),
+    ("variants/green/signup/button.txt", "Go green\n"),
+  ]
+
+  with_files(defaults, () => {
+    for (path, contents) in variant_files { write_file("p/variants/{path}", contents) }
+    scene()
+  })
+}
+
+// `color` runs with this scope, while `empty` and `logo` have winners.
+fn with_color_test(entries: Str, scene: fn()) {
+  files: List<(Str, Str)> = [
+    ("friendly/feed/empty.txt", "Find your friends\n"),
+    ("friendly/signup-old/title.txt", "Hi\n"),
+    ("owl/shared/logo.svg", "owl\n"),
+    ("owl/feed/badge.svg", "owl\n"),
+  ]
+
+  with_site(files, () => {
+    write_register(
+      [
+        scoped(entries, running("color", "default green")),
+        finished("empty", "friendly default"),
+        finished("logo", "owl default"),
+      ],
+      `"green": {}, "friendly": {}, "owl": {}`,
+    )
+    scene()
+  })
+}
+
+test "every command refuses a slip in a scope, and changes nothing" with scenarios {
+  command = each("apply p", "preview p", "show p owl", "choose p shared/logo.svg logo")
+  (entries, problem) = each(
+    ("", "has an empty scope"),
+    ("signup shard", "has a scope that has nothing at or below shard"),
+    ("signup feed/* sign", "has a scope that has nothing at or below feed/*, sign"),
+    ("signup feed/badge.svg", "has a scope that has nothing at or below feed/badge.svg"),
+    ("signup/title.txt", "has a scope that leaves out what it tests at signup/button.txt"),
+    (
+      "sigup",
+      "has a scope that leaves out what it tests at signup/button.txt, and has nothing at or below sigup",
+    ),
+  )
+
+  with_color_test(entries, () => {
+    before = read_file("p/experiments.json")
+    expect run_command(command) == refusal("experiments.json: experiment \"color\" {problem}")
+    expect read_file("p/experiments.json") == before
+    expect read_file("p/default/feed/empty.txt") == "Nothing yet\n"
+  })
+}
+
+test "a scope has to cover what a group has or hides through a base" with scenarios {
+  declared = `"long": {"hides": ["shared/logo.svg"]}, "green": {"base": "long"}`
+  with_site([("long/signup/title.txt", "Join millions\n")], () => {
+    write_register([scoped("signup", running("color", "default green"))], declared)
+    expect run_command("apply p") == refusal(
+      `experiments.json: experiment "color" has a scope that leaves out what it tests at shared/logo.svg`
+    )
+
+    write_register([scoped("signup shared", running("color", "default green"))], declared)
+    expect run_command("apply p").exit_code == 0
+  })
+}
+
+test "an entry may name a path that's only there for one of the groups" with scenarios {
+  with_site([("green/faq/en/1.txt", "Why?\n")], () => {
+    entries = each("signup faq gone", "signup faq/en/1.txt gone/a")
+    write_register(
+      [scoped(entries, running("color", "default green"))],
+      `"green": {"hides": ["gone/a"]}`,
+    )
+    expect run_command("preview p").exit_code == 0
+  })
+}
+
+test "a finished experiment's scope is only refused for its form" with scenarios {
+  with_site([], () => {
+    write_register([scoped("gone", finished("nudge", "green default"))], `"green": {}`)
+    expect previewed("Safe promotions") == ["nudge, won by green", "  replace   signup/button.txt"]
+
+    write_register([scoped("", finished("nudge", "green default"))], `"green": {}`)
+    expect run_command("preview p")
+      == refusal(`experiments.json: experiment "nudge" has an empty scope`)
+  })
+}

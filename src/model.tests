@@ -14,6 +14,7 @@ pub data ModelVariant { base: Text, layer: Layer }
 
 pub data ModelTest {
   groups: List<Text>,
+  scope: List<Text>? = none,
   winner: Text? = none,
   leave_out: List<Text> = [],
   overtaken: Map<Text, Text> = Map(),
@@ -54,6 +55,12 @@ pub fn World.random_groups(self, edit rng: random.Rng) -> List<Text> {
   List.filled_by(1 + rng.below(2), _ => @random_group(edit rng))
 }
 
+// The entries may overlap or repeat, and may well be refused.
+pub fn random_entries(edit rng: random.Rng) -> List<Text> {
+  choices = paths + [Text("d/e")]
+  List.filled_by(1 + rng.below(4), _ => choices[rng.below(choices.size)])
+}
+
 pub fn random_world(edit rng: random.Rng) -> World {
   var world = World { defaults: random_layer(edit rng, ["1", "2"]), variants: Map(), tests: Map() }
   for at in 0..6 { world.variants["v{at}"] = world.random_variant(edit rng) }
@@ -88,6 +95,22 @@ pub fn World.layer(self, name: Str) -> Layer {
 }
 
 pub fn World.sees(self, name: Str) -> Layer { seen_through(@defaults, @layer(name)) }
+
+fn is_at_or_below(path: Str, entry: Str) -> Bool { "{path}/".starts_with("{entry}/") }
+
+pub fn ModelTest.shows(self, path: Str) -> Bool {
+  @scope is not some(entries) or entries.any(entry => is_at_or_below(path, entry))
+}
+
+// Whether a test could run with its scope.
+pub fn World.accepts(self, running: ModelTest) -> Bool {
+  entries = running.scope else return true
+  tested = running.groups.flat_map(group => @layer(group).keys())
+  known = @defaults.keys() + tested
+  not entries.is_empty()
+    and tested.all(path => running.shows(path))
+    and entries.all(entry => known.any(path => is_at_or_below(path, entry)))
+}
 
 pub fn World.running_groups(self) -> List<Text> {
   @tests.values().filter(each_test => each_test.is_running()).flat_map(running => running.groups)
@@ -256,7 +279,14 @@ pub fn World.register_text(self) -> Text {
   })
 
   tests = @tests.map((name, each_test) => {
-    "\"{name}\": \{\"groups\": {json.encode(each_test.groups)}, \"status\": {each_test.status()}}"
+    groups = "\"groups\": {json.encode(each_test.groups)}"
+    scope = if each_test.scope is some(entries) {
+      ", \"scope\": {json.encode(entries)}"
+    } else {
+      ""
+    }
+
+    "\"{name}\": \{{groups}{scope}, \"status\": {each_test.status()}}"
   })
 
   "\{\"variants\": \{{variants.reversed().join(",")}}, \"experiments\": \{{tests.join(",")}}}"

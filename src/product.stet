@@ -1,5 +1,6 @@
 // A product's assets and experiments as plain values, and what each test group sees of them.
 import ./register { Register, default_name }
+import ./scopes { Scope }
 import ./terms { default_after, default_before, override_at, seen_before }
 
 // Files are compared by the SHA-256 of their bytes, so that pictures needn't be held in memory.
@@ -18,6 +19,7 @@ pub data Variant { name: Text, base: Group, entries: Entries }
 pub data Experiment {
   name: Text,
   groups: List<Group>,
+  scope: Scope,
   stage: Stage,
   overtaken: Map<Text, Text>,
   is_promoting: Bool,
@@ -137,6 +139,7 @@ pub fn Product.new(register: Register, take defaults: Files, folders: Map<Text, 
   experiments = register.experiments.map((name, declared) => Experiment {
     name,
     groups: declared.groups.map(group => groups[group]),
+    scope: declared.scope.map(entries => Set.of(entries)),
     stage: match declared.status {
       :running => :running
       :finished => :finished(

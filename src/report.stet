@@ -1,14 +1,12 @@
 // The text that the commands print.
 import codec
 import printf
+import ./asset_paths { some_paths }
 import ./plan { Plan, Verdict }
 import ./product { Asset, Digest, Entry, Group, Product }
 import ./retirement { Fate }
 import ./terms { seen_before }
 import ./winners { Winner }
-
-// A reason for holding a winner back names this many paths, and counts the rest.
-const named_paths = 3
 
 // `clearing` has the variants that an interrupted cleanup retired, but didn't remove.
 pub fn cleanup(product: Product, plan: Plan, clearing: [Text]) -> Text {
@@ -118,11 +116,6 @@ fn reasons(product: Product, verdict: Verdict) -> List<Text> {
   }
 
   lines
-}
-
-fn some_paths(paths: [Text]) -> Text {
-  named = paths.sorted().first_items(named_paths).join(", ")
-  if paths.size > named_paths { "{named} and {paths.size - named_paths} more" } else { named }
 }
 
 fn variants(product: Product, plan: Plan, clearing: [Text]) -> List<Text> {

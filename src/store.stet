@@ -3,6 +3,7 @@ import io
 import sha256
 import ./product { Digest, Files, Product }
 import ./register { Register, default_name }
+import ./scopes { check_scopes }
 
 pub const register_name = "experiments.json"
 pub const variants_name = "variants"
@@ -110,6 +111,7 @@ fn load(folder: io.Folder) -> Snapshot {
   }
 
   product = Product(declared, read_files(folder, default_name), folders)
+  check_scopes(product)
   Snapshot { register: declared, product }
 }
 

@@ -1,6 +1,7 @@
 // The terms in which the claims are stated. None of the program's own lookups is used here.
 import ./product { Entries, Entry, Files, Group, Product, Variant }
 import ./retirement { Fate }
+import ./scopes { Scope }
 
 pub spec fn rank(group: Group) -> Int {
   if group is some(at) { at + 1 } else { 0 }
@@ -79,6 +80,10 @@ pub spec fn seen_after(
 
 pub spec fn lies_below(path: Str, folder: Str) -> Bool {
   path.size > folder.size and path.bytes[..folder.size] == folder.bytes and path[folder.size] == '/'
+}
+
+pub spec fn in_scope(scope: Scope, path: Str) -> Bool {
+  scope is not some(entries) or any entry in entries { path == entry or lies_below(path, entry) }
 }
 
 pub spec fn has_file(entries: Entries, path: Str) -> Bool { entries.get(path) is some(:file(_)) }
