@@ -9,6 +9,7 @@ import ./plan { Plan }
 import ./product { Group, Product }
 import ./register
 import ./report
+import ./scopes { Scope, assets_in }
 import ./store
 import ./winners { find_winners }
 
@@ -26,11 +27,12 @@ type Command =
   | show(product: cli.File, group: Text, ShowOptions)
 
 data ShowOptions {
-  after: Bool,  // as it would be after the cleanup
+  after: Bool,        // as it would be after the cleanup
+  experiment: Text?,  // only those in this running experiment's scope
 }
 
 Options is cli.Cli { command as "COMMAND" }
-ShowOptions is cli.Cli
+ShowOptions is cli.Cli { experiment as "--experiment NAME" }
 
 // A request that can't be met, with the message for the user.
 data Refused { message: Text }
@@ -103,11 +105,30 @@ fn show(folder: Path, name: Str, options: ShowOptions) -> Text {
 
   product = store.read_snapshot(folder).product
   group = find_group(product, name)
-  if not options.after { return report.view(product, product.view(group)) }
+  scope = if options.experiment is some(running) {
+    find_scope(product, running, group)
+  } else {
+    none
+  }
+
+  if not options.after {
+    return report.view(product, assets_in(scope, product.view(group)))
+  }
 
   assets = Plan(product).view_after(product, group)
     else fail Refused { message: "the cleanup would retire \"{name}\"" }
-  report.view(product, assets)
+  report.view(product, assets_in(scope, assets))
+}
+
+// Returns the scope of the running experiment with this name, which has to have the group.
+fn find_scope(product: Product, name: Str, group: Group) -> Scope {
+  experiment = product.experiments.first_where(own => own.name == name and own.stage is :running)
+    else fail Refused { message: "there's no running experiment \"{name}\"" }
+  if not experiment.groups.has(group) {
+    fail Refused { message: "\"{product.name_of(group)}\" isn't one of the groups of \"{name}\"" }
+  }
+
+  experiment.scope
 }
 
 fn find_group(product: Product, name: Str) -> Group {

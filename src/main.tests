@@ -872,3 +872,31 @@ test "a finished experiment's scope is only refused for its form" with scenarios
       == refusal(`experiments.json: experiment "nudge" has an empty scope`)
   })
 }
+
+test "show --experiment lists just the files in a running experiment's scope" with scenarios {
+  with_color_test("signup shared/logo.svg", () => {
+    after = each("", " --after")
+    expect lines_of("show p green --experiment color{after}") == [
+      "a9d03262d231  shared/logo.svg  (from default)",
+      "45f37bd1229e  signup/button.txt  (from green)",
+      "0e90e1aa3648  signup/title.txt  (from default)",
+    ]
+    expect lines_of("show p default --experiment color{after}").size == 3
+    expect lines_of("show p green{after}").size == 5
+
+    expect run_command("show p owl --experiment color{after}")
+      == refusal(`"owl" isn't one of the groups of "color"`)
+    for name in ["logo", "colour"] {
+      expect run_command("show p default --experiment {name}{after}")
+        == refusal("there's no running experiment \"{name}\"")
+    }
+  })
+}
+
+test "show --experiment lists every file if there's no scope, but only for a group" with scenarios {
+  with_product([running("pets", "cats")], () => {
+    expect lines_of("show p cats --experiment pets") == lines_of("show p cats")
+    expect run_command("show p default --experiment pets")
+      == refusal(`"default" isn't one of the groups of "pets"`)
+  })
+}

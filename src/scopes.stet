@@ -1,6 +1,6 @@
 // The files and folders that an experiment's people are shown, and the slips that a scope can have.
 import ./asset_paths { folders_above, some_paths }
-import ./product { Experiment, Product }
+import ./product { Asset, Experiment, Product }
 import ./register
 import ./terms { in_scope }
 
@@ -17,6 +17,11 @@ pub fn is_in_scope(scope: Scope, path: Str) -> Bool {
   }
 
   entries.has(path)
+}
+
+pub fn assets_in(scope: Scope, take assets: List<Asset>) -> List<Asset> {
+  assets.retain(asset => is_in_scope(scope, asset.path))
+  assets
 }
 
 // Refuses a running experiment whose scope leaves out what it tests, or names something that isn't
