@@ -194,7 +194,9 @@ fn seen_on(edit disk: FakeDisk, name: Str) -> Layer {
 }
 
 fn expect_recovery(edit disk: FakeDisk, world: World) {
-  for group in world.running_groups() { expect seen_on(edit disk, group) == world.sees(group) }
+  for (name, group) in world.audiences() {
+    expect world.tests[name].shown(seen_on(edit disk, group)) == world.sees_in(name, group)
+  }
 
   // One promotion can make room for another, so it takes as many runs as it would have anyway.
   var expected = copy world

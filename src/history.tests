@@ -32,6 +32,10 @@ fn shown(arguments: Str) -> List<Text> {
   output_of("show p {arguments}").lines().map(line => Text(line.cut_text("  (from").0))
 }
 
+fn shown_to_running_groups(world: World, options: Str = "") -> List<List<Text>> {
+  world.audiences().map(((name, group)) => shown("{group} --experiment {name} {options}"))
+}
+
 fn listing(seen: Layer) -> List<Text> {
   seen.keys().sorted().map(path => "{codec.hex(sha256.sha256(seen[path])[..6])}  {path}")
 }
@@ -61,9 +65,11 @@ fn apply(edit world: World, edit reached: Reached) {
 
   expect_disk_holds(world)
 
-  before = world.running_groups().map(group => shown(group))
+  before = shown_to_running_groups(world)
+  expect before == world.running_views().map(seen => listing(seen))
+  expect shown_to_running_groups(world, "--after") == before
   expect output_of("apply p").cut_text("Done").0 == preview.cut_text("Preview only").0
-  expect world.running_groups().map(group => shown(group)) == before
+  expect shown_to_running_groups(world) == before
 
   for name, each_test in world.tests {
     if not each_test.leave_out.is_empty() and after.tests.get(name)?.winner is none {
@@ -103,8 +109,10 @@ fn expect_report(lines: [Str], world: World, after: World) {
       .map(line => Text(line.cut(':').0))
     == world.tests.keys().flat_map(name => world.hidden_folders(name))
 
-  expect lines.filter_map(line => line.cut_text(" sees the same ").1).map(count => Text(count))
-    == world.running_groups().map(group => world.sees(group).size.with_noun("file", "files"))
+  expect lines
+      .filter_map(line => line.cut_text(" sees the same ").1)
+      .map(rest => Text(rest.cut_text(" in ").0))
+    == world.running_views().map(seen => seen.size.with_noun("file", "files"))
 
   waiting = after.tests.count((_, each_test) => each_test.winner is not none)
   promoted = world.tests.count((_, each_test) => each_test.winner is not none) - waiting
@@ -153,7 +161,7 @@ fn undo_choice(edit world: World, edit rng: random.Rng) {
 fn start_test(edit world: World, edit rng: random.Rng, name: Str) {
   groups = [Text(name)] + world.random_groups(edit rng)[1..]
   world.variants[name] = world.random_variant(edit rng)
-  world.tests[name] = ModelTest { groups }
+  world.tests[name] = ModelTest { groups, scope: world.random_scope(edit rng, groups) }
   for path, contents in world.variants[name].layer {
     if contents != "" { write_file("p/variants/{name}/{path}", contents) }
   }

@@ -900,3 +900,92 @@ test "show --experiment lists every file if there's no scope, but only for a gro
       == refusal(`"default" isn't one of the groups of "pets"`)
   })
 }
+
+test "a scoped test only blocks a winner for changes in its scope" with scenarios {
+  with_color_test("signup shared/logo.svg", () => {
+    expect lines_of("apply p") == [
+      "Safe promotions",
+      "  empty, won by friendly",
+      "    replace   feed/empty.txt",
+      "    replace   signup-old/title.txt",
+      "",
+      "Held back",
+      "  logo, won by owl",
+      "    blocked by color: its group default would see a change to shared/logo.svg",
+      "    blocked by color: its group green would see a change to shared/logo.svg",
+      "",
+      "Variants",
+      "  keep   green: it's running in color",
+      "  keep   owl: it won logo, and is held back",
+      "  retire friendly",
+      "",
+      "Running groups afterward",
+      "  color: default sees the same 3 files in shared/logo.svg, signup",
+      "  color: green on default sees the same 3 files in shared/logo.svg, signup",
+      "",
+      "Done: 1 winner promoted, 1 held back, 1 variant retired.",
+    ]
+    expect read_file("p/default/feed/badge.svg") is none
+    expect lines_of("show p green --experiment color --after") == [
+      "a9d03262d231  shared/logo.svg  (from default)",
+      "45f37bd1229e  signup/button.txt  (from green)",
+      "0e90e1aa3648  signup/title.txt  (from default)",
+    ]
+    expect run_command("show p owl --experiment color")
+      == refusal(`"owl" isn't one of the groups of "color"`)
+  })
+}
+
+test "a scope doesn't change clashes, what's overtaken or which variants stay" with scenarios {
+  files: List<(Str, Str)> = [
+    ("short/signup/title.txt", "Join us\n"),
+    ("short/feed/empty.txt", "Invite a friend\n"),
+    ("long/signup/title.txt", "Join millions\n"),
+    ("owl/shared/logo.svg", "owl\n"),
+    ("hi/signup-old/title.txt", "Hi\n"),
+  ]
+
+  with_site(files, () => {
+    write_register(
+      [
+        scoped("signup gone", finished("headline", "short long")),
+        scoped("signup", running("color", "long green")),
+        scoped("feed", overtaken_by("mascot", "shared/logo.svg", finished("logo", "owl default"))),
+        finished("old", "hi default"),
+      ],
+      `"short": {}, "long": {}, "green": {"base": "long"}, "owl": {}, "hi": {}`,
+    )
+    expect lines_of("apply p") == [
+      "Safe promotions",
+      "  headline, won by short",
+      "    replace   feed/empty.txt",
+      "    replace   signup/title.txt",
+      "  old, won by hi",
+      "    replace   signup-old/title.txt",
+      "",
+      "Clashing winners",
+      "  shared/logo.svg",
+      "    logo, won by owl, has the file 7e8adcfcebd0",
+      "    default, from mascot, has the file a9d03262d231",
+      "  {choice_hint}",
+      "",
+      "Held back",
+      "  logo, won by owl",
+      "    waits for a choice at shared/logo.svg",
+      "",
+      "Variants",
+      "  keep   green: it's running in color",
+      "  keep   long: it's running in color",
+      "  keep   owl: it won logo, and is held back",
+      "  retire hi",
+      "  retire short",
+      "",
+      "Running groups afterward",
+      "  color: long on default sees the same 2 files in signup",
+      "  color: green on long on default sees the same 2 files in signup",
+      "",
+      "Done: 2 winners promoted, 1 held back, 2 variants retired.",
+    ]
+    expect overtaken("color") == ["signup/title.txt: headline"]
+  })
+}

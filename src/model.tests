@@ -61,13 +61,22 @@ pub fn random_entries(edit rng: random.Rng) -> List<Text> {
   List.filled_by(1 + rng.below(4), _ => choices[rng.below(choices.size)])
 }
 
+// Returns none half of the time, and otherwise a scope that these groups can run with.
+pub fn World.random_scope(self, edit rng: random.Rng, groups: [Text]) -> List<Text>? {
+  if @defaults.is_empty() or rng.below(2) == 0 { return none }
+  loop {
+    scope = random_entries(edit rng)
+    if @accepts(ModelTest { groups, scope }) { return scope }
+  }
+}
+
 pub fn random_world(edit rng: random.Rng) -> World {
   var world = World { defaults: random_layer(edit rng, ["1", "2"]), variants: Map(), tests: Map() }
   for at in 0..6 { world.variants["v{at}"] = world.random_variant(edit rng) }
   for at in 0..=rng.below(4) {
     groups = world.random_groups(edit rng)
     winner: Text? = if rng.below(3) == 0 { none } else { groups[0] }
-    world.tests["e{at}"] = ModelTest { groups, winner }
+    world.tests["e{at}"] = ModelTest { groups, scope: world.random_scope(edit rng, groups), winner }
   }
 
   world
@@ -114,6 +123,31 @@ pub fn World.accepts(self, running: ModelTest) -> Bool {
 
 pub fn World.running_groups(self) -> List<Text> {
   @tests.values().filter(each_test => each_test.is_running()).flat_map(running => running.groups)
+}
+
+pub fn ModelTest.shown(self, take seen: Layer) -> Layer {
+  seen.retain((path, _) => @shows(path))
+  seen
+}
+
+// What a group sees as one of this test's.
+pub fn World.sees_in(self, name: Str, group: Str) -> Layer { @tests[name].shown(@sees(group)) }
+
+// Each running test's name, with each of its groups.
+pub fn World.audiences(self) -> List<(Text, Text)> {
+  running = @tests.keys().filter(name => @tests[name].is_running())
+  running.flat_map(name => @tests[name].groups.map(group => (name, group)))
+}
+
+pub fn World.running_views(self) -> List<Layer> {
+  @audiences().map(((name, group)) => @sees_in(name, group))
+}
+
+// Whether a scope lets a winner through that would otherwise wait.
+pub fn World.needs_scopes(self) -> Bool {
+  var unscoped = copy self
+  for _, edit each_test in unscoped.tests { each_test.scope = none }
+  unscoped.cleaned().defaults != @cleaned().defaults
 }
 
 // What this test's winner asks of the defaults, which is nothing unless it's finished.
@@ -183,12 +217,7 @@ pub fn World.keep_default(edit self, path: Str) {
 // Each running test and group that would see this winner's promotion.
 pub fn World.blockers(self, name: Str) -> List<(Text, Text)> {
   tried = World { ..self, defaults: seen_through(@defaults, @wishes(name)) }
-  running = @tests.keys().filter(other => @tests[other].is_running())
-  running.flat_map(other => {
-    @tests[other].groups
-      .filter(group => tried.sees(group) != @sees(group))
-      .map(group => (other, group))
-  })
+  @audiences().filter(((other, group)) => tried.sees_in(other, group) != @sees_in(other, group))
 }
 
 // The paths that this test's winner hides, though it sees a file below that no variant has touched
@@ -213,7 +242,7 @@ fn World.can_promote(self, name: Str) -> Bool {
   if paths.any(path => @undone(name, path) is not none) { return false }
   if not @hidden_folders(name).is_empty() { return false }
   tried = World { ..self, defaults: seen_through(@defaults, @wishes(name)) }
-  is_tree(tried.defaults) and @running_groups().all(group => tried.sees(group) == @sees(group))
+  is_tree(tried.defaults) and tried.running_views() == @running_views()
 }
 
 pub fn World.cleaned(self) -> World {

@@ -7,8 +7,8 @@ import ./hidden_folders { find_hidden_folders, hides_folder_at, is_resumed }
 import ./product { Asset, Entries, Files, Group, Product, listed_at, overlay }
 import ./retirement { Fate, are_justified, find_fates }
 import ./terms {
-  bases_stay, default_after, default_before, conflict_at, group_stays, has_file, is_file_with,
-  lies_below, misfit_at, seen_after, seen_before, sees_from_under, stays_whole,
+  bases_stay, default_after, default_before, conflict_at, group_stays, has_file, in_scope,
+  is_file_with, lies_below, misfit_at, seen_after, seen_before, sees_from_under, stays_whole,
   whole_keeps_overrides,
 }
 import ./winners {
@@ -97,14 +97,16 @@ pub type Plan {
   pub readonly fates: List<Fate>,  // One for each of the product's variants.
 }
 
-// Whether every running group sees the same at every path, and keeps every variant that it's built
-// on.
+// Whether every running group sees the same at every path in its experiment's scope, and keeps
+// every variant that it's built on.
 pub spec fn Plan.spares_running_groups(self, product: Product) -> Bool {
   every experiment in product.experiments {
     if experiment.stage is :running {
       every group in experiment.groups {
         stays_whole(product.variants, @fates, group) and every path: Text {
-          seen_after(product, @changes, @fates, group, path) == seen_before(product, group, path)
+          if in_scope(experiment.scope, path) {
+            seen_after(product, @changes, @fates, group, path) == seen_before(product, group, path)
+          }
         }
       }
     }

@@ -14,7 +14,7 @@ fn clean_up() {
 
 test "a cleanup leaves the files that the model does" {
   set_time_limit(120s)
-  var rng = random.new(1), promotions_beside_a_test = 0
+  var rng = random.new(1), promotions_beside_a_test = 0, lifted_blocks = 0
   for _ in 0..1500 {
     world = random_world(edit rng)
     expected = world.cleaned()
@@ -31,21 +31,22 @@ test "a cleanup leaves the files that the model does" {
         })
 
         expect Map.of_pairs(seen) == expected.sees(variant.name)
-        expect product.file_count(at) == seen.size
+        expect product.file_counts(none, [at]) == [seen.size]
       }
     }
 
     saved = disk.files.swap_remove("p/experiments.json") else panic("a cleanup keeps the register")
     expect register.parse(saved) == register.parse(expected.register_text())
     expect disk.files == expected.files()
-    for group in world.running_groups() { expect expected.sees(group) == world.sees(group) }
+    expect expected.running_views() == world.running_views()
+    if world.needs_scopes() { lifted_blocks += 1 }
     if expected.defaults != world.defaults and not world.running_groups().is_empty() {
       promotions_beside_a_test += 1
     }
   }
 
-  // The hardest case has to come up often enough to be tested.
-  expect promotions_beside_a_test >= 20
+  // The hardest cases have to come up often enough to be tested.
+  expect promotions_beside_a_test >= 20 and lifted_blocks >= 20
 }
 
 // Returns the mode of each file and folder among the defaults. A folder's path ends with a slash.
@@ -105,7 +106,7 @@ test "any clash can be settled, and no choice disturbs a running group" {
       }
 
       after = World { ..world, defaults }
-      for group in world.running_groups() { expect after.sees(group) == world.sees(group) }
+      expect after.running_views() == world.running_views()
     }
   }
 }

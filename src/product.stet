@@ -1,7 +1,7 @@
 // A product's assets and experiments as plain values, and what each test group sees of them.
 import ./register { Register, default_name }
-import ./scopes { Scope }
-import ./terms { default_after, default_before, override_at, seen_before }
+import ./scopes { Scope, is_in_scope }
+import ./terms { default_after, default_before, in_scope, override_at, seen_before }
 
 // Files are compared by the SHA-256 of their bytes, so that pictures needn't be held in memory.
 pub type Digest = [u8; 32]
@@ -282,16 +282,30 @@ pub fn overlay(take files: Files, entries: Entries) -> Files {
   files
 }
 
-// Returns the size of the group's `view`, without going through the defaults.
-pub fn Product.file_count(self, group: Group) -> Int {
-  claim if overlay(@defaults, @overrides(group)) returns seen {
-    result == seen.size
-      and every path: Text { default_before(seen, path) == seen_before(self, group, path) }
+// Returns how many files in the scope each group sees, without going through the defaults for each.
+pub fn Product.file_counts(self, scope: Scope, groups: [Group]) -> List<Int> {
+  claim result.size == groups.size
+  claim every at, group in groups {
+    if overlay(@defaults, @overrides(group)) returns seen {
+      result[at] == seen.count((path, _) => in_scope(scope, path))
+        and every path: Text { default_before(seen, path) == seen_before(self, group, path) }
+    }
   }
 
+  default_count = if scope is none {
+    @defaults.size
+  } else {
+    @defaults.count((path, _) => is_in_scope(scope, path))
+  }
+
+  groups.map(group => default_count + @files_gained(scope, group))
+}
+
+// Returns how many more files in the scope the group sees than the defaults have.
+fn Product.files_gained(self, scope: Scope, group: Group) -> Int {
   overrides = @overrides(group)
-  covered = overrides.count((path, _) => @defaults.has(path))
-  @defaults.size - covered + overrides.count((_, entry) => entry is :file(_))
+  overrides.count((path, entry) => is_in_scope(scope, path) and entry is :file(_))
+    - overrides.count((path, _) => is_in_scope(scope, path) and @defaults.has(path))
 }
 
 spec fn Product.holds(self, asset: Asset) -> Bool {

@@ -3,9 +3,9 @@ import codec
 import printf
 import ./asset_paths { some_paths }
 import ./plan { Plan, Verdict }
-import ./product { Asset, Digest, Entry, Group, Product }
+import ./product { Asset, Digest, Entry, Experiment, Product }
 import ./retirement { Fate }
-import ./terms { seen_before }
+import ./terms { in_scope, seen_before }
 import ./winners { Winner }
 
 // `clearing` has the variants that an interrupted cleanup retired, but didn't remove.
@@ -144,22 +144,32 @@ fn running_groups(product: Product, plan: Plan) -> List<Text> {
   var lines = List<Text>()
   for experiment in product.experiments {
     if experiment.stage is not :running { continue }
-    for group in experiment.groups {
-      lines.push("{experiment.name}: {sees_the_same(product, outcome, group)}")
-    }
+    lines.append(see_the_same(product, outcome, experiment))
   }
 
   lines
 }
 
 // The two views are compared by the proof, so the report needn't go through every group's files.
-fn sees_the_same(product: Product, outcome: Product, group: Group) -> Text {
-  proved require every path: Text {
-    seen_before(outcome, group, path) == seen_before(product, group, path)
+fn see_the_same(product: Product, outcome: Product, experiment: Experiment) -> List<Text> {
+  proved require every group in experiment.groups {
+    every path: Text {
+      if in_scope(experiment.scope, path) {
+        seen_before(outcome, group, path) == seen_before(product, group, path)
+      }
+    }
   }
 
-  layers = product.lineage(group).map(at => product.name_of(at)) + [product.name_of(none)]
-  "{layers.join(" on ")} sees the same {outcome.file_count(group).with_noun("file", "files")}"
+  counts = outcome.file_counts(experiment.scope, experiment.groups)
+  place = if experiment.scope is some(entries) { " in {some_paths(entries.keys())}" } else { "" }
+  var lines = List<Text>()
+  for at, group in experiment.groups {
+    layers = product.lineage(group).map(own => product.name_of(own)) + [product.name_of(none)]
+    files = counts[at].with_noun("file", "files")
+    lines.push("{experiment.name}: {layers.join(" on ")} sees the same {files}{place}")
+  }
+
+  lines
 }
 
 fn title(product: Product, winner: Winner) -> Text {

@@ -1,7 +1,8 @@
 // The winners of finished experiments, and the running groups that each would disturb.
 import ./asset_paths { folders_above }
 import ./product { Entries, Group, Product }
-import ./terms { default_before, has_folder, override_at, shows_through }
+import ./scopes { Scope, is_in_scope }
+import ./terms { default_before, has_folder, in_scope, override_at, shows_through }
 
 pub type Winner {
   pub readonly experiment: Size,
@@ -26,7 +27,8 @@ pub fn Winner.paths(self) -> List<Text> {
   @wishes.keys() + @folders.keys().filter(path => not @wishes.has(path))
 }
 
-// A running group, and the paths at which it would see a winner's promotion.
+// A running group, and the paths in its experiment's scope at which it would see a winner's
+// promotion.
 pub data Block { experiment: Size, group: Group, paths: List<Text> }
 
 // Whether this is the winner that the register names, with all of its files and hidden paths apart
@@ -70,12 +72,15 @@ pub spec fn would_disturb(product: Product, winner: Winner) -> Bool {
   }
 }
 
-spec fn covers(product: Product, group: Group, paths: [Text]) -> Bool {
-  every path in paths { override_at(product.variants, group, path) is not none }
+spec fn covers(product: Product, scope: Scope, group: Group, paths: [Text]) -> Bool {
+  every path in paths {
+    not in_scope(scope, path) or override_at(product.variants, group, path) is not none
+  }
 }
 
-spec fn would_see(product: Product, winner: Winner, group: Group, path: Str) -> Bool {
+spec fn would_see(product: Product, winner: Winner, scope: Scope, group: Group, path: Str) -> Bool {
   winner.wishes.get(path) is some(wish)
+    and in_scope(scope, path)
     and wish != default_before(product.defaults, path)
     and override_at(product.variants, group, path) is none
 }
@@ -87,7 +92,7 @@ spec fn is_real_block(product: Product, winner: Winner, block: Block) -> Bool {
     and experiment.groups.has(block.group)
     and block.paths.size > 0
     and every path: Text {
-      block.paths.has(path) == would_see(product, winner, block.group, path)
+      block.paths.has(path) == would_see(product, winner, experiment.scope, block.group, path)
     }
 }
 
@@ -96,11 +101,12 @@ spec fn accounts_for(
   winner: Winner,
   blocks: [Block],
   at: Int,
+  scope: Scope,
   groups: [Group],
 ) -> Bool {
   every group in groups {
     (any block in blocks { block.experiment == at and block.group == group })
-      or every path: Text { not would_see(product, winner, group, path) }
+      or every path: Text { not would_see(product, winner, scope, group, path) }
   }
 }
 
@@ -111,7 +117,7 @@ pub spec fn are_blocks_of(product: Product, winner: Winner, blocks: [Block]) -> 
   (every block in blocks { is_real_block(product, winner, block) })
     and every at, experiment in product.experiments {
       if experiment.stage is :running {
-        accounts_for(product, winner, blocks, at, experiment.groups)
+        accounts_for(product, winner, blocks, at, experiment.scope, experiment.groups)
       }
     }
 }
@@ -125,29 +131,38 @@ pub fn find_blocks(product: Product, winner: Winner) -> List<Block> {
   for at, experiment in product.experiments {
     invariant blocks.is_empty() == every done in product.experiments[..at] {
       if done.stage is :running {
-        every group in done.groups { covers(product, group, changed) }
+        every group in done.groups { covers(product, done.scope, group, changed) }
       }
     }
 
     invariant every block in blocks { is_real_block(product, winner, block) }
     invariant every earlier, done in product.experiments[..at] {
-      if done.stage is :running { accounts_for(product, winner, blocks, earlier, done.groups) }
+      if done.stage is :running {
+        accounts_for(product, winner, blocks, earlier, done.scope, done.groups)
+      }
     }
 
     if experiment.stage is not :running { continue }
+    scope = experiment.scope
     spec was_empty = blocks.is_empty()
     for position, group in experiment.groups {
       invariant blocks.is_empty()
         == (was_empty
-          and every done in experiment.groups[..position] { covers(product, done, changed) })
+          and every done in experiment.groups[..position] { covers(product, scope, done, changed) })
       invariant every block in blocks { is_real_block(product, winner, block) }
-      invariant accounts_for(product, winner, blocks, at, experiment.groups[..position])
+      invariant accounts_for(product, winner, blocks, at, scope, experiment.groups[..position])
       invariant every earlier, done in product.experiments[..at] {
-        if done.stage is :running { accounts_for(product, winner, blocks, earlier, done.groups) }
+        if done.stage is :running {
+          accounts_for(product, winner, blocks, earlier, done.scope, done.groups)
+        }
       }
 
-      paths = changed.filter(path => product.override(group, path) is none)
-      prove every path: Text { paths.has(path) == would_see(product, winner, group, path) }
+      paths =
+        changed.filter(path => is_in_scope(scope, path) and product.override(group, path) is none)
+      prove every path: Text {
+        paths.has(path) == would_see(product, winner, scope, group, path)
+      }
+
       if not paths.is_empty() { blocks.push(Block { experiment: at, group, paths }) }
     }
   }
