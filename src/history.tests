@@ -92,6 +92,9 @@ fn expect_report(lines: [Str], world: World, after: World) {
   expect blocks.map(line => Text(line.cut_text(" would see").0))
     == blockers.map(((name, group)) => "{name}: its group {group}")
 
+  sections = lines.split_where(line => line == "").filter(section => section[0] == "Blocking tests")
+  expect sections.flat_map(section => section[1..].map(line => Text(line))) == blocking_lines(world)
+
   disputed = paths.filter(path => world.tests.any((name, _) => world.has_clash(name, path)))
   expect paths.filter(path => lines.has("  {path}")) == disputed
 
@@ -120,6 +123,21 @@ fn expect_report(lines: [Str], world: World, after: World) {
     " {promoted.with_noun("winner", "winners")} promoted, {waiting} held back, "
       + "{retired.size.with_noun("variant", "variants")} retired."
   )
+}
+
+fn blocking_lines(world: World) -> List<Text> {
+  var counted = List<(Int, Text)>()
+  for running, each_test in world.tests {
+    blocked = world.tests.keys().filter(name => world.blockers(name).any(by => by.0 == running))
+    if blocked.is_empty() { continue }
+    alone = blocked.count(name => world.only_waits_for(name, running))
+    line = "  {running} blocks {blocked.size.with_noun("winner", "winners")}, {alone} by itself"
+    counted.push(
+      (blocked.size, line + if each_test.scope is none { ", and has no scope" } else { "" })
+    )
+  }
+
+  counted.sorted_by(((count, _)) => -count).map(((_, line)) => line)
 }
 
 // Asks for one choice at random, and then for one that settles a clash, if there is any.

@@ -914,6 +914,9 @@ test "a scoped test only blocks a winner for changes in its scope" with scenario
       "    blocked by color: its group default would see a change to shared/logo.svg",
       "    blocked by color: its group green would see a change to shared/logo.svg",
       "",
+      "Blocking tests",
+      "  color blocks 1 winner, 1 by itself",
+      "",
       "Variants",
       "  keep   green: it's running in color",
       "  keep   owl: it won logo, and is held back",
@@ -987,5 +990,75 @@ test "a scope doesn't change clashes, what's overtaken or which variants stay" w
       "Done: 2 winners promoted, 1 held back, 2 variants retired.",
     ]
     expect overtaken("color") == ["signup/title.txt: headline"]
+  })
+}
+
+test "the report says which tests block most, and judges a variant for each test" with scenarios {
+  files: List<(Str, Str)> = [
+    ("hint/signup/hint.txt", "Free\n"),
+    ("owl/shared/logo.svg", "owl\n"),
+    ("fox/shared/logo.svg", "fox\n"),
+    ("hi/signup-old/title.txt", "Hi\n"),
+  ]
+
+  with_site(files, () => {
+    write_register(
+      [
+        scoped("signup signup/title.txt signup feed signup/button.txt", running("phone", "green")),
+        scoped("shared", running("brand", "default")),
+        running("color", "green"),
+        finished("hints", "hint default"),
+        finished("empty", "bare default"),
+        finished("logo", "owl default"),
+        finished("mascot", "fox default"),
+        finished("old", "hi default"),
+      ],
+      `"green": {}, "hint": {}, "bare": {"hides": ["feed/empty.txt"]}, "owl": {}, "fox": {}, "hi": {}`,
+    )
+    expect lines_of("preview p") == [
+      "Clashing winners",
+      "  shared/logo.svg",
+      "    logo, won by owl, has the file 7e8adcfcebd0",
+      "    mascot, won by fox, has the file 6b11f0c75173",
+      "  {choice_hint}",
+      "",
+      "Held back",
+      "  hints, won by hint",
+      "    blocked by phone: its group green would see a change to signup/hint.txt",
+      "    blocked by color: its group green would see a change to signup/hint.txt",
+      "  empty, won by bare",
+      "    blocked by phone: its group green would see a change to feed/empty.txt",
+      "    blocked by color: its group green would see a change to feed/empty.txt",
+      "  logo, won by owl",
+      "    blocked by brand: its group default would see a change to shared/logo.svg",
+      "    blocked by color: its group green would see a change to shared/logo.svg",
+      "    waits for a choice at shared/logo.svg",
+      "  mascot, won by fox",
+      "    blocked by brand: its group default would see a change to shared/logo.svg",
+      "    blocked by color: its group green would see a change to shared/logo.svg",
+      "    waits for a choice at shared/logo.svg",
+      "  old, won by hi",
+      "    blocked by color: its group green would see a change to signup-old/title.txt",
+      "",
+      "Blocking tests",
+      "  color blocks 5 winners, 1 by itself, and has no scope",
+      "  phone blocks 2 winners, 0 by itself",
+      "  brand blocks 2 winners, 0 by itself",
+      "",
+      "Variants",
+      "  keep   bare: it won empty, and is held back",
+      "  keep   fox: it won mascot, and is held back",
+      "  keep   green: it's running in color",
+      "  keep   hi: it won old, and is held back",
+      "  keep   hint: it won hints, and is held back",
+      "  keep   owl: it won logo, and is held back",
+      "",
+      "Running groups afterward",
+      "  phone: green on default sees the same 3 files in feed, signup, signup/button.txt and 1 more",
+      "  brand: default sees the same 1 file in shared",
+      "  color: green on default sees the same 5 files",
+      "",
+      "Preview only. Applying it would leave 0 winners promoted, 5 held back, 0 variants retired.",
+    ]
   })
 }

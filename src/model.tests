@@ -245,6 +245,13 @@ fn World.can_promote(self, name: Str) -> Bool {
   is_tree(tried.defaults) and tried.running_views() == @running_views()
 }
 
+// Whether this test's winner waits, but wouldn't if the running test were gone.
+pub fn World.only_waits_for(self, name: Str, running: Str) -> Bool {
+  var without = copy self
+  without.tests.retain((other, _) => other != running)
+  not @can_promote(name) and without.can_promote(name)
+}
+
 pub fn World.cleaned(self) -> World {
   var after = copy self, needed = @running_groups()
   for name, finished in @tests {

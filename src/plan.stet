@@ -30,8 +30,11 @@ pub fn Verdict.is_safe(self) -> Bool {
   claim result
     == (@blocks.size + @clashes.size + @reversals.size + @misfits.size + @hidden_folders.size == 0)
 
-  @blocks.is_empty()
-    and @clashes.is_empty()
+  @blocks.is_empty() and @is_safe_if_unblocked()
+}
+
+pub fn Verdict.is_safe_if_unblocked(self) -> Bool {
+  @clashes.is_empty()
     and @reversals.is_empty()
     and @misfits.is_empty()
     and @hidden_folders.is_empty()

@@ -2,6 +2,7 @@
 import codec
 import printf
 import ./asset_paths { some_paths }
+import ./blockers { find_blockers }
 import ./plan { Plan, Verdict }
 import ./product { Asset, Digest, Entry, Experiment, Product }
 import ./retirement { Fate }
@@ -15,6 +16,7 @@ pub fn cleanup(product: Product, plan: Plan, clearing: [Text]) -> Text {
   section("Safe promotions", promotions(product, plan))
     + section("Clashing winners", clashes(product, plan))
     + section("Held back", held_back(product, plan))
+    + section("Blocking tests", blocking_tests(product, plan))
     + section("Variants", variants(product, plan, clearing))
     + section("Running groups afterward", running_groups(product, plan))
 }
@@ -116,6 +118,15 @@ fn reasons(product: Product, verdict: Verdict) -> List<Text> {
   }
 
   lines
+}
+
+fn blocking_tests(product: Product, plan: Plan) -> List<Text> {
+  find_blockers(plan.verdicts).map(blocker => {
+    experiment = product.experiments[blocker.experiment]
+    winners = blocker.winners.with_noun("winner", "winners")
+    hint = if experiment.scope is none { ", and has no scope" } else { "" }
+    "{experiment.name} blocks {winners}, {blocker.alone} by itself{hint}"
+  })
 }
 
 fn variants(product: Product, plan: Plan, clearing: [Text]) -> List<Text> {
