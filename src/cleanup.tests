@@ -254,6 +254,33 @@ test "a random cleanup can be cut short at any change, even as a file and a fold
   }
 }
 
+// Each recovery reads the product, so this also shows that its scopes are still accepted.
+test "a cleanup that a scope lets through can be cut short at any change" {
+  set_time_limit(120s)
+  var rng = random.new(12)
+  for round in 0..8 {
+    var world = random_world(edit rng)
+    while not world.needs_scopes() { world = busy_world(edit rng, with_swap: round % 2 == 0) }
+    expect_recovery_from_any_cut(world)
+  }
+}
+
+test "a cleanup can't remove the last file of a scope's entry, unless the groups test that file" {
+  var world = World {
+    defaults: Map.of_pairs([("a", "1"), ("d/x", "1")]),
+    variants: Map(),
+    tests: Map(),
+  }
+
+  world.variants["bare"] = ModelVariant { base: "default", layer: Map.of_pairs([("d/x", "")]) }
+  world.variants["live"] = ModelVariant { base: "default", layer: Map.of_pairs([("d/x", "2")]) }
+  world.tests["tidy"] = ModelTest { groups: ["bare"], winner: "bare" }
+  group = each("default", "live")
+  world.tests["next"] = ModelTest { groups: [group], scope: ["d"] }
+  expect world.cleaned().defaults.has("d/x") == (group == "default")
+  expect_recovery_from_any_cut(world)
+}
+
 test "a cleanup can be cut short after one winner has filled a path that another hides" {
   var world = World { defaults: Map.of_pairs([("a", "1")]), variants: Map(), tests: Map() }
   world.variants["quiet"] = ModelVariant {

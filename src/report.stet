@@ -125,7 +125,7 @@ fn blocking_tests(product: Product, plan: Plan) -> List<Text> {
     experiment = product.experiments[blocker.experiment]
     winners = blocker.winners.with_noun("winner", "winners")
     hint = if experiment.scope is none { ", and has no scope" } else { "" }
-    "{experiment.name} blocks {winners}, {blocker.alone} by itself{hint}"
+    "{experiment.name} blocks {winners}, {blocker.alone.with_commas()} by itself{hint}"
   })
 }
 
