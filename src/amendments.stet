@@ -224,6 +224,7 @@ spec fn records_verdicts(before: Register, after: Register, product: Product, pl
       } else {
         after.experiments.get(experiment.name) is some(now)
           and now.status is :finished
+          and now.scope == was.scope
           and now.winner == was.winner
           and now.leave_out == was.leave_out
           and identical(now.overtaken, was.overtaken)

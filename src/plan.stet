@@ -6,6 +6,7 @@ import ./clashes { differ, find_clashes, find_misfits, find_reversals, reverses_
 import ./hidden_folders { find_hidden_folders, hides_folder_at, is_resumed }
 import ./product { Asset, Entries, Files, Group, Product, listed_at, overlay }
 import ./retirement { Fate, are_justified, find_fates }
+import ./scopes { is_well_scoped }
 import ./terms {
   bases_stay, default_after, default_before, conflict_at, group_stays, has_file, in_scope,
   is_file_with, lies_below, misfit_at, seen_after, seen_before, sees_from_under, stays_whole,
@@ -34,6 +35,8 @@ pub fn Verdict.is_safe(self) -> Bool {
 }
 
 pub fn Verdict.is_safe_if_unblocked(self) -> Bool {
+  claim result == (@clashes.size + @reversals.size + @misfits.size + @hidden_folders.size == 0)
+
   @clashes.is_empty()
     and @reversals.is_empty()
     and @misfits.is_empty()
@@ -113,6 +116,46 @@ pub spec fn Plan.spares_running_groups(self, product: Product) -> Bool {
         }
       }
     }
+  }
+}
+
+// The defaults change a file at a time. Whichever of them have changed when a cleanup stops, every
+// running group sees the same in its scope, and each scope that was accepted still is.
+pub proof fn stopping_is_harmless(product: Product, plan: Plan, left: Files) {
+  require plan.spares_running_groups(product)
+  require every path: Text {
+    default_before(left, path) == default_before(product.defaults, path)
+      or default_before(left, path) == default_after(product.defaults, plan.changes, path)
+  }
+
+  claim every experiment in product.experiments {
+    every group in experiment.groups {
+      every path: Text {
+        if experiment.stage is :running and in_scope(experiment.scope, path) {
+          seen_before(Product { ..product, defaults: left }, group, path)
+            == seen_before(product, group, path)
+        }
+      }
+    }
+  }
+
+  claim every experiment in product.experiments {
+    if experiment.stage is :running
+        and experiment.groups.size > 0
+        and is_well_scoped(product.defaults, product.variants, experiment) {
+      is_well_scoped(left, product.variants, experiment)
+    }
+  }
+
+  prove every group: Group {
+    if stays_whole(product.variants, plan.fates, group) {
+      every path: Text {
+        terms.override_after(product.variants, plan.fates, group, path)
+          == terms.override_at(product.variants, group, path)
+      }
+    }
+  } by {
+    whole_keeps_overrides(product.variants, plan.fates, group)
   }
 }
 

@@ -65,6 +65,10 @@ pub spec fn is_declared_as(
 ) -> Bool {
   experiment.groups.size == declared.groups.size
     and (every at, group in experiment.groups { is_named(variants, group, declared.groups[at]) })
+    and (experiment.scope is none) == (declared.scope is none)
+    and (experiment.scope is not some(entries)
+      or declared.scope is not some(written)
+      or every path: Text { entries.has(path) == written.has(path) })
     and identical(experiment.overtaken, declared.overtaken)
     and experiment.is_promoting == declared.promoting
     and match experiment.stage {
@@ -242,16 +246,22 @@ pub fn Product.default_entry(self, path: Str) -> Entry {
   if @defaults.get(path) is some(digest) { :file(digest) } else { :hidden }
 }
 
+spec fn count_in(scope: Scope, files: Files) -> Int {
+  files.count((path, _) => in_scope(scope, path))
+}
+
 // Returns the files with these added, replaced or hidden.
 pub fn overlay(take files: Files, entries: Entries) -> Files {
   claim every path: Text {
     default_before(result, path) == default_after(old files, entries, path)
   }
 
-  claim result.size
-    == (old files).size
-      - entries.count((path, _) => (old files).has(path))
-      + entries.count((_, entry) => entry is :file(_))
+  claim every scope: Scope {
+    count_in(scope, result)
+      == count_in(scope, old files)
+        - entries.count((path, _) => in_scope(scope, path) and (old files).has(path))
+        + entries.count((path, entry) => in_scope(scope, path) and entry is :file(_))
+  }
 
   spec var done = 0
   for path, entry in entries {
@@ -267,10 +277,14 @@ pub fn overlay(take files: Files, entries: Entries) -> Files {
         }
     }
 
-    invariant files.size
-      == (old files).size
-        - entries.entry_list()[..done].count(each_entry => (old files).has(each_entry.key))
-        + entries.entry_list()[..done].count(each_entry => each_entry.value is :file(_))
+    invariant every scope: Scope {
+      count_in(scope, files)
+        == count_in(scope, old files)
+          - entries.entry_list()[..done]
+            .count(own => in_scope(scope, own.key) and (old files).has(own.key))
+          + entries.entry_list()[..done]
+            .count(own => in_scope(scope, own.key) and own.value is :file(_))
+    }
 
     spec done += 1
     match entry {
@@ -287,7 +301,7 @@ pub fn Product.file_counts(self, scope: Scope, groups: [Group]) -> List<Int> {
   claim result.size == groups.size
   claim every at, group in groups {
     if overlay(@defaults, @overrides(group)) returns seen {
-      result[at] == seen.count((path, _) => in_scope(scope, path))
+      result[at] == count_in(scope, seen)
         and every path: Text { default_before(seen, path) == seen_before(self, group, path) }
     }
   }

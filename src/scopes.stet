@@ -1,8 +1,8 @@
 // The files and folders that an experiment's people are shown, and the slips that a scope can have.
 import ./asset_paths { folders_above, some_paths }
-import ./product { Asset, Experiment, Product }
+import ./product { Asset, Experiment, Files, Product, Variant }
 import ./register
-import ./terms { in_scope }
+import ./terms { in_scope, is_at_or_below, is_overridden, lies_below }
 
 // An experiment with no scope may show any path.
 pub type Scope = Set<Text>?
@@ -20,13 +20,39 @@ pub fn is_in_scope(scope: Scope, path: Str) -> Bool {
 }
 
 pub fn assets_in(scope: Scope, take assets: List<Asset>) -> List<Asset> {
+  claim result == (old assets).filter(asset => in_scope(scope, asset.path))
+
   assets.retain(asset => is_in_scope(scope, asset.path))
   assets
+}
+
+// Whether its scope has all that it tests, and each entry has something at or below it.
+pub spec fn is_well_scoped(defaults: Files, variants: [Variant], experiment: Experiment) -> Bool {
+  entries = experiment.scope else return true
+  (every path: Text {
+    if is_overridden(variants, experiment.groups, path) { in_scope(experiment.scope, path) }
+  })
+    and every entry in entries {
+      any path: Text {
+        is_at_or_below(path, entry)
+          and (defaults.has(path) or is_overridden(variants, experiment.groups, path))
+      }
+    }
+}
+
+pub spec fn has_sound_scopes(product: Product) -> Bool {
+  every experiment in product.experiments {
+    if experiment.stage is :running {
+      is_well_scoped(product.defaults, product.variants, experiment)
+    }
+  }
 }
 
 // Refuses a running experiment whose scope leaves out what it tests, or names something that isn't
 // there.
 pub fn check_scopes(product: Product) {
+  claim succeeds == has_sound_scopes(product)
+
   default_folders = folders_above(product.defaults.keys())
   for experiment in product.experiments {
     if experiment.stage is not :running { continue }
@@ -39,14 +65,31 @@ pub fn check_scopes(product: Product) {
 }
 
 fn scope_problem(product: Product, default_folders: Set<Text>, experiment: Experiment) -> Text? {
+  proved require every folder: Text {
+    default_folders.has(folder) == any path, _ in product.defaults { lies_below(path, folder) }
+  }
+
+  claim (result is none) == is_well_scoped(product.defaults, product.variants, experiment)
+
   entries = try experiment.scope
   tested = Set.of(experiment.groups.flat_map(group => product.overrides(group).keys()))
+  prove every path: Text {
+    tested.has(path) == is_overridden(product.variants, experiment.groups, path)
+  }
+
   tested_folders = folders_above(tested.keys())
   omitted = tested.keys().filter(path => not is_in_scope(experiment.scope, path))
   vacant = entries.keys().filter(entry => {
     not (product.defaults.has(entry) or default_folders.has(entry))
       and not (tested.has(entry) or tested_folders.has(entry))
   })
+
+  prove omitted.is_empty() == every path in tested { in_scope(experiment.scope, path) }
+  prove every entry in entries {
+    vacant.has(entry) != any path: Text {
+      is_at_or_below(path, entry) and (product.defaults.has(path) or tested.has(path))
+    }
+  }
 
   // A misspelled entry often makes both slips, and each helps to explain the other.
   var slips = List<Text>()

@@ -3,7 +3,7 @@ import io
 import sha256
 import ./product { Digest, Files, Product }
 import ./register { Register, default_name }
-import ./scopes { check_scopes }
+import ./scopes { check_scopes, has_sound_scopes }
 
 pub const register_name = "experiments.json"
 pub const variants_name = "variants"
@@ -20,9 +20,11 @@ pub type Session {
   pub readonly register: Register,
   pub readonly product: Product,
 }
-  claim @register.is_valid()
+  claim @register.is_valid() and has_sound_scopes(@product)
 
 pub fn read_snapshot(path: Path) -> Snapshot {
+  claim if succeeds { has_sound_scopes(result.product) }
+
   folder = io.Folder.open_to_read(path)
   _lock = folder.lock(shared: true)
   load(folder)
@@ -97,7 +99,9 @@ pub fn Session.stage_copy(self, from: Str, digest: Digest, name: Str, replacing:
 
 fn load(folder: io.Folder) -> Snapshot {
   claim if succeeds {
-    result.register.is_valid() and result.product.is_read_from(result.register)
+    result.register.is_valid()
+      and result.product.is_read_from(result.register)
+      and has_sound_scopes(result.product)
   }
 
   declared = register.parse(folder.read(register_name))

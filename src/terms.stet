@@ -83,7 +83,11 @@ pub spec fn lies_below(path: Str, folder: Str) -> Bool {
 }
 
 pub spec fn in_scope(scope: Scope, path: Str) -> Bool {
-  scope is not some(entries) or any entry in entries { path == entry or lies_below(path, entry) }
+  scope is not some(entries) or any entry in entries { is_at_or_below(path, entry) }
+}
+
+pub spec fn is_at_or_below(path: Str, entry: Str) -> Bool {
+  path == entry or lies_below(path, entry)
 }
 
 pub spec fn has_file(entries: Entries, path: Str) -> Bool { entries.get(path) is some(:file(_)) }

@@ -15,6 +15,7 @@ spec fn marks_promoted(before: Register, after: Register, product: Product, plan
         and now.groups == was.groups
         and if is_promoted(product, plan.verdicts, name) {
           now.status is :promoted
+            and now.scope is none
             and now.winner is none
             and now.leave_out.size == 0
             and now.overtaken.size == 0
@@ -74,6 +75,7 @@ spec fn can_spare(experiment: Experiment, retired: Set<Text>) -> Bool {
 // Whether `now` is `was` without its retired groups.
 spec fn is_left_of(was: Experiment, now: Experiment, retired: Set<Text>) -> Bool {
   now.status == was.status
+    and now.scope == was.scope
     and now.winner == was.winner
     and now.leave_out == was.leave_out
     and identical(now.overtaken, was.overtaken)
