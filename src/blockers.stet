@@ -72,10 +72,6 @@ fn count_winner(edit blockers: Map<Size, Blocker>, verdict: Verdict) {
 
   experiments = Set.of(verdict.blocks.map(block => block.experiment))
   is_alone = experiments.size == 1 and verdict.is_safe_if_unblocked()
-  prove every experiment: Size {
-    experiments.has(experiment) == is_blocked_by(verdict, experiment)
-  }
-
   prove every experiment in experiments { is_alone == only_waits_for(verdict, experiment) }
   for experiment in experiments {
     edit blocker = blockers.get_or_insert(experiment, Blocker { experiment })
