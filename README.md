@@ -32,9 +32,13 @@ The preview begins:
         blocked by color: its group long would see a change to button.txt
         blocked by color: its group long-green would see a change to button.txt
 
-It goes on to say which variants are retired, why each of the others stays, and what the running
-groups see afterward. `apply` deletes retired variants for good, so keep the product in version
-control. If it's interrupted, run it again.
+    Blocking tests
+      color blocks 1 winner, 1 by itself, and has no scope
+
+"By itself" counts the winners that no other test blocks, and that have no other reason to wait. The
+preview goes on to say which variants are retired, why each of the others stays, and what the
+running groups see afterward. `apply` deletes retired variants for good, so keep the product in
+version control. If it's interrupted, run it again.
 
 The exit code is 0 on success, even if winners are held back. It's 1 if the product or the request
 is refused or a file can't be read or written, 2 for a wrong command line, and 3 if the work was
@@ -84,11 +88,39 @@ other than the present default there, that's a clash:
 Choosing `color` removes the path from its `overtaken`. To keep what's there, run
 `expfold choose PRODUCT title.txt default`.
 
+## Scopes
+
+A running test with a control group blocks changes to every page, unless it has a scope. That lists
+the files and folders that its people are shown:
+
+```json
+"color": {
+  "status": "running",
+  "groups": ["default", "green"],
+  "scope": ["signup", "shared/logo.svg"]
+}
+```
+
+It then only blocks a winner that would add, replace or remove a file there. A path is in scope if
+it's an entry or lies below one, so `signup` doesn't cover signup-old/title.txt. There are no
+wildcards. Once the experiment has finished its scope has no effect, and it goes with the promotion.
+
+**The program can't know what a page loads, so list the shared files too,** such as logos, styles
+and fonts. One that you leave out can change in the middle of the test, with no warning. To check a
+scope, list what a group sees in it, with or without `--after`:
+
+    expfold show PRODUCT green --experiment color
+
+Every command refuses a scope that's empty, has an invalid path or is on a promoted experiment. A
+running experiment's scope also has to cover every path that its groups have or hide, themselves or
+through a base, and each entry needs such a path or a default file at or below it.
+
 ## Limits
 
 - **Case.** Paths are compared byte for byte, so on a disk that ignores case, spell each one way.
   There the preview misses a clash between Hero.svg and hero.svg. `apply` stops when it finds the
-  name taken, with the first winner's file already in the defaults, and keeps every variant.
+  name taken, with the first winner's file already in the defaults, and keeps every variant. The
+  scope `signup` doesn't block a new Signup/hint.txt, though such a disk puts it in that folder.
 - **Edits during `apply`.** It only notices an edit to the register, or to a winner's file that it
   has yet to copy. A file that's added to a winner meanwhile is deleted with it, without a word.
 - **A setgid folder.** A new default doesn't take its folder's group, since it's made beside the
@@ -102,18 +134,24 @@ The proofs hold for every product, and compare files by their SHA-256. They comp
 byte, so they miss two spellings of one name on a disk that ignores case. They're about calls that
 return, so they don't rule out a crash.
 
+**Proved of scopes.** The check on running experiments' scopes passes exactly when each covers all
+that its groups have or hide, and has something at or below every entry. No product is opened
+without passing it.
+
 **Proved of the plan.** It's made from just what the register declares of its variants and
 experiments, and the files that were read.
 
-- Every running group sees the same file, or none, at every path after the planned cleanup. Its
-  variant stays, and so does every variant that this is built on.
+- Every running group sees the same file, or none, at every path in its experiment's scope after the
+  planned cleanup. Its variant stays, and so does every variant that this is built on.
+- It also sees the same there if just some of the planned changes to the defaults are made. Neither
+  some nor all of them can leave a running experiment's scope with an entry that has nothing there.
 - Two winners that want different things at one path are both held back, unless one leaves it out.
   That includes a file against a folder.
 - A winner is held back exactly when it has such a clash, would change a default at a path in its
-  `overtaken`, would change a file for a running group, would need a file and a folder of one name,
-  or hides a folder in which it still sees a file from the defaults or from a base of the hiding
-  variant. The last doesn't apply to one that's marked `promoting`. The plan has just those paths
-  and groups.
+  `overtaken`, would change a file in scope for a running group, would need a file and a folder of
+  one name, or hides a folder in which it still sees a file from the defaults or from a base of the
+  hiding variant. The last doesn't apply to one that's marked `promoting`. The plan has just those
+  paths and groups. Only the blocks depend on a scope.
 - A promoted winner's files are all in the defaults afterward and its hidden ones are gone, apart
   from the paths in its `leave_out`. A winner that's held back keeps its variant and all its bases.
 - The defaults only change as a promoted winner asks, and never come to need a file and a folder of
@@ -127,8 +165,8 @@ experiments, and the files that were read.
   group has or hides, each to the name of an experiment that was promoted there.
 - It drops just the retired variants, and adds just those to `clearing`. Every other variant keeps
   its base, its hides and its experiments.
-- A promoted winner's experiment is marked or dropped. One that waits keeps its winner, its
-  `leave_out` and its `overtaken`. Only one that's being promoted gets marked `promoting`.
+- A promoted winner's experiment is marked or dropped. One that waits keeps its winner, its scope,
+  its `leave_out` and its `overtaken`. Only one that's being promoted gets marked `promoting`.
 - Choosing a winner removes the path from its `overtaken`. Otherwise it only adds to the `leave_out`
   of the winners that disagree at that path. It adds the path itself, and their files below it if
   it's to be a file. What they have left doesn't clash there with the chosen winner.
@@ -138,7 +176,11 @@ experiments, and the files that were read.
 **Proved of what's shown.** These stop short of the printed text.
 
 - The list of files behind `show` is just what the group sees, or with `--after` what it would see.
-- The report can only say that a group "sees the same" if it does, and its count of files is right.
+  Cutting that down to a scope keeps just the files in it.
+- The report can only say that a group "sees the same" if it does in its experiment's scope, and its
+  count of the files there is right.
+- The list behind "Blocking tests" has each experiment that blocks a winner once, with the right two
+  counts, and in the right order.
 
 **Proved of the disk.** These limit what's done, and don't show that it all gets done. They leave
 out the temporary files in .expfold-staging, and the removal of empty folders.
@@ -160,8 +202,9 @@ that's noted in `overtaken` has to be valid.
 misnamed folder, finding the experiment or group that a command names, when a choice is refused,
 which of several promotions `overtaken` names, the report's text, that the right bytes and register
 reach the disk, that files and folders keep their permissions, and taking turns and recovering from
-a crash. Each proof is about one command, so it's also only tested that experiments which overlapped
-never undo each other over several cleanups. The tests compare random products with a plain model,
-through histories of choices, cleanups and new experiments. They also simulate kills, power cuts,
-failing disks and two runs at once, and run the built program on a real disk, with hundreds of
-winners too.
+a crash. So is that `show --experiment` uses that experiment's scope. Each proof is about one
+command, so it's also only tested that experiments which overlapped never undo each other over
+several cleanups. The tests compare random products with a plain model, through histories of
+choices, cleanups and new experiments, with and without scopes. They also simulate kills, power
+cuts, failing disks and two runs at once, and run the built program on a real disk, with hundreds of
+winners and a hundred scoped tests too.
