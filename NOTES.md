@@ -1,9 +1,10 @@
 # Notes
 
 ## Open questions
-- **Should a new file above a scope's entry be blocked?** With the scope `faq/1.txt`, a file named
-  `faq` is out of scope, so it's promoted. If that test's winner has faq/1.txt, it later waits for
-  needing a file and a folder of one name, which `choose` can't settle. The scope `faq` prevents it.
+- **Should a running test's untouched copy be remembered?** If its default is changed while the test
+  runs, the file no longer has the default's bytes when the test is won. So it isn't a copy, and the
+  winner waits for a choice there, through `overtaken`. That's safe, but it's still a choice between
+  an edit and a file that nobody touched.
 
 ## Rules that must always hold
 1. Every group in a running experiment sees exactly the same files and bytes in that experiment's
@@ -19,6 +20,10 @@
    turns an accepted scope into a refused one.
 9. A scope only lifts blocks. It never lets a clash through, or retires a variant that a running one
    inherits from.
+10. A winner's copy of a default file asks for nothing. It makes nobody wait, and never undoes
+    another winner's edit, even if its own winner is promoted later or an `apply` is cut short.
+11. If two winners edited different files of one copied folder, and nothing else is in their way,
+    one `apply` puts both edits in the defaults.
 
 ## Other rules
 - A running group sees every default file in its experiment's scope that it doesn't override or
@@ -33,13 +38,20 @@
   reason. One that lies below another is still named.
 - Under "Blocking tests", a winner counts once for an experiment, however many of its groups block
   it. Those that block most come first, with ties in the register's order.
-- A winner's unchanged copy of a default file counts in a clash, since its group saw that file.
+- A winner's file is a copy if its group sees the same bytes there as the defaults now have. Hiding
+  a path that the defaults don't have isn't a copy, so it can still clash.
+- Before `apply` replaces or removes a default, it adds the path to the `leave_out` of each winner
+  that has a copy of it. If that winner is promoted by a later run, the report says "leave out".
+- Before `apply` changes the defaults, it lists the files that it will write for each winner under
+  `writing`. Those are never copies, so after an interruption they still clash and are still noted
+  in `overtaken`. The list goes when the winner is promoted, and is refused unless it's finished.
 - A winner brings what it inherits from its bases. A win by `default` asks for nothing, so it
   clashes with nobody.
 - A blocked winner still clashes with its rivals. One that has already been promoted only clashes
   through `overtaken`, so not with an experiment that started after its promotion.
-- A promoted path is noted in `overtaken` even if it was "no change", but not if it was left out. A
-  later promotion replaces the name, and of several at once, the last in the register is named.
+- A promoted path is noted in `overtaken` unless it's a copy or was left out, so hiding a path with
+  nothing there is noted. A later promotion replaces the name, and of several at once, the last in
+  the register is named.
 - `overtaken` is only allowed on running and finished experiments, and its keys have to be valid
   paths. The experiments that it names needn't exist.
 - Under a path, the report has one `default` line for each name that the clashing winners have there
@@ -55,7 +67,7 @@
   and a folder of one name in the defaults waits until its variant hides one of them, or an earlier
   `apply` has removed it.
 - A choice only takes the disputed path from the winners that disagree there, along with their files
-  below it if it's to be a file. The rest of each is promoted.
+  below it if it's to be a file. It takes no copy. The rest of each is promoted.
 - Hiding a folder doesn't change what a group sees. A winner waits if it hides a path, doesn't leave
   that out, and still sees a file below it from the defaults or from a base of the hiding variant,
   even one that it leaves out. Hiding a path with nothing at or below it is "no change".
