@@ -28,7 +28,7 @@ pub fn after_choice(
   for at, other in winners {
     invariant records_choice(before, register, product, winners[..at], chosen, path)
     invariant every _, now in register.experiments {
-      now.status is :finished or (now.leave_out.size == 0 and not now.promoting)
+      now.status is :finished or now.has_no_winner_marks()
     }
 
     edit experiment = register.experiments[product.experiments[other.experiment].name]
@@ -111,7 +111,7 @@ pub fn after_keeping_default(
   for at, winner in winners {
     invariant keeps_default(before, register, product, winners[..at], path)
     invariant every _, now in register.experiments {
-      now.status is :finished or (now.leave_out.size == 0 and not now.promoting)
+      now.status is :finished or now.has_no_winner_marks()
     }
 
     if not winner.would_change(product, path) { continue }
@@ -150,8 +150,9 @@ spec fn differs_from_default(product: Product, winners: [Winner], name: Str, pat
   }
 }
 
-// Returns the register for while the defaults are being changed. One winner may add a file below a
-// path that another hides, and a second run mustn't then take that one for hiding a folder.
+// Returns the register for while the defaults are being changed, so that a second run isn't misled
+// by them. One winner may add a file below a path that another hides, which then looks like hiding
+// a folder. And a winner's file that has been written looks like a copy.
 pub fn before_promotions(take register: Register, product: Product, plan: Plan) -> Register {
   proved require register.is_valid() and product.is_read_from(register) and plan.is_for(product)
   claim result.is_valid() and result.only_marks_promoting(old register)
@@ -167,12 +168,22 @@ pub fn before_promotions(take register: Register, product: Product, plan: Plan) 
   outcome = plan.outcome(product)
   folders = folders_above(outcome.defaults.keys())
   for verdict in plan.verdicts {
-    if verdict.is_safe() and not find_hidden_folders(outcome, folders, verdict.winner).is_empty() {
-      register.experiments[product.experiments[verdict.winner.experiment].name].promoting = true
-    }
+    if not verdict.is_safe() { continue }
+    winner = verdict.winner
+    edit experiment = register.experiments[product.experiments[winner.experiment].name]
+    if not find_hidden_folders(outcome, folders, winner).is_empty() { experiment.promoting = true }
+    experiment.writing.append(unmarked_files(product, winner))
   }
 
   register
+}
+
+// Returns the paths of the files to write for the winner, unless an earlier run has marked them.
+fn unmarked_files(product: Product, winner: Winner) -> List<Text> {
+  marked = product.experiments[winner.experiment].writing
+  winner.wishes.keys().filter(path => {
+    winner.wants_file(path) and winner.would_change(product, path) and not marked.has(path)
+  })
 }
 
 // Returns the register for when the defaults have been changed, and the retired variants' folders
@@ -229,6 +240,7 @@ spec fn records_verdicts(before: Register, after: Register, product: Product, pl
           and now.leave_out == was.leave_out
           and identical(now.overtaken, was.overtaken)
           and now.promoting == was.promoting
+          and now.writing == was.writing
       }
   }
 }
@@ -291,7 +303,12 @@ fn mark_promoted(edit register: Register, product: Product, plan: Plan) {
   for verdict in plan.verdicts {
     if not verdict.is_safe() { continue }
     edit experiment = register.experiments[product.experiments[verdict.winner.experiment].name]
-    experiment = Experiment { status: :promoted, groups: experiment.groups, scope: none }
+    experiment = Experiment {
+      status: :promoted,
+      groups: experiment.groups,
+      scope: none,
+      writing: [],
+    }
   }
 }
 

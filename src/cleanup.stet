@@ -1,5 +1,5 @@
 // Carries out a plan. Each step is safe to stop after, and to do again:
-// 1. The register marks any winner that the next step would hold back, if it were cut short.
+// 1. The register marks what a second run couldn't work out, once the next step had begun.
 // 2. The defaults change a file at a time, and no running group sees any of those files.
 // 3. The register records the promotions, and lists the retired variants under "clearing".
 // 4. Those variants' folders are removed, and then the list is.
@@ -18,17 +18,19 @@ pub fn carry_out(edit session: Session, plan: Plan) {
   // The register never calls a winner promoted too soon, and no folder goes while it's needed.
   claim before Session.save_register(_, _) { promote returned _ }
   claim before io.Folder.remove_tree(_, _, _) { Session.save_register returned _ }
-  claim never uses files except [Session.save_marks, promote, Session.save_register, clear]
+  claim never uses files except [promote, Session.save_register, clear]
 
   amended = amendments.after_promotions(session.register, session.product, plan)
-  session.save_marks(amendments.before_promotions(session.register, session.product, plan))
-  promote(session, plan)
+  promote(edit session, plan)
   session.save_register(amended)
   clear(edit session)
 }
 
-fn promote(session: Session, plan: Plan) {
-  // Only the files that the plan changes are removed or replaced, and only once they're all copied.
+fn promote(edit session: Session, plan: Plan) {
+  proved require session.product.is_read_from(session.register) and plan.is_for(session.product)
+
+  // Only the files that the plan changes are removed or replaced, and only once they're all copied
+  // and the marks are saved.
   claim before io.Folder.remove(_, target, _) {
     any path, change in plan.changes { change is :hidden and target == "default/{path}" }
   }
@@ -43,24 +45,31 @@ fn promote(session: Session, plan: Plan) {
 
   // A file that the plan never saw isn't overwritten.
   claim before io.Folder.rename(_, _, target, _, _) {
-    any path, _ in session.product.defaults { target == "default/{path}" }
+    any path, _ in (old session).product.defaults { target == "default/{path}" }
   }
 
   claim before io.Folder.remove(_, _, _) {
-    stage_copies returned _ and Session.require_same_register returned _
+    stage_copies returned _
+      and Session.save_marks returned _
+      and Session.require_same_register returned _
   }
 
   claim before io.Folder.rename(_, _, _, _, _) {
-    stage_copies returned _ and Session.require_same_register returned _
+    stage_copies returned _
+      and Session.save_marks returned _
+      and Session.require_same_register returned _
   }
 
   claim before io.Folder.rename_new(_, _, _, _, _) {
-    stage_copies returned _ and Session.require_same_register returned _
+    stage_copies returned _
+      and Session.save_marks returned _
+      and Session.require_same_register returned _
   }
 
   claim never uses files except [
     files.read,
     Session.stage_copy,
+    Session.save_marks,
     io.Folder.remove,
     io.Folder.rename,
     io.Folder.rename_new,
@@ -70,8 +79,9 @@ fn promote(session: Session, plan: Plan) {
     file_changes.sync_reachable,
   ]
 
-  // Everything is copied first, so that a full disk or an edit meanwhile leaves the defaults alone.
+  // Everything is copied first, so that a full disk or an edit meanwhile leaves the product alone.
   copies = stage_copies(session, plan)
+  session.save_marks(amendments.before_promotions(session.register, session.product, plan))
   session.require_same_register()
 
   folder = session.folder

@@ -131,7 +131,7 @@ test "an edit to the register isn't overwritten, however late it comes"
   edited = declared.replace(`["live"]`, `["live", "won"]`)
   expect store.change("p", (edit session) => {
     plan = Plan(session.product)
-    promote(session, plan)
+    promote(edit session, plan)
     Fs.files["p/experiments.json"] = copy edited.bytes
     session.save_register(amendments.after_promotions(session.register, session.product, plan))
   }) fails io.Error { reason: :changed, .. }
@@ -163,6 +163,14 @@ test "on a disk that ignores case, one winner's file doesn't overwrite another's
 
   var expected = copy disk.files
   expected["p/default/Hero.svg"] = copy "cats".bytes
+  var marked = saved_register(disk)
+  marked.experiments["spring"].writing = ["Hero.svg"]
+  marked.experiments["summer"].writing = ["hero.svg"]
+  expected["p/experiments.json"] = marked.text().into_bytes()
+  expect clean_up(edit disk) fails io.Error { reason: :exists, .. }
+  expect disk.files == expected
+
+  // Trying again doesn't mark anything twice.
   expect clean_up(edit disk) fails io.Error { reason: :exists, .. }
   expect disk.files == expected
 }

@@ -23,6 +23,7 @@ pub data Experiment {
   stage: Stage,
   overtaken: Map<Text, Text>,
   is_promoting: Bool,
+  writing: Set<Text>,
 }
 
 pub type Stage = running | finished(winner: Group, left_out: Set<Text>) | promoted
@@ -71,6 +72,7 @@ pub spec fn is_declared_as(
       or every path: Text { entries.has(path) == written.has(path) })
     and identical(experiment.overtaken, declared.overtaken)
     and experiment.is_promoting == declared.promoting
+    and (every path: Text { experiment.writing.has(path) == declared.writing.has(path) })
     and match experiment.stage {
       :running => declared.status is :running
       :promoted => declared.status is :promoted
@@ -154,6 +156,7 @@ pub fn Product.new(register: Register, take defaults: Files, folders: Map<Text, 
     },
     overtaken: declared.overtaken,
     is_promoting: declared.promoting,
+    writing: Set.of(declared.writing),
   })
 
   Product { defaults, variants, experiments }

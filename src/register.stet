@@ -30,6 +30,9 @@ pub data Experiment {
   // A cleanup has begun to promote its winner, and to add another's files below a path that it
   // hides.
   promoting: Bool = false,
+
+  // The paths at which a cleanup has begun to put its winner's files in the defaults.
+  writing: List<Text> = [],
 }
 
 // An experiment is `promoted` once its winner is in the defaults.
@@ -74,16 +77,22 @@ pub spec fn Register.is_valid_experiment(self, experiment: Experiment) -> Bool {
       experiment.winner is some(winner)
         and (winner == default_name or experiment.groups.has(winner))
     } else {
-      experiment.winner is none and experiment.leave_out.size == 0 and not experiment.promoting
+      experiment.winner is none and experiment.has_no_winner_marks()
     }
 }
 
-// Whether this is the same as `before`, apart from which experiments are `promoting`.
+// Whether it has none of the fields that are about a winner's promotion.
+pub spec fn Experiment.has_no_winner_marks(self) -> Bool {
+  @leave_out.size == 0 and not @promoting and @writing.size == 0
+}
+
+// Whether this is the same as `before`, apart from the marks of a promotion that has begun.
 pub spec fn Register.only_marks_promoting(self, before: Register) -> Bool {
   identical(self, Register { ..before, experiments: @experiments })
     and (every name, _ in @experiments { before.experiments.has(name) })
     and every name, was in before.experiments {
-      @experiments.get(name) is some(now) and now == Experiment { ..was, promoting: now.promoting }
+      @experiments.get(name) is some(now)
+        and now == Experiment { ..was, promoting: now.promoting, writing: now.writing }
     }
 }
 
@@ -239,7 +248,10 @@ fn Register.experiment_problem(self, experiment: Experiment) -> Text? {
   if experiment.status is not :finished {
     if experiment.winner is not none { return "has a winner, but isn't \"finished\"" }
     if not experiment.leave_out.is_empty() { return "leaves out paths, but isn't \"finished\"" }
-    if experiment.promoting { return "is being promoted, but isn't \"finished\"" }
+    if experiment.promoting or not experiment.writing.is_empty() {
+      return "is being promoted, but isn't \"finished\""
+    }
+
     return none
   }
 

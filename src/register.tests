@@ -49,6 +49,7 @@ test "any names and paths can be written and read back" (
           winner: name,
           leave_out: [path],
           overtaken: Map.of_pairs([(path, name)]),
+          writing: [path],
         },
       ),
     ]),
@@ -102,6 +103,10 @@ test "an experiment's groups and winner have to make sense" {
     ),
     (
       `"status": "running", "groups": ["a"], "promoting": true`,
+      `is being promoted, but isn't "finished"`,
+    ),
+    (
+      `"status": "running", "groups": ["a"], "writing": ["x"]`,
       `is being promoted, but isn't "finished"`,
     ),
     (

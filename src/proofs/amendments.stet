@@ -17,9 +17,8 @@ spec fn marks_promoted(before: Register, after: Register, product: Product, plan
           now.status is :promoted
             and now.scope is none
             and now.winner is none
-            and now.leave_out.size == 0
             and now.overtaken.size == 0
-            and not now.promoting
+            and now.has_no_winner_marks()
         } else {
           identical(now, was)
         }
@@ -80,6 +79,7 @@ spec fn is_left_of(was: Experiment, now: Experiment, retired: Set<Text>) -> Bool
     and now.leave_out == was.leave_out
     and identical(now.overtaken, was.overtaken)
     and now.promoting == was.promoting
+    and now.writing == was.writing
     and (every group: Text {
       now.groups.has(group) == (was.groups.has(group) and not retired.has(group))
     })
