@@ -152,7 +152,8 @@ spec fn differs_from_default(product: Product, winners: [Winner], name: Str, pat
 
 // Returns the register for while the defaults are being changed, so that a second run isn't misled
 // by them. One winner may add a file below a path that another hides, which then looks like hiding
-// a folder. And a winner's file that has been written looks like a copy.
+// a folder. A winner's file that has been written looks like a copy, and a copy of the file that it
+// replaced looks like an edit.
 pub fn before_promotions(take register: Register, product: Product, plan: Plan) -> Register {
   proved require register.is_valid() and product.is_read_from(register) and plan.is_for(product)
   claim result.is_valid() and result.only_marks_promoting(old register)
@@ -175,15 +176,26 @@ pub fn before_promotions(take register: Register, product: Product, plan: Plan) 
     experiment.writing.append(unmarked_files(product, winner))
   }
 
+  leave_out_stale_copies(edit register, product, plan)
   register
 }
 
 // Returns the paths of the files to write for the winner, unless an earlier run has marked them.
 fn unmarked_files(product: Product, winner: Winner) -> List<Text> {
   marked = product.experiments[winner.experiment].writing
-  winner.wishes.keys().filter(path => {
-    winner.wants_file(path) and winner.would_change(product, path) and not marked.has(path)
-  })
+  winner.wishes.keys().filter(path => winner.wants_file(path) and not marked.has(path))
+}
+
+// Once its default has changed, a copy would be taken for a wish to change that back.
+fn leave_out_stale_copies(edit register: Register, product: Product, plan: Plan) {
+  for verdict in plan.verdicts {
+    name = product.experiments[verdict.winner.experiment].name
+    if edit register.experiments.get(name) is some(experiment) and experiment.status is :finished {
+      experiment.leave_out.append(
+        verdict.winner.copies.filter(path => plan.changes.has(path)).sorted()
+      )
+    }
+  }
 }
 
 // Returns the register for when the defaults have been changed, and the retired variants' folders
@@ -223,6 +235,7 @@ pub fn after_promotions(take register: Register, product: Product, plan: Plan) -
 
   prove records_verdicts(before, register, product, plan) and keeps_groups(before, register)
   mark_overtaken(edit register, product, plan)
+  leave_out_stale_copies(edit register, product, plan)
   register
 }
 
@@ -312,7 +325,7 @@ fn mark_promoted(edit register: Register, product: Product, plan: Plan) {
   }
 }
 
-// A path with "no change" counts too, since an interrupted run may have changed it already.
+// A wish with "no change" counts too, since an interrupted run may have changed it already.
 fn mark_overtaken(edit register: Register, product: Product, plan: Plan) {
   proved require register.is_valid()
     and product.experiments.all_distinct(experiment => experiment.name)

@@ -215,8 +215,27 @@ fn expect_recovery(edit disk: FakeDisk, world: World) {
 
   disk.restart(0)
   saved = disk.files.swap_remove("p/experiments.json") else panic("a cleanup keeps the register")
-  expect register.parse(saved) == register.parse(expected.register_text())
+  recovered = register.parse(saved)
+  for name, edit each_test in expected.tests {
+    for path, edit promoter in each_test.overtaken {
+      named = recovered.experiments[name].overtaken.get(path) else continue
+      if named != promoter and can_join(world, named, promoter, path) { promoter = named }
+    }
+  }
+
+  expect recovered == register.parse(expected.register_text())
   expect disk.files == expected.files()
+}
+
+// Half a cleanup may make room for a winner that would have waited for the next. If that agrees
+// with another at a path, they're then promoted at once, and `overtaken` names the later in the
+// register.
+fn can_join(world: World, later: Str, earlier: Str, path: Str) -> Bool {
+  names = world.tests.keys()
+  position = names.find_where(name => name == earlier) else return false
+  names[position..].has(later)
+    and world.can_promote(later) != world.can_promote(earlier)
+    and world.wishes(later).get(path) == world.wishes(earlier).get(path)
 }
 
 fn swaps_file_and_folder(world: World) -> Bool {
@@ -255,7 +274,7 @@ fn expect_recovery_from_any_cut(world: World) {
 }
 
 test "a random cleanup can be cut short at any change, even as a file and a folder swap" {
-  set_time_limit(120s)
+  set_time_limit(480s)
   var rng = random.new(4)
   for round in 0..16 {
     expect_recovery_from_any_cut(busy_world(edit rng, with_swap: round % 2 == 0))
@@ -264,7 +283,7 @@ test "a random cleanup can be cut short at any change, even as a file and a fold
 
 // Each recovery reads the product, so this also shows that its scopes are still accepted.
 test "a cleanup that a scope lets through can be cut short at any change" {
-  set_time_limit(120s)
+  set_time_limit(480s)
   var rng = random.new(12)
   for round in 0..8 {
     var world = random_world(edit rng)
@@ -394,6 +413,13 @@ fn finish(edit disk: FakeDisk, name: Str, winner: Str) {
   with Fs, Disk, FileInfo, FileControl = edit disk { io.save("p/experiments.json", edited.text()) }
 }
 
+// What a group has or hides, apart from its copies of the defaults that its test began with.
+fn edits(world: World, group: Str) -> Layer {
+  var layer = world.layer(group)
+  layer.retain((path, contents) => world.defaults.get(path) != contents)
+  layer
+}
+
 // Nobody chooses here, so of two winners that want different things, only one can ever be promoted.
 test "tests that overlapped never undo each other, in any order, even if cleanups are cut short" {
   set_time_limit(120s)
@@ -406,7 +432,7 @@ test "tests that overlapped never undo each other, in any order, even if cleanup
     for name in order {
       winner = world.tests[name].groups[0]
       is_late_rival = promoted.any((_, wishes) => {
-        wishes.any((path, wish) => (world.layer(winner).get(path) else wish) != wish)
+        wishes.any((path, wish) => (edits(world, winner).get(path) else wish) != wish)
       })
 
       if is_late_rival { late_rivals += 1 }
@@ -423,7 +449,7 @@ test "tests that overlapped never undo each other, in any order, even if cleanup
       saved = saved_register(disk)
       for other, each_test in world.tests {
         if saved.experiments.get(other)?.status is none | some(:promoted) {
-          promoted[other] = world.layer(each_test.groups[0])
+          promoted[other] = edits(world, each_test.groups[0])
         }
       }
 

@@ -174,15 +174,15 @@ test "winners that change one path differently both wait, and others go ahead" w
   })
 }
 
-test "hiding clashes with keeping, even if the rival is blocked" with scenarios {
+test "hiding clashes with replacing, even if the rival is blocked" with scenarios {
   experiments = [finished("a", "bold"), finished("b", "cats"), running("c", "bold")]
   with_product(experiments, () => {
-    write_file("p/variants/cats/legal.txt", "Terms")
+    write_file("p/variants/cats/legal.txt", "cats")
     expect previewed("Safe promotions").is_empty()
     expect previewed("Clashing winners") == [
       "legal.txt",
       "  a, won by bold, hides it",
-      "  b, won by cats, has the file ede548996483",
+      "  b, won by cats, has the file d936608baaac",
       choice_hint,
     ]
   })
@@ -480,7 +480,7 @@ test "a promotion is noted on a running experiment that tests the same path" wit
   })
 }
 
-test "a path with no change is noted too, under the last promotion's name" with scenarios {
+test "a hidden path with no change is noted too, under the last promotion's name" with scenarios {
   experiments = [
     finished("z", "long"),
     finished("a", "long"),
@@ -491,12 +491,14 @@ test "a path with no change is noted too, under the last promotion's name" with 
 
   with_product(experiments, () => {
     write_file("p/variants/long/title.txt", "Join us")
+    write_file("p/variants/bold/gone.txt", "back")
+    write_register(experiments, variants.replace(`"long": {}`, `"long": {"hides": ["gone.txt"]}`))
     _ = lines_of("apply p")
-    expect overtaken("weight") == ["title.txt: a"] and overtaken("pets").is_empty()
+    expect overtaken("weight") == ["gone.txt: a"] and overtaken("pets").is_empty()
 
     finish("next", "long")
     _ = lines_of("apply p")
-    expect overtaken("weight") == ["title.txt: next"]
+    expect overtaken("weight") == ["gone.txt: next"]
   })
 }
 
@@ -1059,6 +1061,68 @@ test "the report says which tests block most, and judges a variant for each test
       "  color: green on default sees the same 5 files",
       "",
       "Preview only. Applying it would leave 0 winners promoted, 5 held back, 0 variants retired.",
+    ]
+  })
+}
+
+// Writes the sign-up page's defaults, and these files of its variants.
+fn with_signup(variant_files: [(Str, Str)], scene: fn()) {
+  defaults: List<(Str, Str)> = [
+    ("default/signup/title.txt", "Welcome\n"),
+    ("default/signup/button.txt", "Go\n"),
+    ("default/signup/legal.txt", "Terms\n"),
+  ]
+
+  with_files(defaults, () => {
+    for (path, contents) in variant_files { write_file("p/variants/{path}", contents) }
+    scene()
+  })
+}
+
+// Starts a variant as a designer does, by copying the page's whole folder and editing one file.
+fn copy_and_edit(variant: Str, edited: Str, contents: Str) {
+  for name in ["title.txt", "button.txt", "legal.txt"] {
+    original = read_file("p/default/signup/{name}") else panic("the page has these files")
+    write_file("p/variants/{variant}/signup/{name}", original)
+  }
+
+  write_file("p/variants/{variant}/signup/{edited}", contents)
+}
+
+// The first group is the control, and the second is the winner.
+fn won_by(name: Str, winner: Str) -> Text {
+  running(name, "default {winner}").replace(`"running"`, "\"finished\", \"winner\": \"{winner}\"")
+}
+
+test "winners that edited different files of a copied folder both go in" with scenarios {
+  with_signup([], () => {
+    copy_and_edit("short", "title.txt", "Join us\n")
+    copy_and_edit("start", "button.txt", "Start\n")
+    write_register(
+      [won_by("headline", "short"), won_by("button", "start")],
+      `"short": {}, "start": {}`,
+    )
+    expect lines_of("apply p") == [
+      "Safe promotions",
+      "  headline, won by short",
+      "    no change signup/button.txt",
+      "    no change signup/legal.txt",
+      "    replace   signup/title.txt",
+      "  button, won by start",
+      "    replace   signup/button.txt",
+      "    no change signup/legal.txt",
+      "    no change signup/title.txt",
+      "",
+      "Variants",
+      "  retire short",
+      "  retire start",
+      "",
+      "Done: 2 winners promoted, 0 held back, 2 variants retired.",
+    ]
+    expect lines_of("show p default") == [
+      "34e4fd548706  signup/button.txt  (from default)",
+      "41d8aef4fd2f  signup/legal.txt  (from default)",
+      "c45a07cddcc7  signup/title.txt  (from default)",
     ]
   })
 }

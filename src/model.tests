@@ -150,10 +150,19 @@ pub fn World.needs_scopes(self) -> Bool {
   unscoped.cleaned().defaults != @cleaned().defaults
 }
 
+// The paths at which this test's winner brings a file with the same bytes as the default's.
+pub fn World.copies(self, name: Str) -> List<Text> {
+  layer = @layer(@tests[name].winner else "default")
+  layer.keys().sorted().filter(path => {
+    @defaults.get(path) == layer[path] and not @tests[name].leave_out.has(path)
+  })
+}
+
 // What this test's winner asks of the defaults, which is nothing unless it's finished.
-fn World.wishes(self, name: Str) -> Layer {
+pub fn World.wishes(self, name: Str) -> Layer {
   var wishes = @layer(@tests[name].winner else "default")
-  wishes.retain((path, _) => not @tests[name].leave_out.has(path))
+  unasked = @tests[name].leave_out + @copies(name)
+  wishes.retain((path, _) => not unasked.has(path))
   wishes
 }
 
@@ -234,7 +243,7 @@ pub fn World.hidden_folders(self, name: Str) -> List<Text> {
 }
 
 // Tries the promotion, and looks at what every running group would see.
-fn World.can_promote(self, name: Str) -> Bool {
+pub fn World.can_promote(self, name: Str) -> Bool {
   if @tests.any((other, _) => other != name and layers_clash(@wishes(name), @wishes(other))) {
     return false
   }
@@ -269,6 +278,14 @@ pub fn World.cleaned(self) -> World {
     } else {
       needed.push(winner)
     }
+  }
+
+  // A winner that waits mustn't later bring back a default that it only had a copy of.
+  for name, edit waiting in after.tests {
+    if waiting.winner is none { continue }
+    waiting.leave_out.append(
+      @copies(name).filter(path => after.defaults.get(path) != @defaults[path])
+    )
   }
 
   needed.append(@variants.keys().filter(name => not @tests.any((_, used) => used.groups.has(name))))

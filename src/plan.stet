@@ -296,7 +296,7 @@ fn safe_changes(product: Product, verdicts: [Verdict]) -> Entries {
   changes
 }
 
-// Whether a promoted winner has or hides a file at this path.
+// Whether a promoted winner hides this path, or has a file there that isn't a copy.
 pub spec fn Plan.promotes(self, path: Str) -> Bool {
   any verdict in @verdicts { verdict.is_safe() and verdict.winner.wishes.has(path) }
 }
@@ -310,8 +310,8 @@ pub spec fn Plan.promotes_for(self, product: Product, name: Str, path: Str) -> B
   }
 }
 
-// Returns each path at which a promoted winner has or hides a file, with the name of the last such
-// experiment in the register.
+// Returns each such path, with the name of the last experiment in the register that's promoted
+// there.
 pub fn Plan.promoters(self, product: Product) -> Map<Text, Text> {
   claim every path: Text { result.has(path) == @promotes(path) }
   claim every path, name in result { @promotes_for(product, name, path) }

@@ -21,7 +21,10 @@ pub data Experiment {
   scope: List<Text>? = none,
 
   winner: Text? = none,
-  leave_out: List<Text> = [],  // The paths at which a person chose against this winner.
+
+  // The paths at which a person chose against this winner, or at which it had a copy of a default
+  // that a cleanup went on to change.
+  leave_out: List<Text> = [],
 
   // The paths that it tests at which another experiment was promoted while it ran, and that one's
   // name.
@@ -92,7 +95,12 @@ pub spec fn Register.only_marks_promoting(self, before: Register) -> Bool {
     and (every name, _ in @experiments { before.experiments.has(name) })
     and every name, was in before.experiments {
       @experiments.get(name) is some(now)
-        and now == Experiment { ..was, promoting: now.promoting, writing: now.writing }
+        and now == Experiment {
+          ..was,
+          leave_out: now.leave_out,
+          promoting: now.promoting,
+          writing: now.writing,
+        }
     }
 }
 

@@ -38,7 +38,7 @@ fn promotions(product: Product, plan: Plan) -> List<Text> {
   for verdict in plan.verdicts {
     if not verdict.is_safe() { continue }
     lines.push(title(product, verdict.winner))
-    for path in verdict.winner.wishes.keys().sorted() {
+    for path in (verdict.winner.wishes.keys() + verdict.winner.copies).sorted() {
       lines.push("  {action(product, verdict.winner, path).pad_end(9)} {path}")
     }
 
@@ -51,9 +51,9 @@ fn promotions(product: Product, plan: Plan) -> List<Text> {
 }
 
 fn action(product: Product, winner: Winner, path: Str) -> Str {
-  wish = winner.wishes[path]
-  if wish == product.default_entry(path) { return "no change" }
-  if wish is :hidden { "remove" } else if product.defaults.has(path) { "replace" } else { "add" }
+  if not winner.would_change(product, path) { return "no change" }
+  if not winner.wants_file(path) { return "remove" }
+  if product.defaults.has(path) { "replace" } else { "add" }
 }
 
 fn clashes(product: Product, plan: Plan) -> List<Text> {

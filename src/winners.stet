@@ -1,6 +1,6 @@
 // The winners of finished experiments, and the running groups that each would disturb.
 import ./asset_paths { folders_above }
-import ./product { Entries, Group, Product }
+import ./product { Entries, Entry, Experiment, Group, Product }
 import ./scopes { Scope, is_in_scope }
 import ./terms { default_before, has_folder, in_scope, override_at, shows_through }
 
@@ -9,6 +9,9 @@ pub type Winner {
   pub readonly group: Group,
   pub readonly wishes: Entries,  // What it needs the defaults to become, with what it inherits.
   pub readonly folders: Set<Text>,
+
+  // The paths of its files that are the same as the defaults'. These aren't among its wishes.
+  pub readonly copies: List<Text>,
 }
   claim every path: Text { @folders.has(path) == has_folder(@wishes, path) }
 
@@ -31,15 +34,29 @@ pub fn Winner.paths(self) -> List<Text> {
 // promotion.
 pub data Block { experiment: Size, group: Group, paths: List<Text> }
 
+// Whether the group sees the default's bytes at this path in a variant's file. That doesn't count
+// if a cleanup has begun to promote that very file.
+spec fn has_copy(product: Product, experiment: Experiment, group: Group, path: Str) -> Bool {
+  override_at(product.variants, group, path) is some(:file(digest))
+    and product.defaults.get(path) == digest
+    and not experiment.writing.has(path)
+}
+
 // Whether this is the winner that the register names, with all of its files and hidden paths apart
-// from those that a person chose against.
+// from those that it leaves out. Each is either a copy or a wish.
 pub spec fn is_winner_of(product: Product, winner: Winner) -> Bool {
   product.experiments.get(winner.experiment) is some(experiment)
     and experiment.stage is :finished(group, left_out)
     and winner.group == group
     and every path: Text {
-      winner.wishes.get(path)
-        == if left_out.has(path) { none } else { override_at(product.variants, group, path) }
+      winner.copies.has(path)
+          == (not left_out.has(path) and has_copy(product, experiment, group, path))
+        and winner.wishes.get(path)
+          == if left_out.has(path) or winner.copies.has(path) {
+            none
+          } else {
+            override_at(product.variants, group, path)
+          }
     }
 }
 
@@ -59,11 +76,17 @@ pub fn find_winners(product: Product) -> List<Winner> {
     :finished(group, left_out) = experiment.stage else continue
     var wishes = product.overrides(group)
     wishes.retain((path, _) => not left_out.has(path))
+    copies = wishes.keys().filter(path => is_copy(product, experiment, path, wishes[path]))
+    wishes.retain((path, wish) => not is_copy(product, experiment, path, wish))
     folders = folders_above(wishes.keys().filter(path => wishes[path] is :file(_)))
-    winners.push(Winner { experiment: at, group, wishes, folders })
+    winners.push(Winner { experiment: at, group, wishes, folders, copies })
   }
 
   winners
+}
+
+fn is_copy(product: Product, experiment: Experiment, path: Str, entry: Entry) -> Bool {
+  entry is :file(_) and entry == product.default_entry(path) and not experiment.writing.has(path)
 }
 
 pub spec fn would_disturb(product: Product, winner: Winner) -> Bool {
