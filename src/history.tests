@@ -19,6 +19,7 @@ data Reached {
   kept_defaults: Int = 0,
   promotions_after_a_choice: Int = 0,
   late_retirements: Int = 0,
+  stale_copies: Int = 0,
 }
 
 fn output_of(arguments: Str) -> Text {
@@ -74,6 +75,10 @@ fn apply(edit world: World, edit reached: Reached) {
   for name, each_test in world.tests {
     if not each_test.leave_out.is_empty() and after.tests.get(name)?.winner is none {
       reached.promotions_after_a_choice += 1
+    }
+
+    if after.tests.get(name) is some(now) and now.leave_out.size > each_test.leave_out.size {
+      reached.stale_copies += 1
     }
 
     if each_test.is_promoted and not after.tests.has(name) { reached.late_retirements += 1 }
@@ -239,5 +244,6 @@ test "a history of choices, cleanups and new tests goes as the model says" with 
     expect reached.choices >= 100 and reached.refused_choices >= 100
     expect reached.promotions_after_a_choice >= 50 and reached.late_retirements >= 10
     expect reached.choices_against_a_promotion >= 30 and reached.kept_defaults >= 30
+    expect reached.stale_copies >= 10
   })
 }

@@ -1126,3 +1126,197 @@ test "winners that edited different files of a copied folder both go in" with sc
     ]
   })
 }
+
+test "an inherited copy gives way to a winner that replaces it, hides it or wants a folder"
+    with scenarios {
+  files: List<(Str, Str)> = [
+    ("long/faq", "Ask us\n"),
+    ("green/signup/title.txt", "Welcome\n"),
+    ("green/signup/button.txt", "Go green\n"),
+    ("short/signup/title.txt", "Join us\n"),
+    ("short/faq/1.txt", "Why?\n"),
+  ]
+
+  with_signup(files, () => {
+    write_file("p/default/faq", "Ask us\n")
+    copy_and_edit("long", "title.txt", "Join millions\n")
+    write_register(
+      [finished("color", "green long"), won_by("headline", "short")],
+      `"long": {}, "green": {"base": "long"}, "short": {"hides": ["signup/legal.txt", "faq"]}`,
+    )
+    expect lines_of("apply p") == [
+      "Safe promotions",
+      "  color, won by green",
+      "    no change faq",
+      "    replace   signup/button.txt",
+      "    no change signup/legal.txt",
+      "    no change signup/title.txt",
+      "  headline, won by short",
+      "    remove    faq",
+      "    add       faq/1.txt",
+      "    remove    signup/legal.txt",
+      "    replace   signup/title.txt",
+      "",
+      "Variants",
+      "  retire green",
+      "  retire long",
+      "  retire short",
+      "",
+      "Done: 2 winners promoted, 0 held back, 3 variants retired.",
+    ]
+    expect lines_of("show p default") == [
+      "a88d8b2a36b1  faq/1.txt  (from default)",
+      "45f37bd1229e  signup/button.txt  (from default)",
+      "c45a07cddcc7  signup/title.txt  (from default)",
+    ]
+  })
+}
+
+test "copies give way to a file in their folder's place, and a choice doesn't take them"
+    with scenarios {
+  with_signup([("flat/signup", "Join")], () => {
+    copy_and_edit("start", "button.txt", "Go\n")
+    write_register(
+      [won_by("button", "start"), won_by("layout", "flat")],
+      `"start": {}, "flat": {"hides": ["signup/title.txt", "signup/button.txt", "signup/legal.txt"]}`,
+    )
+    expect previewed("Held back").is_empty()
+
+    write_file("p/variants/start/signup/hint.txt", "Free\n")
+    expect previewed("Clashing winners")[0] == "signup"
+    _ = lines_of("choose p signup layout")
+    expect saved_register().experiments["button"].leave_out == ["signup/hint.txt"]
+    expect lines_of("apply p").last()
+      == "Done: 2 winners promoted, 0 held back, 2 variants retired."
+    expect lines_of("show p default") == ["fd30fe681b4b  signup  (from default)"]
+  })
+}
+
+test "a winner with a copy has no part in a clash between others" with scenarios {
+  files: List<(Str, Str)> = [
+    ("short/signup/title.txt", "Join us\n"),
+    ("long/signup/title.txt", "Join millions\n"),
+  ]
+  with_signup(files, () => {
+    copy_and_edit("start", "button.txt", "Start\n")
+    write_register(
+      [won_by("spring", "short"), won_by("summer", "long"), won_by("button", "start")],
+      `"short": {}, "long": {}, "start": {}`,
+    )
+    expect lines_of("preview p") == [
+      "Safe promotions",
+      "  button, won by start",
+      "    replace   signup/button.txt",
+      "    no change signup/legal.txt",
+      "    no change signup/title.txt",
+      "",
+      "Clashing winners",
+      "  signup/title.txt",
+      "    spring, won by short, has the file c45a07cddcc7",
+      "    summer, won by long, has the file 5f0aa2c493d9",
+      "  {choice_hint}",
+      "",
+      "Held back",
+      "  spring, won by short",
+      "    waits for a choice at signup/title.txt",
+      "  summer, won by long",
+      "    waits for a choice at signup/title.txt",
+      "",
+      "Variants",
+      "  keep   long: it won summer, and is held back",
+      "  keep   short: it won spring, and is held back",
+      "  retire start",
+      "",
+      "Preview only. Applying it would leave 1 winner promoted, 2 held back, 1 variant retired.",
+    ]
+    expect run_command("choose p signup/title.txt button")
+      == refusal(`the winner of "button" has no clash at "signup/title.txt"`)
+  })
+}
+
+// `headline` has won with a copied folder, while `color` tests the button.
+fn with_button_test(others: [Text], other_variants: Str, scene: fn()) {
+  with_signup([("green/signup/button.txt", "Go green\n")], () => {
+    copy_and_edit("short", "title.txt", "Join us\n")
+    write_register(
+      [won_by("headline", "short"), scoped("signup/button.txt", running("color", "default green"))]
+        + others,
+      `"short": {}, "green": {}` + other_variants,
+    )
+    scene()
+  })
+}
+
+test "promoting a copy doesn't overtake a running test" with scenarios {
+  with_button_test([], "", () => {
+    expect lines_of("apply p") == [
+      "Safe promotions",
+      "  headline, won by short",
+      "    no change signup/button.txt",
+      "    no change signup/legal.txt",
+      "    replace   signup/title.txt",
+      "",
+      "Variants",
+      "  keep   green: it's running in color",
+      "  retire short",
+      "",
+      "Running groups afterward",
+      "  color: default sees the same 1 file in signup/button.txt",
+      "  color: green on default sees the same 1 file in signup/button.txt",
+      "",
+      "Done: 1 winner promoted, 0 held back, 1 variant retired.",
+    ]
+    expect overtaken("color").is_empty()
+  })
+}
+
+test "a winner with a copy doesn't wait for one whose edit is blocked" with scenarios {
+  with_button_test([won_by("button", "start")], `, "start": {}`, () => {
+    write_file("p/variants/start/signup/button.txt", "Start\n")
+    expect lines_of("preview p") == [
+      "Safe promotions",
+      "  headline, won by short",
+      "    no change signup/button.txt",
+      "    no change signup/legal.txt",
+      "    replace   signup/title.txt",
+      "",
+      "Held back",
+      "  button, won by start",
+      "    blocked by color: its group default would see a change to signup/button.txt",
+      "",
+      "Blocking tests",
+      "  color blocks 1 winner, 1 by itself",
+      "",
+      "Variants",
+      "  keep   green: it's running in color",
+      "  keep   start: it won button, and is held back",
+      "  retire short",
+      "",
+      "Running groups afterward",
+      "  color: default sees the same 1 file in signup/button.txt",
+      "  color: green on default sees the same 1 file in signup/button.txt",
+      "",
+      "Preview only. Applying it would leave 1 winner promoted, 1 held back, 1 variant retired.",
+    ]
+  })
+}
+
+test "a winner that waited doesn't bring back the file that it had a copy of" with scenarios {
+  with_button_test([won_by("button", "start")], `, "start": {}`, () => {
+    copy_and_edit("start", "button.txt", "Start\n")
+    expect lines_of("apply p").last() == "Done: 1 winner promoted, 1 held back, 1 variant retired."
+    expect lines_of("show p start").has("0e90e1aa3648  signup/title.txt  (from start)")
+
+    finish("color", "default")
+    expect previewed("Safe promotions") == [
+      "color, won by default",
+      "button, won by start",
+      "  replace   signup/button.txt",
+      "  no change signup/legal.txt",
+      "  leave out signup/title.txt",
+    ]
+    _ = lines_of("apply p")
+    expect read_file("p/default/signup/title.txt") == "Join us\n"
+    expect read_file("p/default/signup/button.txt") == "Start\n"
+  })
+}
