@@ -463,6 +463,78 @@ test "tests that overlapped never undo each other, in any order, even if cleanup
   expect late_rivals >= 30
 }
 
+// Adds a variant that's a copy of all the defaults with one edit, and a test that it has won.
+fn add_copied_winner(edit world: World, name: Str, edited: Str, contents: Str) {
+  var layer = copy world.defaults
+  layer[edited] = contents
+  world.variants[name] = ModelVariant { base: "default", layer }
+  world.tests[name] = ModelTest { groups: [name], winner: name }
+}
+
+// `first` and `second` can go ahead, `third` is blocked, and `live` tests the file that `first`
+// edits.
+fn copied_world() -> World {
+  var world = World {
+    defaults: Map.of_pairs([("a", "1"), ("b", "1"), ("d/x", "1")]),
+    variants: Map(),
+    tests: Map(),
+  }
+
+  add_copied_winner(edit world, "first", "a", "2")
+  add_copied_winner(edit world, "second", "b", "")
+  add_copied_winner(edit world, "third", "d/x", "2")
+  world.variants["live"] = ModelVariant { base: "default", layer: Map.of_pairs([("a", "3")]) }
+  world.tests["live"] = ModelTest { groups: ["live"], scope: ["a", "d"] }
+  world
+}
+
+test "a cleanup of copied folders can be cut short at any change" {
+  set_time_limit(120s)
+  world = copied_world()
+  after = world.cleaned()
+  expect after.defaults == Map.of_pairs([("a", "2"), ("d/x", "1")])
+  expect after.tests["third"].leave_out == ["a", "b"]
+  expect after.tests["live"].overtaken == Map.of_pairs([("a", "first")])
+  expect_recovery_from_any_cut(world)
+}
+
+test "an edit that a cut-short cleanup has written isn't taken for a copy" {
+  world = copied_world()
+  var uninterrupted = world.disk()
+  clean_up(edit uninterrupted)
+  for change in 0..uninterrupted.changes_tried {
+    var disk = world.disk()
+    disk.snapshot_at = change
+    clean_up(edit disk)
+
+    var killed = disk.at_snapshot()
+    left = copy killed.files["p/default/a"]
+    finish(edit killed, "live", "live")
+    clean_up(edit killed)
+    expect killed.files["p/default/a"] == left
+    expect saved_register(killed).experiments["live"].status is :finished
+    expect seen_on(edit killed, "default").get("b") is none
+    expect killed.files["p/default/d/x"] == "2".bytes
+  }
+}
+
+fn changes_a_copied_file(world: World) -> Bool {
+  after = world.cleaned().defaults
+  world.tests.any(
+    (name, _) => world.copies(name).any(path => after.get(path) != world.defaults[path])
+  )
+}
+
+test "a random cleanup can be cut short as it changes a file that a winner has a copy of" {
+  set_time_limit(480s)
+  var rng = random.new(13)
+  for _ in 0..8 {
+    var world = random_world(edit rng)
+    while not changes_a_copied_file(world) { world = random_world(edit rng) }
+    expect_recovery_from_any_cut(world)
+  }
+}
+
 test "whichever variant's folder is misnamed, a cleanup refuses and changes nothing" {
   set_time_limit(120s)
   var rng = random.new(10), hiding_variants = 0
