@@ -5,9 +5,9 @@ import ./asset_paths { folders_above }
 import ./clashes { concessions, gives_up }
 import ./hidden_folders { find_hidden_folders }
 import ./plan { Plan, Verdict, are_verdicts_on }
-import ./product { Group, Product }
+import ./product { Entries, Group, Product }
 import ./register { Experiment, Register, default_name, is_asset_path }
-import ./terms { default_before, is_overridden, stays }
+import ./terms { default_after, default_before, has_file, is_overridden, stays }
 import ./winners { Winner, is_winner_of }
 
 // Records a choice on the winners that lost it. There it still holds if the chosen winner is
@@ -166,9 +166,14 @@ pub fn before_promotions(take register: Register, product: Product, plan: Plan) 
     }
   }
 
+  claim marks_files(old register, result, product, plan)
+
+  spec before = register
   outcome = plan.outcome(product)
   folders = folders_above(outcome.defaults.keys())
-  for verdict in plan.verdicts {
+  for at, verdict in plan.verdicts {
+    invariant marks_begun(before, register, product, plan.verdicts[..at])
+
     if not verdict.is_safe() { continue }
     winner = verdict.winner
     edit experiment = register.experiments[product.experiments[winner.experiment].name]
@@ -176,19 +181,115 @@ pub fn before_promotions(take register: Register, product: Product, plan: Plan) 
     experiment.writing.append(unmarked_files(product, winner))
   }
 
+  proof marks_are_valid(before, register, product, plan)
   leave_out_stale_copies(edit register, product, plan)
   register
 }
 
+// Whether `writing` gains just the promoted winners' files, and `leave_out` just the stale copies.
+pub spec fn marks_files(before: Register, after: Register, product: Product, plan: Plan) -> Bool {
+  every name, was in before.experiments {
+    after.experiments.get(name) is some(now) and every path: Text {
+      now.writing.has(path)
+          == (was.writing.has(path) or is_written(product, plan.verdicts, name, path))
+        and now.leave_out.has(path)
+          == (was.leave_out.has(path) or is_stale(product, plan.verdicts, plan.changes, name, path))
+    }
+  }
+}
+
+// Whether the experiment with this name has a promoted winner, which asks for a file at this path.
+spec fn is_written(product: Product, verdicts: [Verdict], name: Str, path: Str) -> Bool {
+  any verdict in verdicts {
+    verdict.is_safe()
+      and product.experiments.get(verdict.winner.experiment)?.name == name
+      and has_file(verdict.winner.wishes, path)
+  }
+}
+
+// Whether the experiment with this name has a winner with a copy of a default that's changed.
+spec fn is_stale(
+  product: Product,
+  verdicts: [Verdict],
+  changes: Entries,
+  name: Str,
+  path: Str,
+) -> Bool {
+  changes.has(path) and any verdict in verdicts {
+    product.experiments.get(verdict.winner.experiment)?.name == name
+      and verdict.winner.copies.has(path)
+  }
+}
+
+// Whichever of the defaults have changed when a cleanup stops, the winner that's read `again` asks
+// for nothing new. If it was being promoted, it asks for all that it did.
+pub proof fn stopping_keeps_wishes(
+  before: Register,
+  marked: Register,
+  product: Product,
+  plan: Plan,
+  at: Size,
+  left: Product,
+  again: Winner,
+) {
+  require product.is_read_from(before),
+    are_verdicts_on(product, plan.verdicts),
+    at < plan.verdicts.size
+  require marks_files(before, marked, product, plan)
+  require left.is_read_from(marked), identical(left.variants, product.variants)
+  require every path: Text {
+    default_before(left.defaults, path) == default_before(product.defaults, path)
+      or default_before(left.defaults, path) == default_after(product.defaults, plan.changes, path)
+  }
+
+  require is_winner_of(left, again), again.group == plan.verdicts[at].winner.group
+  require left.experiments.get(again.experiment)?.name
+    == product.experiments.get(plan.verdicts[at].winner.experiment)?.name
+  claim every path: Text {
+    again.wishes.get(path) == plan.verdicts[at].winner.wishes.get(path)
+      or (not plan.verdicts[at].is_safe() and not again.wishes.has(path))
+  }
+
+  verdict = plan.verdicts[at]
+  was = product.experiments[verdict.winner.experiment]
+  now = left.experiments[again.experiment]
+  prove every position, other in plan.verdicts {
+    if product.experiments.get(other.winner.experiment)?.name == was.name { position == at }
+  }
+
+  prove every path: Text {
+    now.writing.has(path)
+      == (was.writing.has(path) or (verdict.is_safe() and has_file(verdict.winner.wishes, path)))
+  }
+
+  prove was.stage is :finished(_, had)
+    and now.stage is :finished(_, left_out)
+    and every path: Text {
+      left_out.has(path)
+        == (had.has(path) or (plan.changes.has(path) and verdict.winner.copies.has(path)))
+    }
+}
+
 // Returns the paths of the files to write for the winner, unless an earlier run has marked them.
 fn unmarked_files(product: Product, winner: Winner) -> List<Text> {
+  claim product.experiments.get(winner.experiment) is some(experiment) and every path: Text {
+    result.has(path) == (has_file(winner.wishes, path) and not experiment.writing.has(path))
+  }
+
   marked = product.experiments[winner.experiment].writing
   winner.wishes.keys().filter(path => winner.wants_file(path) and not marked.has(path))
 }
 
 // Once its default has changed, a copy would be taken for a wish to change that back.
 fn leave_out_stale_copies(edit register: Register, product: Product, plan: Plan) {
-  for verdict in plan.verdicts {
+  proved require register.is_valid()
+  claim register.is_valid()
+  claim leaves_out_stale(old register, register, product, plan.verdicts, plan.changes)
+
+  spec before = register
+  for at, verdict in plan.verdicts {
+    invariant leaves_out_stale(before, register, product, plan.verdicts[..at], plan.changes)
+
     name = product.experiments[verdict.winner.experiment].name
     if edit register.experiments.get(name) is some(experiment) and experiment.status is :finished {
       experiment.leave_out.append(
@@ -215,8 +316,9 @@ pub fn after_promotions(take register: Register, product: Product, plan: Plan) -
   // one of its groups has or hides.
   claim marks_overtaken(old register, result, product, plan, product.experiments)
 
-  // A promoted winner is never promoted again, and one that waits keeps the choices against it.
-  claim records_verdicts(old register, result, product, plan)
+  // A promoted winner is never promoted again, and one that waits keeps the choices against it. It
+  // also leaves out its copies of the defaults that change.
+  claim records_verdicts(old register, result, product, plan, plan.changes)
 
   // A variant that stays is in the same experiments as before, so a later cleanup can retire it.
   claim keeps_groups(old register, result)
@@ -233,13 +335,21 @@ pub fn after_promotions(take register: Register, product: Product, plan: Plan) -
     }
   }
 
-  prove records_verdicts(before, register, product, plan) and keeps_groups(before, register)
+  prove records_verdicts(before, register, product, plan, Entries())
+    and keeps_groups(before, register)
   mark_overtaken(edit register, product, plan)
+  prove records_verdicts(before, register, product, plan, Entries())
   leave_out_stale_copies(edit register, product, plan)
   register
 }
 
-spec fn records_verdicts(before: Register, after: Register, product: Product, plan: Plan) -> Bool {
+spec fn records_verdicts(
+  before: Register,
+  after: Register,
+  product: Product,
+  plan: Plan,
+  changes: Entries,
+) -> Bool {
   every verdict in plan.verdicts {
     product.experiments.get(verdict.winner.experiment) is some(experiment)
       and before.experiments.get(experiment.name) is some(was)
@@ -250,7 +360,11 @@ spec fn records_verdicts(before: Register, after: Register, product: Product, pl
           and now.status is :finished
           and now.scope == was.scope
           and now.winner == was.winner
-          and now.leave_out == was.leave_out
+          and (every path: Text {
+            now.leave_out.has(path)
+              == (was.leave_out.has(path)
+                or is_stale(product, plan.verdicts, changes, experiment.name, path))
+          })
           and identical(now.overtaken, was.overtaken)
           and now.promoting == was.promoting
           and now.writing == was.writing

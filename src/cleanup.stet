@@ -18,19 +18,38 @@ pub fn carry_out(edit session: Session, plan: Plan) {
   // The register never calls a winner promoted too soon, and no folder goes while it's needed.
   claim before Session.save_register(_, _) { promote returned _ }
   claim before io.Folder.remove_tree(_, _, _) { Session.save_register returned _ }
-  claim never uses files except [promote, Session.save_register, clear]
+
+  // The defaults only change once the new files are all copied, and a second run can tell what each
+  // winner asked for.
+  claim before promote(_, _, _) { stage_copies returned _ and Session.save_marks returned _ }
+  claim before Session.save_marks(_, marked) {
+    amendments.marks_files((old session).register, marked, (old session).product, plan)
+  }
+
+  claim never uses files except [
+    files.read,
+    Session.stage_copy,
+    io.Folder.sync_all,
+    Session.save_marks,
+    promote,
+    Session.save_register,
+    clear,
+  ]
 
   amended = amendments.after_promotions(session.register, session.product, plan)
-  promote(edit session, plan)
+
+  // Everything is copied first, so that a full disk or an edit meanwhile leaves the product alone.
+  copies = stage_copies(session, plan)
+  session.save_marks(amendments.before_promotions(session.register, session.product, plan))
+  promote(session, plan, copies)
   session.save_register(amended)
   clear(edit session)
 }
 
-fn promote(edit session: Session, plan: Plan) {
-  proved require session.product.is_read_from(session.register) and plan.is_for(session.product)
+fn promote(session: Session, plan: Plan, copies: Map<Text, Text>) {
+  proved require every path, _ in copies { plan.changes.get(path) is some(:file(_)) }
 
-  // Only the files that the plan changes are removed or replaced, and only once they're all copied
-  // and the marks are saved.
+  // Only the files that the plan changes are removed or replaced.
   claim before io.Folder.remove(_, target, _) {
     any path, change in plan.changes { change is :hidden and target == "default/{path}" }
   }
@@ -45,43 +64,25 @@ fn promote(edit session: Session, plan: Plan) {
 
   // A file that the plan never saw isn't overwritten.
   claim before io.Folder.rename(_, _, target, _, _) {
-    any path, _ in (old session).product.defaults { target == "default/{path}" }
+    any path, _ in session.product.defaults { target == "default/{path}" }
   }
 
-  claim before io.Folder.remove(_, _, _) {
-    stage_copies returned _
-      and Session.save_marks returned _
-      and Session.require_same_register returned _
-  }
+  claim before io.Folder.remove(_, _, _) { Session.require_same_register returned _ }
 
-  claim before io.Folder.rename(_, _, _, _, _) {
-    stage_copies returned _
-      and Session.save_marks returned _
-      and Session.require_same_register returned _
-  }
+  claim before io.Folder.rename(_, _, _, _, _) { Session.require_same_register returned _ }
 
-  claim before io.Folder.rename_new(_, _, _, _, _) {
-    stage_copies returned _
-      and Session.save_marks returned _
-      and Session.require_same_register returned _
-  }
+  claim before io.Folder.rename_new(_, _, _, _, _) { Session.require_same_register returned _ }
 
   claim never uses files except [
     files.read,
-    Session.stage_copy,
-    Session.save_marks,
     io.Folder.remove,
     io.Folder.rename,
     io.Folder.rename_new,
     io.Folder.make_folders,
     io.Folder.remove_folder_if_empty,
-    io.Folder.sync_all,
     file_changes.sync_reachable,
   ]
 
-  // Everything is copied first, so that a full disk or an edit meanwhile leaves the product alone.
-  copies = stage_copies(session, plan)
-  session.save_marks(amendments.before_promotions(session.register, session.product, plan))
   session.require_same_register()
 
   folder = session.folder

@@ -131,7 +131,7 @@ test "an edit to the register isn't overwritten, however late it comes"
   edited = declared.replace(`["live"]`, `["live", "won"]`)
   expect store.change("p", (edit session) => {
     plan = Plan(session.product)
-    promote(edit session, plan)
+    promote(session, plan, stage_copies(session, plan))
     Fs.files["p/experiments.json"] = copy edited.bytes
     session.save_register(amendments.after_promotions(session.register, session.product, plan))
   }) fails io.Error { reason: :changed, .. }

@@ -159,6 +159,32 @@ pub proof fn stopping_is_harmless(product: Product, plan: Plan, left: Files) {
   }
 }
 
+// Whether the winner's group sees a change to the defaults at or below this path, or hides
+// something there. A file that a cleanup has begun to write for it is a change.
+spec fn edits_at(product: Product, winner: Winner, path: Str) -> Bool {
+  any own: Text {
+    terms.is_at_or_below(own, path)
+      and terms.override_at(product.variants, winner.group, own) is some(entry)
+      and (entry is :hidden
+        or entry != default_before(product.defaults, own)
+        or product.experiments.get(winner.experiment)?.writing.has(own) == true)
+  }
+}
+
+// Nobody is asked to choose at a path unless two winners both edited it. So those that edited
+// different files of a copied folder don't wait for each other.
+pub proof fn only_edits_clash(product: Product, plan: Plan) {
+  require are_verdicts_on(product, plan.verdicts)
+  claim every verdict in plan.verdicts {
+    every path in verdict.clashes {
+      edits_at(product, verdict.winner, path) and any other in plan.verdicts {
+        other.winner.experiment != verdict.winner.experiment
+          and edits_at(product, other.winner, path)
+      }
+    }
+  }
+}
+
 // What the register's amendments and the cleanup rely on.
 pub spec fn Plan.is_for(self, product: Product) -> Bool {
   @spares_running_groups(product)

@@ -34,10 +34,10 @@ pub fn Winner.paths(self) -> List<Text> {
 // promotion.
 pub data Block { experiment: Size, group: Group, paths: List<Text> }
 
-// Whether the group sees the default's bytes at this path in a variant's file. That doesn't count
-// if a cleanup has begun to promote that very file.
-spec fn has_copy(product: Product, experiment: Experiment, group: Group, path: Str) -> Bool {
-  override_at(product.variants, group, path) is some(:file(digest))
+// Whether a winner's entry is a file with the same bytes as the default at this path. That doesn't
+// count if a cleanup has begun to write it there.
+spec fn is_copy(product: Product, experiment: Experiment, path: Str, entry: Entry?) -> Bool {
+  entry is some(:file(digest))
     and product.defaults.get(path) == digest
     and not experiment.writing.has(path)
 }
@@ -50,7 +50,8 @@ pub spec fn is_winner_of(product: Product, winner: Winner) -> Bool {
     and winner.group == group
     and every path: Text {
       winner.copies.has(path)
-          == (not left_out.has(path) and has_copy(product, experiment, group, path))
+          == (not left_out.has(path)
+            and is_copy(product, experiment, path, override_at(product.variants, group, path)))
         and winner.wishes.get(path)
           == if left_out.has(path) or winner.copies.has(path) {
             none
@@ -76,8 +77,7 @@ pub fn find_winners(product: Product) -> List<Winner> {
     :finished(group, left_out) = experiment.stage else continue
     var wishes = product.overrides(group)
     wishes.retain((path, _) => not left_out.has(path))
-    copies = wishes.keys().filter(path => is_copy(product, experiment, path, wishes[path]))
-    wishes.retain((path, wish) => not is_copy(product, experiment, path, wish))
+    copies = remove_copies(edit wishes, product, experiment)
     folders = folders_above(wishes.keys().filter(path => wishes[path] is :file(_)))
     winners.push(Winner { experiment: at, group, wishes, folders, copies })
   }
@@ -85,8 +85,21 @@ pub fn find_winners(product: Product) -> List<Winner> {
   winners
 }
 
-fn is_copy(product: Product, experiment: Experiment, path: Str, entry: Entry) -> Bool {
-  entry is :file(_) and entry == product.default_entry(path) and not experiment.writing.has(path)
+// Returns the paths that it removes.
+fn remove_copies(edit entries: Entries, product: Product, experiment: Experiment) -> List<Text> {
+  claim every path: Text {
+    result.has(path) == is_copy(product, experiment, path, (old entries).get(path))
+      and entries.get(path) == if result.has(path) { none } else { (old entries).get(path) }
+  }
+
+  copies = entries.keys().filter(path => {
+    entries[path] is :file(_)
+      and entries[path] == product.default_entry(path)
+      and not experiment.writing.has(path)
+  })
+
+  for path in copies { _ = entries.swap_remove(path) }
+  copies
 }
 
 pub spec fn would_disturb(product: Product, winner: Winner) -> Bool {

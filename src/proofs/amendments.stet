@@ -7,6 +7,62 @@ spec fn is_promoted(product: Product, verdicts: [Verdict], name: Str) -> Bool {
   }
 }
 
+// Whether the only changes are to the promoted winners' `promoting` and `writing`.
+spec fn marks_begun(
+  before: Register,
+  after: Register,
+  product: Product,
+  verdicts: [Verdict],
+) -> Bool {
+  identical(after, Register { ..before, experiments: after.experiments })
+    and (every name, _ in after.experiments { before.experiments.has(name) })
+    and every name, was in before.experiments {
+      after.experiments.get(name) is some(now)
+        and now == Experiment { ..was, promoting: now.promoting, writing: now.writing }
+        and (is_promoted(product, verdicts, name)
+          or (now.promoting == was.promoting and now.writing == was.writing))
+        and every path: Text {
+          now.writing.has(path)
+            == (was.writing.has(path) or is_written(product, verdicts, name, path))
+        }
+    }
+}
+
+proof fn marks_are_valid(before: Register, after: Register, product: Product, plan: Plan) {
+  require before.is_valid(), product.is_read_from(before), are_verdicts_on(product, plan.verdicts)
+  require marks_begun(before, after, product, plan.verdicts)
+  claim after.is_valid()
+  claim every name, was in before.experiments {
+    was.status is :finished or not any verdict in plan.verdicts {
+      product.experiments.get(verdict.winner.experiment)?.name == name
+    }
+  }
+}
+
+// Whether the only change is that finished experiments leave out their stale copies.
+spec fn leaves_out_stale(
+  before: Register,
+  after: Register,
+  product: Product,
+  verdicts: [Verdict],
+  changes: Entries,
+) -> Bool {
+  identical(after, Register { ..before, experiments: after.experiments })
+    and (every name, _ in after.experiments { before.experiments.has(name) })
+    and every name, was in before.experiments {
+      after.experiments.get(name) is some(now)
+        and identical(now, Experiment { ..was, leave_out: now.leave_out })
+        and if was.status is :finished {
+          every path: Text {
+            now.leave_out.has(path)
+              == (was.leave_out.has(path) or is_stale(product, verdicts, changes, name, path))
+          }
+        } else {
+          identical(now, was)
+        }
+    }
+}
+
 spec fn marks_promoted(before: Register, after: Register, product: Product, plan: Plan) -> Bool {
   identical(after, Register { ..before, experiments: after.experiments })
     and (every name, _ in after.experiments { before.experiments.has(name) })
