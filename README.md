@@ -75,7 +75,7 @@ register doesn't name, since that may be the variant's own, misspelled.
 The commands rewrite the register. `choose` adds the path to the `leave_out` of the winners that
 lost it, and removing it there undoes the choice. `apply` drops retired variants, and marks an
 experiment `promoted` once its winner is in. The experiment is dropped with its last variant. An
-interrupted `apply` may leave `clearing` or `promoting` in the register, for the next to finish.
+interrupted `apply` may leave `clearing`, `promoting` or `writing` there, for the next to finish.
 
 A test that's running may have or hide a path that's promoted. `apply` then notes on it which
 experiment that was, as in `"overtaken": {"title.txt": "headline"}`. If its winner wants something
@@ -87,6 +87,16 @@ other than the present default there, that's a clash:
 
 Choosing `color` removes the path from its `overtaken`. To keep what's there, run
 `expfold choose PRODUCT title.txt default`.
+
+## Copies
+
+You can start a variant by copying a page's whole folder. A winner's file that has the same bytes as
+the default at that path is a *copy*, whether it's the variant's own or comes from a base. A copy
+asks for nothing. It's listed as `no change`, clashes with nobody, and isn't noted in `overtaken`.
+So if two winners edited different files of one folder, one `apply` puts both edits in.
+
+When `apply` replaces or removes a default, it adds the path to the `leave_out` of each waiting
+winner that has a copy of it. Otherwise that winner would later bring the old file back.
 
 ## Scopes
 
@@ -121,12 +131,21 @@ through a base, and each entry needs such a path or a default file at or below i
   There the preview misses a clash between Hero.svg and hero.svg. `apply` stops when it finds the
   name taken, with the first winner's file already in the defaults, and keeps every variant. The
   scope `signup` doesn't block a new Signup/hint.txt, though such a disk puts it in that folder.
+- **A new file above a scope's entry.** With the scope `faq/1.txt`, a winner's new file named `faq`
+  is out of scope, so it's promoted. If that test's winner has faq/1.txt, it later waits for needing
+  a file and a folder of one name, which `choose` can't settle. The scope `faq` prevents it.
+- **Copies of an older default.** A file is only a copy while it matches the default. If `apply`
+  changes that while the variant's test runs, its winner waits for a choice there. If the default is
+  changed by hand, or before the test starts, the old file counts as an edit and can be promoted.
+- **Editing a copy that's left out.** The path stays in `leave_out` even if you then edit the file,
+  or name another winner. Remove it there to have the file promoted.
 - **Edits during `apply`.** It only notices an edit to the register, or to a winner's file that it
   has yet to copy. A file that's added to a winner meanwhile is deleted with it, without a word.
 - **A setgid folder.** A new default doesn't take its folder's group, since it's made beside the
   register. If a server reads the assets through that group, set the group after `apply`.
 - **Older promotions.** One that was made before `overtaken` existed isn't noted anywhere. To guard
-  it, add the entry by hand.
+  it, add the entry by hand. If an `apply` was cut short before `writing` existed, finish it with
+  that build, since this one takes the files that it wrote for copies.
 
 ## What's proved, and what's tested
 
@@ -145,15 +164,17 @@ experiments, and the files that were read.
   planned cleanup. Its variant stays, and so does every variant that this is built on.
 - It also sees the same there if just some of the planned changes to the defaults are made. Neither
   some nor all of them can leave a running experiment's scope with an entry that has nothing there.
-- Two winners that want different things at one path are both held back, unless one leaves it out.
-  That includes a file against a folder.
+- A winner asks for just what its group has or hides, apart from its copies and the paths in its
+  `leave_out`. A file that's listed under `writing` isn't a copy.
+- Two winners that ask for different things at one path are both held back. That includes a file
+  against a folder. There's only such a clash where both have an edit at or below the path.
 - A winner is held back exactly when it has such a clash, would change a default at a path in its
   `overtaken`, would change a file in scope for a running group, would need a file and a folder of
   one name, or hides a folder in which it still sees a file from the defaults or from a base of the
   hiding variant. The last doesn't apply to one that's marked `promoting`. The plan has just those
   paths and groups. Only the blocks depend on a scope.
-- A promoted winner's files are all in the defaults afterward and its hidden ones are gone, apart
-  from the paths in its `leave_out`. A winner that's held back keeps its variant and all its bases.
+- The files that a promoted winner asks for are all in the defaults afterward, and those that it
+  asks to hide are gone. A winner that's held back keeps its variant and all its bases.
 - The defaults only change as a promoted winner asks, and never come to need a file and a folder of
   one name.
 - A variant stays exactly when it's running, is a winner that's held back, is in no experiment, or
@@ -162,14 +183,18 @@ experiments, and the files that were read.
 **Proved of the register** that each command works out. These stop short of its JSON.
 
 - A cleanup only changes a running experiment's `overtaken`. It sets just the promoted paths that a
-  group has or hides, each to the name of an experiment that was promoted there.
+  group has or hides, each to the name of an experiment that was promoted there. A copy doesn't
+  count as promoted.
 - It drops just the retired variants, and adds just those to `clearing`. Every other variant keeps
   its base, its hides and its experiments.
-- A promoted winner's experiment is marked or dropped. One that waits keeps its winner, its scope,
-  its `leave_out` and its `overtaken`. Only one that's being promoted gets marked `promoting`.
+- A promoted winner's experiment is marked or dropped. One that waits keeps its winner, its scope
+  and its `overtaken`, and its `leave_out` gains just its copies of the defaults that change. Only
+  one that's being promoted gets marked `promoting`.
+- With the marks that `apply` saves first, no winner comes to ask for anything new, whichever of the
+  planned changes have been made. One that's being promoted still asks for all that it did.
 - Choosing a winner removes the path from its `overtaken`. Otherwise it only adds to the `leave_out`
-  of the winners that disagree at that path. It adds the path itself, and their files below it if
-  it's to be a file. What they have left doesn't clash there with the chosen winner.
+  of the winners that disagree at that path. It adds the path itself, and the files that they ask for
+  below it if it's to be a file. What they have left doesn't clash there with the chosen winner.
 - Choosing `default` only adds the path to the `leave_out` of the winners that would change it.
 - Every register that's saved passes the checks that are made when one is read.
 
@@ -186,8 +211,8 @@ experiments, and the files that were read.
 out the temporary files in .expfold-staging, and the removal of empty folders.
 
 - `apply` only removes or replaces a default file that the plan changes, and only after the step
-  that copies the new files has succeeded. It saves the register after that, apart from the
-  `promoting` marks.
+  that copies the new files and the one that saves the marks have succeeded. Those are `promoting`,
+  `writing` and the copies in `leave_out`. It saves the rest of the register afterward.
 - It only overwrites a default at a path where it read one.
 - It only removes a variant's folder after saving the register, and only if that has the name under
   `clearing` and not among its variants.
@@ -204,7 +229,7 @@ which of several promotions `overtaken` names, the report's text, that the right
 reach the disk, that files and folders keep their permissions, and taking turns and recovering from
 a crash. So is that `show --experiment` uses that experiment's scope. Each proof is about one
 command, so it's also only tested that experiments which overlapped never undo each other over
-several cleanups. The tests compare random products with a plain model, through histories of
-choices, cleanups and new experiments, with and without scopes. They also simulate kills, power
-cuts, failing disks and two runs at once, and run the built program on a real disk, with hundreds of
-winners and a hundred scoped tests too.
+several cleanups, and that a waiting winner's copy never undoes an edit. The tests compare random
+products with a plain model, through histories of choices, cleanups and new experiments, with and
+without scopes. They also simulate kills, power cuts, failing disks and two runs at once, and run
+the built program on a real disk, with hundreds of winners and a hundred scoped tests too.
