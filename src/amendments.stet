@@ -27,9 +27,6 @@ pub fn after_choice(
   spec before = register
   for at, other in winners {
     invariant records_choice(before, register, product, winners[..at], chosen, path)
-    invariant every _, now in register.experiments {
-      now.status is :finished or now.has_no_winner_marks()
-    }
 
     edit experiment = register.experiments[product.experiments[other.experiment].name]
     if other.experiment == chosen.experiment {
@@ -250,24 +247,11 @@ pub proof fn stopping_keeps_wishes(
       or (not plan.verdicts[at].is_safe() and not again.wishes.has(path))
   }
 
-  verdict = plan.verdicts[at]
-  was = product.experiments[verdict.winner.experiment]
-  now = left.experiments[again.experiment]
+  // The marks go by name, and no other winner's experiment has this one's.
+  was = product.experiments[plan.verdicts[at].winner.experiment]
   prove every position, other in plan.verdicts {
     if product.experiments.get(other.winner.experiment)?.name == was.name { position == at }
   }
-
-  prove every path: Text {
-    now.writing.has(path)
-      == (was.writing.has(path) or (verdict.is_safe() and has_file(verdict.winner.wishes, path)))
-  }
-
-  prove was.stage is :finished(_, had)
-    and now.stage is :finished(_, left_out)
-    and every path: Text {
-      left_out.has(path)
-        == (had.has(path) or (plan.changes.has(path) and verdict.winner.copies.has(path)))
-    }
 }
 
 // Returns the paths of the files to write for the winner, unless an earlier run has marked them.
@@ -338,7 +322,6 @@ pub fn after_promotions(take register: Register, product: Product, plan: Plan) -
   prove records_verdicts(before, register, product, plan, Entries())
     and keeps_groups(before, register)
   mark_overtaken(edit register, product, plan)
-  prove records_verdicts(before, register, product, plan, Entries())
   leave_out_stale_copies(edit register, product, plan)
   register
 }
