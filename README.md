@@ -193,8 +193,8 @@ experiments, and the files that were read.
 - With the marks that `apply` saves first, no winner comes to ask for anything new, whichever of the
   planned changes have been made. One that's being promoted still asks for all that it did.
 - Choosing a winner removes the path from its `overtaken`. Otherwise it only adds to the `leave_out`
-  of the winners that disagree at that path. It adds the path itself, and the files that they ask for
-  below it if it's to be a file. What they have left doesn't clash there with the chosen winner.
+  of the winners that disagree at that path. It adds the path itself, and the files that they ask
+  for below it if it's to be a file. What they have left doesn't clash there with the chosen winner.
 - Choosing `default` only adds the path to the `leave_out` of the winners that would change it.
 - Every register that's saved passes the checks that are made when one is read.
 
