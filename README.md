@@ -153,26 +153,33 @@ The proofs hold for every product, and compare files by their SHA-256. They comp
 byte, so they miss two spellings of one name on a disk that ignores case. They're about calls that
 return, so they don't rule out a crash.
 
+They also take the files as they are now, and know nothing of who edited what. An untouched file
+whose default has since changed counts as an edit. So they don't rule out an old file coming back,
+as under "Copies of an older default" above.
+
 **Proved of scopes.** The check on running experiments' scopes passes exactly when each covers all
 that its groups have or hide, and has something at or below every entry. No product is opened
 without passing it.
 
-**Proved of the plan.** It's made from just what the register declares of its variants and
-experiments, and the files that were read.
+**Proved of the plan,** which `preview` prints and `apply` carries out. It's made from just the
+register's variants and experiments, and the files that were read.
 
 - Every running group sees the same file, or none, at every path in its experiment's scope after the
   planned cleanup. Its variant stays, and so does every variant that this is built on.
-- It also sees the same there if just some of the planned changes to the defaults are made. Neither
-  some nor all of them can leave a running experiment's scope with an entry that has nothing there.
+- It also sees the same there if the cleanup stops partway. Finished or not, a cleanup leaves
+  something at or below each entry of a running experiment's scope.
 - A winner asks for just what its group has or hides, apart from its copies and the paths in its
   `leave_out`. A file that's listed under `writing` isn't a copy.
 - Two winners that ask for different things at one path are both held back. That includes a file
-  against a folder. There's only such a clash where both have an edit at or below the path.
-- A winner is held back exactly when it has such a clash, would change a default at a path in its
-  `overtaken`, would change a file in scope for a running group, would need a file and a folder of
-  one name, or hides a folder in which it still sees a file from the defaults or from a base of the
-  hiding variant. The last doesn't apply to one that's marked `promoting`. The plan has just those
-  paths and groups. Only the blocks depend on a scope.
+  against a folder. They only clash if both edit, add or hide something at or below that path.
+- A winner is held back exactly when one of these is true, and the plan names just the paths and
+  groups that make it so:
+  - It has such a clash.
+  - It would change a default at a path in its `overtaken`.
+  - It would change what a running group sees in its scope. No other reason depends on a scope.
+  - It would need a file and a folder of one name.
+  - It hides a folder, but still sees a file in it from the defaults or from a base of the hiding
+    variant. This is skipped for a winner that's marked `promoting`.
 - The files that a promoted winner asks for are all in the defaults afterward, and those that it
   asks to hide are gone. A winner that's held back keeps its variant and all its bases.
 - The defaults only change as a promoted winner asks, and never come to need a file and a folder of
@@ -182,21 +189,23 @@ experiments, and the files that were read.
 
 **Proved of the register** that each command works out. These stop short of its JSON.
 
-- A cleanup only changes a running experiment's `overtaken`. It sets just the promoted paths that a
-  group has or hides, each to the name of an experiment that was promoted there. A copy doesn't
-  count as promoted.
+- In a running experiment, a cleanup changes nothing but `overtaken`. There it notes just the
+  promoted paths that a group has or hides, each with an experiment that was promoted at that path.
+  A copy doesn't count as promoted.
 - It drops just the retired variants, and adds just those to `clearing`. Every other variant keeps
   its base, its hides and its experiments.
-- A promoted winner's experiment is marked or dropped. One that waits keeps its winner, its scope
-  and its `overtaken`, and its `leave_out` gains just its copies of the defaults that change. Only
-  one that's being promoted gets marked `promoting`.
-- With the marks that `apply` saves first, no winner comes to ask for anything new, whichever of the
-  planned changes have been made. One that's being promoted still asks for all that it did.
+- A promoted winner's experiment is marked `promoted`, or dropped. One that waits keeps its winner,
+  its scope and its `overtaken`, and its `leave_out` gains just its copies of the defaults that
+  change. Only one that's being promoted gets marked `promoting`.
+- If `apply` stops while it's changing the defaults, the winners that it planned with ask for
+  nothing new in the next run. Those that it was promoting still ask for all that they did. This
+  doesn't cover a test that finishes in between.
 - Choosing a winner removes the path from its `overtaken`. Otherwise it only adds to the `leave_out`
   of the winners that disagree at that path. It adds the path itself, and the files that they ask
   for below it if it's to be a file. What they have left doesn't clash there with the chosen winner.
 - Choosing `default` only adds the path to the `leave_out` of the winners that would change it.
-- Every register that's saved passes the checks that are made when one is read.
+- Every register that's saved passes the checks on a register's own contents. That it still
+  matches the folders in variants/ is only tested.
 
 **Proved of what's shown.** These stop short of the printed text.
 
@@ -208,20 +217,22 @@ experiments, and the files that were read.
   counts, and in the right order.
 
 **Proved of the disk.** These limit what's done, and don't show that it all gets done. They leave
-out the temporary files in .expfold-staging, and the removal of empty folders.
+out the code that saves the register, handles the temporary files in .expfold-staging, or removes
+empty folders.
 
-- `apply` only removes or replaces a default file that the plan changes, and only after the step
-  that copies the new files and the one that saves the marks have succeeded. Those are `promoting`,
-  `writing` and the copies in `leave_out`. It saves the rest of the register afterward.
+- `apply` only removes or replaces a default file that the plan changes. Before that, the steps that
+  prepare the new files and save `promoting`, `writing` and `leave_out` have to succeed. It saves
+  the rest of the register afterward.
 - It only overwrites a default at a path where it read one.
 - It only removes a variant's folder after saving the register, and only if that has the name under
   `clearing` and not among its variants.
 - `preview` and `show` do nothing to files but read and lock them. `choose` only opens the product
   and saves its register.
 
-**Checked at run time.** Each register's JSON is read back before it's saved. On every `apply`, the
-copied files and the register have to be still the ones that were planned from, and each path
-that's noted in `overtaken` has to be valid.
+**Checked at run time.** Each register's JSON is read back before it's saved. Before `apply` changes
+the defaults, it checks that the register and the files that it will put there haven't changed since
+it made the plan. It doesn't check a winner's copies again, or the defaults that it replaces. Each
+path that it notes in `overtaken` has to be valid.
 
 **Only tested:** reading the JSON and the folders, which names and paths are allowed, refusing a
 misnamed folder, finding the experiment or group that a command names, when a choice is refused,
@@ -229,7 +240,9 @@ which of several promotions `overtaken` names, the report's text, that the right
 reach the disk, that files and folders keep their permissions, and taking turns and recovering from
 a crash. So is that `show --experiment` uses that experiment's scope. Each proof is about one
 command, so it's also only tested that experiments which overlapped never undo each other over
-several cleanups, and that a waiting winner's copy never undoes an edit. The tests compare random
-products with a plain model, through histories of choices, cleanups and new experiments, with and
-without scopes. They also simulate kills, power cuts, failing disks and two runs at once, and run
-the built program on a real disk, with hundreds of winners and a hundred scoped tests too.
+several cleanups, and that a winner which waited doesn't bring back a file that it had a copy of.
+
+The tests compare random products with a plain model, through histories of choices, cleanups and new
+experiments, with and without scopes. They also simulate kills, power cuts, failing disks and two
+runs at once, and run the built program on a real disk, with hundreds of winners and a hundred
+scoped tests too.
