@@ -1320,3 +1320,58 @@ test "a winner that waited doesn't bring back the file that it had a copy of" wi
     expect read_file("p/default/signup/button.txt") == "Start\n"
   })
 }
+
+fn leaving_out(paths: Str, experiment: Str) -> Text {
+  experiment.replace(`"groups"`, "\"leave_out\": {json.encode(paths.words().list())}, \"groups\"")
+}
+
+test "every command refuses to leave out a path that the winner doesn't have or hide"
+    with scenarios {
+  command = each("apply p", "preview p", "show p short", "choose p signup/title.txt headline")
+  (winner, paths, stray) = each(
+    ("short", "signup", "signup"),
+    ("short", "./signup/title.txt", "./signup/title.txt"),
+    ("short", "signup/button.txt signup/titel.txt a", "signup/titel.txt"),
+    ("short", "signup/legal.txt", "signup/legal.txt"),
+    ("default", "signup/title.txt", "signup/title.txt"),
+  )
+
+  with_signup(
+    [("short/signup/title.txt", "Join us\n"), ("short/signup/button.txt", "Start\n")],
+    () => {
+      write_register([leaving_out(paths, won_by("headline", winner))], `"short": {}`)
+      expect run_command(command) == refusal(
+        "experiments.json: experiment \"headline\" leaves out \"{stray}\", "
+          + "which isn't a path that its winner has or hides"
+      )
+      expect read_file("p/default/signup/title.txt") == "Welcome\n"
+    },
+  )
+}
+
+test "a winner can leave out what it has or hides through a base" with scenarios {
+  files: List<(Str, Str)> = [
+    ("long/signup/title.txt", "Join millions\n"),
+    ("green/signup/button.txt", "Go green\n"),
+  ]
+
+  with_signup(files, () => {
+    write_register(
+      [leaving_out("signup/title.txt signup/legal.txt", finished("color", "green long"))],
+      `"long": {"hides": ["signup/legal.txt"]}, "green": {"base": "long"}`,
+    )
+    expect lines_of("apply p") == [
+      "Safe promotions",
+      "  color, won by green",
+      "    replace   signup/button.txt",
+      "    leave out signup/legal.txt",
+      "    leave out signup/title.txt",
+      "",
+      "Variants",
+      "  retire green",
+      "  retire long",
+      "",
+      "Done: 1 winner promoted, 0 held back, 2 variants retired.",
+    ]
+  })
+}
