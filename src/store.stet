@@ -4,6 +4,7 @@ import sha256
 import ./product { Digest, Files, Product }
 import ./register { Register, default_name }
 import ./scopes { check_scopes, has_sound_scopes }
+import ./winners { leaves_out_own_paths }
 
 pub const register_name = "experiments.json"
 pub const variants_name = "variants"
@@ -20,10 +21,12 @@ pub type Session {
   pub readonly register: Register,
   pub readonly product: Product,
 }
-  claim @register.is_valid() and has_sound_scopes(@product)
+  claim @register.is_valid() and has_sound_scopes(@product) and leaves_out_own_paths(@product)
 
 pub fn read_snapshot(path: Path) -> Snapshot {
-  claim if succeeds { has_sound_scopes(result.product) }
+  claim if succeeds {
+    has_sound_scopes(result.product) and leaves_out_own_paths(result.product)
+  }
 
   folder = io.Folder.open_to_read(path)
   _lock = folder.lock(shared: true)
@@ -102,6 +105,7 @@ fn load(folder: io.Folder) -> Snapshot {
     result.register.is_valid()
       and result.product.is_read_from(result.register)
       and has_sound_scopes(result.product)
+      and leaves_out_own_paths(result.product)
   }
 
   declared = register.parse(folder.read(register_name))

@@ -61,6 +61,16 @@ pub spec fn is_winner_of(product: Product, winner: Winner) -> Bool {
     }
 }
 
+// Whether each entry in a `leave_out` keeps one of its winner's files or hidden paths from being
+// promoted.
+pub spec fn leaves_out_own_paths(product: Product) -> Bool {
+  every experiment in product.experiments {
+    if experiment.stage is :finished(group, left_out) {
+      every path in left_out { override_at(product.variants, group, path) is not none }
+    }
+  }
+}
+
 pub fn find_winners(product: Product) -> List<Winner> {
   claim every winner in result { is_winner_of(product, winner) }
   claim result.all_distinct(winner => winner.experiment)
