@@ -33,6 +33,8 @@
   empty. Commands keep a scope's order and repeats. `"scope": null` is the same as no scope.
 - A refused scope's message is about the first experiment at fault. It names the first invalid path,
   or else the paths left out and the entries with nothing there, cut short as in a reason.
+- A refused `leave_out` is reported after any refused scope, and for the first experiment at fault.
+  A win by `default` has no paths, so it can't leave any out.
 - `show --experiment` lists every file that the group sees if that experiment has no scope.
 - Under "Running groups afterward", a scope's entries appear once each, sorted and cut short as in a
   reason. One that lies below another is still named.

@@ -73,9 +73,12 @@ A variant that only hides files needs no folder. But then variants/ can't have a
 register doesn't name, since that may be the variant's own, misspelled.
 
 The commands rewrite the register. `choose` adds the path to the `leave_out` of the winners that
-lost it, and removing it there undoes the choice. `apply` drops retired variants, and marks an
-experiment `promoted` once its winner is in. The experiment is dropped with its last variant. An
-interrupted `apply` may leave `clearing`, `promoting` or `writing` there, for the next to finish.
+lost it, and removing it there undoes the choice. Every command refuses an entry that isn't a path
+which that winner has or hides, itself or through a base, so list a folder's files one by one.
+
+`apply` drops retired variants, and marks an experiment `promoted` once its winner is in. The
+experiment is dropped with its last variant. An interrupted `apply` may leave `clearing`,
+`promoting` or `writing` in the register, for the next to finish.
 
 A test that's running may have or hide a path that's promoted. `apply` then notes on it which
 experiment that was, as in `"overtaken": {"title.txt": "headline"}`. If its winner wants something

@@ -4,7 +4,7 @@ import sha256
 import ./product { Digest, Files, Product }
 import ./register { Register, default_name }
 import ./scopes { check_scopes, has_sound_scopes }
-import ./winners { leaves_out_own_paths }
+import ./winners { check_left_out, leaves_out_own_paths }
 
 pub const register_name = "experiments.json"
 pub const variants_name = "variants"
@@ -120,6 +120,7 @@ fn load(folder: io.Folder) -> Snapshot {
 
   product = Product(declared, read_files(folder, default_name), folders)
   check_scopes(product)
+  check_left_out(product)
   Snapshot { register: declared, product }
 }
 

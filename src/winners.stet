@@ -1,6 +1,7 @@
 // The winners of finished experiments, and the running groups that each would disturb.
 import ./asset_paths { folders_above }
 import ./product { Entries, Entry, Experiment, Group, Product }
+import ./register
 import ./scopes { Scope, is_in_scope }
 import ./terms { default_before, has_folder, in_scope, override_at, shows_through }
 
@@ -67,6 +68,22 @@ pub spec fn leaves_out_own_paths(product: Product) -> Bool {
   every experiment in product.experiments {
     if experiment.stage is :finished(group, left_out) {
       every path in left_out { override_at(product.variants, group, path) is not none }
+    }
+  }
+}
+
+pub fn check_left_out(product: Product) {
+  claim succeeds == leaves_out_own_paths(product)
+
+  for experiment in product.experiments {
+    :finished(group, left_out) = experiment.stage else continue
+    for path in left_out {
+      if product.override(group, path) is none {
+        fail register.Invalid {
+          message: "experiment \"{experiment.name}\" leaves out \"{path}\", "
+            + "which isn't a path that its winner has or hides",
+        }
+      }
     }
   }
 }
