@@ -1375,3 +1375,56 @@ test "a winner can leave out what it has or hides through a base" with scenarios
     ]
   })
 }
+
+const faq_files: List<(Str, Str)> = [
+  ("default/faq/1.txt", "Why join?\n"),
+  ("default/faq/2.txt", "Is it free?\n"),
+  ("default/banner.txt", "Sale\n"),
+  ("variants/merged/faq", "Why join? Is it free?\n"),
+  ("variants/more/faq/1.txt", "Why join?\n"),
+  ("variants/more/faq/2.txt", "Is it free?\n"),
+  ("variants/more/faq/3.txt", "Can I leave?\n"),
+]
+
+const faq_variants = `"merged": {"hides": ["faq/1.txt", "faq/2.txt", "banner.txt"]}, "more": {}`
+
+test "choosing a folder over a file that merged it keeps the folder's files" with scenarios {
+  with_files(faq_files, () => {
+    write_register([won_by("single", "merged"), won_by("extra", "more")], faq_variants)
+    expect lines_of("choose p faq extra") == ["Recorded: the winner of extra has its way at faq."]
+    expect lines_of("apply p") == [
+      "Safe promotions",
+      "  single, won by merged",
+      "    remove    banner.txt",
+      "    leave out faq",
+      "    leave out faq/1.txt",
+      "    leave out faq/2.txt",
+      "  extra, won by more",
+      "    no change faq/1.txt",
+      "    no change faq/2.txt",
+      "    add       faq/3.txt",
+      "",
+      "Variants",
+      "  retire merged",
+      "  retire more",
+      "",
+      "Done: 2 winners promoted, 0 held back, 2 variants retired.",
+    ]
+    expect lines_of("show p default").map(line => Text(line.words().list()[1]))
+      == ["faq/1.txt", "faq/2.txt", "faq/3.txt"]
+  })
+}
+
+test "so does choosing the defaults, if they have the folder" with scenarios {
+  with_files(faq_files, () => {
+    write_register([overtaken_by("split", "faq", won_by("single", "merged"))], faq_variants)
+    _ = lines_of("choose p faq default")
+    expect previewed("Safe promotions") == [
+      "single, won by merged",
+      "  remove    banner.txt",
+      "  leave out faq",
+      "  leave out faq/1.txt",
+      "  leave out faq/2.txt",
+    ]
+  })
+}
