@@ -4,9 +4,9 @@ import codec
 import io
 import random
 import sha256
-import server/scenarios { main_host, run_command, write_file }
+import server/scenarios { main_host, read_file, run_command, write_file }
 import ./main
-import ./model { Layer, ModelTest, World, paths, random_world }
+import ./model { Layer, ModelTest, ModelVariant, World, paths, random_world }
 import ./register { Register }
 
 type Step = apply | choose | keep_default | undo_choice | start_test | finish_test
@@ -55,6 +55,12 @@ fn expect_disk_holds(world: World) {
 }
 
 fn write_register(world: World) { write_file("p/experiments.json", world.register_text()) }
+
+fn write_product(world: World) {
+  main_host().run_function(() => io.remove_tree("p"))
+  for path, contents in world.files() { write_file(path, contents) }
+  write_register(world)
+}
 
 fn apply(edit world: World, edit reached: Reached) {
   after = world.cleaned()
@@ -223,10 +229,7 @@ test "a history of choices, cleanups and new tests goes as the model says" with 
         each_test.overtaken[paths[rng.below(paths.size)]] = "gone{rng.below(2)}"
       }
 
-      main_host().run_function(() => io.remove_tree("p"))
-      for path, contents in world.files() { write_file(path, contents) }
-      write_register(world)
-
+      write_product(world)
       for at in 0..24 {
         match steps[rng.below(steps.size)] {
           :apply => apply(edit world, edit reached)
@@ -245,5 +248,53 @@ test "a history of choices, cleanups and new tests goes as the model says" with 
     expect reached.promotions_after_a_choice >= 50 and reached.late_retirements >= 10
     expect reached.choices_against_a_promotion >= 30 and reached.kept_defaults >= 30
     expect reached.stale_copies >= 10
+  })
+}
+
+fn files_in_d(layer: Layer) -> List<Text> {
+  layer.keys().filter(path => path.starts_with("d/") and layer[path] != "")
+}
+
+// Returns a product with the folder d, and one or two winners that merge its files into one.
+fn merging_world(edit rng: random.Rng) -> World {
+  var world = random_world(edit rng)
+  while files_in_d(world.defaults).is_empty() { world = random_world(edit rng) }
+  world.tests.retain((_, each_test) => not each_test.is_running())
+  for at in 0..=rng.below(2) {
+    name = "merged{at}"
+    base = world.random_groups(edit rng)[0]
+    var layer = Map.of(files_in_d(world.sees(base)), path => (path, Text("")))
+    layer["d"] = "merged"
+    world.variants[name] = ModelVariant { base, layer }
+    world.tests[name] = ModelTest { groups: [name], winner: name }
+    if rng.below(2) == 0 { world.tests[name].overtaken["d"] = "split" }
+  }
+
+  world
+}
+
+test "once a folder is chosen, it loses no file for the sake of the file that lost" with scenarios {
+  set_time_limit(120s)
+  scenarios.run(main.main, autostart: false, () => {
+    var rng = random.new(14), promoted_mergers = 0
+    for _ in 0..300 {
+      world = merging_world(edit rng)
+      others = world.tests.keys().filter(name => (world.wishes(name).get("d") else "") == "")
+      var sides = others.filter(name => not files_in_d(world.wishes(name)).is_empty())
+      if world.tests.any((_, each_test) => each_test.overtaken.has("d")) { sides.push("default") }
+      chosen = rng.choice(sides) else continue
+
+      write_product(world)
+      _ = output_of("choose p d {chosen}")
+      _ = output_of("apply p")
+      for path in files_in_d(world.defaults) {
+        expect read_file("p/default/{path}") is not none
+          or others.any(name => world.wishes(name).get(path) == "")
+      }
+
+      if read_file("p/variants/merged0/d") is none { promoted_mergers += 1 }
+    }
+
+    expect promoted_mergers >= 50
   })
 }
