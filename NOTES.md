@@ -58,10 +58,11 @@
   paths. The experiments that it names needn't exist.
 - Under a path, the report has one `default` line for each name that the clashing winners have there
   in `overtaken`, in sorted order.
-- Choosing `default` is refused where the report has no `default` line. It takes just that path, and
-  none below it. If a finished experiment is named `default`, the name means that experiment.
+- Choosing `default` is refused where the report has no `default` line. If a finished experiment
+  is named `default`, the name means that experiment.
 - Choosing `default` takes the path from every finished experiment's winner that would change it,
-  even one that's free to go ahead.
+  even one that's free to go ahead. It takes nothing below that path, unless the defaults have a
+  folder there. That's then choosing a folder.
 - A winner that hides a path doesn't clash with one that adds a file below it. If both are ready
   they're promoted together, and the file goes in. If the file is promoted first, the other winner
   is held back for hiding a folder.
@@ -69,7 +70,8 @@
   and a folder of one name in the defaults waits until its variant hides one of them, or an earlier
   `apply` has removed it.
 - A choice only takes the disputed path from the winners that disagree there, along with their files
-  below it if it's to be a file. It takes no copy. The rest of each is promoted.
+  below it if it's to be a file. If it's to be a folder, each that wanted a file there also loses
+  the paths that it hides below. A choice takes no copy, and the rest of each winner is promoted.
 - Hiding a folder doesn't change what a group sees. A winner waits if it hides a path, doesn't leave
   that out, and still sees a file below it from the defaults or from a base of the hiding variant,
   even one that it leaves out. Hiding a path with nothing at or below it is "no change".

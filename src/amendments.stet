@@ -2,7 +2,7 @@
 part proofs/amendments
 
 import ./asset_paths { folders_above }
-import ./clashes { concessions, gives_up }
+import ./clashes { concessions, concessions_to_default, gives_up, gives_up_to_default }
 import ./hidden_folders { find_hidden_folders }
 import ./plan { Plan, Verdict, are_verdicts_on }
 import ./product { Entries, Group, Product }
@@ -111,14 +111,14 @@ pub fn after_keeping_default(
       now.status is :finished or now.has_no_winner_marks()
     }
 
-    if not winner.would_change(product, path) { continue }
-    register.experiments[product.experiments[winner.experiment].name].leave_out.push(path)
+    edit experiment = register.experiments[product.experiments[winner.experiment].name]
+    experiment.leave_out.append(concessions_to_default(product, winner, path))
   }
 
   register
 }
 
-// Whether the only change is that the winners that differ from the defaults leave the path out.
+// Whether the only change is that the winners leave out what they give up.
 spec fn keeps_default(
   before: Register,
   after: Register,
@@ -133,17 +133,21 @@ spec fn keeps_default(
         and now == Experiment { ..was, leave_out: now.leave_out }
         and every own: Text {
           now.leave_out.has(own)
-            == (was.leave_out.has(own)
-              or (own == path and differs_from_default(product, winners, name, path)))
+            == (was.leave_out.has(own) or is_lost_to_default(product, winners, path, name, own))
         }
     }
 }
 
-spec fn differs_from_default(product: Product, winners: [Winner], name: Str, path: Str) -> Bool {
+spec fn is_lost_to_default(
+  product: Product,
+  winners: [Winner],
+  path: Str,
+  name: Str,
+  own: Str,
+) -> Bool {
   any winner in winners {
     product.experiments.get(winner.experiment)?.name == name
-      and winner.wishes.get(path) is some(wish)
-      and wish != default_before(product.defaults, path)
+      and gives_up_to_default(product, winner, path, own)
   }
 }
 

@@ -206,11 +206,21 @@ pub fn World.has_clash(self, name: Str, path: Str) -> Bool {
   not @rivals(name, path).is_empty() or @undone(name, path) is not none
 }
 
-// The rivals give up the path, and their files below it if it's to be a file.
+// If this test's winner wants a file at the path, the paths below it that it hides.
+fn World.hidden_under_file(self, name: Str, path: Str) -> List<Text> {
+  wishes = @wishes(name)
+  if (wishes.get(path) else "") == "" { return [] }
+  wishes.keys().filter(own => own.starts_with("{path}/") and wishes[own] == "")
+}
+
+// The rivals give up the path, and their files below it if it's to be a file. If it's to be a
+// folder, those that wanted a file give up what they hide below it.
 pub fn World.choose(edit self, name: Str, path: Str) {
   is_file = (@wishes(name).get(path) else "") != ""
+  is_folder = not is_file and part_at(@wishes(name), path).any((own, _) => own != path)
   for rival in @rivals(name, path) {
-    lost = part_at(@wishes(rival), path).keys().filter(own => own == path or is_file)
+    var lost = part_at(@wishes(rival), path).keys().filter(own => own == path or is_file)
+    if is_folder { lost.append(@hidden_under_file(rival, path)) }
     @tests[rival].leave_out.append(lost)
   }
 
@@ -218,8 +228,11 @@ pub fn World.choose(edit self, name: Str, path: Str) {
 }
 
 pub fn World.keep_default(edit self, path: Str) {
+  is_folder = @defaults.any((own, _) => own.starts_with("{path}/"))
   for name in @tests.keys() {
-    if @would_change(name, path) { @tests[name].leave_out.push(path) }
+    if not @would_change(name, path) { continue }
+    hidden = if is_folder { @hidden_under_file(name, path) } else { [] }
+    @tests[name].leave_out.append([Text(path)] + hidden)
   }
 }
 
