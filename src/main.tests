@@ -1,6 +1,7 @@
 // These tests run the real main on a simulated machine, where the product's folder is p.
+import file_details
 import json
-import server/scenarios { CommandResult, read_file, run_command, write_file }
+import server/scenarios { CommandResult, main_host, read_file, run_command, write_file }
 
 const assets: List<(Text, Text)> = [
   ("default/title.txt", "Join us"),
@@ -1426,5 +1427,53 @@ test "so does choosing the defaults, if they have the folder" with scenarios {
       "  leave out faq/1.txt",
       "  leave out faq/2.txt",
     ]
+  })
+}
+
+// Gives a file to the web server's group, and runs the commands as its owner, who isn't in that.
+fn share_with_server(path: Path, mode: Int) {
+  main_host().run_function(() => {
+    file_details.chown(path, 1000, 33)
+    file_details.chmod(path, mode)
+  })
+
+  main_host().edit_disk(disk => {
+    disk.user = 1000
+    disk.group = 1000
+  })
+}
+
+fn permissions_refusal(path: Str) -> CommandResult {
+  refusal("{path} (its permissions can't be kept): permission denied")
+}
+
+test "apply stops if a replaced default can't keep its permissions" with scenarios {
+  with_product([finished("copy", "bold")], () => {
+    share_with_server("p/default/title.txt", each(0o640, 0o664))
+    before = main_host().edit_disk(disk => copy disk.files)
+    expect run_command("apply p") == permissions_refusal("p/default/title.txt")
+    expect main_host().edit_disk(disk => copy disk.files) == before
+  })
+}
+
+test "a command stops if the register can't keep its permissions" with scenarios {
+  with_product([], () => {
+    // The only winner that can go ahead has no file to write, so nothing is saved before it does.
+    write_register(
+      [finished("a", "short"), finished("b", "long"), finished("c", "bare")],
+      variants + `, "bare": {"hides": ["legal.txt"]}`,
+    )
+    share_with_server("p/experiments.json", 0o664)
+    before = main_host().edit_disk(disk => copy disk.files)
+    expect run_command(each("apply p", "choose p title.txt a"))
+      == permissions_refusal("p/experiments.json")
+    expect main_host().edit_disk(disk => copy disk.files) == before
+  })
+}
+
+test "a file that anyone may read needn't keep its group" with scenarios {
+  with_product([finished("copy", "bold")], () => {
+    share_with_server(each("p/default/title.txt", "p/experiments.json"), 0o644)
+    expect lines_of("apply p").last() == "Done: 1 winner promoted, 0 held back, 1 variant retired."
   })
 }
