@@ -90,6 +90,86 @@ test "every file and folder that's in the defaults before and after keeps its pe
   expect refilled_folders >= 10
 }
 
+// The cleanup is run by `me`, who is only in the group `mine`.
+const me = 1000
+const colleague = 1001
+const mine = 1000
+const server = 33
+
+data Access { user: Int, group: Int, mode: Int }
+
+// The rights of someone who doesn't own the file, and is in just this group.
+fn Access.rights(self, group: Int) -> Int {
+  (if group == @group { @mode >> 3 } else { @mode }) & 7
+}
+
+// Whether a file that's mine and in my group has to shut someone out. A colleague is taken to be in
+// the file's group, and needs no more than to read what anyone may.
+fn Access.is_beyond_me(self) -> Bool {
+  @rights(server) != @rights(0)
+    or (@user == colleague and @rights(0) < 4 and @rights(@group) < @mode >> 6)
+}
+
+fn in_product(name: Str) -> Path {
+  top: Path = "p"
+  top.inside(name) else panic("a product's file is inside its folder")
+}
+
+fn access_to(name: Str) -> Access? {
+  found = try file_details.metadata(in_product(name), false)
+  if found.kind is :folder { return none }
+  Access { user: found.user, group: found.group, mode: found.mode }
+}
+
+test "whoever runs a cleanup, it changes nobody's access to a file, or changes nothing" {
+  set_time_limit(120s)
+  modes = [0o600, 0o604, 0o640, 0o644, 0o660, 0o664, 0o755]
+  var rng = random.new(15), refusals = 0, regrouped = 0
+  for _ in 0..600 {
+    world = random_world(edit rng)
+    after = world.cleaned()
+    var replaced = world.defaults.keys()
+      .filter(path => (after.defaults.get(path) else world.defaults[path]) != world.defaults[path])
+      .map(path => "default/{path}")
+    if after != world { replaced.push("experiments.json") }
+
+    with Fs, Disk, FileInfo, FileControl = world.disk() {
+      var before = Map<Text, Access>()
+      for name in world.defaults.keys().map(path => "default/{path}") + ["experiments.json"] {
+        access = Access {
+          user: if rng.below(4) == 0 { colleague } else { me },
+          group: if rng.below(2) == 0 { server } else { mine },
+          mode: modes[rng.below(modes.size)],
+        }
+
+        file_details.chown(in_product(name), access.user, access.group)
+        file_details.chmod(in_product(name), access.mode)
+        before[name] = access
+      }
+
+      Fs.user = me
+      Fs.group = mine
+      files = copy Fs.files
+      at_risk = replaced.filter(name => before[name].is_beyond_me())
+      clean_up() catch io.Error(failure) {
+        expect at_risk.any(name => failure.path.starts_with("p/{name} ")) and Fs.files == files
+        refusals += 1
+        continue
+      }
+
+      for name, was in before {
+        now = access_to(name) else continue
+        expect [0, mine, server].all(group => now.rights(group) == was.rights(group))
+        if now.group != was.group { regrouped += 1 }
+      }
+
+      expect at_risk.is_empty()
+    }
+  }
+
+  expect refusals >= 100 and regrouped >= 50
+}
+
 test "any clash can be settled, and no choice disturbs a running group" {
   set_time_limit(120s)
   var rng = random.new(2)
