@@ -90,6 +90,10 @@
 - A replaced default keeps its permissions, and so does every folder that stays. A new one gets the
   usual ones, and doesn't take a setgid folder's group. A folder above a promoted path is removed if
   it's left empty, even if it was empty before.
+- A command that can't keep the permissions of a default that it replaces, or of the register, stops
+  before it changes anything. The group may change only if there's no ACL and it has the same rights
+  as everyone else, as in modes 644 and 600. A colleague's file becomes the user's, unless it's
+  closed to others and its group has fewer rights than its owner, as in mode 640. That stops too.
 - Retired variants are deleted, and not moved aside.
 - `apply` makes a fresh plan, and prints it. The defaults change a file at a time, so people who are
   in no experiment may see part of a winner until it ends, or until an interrupted one is run again.

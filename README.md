@@ -44,6 +44,9 @@ The exit code is 0 on success, even if winners are held back. It's 1 if the prod
 is refused or a file can't be read or written, 2 for a wrong command line, and 3 if the work was
 done but its report couldn't be printed.
 
+A replaced default keeps its permissions, and so does the register. If one can't, as when it has
+mode 640 and a group that you aren't in, the command names it, changes nothing and exits with 1.
+
 ## A product's folder
 
     default/            the default assets
@@ -144,6 +147,8 @@ through a base, and each entry needs such a path or a default file at or below i
   or name another winner. Remove it there to have the file promoted.
 - **Edits during `apply`.** It only notices an edit to the register, or to a winner's file that it
   has yet to copy. A file that's added to a winner meanwhile is deleted with it, without a word.
+- **A colleague's file.** Unless you're root, a file that you replace becomes yours. With a mode
+  such as 660, its old owner then has to be in its group to read it, which isn't checked.
 - **A setgid folder.** A new default doesn't take its folder's group, since it's made beside the
   register. If a server reads the assets through that group, set the group after `apply`.
 - **Older promotions.** One that was made before `overtaken` existed isn't noted anywhere. To guard

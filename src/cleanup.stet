@@ -28,6 +28,7 @@ pub fn carry_out(edit session: Session, plan: Plan) {
 
   claim never uses files except [
     files.read,
+    Session.require_permissions_kept,
     Session.stage_copy,
     io.Folder.sync_all,
     Session.save_marks,
@@ -37,6 +38,11 @@ pub fn carry_out(edit session: Session, plan: Plan) {
   ]
 
   amended = amendments.after_promotions(session.register, session.product, plan)
+
+  // The register may not be saved until the defaults have changed, which is too late to stop.
+  if amended != session.register or not amended.clearing.is_empty() {
+    session.require_permissions_kept(store.register_name)
+  }
 
   // Everything is copied first, so that a full disk or an edit meanwhile leaves the product alone.
   copies = stage_copies(session, plan)

@@ -1444,7 +1444,7 @@ fn share_with_server(path: Path, mode: Int) {
 }
 
 fn permissions_refusal(path: Str) -> CommandResult {
-  refusal("{path} (its permissions can't be kept): permission denied")
+  refusal("{path} (its permissions can't be kept): access is denied")
 }
 
 test "apply stops if a replaced default can't keep its permissions" with scenarios {

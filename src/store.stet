@@ -1,4 +1,5 @@
 // The product's folder on disk: reading all of it, and changing one file at a time.
+import file_details
 import io
 import sha256
 import ./product { Digest, Files, Product }
@@ -78,6 +79,7 @@ fn Session.replace_register(edit self, take amended: Register) {
   proved require amended.is_valid()
 
   if amended == @register { return }
+  @require_permissions_kept(register_name)
   staged = "{staging_name}/{register_name}"
   @folder.stage(register_name, amended.text(), at: staged)
   @require_same_register()
@@ -85,9 +87,38 @@ fn Session.replace_register(edit self, take amended: Register) {
   @register = amended
 }
 
+// Fails if this user can't replace the file without taking someone's access away. `io` would narrow
+// the new file's permissions, and only warn.
+pub fn Session.require_permissions_kept(self, path: Str) {
+  original = @folder.open(path)
+  was = file_details.metadata_of(original)
+
+  // This run made that folder, so it has the owner and the group that a new file gets.
+  usual = file_details.metadata_of(@folder.subfolder(staging_name))
+  if (was.user, was.group) == (usual.user, usual.group) { return }
+
+  trial_name = "{staging_name}/trial"
+  trial = @folder.create_new(trial_name, none)
+  keeps_group = file_details.copy_permissions(original, trial)
+  keeps_owner = file_details.metadata_of(trial).user == was.user
+  @folder.remove(trial_name, durable: false)
+  if not keeps_group or (not keeps_owner and needs_its_owner(was.mode)) {
+    fail io.Error {
+      path: "{@folder.name_of(path)} (its permissions can't be kept)",
+      reason: :denied,
+    }
+  }
+}
+
+// Whether the file is private, and its owner would lose a right even as one of its group.
+fn needs_its_owner(mode: Int) -> Bool {
+  (mode & 0o004) == 0 and ((mode >> 6) & ~(mode >> 3) & 0o7) != 0
+}
+
 // Copies a file that has to have this digest, and returns the path of the copy, which isn't synced.
 // It gets the permissions of the file that it will be `replacing`.
 pub fn Session.stage_copy(self, from: Str, digest: Digest, name: Str, replacing: Str?) -> Text {
+  if replacing is some(target) { @require_permissions_kept(target) }
   staged = "{staging_name}/{name}"
   file = @folder.create_new(staged, replacing)
   var hash = sha256.Sha256.new()
