@@ -1477,3 +1477,134 @@ test "a file that anyone may read needn't keep its group" with scenarios {
     expect lines_of("apply p").last() == "Done: 1 winner promoted, 0 held back, 1 variant retired."
   })
 }
+
+// Registers a variant as a person would, and leaves the rest as the commands wrote it.
+fn add_variant(name: Str, base: Text? = none, hides: List<Text> = []) {
+  var declared = saved_register()
+  declared.variants[name] = register.Variant { base, hides }
+  write_file("p/experiments.json", declared.text())
+}
+
+// Adds a test that this variant has won.
+fn add_win(name: Str, winner: Str) {
+  var declared = saved_register()
+  declared.experiments[name] = register.Experiment { status: :finished, groups: [winner], winner }
+  write_file("p/experiments.json", declared.text())
+}
+
+// Promotes another title, which is 5f0aa2c493d9.
+fn promote_tagline() {
+  write_file("p/variants/long/signup/title.txt", "Join millions\n")
+  add_variant("long")
+  add_win("tagline", "long")
+  _ = lines_of("apply p")
+}
+
+// `draft` copied the page and was in no experiment, while `headline` replaced the title.
+fn with_old_draft(scene: fn()) {
+  with_signup([], () => {
+    copy_and_edit("short", "title.txt", "Join us\n")
+    copy_and_edit("draft", "button.txt", "Start\n")
+    write_register([won_by("headline", "short")], `"short": {}, "draft": {}`)
+    _ = lines_of("apply p")
+    scene()
+  })
+}
+
+fn old_title_clash(winner: Str) -> List<Text> {
+  [
+    "signup/title.txt",
+    "  {winner}, has the file 0e90e1aa3648",
+    "  default, from headline, has the file c45a07cddcc7",
+    choice_hint,
+  ]
+}
+
+test "a draft's old copy waits for a choice, which settles it either way" with scenarios {
+  (chosen, title) = each(("button", "Welcome\n"), ("default", "Join us\n"))
+  with_old_draft(() => {
+    add_win("button", "draft")
+    expect lines_of("apply p").last()
+      == "Done: 0 winners promoted, 1 held back, 0 variants retired."
+    expect previewed("Clashing winners") == old_title_clash("button, won by draft")
+    expect previewed("Held back")
+      == ["button, won by draft", "  waits for a choice at signup/title.txt"]
+
+    _ = lines_of("choose p signup/title.txt {chosen}")
+    expect lines_of("apply p").last() == "Done: 1 winner promoted, 0 held back, 1 variant retired."
+    expect read_file("p/default/signup/title.txt") == title
+    expect read_file("p/default/signup/button.txt") == "Start\n"
+  })
+}
+
+test "a follow-up test that's built on a waiting winner waits at its old copy" with scenarios {
+  with_button_test([won_by("button", "start")], `, "start": {}`, () => {
+    copy_and_edit("start", "button.txt", "Start\n")
+    _ = lines_of("apply p")
+    write_file("p/variants/next/signup/legal.txt", "New terms\n")
+    add_variant("next", base: "start")
+    add_win("terms", "next")
+    finish("color", "default")
+    _ = lines_of("apply p")
+    expect read_file("p/default/signup/title.txt") == "Join us\n"
+    expect previewed("Clashing winners") == old_title_clash("terms, won by next")
+  })
+}
+
+test "an old copy of a removed default waits too" with scenarios {
+  with_old_draft(() => {
+    add_variant("bare", hides: ["signup/legal.txt"])
+    add_win("tidy", "bare")
+    _ = lines_of("apply p")
+    add_win("button", "draft")
+    expect previewed("Clashing winners")[..3] == [
+      "signup/legal.txt",
+      "  button, won by draft, has the file 41d8aef4fd2f",
+      "  default, from tidy, hides it",
+    ]
+  })
+}
+
+test "an old copy's clash names the latest promotion there" with scenarios {
+  with_old_draft(() => {
+    promote_tagline()
+    add_win("button", "draft")
+    expect previewed("Clashing winners")[2] == "  default, from tagline, has the file 5f0aa2c493d9"
+  })
+}
+
+test "a test that ran meanwhile needs just one choice for its old copy" with scenarios {
+  with_signup([], () => {
+    copy_and_edit("short", "title.txt", "Join us\n")
+    copy_and_edit("start", "button.txt", "Start\n")
+    write_register(
+      [won_by("headline", "short"), running("button", "start")],
+      `"short": {}, "start": {}`,
+    )
+    _ = lines_of("apply p")
+    finish("button", "start")
+    expect previewed("Clashing winners") == old_title_clash("button, won by start")
+    _ = lines_of("choose p signup/title.txt button")
+    expect previewed("Held back").is_empty()
+  })
+}
+
+test "choosing one winner's old copy doesn't let another's through" with scenarios {
+  with_old_draft(() => {
+    add_win("button", "draft")
+    add_win("again", "draft")
+    _ = lines_of("choose p signup/title.txt button")
+    expect previewed("Clashing winners") == old_title_clash("again, won by draft")
+  })
+}
+
+test "a file isn't an old copy once it's edited, or if an heir has its own" with scenarios {
+  with_old_draft(() => {
+    write_file("p/variants/next/signup/legal.txt", "Terms\n")
+    write_file("p/variants/{each("draft", "next")}/signup/title.txt", "Start here\n")
+    add_variant("next", base: "draft")
+    add_win("button", "next")
+    _ = lines_of("apply p")
+    expect read_file("p/default/signup/title.txt") == "Start here\n"
+  })
+}
