@@ -1,10 +1,12 @@
 # Notes
 
 ## Open questions
-- **Should a running test's untouched copy be remembered?** If its default is changed while the test
-  runs, the file no longer has the default's bytes when the test is won. So it isn't a copy, and the
-  winner waits for a choice there, through `overtaken`. That's safe, but it's still a choice between
-  an edit and a file that nobody touched.
+- **Is choosing `default` over a file "choosing a folder", if the defaults have a folder there?** An
+  earlier ticket has it take just that path. But the winner would then still remove the folder's
+  files, and lose the file that merged them. So it counts as choosing a folder.
+- **Does a file keep its permissions if it changes owner?** Only root can keep a colleague as the
+  owner, and the program can't tell whether they're in the file's group. It assumes that they are,
+  so mode 660 goes ahead and mode 640 stops.
 
 ## Rules that must always hold
 1. Every group in a running experiment sees exactly the same files and bytes in that experiment's
@@ -24,6 +26,7 @@
     another winner's edit, even if its own winner is promoted later or an `apply` is cut short.
 11. If two winners edited different files of one copied folder, and nothing else is in their way,
     one `apply` puts both edits in the defaults.
+12. Unless a person chooses it, no `apply` brings back an old copy, even after one was cut short.
 
 ## Other rules
 - A running group sees every default file in its experiment's scope that it doesn't override or
@@ -44,6 +47,12 @@
   a path that the defaults don't have isn't a copy, so it can still clash.
 - Before `apply` replaces or removes a default, it adds the path to the `leave_out` of each winner
   that has a copy of it. If that winner is promoted by a later run, the report says "leave out".
+- A file is an old copy whenever it has the bytes that were noted, so undoing an edit makes it one
+  again. If the default has those bytes again too, it's a plain copy.
+- An old copy's clash names the latest experiment that was promoted at that path, counted as for
+  `overtaken`. That name is shown in place of the one in `overtaken`, if the winner has both.
+- Choosing an old copy only lets that experiment bring back those bytes. The choice lapses if
+  `apply` promotes something else there first. `restore` is refused unless it's finished.
 - Before `apply` changes the defaults, it lists the files that it will write for each winner under
   `writing`. Those are never copies, so after an interruption they still clash and are still noted
   in `overtaken`. The list goes when the winner is promoted, and is refused unless it's finished.
@@ -56,8 +65,8 @@
   the register is named.
 - `overtaken` is only allowed on running and finished experiments, and its keys have to be valid
   paths. The experiments that it names needn't exist.
-- Under a path, the report has one `default` line for each name that the clashing winners have there
-  in `overtaken`, in sorted order.
+- Under a path, the report has one `default` line for each promotion that the clashing winners would
+  undo there, in sorted order.
 - Choosing `default` is refused where the report has no `default` line. If a finished experiment
   is named `default`, the name means that experiment.
 - Choosing `default` takes the path from every finished experiment's winner that would change it,

@@ -104,6 +104,12 @@ So if two winners edited different files of one folder, one `apply` puts both ed
 When `apply` replaces or removes a default, it adds the path to the `leave_out` of each waiting
 winner that has a copy of it. Otherwise that winner would later bring the old file back.
 
+A variant's file is an *old copy* if it matched a default when `apply` replaced or removed that, and
+hasn't changed since. `apply` notes it in the variant's `old_copies`, even if that's a draft in no
+experiment. A winner that would bring one back, its own or a base's, waits for a choice, as it does
+where it's overtaken. Choosing `default` leaves the file out. Choosing the winner lets it in, and is
+recorded in that experiment's `restore`.
+
 ## Scopes
 
 A running test with a control group blocks changes to every page, unless it has a scope. That lists
@@ -140,9 +146,9 @@ through a base, and each entry needs such a path or a default file at or below i
 - **A new file above a scope's entry.** With the scope `faq/1.txt`, a winner's new file named `faq`
   is out of scope, so it's promoted. If that test's winner has faq/1.txt, it later waits for needing
   a file and a folder of one name, which `choose` can't settle. The scope `faq` prevents it.
-- **Copies of an older default.** A file is only a copy while it matches the default. If `apply`
-  changes that while the variant's test runs, its winner waits for a choice there. If the default is
-  changed by hand, or before the test starts, the old file counts as an edit and can be promoted.
+- **Old files that `apply` didn't see.** If a default is changed by hand, or a variant is only
+  registered after `apply` changed it, the old file counts as an edit and can be promoted. So
+  register a draft as soon as you copy it.
 - **Editing a copy that's left out.** The path stays in `leave_out` even if you then edit the file,
   or name another winner. Remove it there to have the file promoted.
 - **Edits during `apply`.** It only notices an edit to the register, or to a winner's file that it

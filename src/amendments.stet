@@ -4,6 +4,7 @@ part proofs/amendments
 import ./asset_paths { folders_above }
 import ./clashes { concessions, concessions_to_default, gives_up, gives_up_to_default }
 import ./hidden_folders { find_hidden_folders }
+import ./old_copies { note_old_copies }
 import ./plan { Plan, Verdict, are_verdicts_on }
 import ./product { Entries, Group, Product }
 import ./register { Experiment, Register, default_name, is_asset_path }
@@ -31,6 +32,9 @@ pub fn after_choice(
     edit experiment = register.experiments[product.experiments[other.experiment].name]
     if other.experiment == chosen.experiment {
       experiment.overtaken.retain((own, _) => own != path)
+      if product.old_copy(chosen.group, path) is some(note) {
+        experiment.restore[path] = note.sha256
+      }
     } else {
       experiment.leave_out.append(concessions(chosen, other, path))
     }
@@ -184,6 +188,7 @@ pub fn before_promotions(take register: Register, product: Product, plan: Plan) 
 
   proof marks_are_valid(before, register, product, plan)
   leave_out_stale_copies(edit register, product, plan)
+  note_old_copies(edit register, product, plan)
   register
 }
 
@@ -327,6 +332,7 @@ pub fn after_promotions(take register: Register, product: Product, plan: Plan) -
     and keeps_groups(before, register)
   mark_overtaken(edit register, product, plan)
   leave_out_stale_copies(edit register, product, plan)
+  note_old_copies(edit register, product, plan)
   register
 }
 
@@ -421,6 +427,7 @@ fn mark_promoted(edit register: Register, product: Product, plan: Plan) {
       status: :promoted,
       groups: experiment.groups,
       scope: none,
+      restore: Map(),
       writing: [],
     }
   }

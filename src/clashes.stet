@@ -2,7 +2,9 @@
 // want a file and a folder of the same name, which a group can see but no one folder can hold.
 import ./asset_paths { is_below }
 import ./product { Entries, Entry, Product }
-import ./terms { conflict_at, default_before, has_file, has_folder, lies_below, misfit_at }
+import ./terms {
+  conflict_at, default_before, has_file, has_folder, lies_below, misfit_at, old_copy_at,
+}
 import ./winners { Winner }
 
 // What a winner wants at one path.
@@ -151,10 +153,18 @@ fn is_opposed(sides: Sides, winner: Winner, path: Str) -> Bool {
   })
 }
 
-// Whether the winner would change the defaults at a path that was promoted while its test ran.
+// Whether the winner's file at this path is an old copy that nobody has chosen to bring back.
+pub spec fn is_unchosen_old_copy(product: Product, winner: Winner, path: Str) -> Bool {
+  old_copy_at(product.variants, winner.group, path) is some(note)
+    and product.experiments.get(winner.experiment) is some(experiment)
+    and experiment.restore.get(path) != note.sha256
+}
+
+// Whether the winner would change the defaults at a path that was promoted while its test ran, or
+// back to an old copy.
 pub spec fn reverses_at(product: Product, winner: Winner, path: Str) -> Bool {
   product.experiments.get(winner.experiment) is some(experiment)
-    and experiment.overtaken.has(path)
+    and (experiment.overtaken.has(path) or is_unchosen_old_copy(product, winner, path))
     and winner.wishes.get(path) is some(wish)
     and wish != default_before(product.defaults, path)
 }
@@ -163,8 +173,20 @@ pub spec fn reverses_at(product: Product, winner: Winner, path: Str) -> Bool {
 pub fn find_reversals(product: Product, winner: Winner) -> List<Text> {
   claim every path: Text { result.has(path) == reverses_at(product, winner, path) }
 
-  overtaken = product.experiments[winner.experiment].overtaken
-  overtaken.keys().filter(path => winner.would_change(product, path))
+  winner.wishes.keys().filter(path => {
+    earlier_promotion(product, winner, path) is not none and winner.would_change(product, path)
+  })
+}
+
+// Returns the experiment whose promotion at this path the winner may not undo without a choice.
+pub fn earlier_promotion(product: Product, winner: Winner, path: Str) -> Text? {
+  experiment = product.experiments[winner.experiment]
+  if product.old_copy(winner.group, path) is some(note)
+      and experiment.restore.get(path) != note.sha256 {
+    return note.replaced_by
+  }
+
+  experiment.overtaken.get(path)
 }
 
 // Whether the winner hides `own` to make room for its file at `path`.

@@ -122,7 +122,7 @@ fn Team.choose(edit self) {
 
 fn Team.apply(edit self) {
   before = defaults()
-  cuts: List<Int> = if @rng.below(3) == 0 { [@rng.below(24)] } else { [] }
+  cuts: List<Int> = if @rng.below(2) == 0 { [@rng.below(24)] } else { [] }
   main_host().edit_disk(disk => disk.failing_changes = cuts)
   exit_code = run_command("apply p").exit_code
   main_host().edit_disk(disk => disk.failing_changes = [])

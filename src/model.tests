@@ -1,6 +1,8 @@
 // A plain model of the rules, and small random products to try it on. It uses none of the program.
+import codec
 import json
 import random
+import sha256
 import system { FakeDisk }
 
 // With so few paths and contents, variants often overlap. d is a file in some and a folder in
@@ -10,7 +12,11 @@ pub const paths: List<Text> = ["a", "b", "d", "d/x", "d/e/y"]
 // A file's contents by its path, where "" hides it.
 pub type Layer = Map<Text, Text>
 
-pub data ModelVariant { base: Text, layer: Layer }
+// What a default held when a cleanup changed it, and the test that was last promoted there.
+pub data OldFile { contents: Text, replaced_by: Text }
+pub type OldFiles = Map<Text, OldFile>
+
+pub data ModelVariant { base: Text, layer: Layer, old_files: OldFiles = Map() }
 
 pub data ModelTest {
   groups: List<Text>,
@@ -18,6 +24,7 @@ pub data ModelTest {
   winner: Text? = none,
   leave_out: List<Text> = [],
   overtaken: Map<Text, Text> = Map(),
+  restore: Layer = Map(),
   is_promoted: Bool = false,
 }
 
@@ -197,9 +204,22 @@ fn World.would_change(self, name: Str, path: Str) -> Bool {
   @wishes(name).get(path) is some(wish) and wish != (@defaults.get(path) else "")
 }
 
+// The old copy that this test's winner has at this path, itself or through a base.
+pub fn World.old_copy(self, name: Str, path: Str) -> OldFile? {
+  owner = try @ancestry(try @tests[name].winner).last_where(own => @variants[own].layer.has(path))
+  old_file = try @variants[owner].old_files.get(path)
+  if old_file.contents == @variants[owner].layer[path] { old_file } else { none }
+}
+
 // The earlier promotion that this test's winner would undo at this path.
 pub fn World.undone(self, name: Str, path: Str) -> Text? {
-  if @would_change(name, path) { @tests[name].overtaken.get(path) } else { none }
+  if not @would_change(name, path) { return none }
+  if @old_copy(name, path) is some(old_file)
+      and @tests[name].restore.get(path) != old_file.contents {
+    return old_file.replaced_by
+  }
+
+  @tests[name].overtaken.get(path)
 }
 
 pub fn World.has_clash(self, name: Str, path: Str) -> Bool {
@@ -225,6 +245,7 @@ pub fn World.choose(edit self, name: Str, path: Str) {
   }
 
   _ = @tests[name].overtaken.swap_remove(path)
+  if @old_copy(name, path) is some(old_file) { @tests[name].restore[path] = old_file.contents }
 }
 
 pub fn World.keep_default(edit self, path: Str) {
@@ -274,13 +295,33 @@ pub fn World.only_waits_for(self, name: Str, running: Str) -> Bool {
   not @can_promote(name) and without.can_promote(name)
 }
 
+// Adds the files of this layer that matched a default which has now changed.
+fn World.note_old_files(
+  self,
+  edit old_files: OldFiles,
+  layer: Layer,
+  defaults_after: Layer,
+  promoters: Map<Text, Text>,
+) {
+  for path, replaced_by in promoters {
+    if @defaults.get(path) is some(contents)
+        and layer.get(path) == contents
+        and defaults_after.get(path) != contents {
+      old_files[path] = OldFile { contents, replaced_by }
+    } else if old_files.has(path) {
+      old_files[path].replaced_by = replaced_by
+    }
+  }
+}
+
 pub fn World.cleaned(self) -> World {
-  var after = copy self, needed = @running_groups()
+  var after = copy self, needed = @running_groups(), promoters = Map<Text, Text>()
   for name, finished in @tests {
     winner = finished.winner else continue
     if @can_promote(name) {
       after.defaults = seen_through(after.defaults, @wishes(name))
       after.tests[name] = ModelTest { groups: finished.groups, is_promoted: true }
+      for path, _ in @wishes(name) { promoters[path] = name }
       for other, running in @tests {
         for path, _ in @wishes(name) {
           if running.is_running() and running.groups.any(group => @layer(group).has(path)) {
@@ -293,9 +334,17 @@ pub fn World.cleaned(self) -> World {
     }
   }
 
+  for _, edit variant in after.variants {
+    @note_old_files(edit variant.old_files, variant.layer, after.defaults, promoters)
+  }
+
   // A winner that waits mustn't later bring back a default that it only had a copy of.
   for name, edit waiting in after.tests {
     if waiting.winner is none { continue }
+    waiting.restore.retain((path, contents) => {
+      after.defaults.get(path) == @defaults.get(path) or after.defaults.get(path) == contents
+    })
+
     waiting.leave_out.append(
       @copies(name).filter(path => after.defaults.get(path) != @defaults[path])
     )
@@ -341,7 +390,7 @@ pub fn World.register_text(self) -> Text {
   variants = @variants.map((name, variant) => {
     hides = json.encode(variant.layer.keys().filter(path => variant.layer[path] == ""))
     base = if variant.base == "default" { "null" } else { json.quote(variant.base) }
-    "\"{name}\": \{\"base\": {base}, \"hides\": {hides}}"
+    "\"{name}\": \{\"base\": {base}, \"hides\": {hides}, {old_copies_text(variant.old_files)}}"
   })
 
   tests = @tests.map((name, each_test) => {
@@ -358,11 +407,24 @@ pub fn World.register_text(self) -> Text {
   "\{\"variants\": \{{variants.reversed().join(",")}}, \"experiments\": \{{tests.join(",")}}}"
 }
 
+fn digest_text(contents: Str) -> Text { codec.base64(sha256.sha256(contents)) }
+
+fn old_copies_text(old_files: OldFiles) -> Text {
+  notes = old_files.map((path, old_file) => {
+    "\"{path}\": \{\"sha256\": \"{digest_text(old_file.contents)}\", "
+      + "\"replaced_by\": \"{old_file.replaced_by}\"}"
+  })
+
+  "\"old_copies\": \{{notes.join(",")}}"
+}
+
 fn ModelTest.status(self) -> Text {
   if @is_promoted { return `"promoted"` }
   overtaken = "\"overtaken\": {json.encode(@overtaken)}"
   winner = @winner else return "\"running\", {overtaken}"
-  "\"finished\", \"winner\": \"{winner}\", \"leave_out\": {json.encode(@leave_out)}, {overtaken}"
+  restore = Map.of(@restore.keys(), path => (path, digest_text(@restore[path])))
+  "\"finished\", \"winner\": \"{winner}\", \"leave_out\": {json.encode(@leave_out)}, {overtaken}, "
+    + "\"restore\": {json.encode(restore)}"
 }
 
 pub fn World.disk(self) -> FakeDisk {

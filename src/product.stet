@@ -1,7 +1,9 @@
 // A product's assets and experiments as plain values, and what each test group sees of them.
-import ./register { Register, default_name }
+import ./register { OldCopies, OldCopy, Register, default_name }
 import ./scopes { Scope, is_in_scope }
-import ./terms { default_after, default_before, in_scope, override_at, seen_before }
+import ./terms {
+  default_after, default_before, in_scope, old_copy_at, override_at, seen_before, source_at,
+}
 
 // Files are compared by the SHA-256 of their bytes, so that pictures needn't be held in memory.
 pub type Digest = [u8; 32]
@@ -14,7 +16,7 @@ pub type Entries = Map<Text, Entry>
 // A position in the product's variants, or none for the default assets.
 pub type Group = Size?
 
-pub data Variant { name: Text, base: Group, entries: Entries }
+pub data Variant { name: Text, base: Group, entries: Entries, old_copies: OldCopies }
 
 pub data Experiment {
   name: Text,
@@ -22,6 +24,7 @@ pub data Experiment {
   scope: Scope,
   stage: Stage,
   overtaken: Map<Text, Text>,
+  restore: Map<Text, Digest>,
   is_promoting: Bool,
   writing: Set<Text>,
 }
@@ -138,7 +141,12 @@ pub fn Product.new(register: Register, take defaults: Files, folders: Map<Text, 
     declared = register.variants[name]
     entries = own_entries(name, declared.hides, folders.get(name))
     groups[name] = variants.size
-    variants.push(Variant { name, base: groups[declared.base else default_name], entries })
+    variants.push(Variant {
+      name,
+      base: groups[declared.base else default_name],
+      entries,
+      old_copies: declared.old_copies,
+    })
   }
 
   prove are_variants_of(register, variants)
@@ -155,6 +163,7 @@ pub fn Product.new(register: Register, take defaults: Files, folders: Map<Text, 
       :promoted => :promoted
     },
     overtaken: declared.overtaken,
+    restore: declared.restore,
     is_promoting: declared.promoting,
     writing: Set.of(declared.writing),
   })
@@ -218,6 +227,25 @@ pub fn Product.override(self, group: Group, path: Str) -> Entry? {
     invariant override_at(@variants, next, path) == override_at(@variants, group, path)
 
     if @variants[at].entries.get(path) is some(entry) { return entry }
+    next = @variants[at].base
+  }
+
+  none
+}
+
+// If the group gets an old copy at this path, returns the note on it.
+pub fn Product.old_copy(self, group: Group, path: Str) -> OldCopy? {
+  claim result == old_copy_at(@variants, group, path)
+
+  var next = group
+  while next is some(at) {
+    invariant source_at(@variants, next, path) == source_at(@variants, group, path)
+
+    if @variants[at].entries.get(path) is some(entry) {
+      note = try @variants[at].old_copies.get(path)
+      return if entry == :file(note.sha256) { note } else { none }
+    }
+
     next = @variants[at].base
   }
 

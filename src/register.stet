@@ -1,5 +1,6 @@
 // The register, experiments.json, which says what variants and experiments a product has.
 import json { Json }
+import ./product { Digest }
 
 // The name of the default assets: as a folder, as a control group and as a winner.
 pub const default_name = "default"
@@ -11,7 +12,12 @@ pub data Register {
 }
 
 // A variant with no base is built on the defaults.
-pub data Variant { base: Text? = none, hides: List<Text> = [] }
+pub data Variant { base: Text? = none, hides: List<Text> = [], old_copies: OldCopies = Map() }
+
+// A file that matched a default when a cleanup replaced or removed that, and the experiment that
+// was last promoted at its path. It only counts while the file has these bytes.
+pub data OldCopy { sha256: Digest, replaced_by: Text }
+pub type OldCopies = Map<Text, OldCopy>
 
 pub data Experiment {
   status: Status,
@@ -29,6 +35,9 @@ pub data Experiment {
   // The paths that it tests at which another experiment was promoted while it ran, and that one's
   // name.
   overtaken: Map<Text, Text> = Map(),
+
+  // The old copies that a person chose to let its winner bring back.
+  restore: Map<Text, Digest> = Map(),
 
   // A cleanup has begun to promote its winner, and to add another's files below a path that it
   // hides.
@@ -86,7 +95,7 @@ pub spec fn Register.is_valid_experiment(self, experiment: Experiment) -> Bool {
 
 // Whether it has none of the fields that are about a winner's promotion.
 pub spec fn Experiment.has_no_winner_marks(self) -> Bool {
-  @leave_out.size == 0 and not @promoting and @writing.size == 0
+  @leave_out.size == 0 and @restore.size == 0 and not @promoting and @writing.size == 0
 }
 
 // Whether this is the same as `before`, apart from the marks of a promotion that has begun.
@@ -256,6 +265,7 @@ fn Register.experiment_problem(self, experiment: Experiment) -> Text? {
   if experiment.status is not :finished {
     if experiment.winner is not none { return "has a winner, but isn't \"finished\"" }
     if not experiment.leave_out.is_empty() { return "leaves out paths, but isn't \"finished\"" }
+    if not experiment.restore.is_empty() { return "restores files, but isn't \"finished\"" }
     if experiment.promoting or not experiment.writing.is_empty() {
       return "is being promoted, but isn't \"finished\""
     }

@@ -3,6 +3,7 @@ import codec
 import printf
 import ./asset_paths { some_paths }
 import ./blockers { find_blockers }
+import ./clashes { earlier_promotion }
 import ./plan { Plan, Verdict }
 import ./product { Asset, Digest, Entry, Experiment, Product }
 import ./retirement { Fate }
@@ -64,8 +65,10 @@ fn clashes(product: Product, plan: Plan) -> List<Text> {
       sides.get_or_insert(path, []).push(side)
     }
 
-    overtaken = product.experiments[verdict.winner.experiment].overtaken
-    for path in verdict.reversals { promoters.get_or_insert(path, Set()).add(overtaken[path]) }
+    for path in verdict.reversals {
+      name = earlier_promotion(product, verdict.winner, path) else panic("a reversal undoes one")
+      promoters.get_or_insert(path, Set()).add(name)
+    }
   }
 
   for path, names in promoters {

@@ -1,5 +1,6 @@
 // The terms in which the claims are stated. None of the program's own lookups is used here.
 import ./product { Entries, Entry, Files, Group, Product, Variant }
+import ./register { OldCopy }
 import ./retirement { Fate }
 import ./scopes { Scope }
 
@@ -25,6 +26,13 @@ pub spec fn source_at(variants: [Variant], group: Group, path: Str) -> Group {
   variant = variants.get(at) else return none
   if variant.entries.has(path) { return at }
   if variant.base is some(base) and base < at { source_at(variants, base, path) } else { none }
+}
+
+// The note on the file that the group gets at this path, if that's an old copy.
+pub spec fn old_copy_at(variants: [Variant], group: Group, path: Str) -> OldCopy? {
+  variant = try variants.get(try source_at(variants, group, path))
+  note = try variant.old_copies.get(path)
+  if variant.entries.get(path) == :file(note.sha256) { note } else { none }
 }
 
 // Whether one of these groups has a variant, or a base of one, that has or hides this path.
