@@ -1608,3 +1608,116 @@ test "a file isn't an old copy once it's edited, or if an heir has its own" with
     expect read_file("p/default/signup/title.txt") == "Start here\n"
   })
 }
+
+// `start` has won `button` with a copied page, and was blocked while `headline` replaced the title.
+fn with_waiting_copy(scene: fn()) {
+  with_button_test([won_by("button", "start")], `, "start": {}`, () => {
+    copy_and_edit("start", "button.txt", "Start\n")
+    _ = lines_of("apply p")
+    scene()
+  })
+}
+
+fn edit_experiment(name: Str, change: fn(edit register.Experiment)) {
+  var declared = saved_register()
+  change(edit declared.experiments[name])
+  write_file("p/experiments.json", declared.text())
+}
+
+test "an edit to a waiting winner's old copy waits for a choice" with scenarios {
+  (chosen, message, title) = each(
+    ("button", "the winner of button has its way", "Start here\n"),
+    ("default", "the defaults stay as they are", "Join us\n"),
+  )
+
+  with_waiting_copy(() => {
+    write_file("p/variants/start/signup/title.txt", "Start here\n")
+    expect lines_of("preview p") == [
+      "Clashing winners",
+      "  signup/title.txt",
+      "    button, won by start, has the file f50549f3517a",
+      "    default, from headline, has the file c45a07cddcc7",
+      "  {choice_hint}",
+      "",
+      "Held back",
+      "  button, won by start",
+      "    blocked by color: its group default would see a change to signup/button.txt",
+      "    waits for a choice at signup/title.txt",
+      "",
+      "Blocking tests",
+      "  color blocks 1 winner, 0 by itself",
+      "",
+      "Variants",
+      "  keep   green: it's running in color",
+      "  keep   start: it won button, and is held back",
+      "",
+      "Running groups afterward",
+      "  color: default sees the same 1 file in signup/button.txt",
+      "  color: green on default sees the same 1 file in signup/button.txt",
+      "",
+      "Preview only. Applying it would leave 0 winners promoted, 1 held back, 0 variants retired.",
+    ]
+    expect lines_of("choose p signup/title.txt {chosen}")
+      == ["Recorded: {message} at signup/title.txt."]
+
+    finish("color", "default")
+    expect lines_of("apply p").last()
+      == "Done: 2 winners promoted, 0 held back, 2 variants retired."
+    expect read_file("p/default/signup/title.txt") == title
+  })
+}
+
+test "a waiting winner's old copy is left out once, whatever leave_out has had" with scenarios {
+  (at_first, at_last) = (each(true, false), each(true, false))
+  listed = [Text("signup/title.txt")]
+  with_button_test([won_by("button", "start")], `, "start": {}`, () => {
+    copy_and_edit("start", "button.txt", "Start\n")
+    if at_first {
+      edit_experiment("button", button => button.leave_out = listed)
+    }
+
+    _ = lines_of("apply p")
+    edit_experiment("button", button => button.leave_out = if at_last { listed } else { [] })
+    finish("color", "default")
+    expect previewed("Safe promotions")[2..] == [
+      "  replace   signup/button.txt",
+      "  no change signup/legal.txt",
+      "  leave out signup/title.txt",
+    ]
+  })
+}
+
+test "another winner of a waiting experiment waits if it edits or hides the old copy's path"
+    with scenarios {
+  (demand, hides) = each(("has the file f50549f3517a", false), ("hides it", true))
+  with_waiting_copy(() => {
+    promote_tagline()
+    if not hides {
+      write_file("p/variants/other/signup/title.txt", "Start here\n")
+    }
+
+    add_variant("other", hides: if hides { ["signup/title.txt"] } else { [] })
+    edit_experiment("button", button => button.groups.push("other"))
+    finish("button", "other")
+    expect previewed("Clashing winners")[..3] == [
+      "signup/title.txt",
+      "  button, won by other, {demand}",
+      "  default, from tagline, has the file 5f0aa2c493d9",
+    ]
+  })
+}
+
+test "a waiting winner whose old copy is brought up to date has a plain copy" with scenarios {
+  with_waiting_copy(() => {
+    write_file("p/variants/start/signup/title.txt", "Join us\n")
+    finish("color", "default")
+    expect previewed("Safe promotions").last() == "  no change signup/title.txt"
+  })
+}
+
+test "a waiting experiment with an old copy can be given to the defaults" with scenarios {
+  with_waiting_copy(() => {
+    finish("button", "default")
+    expect previewed("Safe promotions") == ["button, won by default"]
+  })
+}
