@@ -1,6 +1,6 @@
 // People copy pages, test them and make choices, while cleanups are run and cut short. This has no
 // model of the rules. Every edit has bytes of its own, so it can tell from the defaults alone when
-// an old file comes back.
+// an old file comes back or an edit is lost.
 import io
 import random
 import server/scenarios { main_host, read_file, run_command, write_file }
@@ -21,6 +21,7 @@ data Team {
 
   restored: Int = 0,
   cut_short: Int = 0,
+  edits_over_old_copies: Int = 0,
 }
 
 fn saved_register() -> Register {
@@ -99,6 +100,30 @@ fn Team.finish_test(edit self) {
   })
 }
 
+// It's a file of a waiting winner's own variant.
+fn Team.edit_winner(edit self) {
+  name = @pick_test(:finished) else return
+  winner = saved_register().experiments[name].winner else panic("it's finished")
+  path = page[@rng.below(page.size)]
+  contents = read_file("p/variants/{winner}/{path}") else return
+  if @replaced.has((path, contents)) { @edits_over_old_copies += 1 }
+  write_file("p/variants/{winner}/{path}", @fresh("edit"))
+}
+
+// Undoes the choices against a winner, and may name another.
+fn Team.think_again(edit self) {
+  name = @pick_test(:finished) else return
+  other = if @rng.below(2) == 0 { @pick(saved_register().variants.keys()) } else { none }
+  edit_register(declared => {
+    edit experiment = declared.experiments[name]
+    experiment.leave_out.clear()
+    if other is some(variant) {
+      experiment.groups.push(variant)
+      experiment.winner = variant
+    }
+  })
+}
+
 // Picks one of the sides that the preview lists.
 fn Team.choose(edit self) {
   var sides = List<(Text, Text)>(), disputed = ""
@@ -120,8 +145,19 @@ fn Team.choose(edit self) {
   @chosen.add((path, own_file(declared, winner, path) else ""))
 }
 
+// Each finished test's name, with each path and file of its winner that nobody chose against.
+fn wanted_files(declared: Register) -> List<(Text, Text, Text)> {
+  declared.experiments.keys().flat_map(name => page.filter_map(path => {
+    experiment = declared.experiments[name]
+    if experiment.leave_out.has(path) { return none }
+    (name, path, try own_file(declared, try experiment.winner, path))
+  }))
+}
+
 fn Team.apply(edit self) {
   before = defaults()
+  declared = saved_register()
+  wanted = wanted_files(declared)
   cuts: List<Int> = if @rng.below(2) == 0 { [@rng.below(24)] } else { [] }
   main_host().edit_disk(disk => disk.failing_changes = cuts)
   exit_code = run_command("apply p").exit_code
@@ -139,27 +175,40 @@ fn Team.apply(edit self) {
     @chosen.retain(((own, _)) => own != path)
     if exit_code != 0 { @cut_short += 1 }
   }
+
+  saved = saved_register()
+  waiting = saved.experiments.keys().filter(name => saved.experiments[name].status is :finished)
+  for name in waiting {
+    expect saved.experiments[name].leave_out == declared.experiments[name].leave_out
+  }
+
+  for (name, path, contents) in wanted {
+    expect waiting.has(name) or @replaced.has((path, contents)) or defaults()[path] == contents
+  }
 }
 
-test "no cleanup brings back an old file unless a person chose it" with scenarios {
+test "no cleanup brings back an old file, or leaves out an edit, unless a person chose that"
+    with scenarios {
   set_time_limit(480s)
   scenarios.run(main.main, autostart: false, () => {
     var team = Team { rng: random.new(16) }
-    for _ in 0..60 {
+    for _ in 0..100 {
       main_host().run_function(() => io.remove_tree("p"))
       for path in page { write_file("p/default/{path}", team.fresh("first")) }
       write_file("p/experiments.json", `{"experiments": {}}`)
       for _ in 0..80 {
-        match team.rng.below(12) {
+        match team.rng.below(15) {
           0..=1 => team.add_variant()
           2..=3 => team.start_test()
           4..=5 => team.finish_test()
           6..=8 => team.choose()
+          9 => team.edit_winner()
+          10 => team.think_again()
           else => team.apply()
         }
       }
     }
 
-    expect team.restored >= 20 and team.cut_short >= 20
+    expect team.restored >= 20 and team.cut_short >= 20 and team.edits_over_old_copies >= 20
   })
 }
