@@ -27,6 +27,8 @@
 11. If two winners edited different files of one copied folder, and nothing else is in their way,
     one `apply` puts both edits in the defaults.
 12. Unless a person chooses it, no `apply` brings back an old copy, even after one was cut short.
+13. A winner's edit is only left out by a person's choice, and no `apply` adds to a `leave_out`.
+14. A command that can't keep a replaced file's permissions changes nothing.
 
 ## Other rules
 - A running group sees every default file in its experiment's scope that it doesn't override or
@@ -45,14 +47,16 @@
   it. Those that block most come first, with ties in the register's order.
 - A winner's file is a copy if its group sees the same bytes there as the defaults now have. Hiding
   a path that the defaults don't have isn't a copy, so it can still clash.
-- Before `apply` replaces or removes a default, it adds the path to the `leave_out` of each winner
-  that has a copy of it. If that winner is promoted by a later run, the report says "leave out".
+- An experiment only leaves an old copy out unasked if the winner that it had at that `apply` had
+  the file, whether or not `leave_out` listed it. That goes by the bytes, so another winner with the
+  same ones leaves them out too. Choosing the experiment at that path ends it.
 - A file is an old copy whenever it has the bytes that were noted, so undoing an edit makes it one
   again. If the default has those bytes again too, it's a plain copy.
 - An old copy's clash names the latest experiment that was promoted at that path, counted as for
   `overtaken`. That name is shown in place of the one in `overtaken`, if the winner has both.
 - Choosing an old copy only lets that experiment bring back those bytes. The choice lapses if
-  `apply` promotes something else there first. `restore` is refused unless it's finished.
+  `apply` promotes something else there first.
+- An experiment's `old_copies` and `restore` are refused unless it's finished.
 - Before `apply` changes the defaults, it lists the files that it will write for each winner under
   `writing`. Those are never copies, so after an interruption they still clash and are still noted
   in `overtaken`. The list goes when the winner is promoted, and is refused unless it's finished.

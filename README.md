@@ -101,14 +101,15 @@ the default at that path is a *copy*, whether it's the variant's own or comes fr
 asks for nothing. It's listed as `no change`, clashes with nobody, and isn't noted in `overtaken`.
 So if two winners edited different files of one folder, one `apply` puts both edits in.
 
-When `apply` replaces or removes a default, it adds the path to the `leave_out` of each waiting
-winner that has a copy of it. Otherwise that winner would later bring the old file back.
-
 A variant's file is an *old copy* if it matched a default when `apply` replaced or removed that, and
 hasn't changed since. `apply` notes it in the variant's `old_copies`, even if that's a draft in no
 experiment. A winner that would bring one back, its own or a base's, waits for a choice, as it does
 where it's overtaken. Choosing `default` leaves the file out. Choosing the winner lets it in, and is
 recorded in that experiment's `restore`.
+
+An experiment that was already finished at that `apply` isn't asked. Its winner's file goes in the
+experiment's own `old_copies`, and is reported as `leave out`. If you then edit it or name another
+winner, and that wants anything else there but the present default, it waits for a choice.
 
 ## Scopes
 
@@ -149,8 +150,8 @@ through a base, and each entry needs such a path or a default file at or below i
 - **Old files that `apply` didn't see.** If a default is changed by hand, or a variant is only
   registered after `apply` changed it, the old file counts as an edit and can be promoted. So
   register a draft as soon as you copy it.
-- **Editing a copy that's left out.** The path stays in `leave_out` even if you then edit the file,
-  or name another winner. Remove it there to have the file promoted.
+- **Copies that an earlier build left out.** It put them in `leave_out`, where they now count as
+  choices, and noted no old copies. If you remove such an entry, update or delete the file too.
 - **Edits during `apply`.** It only notices an edit to the register, or to a winner's file that it
   has yet to copy. A file that's added to a winner meanwhile is deleted with it, without a word.
 - **A colleague's file.** Unless you're root, a file that you replace becomes yours. With a mode

@@ -6,7 +6,7 @@ import ./clashes { concessions, concessions_to_default, gives_up, gives_up_to_de
 import ./hidden_folders { find_hidden_folders }
 import ./old_copies { note_old_copies }
 import ./plan { Plan, Verdict, are_verdicts_on }
-import ./product { Entries, Group, Product }
+import ./product { Group, Product }
 import ./register { Experiment, Register, default_name, is_asset_path }
 import ./terms { default_after, default_before, has_file, is_overridden, stays }
 import ./winners { Winner, is_winner_of }
@@ -32,6 +32,7 @@ pub fn after_choice(
     edit experiment = register.experiments[product.experiments[other.experiment].name]
     if other.experiment == chosen.experiment {
       experiment.overtaken.retain((own, _) => own != path)
+      experiment.old_copies.retain((own, _) => own != path)
       if product.old_copy(chosen.group, path) is some(note) {
         experiment.restore[path] = note.sha256
       }
@@ -187,19 +188,17 @@ pub fn before_promotions(take register: Register, product: Product, plan: Plan) 
   }
 
   proof marks_are_valid(before, register, product, plan)
-  leave_out_stale_copies(edit register, product, plan)
   note_old_copies(edit register, product, plan)
   register
 }
 
-// Whether `writing` gains just the promoted winners' files, and `leave_out` just the stale copies.
+// Whether `writing` gains just the promoted winners' files, and `leave_out` stays as it is.
 pub spec fn marks_files(before: Register, after: Register, product: Product, plan: Plan) -> Bool {
   every name, was in before.experiments {
     after.experiments.get(name) is some(now) and every path: Text {
       now.writing.has(path)
           == (was.writing.has(path) or is_written(product, plan.verdicts, name, path))
-        and now.leave_out.has(path)
-          == (was.leave_out.has(path) or is_stale(product, plan.verdicts, plan.changes, name, path))
+        and now.leave_out == was.leave_out
     }
   }
 }
@@ -210,20 +209,6 @@ spec fn is_written(product: Product, verdicts: [Verdict], name: Str, path: Str) 
     verdict.is_safe()
       and product.experiments.get(verdict.winner.experiment)?.name == name
       and has_file(verdict.winner.wishes, path)
-  }
-}
-
-// Whether the experiment with this name has a winner with a copy of a default that's changed.
-spec fn is_stale(
-  product: Product,
-  verdicts: [Verdict],
-  changes: Entries,
-  name: Str,
-  path: Str,
-) -> Bool {
-  changes.has(path) and any verdict in verdicts {
-    product.experiments.get(verdict.winner.experiment)?.name == name
-      and verdict.winner.copies.has(path)
   }
 }
 
@@ -273,25 +258,6 @@ fn unmarked_files(product: Product, winner: Winner) -> List<Text> {
   winner.wishes.keys().filter(path => winner.wants_file(path) and not marked.has(path))
 }
 
-// Once its default has changed, a copy would be taken for a wish to change that back.
-fn leave_out_stale_copies(edit register: Register, product: Product, plan: Plan) {
-  proved require register.is_valid()
-  claim register.is_valid()
-  claim leaves_out_stale(old register, register, product, plan.verdicts, plan.changes)
-
-  spec before = register
-  for at, verdict in plan.verdicts {
-    invariant leaves_out_stale(before, register, product, plan.verdicts[..at], plan.changes)
-
-    name = product.experiments[verdict.winner.experiment].name
-    if edit register.experiments.get(name) is some(experiment) and experiment.status is :finished {
-      experiment.leave_out.append(
-        verdict.winner.copies.filter(path => plan.changes.has(path)).sorted()
-      )
-    }
-  }
-}
-
 // Returns the register for when the defaults have been changed, and the retired variants' folders
 // are still to be removed.
 pub fn after_promotions(take register: Register, product: Product, plan: Plan) -> Register {
@@ -309,9 +275,9 @@ pub fn after_promotions(take register: Register, product: Product, plan: Plan) -
   // one of its groups has or hides.
   claim marks_overtaken(old register, result, product, plan, product.experiments)
 
-  // A promoted winner is never promoted again, and one that waits keeps the choices against it. It
-  // also leaves out its copies of the defaults that change.
-  claim records_verdicts(old register, result, product, plan, plan.changes)
+  // A promoted winner is never promoted again, and one that waits keeps just the choices against
+  // it.
+  claim records_verdicts(old register, result, product, plan)
 
   // A variant that stays is in the same experiments as before, so a later cleanup can retire it.
   claim keeps_groups(old register, result)
@@ -328,21 +294,13 @@ pub fn after_promotions(take register: Register, product: Product, plan: Plan) -
     }
   }
 
-  prove records_verdicts(before, register, product, plan, Entries())
-    and keeps_groups(before, register)
+  prove records_verdicts(before, register, product, plan) and keeps_groups(before, register)
   mark_overtaken(edit register, product, plan)
-  leave_out_stale_copies(edit register, product, plan)
   note_old_copies(edit register, product, plan)
   register
 }
 
-spec fn records_verdicts(
-  before: Register,
-  after: Register,
-  product: Product,
-  plan: Plan,
-  changes: Entries,
-) -> Bool {
+spec fn records_verdicts(before: Register, after: Register, product: Product, plan: Plan) -> Bool {
   every verdict in plan.verdicts {
     product.experiments.get(verdict.winner.experiment) is some(experiment)
       and before.experiments.get(experiment.name) is some(was)
@@ -353,11 +311,7 @@ spec fn records_verdicts(
           and now.status is :finished
           and now.scope == was.scope
           and now.winner == was.winner
-          and (every path: Text {
-            now.leave_out.has(path)
-              == (was.leave_out.has(path)
-                or is_stale(product, plan.verdicts, changes, experiment.name, path))
-          })
+          and now.leave_out == was.leave_out
           and identical(now.overtaken, was.overtaken)
           and now.promoting == was.promoting
           and now.writing == was.writing
@@ -427,6 +381,7 @@ fn mark_promoted(edit register: Register, product: Product, plan: Plan) {
       status: :promoted,
       groups: experiment.groups,
       scope: none,
+      old_copies: Map(),
       restore: Map(),
       writing: [],
     }

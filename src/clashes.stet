@@ -160,11 +160,13 @@ pub spec fn is_unchosen_old_copy(product: Product, winner: Winner, path: Str) ->
     and experiment.restore.get(path) != note.sha256
 }
 
-// Whether the winner would change the defaults at a path that was promoted while its test ran, or
-// back to an old copy.
+// Whether the winner would change the defaults at a path that was promoted while its test ran or
+// while it waited with a copy, or would change them back to an old copy.
 pub spec fn reverses_at(product: Product, winner: Winner, path: Str) -> Bool {
   product.experiments.get(winner.experiment) is some(experiment)
-    and (experiment.overtaken.has(path) or is_unchosen_old_copy(product, winner, path))
+    and (experiment.overtaken.has(path)
+      or experiment.old_copies.has(path)
+      or is_unchosen_old_copy(product, winner, path))
     and winner.wishes.get(path) is some(wish)
     and wish != default_before(product.defaults, path)
 }
@@ -186,6 +188,7 @@ pub fn earlier_promotion(product: Product, winner: Winner, path: Str) -> Text? {
     return note.replaced_by
   }
 
+  if experiment.old_copies.get(path) is some(note) { return note.replaced_by }
   experiment.overtaken.get(path)
 }
 

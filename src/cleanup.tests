@@ -493,7 +493,7 @@ test "a cleanup of copied folders can be cut short at any change" {
   world = copied_world()
   after = world.cleaned()
   expect after.defaults == Map.of_pairs([("a", "2"), ("d/x", "1")])
-  expect after.tests["third"].leave_out == ["a", "b"]
+  expect after.left_out("third") == ["a", "b"] and after.tests["third"].leave_out.is_empty()
   expect after.tests["live"].overtaken == Map.of_pairs([("a", "first")])
   expect_recovery_from_any_cut(world)
 }

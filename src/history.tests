@@ -6,10 +6,10 @@ import random
 import sha256
 import server/scenarios { main_host, read_file, run_command, write_file }
 import ./main
-import ./model { Layer, ModelTest, ModelVariant, World, paths, random_world }
+import ./model { Layer, ModelTest, ModelVariant, OldFile, World, paths, random_world }
 import ./register { Register }
 
-type Step = apply | choose | keep_default | undo_choice | start_test | finish_test
+type Step = apply | choose | keep_default | undo_choice | edit_file | start_test | finish_test
 
 // How often the rarer cases came up, since a history that never reached them would pass too.
 data Reached {
@@ -20,6 +20,7 @@ data Reached {
   promotions_after_a_choice: Int = 0,
   late_retirements: Int = 0,
   stale_copies: Int = 0,
+  choices_for_an_old_copy: Int = 0,
 }
 
 fn output_of(arguments: Str) -> Text {
@@ -83,7 +84,7 @@ fn apply(edit world: World, edit reached: Reached) {
       reached.promotions_after_a_choice += 1
     }
 
-    if after.tests.get(name) is some(now) and now.leave_out.size > each_test.leave_out.size {
+    if after.tests.get(name) is some(now) and now.old_files.size > each_test.old_files.size {
       reached.stale_copies += 1
     }
 
@@ -164,6 +165,7 @@ fn choose(edit world: World, edit rng: random.Rng, edit reached: Reached) {
   (name, path) = rng.choice(clashes) else return
   _ = output_of("choose p {path} {name}")
   if world.undone(name, path) is not none { reached.choices_against_a_promotion += 1 }
+  if world.old_copy(name, path) is not none { reached.choices_for_an_old_copy += 1 }
   world.choose(name, path)
   reached.choices += 1
 }
@@ -185,6 +187,16 @@ fn undo_choice(edit world: World, edit rng: random.Rng) {
   name = rng.choice(names) else return
   _ = world.tests[name].leave_out.pop()
   write_register(world)
+}
+
+// Changes the contents of a file that some variant has as an old copy, or had.
+fn edit_file(edit world: World, edit rng: random.Rng) {
+  noted = world.variants.keys()
+    .flat_map(name => world.variants[name].old_files.keys().map(path => (name, path)))
+  (name, path) = rng.choice(noted) else return
+  edit contents = world.variants[name].layer[path]
+  contents = ["1", "2", "3"][rng.below(3)]
+  write_file("p/variants/{name}/{path}", contents)
 }
 
 fn start_test(edit world: World, edit rng: random.Rng, name: Str) {
@@ -214,6 +226,7 @@ const steps: List<Step> = [
   :choose,
   :keep_default,
   :undo_choice,
+  :edit_file,
   :start_test,
   :finish_test,
   :finish_test,
@@ -229,6 +242,14 @@ test "a history of choices, cleanups and new tests goes as the model says" with 
         each_test.overtaken[paths[rng.below(paths.size)]] = "gone{rng.below(2)}"
       }
 
+      for _, edit variant in world.variants {
+        path = paths[rng.below(paths.size)]
+        contents = variant.layer.get(path) else ""
+        if contents != "" {
+          variant.old_files[path] = OldFile { contents, replaced_by: "older" }
+        }
+      }
+
       write_product(world)
       for at in 0..24 {
         match steps[rng.below(steps.size)] {
@@ -236,6 +257,7 @@ test "a history of choices, cleanups and new tests goes as the model says" with 
           :choose => choose(edit world, edit rng, edit reached)
           :keep_default => keep_default(edit world, edit reached)
           :undo_choice => undo_choice(edit world, edit rng)
+          :edit_file => edit_file(edit world, edit rng)
           :start_test => start_test(edit world, edit rng, "n{at}")
           :finish_test => finish_test(edit world, edit rng)
         }
@@ -247,7 +269,7 @@ test "a history of choices, cleanups and new tests goes as the model says" with 
     expect reached.choices >= 100 and reached.refused_choices >= 100
     expect reached.promotions_after_a_choice >= 50 and reached.late_retirements >= 10
     expect reached.choices_against_a_promotion >= 30 and reached.kept_defaults >= 30
-    expect reached.stale_copies >= 10
+    expect reached.stale_copies >= 10 and reached.choices_for_an_old_copy >= 20
   })
 }
 

@@ -24,6 +24,7 @@ pub data ModelTest {
   winner: Text? = none,
   leave_out: List<Text> = [],
   overtaken: Map<Text, Text> = Map(),
+  old_files: OldFiles = Map(),
   restore: Layer = Map(),
   is_promoted: Bool = false,
 }
@@ -157,18 +158,26 @@ pub fn World.needs_scopes(self) -> Bool {
   unscoped.cleaned().defaults != @cleaned().defaults
 }
 
+// The choices against this test's winner, and the old copies that it has had since it finished.
+pub fn World.left_out(self, name: Str) -> List<Text> {
+  own = @tests[name]
+  layer = @layer(own.winner else "default")
+  own.leave_out
+    + paths.filter(path => layer.has(path) and own.old_files.get(path)?.contents == layer[path])
+}
+
 // The paths at which this test's winner brings a file with the same bytes as the default's.
 pub fn World.copies(self, name: Str) -> List<Text> {
   layer = @layer(@tests[name].winner else "default")
   layer.keys().sorted().filter(path => {
-    @defaults.get(path) == layer[path] and not @tests[name].leave_out.has(path)
+    @defaults.get(path) == layer[path] and not @left_out(name).has(path)
   })
 }
 
 // What this test's winner asks of the defaults, which is nothing unless it's finished.
 pub fn World.wishes(self, name: Str) -> Layer {
   var wishes = @layer(@tests[name].winner else "default")
-  unasked = @tests[name].leave_out + @copies(name)
+  unasked = @left_out(name) + @copies(name)
   wishes.retain((path, _) => not unasked.has(path))
   wishes
 }
@@ -219,6 +228,7 @@ pub fn World.undone(self, name: Str, path: Str) -> Text? {
     return old_file.replaced_by
   }
 
+  if @tests[name].old_files.get(path) is some(old_file) { return old_file.replaced_by }
   @tests[name].overtaken.get(path)
 }
 
@@ -245,6 +255,7 @@ pub fn World.choose(edit self, name: Str, path: Str) {
   }
 
   _ = @tests[name].overtaken.swap_remove(path)
+  _ = @tests[name].old_files.swap_remove(path)
   if @old_copy(name, path) is some(old_file) { @tests[name].restore[path] = old_file.contents }
 }
 
@@ -339,15 +350,12 @@ pub fn World.cleaned(self) -> World {
   }
 
   // A winner that waits mustn't later bring back a default that it only had a copy of.
-  for name, edit waiting in after.tests {
-    if waiting.winner is none { continue }
+  for _, edit waiting in after.tests {
+    winner = waiting.winner else continue
+    @note_old_files(edit waiting.old_files, @layer(winner), after.defaults, promoters)
     waiting.restore.retain((path, contents) => {
       after.defaults.get(path) == @defaults.get(path) or after.defaults.get(path) == contents
     })
-
-    waiting.leave_out.append(
-      @copies(name).filter(path => after.defaults.get(path) != @defaults[path])
-    )
   }
 
   needed.append(@variants.keys().filter(name => not @tests.any((_, used) => used.groups.has(name))))
@@ -424,7 +432,7 @@ fn ModelTest.status(self) -> Text {
   winner = @winner else return "\"running\", {overtaken}"
   restore = Map.of(@restore.keys(), path => (path, digest_text(@restore[path])))
   "\"finished\", \"winner\": \"{winner}\", \"leave_out\": {json.encode(@leave_out)}, {overtaken}, "
-    + "\"restore\": {json.encode(restore)}"
+    + "{old_copies_text(@old_files)}, \"restore\": {json.encode(restore)}"
 }
 
 pub fn World.disk(self) -> FakeDisk {

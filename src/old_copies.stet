@@ -4,29 +4,41 @@ import ./plan { Plan }
 import ./product { Entries, Files, Product }
 import ./register { OldCopies, OldCopy, Register }
 
+// A variant's note makes any winner wait that would bring the file back. A finished experiment gets
+// one too, so that its winner leaves the file out.
 pub fn note_old_copies(edit register: Register, product: Product, plan: Plan) {
   promoters = plan.promoters(product)
   for variant in product.variants {
     if edit register.variants.get(variant.name) is some(own) {
-      paths = variant.entries.keys().filter(path => {
-        is_outdated(product, plan.changes, path, variant.entries[path])
-      })
-
+      paths = outdated_files(product.defaults, plan.changes, variant.entries)
       add_notes(edit own.old_copies, paths, product.defaults, promoters)
     }
   }
 
-  // A choice to bring back a file wasn't a choice against whatever is promoted there later.
-  for _, edit experiment in register.experiments {
-    experiment.restore.retain((path, digest) => {
-      (plan.changes.get(path) else :file(digest)) == :file(digest)
-    })
+  for experiment in product.experiments {
+    :finished(group, _) = experiment.stage else continue
+    if edit register.experiments.get(experiment.name) is some(own) and own.status is :finished {
+      paths = outdated_files(product.defaults, plan.changes, product.overrides(group))
+        .filter(path => not experiment.writing.has(path))
+      add_notes(edit own.old_copies, paths, product.defaults, promoters)
+
+      // A choice to bring back a file wasn't a choice against whatever is promoted there later.
+      own.restore.retain(
+        (path, digest) => (plan.changes.get(path) else :file(digest)) == :file(digest)
+      )
+    }
   }
 }
 
-// Whether this is a file with the bytes of a default that's about to change.
-fn is_outdated(product: Product, changes: Entries, path: Str, entry: product.Entry?) -> Bool {
-  changes.has(path) and entry is some(:file(digest)) and product.defaults.get(path) == digest
+// Returns the paths of the files that have the bytes of a default which is about to change.
+fn outdated_files(defaults: Files, changes: Entries, entries: Entries) -> List<Text> {
+  entries.filter_map((path, entry) => {
+    if changes.has(path) and entry is :file(digest) and defaults.get(path) == digest {
+      path
+    } else {
+      none
+    }
+  })
 }
 
 fn add_notes(edit notes: OldCopies, paths: [Text], defaults: Files, promoters: Map<Text, Text>) {

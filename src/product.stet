@@ -24,6 +24,7 @@ pub data Experiment {
   scope: Scope,
   stage: Stage,
   overtaken: Map<Text, Text>,
+  old_copies: OldCopies,
   restore: Map<Text, Digest>,
   is_promoting: Bool,
   writing: Set<Text>,
@@ -163,6 +164,7 @@ pub fn Product.new(register: Register, take defaults: Files, folders: Map<Text, 
       :promoted => :promoted
     },
     overtaken: declared.overtaken,
+    old_copies: declared.old_copies,
     restore: declared.restore,
     is_promoting: declared.promoting,
     writing: Set.of(declared.writing),

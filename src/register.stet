@@ -28,13 +28,16 @@ pub data Experiment {
 
   winner: Text? = none,
 
-  // The paths at which a person chose against this winner, or at which it had a copy of a default
-  // that a cleanup went on to change.
+  // The paths at which a person chose against this winner.
   leave_out: List<Text> = [],
 
   // The paths that it tests at which another experiment was promoted while it ran, and that one's
   // name.
   overtaken: Map<Text, Text> = Map(),
+
+  // Its winner's files that became old copies after it had finished. They're left out while they're
+  // untouched, and anything else there is as if overtaken.
+  old_copies: OldCopies = Map(),
 
   // The old copies that a person chose to let its winner bring back.
   restore: Map<Text, Digest> = Map(),
@@ -95,7 +98,11 @@ pub spec fn Register.is_valid_experiment(self, experiment: Experiment) -> Bool {
 
 // Whether it has none of the fields that are about a winner's promotion.
 pub spec fn Experiment.has_no_winner_marks(self) -> Bool {
-  @leave_out.size == 0 and @restore.size == 0 and not @promoting and @writing.size == 0
+  @leave_out.size == 0
+    and @old_copies.size == 0
+    and @restore.size == 0
+    and not @promoting
+    and @writing.size == 0
 }
 
 // Whether this is the same as `before`, apart from the marks of a promotion that has begun.
@@ -106,7 +113,8 @@ pub spec fn Register.only_marks_promoting(self, before: Register) -> Bool {
       @experiments.get(name) is some(now)
         and now == Experiment {
           ..was,
-          leave_out: now.leave_out,
+          old_copies: now.old_copies,
+          restore: now.restore,
           promoting: now.promoting,
           writing: now.writing,
         }
@@ -265,7 +273,8 @@ fn Register.experiment_problem(self, experiment: Experiment) -> Text? {
   if experiment.status is not :finished {
     if experiment.winner is not none { return "has a winner, but isn't \"finished\"" }
     if not experiment.leave_out.is_empty() { return "leaves out paths, but isn't \"finished\"" }
-    if not experiment.restore.is_empty() { return "restores files, but isn't \"finished\"" }
+    if not experiment.old_copies.is_empty() { return "has \"old_copies\", but isn't \"finished\"" }
+    if not experiment.restore.is_empty() { return "has \"restore\", but isn't \"finished\"" }
     if experiment.promoting or not experiment.writing.is_empty() {
       return "is being promoted, but isn't \"finished\""
     }

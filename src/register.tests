@@ -36,9 +36,11 @@ test "any names and paths can be written and read back" (
   name: Text,
   path: Text,
   hides: List<Text>,
+  sha256: Digest,
 ) {
+  old_copies = Map.of_pairs([(path, OldCopy { sha256, replaced_by: name })])
   written = Register {
-    variants: Map.of_pairs([(name, Variant { base: path, hides })]),
+    variants: Map.of_pairs([(name, Variant { base: path, hides, old_copies })]),
     experiments: Map.of_pairs([
       (
         name,
@@ -49,6 +51,8 @@ test "any names and paths can be written and read back" (
           winner: name,
           leave_out: [path],
           overtaken: Map.of_pairs([(path, name)]),
+          old_copies,
+          restore: Map.of_pairs([(path, sha256)]),
           writing: [path],
         },
       ),
@@ -93,6 +97,8 @@ test "a misspelled or repeated name is refused" {
 }
 
 test "an experiment's groups and winner have to make sense" {
+  digest = "A".repeat(43) + "="
+  note = `{"sha256": "DIGEST", "replaced_by": "gone"}`.replace("DIGEST", digest)
   (experiment, expected) = each(
     (`"status": "running", "groups": []`, "has no groups"),
     (`"status": "running", "groups": ["x"]`, `has the group "x", which isn't a variant`),
@@ -100,6 +106,14 @@ test "an experiment's groups and winner have to make sense" {
     (
       `"status": "running", "groups": ["a"], "leave_out": ["x"]`,
       `leaves out paths, but isn't "finished"`,
+    ),
+    (
+      `"status": "running", "groups": ["a"], "restore": {"x": "DIGEST"}`.replace("DIGEST", digest),
+      `has "restore", but isn't "finished"`,
+    ),
+    (
+      `"status": "promoted", "groups": ["a"], "old_copies": {"x": NOTE}`.replace("NOTE", note),
+      `has "old_copies", but isn't "finished"`,
     ),
     (
       `"status": "running", "groups": ["a"], "promoting": true`,

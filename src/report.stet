@@ -43,9 +43,7 @@ fn promotions(product: Product, plan: Plan) -> List<Text> {
       lines.push("  {action(product, verdict.winner, path).pad_end(9)} {path}")
     }
 
-    if product.experiments[verdict.winner.experiment].stage is :finished(_, left_out) {
-      for path in left_out.keys().sorted() { lines.push("  leave out {path}") }
-    }
+    for path in verdict.winner.left_out.keys().sorted() { lines.push("  leave out {path}") }
   }
 
   lines

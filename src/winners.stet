@@ -13,6 +13,9 @@ pub type Winner {
 
   // The paths of its files that are the same as the defaults'. These aren't among its wishes.
   pub readonly copies: List<Text>,
+
+  // Nor are the paths that a person chose against, or the old copies that its experiment notes.
+  pub readonly left_out: Set<Text>,
 }
   claim every path: Text { @folders.has(path) == has_folder(@wishes, path) }
 
@@ -43,18 +46,26 @@ spec fn is_copy(product: Product, experiment: Experiment, path: Str, entry: Entr
     and not experiment.writing.has(path)
 }
 
+// Whether a winner's entry is a file that became an old copy after its experiment had finished.
+spec fn is_untouched(experiment: Experiment, path: Str, entry: Entry?) -> Bool {
+  experiment.old_copies.get(path) is some(note) and entry == :file(note.sha256)
+}
+
 // Whether this is the winner that the register names, with all of its files and hidden paths apart
 // from those that it leaves out. Each is either a copy or a wish.
 pub spec fn is_winner_of(product: Product, winner: Winner) -> Bool {
   product.experiments.get(winner.experiment) is some(experiment)
-    and experiment.stage is :finished(group, left_out)
+    and experiment.stage is :finished(group, choices)
     and winner.group == group
     and every path: Text {
-      winner.copies.has(path)
-          == (not left_out.has(path)
+      winner.left_out.has(path)
+          == (choices.has(path)
+            or is_untouched(experiment, path, override_at(product.variants, group, path)))
+        and winner.copies.has(path)
+          == (not winner.left_out.has(path)
             and is_copy(product, experiment, path, override_at(product.variants, group, path)))
         and winner.wishes.get(path)
-          == if left_out.has(path) or winner.copies.has(path) {
+          == if winner.left_out.has(path) or winner.copies.has(path) {
             none
           } else {
             override_at(product.variants, group, path)
@@ -101,15 +112,25 @@ pub fn find_winners(product: Product) -> List<Winner> {
   for at, experiment in product.experiments {
     invariant every winner in winners { winner.experiment < at and is_winner_of(product, winner) }
 
-    :finished(group, left_out) = experiment.stage else continue
+    :finished(group, choices) = experiment.stage else continue
     var wishes = product.overrides(group)
+    left_out = choices.union(untouched_old_copies(wishes, experiment))
     wishes.retain((path, _) => not left_out.has(path))
     copies = remove_copies(edit wishes, product, experiment)
     folders = folders_above(wishes.keys().filter(path => wishes[path] is :file(_)))
-    winners.push(Winner { experiment: at, group, wishes, folders, copies })
+    winners.push(Winner { experiment: at, group, wishes, folders, copies, left_out })
   }
 
   winners
+}
+
+fn untouched_old_copies(entries: Entries, experiment: Experiment) -> Set<Text> {
+  claim every path: Text {
+    result.has(path) == is_untouched(experiment, path, entries.get(path))
+  }
+
+  notes = experiment.old_copies
+  Set.of(notes.keys().filter(path => entries.get(path) == :file(notes[path].sha256)))
 }
 
 // Returns the paths that it removes.

@@ -39,30 +39,6 @@ proof fn marks_are_valid(before: Register, after: Register, product: Product, pl
   }
 }
 
-// Whether the only change is that finished experiments leave out their stale copies.
-spec fn leaves_out_stale(
-  before: Register,
-  after: Register,
-  product: Product,
-  verdicts: [Verdict],
-  changes: Entries,
-) -> Bool {
-  identical(after, Register { ..before, experiments: after.experiments })
-    and (every name, _ in after.experiments { before.experiments.has(name) })
-    and every name, was in before.experiments {
-      after.experiments.get(name) is some(now)
-        and identical(now, Experiment { ..was, leave_out: now.leave_out })
-        and if was.status is :finished {
-          every path: Text {
-            now.leave_out.has(path)
-              == (was.leave_out.has(path) or is_stale(product, verdicts, changes, name, path))
-          }
-        } else {
-          identical(now, was)
-        }
-    }
-}
-
 spec fn marks_promoted(before: Register, after: Register, product: Product, plan: Plan) -> Bool {
   identical(after, Register { ..before, experiments: after.experiments })
     and (every name, _ in after.experiments { before.experiments.has(name) })
