@@ -4,11 +4,13 @@ part proofs/amendments
 import ./asset_paths { folders_above }
 import ./clashes { concessions, concessions_to_default, gives_up, gives_up_to_default }
 import ./hidden_folders { find_hidden_folders }
-import ./old_copies { note_old_copies }
+import ./old_copies { note_old_copies, notes_old_copies }
 import ./plan { Plan, Verdict, are_verdicts_on }
 import ./product { Group, Product }
-import ./register { Experiment, Register, default_name, is_asset_path }
-import ./terms { default_after, default_before, has_file, is_overridden, stays }
+import ./register { Experiment, OldCopy, Register, default_name, is_asset_path }
+import ./terms {
+  default_after, default_before, has_file, is_overridden, old_copy_at, override_at, stays,
+}
 import ./winners { Winner, is_winner_of }
 
 // Records a choice on the winners that lost it. There it still holds if the chosen winner is
@@ -31,11 +33,7 @@ pub fn after_choice(
 
     edit experiment = register.experiments[product.experiments[other.experiment].name]
     if other.experiment == chosen.experiment {
-      experiment.overtaken.retain((own, _) => own != path)
-      experiment.old_copies.retain((own, _) => own != path)
-      if product.old_copy(chosen.group, path) is some(note) {
-        experiment.restore[path] = note.sha256
-      }
+      free(edit experiment, path, product.old_copy(chosen.group, path))
     } else {
       experiment.leave_out.append(concessions(chosen, other, path))
     }
@@ -44,8 +42,24 @@ pub fn after_choice(
   register
 }
 
+// Lets the winner undo an earlier promotion at this path, where it may have an old copy.
+fn free(edit experiment: Experiment, path: Str, old_copy: OldCopy?) {
+  claim identical(experiment, Experiment {
+    ..old experiment,
+    overtaken: experiment.overtaken,
+    old_copies: experiment.old_copies,
+    restore: experiment.restore,
+  })
+
+  claim is_freed(old experiment, experiment, path, old_copy)
+
+  experiment.overtaken.retain((own, _) => own != path)
+  experiment.old_copies.retain((own, _) => own != path)
+  if old_copy is some(note) { experiment.restore[path] = note.sha256 }
+}
+
 // Whether the only changes are that the rivals leave out what they give up, and that the chosen
-// winner is no longer overtaken at the path.
+// winner is no longer overtaken at the path, and may restore the old copy that it has there.
 spec fn records_choice(
   before: Register,
   after: Register,
@@ -58,20 +72,39 @@ spec fn records_choice(
     and (every name, _ in after.experiments { before.experiments.has(name) })
     and every name, was in before.experiments {
       after.experiments.get(name) is some(now)
-        and now == Experiment { ..was, leave_out: now.leave_out, overtaken: now.overtaken }
-        and (every own: Text {
-          now.overtaken.get(own)
-            == if own == path and is_chosen(product, winners, chosen, name) {
-              none
-            } else {
-              was.overtaken.get(own)
-            }
-        })
+        and now == Experiment {
+          ..was,
+          leave_out: now.leave_out,
+          overtaken: now.overtaken,
+          old_copies: now.old_copies,
+          restore: now.restore,
+        }
+        and if is_chosen(product, winners, chosen, name) {
+          is_freed(was, now, path, old_copy_at(product.variants, chosen.group, path))
+        } else {
+          now.overtaken == was.overtaken
+            and now.old_copies == was.old_copies
+            and now.restore == was.restore
+        }
         and every own: Text {
           now.leave_out.has(own)
             == (was.leave_out.has(own) or is_lost(product, winners, chosen, path, name, own))
         }
     }
+}
+
+spec fn is_freed(was: Experiment, now: Experiment, path: Str, old_copy: OldCopy?) -> Bool {
+  every own: Text {
+    if own == path {
+      not now.overtaken.has(own)
+        and not now.old_copies.has(own)
+        and now.restore.get(own) == (old_copy?.sha256 else was.restore.get(own))
+    } else {
+      now.overtaken.get(own) == was.overtaken.get(own)
+        and now.old_copies.get(own) == was.old_copies.get(own)
+        and now.restore.get(own) == was.restore.get(own)
+    }
+  }
 }
 
 spec fn is_chosen(product: Product, winners: [Winner], chosen: Winner, name: Str) -> Bool {
@@ -192,9 +225,10 @@ pub fn before_promotions(take register: Register, product: Product, plan: Plan) 
   register
 }
 
-// Whether `writing` gains just the promoted winners' files, and `leave_out` stays as it is.
+// Whether `writing` gains just the promoted winners' files, the old copies are noted, and
+// `leave_out` stays as it is.
 pub spec fn marks_files(before: Register, after: Register, product: Product, plan: Plan) -> Bool {
-  every name, was in before.experiments {
+  notes_old_copies(before, after, product, plan) and every name, was in before.experiments {
     after.experiments.get(name) is some(now) and every path: Text {
       now.writing.has(path)
           == (was.writing.has(path) or is_written(product, plan.verdicts, name, path))
@@ -227,7 +261,12 @@ pub proof fn stopping_keeps_wishes(
     are_verdicts_on(product, plan.verdicts),
     at < plan.verdicts.size
   require marks_files(before, marked, product, plan)
-  require left.is_read_from(marked), identical(left.variants, product.variants)
+  require left.is_read_from(marked)
+  require every path: Text {
+    override_at(left.variants, again.group, path)
+      == override_at(product.variants, again.group, path)
+  }
+
   require every path: Text {
     default_before(left.defaults, path) == default_before(product.defaults, path)
       or default_before(left.defaults, path) == default_after(product.defaults, plan.changes, path)
@@ -279,6 +318,9 @@ pub fn after_promotions(take register: Register, product: Product, plan: Plan) -
   // it.
   claim records_verdicts(old register, result, product, plan)
 
+  // Each file that matched a default which changes is noted, unless its variant is retired.
+  claim notes_old_copies(old register, result, product, plan)
+
   // A variant that stays is in the same experiments as before, so a later cleanup can retire it.
   claim keeps_groups(old register, result)
   claim every name, _ in result.experiments { (old register).experiments.has(name) }
@@ -296,6 +338,17 @@ pub fn after_promotions(take register: Register, product: Product, plan: Plan) -
 
   prove records_verdicts(before, register, product, plan) and keeps_groups(before, register)
   mark_overtaken(edit register, product, plan)
+  prove keeps_groups(before, register)
+  prove every name, now in register.variants {
+    before.variants.get(name) is some(was) and identical(now.old_copies, was.old_copies)
+  }
+
+  prove every name, now in register.experiments {
+    if now.status is :finished {
+      before.experiments.get(name) is some(was) and identical(now.old_copies, was.old_copies)
+    }
+  }
+
   note_old_copies(edit register, product, plan)
   register
 }
@@ -361,9 +414,14 @@ spec fn records_promotions(
   }
 }
 
-// Whether no variant is added or changed, and those that are dropped join the ones to clear.
+// Whether no variant is added or has its base or hides changed, and those that are dropped join the
+// ones to clear.
 pub spec fn drops_only_variants(before: Register, after: Register) -> Bool {
-  (every name, variant in after.variants { before.variants.get(name) == variant })
+  (every name, variant in after.variants {
+    before.variants.get(name) is some(was)
+      and variant.base == was.base
+      and variant.hides == was.hides
+  })
     and every name: Text {
       after.clearing.has(name)
         == (before.clearing.has(name)
@@ -460,6 +518,7 @@ fn drop_variants(edit register: Register, retired: Set<Text>) {
     register.variants.has(name) == not retired.has(name)
   }
 
+  claim every name, now in register.variants { identical((old register).variants.get(name), now) }
   claim drops_groups((old register).experiments, register.experiments, retired)
 
   register.variants.retain((name, _) => not retired.has(name))

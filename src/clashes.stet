@@ -155,6 +155,8 @@ fn is_opposed(sides: Sides, winner: Winner, path: Str) -> Bool {
 
 // Whether the winner's file at this path is an old copy that nobody has chosen to bring back.
 pub spec fn is_unchosen_old_copy(product: Product, winner: Winner, path: Str) -> Bool {
+  opaque
+
   old_copy_at(product.variants, winner.group, path) is some(note)
     and product.experiments.get(winner.experiment) is some(experiment)
     and experiment.restore.get(path) != note.sha256

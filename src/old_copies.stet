@@ -1,21 +1,47 @@
 // Notes the files that match a default as a cleanup replaces or removes it. Afterward nothing else
 // could tell them from edits.
+part proofs/old_copies
+
 import ./plan { Plan }
-import ./product { Entries, Files, Product }
+import ./product { Entries, Entry, Experiment, Files, Group, Product, Variant }
 import ./register { OldCopies, OldCopy, Register }
+import ./terms { override_at }
+import ./winners { is_copy }
 
 // A variant's note makes any winner wait that would bring the file back. A finished experiment gets
 // one too, so that its winner leaves the file out.
 pub fn note_old_copies(edit register: Register, product: Product, plan: Plan) {
+  proved require register.is_valid()
+    and product.variants.all_distinct(variant => variant.name)
+    and product.experiments.all_distinct(experiment => experiment.name)
+  claim register.is_valid() and only_changes_notes(old register, register)
+  claim notes_old_copies(old register, register, product, plan)
+
+  spec before = register
   promoters = plan.promoters(product)
-  for variant in product.variants {
+  for at, variant in product.variants {
+    invariant identical(register, Register { ..before, variants: register.variants })
+    invariant register.has_variants_of(before)
+    invariant notes_variants(before, register, product, plan.changes, product.variants[..at])
+    invariant every later in product.variants[at..] {
+      identical(register.variants.get(later.name), before.variants.get(later.name))
+    }
+
     if edit register.variants.get(variant.name) is some(own) {
       paths = outdated_files(product.defaults, plan.changes, variant.entries)
       add_notes(edit own.old_copies, paths, product.defaults, promoters)
     }
   }
 
-  for experiment in product.experiments {
+  spec halfway = register
+  for at, experiment in product.experiments {
+    invariant identical(register.variants, halfway.variants)
+      and only_changes_notes(before, register)
+    invariant notes_winners(before, register, product, plan.changes, product.experiments[..at])
+    invariant every later in product.experiments[at..] {
+      identical(register.experiments.get(later.name), before.experiments.get(later.name))
+    }
+
     :finished(group, _) = experiment.stage else continue
     if edit register.experiments.get(experiment.name) is some(own) and own.status is :finished {
       paths = outdated_files(product.defaults, plan.changes, product.overrides(group))
@@ -32,6 +58,10 @@ pub fn note_old_copies(edit register: Register, product: Product, plan: Plan) {
 
 // Returns the paths of the files that have the bytes of a default which is about to change.
 fn outdated_files(defaults: Files, changes: Entries, entries: Entries) -> List<Text> {
+  claim every path: Text {
+    result.has(path) == is_outdated(defaults, changes, path, entries.get(path))
+  }
+
   entries.filter_map((path, entry) => {
     if changes.has(path) and entry is :file(digest) and defaults.get(path) == digest {
       path
@@ -42,11 +72,23 @@ fn outdated_files(defaults: Files, changes: Entries, entries: Entries) -> List<T
 }
 
 fn add_notes(edit notes: OldCopies, paths: [Text], defaults: Files, promoters: Map<Text, Text>) {
+  claim every path: Text {
+    notes.get(path)?.sha256
+      == if paths.has(path) { defaults.get(path) } else { (old notes).get(path)?.sha256 }
+  }
+
   for path, edit note in notes {
     if promoters.get(path) is some(name) { note.replaced_by = name }
   }
 
-  for path in paths.sorted() {
+  prove every path: Text { notes.get(path)?.sha256 == (old notes).get(path)?.sha256 }
+  ordered = paths.sorted()
+  for at, path in ordered {
+    invariant every own: Text {
+      notes.get(own)?.sha256
+        == if ordered[..at].has(own) { defaults.get(own) } else { (old notes).get(own)?.sha256 }
+    }
+
     notes[path] = OldCopy { sha256: defaults[path], replaced_by: promoters[path] }
   }
 }

@@ -183,6 +183,30 @@ pub proof fn only_edits_clash(product: Product, plan: Plan) {
       }
     }
   }
+
+  prove every verdict in plan.verdicts {
+    every path: Text {
+      if verdict.winner.wishes.has(path) or terms.has_folder(verdict.winner.wishes, path) {
+        edits_at(product, verdict.winner, path)
+      }
+    }
+  }
+}
+
+// A promoted winner only changes a default to an old copy if a person chose those bytes for it.
+pub proof fn old_copies_need_a_choice(product: Product, plan: Plan) {
+  require are_verdicts_on(product, plan.verdicts)
+  claim every verdict in plan.verdicts {
+    every path, wish in verdict.winner.wishes {
+      if verdict.is_safe()
+          and wish != default_before(product.defaults, path)
+          and terms.old_copy_at(product.variants, verdict.winner.group, path) is not none {
+        product.experiments.get(verdict.winner.experiment) is some(experiment)
+          and experiment.restore.get(path) is some(digest)
+          and wish == :file(digest)
+      }
+    }
+  }
 }
 
 // What the register's amendments and the cleanup rely on.
@@ -253,6 +277,14 @@ pub fn Plan.new(product: Product) -> Plan {
   claim bases_stay(product.variants, result.fates, 0)
 
   verdicts = find_verdicts(product)
+  prove every one in verdicts {
+    every other in verdicts {
+      if one.winner.experiment != other.winner.experiment and differ(one.winner, other.winner) {
+        not one.is_safe()
+      }
+    }
+  }
+
   waiting = verdicts.filter(verdict => not verdict.is_safe()).map(verdict => verdict.winner)
   fates = find_fates(product, waiting)
   prove every group: Group {

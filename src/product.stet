@@ -60,6 +60,7 @@ pub spec fn are_variants_of(declared: Register, variants: [Variant]) -> Bool {
     and every variant in variants {
       declared.variants.get(variant.name) is some(own)
         and is_named(variants, variant.base, own.base else default_name)
+        and identical(variant.old_copies, own.old_copies)
     }
 }
 
@@ -75,6 +76,8 @@ pub spec fn is_declared_as(
       or declared.scope is not some(written)
       or every path: Text { entries.has(path) == written.has(path) })
     and identical(experiment.overtaken, declared.overtaken)
+    and identical(experiment.old_copies, declared.old_copies)
+    and identical(experiment.restore, declared.restore)
     and experiment.is_promoting == declared.promoting
     and (every path: Text { experiment.writing.has(path) == declared.writing.has(path) })
     and match experiment.stage {
@@ -136,6 +139,7 @@ pub fn Product.new(register: Register, take defaults: Files, folders: Map<Text, 
     invariant every variant in variants {
       register.variants.get(variant.name) is some(own)
         and is_named(variants, variant.base, own.base else default_name)
+        and identical(variant.old_copies, own.old_copies)
         and has_own_entries(variant.entries, own.hides, folders.get(variant.name))
     }
 

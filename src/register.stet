@@ -105,9 +105,18 @@ pub spec fn Experiment.has_no_winner_marks(self) -> Bool {
     and @writing.size == 0
 }
 
+// Whether this has the variants of `before`, apart from the notes on their old copies.
+pub spec fn Register.has_variants_of(self, before: Register) -> Bool {
+  (every name, _ in @variants { before.variants.has(name) })
+    and every name, was in before.variants {
+      @variants.get(name) is some(now) and now.base == was.base and now.hides == was.hides
+    }
+}
+
 // Whether this is the same as `before`, apart from the marks of a promotion that has begun.
 pub spec fn Register.only_marks_promoting(self, before: Register) -> Bool {
-  identical(self, Register { ..before, experiments: @experiments })
+  @clearing == before.clearing
+    and @has_variants_of(before)
     and (every name, _ in @experiments { before.experiments.has(name) })
     and every name, was in before.experiments {
       @experiments.get(name) is some(now)

@@ -30,6 +30,10 @@ pub spec fn source_at(variants: [Variant], group: Group, path: Str) -> Group {
 
 // The note on the file that the group gets at this path, if that's an old copy.
 pub spec fn old_copy_at(variants: [Variant], group: Group, path: Str) -> OldCopy? {
+  claim if result is some(note) { override_at(variants, group, path) == :file(note.sha256) } by {
+    source_has_override(variants, group, path)
+  }
+
   variant = try variants.get(try source_at(variants, group, path))
   note = try variant.old_copies.get(path)
   if variant.entries.get(path) == :file(note.sha256) { note } else { none }
@@ -162,6 +166,18 @@ pub spec fn group_stays(fates: [Fate], group: Group) -> Bool {
 pub spec fn bases_stay(variants: [Variant], fates: [Fate], from: Int) -> Bool {
   every at, variant in variants {
     if at >= from and stays(fates, at) { group_stays(fates, variant.base) }
+  }
+}
+
+proof fn source_has_override(variants: [Variant], group: Group, path: Str) {
+  claim if source_at(variants, group, path) is some(at) and variants.get(at) is some(variant) {
+    override_at(variants, group, path) == variant.entries.get(path)
+  }
+
+  decreases rank(group)
+
+  if group is some(at) and variants.get(at) is some(variant) and rank(variant.base) <= at {
+    source_has_override(variants, variant.base, path)
   }
 }
 

@@ -40,7 +40,7 @@ pub data Block { experiment: Size, group: Group, paths: List<Text> }
 
 // Whether a winner's entry is a file with the same bytes as the default at this path. That doesn't
 // count if a cleanup has begun to write it there.
-spec fn is_copy(product: Product, experiment: Experiment, path: Str, entry: Entry?) -> Bool {
+pub spec fn is_copy(product: Product, experiment: Experiment, path: Str, entry: Entry?) -> Bool {
   entry is some(:file(digest))
     and product.defaults.get(path) == digest
     and not experiment.writing.has(path)
@@ -48,6 +48,8 @@ spec fn is_copy(product: Product, experiment: Experiment, path: Str, entry: Entr
 
 // Whether a winner's entry is a file that became an old copy after its experiment had finished.
 spec fn is_untouched(experiment: Experiment, path: Str, entry: Entry?) -> Bool {
+  opaque
+
   experiment.old_copies.get(path) is some(note) and entry == :file(note.sha256)
 }
 

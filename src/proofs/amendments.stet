@@ -110,6 +110,8 @@ spec fn is_left_of(was: Experiment, now: Experiment, retired: Set<Text>) -> Bool
     and now.winner == was.winner
     and now.leave_out == was.leave_out
     and identical(now.overtaken, was.overtaken)
+    and identical(now.old_copies, was.old_copies)
+    and identical(now.restore, was.restore)
     and now.promoting == was.promoting
     and now.writing == was.writing
     and (every group: Text {
