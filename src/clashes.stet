@@ -177,13 +177,26 @@ pub spec fn reverses_at(product: Product, winner: Winner, path: Str) -> Bool {
 pub fn find_reversals(product: Product, winner: Winner) -> List<Text> {
   claim every path: Text { result.has(path) == reverses_at(product, winner, path) }
 
-  winner.wishes.keys().filter(path => {
-    earlier_promotion(product, winner, path) is not none and winner.would_change(product, path)
+  experiment = product.experiments[winner.experiment]
+  var paths = product.noted_paths(winner.group)
+  paths.extend(experiment.overtaken.keys() + experiment.old_copies.keys())
+  prove every path: Text {
+    if reverses_at(product, winner, path) { paths.has(path) }
+  }
+
+  paths.keys().filter(path => {
+    winner.would_change(product, path) and earlier_promotion(product, winner, path) is not none
   })
 }
 
 // Returns the experiment whose promotion at this path the winner may not undo without a choice.
 pub fn earlier_promotion(product: Product, winner: Winner, path: Str) -> Text? {
+  claim product.experiments.get(winner.experiment) is some(own)
+    and (result is not none)
+      == (own.overtaken.has(path)
+        or own.old_copies.has(path)
+        or is_unchosen_old_copy(product, winner, path))
+
   experiment = product.experiments[winner.experiment]
   if product.old_copy(winner.group, path) is some(note)
       and experiment.restore.get(path) != note.sha256 {

@@ -258,6 +258,28 @@ pub fn Product.old_copy(self, group: Group, path: Str) -> OldCopy? {
   none
 }
 
+// Returns the paths at which the group may get an old copy. That saves searching a long line of
+// bases for each of its files.
+pub fn Product.noted_paths(self, group: Group) -> Set<Text> {
+  claim every path: Text {
+    if old_copy_at(@variants, group, path) is not none { result.has(path) }
+  }
+
+  var paths = Set<Text>(), next = group
+  while next is some(at) {
+    invariant every path: Text {
+      if old_copy_at(@variants, group, path) is not none {
+        paths.has(path) or source_at(@variants, next, path) == source_at(@variants, group, path)
+      }
+    }
+
+    paths.extend(@variants[at].old_copies.keys())
+    next = @variants[at].base
+  }
+
+  paths
+}
+
 // Returns the group's `override` at every path that has one.
 pub fn Product.overrides(self, group: Group) -> Entries {
   claim every path: Text { result.get(path) == override_at(@variants, group, path) }

@@ -1,5 +1,6 @@
 #!/usr/bin/env python3
 # Cleans up a product whose winners each copied a whole page and edited one file, in two runs.
+# A draft of each page is only tested after that.
 # An argument multiplies the number of pages, for timing by hand.
 import json
 import os
@@ -27,6 +28,8 @@ for page in range(page_count):
         write_page(f"variants/{name}", page, edited=n)
         variants[name] = {}
         experiments[name] = {"status": "finished", "groups": [name], "winner": name}
+    write_page(f"variants/draft{page}", page, edited=winner_count)
+    variants[f"draft{page}"] = {}
 
 # A running test blocks the first winner on each page.
 scope = [f"page{page}/0.txt" for page in range(page_count)]
@@ -34,9 +37,10 @@ experiments["live"] = {"status": "running", "groups": ["default"], "scope": scop
 register_path.write_text(json.dumps({"variants": variants, "experiments": experiments}))
 
 
-def expect_edits_after_apply(edited):
+def expect_edits_after_apply(edited, clashes=0):
     report = subprocess.check_output([os.environ["PROGRAM"], "apply", "p"], text=True)
-    assert "Clashing winners" not in report
+    assert ("Clashing winners" in report) == (clashes > 0)
+    assert report.count("default, from ") == clashes
     for page in range(page_count):
         for n in range(file_count):
             contents = Path(f"p/default/page{page}/{n}.txt").read_text()
@@ -50,4 +54,12 @@ register = json.loads(register_path.read_text())
 register["experiments"]["live"] |= {"status": "finished", "winner": "default"}
 register_path.write_text(json.dumps(register))
 expect_edits_after_apply(range(winner_count))
-assert os.listdir("p/variants") == []
+drafts = {f"draft{page}" for page in range(page_count)}
+assert set(os.listdir("p/variants")) == drafts
+
+# The drafts have an old copy of every file that was promoted, so they all wait.
+register = json.loads(register_path.read_text())
+for name in drafts:
+    register["experiments"][name] = {"status": "finished", "groups": [name], "winner": name}
+register_path.write_text(json.dumps(register))
+expect_edits_after_apply(range(winner_count), clashes=page_count * winner_count)
