@@ -50,6 +50,8 @@
 - An experiment only leaves an old copy out unasked if the winner that it had at that `apply` had
   the file, whether or not `leave_out` listed it. That goes by the bytes, so another winner with the
   same ones leaves them out too. Choosing the experiment at that path ends it.
+- Old copies are noted just before the defaults change. If `apply` stops in between, the notes stay,
+  so an edit to such a file in a finished experiment's winner still waits for a choice.
 - A file is an old copy whenever it has the bytes that were noted, so undoing an edit makes it one
   again. If the default has those bytes again too, it's a plain copy.
 - An old copy's clash names the latest experiment that was promoted at that path, counted as for

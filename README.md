@@ -76,8 +76,10 @@ A variant that only hides files needs no folder. But then variants/ can't have a
 register doesn't name, since that may be the variant's own, misspelled.
 
 The commands rewrite the register. `choose` adds the path to the `leave_out` of the winners that
-lost it, and removing it there undoes the choice. Every command refuses an entry that isn't a path
-which that winner has or hides, itself or through a base, so list a folder's files one by one.
+lost it, and removing it there undoes the choice. If you choose a folder over a file, a winner that
+wanted the file also loses the paths that it hides below there, so the folder keeps its files. Every
+command refuses a `leave_out` entry that isn't a path which that winner has or hides, itself or
+through a base, so list a folder's files one by one.
 
 `apply` drops retired variants, and marks an experiment `promoted` once its winner is in. The
 experiment is dropped with its last variant. An interrupted `apply` may leave `clearing`,
@@ -151,7 +153,8 @@ through a base, and each entry needs such a path or a default file at or below i
   registered after `apply` changed it, the old file counts as an edit and can be promoted. So
   register a draft as soon as you copy it.
 - **Copies that an earlier build left out.** It put them in `leave_out`, where they now count as
-  choices, and noted no old copies. If you remove such an entry, update or delete the file too.
+  choices, and noted no old copies. If you remove such an entry, update or delete the file too. Nor
+  can that build open a register that has `old_copies`.
 - **Edits during `apply`.** It only notices an edit to the register, or to a winner's file that it
   has yet to copy. A file that's added to a winner meanwhile is deleted with it, without a word.
 - **A colleague's file.** Unless you're root, a file that you replace becomes yours. With a mode
@@ -168,13 +171,16 @@ The proofs hold for every product, and compare files by their SHA-256. They comp
 byte, so they miss two spellings of one name on a disk that ignores case. They're about calls that
 return, so they don't rule out a crash.
 
-They also take the files as they are now, and know nothing of who edited what. An untouched file
-whose default has since changed counts as an edit. So they don't rule out an old file coming back,
-as under "Copies of an older default" above.
+They also take the files and the register as they are now. A file is only an old copy if the
+register says so, so they don't rule out the old files that `apply` didn't see, under "Limits".
 
 **Proved of scopes.** The check on running experiments' scopes passes exactly when each covers all
 that its groups have or hide, and has something at or below every entry. No product is opened
 without passing it.
+
+**Proved of `leave_out`.** Its check passes exactly when each entry is a path that the winner has or
+hides. No product is opened without passing it. That no command writes an entry which is then
+refused is only tested.
 
 **Proved of the plan,** which `preview` prints and `apply` carries out. It's made from just the
 register's variants and experiments, and the files that were read.
@@ -183,14 +189,16 @@ register's variants and experiments, and the files that were read.
   planned cleanup. Its variant stays, and so does every variant that this is built on.
 - It also sees the same there if the cleanup stops partway. Finished or not, a cleanup leaves
   something at or below each entry of a running experiment's scope.
-- A winner asks for just what its group has or hides, apart from its copies and the paths in its
-  `leave_out`. A file that's listed under `writing` isn't a copy.
+- A winner asks for just what its group has or hides, apart from its copies, the paths in its
+  `leave_out`, and the files that still have the bytes in its experiment's `old_copies`. A file
+  that's listed under `writing` isn't a copy.
 - Two winners that ask for different things at one path are both held back. That includes a file
   against a folder. They only clash if both edit, add or hide something at or below that path.
 - A winner is held back exactly when one of these is true, and the plan names just the paths and
   groups that make it so:
   - It has such a clash.
-  - It would change a default at a path in its `overtaken`.
+  - It would change a default at a path in its experiment's `overtaken` or `old_copies`.
+  - It would change a default to an old copy, its own or a base's, whose bytes aren't in `restore`.
   - It would change what a running group sees in its scope. No other reason depends on a scope.
   - It would need a file and a folder of one name.
   - It hides a folder, but still sees a file in it from the defaults or from a base of the hiding
@@ -210,15 +218,21 @@ register's variants and experiments, and the files that were read.
 - It drops just the retired variants, and adds just those to `clearing`. Every other variant keeps
   its base, its hides and its experiments.
 - A promoted winner's experiment is marked `promoted`, or dropped. One that waits keeps its winner,
-  its scope and its `overtaken`, and its `leave_out` gains just its copies of the defaults that
-  change. Only one that's being promoted gets marked `promoting`.
+  its scope, its `overtaken` and its `leave_out`. Only one that's being promoted gets marked
+  `promoting`.
+- Both before and after the defaults change, each variant's `old_copies` gains just its files that
+  match a default which changes, and each finished experiment's gains just its winner's. No path
+  that was noted is dropped.
 - If `apply` stops while it's changing the defaults, the winners that it planned with ask for
   nothing new in the next run. Those that it was promoting still ask for all that they did. This
   doesn't cover a test that finishes in between.
-- Choosing a winner removes the path from its `overtaken`. Otherwise it only adds to the `leave_out`
-  of the winners that disagree at that path. It adds the path itself, and the files that they ask
-  for below it if it's to be a file. What they have left doesn't clash there with the chosen winner.
-- Choosing `default` only adds the path to the `leave_out` of the winners that would change it.
+- Choosing a winner removes the path from its experiment's `overtaken` and `old_copies`, and puts
+  any old copy that it has there in `restore`. Otherwise it only adds to the `leave_out` of the
+  winners that disagree at that path. It adds the path itself, and the files that they ask for below
+  it if it's to be a file. If it's to be a folder, it adds what those that wanted a file hide below
+  it. What they have left doesn't clash there with the chosen winner.
+- Choosing `default` only adds to the `leave_out` of the winners that would change the path. It adds
+  the path, and if the defaults have a folder there, what those that wanted a file hide below it.
 - Every register that's saved passes the checks on a register's own contents. That it still
   matches the folders in variants/ is only tested.
 
@@ -236,7 +250,7 @@ out the code that saves the register, handles the temporary files in .expfold-st
 empty folders.
 
 - `apply` only removes or replaces a default file that the plan changes. Before that, the steps that
-  prepare the new files and save `promoting`, `writing` and `leave_out` have to succeed. It saves
+  prepare the new files and save `promoting`, `writing` and `old_copies` have to succeed. It saves
   the rest of the register afterward.
 - It only overwrites a default at a path where it read one.
 - It only removes a variant's folder after saving the register, and only if that has the name under
@@ -251,13 +265,14 @@ path that it notes in `overtaken` has to be valid.
 
 **Only tested:** reading the JSON and the folders, which names and paths are allowed, refusing a
 misnamed folder, finding the experiment or group that a command names, when a choice is refused,
-which of several promotions `overtaken` names, the report's text, that the right bytes and register
-reach the disk, that files and folders keep their permissions, and taking turns and recovering from
-a crash. So is that `show --experiment` uses that experiment's scope. Each proof is about one
-command, so it's also only tested that experiments which overlapped never undo each other over
-several cleanups, and that a winner which waited doesn't bring back a file that it had a copy of.
+which promotion a clash names, when `restore` lapses, the report's text, that the right bytes and
+register reach the disk, that files and folders keep their permissions or else the command stops,
+and taking turns and recovering from a crash. So is that `show --experiment` uses that experiment's
+scope. Each proof is about one command, so it's also only tested that, over several cleanups,
+experiments which overlapped never undo each other, no old copy comes back without a choice, and no
+edit is left out without one.
 
 The tests compare random products with a plain model, through histories of choices, cleanups and new
 experiments, with and without scopes. They also simulate kills, power cuts, failing disks and two
 runs at once, and run the built program on a real disk, with hundreds of winners and a hundred
-scoped tests too.
+scoped tests too. Users other than root are only tried on a simulated disk.
