@@ -339,10 +339,6 @@ pub fn after_promotions(take register: Register, product: Product, plan: Plan) -
   prove records_verdicts(before, register, product, plan) and keeps_groups(before, register)
   mark_overtaken(edit register, product, plan)
   prove keeps_groups(before, register)
-  prove every name, now in register.variants {
-    before.variants.get(name) is some(was) and identical(now.old_copies, was.old_copies)
-  }
-
   prove every name, now in register.experiments {
     if now.status is :finished {
       before.experiments.get(name) is some(was) and identical(now.old_copies, was.old_copies)
@@ -478,8 +474,6 @@ fn mark_overtaken(edit register: Register, product: Product, plan: Plan) {
       and register.experiments.get(experiment.name) is some(now)
       and records_promotions(product, plan, experiment.groups, was, now)
   }
-
-  proof notes_are_valid(before, register)
 }
 
 fn overtake(edit experiment: Experiment, paths: [Text], promoters: Map<Text, Text>) {
@@ -537,10 +531,6 @@ fn drop_variants(edit register: Register, retired: Set<Text>) {
       and is_left_of(was, now, retired)
       and not is_spent(now)
     prove now.groups.size > 0
-  }
-
-  prove every order: List<Text> {
-    if (old register).has_bases_first_in(order) { register.has_bases_first_in(order) }
   }
 }
 

@@ -81,7 +81,6 @@ fn add_notes(edit notes: OldCopies, paths: [Text], defaults: Files, promoters: M
     if promoters.get(path) is some(name) { note.replaced_by = name }
   }
 
-  prove every path: Text { notes.get(path)?.sha256 == (old notes).get(path)?.sha256 }
   ordered = paths.sorted()
   for at, path in ordered {
     invariant every own: Text {

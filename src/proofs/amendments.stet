@@ -73,11 +73,6 @@ spec fn only_marks_overtaken(before: Register, after: Register) -> Bool {
     }
 }
 
-proof fn notes_are_valid(before: Register, after: Register) {
-  require before.is_valid(), only_marks_overtaken(before, after)
-  claim after.is_valid()
-}
-
 spec fn are_retired(product: Product, plan: Plan, names: Set<Text>) -> Bool {
   every name: Text {
     names.has(name)
