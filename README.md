@@ -221,8 +221,8 @@ register's variants and experiments, and the files that were read.
   its scope, its `overtaken` and its `leave_out`. Only one that's being promoted gets marked
   `promoting`.
 - Both before and after the defaults change, each variant's `old_copies` gains just its files that
-  match a default which changes, and each finished experiment's gains just its winner's. No path
-  that was noted is dropped.
+  match a default which changes, and each finished experiment's gains just its winner's copies of
+  those. No path that was noted is dropped.
 - If `apply` stops while it's changing the defaults, the winners that it planned with ask for
   nothing new in the next run. Those that it was promoting still ask for all that they did. This
   doesn't cover a test that finishes in between.

@@ -37,6 +37,14 @@ pub fn after_choice(
     } else {
       experiment.leave_out.append(concessions(chosen, other, path))
     }
+
+    // Only this winner's experiment is affected by going one further.
+    prove every name: Text {
+      is_chosen(product, winners[..at + 1], chosen, name)
+        == (is_chosen(product, winners[..at], chosen, name)
+          or (other.experiment == chosen.experiment
+            and name == product.experiments[other.experiment].name))
+    }
   }
 
   register
