@@ -1,13 +1,5 @@
 # Notes
 
-## Open questions
-- **Is choosing `default` over a file "choosing a folder", if the defaults have a folder there?** An
-  earlier ticket has it take just that path. But the winner would then still remove the folder's
-  files, and lose the file that merged them. So it counts as choosing a folder.
-- **Does a file keep its permissions if it changes owner?** Only root can keep a colleague as the
-  owner, and the program can't tell whether they're in the file's group. It assumes that they are,
-  so mode 660 goes ahead and mode 640 stops.
-
 ## Rules that must always hold
 1. Every group in a running experiment sees exactly the same files and bytes in that experiment's
    scope after cleanup. Without a scope, that's every path.
@@ -107,8 +99,9 @@
   it's left empty, even if it was empty before.
 - A command that can't keep the permissions of a default that it replaces, or of the register, stops
   before it changes anything. The group may change only if there's no ACL and it has the same rights
-  as everyone else, as in modes 644 and 600. A colleague's file becomes the user's, unless it's
-  closed to others and its group has fewer rights than its owner, as in mode 640. That stops too.
+  as everyone else, as in modes 644 and 600. A colleague is taken to be in their file's group. So
+  that file becomes the user's, unless it's closed to others and its group has fewer rights than its
+  owner, as in mode 640. That stops too.
 - Retired variants are deleted, and not moved aside.
 - `apply` makes a fresh plan, and prints it. The defaults change a file at a time, so people who are
   in no experiment may see part of a winner until it ends, or until an interrupted one is run again.
