@@ -1416,16 +1416,32 @@ test "choosing a folder over a file that merged it keeps the folder's files" wit
   })
 }
 
-test "so does choosing the defaults, if they have the folder" with scenarios {
+test "choosing the defaults over a file that merged their folder keeps its files" with scenarios {
   with_files(faq_files, () => {
-    write_register([overtaken_by("split", "faq", won_by("single", "merged"))], faq_variants)
-    _ = lines_of("choose p faq default")
+    write_register(
+      [overtaken_by("split", "faq", won_by("single", "merged"))],
+      `"merged": {"hides": ["faq/1.txt", "faq/2.txt", "banner.txt"]}`,
+    )
+    expect lines_of("choose p faq default") == ["Recorded: the defaults stay as they are at faq."]
     expect previewed("Safe promotions") == [
       "single, won by merged",
       "  remove    banner.txt",
       "  leave out faq",
       "  leave out faq/1.txt",
       "  leave out faq/2.txt",
+    ]
+    expect lines_of("apply p") == [
+      "Safe promotions",
+      "  single, won by merged",
+      "    remove    banner.txt",
+      "    leave out faq",
+      "    leave out faq/1.txt",
+      "    leave out faq/2.txt",
+      "",
+      "Variants",
+      "  retire merged",
+      "",
+      "Done: 1 winner promoted, 0 held back, 1 variant retired.",
     ]
   })
 }
@@ -1719,5 +1735,174 @@ test "a waiting experiment with an old copy can be given to the defaults" with s
   with_waiting_copy(() => {
     finish("button", "default")
     expect previewed("Safe promotions") == ["button, won by default"]
+  })
+}
+
+test "an old copy that's inherited from a draft can be chosen, and the draft stays" with scenarios {
+  files: List<(Str, Str)> = [
+    ("default/signup/title.txt", "Join us\n"),
+    ("default/signup/button.txt", "Go\n"),
+    ("variants/draft/signup/title.txt", "Welcome\n"),
+    ("variants/draft/signup/button.txt", "Go\n"),
+    ("variants/next/signup/button.txt", "Start\n"),
+  ]
+
+  declared = `
+    "draft": {
+      "old_copies": {
+        "signup/title.txt": {
+          "sha256": "DpDhqjZIHjmZOdMmgNqyAFwpnyu5w7prFRrAzIIf7Ho=", "replaced_by": "headline"
+        }
+      }
+    },
+    "next": {"base": "draft"}
+    `
+
+  with_files(files, () => {
+    write_register([won_by("button", "next")], declared)
+    expect lines_of("apply p") == [
+      "Clashing winners",
+      "  signup/title.txt",
+      "    button, won by next, has the file 0e90e1aa3648",
+      "    default, from headline, has the file c45a07cddcc7",
+      "  {choice_hint}",
+      "",
+      "Held back",
+      "  button, won by next",
+      "    waits for a choice at signup/title.txt",
+      "",
+      "Variants",
+      "  keep   draft: next is built on it",
+      "  keep   next: it won button, and is held back",
+      "",
+      "Done: 0 winners promoted, 1 held back, 0 variants retired.",
+    ]
+    expect lines_of("choose p signup/title.txt button")
+      == ["Recorded: the winner of button has its way at signup/title.txt."]
+    expect lines_of("apply p") == [
+      "Safe promotions",
+      "  button, won by next",
+      "    replace   signup/button.txt",
+      "    replace   signup/title.txt",
+      "",
+      "Variants",
+      "  keep   draft: it's in no experiment",
+      "  retire next",
+      "",
+      "Done: 1 winner promoted, 0 held back, 1 variant retired.",
+    ]
+  })
+}
+
+test "an interrupted cleanup's marks are honored by the next, even if a rival has come"
+    with scenarios {
+  files: List<(Str, Str)> = [
+    ("default/title.txt", "Join us\n"),
+    ("default/promo/new.txt", "New\n"),
+    ("default/legal.txt", "Terms\n"),
+    ("variants/short/title.txt", "Join us\n"),
+    ("variants/long/title.txt", "Join millions\n"),
+    ("variants/loud/promo/new.txt", "New\n"),
+    ("variants/gone/title.txt", "Hi\n"),
+  ]
+
+  source = `
+    {
+      "variants": {"short": {}, "long": {}, "loud": {}, "quiet": {"hides": ["promo", "legal.txt"]}},
+      "experiments": {
+        "headline": {
+          "status": "finished", "groups": ["default", "short"], "winner": "short",
+          "writing": ["title.txt"]
+        },
+        "tagline": {"status": "finished", "groups": ["default", "long"], "winner": "long"},
+        "offer": {
+          "status": "finished", "groups": ["default", "loud"], "winner": "loud",
+          "writing": ["promo/new.txt"]
+        },
+        "banner": {
+          "status": "finished", "groups": ["default", "quiet"], "winner": "quiet", "promoting": true
+        }
+      },
+      "clearing": ["gone"]
+    }
+    `
+
+  with_files(files, () => {
+    write_file("p/experiments.json", source)
+    expect lines_of("apply p") == [
+      "Safe promotions",
+      "  offer, won by loud",
+      "    no change promo/new.txt",
+      "  banner, won by quiet",
+      "    remove    legal.txt",
+      "    no change promo",
+      "",
+      "Clashing winners",
+      "  title.txt",
+      "    headline, won by short, has the file c45a07cddcc7",
+      "    tagline, won by long, has the file 5f0aa2c493d9",
+      "  {choice_hint}",
+      "",
+      "Held back",
+      "  headline, won by short",
+      "    waits for a choice at title.txt",
+      "  tagline, won by long",
+      "    waits for a choice at title.txt",
+      "",
+      "Variants",
+      "  keep   long: it won tagline, and is held back",
+      "  keep   short: it won headline, and is held back",
+      "  retire gone",
+      "  retire loud",
+      "  retire quiet",
+      "",
+      "Done: 2 winners promoted, 2 held back, 3 variants retired.",
+    ]
+  })
+}
+
+test "a win by the defaults retires just the losers that no running group is built on"
+    with scenarios {
+  files: List<(Str, Str)> = [
+    ("default/signup/title.txt", "Welcome\n"),
+    ("default/faq", "Ask us\n"),
+    ("variants/long/signup/title.txt", "Join millions\n"),
+    ("variants/bold/signup/style.css", "bold\n"),
+    ("variants/green/signup/button.txt", "Go green\n"),
+    ("variants/plain/signup/title.txt", "Hi\n"),
+    ("variants/pages/faq/1.txt", "Why?\n"),
+  ]
+
+  with_files(files, () => {
+    write_register(
+      [
+        finished("headline", "default long bold plain"),
+        won_by("help", "pages"),
+        scoped("signup", running("color", "default green")),
+      ],
+      `"green": {"base": "bold"}, "bold": {"base": "long"}, "long": {}, "plain": {}, "pages": {}`,
+    )
+    expect lines_of("preview p") == [
+      "Safe promotions",
+      "  headline, won by default",
+      "",
+      "Held back",
+      "  help, won by pages",
+      "    would need both a file and a folder at faq",
+      "",
+      "Variants",
+      "  keep   bold: green is built on it",
+      "  keep   green: it's running in color",
+      "  keep   long: bold is built on it",
+      "  keep   pages: it won help, and is held back",
+      "  retire plain",
+      "",
+      "Running groups afterward",
+      "  color: default sees the same 1 file in signup",
+      "  color: green on bold on long on default sees the same 3 files in signup",
+      "",
+      "Preview only. Applying it would leave 1 winner promoted, 1 held back, 1 variant retired.",
+    ]
+    expect run_command("show p plain --after") == refusal(`the cleanup would retire "plain"`)
   })
 }
