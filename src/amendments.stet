@@ -154,7 +154,7 @@ pub fn after_keeping_default(
   for at, winner in winners {
     invariant keeps_default(before, register, product, winners[..at], path)
     invariant every _, now in register.experiments {
-      now.status is :finished or now.has_no_winner_marks()
+      now.status is :finished or now.has_no_winner_fields()
     }
 
     edit experiment = register.experiments[product.experiments[winner.experiment].name]
@@ -203,7 +203,7 @@ spec fn is_lost_to_default(
 // replaced looks like an edit.
 pub fn before_promotions(take register: Register, product: Product, plan: Plan) -> Register {
   proved require register.is_valid() and product.is_read_from(register) and plan.is_for(product)
-  claim result.is_valid() and result.only_marks_promoting(old register)
+  claim result.is_valid() and result.only_prepares_promotions(old register)
 
   // No winner that's held back is let off.
   claim every name, now in result.experiments {
@@ -213,7 +213,7 @@ pub fn before_promotions(take register: Register, product: Product, plan: Plan) 
     }
   }
 
-  claim marks_files(old register, result, product, plan)
+  claim prepares_promotions(old register, result, product, plan)
 
   spec before = register
   outcome = plan.outcome(product)
@@ -235,7 +235,12 @@ pub fn before_promotions(take register: Register, product: Product, plan: Plan) 
 
 // Whether `writing` gains just the promoted winners' files, the old copies are noted, and
 // `leave_out` stays as it is.
-pub spec fn marks_files(before: Register, after: Register, product: Product, plan: Plan) -> Bool {
+pub spec fn prepares_promotions(
+  before: Register,
+  after: Register,
+  product: Product,
+  plan: Plan,
+) -> Bool {
   notes_old_copies(before, after, product, plan) and every name, was in before.experiments {
     after.experiments.get(name) is some(now) and every path: Text {
       now.writing.has(path)
@@ -258,7 +263,7 @@ spec fn is_written(product: Product, verdicts: [Verdict], name: Str, path: Str) 
 // for nothing new. If it was being promoted, it asks for all that it did.
 pub proof fn stopping_keeps_wishes(
   before: Register,
-  marked: Register,
+  prepared: Register,
   product: Product,
   plan: Plan,
   at: Size,
@@ -268,8 +273,8 @@ pub proof fn stopping_keeps_wishes(
   require product.is_read_from(before),
     are_verdicts_on(product, plan.verdicts),
     at < plan.verdicts.size
-  require marks_files(before, marked, product, plan)
-  require left.is_read_from(marked)
+  require prepares_promotions(before, prepared, product, plan)
+  require left.is_read_from(prepared)
   require every path: Text {
     override_at(left.variants, again.group, path)
       == override_at(product.variants, again.group, path)

@@ -1,5 +1,5 @@
 // Carries out a plan. Each step is safe to stop after, and to do again:
-// 1. The register marks what a second run couldn't work out, once the next step had begun.
+// 1. The register is prepared with what a second run couldn't work out once step 2 had begun.
 // 2. The defaults change a file at a time, and no running group sees any of those files.
 // 3. The register records the promotions, and lists the retired variants under "clearing".
 // 4. Those variants' folders are removed, and then the list is.
@@ -19,19 +19,22 @@ pub fn carry_out(edit session: Session, plan: Plan) {
   claim before Session.save_register(_, _) { promote returned _ }
   claim before io.Folder.remove_tree(_, _, _) { Session.save_register returned _ }
 
-  // The defaults only change once the new files are all copied, and a second run can tell what each
+  // The defaults only change once the new files are all staged, and a second run can tell what each
   // winner asked for.
-  claim before promote(_, _, _) { stage_copies returned _ and Session.save_marks returned _ }
-  claim before Session.save_marks(_, marked) {
-    amendments.marks_files((old session).register, marked, (old session).product, plan)
+  claim before promote(_, _, _) {
+    stage_files returned _ and Session.save_preparations returned _
+  }
+
+  claim before Session.save_preparations(_, prepared) {
+    amendments.prepares_promotions((old session).register, prepared, (old session).product, plan)
   }
 
   claim never uses files except [
     files.read,
     Session.require_permissions_kept,
-    Session.stage_copy,
+    Session.stage_file,
     io.Folder.sync_all,
-    Session.save_marks,
+    Session.save_preparations,
     promote,
     Session.save_register,
     clear,
@@ -44,16 +47,16 @@ pub fn carry_out(edit session: Session, plan: Plan) {
     session.require_permissions_kept(store.register_name)
   }
 
-  // Everything is copied first, so that a full disk or an edit meanwhile leaves the product alone.
-  copies = stage_copies(session, plan)
-  session.save_marks(amendments.before_promotions(session.register, session.product, plan))
-  promote(session, plan, copies)
+  // Everything is staged first, so that a full disk or an edit meanwhile leaves the product alone.
+  staged = stage_files(session, plan)
+  session.save_preparations(amendments.before_promotions(session.register, session.product, plan))
+  promote(session, plan, staged)
   session.save_register(amended)
   clear(edit session)
 }
 
-fn promote(session: Session, plan: Plan, copies: Map<Text, Text>) {
-  proved require every path, _ in copies { plan.changes.get(path) is some(:file(_)) }
+fn promote(session: Session, plan: Plan, staged: Map<Text, Text>) {
+  proved require every path, _ in staged { plan.changes.get(path) is some(:file(_)) }
 
   // Only the files that the plan changes are removed or replaced.
   claim before io.Folder.remove(_, target, _) {
@@ -97,7 +100,7 @@ fn promote(session: Session, plan: Plan, copies: Map<Text, Text>) {
   }
 
   // A folder that's about to get a file stays, since a new one wouldn't have its mode or owner.
-  needed = folders_above(copies.keys().map(path => "{default_name}/{path}"))
+  needed = folders_above(staged.keys().map(path => "{default_name}/{path}"))
 
   // These cover what an interrupted run changed too, which is no longer among the plan's changes.
   promoted = plan.promoters(session.product).keys().map(path => "{default_name}/{path}")
@@ -115,37 +118,37 @@ fn promote(session: Session, plan: Plan, copies: Map<Text, Text>) {
   }
 
   for path in needed { folder.make_folders(path, durable: false) }
-  for path, staged in copies {
+  for path, file in staged {
     target = "{default_name}/{path}"
     if session.product.defaults.has(path) {
-      folder.rename(staged, target, durable: false)
+      folder.rename(file, target, durable: false)
     } else {
       // The name may be taken even so: by hand, or in another spelling if the disk ignores case.
       remove_empty_tree(folder, target)
-      folder.rename_new(staged, target, durable: false)
+      folder.rename_new(file, target, durable: false)
     }
   }
 
   file_changes.sync_reachable(folder, folders)
 }
 
-// Returns the name of each copy, by the path that it's for.
-fn stage_copies(session: Session, plan: Plan) -> Map<Text, Text> {
+// Returns where each new default is staged, by the path that it's for.
+fn stage_files(session: Session, plan: Plan) -> Map<Text, Text> {
   claim if succeeds {
     every path, _ in result { plan.changes.get(path) is some(:file(_)) }
   }
 
   sources = winning_files(session.product, plan)
-  var copies = Map<Text, Text>()
+  var staged = Map<Text, Text>()
   for path, change in plan.changes {
     :file(digest) = change else continue
     target = "{default_name}/{path}"
     replacing: Str? = if session.product.defaults.has(path) { target } else { none }
-    copies[path] = session.stage_copy(sources[path], digest, "{copies.size}", replacing)
+    staged[path] = session.stage_file(sources[path], digest, "{staged.size}", replacing)
   }
 
-  session.folder.sync_all(copies.values())
-  copies
+  session.folder.sync_all(staged.values())
+  staged
 }
 
 // Says where a promoted winner keeps its file for each path. Another variant's file with the same

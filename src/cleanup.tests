@@ -131,7 +131,7 @@ test "an edit to the register isn't overwritten, however late it comes"
   edited = declared.replace(`["live"]`, `["live", "won"]`)
   expect store.change("p", (edit session) => {
     plan = Plan(session.product)
-    promote(session, plan, stage_copies(session, plan))
+    promote(session, plan, stage_files(session, plan))
     Fs.files["p/experiments.json"] = copy edited.bytes
     session.save_register(amendments.after_promotions(session.register, session.product, plan))
   }) fails io.Error { reason: :changed, .. }
@@ -493,7 +493,7 @@ test "a cleanup of copied folders can be cut short at any change" {
   world = copied_world()
   after = world.cleaned()
   expect after.defaults == Map.of_pairs([("a", "2"), ("d/x", "1")])
-  expect after.left_out("third") == ["a", "b"] and after.tests["third"].leave_out.is_empty()
+  expect after.skipped("third") == ["a", "b"] and after.tests["third"].leave_out.is_empty()
   expect after.tests["live"].overtaken == Map.of_pairs([("a", "first")])
   expect_recovery_from_any_cut(world)
 }

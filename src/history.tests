@@ -6,7 +6,7 @@ import random
 import sha256
 import server/scenarios { main_host, read_file, run_command, write_file }
 import ./main
-import ./model { Layer, ModelTest, ModelVariant, OldFile, World, paths, random_world }
+import ./model { Layer, ModelTest, ModelVariant, ModelOldCopy, World, paths, random_world }
 import ./register { Register }
 
 type Step = apply | choose | keep_default | undo_choice | edit_file | start_test | finish_test
@@ -19,7 +19,7 @@ data Reached {
   kept_defaults: Int = 0,
   promotions_after_a_choice: Int = 0,
   late_retirements: Int = 0,
-  stale_copies: Int = 0,
+  old_copies_noted: Int = 0,
   choices_for_an_old_copy: Int = 0,
 }
 
@@ -84,8 +84,8 @@ fn apply(edit world: World, edit reached: Reached) {
       reached.promotions_after_a_choice += 1
     }
 
-    if after.tests.get(name) is some(now) and now.old_files.size > each_test.old_files.size {
-      reached.stale_copies += 1
+    if after.tests.get(name) is some(now) and now.old_copies.size > each_test.old_copies.size {
+      reached.old_copies_noted += 1
     }
 
     if each_test.is_promoted and not after.tests.has(name) { reached.late_retirements += 1 }
@@ -192,7 +192,7 @@ fn undo_choice(edit world: World, edit rng: random.Rng) {
 // Changes the contents of a file that some variant has as an old copy, or had.
 fn edit_file(edit world: World, edit rng: random.Rng) {
   noted = world.variants.keys()
-    .flat_map(name => world.variants[name].old_files.keys().map(path => (name, path)))
+    .flat_map(name => world.variants[name].old_copies.keys().map(path => (name, path)))
   (name, path) = rng.choice(noted) else return
   edit contents = world.variants[name].layer[path]
   contents = ["1", "2", "3"][rng.below(3)]
@@ -246,7 +246,7 @@ test "a history of choices, cleanups and new tests goes as the model says" with 
         path = paths[rng.below(paths.size)]
         contents = variant.layer.get(path) else ""
         if contents != "" {
-          variant.old_files[path] = OldFile { contents, replaced_by: "older" }
+          variant.old_copies[path] = ModelOldCopy { contents, replaced_by: "older" }
         }
       }
 
@@ -269,7 +269,7 @@ test "a history of choices, cleanups and new tests goes as the model says" with 
     expect reached.choices >= 100 and reached.refused_choices >= 100
     expect reached.promotions_after_a_choice >= 50 and reached.late_retirements >= 10
     expect reached.choices_against_a_promotion >= 30 and reached.kept_defaults >= 30
-    expect reached.stale_copies >= 10 and reached.choices_for_an_old_copy >= 20
+    expect reached.old_copies_noted >= 10 and reached.choices_for_an_old_copy >= 20
   })
 }
 

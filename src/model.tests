@@ -13,10 +13,10 @@ pub const paths: List<Text> = ["a", "b", "d", "d/x", "d/e/y"]
 pub type Layer = Map<Text, Text>
 
 // What a default held when a cleanup changed it, and the test that was last promoted there.
-pub data OldFile { contents: Text, replaced_by: Text }
-pub type OldFiles = Map<Text, OldFile>
+pub data ModelOldCopy { contents: Text, replaced_by: Text }
+pub type ModelOldCopies = Map<Text, ModelOldCopy>
 
-pub data ModelVariant { base: Text, layer: Layer, old_files: OldFiles = Map() }
+pub data ModelVariant { base: Text, layer: Layer, old_copies: ModelOldCopies = Map() }
 
 pub data ModelTest {
   groups: List<Text>,
@@ -24,7 +24,7 @@ pub data ModelTest {
   winner: Text? = none,
   leave_out: List<Text> = [],
   overtaken: Map<Text, Text> = Map(),
-  old_files: OldFiles = Map(),
+  old_copies: ModelOldCopies = Map(),
   restore: Layer = Map(),
   is_promoted: Bool = false,
 }
@@ -159,25 +159,25 @@ pub fn World.needs_scopes(self) -> Bool {
 }
 
 // The choices against this test's winner, and the old copies that it has had since it finished.
-pub fn World.left_out(self, name: Str) -> List<Text> {
+pub fn World.skipped(self, name: Str) -> List<Text> {
   own = @tests[name]
   layer = @layer(own.winner else "default")
   own.leave_out
-    + paths.filter(path => layer.has(path) and own.old_files.get(path)?.contents == layer[path])
+    + paths.filter(path => layer.has(path) and own.old_copies.get(path)?.contents == layer[path])
 }
 
 // The paths at which this test's winner brings a file with the same bytes as the default's.
 pub fn World.copies(self, name: Str) -> List<Text> {
   layer = @layer(@tests[name].winner else "default")
   layer.keys().sorted().filter(path => {
-    @defaults.get(path) == layer[path] and not @left_out(name).has(path)
+    @defaults.get(path) == layer[path] and not @skipped(name).has(path)
   })
 }
 
 // What this test's winner asks of the defaults, which is nothing unless it's finished.
 pub fn World.wishes(self, name: Str) -> Layer {
   var wishes = @layer(@tests[name].winner else "default")
-  unasked = @left_out(name) + @copies(name)
+  unasked = @skipped(name) + @copies(name)
   wishes.retain((path, _) => not unasked.has(path))
   wishes
 }
@@ -214,21 +214,20 @@ fn World.would_change(self, name: Str, path: Str) -> Bool {
 }
 
 // The old copy that this test's winner has at this path, itself or through a base.
-pub fn World.old_copy(self, name: Str, path: Str) -> OldFile? {
+pub fn World.old_copy(self, name: Str, path: Str) -> ModelOldCopy? {
   owner = try @ancestry(try @tests[name].winner).last_where(own => @variants[own].layer.has(path))
-  old_file = try @variants[owner].old_files.get(path)
-  if old_file.contents == @variants[owner].layer[path] { old_file } else { none }
+  note = try @variants[owner].old_copies.get(path)
+  if note.contents == @variants[owner].layer[path] { note } else { none }
 }
 
 // The earlier promotion that this test's winner would undo at this path.
 pub fn World.undone(self, name: Str, path: Str) -> Text? {
   if not @would_change(name, path) { return none }
-  if @old_copy(name, path) is some(old_file)
-      and @tests[name].restore.get(path) != old_file.contents {
-    return old_file.replaced_by
+  if @old_copy(name, path) is some(note) and @tests[name].restore.get(path) != note.contents {
+    return note.replaced_by
   }
 
-  if @tests[name].old_files.get(path) is some(old_file) { return old_file.replaced_by }
+  if @tests[name].old_copies.get(path) is some(note) { return note.replaced_by }
   @tests[name].overtaken.get(path)
 }
 
@@ -255,8 +254,8 @@ pub fn World.choose(edit self, name: Str, path: Str) {
   }
 
   _ = @tests[name].overtaken.swap_remove(path)
-  _ = @tests[name].old_files.swap_remove(path)
-  if @old_copy(name, path) is some(old_file) { @tests[name].restore[path] = old_file.contents }
+  _ = @tests[name].old_copies.swap_remove(path)
+  if @old_copy(name, path) is some(note) { @tests[name].restore[path] = note.contents }
 }
 
 pub fn World.keep_default(edit self, path: Str) {
@@ -307,9 +306,9 @@ pub fn World.only_waits_for(self, name: Str, running: Str) -> Bool {
 }
 
 // Adds the files of this layer that matched a default which has now changed.
-fn World.note_old_files(
+fn World.note_old_copies(
   self,
-  edit old_files: OldFiles,
+  edit old_copies: ModelOldCopies,
   layer: Layer,
   defaults_after: Layer,
   promoters: Map<Text, Text>,
@@ -318,9 +317,9 @@ fn World.note_old_files(
     if @defaults.get(path) is some(contents)
         and layer.get(path) == contents
         and defaults_after.get(path) != contents {
-      old_files[path] = OldFile { contents, replaced_by }
-    } else if old_files.has(path) {
-      old_files[path].replaced_by = replaced_by
+      old_copies[path] = ModelOldCopy { contents, replaced_by }
+    } else if old_copies.has(path) {
+      old_copies[path].replaced_by = replaced_by
     }
   }
 }
@@ -346,13 +345,13 @@ pub fn World.cleaned(self) -> World {
   }
 
   for _, edit variant in after.variants {
-    @note_old_files(edit variant.old_files, variant.layer, after.defaults, promoters)
+    @note_old_copies(edit variant.old_copies, variant.layer, after.defaults, promoters)
   }
 
   // A winner that waits mustn't later bring back a default that it only had a copy of.
   for _, edit waiting in after.tests {
     winner = waiting.winner else continue
-    @note_old_files(edit waiting.old_files, @layer(winner), after.defaults, promoters)
+    @note_old_copies(edit waiting.old_copies, @layer(winner), after.defaults, promoters)
     waiting.restore.retain((path, contents) => {
       after.defaults.get(path) == @defaults.get(path) or after.defaults.get(path) == contents
     })
@@ -398,7 +397,7 @@ pub fn World.register_text(self) -> Text {
   variants = @variants.map((name, variant) => {
     hides = json.encode(variant.layer.keys().filter(path => variant.layer[path] == ""))
     base = if variant.base == "default" { "null" } else { json.quote(variant.base) }
-    "\"{name}\": \{\"base\": {base}, \"hides\": {hides}, {old_copies_text(variant.old_files)}}"
+    "\"{name}\": \{\"base\": {base}, \"hides\": {hides}, {old_copies_text(variant.old_copies)}}"
   })
 
   tests = @tests.map((name, each_test) => {
@@ -417,10 +416,10 @@ pub fn World.register_text(self) -> Text {
 
 fn digest_text(contents: Str) -> Text { codec.base64(sha256.sha256(contents)) }
 
-fn old_copies_text(old_files: OldFiles) -> Text {
-  notes = old_files.map((path, old_file) => {
-    "\"{path}\": \{\"sha256\": \"{digest_text(old_file.contents)}\", "
-      + "\"replaced_by\": \"{old_file.replaced_by}\"}"
+fn old_copies_text(old_copies: ModelOldCopies) -> Text {
+  notes = old_copies.map((path, note) => {
+    "\"{path}\": \{\"sha256\": \"{digest_text(note.contents)}\", "
+      + "\"replaced_by\": \"{note.replaced_by}\"}"
   })
 
   "\"old_copies\": \{{notes.join(",")}}"
@@ -432,7 +431,7 @@ fn ModelTest.status(self) -> Text {
   winner = @winner else return "\"running\", {overtaken}"
   restore = Map.of(@restore.keys(), path => (path, digest_text(@restore[path])))
   "\"finished\", \"winner\": \"{winner}\", \"leave_out\": {json.encode(@leave_out)}, {overtaken}, "
-    + "{old_copies_text(@old_files)}, \"restore\": {json.encode(restore)}"
+    + "{old_copies_text(@old_copies)}, \"restore\": {json.encode(restore)}"
 }
 
 pub fn World.disk(self) -> FakeDisk {

@@ -30,7 +30,7 @@ pub data Experiment {
   writing: Set<Text>,
 }
 
-pub type Stage = running | finished(winner: Group, left_out: Set<Text>) | promoted
+pub type Stage = running | finished(winner: Group, leave_out: Set<Text>) | promoted
 
 pub data Product { defaults: Files, variants: List<Variant>, experiments: List<Experiment> }
   where bases_come_first(variants)
@@ -83,10 +83,10 @@ pub spec fn is_declared_as(
     and match experiment.stage {
       :running => declared.status is :running
       :promoted => declared.status is :promoted
-      :finished(group, left_out) => declared.status is :finished
+      :finished(group, leave_out) => declared.status is :finished
         and declared.winner is some(name)
         and is_named(variants, group, name)
-        and every path: Text { left_out.has(path) == declared.leave_out.has(path) }
+        and every path: Text { leave_out.has(path) == declared.leave_out.has(path) }
     }
 }
 

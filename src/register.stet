@@ -92,12 +92,12 @@ pub spec fn Register.is_valid_experiment(self, experiment: Experiment) -> Bool {
       experiment.winner is some(winner)
         and (winner == default_name or experiment.groups.has(winner))
     } else {
-      experiment.winner is none and experiment.has_no_winner_marks()
+      experiment.winner is none and experiment.has_no_winner_fields()
     }
 }
 
 // Whether it has none of the fields that are about a winner's promotion.
-pub spec fn Experiment.has_no_winner_marks(self) -> Bool {
+pub spec fn Experiment.has_no_winner_fields(self) -> Bool {
   @leave_out.size == 0
     and @old_copies.size == 0
     and @restore.size == 0
@@ -113,8 +113,8 @@ pub spec fn Register.has_variants_of(self, before: Register) -> Bool {
     }
 }
 
-// Whether this is the same as `before`, apart from the marks of a promotion that has begun.
-pub spec fn Register.only_marks_promoting(self, before: Register) -> Bool {
+// Whether this is the same as `before`, apart from what a cleanup saves before the defaults change.
+pub spec fn Register.only_prepares_promotions(self, before: Register) -> Bool {
   @clearing == before.clearing
     and @has_variants_of(before)
     and (every name, _ in @experiments { before.experiments.has(name) })

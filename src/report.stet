@@ -43,7 +43,7 @@ fn promotions(product: Product, plan: Plan) -> List<Text> {
       lines.push("  {action(product, verdict.winner, path).pad_end(9)} {path}")
     }
 
-    for path in verdict.winner.left_out.keys().sorted() { lines.push("  leave out {path}") }
+    for path in verdict.winner.skipped.keys().sorted() { lines.push("  leave out {path}") }
   }
 
   lines

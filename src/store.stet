@@ -5,7 +5,7 @@ import sha256
 import ./product { Digest, Files, Product }
 import ./register { Register, default_name }
 import ./scopes { check_scopes, has_sound_scopes }
-import ./winners { check_left_out, leaves_out_own_paths }
+import ./winners { check_leave_out, leaves_out_own_paths }
 
 pub const register_name = "experiments.json"
 pub const variants_name = "variants"
@@ -39,7 +39,7 @@ pub fn change<T: Owned, E>(path: Path, work: fn(edit Session) -> T fails E) -> T
   _lock = folder.lock()
   Snapshot { register, product } = load(folder)
 
-  // An interrupted run may have left copies, or a register that a power cut could still undo.
+  // An interrupted run may have left staged files, or a register that a power cut could still undo.
   folder.remove_tree(staging_name)
   folder.make_folders(staging_name)
   folder.sync()
@@ -69,10 +69,10 @@ pub fn Session.save_register(edit self, take amended: Register) {
 }
 
 // Unlike `save_register`, this may come before the defaults have changed.
-pub fn Session.save_marks(edit self, take marked: Register) {
-  proved require marked.is_valid() and marked.only_marks_promoting(@register)
+pub fn Session.save_preparations(edit self, take prepared: Register) {
+  proved require prepared.is_valid() and prepared.only_prepares_promotions(@register)
 
-  @replace_register(marked)
+  @replace_register(prepared)
 }
 
 fn Session.replace_register(edit self, take amended: Register) {
@@ -115,9 +115,9 @@ fn needs_its_owner(mode: Int) -> Bool {
   (mode & 0o004) == 0 and ((mode >> 6) & ~(mode >> 3) & 0o7) != 0
 }
 
-// Copies a file that has to have this digest, and returns the path of the copy, which isn't synced.
-// It gets the permissions of the file that it will be `replacing`.
-pub fn Session.stage_copy(self, from: Str, digest: Digest, name: Str, replacing: Str?) -> Text {
+// Stages a file that has to have this digest, and returns the staged file's path. That isn't
+// synced. It gets the permissions of the file that it will be `replacing`.
+pub fn Session.stage_file(self, from: Str, digest: Digest, name: Str, replacing: Str?) -> Text {
   if replacing is some(target) { @require_permissions_kept(target) }
   staged = "{staging_name}/{name}"
   file = @folder.create_new(staged, replacing)
@@ -151,7 +151,7 @@ fn load(folder: io.Folder) -> Snapshot {
 
   product = Product(declared, read_files(folder, default_name), folders)
   check_scopes(product)
-  check_left_out(product)
+  check_leave_out(product)
   Snapshot { register: declared, product }
 }
 

@@ -14,8 +14,9 @@ pub type Winner {
   // The paths of its files that are the same as the defaults'. These aren't among its wishes.
   pub readonly copies: List<Text>,
 
-  // Nor are the paths that a person chose against, or the old copies that its experiment notes.
-  pub readonly left_out: Set<Text>,
+  // Nor are these, which are the paths in its experiment's `leave_out`, where a person chose
+  // against it, and the untouched files in that experiment's `old_copies`.
+  pub readonly skipped: Set<Text>,
 }
   claim every path: Text { @folders.has(path) == has_folder(@wishes, path) }
 
@@ -54,20 +55,20 @@ spec fn is_untouched(experiment: Experiment, path: Str, entry: Entry?) -> Bool {
 }
 
 // Whether this is the winner that the register names, with all of its files and hidden paths apart
-// from those that it leaves out. Each is either a copy or a wish.
+// from those that it skips. Each is either a copy or a wish.
 pub spec fn is_winner_of(product: Product, winner: Winner) -> Bool {
   product.experiments.get(winner.experiment) is some(experiment)
-    and experiment.stage is :finished(group, choices)
+    and experiment.stage is :finished(group, leave_out)
     and winner.group == group
     and every path: Text {
-      winner.left_out.has(path)
-          == (choices.has(path)
+      winner.skipped.has(path)
+          == (leave_out.has(path)
             or is_untouched(experiment, path, override_at(product.variants, group, path)))
         and winner.copies.has(path)
-          == (not winner.left_out.has(path)
+          == (not winner.skipped.has(path)
             and is_copy(product, experiment, path, override_at(product.variants, group, path)))
         and winner.wishes.get(path)
-          == if winner.left_out.has(path) or winner.copies.has(path) {
+          == if winner.skipped.has(path) or winner.copies.has(path) {
             none
           } else {
             override_at(product.variants, group, path)
@@ -79,18 +80,18 @@ pub spec fn is_winner_of(product: Product, winner: Winner) -> Bool {
 // promoted.
 pub spec fn leaves_out_own_paths(product: Product) -> Bool {
   every experiment in product.experiments {
-    if experiment.stage is :finished(group, left_out) {
-      every path in left_out { override_at(product.variants, group, path) is not none }
+    if experiment.stage is :finished(group, leave_out) {
+      every path in leave_out { override_at(product.variants, group, path) is not none }
     }
   }
 }
 
-pub fn check_left_out(product: Product) {
+pub fn check_leave_out(product: Product) {
   claim succeeds == leaves_out_own_paths(product)
 
   for experiment in product.experiments {
-    :finished(group, left_out) = experiment.stage else continue
-    for path in left_out {
+    :finished(group, leave_out) = experiment.stage else continue
+    for path in leave_out {
       if product.override(group, path) is none {
         fail register.Invalid {
           message: "experiment \"{experiment.name}\" leaves out \"{path}\", "
@@ -114,13 +115,13 @@ pub fn find_winners(product: Product) -> List<Winner> {
   for at, experiment in product.experiments {
     invariant every winner in winners { winner.experiment < at and is_winner_of(product, winner) }
 
-    :finished(group, choices) = experiment.stage else continue
+    :finished(group, leave_out) = experiment.stage else continue
     var wishes = product.overrides(group)
-    left_out = choices.union(untouched_old_copies(wishes, experiment))
-    wishes.retain((path, _) => not left_out.has(path))
+    skipped = leave_out.union(untouched_old_copies(wishes, experiment))
+    wishes.retain((path, _) => not skipped.has(path))
     copies = remove_copies(edit wishes, product, experiment)
     folders = folders_above(wishes.keys().filter(path => wishes[path] is :file(_)))
-    winners.push(Winner { experiment: at, group, wishes, folders, copies, left_out })
+    winners.push(Winner { experiment: at, group, wishes, folders, copies, skipped })
   }
 
   winners

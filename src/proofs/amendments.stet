@@ -50,7 +50,7 @@ spec fn marks_promoted(before: Register, after: Register, product: Product, plan
             and now.scope is none
             and now.winner is none
             and now.overtaken.size == 0
-            and now.has_no_winner_marks()
+            and now.has_no_winner_fields()
         } else {
           identical(now, was)
         }
