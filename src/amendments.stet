@@ -2,7 +2,7 @@
 part proofs/amendments
 
 import ./asset_paths { folders_above }
-import ./clashes { concessions, concessions_to_default, gives_up, gives_up_to_default }
+import ./concessions { concessions, concessions_to_default, gives_up, gives_up_to_default }
 import ./hidden_folders { find_hidden_folders }
 import ./old_copies { note_old_copies, notes_old_copies }
 import ./plan { Plan, Verdict, are_verdicts_on }

@@ -3,12 +3,13 @@ import cli
 import io
 import system
 import ./amendments
-import ./clashes { find_clashes, find_reversals }
+import ./clashes { find_clashes }
 import ./cleanup
 import ./plan { Plan }
 import ./product { Group, Product }
 import ./register
 import ./report
+import ./reversals { find_reversals }
 import ./scopes { Scope, assets_in }
 import ./store
 import ./winners { find_winners }

@@ -2,10 +2,12 @@
 part proofs/plan
 
 import ./asset_paths { folders_above }
-import ./clashes { differ, find_clashes, find_misfits, find_reversals, reverses_at }
+import ./clashes { differ, find_clashes }
 import ./hidden_folders { find_hidden_folders, hides_folder_at, is_resumed }
+import ./misfits { find_misfits }
 import ./product { Asset, Entries, Files, Group, Product, listed_at, overlay }
 import ./retirement { Fate, are_justified, find_fates }
+import ./reversals { find_reversals, reverses_at }
 import ./scopes { is_well_scoped }
 import ./terms {
   bases_stay, default_after, default_before, conflict_at, group_stays, has_file, in_scope,

@@ -3,10 +3,10 @@ import codec
 import printf
 import ./asset_paths { some_paths }
 import ./blockers { find_blockers }
-import ./clashes { earlier_promotion }
 import ./plan { Plan, Verdict }
 import ./product { Asset, Digest, Entry, Experiment, Product }
 import ./retirement { Fate }
+import ./reversals { earlier_promotion }
 import ./terms { in_scope, seen_before }
 import ./winners { Winner }
 
