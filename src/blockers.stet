@@ -1,7 +1,120 @@
-// Counts the winners that each running experiment blocks.
+// Finds the running groups that block a winner, and counts the winners that each experiment blocks.
 import ./plan { Verdict }
+import ./product { Group, Product }
+import ./scopes { Scope, is_in_scope }
+import ./terms { default_before, in_scope, override_at, shows_through }
+import ./winners { Winner }
 
-// `alone` counts those that nothing else holds back.
+// A running group, and the paths in its experiment's scope at which it would see a winner's
+// promotion.
+pub data Block { experiment: Size, group: Group, paths: List<Text> }
+
+pub spec fn would_disturb(product: Product, winner: Winner) -> Bool {
+  any path, wish in winner.wishes {
+    wish != default_before(product.defaults, path) and shows_through(product, path)
+  }
+}
+
+spec fn covers(product: Product, scope: Scope, group: Group, paths: [Text]) -> Bool {
+  every path in paths {
+    not in_scope(scope, path) or override_at(product.variants, group, path) is not none
+  }
+}
+
+spec fn would_see(product: Product, winner: Winner, scope: Scope, group: Group, path: Str) -> Bool {
+  winner.wishes.get(path) is some(wish)
+    and in_scope(scope, path)
+    and wish != default_before(product.defaults, path)
+    and override_at(product.variants, group, path) is none
+}
+
+// Whether this is a running group, with just the paths at which it would see the promotion.
+spec fn is_real_block(product: Product, winner: Winner, block: Block) -> Bool {
+  product.experiments.get(block.experiment) is some(experiment)
+    and experiment.stage is :running
+    and experiment.groups.has(block.group)
+    and block.paths.size > 0
+    and every path: Text {
+      block.paths.has(path) == would_see(product, winner, experiment.scope, block.group, path)
+    }
+}
+
+spec fn accounts_for(
+  product: Product,
+  winner: Winner,
+  blocks: [Block],
+  at: Int,
+  scope: Scope,
+  groups: [Group],
+) -> Bool {
+  every group in groups {
+    (any block in blocks { block.experiment == at and block.group == group })
+      or every path: Text { not would_see(product, winner, scope, group, path) }
+  }
+}
+
+// Whether these are all the running groups that would see the promotion, and no others.
+pub spec fn are_blocks_of(product: Product, winner: Winner, blocks: [Block]) -> Bool {
+  opaque
+
+  (every block in blocks { is_real_block(product, winner, block) })
+    and every at, experiment in product.experiments {
+      if experiment.stage is :running {
+        accounts_for(product, winner, blocks, at, experiment.scope, experiment.groups)
+      }
+    }
+}
+
+pub fn find_blocks(product: Product, winner: Winner) -> List<Block> {
+  claim result.is_empty() == not would_disturb(product, winner)
+  claim are_blocks_of(product, winner, result)
+
+  changed = winner.wishes.keys().filter(path => winner.would_change(product, path))
+  var blocks = List<Block>()
+  for at, experiment in product.experiments {
+    invariant blocks.is_empty() == every done in product.experiments[..at] {
+      if done.stage is :running {
+        every group in done.groups { covers(product, done.scope, group, changed) }
+      }
+    }
+
+    invariant every block in blocks { is_real_block(product, winner, block) }
+    invariant every earlier, done in product.experiments[..at] {
+      if done.stage is :running {
+        accounts_for(product, winner, blocks, earlier, done.scope, done.groups)
+      }
+    }
+
+    if experiment.stage is not :running { continue }
+    scope = experiment.scope
+    spec was_empty = blocks.is_empty()
+    for position, group in experiment.groups {
+      invariant blocks.is_empty()
+        == (was_empty
+          and every done in experiment.groups[..position] { covers(product, scope, done, changed) })
+      invariant every block in blocks { is_real_block(product, winner, block) }
+      invariant accounts_for(product, winner, blocks, at, scope, experiment.groups[..position])
+      invariant every earlier, done in product.experiments[..at] {
+        if done.stage is :running {
+          accounts_for(product, winner, blocks, earlier, done.scope, done.groups)
+        }
+      }
+
+      paths =
+        changed.filter(path => is_in_scope(scope, path) and product.override(group, path) is none)
+      prove every path: Text {
+        paths.has(path) == would_see(product, winner, scope, group, path)
+      }
+
+      if not paths.is_empty() { blocks.push(Block { experiment: at, group, paths }) }
+    }
+  }
+
+  blocks
+}
+
+// A running experiment, and how many winners it blocks. `alone` counts those that nothing else
+// holds back.
 pub data Blocker { experiment: Size, winners: Int = 0, alone: Int = 0 }
 
 spec fn is_blocked_by(verdict: Verdict, experiment: Size) -> Bool {

@@ -2,6 +2,7 @@
 part proofs/plan
 
 import ./asset_paths { folders_above }
+import ./blockers { Block, are_blocks_of, find_blocks, would_disturb }
 import ./clashes { differ, find_clashes }
 import ./hidden_folders { find_hidden_folders, hides_folder_at, is_resumed }
 import ./misfits { find_misfits }
@@ -14,9 +15,7 @@ import ./terms {
   is_file_with, lies_below, misfit_at, seen_after, seen_before, sees_from_under, stays_whole,
   whole_keeps_overrides,
 }
-import ./winners {
-  Block, Winner, are_blocks_of, find_blocks, find_winners, is_winner_of, would_disturb,
-}
+import ./winners { Winner, find_winners, is_winner_of }
 
 // A winner, and all that holds it back.
 pub data Verdict {

@@ -2,10 +2,10 @@
 import file_details
 import io
 import sha256
+import ./leave_out { check_leave_out, leaves_out_own_paths }
 import ./product { Digest, Files, Product }
 import ./register { Register, default_name }
 import ./scopes { check_scopes, has_sound_scopes }
-import ./winners { check_leave_out, leaves_out_own_paths }
 
 pub const register_name = "experiments.json"
 pub const variants_name = "variants"

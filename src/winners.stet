@@ -1,9 +1,7 @@
-// The winners of finished experiments, and the running groups that each would disturb.
+// The winners of finished experiments, and what each asks of the defaults.
 import ./asset_paths { folders_above }
 import ./product { Entries, Entry, Experiment, Group, Product }
-import ./register
-import ./scopes { Scope, is_in_scope }
-import ./terms { default_before, has_folder, in_scope, override_at, shows_through }
+import ./terms { has_folder, override_at }
 
 pub type Winner {
   pub readonly experiment: Size,
@@ -34,10 +32,6 @@ pub fn Winner.paths(self) -> List<Text> {
 
   @wishes.keys() + @folders.keys().filter(path => not @wishes.has(path))
 }
-
-// A running group, and the paths in its experiment's scope at which it would see a winner's
-// promotion.
-pub data Block { experiment: Size, group: Group, paths: List<Text> }
 
 // Whether a winner's entry is a file with the same bytes as the default at this path. That doesn't
 // count if a cleanup has begun to write it there.
@@ -74,32 +68,6 @@ pub spec fn is_winner_of(product: Product, winner: Winner) -> Bool {
             override_at(product.variants, group, path)
           }
     }
-}
-
-// Whether each entry in a `leave_out` keeps one of its winner's files or hidden paths from being
-// promoted.
-pub spec fn leaves_out_own_paths(product: Product) -> Bool {
-  every experiment in product.experiments {
-    if experiment.stage is :finished(group, leave_out) {
-      every path in leave_out { override_at(product.variants, group, path) is not none }
-    }
-  }
-}
-
-pub fn check_leave_out(product: Product) {
-  claim succeeds == leaves_out_own_paths(product)
-
-  for experiment in product.experiments {
-    :finished(group, leave_out) = experiment.stage else continue
-    for path in leave_out {
-      if product.override(group, path) is none {
-        fail register.Invalid {
-          message: "experiment \"{experiment.name}\" leaves out \"{path}\", "
-            + "which isn't a path that its winner has or hides",
-        }
-      }
-    }
-  }
 }
 
 pub fn find_winners(product: Product) -> List<Winner> {
@@ -151,108 +119,4 @@ fn remove_copies(edit entries: Entries, product: Product, experiment: Experiment
 
   for path in copies { _ = entries.swap_remove(path) }
   copies
-}
-
-pub spec fn would_disturb(product: Product, winner: Winner) -> Bool {
-  any path, wish in winner.wishes {
-    wish != default_before(product.defaults, path) and shows_through(product, path)
-  }
-}
-
-spec fn covers(product: Product, scope: Scope, group: Group, paths: [Text]) -> Bool {
-  every path in paths {
-    not in_scope(scope, path) or override_at(product.variants, group, path) is not none
-  }
-}
-
-spec fn would_see(product: Product, winner: Winner, scope: Scope, group: Group, path: Str) -> Bool {
-  winner.wishes.get(path) is some(wish)
-    and in_scope(scope, path)
-    and wish != default_before(product.defaults, path)
-    and override_at(product.variants, group, path) is none
-}
-
-// Whether this is a running group, with just the paths at which it would see the promotion.
-spec fn is_real_block(product: Product, winner: Winner, block: Block) -> Bool {
-  product.experiments.get(block.experiment) is some(experiment)
-    and experiment.stage is :running
-    and experiment.groups.has(block.group)
-    and block.paths.size > 0
-    and every path: Text {
-      block.paths.has(path) == would_see(product, winner, experiment.scope, block.group, path)
-    }
-}
-
-spec fn accounts_for(
-  product: Product,
-  winner: Winner,
-  blocks: [Block],
-  at: Int,
-  scope: Scope,
-  groups: [Group],
-) -> Bool {
-  every group in groups {
-    (any block in blocks { block.experiment == at and block.group == group })
-      or every path: Text { not would_see(product, winner, scope, group, path) }
-  }
-}
-
-// Whether these are all the running groups that would see the promotion, and no others.
-pub spec fn are_blocks_of(product: Product, winner: Winner, blocks: [Block]) -> Bool {
-  opaque
-
-  (every block in blocks { is_real_block(product, winner, block) })
-    and every at, experiment in product.experiments {
-      if experiment.stage is :running {
-        accounts_for(product, winner, blocks, at, experiment.scope, experiment.groups)
-      }
-    }
-}
-
-pub fn find_blocks(product: Product, winner: Winner) -> List<Block> {
-  claim result.is_empty() == not would_disturb(product, winner)
-  claim are_blocks_of(product, winner, result)
-
-  changed = winner.wishes.keys().filter(path => winner.would_change(product, path))
-  var blocks = List<Block>()
-  for at, experiment in product.experiments {
-    invariant blocks.is_empty() == every done in product.experiments[..at] {
-      if done.stage is :running {
-        every group in done.groups { covers(product, done.scope, group, changed) }
-      }
-    }
-
-    invariant every block in blocks { is_real_block(product, winner, block) }
-    invariant every earlier, done in product.experiments[..at] {
-      if done.stage is :running {
-        accounts_for(product, winner, blocks, earlier, done.scope, done.groups)
-      }
-    }
-
-    if experiment.stage is not :running { continue }
-    scope = experiment.scope
-    spec was_empty = blocks.is_empty()
-    for position, group in experiment.groups {
-      invariant blocks.is_empty()
-        == (was_empty
-          and every done in experiment.groups[..position] { covers(product, scope, done, changed) })
-      invariant every block in blocks { is_real_block(product, winner, block) }
-      invariant accounts_for(product, winner, blocks, at, scope, experiment.groups[..position])
-      invariant every earlier, done in product.experiments[..at] {
-        if done.stage is :running {
-          accounts_for(product, winner, blocks, earlier, done.scope, done.groups)
-        }
-      }
-
-      paths =
-        changed.filter(path => is_in_scope(scope, path) and product.override(group, path) is none)
-      prove every path: Text {
-        paths.has(path) == would_see(product, winner, scope, group, path)
-      }
-
-      if not paths.is_empty() { blocks.push(Block { experiment: at, group, paths }) }
-    }
-  }
-
-  blocks
 }
