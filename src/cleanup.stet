@@ -8,7 +8,7 @@ import io
 import ./amendments
 import ./asset_paths { folders_above }
 import ./plan { Plan }
-import ./product { Product }
+import ./product { Entries, Product }
 import ./register { default_name }
 import ./store { Session, variants_name }
 
@@ -92,20 +92,33 @@ fn promote(session: Session, plan: Plan, staged: Map<Text, Text>) {
     file_changes.sync_reachable,
   ]
 
-  session.require_same_register()
+  // These cover what an interrupted run changed too, which is no longer among the plan's changes.
+  touched = default_folders_above(plan.promoters(session.product).keys()).keys().sorted()
+  needed = default_folders_above(staged.keys())
 
-  folder = session.folder
-  for path, change in plan.changes {
+  session.require_same_register()
+  remove_hidden_files(session.folder, plan.changes)
+  prune_folders(session.folder, touched, needed)
+  for path in needed { session.folder.make_folders(path, durable: false) }
+  move_files_in(session, staged)
+  file_changes.sync_reachable(session.folder, touched)
+}
+
+// Returns the folders that hold these defaults, by their paths in the product's folder.
+fn default_folders_above(paths: [Text]) -> Set<Text> {
+  folders_above(paths.map(path => "{default_name}/{path}"))
+}
+
+fn remove_hidden_files(folder: io.Folder, changes: Entries) {
+  for path, change in changes {
     if change is :hidden { folder.remove("{default_name}/{path}", durable: false) }
   }
+}
 
-  // A folder that's about to get a file stays, since a new one wouldn't have its mode or owner.
-  needed = folders_above(staged.keys().map(path => "{default_name}/{path}"))
-
-  // These cover what an interrupted run changed too, which is no longer among the plan's changes.
-  promoted = plan.promoters(session.product).keys().map(path => "{default_name}/{path}")
-  folders = folders_above(promoted).keys().sorted()
-  for path in reverse folders {
+// Removes the empty ones among these sorted folders. One that's `needed` for a new file stays,
+// since making it again would lose its mode and owner.
+fn prune_folders(folder: io.Folder, paths: [Text], needed: Set<Text>) {
+  for path in reverse paths {
     if path == default_name or needed.has(path) { continue }
 
     // A hidden path comes from the register, so it may be one that this disk can't have.
@@ -116,8 +129,10 @@ fn promote(session: Session, plan: Plan, staged: Map<Text, Text>) {
       false
     }
   }
+}
 
-  for path in needed { folder.make_folders(path, durable: false) }
+fn move_files_in(session: Session, staged: Map<Text, Text>) {
+  folder = session.folder
   for path, file in staged {
     target = "{default_name}/{path}"
     if session.product.defaults.has(path) {
@@ -128,8 +143,16 @@ fn promote(session: Session, plan: Plan, staged: Map<Text, Text>) {
       folder.rename_new(file, target, durable: false)
     }
   }
+}
 
-  file_changes.sync_reachable(folder, folders)
+// Folders with no files in them aren't assets, but can be in a new file's way.
+fn remove_empty_tree(folder: io.Folder, path: Str) {
+  if folder.stat(path)?.kind is not some(:folder) { return }
+  for below in reverse folder.walk(path, _ => true).map(entry => entry.name).sorted() {
+    _ = folder.remove_folder_if_empty("{path}/{below}", durable: false)
+  }
+
+  _ = folder.remove_folder_if_empty(path, durable: false)
 }
 
 // Returns where each new default is staged, by the path that it's for.
@@ -168,16 +191,6 @@ fn winning_files(product: Product, plan: Plan) -> Map<Text, Text> {
   }
 
   sources
-}
-
-// Folders with no files in them aren't assets, but can be in a new file's way.
-fn remove_empty_tree(folder: io.Folder, path: Str) {
-  if folder.stat(path)?.kind is not some(:folder) { return }
-  for below in reverse folder.walk(path, _ => true).map(entry => entry.name).sorted() {
-    _ = folder.remove_folder_if_empty("{path}/{below}", durable: false)
-  }
-
-  _ = folder.remove_folder_if_empty(path, durable: false)
 }
 
 fn clear(edit session: Session) {
