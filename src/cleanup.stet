@@ -5,10 +5,10 @@
 // 4. Those variants' folders are removed, and then the list is.
 import file_changes
 import io
-import ./amendments
 import ./asset_paths { folders_above }
 import ./plan { Plan }
 import ./product { Entries, Product }
+import ./promotions
 import ./register { default_name }
 import ./store { Session, variants_name }
 
@@ -26,7 +26,7 @@ pub fn carry_out(edit session: Session, plan: Plan) {
   }
 
   claim before Session.save_preparations(_, prepared) {
-    amendments.prepares_promotions((old session).register, prepared, (old session).product, plan)
+    promotions.prepares_promotions((old session).register, prepared, (old session).product, plan)
   }
 
   claim never uses files except [
@@ -40,7 +40,7 @@ pub fn carry_out(edit session: Session, plan: Plan) {
     clear,
   ]
 
-  amended = amendments.after_promotions(session.register, session.product, plan)
+  amended = promotions.after_promotions(session.register, session.product, plan)
 
   // The register may not be saved until the defaults have changed, which is too late to stop.
   if amended != session.register or not amended.clearing.is_empty() {
@@ -49,7 +49,7 @@ pub fn carry_out(edit session: Session, plan: Plan) {
 
   // Everything is staged first, so that a full disk or an edit meanwhile leaves the product alone.
   staged = stage_files(session, plan)
-  session.save_preparations(amendments.before_promotions(session.register, session.product, plan))
+  session.save_preparations(promotions.before_promotions(session.register, session.product, plan))
   promote(session, plan, staged)
   session.save_register(amended)
   clear(edit session)

@@ -2,7 +2,7 @@
 import cli
 import io
 import system
-import ./amendments
+import ./choices
 import ./clashes { find_clashes }
 import ./cleanup
 import ./plan { Plan }
@@ -83,9 +83,7 @@ fn choose(folder: Path, path: Str, name: Str) -> Text {
         fail Refused { message: "no winner clashes with the defaults at \"{path}\"" }
       }
 
-      session.save_register(
-        amendments.after_keeping_default(session.register, product, winners, path)
-      )
+      session.save_register(choices.after_keeping_default(session.register, product, winners, path))
       return report.kept_default(path)
     }
 
@@ -95,7 +93,7 @@ fn choose(folder: Path, path: Str, name: Str) -> Text {
       fail Refused { message: "the winner of \"{name}\" has no clash at \"{path}\"" }
     }
 
-    amended = amendments.after_choice(session.register, product, winners, winners[at], path)
+    amended = choices.after_choice(session.register, product, winners, winners[at], path)
     session.save_register(amended)
     report.choice(path, name)
   })

@@ -2,7 +2,7 @@
 import file_details
 import io
 import random
-import ./amendments
+import ./choices
 import ./cleanup
 import ./model { Layer, World, random_world }
 import ./register
@@ -198,8 +198,7 @@ fn choose_once(edit rng: random.Rng) -> Bool {
   path = chosen.clashes[rng.below(chosen.clashes.size)]
   store.change("p", (edit session) => {
     winners = find_winners(session.product)
-    amended =
-      amendments.after_choice(session.register, session.product, winners, chosen.winner, path)
+    amended = choices.after_choice(session.register, session.product, winners, chosen.winner, path)
     session.save_register(amended)
   })
 

@@ -1,201 +1,14 @@
-// The changes that the commands make to the register.
-part proofs/amendments
+// What `apply` records in the register, before it changes the defaults and afterward.
+part proofs/promotions
 
 import ./asset_paths { folders_above }
-import ./concessions { concessions, concessions_to_default, gives_up, gives_up_to_default }
 import ./hidden_folders { find_hidden_folders }
 import ./old_copies { note_old_copies, notes_old_copies }
 import ./plan { Plan, Verdict, are_verdicts_on }
 import ./product { Group, Product }
-import ./register { Experiment, OldCopy, Register, default_name, is_asset_path }
-import ./terms {
-  default_after, default_before, has_file, is_overridden, old_copy_at, override_at, stays,
-}
+import ./register { Experiment, Register, default_name, is_asset_path }
+import ./terms { default_after, default_before, has_file, is_overridden, override_at, stays }
 import ./winners { Winner, is_winner_of }
-
-// Records a choice on the winners that lost it. There it still holds if the chosen winner is
-// promoted long before they are. It also lets the chosen winner undo an earlier promotion there.
-pub fn after_choice(
-  take register: Register,
-  product: Product,
-  winners: [Winner],
-  chosen: Winner,
-  path: Str,
-) -> Register {
-  proved require register.is_valid() and product.is_read_from(register)
-  proved require every winner in winners { is_winner_of(product, winner) }
-  claim result.is_valid()
-  claim records_choice(old register, result, product, winners, chosen, path)
-
-  spec before = register
-  for at, other in winners {
-    invariant records_choice(before, register, product, winners[..at], chosen, path)
-
-    edit experiment = register.experiments[product.experiments[other.experiment].name]
-    if other.experiment == chosen.experiment {
-      free(edit experiment, path, product.old_copy(chosen.group, path))
-    } else {
-      experiment.leave_out.append(concessions(chosen, other, path))
-    }
-
-    // Only this winner's experiment is affected by going one further.
-    prove every name: Text {
-      is_chosen(product, winners[..at + 1], chosen, name)
-        == (is_chosen(product, winners[..at], chosen, name)
-          or (other.experiment == chosen.experiment
-            and name == product.experiments[other.experiment].name))
-    }
-  }
-
-  register
-}
-
-// Lets the winner undo an earlier promotion at this path, where it may have an old copy.
-fn free(edit experiment: Experiment, path: Str, old_copy: OldCopy?) {
-  claim identical(experiment, Experiment {
-    ..old experiment,
-    overtaken: experiment.overtaken,
-    old_copies: experiment.old_copies,
-    restore: experiment.restore,
-  })
-
-  claim is_freed(old experiment, experiment, path, old_copy)
-
-  experiment.overtaken.retain((own, _) => own != path)
-  experiment.old_copies.retain((own, _) => own != path)
-  if old_copy is some(note) { experiment.restore[path] = note.sha256 }
-}
-
-// Whether the only changes are that the rivals leave out what they give up, and that the chosen
-// winner is no longer overtaken at the path, and may restore the old copy that it has there.
-spec fn records_choice(
-  before: Register,
-  after: Register,
-  product: Product,
-  winners: [Winner],
-  chosen: Winner,
-  path: Str,
-) -> Bool {
-  identical(after, Register { ..before, experiments: after.experiments })
-    and (every name, _ in after.experiments { before.experiments.has(name) })
-    and every name, was in before.experiments {
-      after.experiments.get(name) is some(now)
-        and now == Experiment {
-          ..was,
-          leave_out: now.leave_out,
-          overtaken: now.overtaken,
-          old_copies: now.old_copies,
-          restore: now.restore,
-        }
-        and if is_chosen(product, winners, chosen, name) {
-          is_freed(was, now, path, old_copy_at(product.variants, chosen.group, path))
-        } else {
-          now.overtaken == was.overtaken
-            and now.old_copies == was.old_copies
-            and now.restore == was.restore
-        }
-        and every own: Text {
-          now.leave_out.has(own)
-            == (was.leave_out.has(own) or is_lost(product, winners, chosen, path, name, own))
-        }
-    }
-}
-
-spec fn is_freed(was: Experiment, now: Experiment, path: Str, old_copy: OldCopy?) -> Bool {
-  every own: Text {
-    if own == path {
-      not now.overtaken.has(own)
-        and not now.old_copies.has(own)
-        and now.restore.get(own) == (old_copy?.sha256 else was.restore.get(own))
-    } else {
-      now.overtaken.get(own) == was.overtaken.get(own)
-        and now.old_copies.get(own) == was.old_copies.get(own)
-        and now.restore.get(own) == was.restore.get(own)
-    }
-  }
-}
-
-spec fn is_chosen(product: Product, winners: [Winner], chosen: Winner, name: Str) -> Bool {
-  any winner in winners {
-    winner.experiment == chosen.experiment
-      and product.experiments.get(winner.experiment)?.name == name
-  }
-}
-
-// Whether the choice takes the path `own` from the experiment with this name.
-spec fn is_lost(
-  product: Product,
-  winners: [Winner],
-  chosen: Winner,
-  path: Str,
-  name: Str,
-  own: Str,
-) -> Bool {
-  any other in winners {
-    other.experiment != chosen.experiment
-      and product.experiments.get(other.experiment)?.name == name
-      and gives_up(chosen, other, path, own)
-  }
-}
-
-// Takes the path from every winner that would change it, even one that clashes with nothing.
-pub fn after_keeping_default(
-  take register: Register,
-  product: Product,
-  winners: [Winner],
-  path: Str,
-) -> Register {
-  proved require register.is_valid() and product.is_read_from(register)
-  proved require every winner in winners { is_winner_of(product, winner) }
-  claim result.is_valid()
-  claim keeps_default(old register, result, product, winners, path)
-
-  spec before = register
-  for at, winner in winners {
-    invariant keeps_default(before, register, product, winners[..at], path)
-    invariant every _, now in register.experiments {
-      now.status is :finished or now.has_no_winner_fields()
-    }
-
-    edit experiment = register.experiments[product.experiments[winner.experiment].name]
-    experiment.leave_out.append(concessions_to_default(product, winner, path))
-  }
-
-  register
-}
-
-// Whether the only change is that the winners leave out what they give up.
-spec fn keeps_default(
-  before: Register,
-  after: Register,
-  product: Product,
-  winners: [Winner],
-  path: Str,
-) -> Bool {
-  identical(after, Register { ..before, experiments: after.experiments })
-    and (every name, _ in after.experiments { before.experiments.has(name) })
-    and every name, was in before.experiments {
-      after.experiments.get(name) is some(now)
-        and now == Experiment { ..was, leave_out: now.leave_out }
-        and every own: Text {
-          now.leave_out.has(own)
-            == (was.leave_out.has(own) or is_lost_to_default(product, winners, path, name, own))
-        }
-    }
-}
-
-spec fn is_lost_to_default(
-  product: Product,
-  winners: [Winner],
-  path: Str,
-  name: Str,
-  own: Str,
-) -> Bool {
-  any winner in winners {
-    product.experiments.get(winner.experiment)?.name == name
-      and gives_up_to_default(product, winner, path, own)
-  }
-}
 
 // Returns the register for while the defaults are being changed, so that a second run isn't misled
 // by them. One winner may add a file below a path that another hides, which then looks like hiding

@@ -1,5 +1,5 @@
 // What each step of an amendment does, and why the plan leaves a valid register.
-part of amendments
+part of promotions
 
 spec fn is_promoted(product: Product, verdicts: [Verdict], name: Str) -> Bool {
   any verdict in verdicts {
