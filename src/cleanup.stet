@@ -7,8 +7,9 @@ import file_changes
 import io
 import ./asset_paths { folders_above }
 import ./plan { Plan }
+import ./preparations { before_promotions, prepares_promotions }
 import ./product { Entries, Product }
-import ./promotions
+import ./promotions { after_promotions }
 import ./register { default_name }
 import ./store { Session, variants_name }
 
@@ -26,7 +27,7 @@ pub fn carry_out(edit session: Session, plan: Plan) {
   }
 
   claim before Session.save_preparations(_, prepared) {
-    promotions.prepares_promotions((old session).register, prepared, (old session).product, plan)
+    prepares_promotions((old session).register, prepared, (old session).product, plan)
   }
 
   claim never uses files except [
@@ -40,7 +41,7 @@ pub fn carry_out(edit session: Session, plan: Plan) {
     clear,
   ]
 
-  amended = promotions.after_promotions(session.register, session.product, plan)
+  amended = after_promotions(session.register, session.product, plan)
 
   // The register may not be saved until the defaults have changed, which is too late to stop.
   if amended != session.register or not amended.clearing.is_empty() {
@@ -49,7 +50,7 @@ pub fn carry_out(edit session: Session, plan: Plan) {
 
   // Everything is staged first, so that a full disk or an edit meanwhile leaves the product alone.
   staged = stage_files(session, plan)
-  session.save_preparations(promotions.before_promotions(session.register, session.product, plan))
+  session.save_preparations(before_promotions(session.register, session.product, plan))
   promote(session, plan, staged)
   session.save_register(amended)
   clear(edit session)

@@ -133,7 +133,7 @@ test "an edit to the register isn't overwritten, however late it comes"
     plan = Plan(session.product)
     promote(session, plan, stage_files(session, plan))
     Fs.files["p/experiments.json"] = copy edited.bytes
-    session.save_register(promotions.after_promotions(session.register, session.product, plan))
+    session.save_register(after_promotions(session.register, session.product, plan))
   }) fails io.Error { reason: :changed, .. }
 
   expect Fs.files["p/experiments.json"] == edited.bytes

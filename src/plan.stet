@@ -82,6 +82,13 @@ pub spec fn are_verdicts_on(product: Product, verdicts: [Verdict]) -> Bool {
     }
 }
 
+// Whether the experiment with this name has a winner that goes ahead.
+pub spec fn is_promoted(product: Product, verdicts: [Verdict], name: Str) -> Bool {
+  any verdict in verdicts {
+    verdict.is_safe() and product.experiments.get(verdict.winner.experiment)?.name == name
+  }
+}
+
 spec fn is_asked_for(verdicts: [Verdict], changes: Entries) -> Bool {
   every path, change in changes {
     any verdict in verdicts {
@@ -210,7 +217,7 @@ pub proof fn old_copies_need_a_choice(product: Product, plan: Plan) {
   }
 }
 
-// What the register's amendments and the cleanup rely on.
+// What the cleanup and its changes to the register rely on.
 pub spec fn Plan.is_for(self, product: Product) -> Bool {
   @spares_running_groups(product)
     and are_verdicts_on(product, @verdicts)

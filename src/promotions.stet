@@ -1,127 +1,11 @@
-// What `apply` records in the register, before it changes the defaults and afterward.
+// What `apply` records in the register once it has changed the defaults.
 part proofs/promotions
 
-import ./asset_paths { folders_above }
-import ./hidden_folders { find_hidden_folders }
 import ./old_copies { note_old_copies, notes_old_copies }
-import ./plan { Plan, Verdict, are_verdicts_on }
+import ./plan { Plan, Verdict, are_verdicts_on, is_promoted }
 import ./product { Group, Product }
 import ./register { Experiment, Register, default_name, is_asset_path }
-import ./terms { default_after, default_before, has_file, is_overridden, override_at, stays }
-import ./winners { Winner, is_winner_of }
-
-// Returns the register for while the defaults are being changed, so that a second run isn't misled
-// by them. One winner may add a file below a path that another hides, which then looks like hiding
-// a folder. A winner's file that has been written looks like a copy, and a copy of the file that it
-// replaced looks like an edit.
-pub fn before_promotions(take register: Register, product: Product, plan: Plan) -> Register {
-  proved require register.is_valid() and product.is_read_from(register) and plan.is_for(product)
-  claim result.is_valid() and result.only_prepares_promotions(old register)
-
-  // No winner that's held back is let off.
-  claim every name, now in result.experiments {
-    if now.promoting {
-      (old register).experiments.get(name)?.promoting == true
-        or is_promoted(product, plan.verdicts, name)
-    }
-  }
-
-  claim prepares_promotions(old register, result, product, plan)
-
-  spec before = register
-  outcome = plan.outcome(product)
-  folders = folders_above(outcome.defaults.keys())
-  for at, verdict in plan.verdicts {
-    invariant marks_begun(before, register, product, plan.verdicts[..at])
-
-    if not verdict.is_safe() { continue }
-    winner = verdict.winner
-    edit experiment = register.experiments[product.experiments[winner.experiment].name]
-    if not find_hidden_folders(outcome, folders, winner).is_empty() { experiment.promoting = true }
-    experiment.writing.append(unmarked_files(product, winner))
-  }
-
-  proof marks_are_valid(before, register, product, plan)
-  note_old_copies(edit register, product, plan)
-  register
-}
-
-// Whether `writing` gains just the promoted winners' files, the old copies are noted, and
-// `leave_out` stays as it is.
-pub spec fn prepares_promotions(
-  before: Register,
-  after: Register,
-  product: Product,
-  plan: Plan,
-) -> Bool {
-  notes_old_copies(before, after, product, plan) and every name, was in before.experiments {
-    after.experiments.get(name) is some(now) and every path: Text {
-      now.writing.has(path)
-          == (was.writing.has(path) or is_written(product, plan.verdicts, name, path))
-        and now.leave_out == was.leave_out
-    }
-  }
-}
-
-// Whether the experiment with this name has a promoted winner, which asks for a file at this path.
-spec fn is_written(product: Product, verdicts: [Verdict], name: Str, path: Str) -> Bool {
-  any verdict in verdicts {
-    verdict.is_safe()
-      and product.experiments.get(verdict.winner.experiment)?.name == name
-      and has_file(verdict.winner.wishes, path)
-  }
-}
-
-// Whichever of the defaults have changed when a cleanup stops, the winner that's read `again` asks
-// for nothing new. If it was being promoted, it asks for all that it did.
-pub proof fn stopping_keeps_wishes(
-  before: Register,
-  prepared: Register,
-  product: Product,
-  plan: Plan,
-  at: Size,
-  left: Product,
-  again: Winner,
-) {
-  require product.is_read_from(before),
-    are_verdicts_on(product, plan.verdicts),
-    at < plan.verdicts.size
-  require prepares_promotions(before, prepared, product, plan)
-  require left.is_read_from(prepared)
-  require every path: Text {
-    override_at(left.variants, again.group, path)
-      == override_at(product.variants, again.group, path)
-  }
-
-  require every path: Text {
-    default_before(left.defaults, path) == default_before(product.defaults, path)
-      or default_before(left.defaults, path) == default_after(product.defaults, plan.changes, path)
-  }
-
-  require is_winner_of(left, again), again.group == plan.verdicts[at].winner.group
-  require left.experiments.get(again.experiment)?.name
-    == product.experiments.get(plan.verdicts[at].winner.experiment)?.name
-  claim every path: Text {
-    again.wishes.get(path) == plan.verdicts[at].winner.wishes.get(path)
-      or (not plan.verdicts[at].is_safe() and not again.wishes.has(path))
-  }
-
-  // The marks go by name, and no other winner's experiment has this one's.
-  was = product.experiments[plan.verdicts[at].winner.experiment]
-  prove every position, other in plan.verdicts {
-    if product.experiments.get(other.winner.experiment)?.name == was.name { position == at }
-  }
-}
-
-// Returns the paths of the files to write for the winner, unless an earlier run has marked them.
-fn unmarked_files(product: Product, winner: Winner) -> List<Text> {
-  claim product.experiments.get(winner.experiment) is some(experiment) and every path: Text {
-    result.has(path) == (has_file(winner.wishes, path) and not experiment.writing.has(path))
-  }
-
-  marked = product.experiments[winner.experiment].writing
-  winner.wishes.keys().filter(path => winner.wants_file(path) and not marked.has(path))
-}
+import ./terms { is_overridden, stays }
 
 // Returns the register for when the defaults have been changed, and the retired variants' folders
 // are still to be removed.
@@ -173,82 +57,6 @@ pub fn after_promotions(take register: Register, product: Product, plan: Plan) -
 
   note_old_copies(edit register, product, plan)
   register
-}
-
-spec fn records_verdicts(before: Register, after: Register, product: Product, plan: Plan) -> Bool {
-  every verdict in plan.verdicts {
-    product.experiments.get(verdict.winner.experiment) is some(experiment)
-      and before.experiments.get(experiment.name) is some(was)
-      and if verdict.is_safe() {
-        after.experiments.get(experiment.name) is not some(now) or now.status is :promoted
-      } else {
-        after.experiments.get(experiment.name) is some(now)
-          and now.status is :finished
-          and now.scope == was.scope
-          and now.winner == was.winner
-          and now.leave_out == was.leave_out
-          and identical(now.overtaken, was.overtaken)
-          and now.promoting == was.promoting
-          and now.writing == was.writing
-      }
-  }
-}
-
-spec fn keeps_groups(before: Register, after: Register) -> Bool {
-  every name, was in before.experiments {
-    every group, _ in after.variants {
-      was.groups.has(group) == (after.experiments.get(name) is some(now) and now.groups.has(group))
-    }
-  }
-}
-
-spec fn marks_overtaken(
-  before: Register,
-  after: Register,
-  product: Product,
-  plan: Plan,
-  experiments: [product.Experiment],
-) -> Bool {
-  every experiment in experiments {
-    if experiment.stage is :running {
-      before.experiments.get(experiment.name) is some(was)
-        and after.experiments.get(experiment.name) is some(now)
-        and records_promotions(product, plan, experiment.groups, was, now)
-    }
-  }
-}
-
-spec fn records_promotions(
-  product: Product,
-  plan: Plan,
-  groups: [Group],
-  was: Experiment,
-  now: Experiment,
-) -> Bool {
-  opaque
-
-  identical(now, Experiment { ..was, overtaken: now.overtaken }) and every path: Text {
-    if plan.promotes(path) and is_overridden(product.variants, groups, path) {
-      now.overtaken.get(path) is some(name) and plan.promotes_for(product, name, path)
-    } else {
-      now.overtaken.get(path) == was.overtaken.get(path)
-    }
-  }
-}
-
-// Whether no variant is added or has its base or hides changed, and those that are dropped join the
-// ones to clear.
-pub spec fn drops_only_variants(before: Register, after: Register) -> Bool {
-  (every name, variant in after.variants {
-    before.variants.get(name) is some(was)
-      and variant.base == was.base
-      and variant.hides == was.hides
-  })
-    and every name: Text {
-      after.clearing.has(name)
-        == (before.clearing.has(name)
-          or (before.variants.has(name) and not after.variants.has(name)))
-    }
 }
 
 fn mark_promoted(edit register: Register, product: Product, plan: Plan) {

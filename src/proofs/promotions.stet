@@ -1,42 +1,81 @@
-// What each step of an amendment does, and why the plan leaves a valid register.
+// What the register has to say after the promotions, what each step does to it, and why it stays
+// valid.
 part of promotions
 
-spec fn is_promoted(product: Product, verdicts: [Verdict], name: Str) -> Bool {
-  any verdict in verdicts {
-    verdict.is_safe() and product.experiments.get(verdict.winner.experiment)?.name == name
+spec fn records_verdicts(before: Register, after: Register, product: Product, plan: Plan) -> Bool {
+  every verdict in plan.verdicts {
+    product.experiments.get(verdict.winner.experiment) is some(experiment)
+      and before.experiments.get(experiment.name) is some(was)
+      and if verdict.is_safe() {
+        after.experiments.get(experiment.name) is not some(now) or now.status is :promoted
+      } else {
+        after.experiments.get(experiment.name) is some(now)
+          and now.status is :finished
+          and now.scope == was.scope
+          and now.winner == was.winner
+          and now.leave_out == was.leave_out
+          and identical(now.overtaken, was.overtaken)
+          and now.promoting == was.promoting
+          and now.writing == was.writing
+      }
   }
 }
 
-// Whether the only changes are to the promoted winners' `promoting` and `writing`.
-spec fn marks_begun(
+spec fn keeps_groups(before: Register, after: Register) -> Bool {
+  every name, was in before.experiments {
+    every group, _ in after.variants {
+      was.groups.has(group) == (after.experiments.get(name) is some(now) and now.groups.has(group))
+    }
+  }
+}
+
+spec fn marks_overtaken(
   before: Register,
   after: Register,
   product: Product,
-  verdicts: [Verdict],
+  plan: Plan,
+  experiments: [product.Experiment],
 ) -> Bool {
-  identical(after, Register { ..before, experiments: after.experiments })
-    and (every name, _ in after.experiments { before.experiments.has(name) })
-    and every name, was in before.experiments {
-      after.experiments.get(name) is some(now)
-        and now == Experiment { ..was, promoting: now.promoting, writing: now.writing }
-        and (is_promoted(product, verdicts, name)
-          or (now.promoting == was.promoting and now.writing == was.writing))
-        and every path: Text {
-          now.writing.has(path)
-            == (was.writing.has(path) or is_written(product, verdicts, name, path))
-        }
-    }
-}
-
-proof fn marks_are_valid(before: Register, after: Register, product: Product, plan: Plan) {
-  require before.is_valid(), product.is_read_from(before), are_verdicts_on(product, plan.verdicts)
-  require marks_begun(before, after, product, plan.verdicts)
-  claim after.is_valid()
-  claim every name, was in before.experiments {
-    was.status is :finished or not any verdict in plan.verdicts {
-      product.experiments.get(verdict.winner.experiment)?.name == name
+  every experiment in experiments {
+    if experiment.stage is :running {
+      before.experiments.get(experiment.name) is some(was)
+        and after.experiments.get(experiment.name) is some(now)
+        and records_promotions(product, plan, experiment.groups, was, now)
     }
   }
+}
+
+spec fn records_promotions(
+  product: Product,
+  plan: Plan,
+  groups: [Group],
+  was: Experiment,
+  now: Experiment,
+) -> Bool {
+  opaque
+
+  identical(now, Experiment { ..was, overtaken: now.overtaken }) and every path: Text {
+    if plan.promotes(path) and is_overridden(product.variants, groups, path) {
+      now.overtaken.get(path) is some(name) and plan.promotes_for(product, name, path)
+    } else {
+      now.overtaken.get(path) == was.overtaken.get(path)
+    }
+  }
+}
+
+// Whether no variant is added or has its base or hides changed, and those that are dropped join the
+// ones to clear.
+pub spec fn drops_only_variants(before: Register, after: Register) -> Bool {
+  (every name, variant in after.variants {
+    before.variants.get(name) is some(was)
+      and variant.base == was.base
+      and variant.hides == was.hides
+  })
+    and every name: Text {
+      after.clearing.has(name)
+        == (before.clearing.has(name)
+          or (before.variants.has(name) and not after.variants.has(name)))
+    }
 }
 
 spec fn marks_promoted(before: Register, after: Register, product: Product, plan: Plan) -> Bool {
