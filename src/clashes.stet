@@ -35,12 +35,18 @@ pub spec fn has_rival_at(winner: Winner, winners: [Winner], path: Str) -> Bool {
   }
 }
 
+pub fn has_rival(winner: Winner, winners: [Winner], path: Str) -> Bool {
+  claim result == has_rival_at(winner, winners, path)
+
+  winners.any(other => other.experiment != winner.experiment and disagree(winner, other, path))
+}
+
 // For each path, the experiments whose winners take each stance there. Winners that agree, as those
 // on one base do, then count as one rival.
-type Sides = Map<Text, Map<Stance, List<Size>>>
+type Camps = Map<Text, Map<Stance, List<Size>>>
 
-spec fn lists(sides: Sides, path: Str, stance: Stance, experiment: Size) -> Bool {
-  sides.get(path) is some(stances)
+spec fn lists(camps: Camps, path: Str, stance: Stance, experiment: Size) -> Bool {
+  camps.get(path) is some(stances)
     and stances.get(stance) is some(experiments)
     and experiments.has(experiment)
 }
@@ -51,41 +57,41 @@ spec fn takes(winner: Winner, path: Str, stance: Stance, experiment: Size) -> Bo
     and stance == stance_at(winner, path)
 }
 
-spec fn are_sides_of(winners: [Winner], sides: Sides) -> Bool {
+spec fn are_camps_of(winners: [Winner], camps: Camps) -> Bool {
   every path: Text, stance: Stance, experiment: Size {
-    lists(sides, path, stance, experiment)
+    lists(camps, path, stance, experiment)
       == any winner in winners { takes(winner, path, stance, experiment) }
   }
 }
 
-fn find_sides(winners: [Winner]) -> Sides {
-  claim are_sides_of(winners, result)
+fn find_camps(winners: [Winner]) -> Camps {
+  claim are_camps_of(winners, result)
 
-  var sides = Sides()
+  var camps = Camps()
   for at, winner in winners {
-    invariant are_sides_of(winners[..at], sides)
+    invariant are_camps_of(winners[..at], camps)
 
-    add_stances(edit sides, winner)
+    add_stances(edit camps, winner)
   }
 
-  sides
+  camps
 }
 
-fn add_stances(edit sides: Sides, winner: Winner) {
+fn add_stances(edit camps: Camps, winner: Winner) {
   claim every path: Text, stance: Stance, experiment: Size {
-    lists(sides, path, stance, experiment)
-      == (lists(old sides, path, stance, experiment) or takes(winner, path, stance, experiment))
+    lists(camps, path, stance, experiment)
+      == (lists(old camps, path, stance, experiment) or takes(winner, path, stance, experiment))
   }
 
   paths = winner.paths()
   for at, own in paths {
     invariant every path: Text, stance: Stance, experiment: Size {
-      lists(sides, path, stance, experiment)
-        == (lists(old sides, path, stance, experiment)
+      lists(camps, path, stance, experiment)
+        == (lists(old camps, path, stance, experiment)
           or (paths[..at].has(path) and takes(winner, path, stance, experiment)))
     }
 
-    edit stances = sides.get_or_insert(own, Map())
+    edit stances = camps.get_or_insert(own, Map())
     stances.get_or_insert(stance_at(winner, own), []).push(winner.experiment)
   }
 }
@@ -105,47 +111,47 @@ pub fn find_clashes(winners: [Winner]) -> List<List<Text>> {
     }
   }
 
-  sides = find_sides(winners)
-  winners.map(winner => clashes_of(sides, winner))
+  camps = find_camps(winners)
+  winners.map(winner => clashes_of(camps, winner))
 }
 
-fn clashes_of(sides: Sides, winner: Winner) -> List<Text> {
+fn clashes_of(camps: Camps, winner: Winner) -> List<Text> {
   claim every winners: List<Winner> {
-    if are_sides_of(winners, sides) {
+    if are_camps_of(winners, camps) {
       every path: Text { result.has(path) == has_rival_at(winner, winners, path) }
     }
   }
 
   claim every winners: List<Winner> {
-    if are_sides_of(winners, sides) {
+    if are_camps_of(winners, camps) {
       every other in winners {
         if other.experiment != winner.experiment and differ(winner, other) { not result.is_empty() }
       }
     }
   }
 
-  winner.paths().filter(path => is_opposed(sides, winner, path))
+  winner.paths().filter(path => is_opposed(camps, winner, path))
 }
 
-fn is_opposed(sides: Sides, winner: Winner, path: Str) -> Bool {
+fn is_opposed(camps: Camps, winner: Winner, path: Str) -> Bool {
   claim every winners: List<Winner> {
-    if are_sides_of(winners, sides) { result == has_rival_at(winner, winners, path) }
+    if are_camps_of(winners, camps) { result == has_rival_at(winner, winners, path) }
   }
 
   own = stance_at(winner, path)
   prove every winners: List<Winner> {
-    if are_sides_of(winners, sides) {
+    if are_camps_of(winners, camps) {
       every other in winners {
         if conflict_at(winner.wishes, other.wishes, path) {
           takes(other, path, stance_at(other, path), other.experiment)
-            and lists(sides, path, stance_at(other, path), other.experiment)
+            and lists(camps, path, stance_at(other, path), other.experiment)
             and own.opposes(stance_at(other, path))
         }
       }
     }
   }
 
-  sides[path].any((stance, experiments) => {
+  camps[path].any((stance, experiments) => {
     own.opposes(stance) and experiments.any(other => other != winner.experiment)
   })
 }

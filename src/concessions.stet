@@ -5,6 +5,33 @@ import ./product { Entries, Product }
 import ./terms { conflict_at, default_before, has_file, has_folder, lies_below }
 import ./winners { Winner }
 
+// Who a person chose to have their way at a path.
+pub type Side = winner(Winner) | defaults
+
+// Whether the winner loses its path `own`, if this side has its way at `path`.
+pub spec fn gives_up(product: Product, side: Side, winner: Winner, path: Str, own: Str) -> Bool {
+  opaque
+
+  match side {
+    :winner(chosen) =>
+      chosen.experiment != winner.experiment and gives_up_to_winner(chosen, winner, path, own)
+    :defaults => gives_up_to_default(product, winner, path, own)
+  }
+}
+
+// Returns the paths that the winner has to give up, for this side to have its way at `path`.
+pub fn concessions(product: Product, side: Side, winner: Winner, path: Str) -> List<Text> {
+  claim every own: Text {
+    result.has(own) == gives_up(product, side, winner, path, own)
+  }
+
+  match side {
+    :winner(chosen) if chosen.experiment == winner.experiment => []
+    :winner(chosen) => concessions_to_winner(chosen, winner, path)
+    :defaults => concessions_to_default(product, winner, path)
+  }
+}
+
 // Whether the winner hides `own` to make room for its file at `path`.
 spec fn makes_room(winner: Winner, path: Str, own: Str) -> Bool {
   has_file(winner.wishes, path)
@@ -20,7 +47,7 @@ fn hides_below_file(winner: Winner, path: Str, own: Str) -> Bool {
 
 // Whether `other` loses its path `own`, if `chosen` has its way at `path`. That's the path itself,
 // any file below it if it's to be a file, and what was hidden to make room if it's to be a folder.
-pub spec fn gives_up(chosen: Winner, other: Winner, path: Str, own: Str) -> Bool {
+spec fn gives_up_to_winner(chosen: Winner, other: Winner, path: Str, own: Str) -> Bool {
   conflict_at(chosen.wishes, other.wishes, path)
     and other.wishes.has(own)
     and (own == path
@@ -31,9 +58,10 @@ pub spec fn gives_up(chosen: Winner, other: Winner, path: Str, own: Str) -> Bool
       })
 }
 
-// Returns the paths that `other` has to give up, for `chosen` to have its way at `path`.
-pub fn concessions(chosen: Winner, other: Winner, path: Str) -> List<Text> {
-  claim every own: Text { result.has(own) == gives_up(chosen, other, path, own) }
+fn concessions_to_winner(chosen: Winner, other: Winner, path: Str) -> List<Text> {
+  claim every own: Text {
+    result.has(own) == gives_up_to_winner(chosen, other, path, own)
+  }
 
   // It's enough to settle the clash.
   claim every rest: Entries {
@@ -55,8 +83,9 @@ pub fn concessions(chosen: Winner, other: Winner, path: Str) -> List<Text> {
   })
 }
 
-// Whether the winner loses its path `own`, if the defaults stay as they are at `path`.
-pub spec fn gives_up_to_default(product: Product, winner: Winner, path: Str, own: Str) -> Bool {
+// Whether the winner loses its path `own`, if the defaults stay as they are at `path`. It needn't
+// have had a clash there.
+spec fn gives_up_to_default(product: Product, winner: Winner, path: Str, own: Str) -> Bool {
   winner.wishes.get(path) is some(wish)
     and wish != default_before(product.defaults, path)
     and (own == path
@@ -64,7 +93,7 @@ pub spec fn gives_up_to_default(product: Product, winner: Winner, path: Str, own
         and any below, _ in product.defaults { lies_below(below, path) }))
 }
 
-pub fn concessions_to_default(product: Product, winner: Winner, path: Str) -> List<Text> {
+fn concessions_to_default(product: Product, winner: Winner, path: Str) -> List<Text> {
   claim every own: Text {
     result.has(own) == gives_up_to_default(product, winner, path, own)
   }

@@ -2,9 +2,10 @@
 import cli
 import io
 import system
-import ./choices
-import ./clashes { find_clashes }
+import ./choices { after_choice }
+import ./clashes { has_rival }
 import ./cleanup
+import ./concessions { Side }
 import ./plan { Plan }
 import ./product { Group, Product }
 import ./register
@@ -12,7 +13,7 @@ import ./report
 import ./reversals { find_reversals }
 import ./scopes { Scope, assets_in }
 import ./store
-import ./winners { find_winners }
+import ./winners { Winner, find_winners }
 
 // Folds the winners of finished experiments into a product's default assets.
 data Options { command: Command }
@@ -77,26 +78,40 @@ fn choose(folder: Path, path: Str, name: Str) -> Text {
   store.change(folder, (edit session) => {
     product = session.product
     winners = find_winners(product)
-    found = winners.find_where(winner => product.experiments[winner.experiment].name == name)
-    if found is none and name == register.default_name {
-      if not winners.any(winner => find_reversals(product, winner).has(path)) {
-        fail Refused { message: "no winner clashes with the defaults at \"{path}\"" }
-      }
+    side = find_side(product, winners, name)
+    require_clash(product, winners, side, path)
+    session.save_register(after_choice(session.register, product, winners, side, path))
+    report.choice(product, side, path)
+  })
+}
 
-      session.save_register(choices.after_keeping_default(session.register, product, winners, path))
-      return report.kept_default(path)
-    }
+// If a finished experiment is named `default`, the name means that experiment.
+fn find_side(product: Product, winners: [Winner], name: Str) -> Side {
+  claim if succeeds and result is :winner(chosen) {
+    any winner in winners { identical(winner, chosen) }
+  }
 
-    at = found else fail Refused { message: "there's no finished experiment \"{name}\"" }
-    if not find_clashes(winners)[at].has(path)
-        and not find_reversals(product, winners[at]).has(path) {
+  for winner in winners {
+    if product.experiments[winner.experiment].name == name { return :winner(winner) }
+  }
+
+  if name == register.default_name { return :defaults }
+  fail Refused { message: "there's no finished experiment \"{name}\"" }
+}
+
+// Refuses a choice that would settle nothing.
+fn require_clash(product: Product, winners: [Winner], side: Side, path: Str) {
+  match side {
+    :winner(chosen) => {
+      if has_rival(chosen, winners, path) or find_reversals(product, chosen).has(path) { return }
+      name = product.experiments[chosen.experiment].name
       fail Refused { message: "the winner of \"{name}\" has no clash at \"{path}\"" }
     }
-
-    amended = choices.after_choice(session.register, product, winners, winners[at], path)
-    session.save_register(amended)
-    report.choice(path, name)
-  })
+    :defaults => {
+      if winners.any(winner => find_reversals(product, winner).has(path)) { return }
+      fail Refused { message: "no winner clashes with the defaults at \"{path}\"" }
+    }
+  }
 }
 
 fn show(folder: Path, name: Str, options: ShowOptions) -> Text {

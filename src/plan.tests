@@ -2,8 +2,9 @@
 import file_details
 import io
 import random
-import ./choices
+import ./choices { after_choice }
 import ./cleanup
+import ./concessions { Side }
 import ./model { Layer, World, random_world }
 import ./register
 import ./store
@@ -198,8 +199,8 @@ fn choose_once(edit rng: random.Rng) -> Bool {
   path = chosen.clashes[rng.below(chosen.clashes.size)]
   store.change("p", (edit session) => {
     winners = find_winners(session.product)
-    amended = choices.after_choice(session.register, session.product, winners, chosen.winner, path)
-    session.save_register(amended)
+    side = Side.winner(chosen.winner)
+    session.save_register(after_choice(session.register, session.product, winners, side, path))
   })
 
   settled = verdicts_on_disk()

@@ -105,6 +105,43 @@ pub spec fn Experiment.has_no_winner_fields(self) -> Bool {
     and @writing.size == 0
 }
 
+// A field that a command may change without ending an experiment or dropping a variant. All but the
+// last are an experiment's.
+pub type Field =
+  | leave_out
+  | overtaken
+  | old_copies
+  | restore
+  | promoting
+  | writing
+  | variant_old_copies
+
+// Whether this is the same as `before`, apart from these fields.
+pub spec fn Register.only_changes(self, before: Register, fields: [Field]) -> Bool {
+  @clearing == before.clearing
+    and (if fields.has(:variant_old_copies) {
+      @has_variants_of(before)
+    } else {
+      identical(@variants, before.variants)
+    })
+    and (every name, _ in @experiments { before.experiments.has(name) })
+    and every name, was in before.experiments {
+      @experiments.get(name) is some(now) and now.only_changes(was, fields)
+    }
+}
+
+pub spec fn Experiment.only_changes(self, was: Experiment, fields: [Field]) -> Bool {
+  identical(self, Experiment {
+    ..was,
+    leave_out: if fields.has(:leave_out) { @leave_out } else { was.leave_out },
+    overtaken: if fields.has(:overtaken) { @overtaken } else { was.overtaken },
+    old_copies: if fields.has(:old_copies) { @old_copies } else { was.old_copies },
+    restore: if fields.has(:restore) { @restore } else { was.restore },
+    promoting: if fields.has(:promoting) { @promoting } else { was.promoting },
+    writing: if fields.has(:writing) { @writing } else { was.writing },
+  })
+}
+
 // Whether this has the variants of `before`, apart from the notes on their old copies.
 pub spec fn Register.has_variants_of(self, before: Register) -> Bool {
   (every name, _ in @variants { before.variants.has(name) })
@@ -115,19 +152,7 @@ pub spec fn Register.has_variants_of(self, before: Register) -> Bool {
 
 // Whether this is the same as `before`, apart from what a cleanup saves before the defaults change.
 pub spec fn Register.only_prepares_promotions(self, before: Register) -> Bool {
-  @clearing == before.clearing
-    and @has_variants_of(before)
-    and (every name, _ in @experiments { before.experiments.has(name) })
-    and every name, was in before.experiments {
-      @experiments.get(name) is some(now)
-        and now == Experiment {
-          ..was,
-          old_copies: now.old_copies,
-          restore: now.restore,
-          promoting: now.promoting,
-          writing: now.writing,
-        }
-    }
+  @only_changes(before, [:promoting, :writing, :old_copies, :variant_old_copies, :restore])
 }
 
 // There's only such an order if no variant is built on itself.

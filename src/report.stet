@@ -3,6 +3,7 @@ import codec
 import printf
 import ./asset_paths { some_paths }
 import ./blockers { find_blockers }
+import ./concessions { Side }
 import ./plan { Plan, Verdict }
 import ./product { Asset, Digest, Entry, Experiment, Product }
 import ./retirement { Fate }
@@ -188,12 +189,13 @@ fn title(product: Product, winner: Winner) -> Text {
   "{product.experiments[winner.experiment].name}, won by {product.name_of(winner.group)}"
 }
 
-pub fn choice(path: Str, experiment: Str) -> Text {
-  join_lines(["Recorded: the winner of {experiment} has its way at {path}."])
-}
+pub fn choice(product: Product, side: Side, path: Str) -> Text {
+  outcome = match side {
+    :winner(chosen) => "the winner of {product.experiments[chosen.experiment].name} has its way"
+    :defaults => "the defaults stay as they are"
+  }
 
-pub fn kept_default(path: Str) -> Text {
-  join_lines(["Recorded: the defaults stay as they are at {path}."])
+  join_lines(["Recorded: {outcome} at {path}."])
 }
 
 // Lists the files that a group sees, each with the start of its SHA-256 and where it comes from.
