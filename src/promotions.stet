@@ -1,10 +1,10 @@
 // What `apply` records in the register once it has changed the defaults.
 part proofs/promotions
 
-import ./old_copies { note_old_copies, notes_old_copies }
+import ./old_copies { note_old_copies, notes_old_copies, only_changes_notes }
 import ./plan { Plan, Verdict, are_verdicts_on, is_promoted }
 import ./product { Group, Product }
-import ./register { Experiment, Register, default_name, is_asset_path }
+import ./register { Experiment, Field, Register, default_name, is_asset_path }
 import ./terms { is_overridden, stays }
 
 // Returns the register for when the defaults have been changed, and the retired variants' folders
@@ -48,14 +48,16 @@ pub fn after_promotions(take register: Register, product: Product, plan: Plan) -
 
   prove records_verdicts(before, register, product, plan) and keeps_groups(before, register)
   mark_overtaken(edit register, product, plan)
-  prove keeps_groups(before, register)
+  prove records_verdicts(before, register, product, plan) and keeps_groups(before, register)
   prove every name, now in register.experiments {
     if now.status is :finished {
       before.experiments.get(name) is some(was) and identical(now.old_copies, was.old_copies)
     }
   }
 
+  spec marked = register
   note_old_copies(edit register, product, plan)
+  proof notes_keep_verdicts(before, marked, register, product, plan)
   register
 }
 
@@ -111,7 +113,7 @@ fn mark_overtaken(edit register: Register, product: Product, plan: Plan) {
 }
 
 fn overtake(edit experiment: Experiment, paths: [Text], promoters: Map<Text, Text>) {
-  claim adds_notes(old experiment, experiment)
+  claim only_adds_valid_paths(old experiment, experiment)
   claim every path: Text {
     experiment.overtaken.get(path)
       == if paths.has(path) and promoters.has(path) {

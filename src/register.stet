@@ -105,9 +105,12 @@ pub spec fn Experiment.has_no_winner_fields(self) -> Bool {
     and @writing.size == 0
 }
 
-// A field that a command may change without ending an experiment or dropping a variant. All but the
-// last are an experiment's.
+// The fields that a claim can allow to change. All but the last are an experiment's.
 pub type Field =
+  | status
+  | groups
+  | scope
+  | winner
   | leave_out
   | overtaken
   | old_copies
@@ -133,6 +136,10 @@ pub spec fn Register.only_changes(self, before: Register, fields: [Field]) -> Bo
 pub spec fn Experiment.only_changes(self, was: Experiment, fields: [Field]) -> Bool {
   identical(self, Experiment {
     ..was,
+    status: if fields.has(:status) { @status } else { was.status },
+    groups: if fields.has(:groups) { @groups } else { was.groups },
+    scope: if fields.has(:scope) { @scope } else { was.scope },
+    winner: if fields.has(:winner) { @winner } else { was.winner },
     leave_out: if fields.has(:leave_out) { @leave_out } else { was.leave_out },
     overtaken: if fields.has(:overtaken) { @overtaken } else { was.overtaken },
     old_copies: if fields.has(:old_copies) { @old_copies } else { was.old_copies },

@@ -94,16 +94,9 @@ pub spec fn notes_old_copies(
 
 // Whether only the notes on old copies differ, and nothing is to be restored that wasn't.
 pub spec fn only_changes_notes(before: Register, after: Register) -> Bool {
-  after.clearing == before.clearing
-    and after.has_variants_of(before)
-    and (every name, _ in after.experiments { before.experiments.has(name) })
+  after.only_changes(before, [:old_copies, :variant_old_copies, :restore])
     and every name, was in before.experiments {
       after.experiments.get(name) is some(now)
-        and identical(now, register.Experiment {
-          ..was,
-          old_copies: now.old_copies,
-          restore: now.restore,
-        })
         and (was.status is :finished or identical(now, was))
         and every path, digest in now.restore { was.restore.get(path) == digest }
     }

@@ -34,18 +34,14 @@ spec fn marks_begun(
   product: Product,
   verdicts: [Verdict],
 ) -> Bool {
-  identical(after, Register { ..before, experiments: after.experiments })
-    and (every name, _ in after.experiments { before.experiments.has(name) })
-    and every name, was in before.experiments {
-      after.experiments.get(name) is some(now)
-        and now == Experiment { ..was, promoting: now.promoting, writing: now.writing }
-        and (is_promoted(product, verdicts, name)
-          or (now.promoting == was.promoting and now.writing == was.writing))
-        and every path: Text {
-          now.writing.has(path)
-            == (was.writing.has(path) or is_written(product, verdicts, name, path))
-        }
-    }
+  after.only_changes(before, [:promoting, :writing]) and every name, was in before.experiments {
+    after.experiments.get(name) is some(now)
+      and (is_promoted(product, verdicts, name) or identical(now, was))
+      and every path: Text {
+        now.writing.has(path)
+          == (was.writing.has(path) or is_written(product, verdicts, name, path))
+      }
+  }
 }
 
 proof fn marks_are_valid(before: Register, after: Register, product: Product, plan: Plan) {

@@ -2,6 +2,7 @@
 // valid.
 part of promotions
 
+// Whether each promoted winner's experiment is marked or gone, and each other winner still waits.
 spec fn records_verdicts(before: Register, after: Register, product: Product, plan: Plan) -> Bool {
   every verdict in plan.verdicts {
     product.experiments.get(verdict.winner.experiment) is some(experiment)
@@ -11,14 +12,20 @@ spec fn records_verdicts(before: Register, after: Register, product: Product, pl
       } else {
         after.experiments.get(experiment.name) is some(now)
           and now.status is :finished
-          and now.scope == was.scope
-          and now.winner == was.winner
-          and now.leave_out == was.leave_out
-          and identical(now.overtaken, was.overtaken)
-          and now.promoting == was.promoting
-          and now.writing == was.writing
+          and now.only_changes(was, [:groups, :old_copies, :restore])
       }
   }
+}
+
+proof fn notes_keep_verdicts(
+  before: Register,
+  marked: Register,
+  after: Register,
+  product: Product,
+  plan: Plan,
+) {
+  require records_verdicts(before, marked, product, plan), only_changes_notes(marked, after)
+  claim records_verdicts(before, after, product, plan)
 }
 
 spec fn keeps_groups(before: Register, after: Register) -> Bool {
@@ -54,7 +61,7 @@ spec fn records_promotions(
 ) -> Bool {
   opaque
 
-  identical(now, Experiment { ..was, overtaken: now.overtaken }) and every path: Text {
+  now.only_changes(was, [:overtaken]) and every path: Text {
     if plan.promotes(path) and is_overridden(product.variants, groups, path) {
       now.overtaken.get(path) is some(name) and plan.promotes_for(product, name, path)
     } else {
@@ -78,38 +85,46 @@ pub spec fn drops_only_variants(before: Register, after: Register) -> Bool {
     }
 }
 
+const all_but_groups: List<Field> = [
+  :status,
+  :scope,
+  :winner,
+  :leave_out,
+  :overtaken,
+  :old_copies,
+  :restore,
+  :promoting,
+  :writing,
+]
+
+// Whether the promoted winners' experiments keep only their groups, and nothing else changes.
 spec fn marks_promoted(before: Register, after: Register, product: Product, plan: Plan) -> Bool {
-  identical(after, Register { ..before, experiments: after.experiments })
-    and (every name, _ in after.experiments { before.experiments.has(name) })
-    and every name, was in before.experiments {
-      after.experiments.get(name) is some(now)
-        and now.groups == was.groups
-        and if is_promoted(product, plan.verdicts, name) {
-          now.status is :promoted
-            and now.scope is none
-            and now.winner is none
-            and now.overtaken.size == 0
-            and now.has_no_winner_fields()
-        } else {
-          identical(now, was)
-        }
-    }
+  after.only_changes(before, all_but_groups) and every name, was in before.experiments {
+    after.experiments.get(name) is some(now)
+      and if is_promoted(product, plan.verdicts, name) {
+        now.status is :promoted
+          and now.scope is none
+          and now.winner is none
+          and now.overtaken.size == 0
+          and now.has_no_winner_fields()
+      } else {
+        identical(now, was)
+      }
+  }
 }
 
 // Whether `now` only differs from `was` in where it's overtaken, and any new path there is valid.
-spec fn adds_notes(was: Experiment, now: Experiment) -> Bool {
-  identical(now, Experiment { ..was, overtaken: now.overtaken })
+spec fn only_adds_valid_paths(was: Experiment, now: Experiment) -> Bool {
+  now.only_changes(was, [:overtaken])
     and every path, _ in now.overtaken { was.overtaken.has(path) or is_asset_path(path) }
 }
 
 spec fn only_marks_overtaken(before: Register, after: Register) -> Bool {
-  identical(after, Register { ..before, experiments: after.experiments })
-    and (every name, _ in after.experiments { before.experiments.has(name) })
-    and every name, was in before.experiments {
-      after.experiments.get(name) is some(now)
-        and adds_notes(was, now)
-        and (was.status is :running or identical(now, was))
-    }
+  after.only_changes(before, [:overtaken]) and every name, was in before.experiments {
+    after.experiments.get(name) is some(now)
+      and only_adds_valid_paths(was, now)
+      and (was.status is :running or identical(now, was))
+  }
 }
 
 spec fn are_retired(product: Product, plan: Plan, names: Set<Text>) -> Bool {
@@ -139,15 +154,7 @@ spec fn can_spare(experiment: Experiment, retired: Set<Text>) -> Bool {
 
 // Whether `now` is `was` without its retired groups.
 spec fn is_left_of(was: Experiment, now: Experiment, retired: Set<Text>) -> Bool {
-  now.status == was.status
-    and now.scope == was.scope
-    and now.winner == was.winner
-    and now.leave_out == was.leave_out
-    and identical(now.overtaken, was.overtaken)
-    and identical(now.old_copies, was.old_copies)
-    and identical(now.restore, was.restore)
-    and now.promoting == was.promoting
-    and now.writing == was.writing
+  now.only_changes(was, [:groups])
     and (every group: Text {
       now.groups.has(group) == (was.groups.has(group) and not retired.has(group))
     })
