@@ -8,13 +8,41 @@ import ./register { OldCopies, OldCopy, Register }
 import ./terms { override_at }
 import ./winners { is_copy }
 
-// A variant's note makes any winner wait that would bring the file back. A finished experiment gets
-// one too, so that its winner leaves the file out.
-pub fn note_old_copies(edit register: Register, product: Product, plan: Plan) {
+// Updates all that the register says of old copies, for the defaults that the plan changes.
+//
+// A cleanup does this to both of the registers that it works out. The first is saved before the
+// defaults change, since a run that was cut short couldn't find the old copies again. The second
+// replaces it, and is made from the register as it was read, so it would otherwise lose the notes.
+pub fn track_old_copies(edit register: Register, product: Product, plan: Plan) {
   proved require register.is_valid()
     and product.variants.all_distinct(variant => variant.name)
     and product.experiments.all_distinct(experiment => experiment.name)
-  claim register.is_valid() and only_changes_notes(old register, register)
+  claim register.is_valid() and only_tracks_old_copies(old register, register)
+  claim notes_old_copies(old register, register, product, plan)
+
+  note_old_copies(edit register, product, plan)
+  lapse_restores(edit register, plan.changes)
+}
+
+// A choice to bring back a file wasn't a choice against whatever is promoted there later.
+fn lapse_restores(edit register: Register, changes: Entries) {
+  claim register.only_changes(old register, [:restore])
+  claim only_tracks_old_copies(old register, register)
+
+  for _, edit experiment in register.experiments {
+    if experiment.status is not :finished { continue }
+    experiment.restore.retain(
+      (path, digest) => (changes.get(path) else :file(digest)) == :file(digest)
+    )
+  }
+}
+
+// A variant's note makes any winner wait that would bring the file back. A finished experiment gets
+// one too, so that its winner leaves the file out.
+fn note_old_copies(edit register: Register, product: Product, plan: Plan) {
+  proved require product.variants.all_distinct(variant => variant.name)
+    and product.experiments.all_distinct(experiment => experiment.name)
+  claim only_tracks_old_copies(old register, register)
   claim notes_old_copies(old register, register, product, plan)
 
   spec before = register
@@ -36,7 +64,7 @@ pub fn note_old_copies(edit register: Register, product: Product, plan: Plan) {
   spec halfway = register
   for at, experiment in product.experiments {
     invariant identical(register.variants, halfway.variants)
-      and only_changes_notes(before, register)
+      and only_tracks_old_copies(before, register)
     invariant notes_winners(before, register, product, plan.changes, product.experiments[..at])
     invariant every later in product.experiments[at..] {
       identical(register.experiments.get(later.name), before.experiments.get(later.name))
@@ -47,11 +75,6 @@ pub fn note_old_copies(edit register: Register, product: Product, plan: Plan) {
       paths = outdated_files(product.defaults, plan.changes, product.overrides(group))
         .filter(path => not experiment.writing.has(path))
       add_notes(edit own.old_copies, paths, product.defaults, promoters)
-
-      // A choice to bring back a file wasn't a choice against whatever is promoted there later.
-      own.restore.retain(
-        (path, digest) => (plan.changes.get(path) else :file(digest)) == :file(digest)
-      )
     }
   }
 }
@@ -71,6 +94,7 @@ fn outdated_files(defaults: Files, changes: Entries, entries: Entries) -> List<T
   })
 }
 
+// An earlier note also comes to name the experiment that's now promoted at its path.
 fn add_notes(edit notes: OldCopies, paths: [Text], defaults: Files, promoters: Map<Text, Text>) {
   claim every path: Text {
     notes.get(path)?.sha256

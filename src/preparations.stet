@@ -3,7 +3,7 @@ part proofs/preparations
 
 import ./asset_paths { folders_above }
 import ./hidden_folders { find_hidden_folders }
-import ./old_copies { note_old_copies, notes_old_copies }
+import ./old_copies { notes_old_copies, track_old_copies }
 import ./plan { Plan, Verdict, are_verdicts_on, is_promoted }
 import ./product { Product }
 import ./register { Experiment, Register }
@@ -42,7 +42,7 @@ pub fn before_promotions(take register: Register, product: Product, plan: Plan) 
   }
 
   proof marks_are_valid(before, register, product, plan)
-  note_old_copies(edit register, product, plan)
+  track_old_copies(edit register, product, plan)
   register
 }
 

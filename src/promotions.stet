@@ -1,14 +1,15 @@
 // What `apply` records in the register once it has changed the defaults.
 part proofs/promotions
 
-import ./old_copies { note_old_copies, notes_old_copies, only_changes_notes }
+import ./old_copies { notes_old_copies, only_tracks_old_copies, track_old_copies }
 import ./plan { Plan, Verdict, are_verdicts_on, is_promoted }
 import ./product { Group, Product }
 import ./register { Experiment, Field, Register, default_name, is_asset_path }
 import ./terms { is_overridden, stays }
 
 // Returns the register for when the defaults have been changed, and the retired variants' folders
-// are still to be removed.
+// are still to be removed. It starts from the register as it was read, without the preparations,
+// because a cleanup has to know whether it will be saved before it changes anything.
 pub fn after_promotions(take register: Register, product: Product, plan: Plan) -> Register {
   proved require register.is_valid() and product.is_read_from(register) and plan.is_for(product)
   claim result.is_valid()
@@ -56,8 +57,8 @@ pub fn after_promotions(take register: Register, product: Product, plan: Plan) -
   }
 
   spec marked = register
-  note_old_copies(edit register, product, plan)
-  proof notes_keep_verdicts(before, marked, register, product, plan)
+  track_old_copies(edit register, product, plan)
+  proof tracking_keeps_verdicts(before, marked, register, product, plan)
   register
 }
 

@@ -93,7 +93,7 @@ pub spec fn notes_old_copies(
 }
 
 // Whether only the notes on old copies differ, and nothing is to be restored that wasn't.
-pub spec fn only_changes_notes(before: Register, after: Register) -> Bool {
+pub spec fn only_tracks_old_copies(before: Register, after: Register) -> Bool {
   after.only_changes(before, [:old_copies, :variant_old_copies, :restore])
     and every name, was in before.experiments {
       after.experiments.get(name) is some(now)

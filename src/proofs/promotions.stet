@@ -17,14 +17,14 @@ spec fn records_verdicts(before: Register, after: Register, product: Product, pl
   }
 }
 
-proof fn notes_keep_verdicts(
+proof fn tracking_keeps_verdicts(
   before: Register,
   marked: Register,
   after: Register,
   product: Product,
   plan: Plan,
 ) {
-  require records_verdicts(before, marked, product, plan), only_changes_notes(marked, after)
+  require records_verdicts(before, marked, product, plan), only_tracks_old_copies(marked, after)
   claim records_verdicts(before, after, product, plan)
 }
 
