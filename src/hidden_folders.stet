@@ -74,13 +74,5 @@ fn shows_from_under(product: Product, group: Group, folder: Str, below: Str) -> 
 fn source_rank(product: Product, group: Group, path: Str) -> Int {
   claim result == rank(source_at(product.variants, group, path))
 
-  var next = group
-  while next is some(at) {
-    invariant source_at(product.variants, next, path) == source_at(product.variants, group, path)
-
-    if product.variants[at].entries.has(path) { return at + 1 }
-    next = product.variants[at].base
-  }
-
-  0
+  if product.find_override(group, path) is some(found) { found.source + 1 } else { 0 }
 }

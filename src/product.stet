@@ -224,38 +224,41 @@ pub fn Product.lineage(self, group: Group) -> List<Size> {
   lineage
 }
 
-// Returns what the group's variants do at this path, or none if the default shows through.
-pub fn Product.override(self, group: Group, path: Str) -> Entry? {
-  claim result == override_at(@variants, group, path)
+// The variant that has or hides a path, and what it does there.
+pub data Override { source: Size, entry: Entry }
+
+// Looks in the group's variant, and then in each of its bases. Returns none if the default shows
+// through.
+pub fn Product.find_override(self, group: Group, path: Str) -> Override? {
+  claim result?.source == source_at(@variants, group, path)
+  claim result?.entry == override_at(@variants, group, path)
 
   var next = group
   while next is some(at) {
+    invariant source_at(@variants, next, path) == source_at(@variants, group, path)
     invariant override_at(@variants, next, path) == override_at(@variants, group, path)
 
-    if @variants[at].entries.get(path) is some(entry) { return entry }
+    if @variants[at].entries.get(path) is some(entry) { return Override { source: at, entry } }
     next = @variants[at].base
   }
 
   none
 }
 
+// Returns what the group's variants do at this path, or none if the default shows through.
+pub fn Product.override(self, group: Group, path: Str) -> Entry? {
+  claim result == override_at(@variants, group, path)
+
+  @find_override(group, path)?.entry
+}
+
 // If the group gets an old copy at this path, returns the note on it.
 pub fn Product.old_copy(self, group: Group, path: Str) -> OldCopy? {
   claim result == old_copy_at(@variants, group, path)
 
-  var next = group
-  while next is some(at) {
-    invariant source_at(@variants, next, path) == source_at(@variants, group, path)
-
-    if @variants[at].entries.get(path) is some(entry) {
-      note = try @variants[at].old_copies.get(path)
-      return if entry == :file(note.sha256) { note } else { none }
-    }
-
-    next = @variants[at].base
-  }
-
-  none
+  found = try @find_override(group, path)
+  note = try @variants[found.source].old_copies.get(path)
+  if found.entry == :file(note.sha256) { note } else { none }
 }
 
 // Returns the paths at which the group may get an old copy. That saves searching a long line of
