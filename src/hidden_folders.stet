@@ -20,15 +20,7 @@ pub spec fn hides_folder_at(product: Product, winner: Winner, path: Str) -> Bool
 
 // Returns the paths that the winner hides, and below which it still sees a file from the defaults
 // or from a base of the hiding variant.
-pub fn find_hidden_folders(
-  product: Product,
-  default_folders: Set<Text>,
-  winner: Winner,
-) -> List<Text> {
-  proved require every folder: Text {
-    default_folders.has(folder) == any path, _ in product.defaults { lies_below(path, folder) }
-  }
-
+pub fn find_hidden_folders(product: Product, winner: Winner) -> List<Text> {
   claim every path: Text { result.has(path) == hides_folder_at(product, winner, path) }
 
   hidden = Set.of(winner.wishes.keys().filter(path => winner.wishes[path] is :hidden))
@@ -36,7 +28,7 @@ pub fn find_hidden_folders(
 
   // Few winners hide a folder of the defaults, and the others needn't go through them.
   var paths = product.overrides(winner.group).keys()
-  if hidden.has_any(default_folders) { paths.append(product.defaults.keys()) }
+  if hidden.has_any(product.default_folders) { paths.append(product.defaults.keys()) }
 
   prove every path: Text, below: Text {
     if hidden.has(path)
@@ -55,12 +47,24 @@ pub fn find_hidden_folders(
         })
     }
 
-    found.extend(folders_above([below]).keys().filter(folder => {
-      hidden.has(folder) and shows_from_under(product, winner.group, folder, below)
-    }))
+    found.extend(folders_showing(product, winner.group, hidden, below))
   }
 
   found.keys()
+}
+
+// Returns the `hidden` paths below which the group still sees this file.
+fn folders_showing(product: Product, group: Group, hidden: Set<Text>, below: Str) -> List<Text> {
+  claim every path: Text {
+    result.has(path)
+      == (hidden.has(path)
+        and lies_below(below, path)
+        and sees_from_under(product, group, path, below))
+  }
+
+  folders_above([below]).keys().filter(folder => {
+    hidden.has(folder) and shows_from_under(product, group, folder, below)
+  })
 }
 
 fn shows_from_under(product: Product, group: Group, folder: Str, below: Str) -> Bool {

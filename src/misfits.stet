@@ -2,15 +2,11 @@
 // both, but no one folder can hold them.
 import ./asset_paths { is_below }
 import ./product { Product }
-import ./terms { lies_below, misfit_at }
+import ./terms { misfit_at }
 import ./winners { Winner }
 
 // Returns the paths that this winner alone would make both a file and a folder in the defaults.
-pub fn find_misfits(product: Product, default_folders: Set<Text>, winner: Winner) -> List<Text> {
-  proved require every folder: Text {
-    default_folders.has(folder) == any path, _ in product.defaults { lies_below(path, folder) }
-  }
-
+pub fn find_misfits(product: Product, winner: Winner) -> List<Text> {
   claim every path: Text {
     result.has(path) == misfit_at(product.defaults, winner.wishes, path)
   }
@@ -18,7 +14,7 @@ pub fn find_misfits(product: Product, default_folders: Set<Text>, winner: Winner
   winner.paths().filter(path => {
     if not is_file_after(product, winner, path) { return false }
     if winner.folders.has(path) { return true }
-    default_folders.has(path) and product.defaults.any((below, _) => {
+    product.default_folders.has(path) and product.defaults.any((below, _) => {
       is_below(below, path) and is_file_after(product, winner, below)
     })
   })

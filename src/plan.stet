@@ -1,12 +1,11 @@
 // Decides what a cleanup does.
 part proofs/plan
 
-import ./asset_paths { folders_above }
 import ./blockers { Block, are_blocks_of, find_blocks, would_disturb }
 import ./clashes { differ, find_clashes }
 import ./hidden_folders { find_hidden_folders, hides_folder_at, is_resumed }
 import ./misfits { find_misfits }
-import ./product { Asset, Entries, Files, Group, Product, listed_at, overlay }
+import ./product { Asset, Entries, Files, Group, Product, listed_at }
 import ./retirement { Fate, are_justified, find_fates }
 import ./reversals { find_reversals, reverses_at }
 import ./scopes { is_well_scoped }
@@ -129,19 +128,18 @@ pub spec fn Plan.spares_running_groups(self, product: Product) -> Bool {
 
 // The defaults change a file at a time. Whichever of them have changed when a cleanup stops, every
 // running group sees the same in its scope, and each scope that was accepted still is.
-pub proof fn stopping_is_harmless(product: Product, plan: Plan, left: Files) {
-  require plan.spares_running_groups(product)
+pub proof fn stopping_is_harmless(product: Product, plan: Plan, left: Product) {
+  require plan.spares_running_groups(product), identical(left.variants, product.variants)
   require every path: Text {
-    default_before(left, path) == default_before(product.defaults, path)
-      or default_before(left, path) == default_after(product.defaults, plan.changes, path)
+    default_before(left.defaults, path) == default_before(product.defaults, path)
+      or default_before(left.defaults, path) == default_after(product.defaults, plan.changes, path)
   }
 
   claim every experiment in product.experiments {
     every group in experiment.groups {
       every path: Text {
         if experiment.stage is :running and in_scope(experiment.scope, path) {
-          seen_before(Product { ..product, defaults: left }, group, path)
-            == seen_before(product, group, path)
+          seen_before(left, group, path) == seen_before(product, group, path)
         }
       }
     }
@@ -151,7 +149,7 @@ pub proof fn stopping_is_harmless(product: Product, plan: Plan, left: Files) {
     if experiment.stage is :running
         and experiment.groups.size > 0
         and is_well_scoped(product.defaults, product.variants, experiment) {
-      is_well_scoped(left, product.variants, experiment)
+      is_well_scoped(left.defaults, product.variants, experiment)
     }
   }
 
@@ -322,7 +320,6 @@ fn find_verdicts(product: Product) -> List<Verdict> {
   claim are_verdicts_on(product, result)
 
   winners = find_winners(product)
-  default_folders = folders_above(product.defaults.keys())
 
   // A blocked winner still counts as a rival, or the first to be free would win with nobody asked.
   clashes = find_clashes(winners)
@@ -331,8 +328,8 @@ fn find_verdicts(product: Product) -> List<Verdict> {
     blocks: find_blocks(product, winners[at]),
     clashes: clashes[at],
     reversals: find_reversals(product, winners[at]),
-    misfits: find_misfits(product, default_folders, winners[at]),
-    hidden_folders: find_hidden_folders(product, default_folders, winners[at]),
+    misfits: find_misfits(product, winners[at]),
+    hidden_folders: find_hidden_folders(product, winners[at]),
   })
 }
 
@@ -395,7 +392,8 @@ pub fn Plan.promoters(self, product: Product) -> Map<Text, Text> {
 // Returns the product with the defaults that the cleanup would leave. Retired variants are still
 // in it, so that every group keeps its position.
 pub fn Plan.outcome(self, take product: Product) -> Product {
-  claim identical(result, Product { ..old product, defaults: result.defaults })
+  claim identical(result.variants, (old product).variants)
+    and identical(result.experiments, (old product).experiments)
   claim every path: Text {
     default_before(result.defaults, path) == default_after((old product).defaults, @changes, path)
   }
@@ -410,8 +408,7 @@ pub fn Plan.outcome(self, take product: Product) -> Product {
     whole_keeps_overrides((old product).variants, @fates, group)
   }
 
-  product.defaults = overlay(take product.defaults, @changes)
-  product
+  product.with_changes(@changes)
 }
 
 // Returns every file that the group would see after the cleanup, or none if that retires it.

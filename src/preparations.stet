@@ -1,7 +1,6 @@
 // What `apply` records in the register before it changes the defaults.
 part proofs/preparations
 
-import ./asset_paths { folders_above }
 import ./hidden_folders { find_hidden_folders }
 import ./old_copies { notes_old_copies, track_old_copies }
 import ./plan { Plan, Verdict, are_verdicts_on, is_promoted }
@@ -30,14 +29,13 @@ pub fn before_promotions(take register: Register, product: Product, plan: Plan) 
 
   spec before = register
   outcome = plan.outcome(product)
-  folders = folders_above(outcome.defaults.keys())
   for at, verdict in plan.verdicts {
     invariant marks_begun(before, register, product, plan.verdicts[..at])
 
     if not verdict.is_safe() { continue }
     winner = verdict.winner
     edit experiment = register.experiments[product.experiments[winner.experiment].name]
-    if not find_hidden_folders(outcome, folders, winner).is_empty() { experiment.promoting = true }
+    if not find_hidden_folders(outcome, winner).is_empty() { experiment.promoting = true }
     experiment.writing.append(unmarked_files(product, winner))
   }
 

@@ -1,8 +1,10 @@
 // A product's assets and experiments as plain values, and what each test group sees of them.
+import ./asset_paths { folders_above }
 import ./register { OldCopies, OldCopy, Register, default_name }
 import ./scopes { Scope, is_in_scope }
 import ./terms {
-  default_after, default_before, in_scope, old_copy_at, override_at, seen_before, source_at,
+  default_after, default_before, in_scope, lies_below, old_copy_at, override_at, seen_before,
+  source_at,
 }
 
 // Files are compared by the SHA-256 of their bytes, so that pictures needn't be held in memory.
@@ -32,8 +34,22 @@ pub data Experiment {
 
 pub type Stage = running | finished(winner: Group, leave_out: Set<Text>) | promoted
 
-pub data Product { defaults: Files, variants: List<Variant>, experiments: List<Experiment> }
-  where bases_come_first(variants)
+pub type Product {
+  pub readonly defaults: Files,
+  pub readonly default_folders: Set<Text>,
+  pub readonly variants: List<Variant>,
+  pub readonly experiments: List<Experiment>,
+} where bases_come_first(variants)
+  claim are_folders_of(@defaults, @default_folders)
+
+// Whether these are the folders that hold one of the files, at any depth.
+spec fn are_folders_of(files: Files, folders: Set<Text>) -> Bool {
+  opaque
+
+  every folder: Text {
+    folders.has(folder) == any path, _ in files { lies_below(path, folder) }
+  }
+}
 
 fn bases_come_first(variants: [Variant]) -> Bool {
   every at, variant in variants { variant.base is not some(base) or base < at }
@@ -174,7 +190,8 @@ pub fn Product.new(register: Register, take defaults: Files, folders: Map<Text, 
     writing: Set.of(declared.writing),
   })
 
-  Product { defaults, variants, experiments }
+  default_folders = folders_above(defaults.keys())
+  Product { defaults, default_folders, variants, experiments }
 }
 
 fn own_entries(name: Str, hides: [Text], folder: read Files?) -> Entries {
@@ -313,7 +330,7 @@ spec fn count_in(scope: Scope, files: Files) -> Int {
 }
 
 // Returns the files with these added, replaced or hidden.
-pub fn overlay(take files: Files, entries: Entries) -> Files {
+fn overlay(take files: Files, entries: Entries) -> Files {
   claim every path: Text {
     default_before(result, path) == default_after(old files, entries, path)
   }
@@ -356,6 +373,19 @@ pub fn overlay(take files: Files, entries: Entries) -> Files {
   }
 
   files
+}
+
+// Returns the product with these files added to its defaults, replaced or removed.
+pub fn Product.with_changes(take self, changes: Entries) -> Product {
+  claim identical(result.variants, (old self).variants)
+    and identical(result.experiments, (old self).experiments)
+  claim every path: Text {
+    default_before(result.defaults, path) == default_after((old self).defaults, changes, path)
+  }
+
+  @defaults = overlay(take @defaults, changes)
+  @default_folders = folders_above(@defaults.keys())
+  self
 }
 
 // Returns how many files in the scope each group sees, without going through the defaults for each.

@@ -2,7 +2,7 @@
 import ./asset_paths { folders_above, some_paths }
 import ./product { Asset, Experiment, Files, Product, Variant }
 import ./register
-import ./terms { in_scope, is_at_or_below, is_overridden, lies_below }
+import ./terms { in_scope, is_at_or_below, is_overridden }
 
 // An experiment with no scope may show any path.
 pub type Scope = Set<Text>?
@@ -53,10 +53,9 @@ pub spec fn has_sound_scopes(product: Product) -> Bool {
 pub fn check_scopes(product: Product) {
   claim succeeds == has_sound_scopes(product)
 
-  default_folders = folders_above(product.defaults.keys())
   for experiment in product.experiments {
     if experiment.stage is not :running { continue }
-    if scope_problem(product, default_folders, experiment) is some(problem) {
+    if scope_problem(product, experiment) is some(problem) {
       fail register.Invalid {
         message: "experiment \"{experiment.name}\" has a scope that {problem}",
       }
@@ -64,11 +63,7 @@ pub fn check_scopes(product: Product) {
   }
 }
 
-fn scope_problem(product: Product, default_folders: Set<Text>, experiment: Experiment) -> Text? {
-  proved require every folder: Text {
-    default_folders.has(folder) == any path, _ in product.defaults { lies_below(path, folder) }
-  }
-
+fn scope_problem(product: Product, experiment: Experiment) -> Text? {
   claim (result is none) == is_well_scoped(product.defaults, product.variants, experiment)
 
   entries = try experiment.scope
@@ -80,7 +75,7 @@ fn scope_problem(product: Product, default_folders: Set<Text>, experiment: Exper
   tested_folders = folders_above(tested.keys())
   omitted = tested.keys().filter(path => not is_in_scope(experiment.scope, path))
   vacant = entries.keys().filter(entry => {
-    not (product.defaults.has(entry) or default_folders.has(entry))
+    not (product.defaults.has(entry) or product.default_folders.has(entry))
       and not (tested.has(entry) or tested_folders.has(entry))
   })
 
