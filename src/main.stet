@@ -80,8 +80,9 @@ fn choose(folder: Path, path: Str, name: Str) -> Text {
     winners = find_winners(product)
     side = find_side(product, winners, name)
     require_clash(product, winners, side, path)
+    output = report.choice(product, side, path)
     session.save_register(after_choice(session.register, product, winners, side, path))
-    report.choice(product, side, path)
+    output
   })
 }
 
