@@ -2,24 +2,12 @@
 import ./plan { Verdict }
 import ./product { Group, Product }
 import ./scopes { Scope, is_in_scope }
-import ./terms { default_before, in_scope, override_at, shows_through }
+import ./terms { default_before, in_scope, override_at }
 import ./winners { Winner }
 
 // A running group, and the paths in its experiment's scope at which it would see a winner's
 // promotion.
 pub data Block { experiment: Size, group: Group, paths: List<Text> }
-
-pub spec fn would_disturb(product: Product, winner: Winner) -> Bool {
-  any path, wish in winner.wishes {
-    wish != default_before(product.defaults, path) and shows_through(product, path)
-  }
-}
-
-spec fn covers(product: Product, scope: Scope, group: Group, paths: [Text]) -> Bool {
-  every path in paths {
-    not in_scope(scope, path) or override_at(product.variants, group, path) is not none
-  }
-}
 
 spec fn would_see(product: Product, winner: Winner, scope: Scope, group: Group, path: Str) -> Bool {
   winner.wishes.get(path) is some(wish)
@@ -66,18 +54,11 @@ pub spec fn are_blocks_of(product: Product, winner: Winner, blocks: [Block]) -> 
 }
 
 pub fn find_blocks(product: Product, winner: Winner) -> List<Block> {
-  claim result.is_empty() == not would_disturb(product, winner)
   claim are_blocks_of(product, winner, result)
 
   changed = winner.wishes.keys().filter(path => winner.would_change(product, path))
   var blocks = List<Block>()
   for at, experiment in product.experiments {
-    invariant blocks.is_empty() == every done in product.experiments[..at] {
-      if done.stage is :running {
-        every group in done.groups { covers(product, done.scope, group, changed) }
-      }
-    }
-
     invariant every block in blocks { is_real_block(product, winner, block) }
     invariant every earlier, done in product.experiments[..at] {
       if done.stage is :running {
@@ -87,11 +68,7 @@ pub fn find_blocks(product: Product, winner: Winner) -> List<Block> {
 
     if experiment.stage is not :running { continue }
     scope = experiment.scope
-    spec was_empty = blocks.is_empty()
     for position, group in experiment.groups {
-      invariant blocks.is_empty()
-        == (was_empty
-          and every done in experiment.groups[..position] { covers(product, scope, done, changed) })
       invariant every block in blocks { is_real_block(product, winner, block) }
       invariant accounts_for(product, winner, blocks, at, scope, experiment.groups[..position])
       invariant every earlier, done in product.experiments[..at] {

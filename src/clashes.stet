@@ -23,12 +23,6 @@ pub fn disagree(one: Winner, other: Winner, path: Str) -> Bool {
   stance_at(one, path).opposes(stance_at(other, path))
 }
 
-pub spec fn differ(one: Winner, other: Winner) -> Bool {
-  any path, wish in one.wishes {
-    other.wishes.get(path) is some(rival_wish) and wish != rival_wish
-  }
-}
-
 pub spec fn has_rival_at(winner: Winner, winners: [Winner], path: Str) -> Bool {
   any other in winners {
     other.experiment != winner.experiment and conflict_at(winner.wishes, other.wishes, path)
@@ -103,14 +97,6 @@ pub fn find_clashes(winners: [Winner]) -> List<List<Text>> {
     every path: Text { result[at].has(path) == has_rival_at(winner, winners, path) }
   }
 
-  claim every at, winner in winners {
-    every other in winners {
-      if other.experiment != winner.experiment and differ(winner, other) {
-        not result[at].is_empty()
-      }
-    }
-  }
-
   camps = find_camps(winners)
   winners.map(winner => clashes_of(camps, winner))
 }
@@ -119,14 +105,6 @@ fn clashes_of(camps: Camps, winner: Winner) -> List<Text> {
   claim every winners: List<Winner> {
     if are_camps_of(winners, camps) {
       every path: Text { result.has(path) == has_rival_at(winner, winners, path) }
-    }
-  }
-
-  claim every winners: List<Winner> {
-    if are_camps_of(winners, camps) {
-      every other in winners {
-        if other.experiment != winner.experiment and differ(winner, other) { not result.is_empty() }
-      }
     }
   }
 

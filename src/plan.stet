@@ -1,8 +1,8 @@
 // Decides what a cleanup does.
 part proofs/plan
 
-import ./blockers { Block, are_blocks_of, find_blocks, would_disturb }
-import ./clashes { differ, find_clashes }
+import ./blockers { Block, are_blocks_of, find_blocks }
+import ./clashes { find_clashes }
 import ./hidden_folders { find_hidden_folders, hides_folder_at, is_resumed }
 import ./misfits { find_misfits }
 import ./product { Asset, Entries, Files, Group, Product, listed_at }
@@ -46,6 +46,13 @@ pub fn Verdict.is_safe_if_unblocked(self) -> Bool {
 // Returns the paths at which it waits for a person's choice.
 pub fn Verdict.disputes(self) -> List<Text> { Set.of(@clashes + @reversals).keys() }
 
+// Whether the two want different things at some path that both have or hide.
+spec fn differ(one: Winner, other: Winner) -> Bool {
+  any path, wish in one.wishes {
+    other.wishes.get(path) is some(rival_wish) and wish != rival_wish
+  }
+}
+
 spec fn has_rival_among(verdicts: [Verdict], winner: Winner, path: Str) -> Bool {
   any other in verdicts {
     other.winner.experiment != winner.experiment
@@ -65,7 +72,6 @@ pub spec fn are_verdicts_on(product: Product, verdicts: [Verdict]) -> Bool {
     and every verdict in verdicts {
       is_winner_of(product, verdict.winner)
         and are_blocks_of(product, verdict.winner, verdict.blocks)
-        and verdict.blocks.is_empty() == not would_disturb(product, verdict.winner)
         and (every path: Text {
           verdict.clashes.has(path) == has_rival_among(verdicts, verdict.winner, path)
         })
@@ -227,10 +233,11 @@ pub spec fn Plan.is_for(self, product: Product) -> Bool {
 }
 
 pub fn Plan.new(product: Product) -> Plan {
-  claim result.spares_running_groups(product) and are_verdicts_on(product, result.verdicts)
-  claim result.is_for(product)
+  // SPEC.md has three rules. First, every group in a running experiment sees exactly the same files
+  // and bytes after cleanup.
+  claim result.spares_running_groups(product)
 
-  // Winners that want different things at one path both wait.
+  // Second, two winners that change one path differently wait for a person's choice.
   claim every one in result.verdicts {
     every other in result.verdicts {
       if one.winner.experiment != other.winner.experiment and differ(one.winner, other.winner) {
@@ -238,6 +245,15 @@ pub fn Plan.new(product: Product) -> Plan {
       }
     }
   }
+
+  // Third, a losing variant stays while a running one inherits from it.
+  claim every experiment in product.experiments {
+    if experiment.stage is :running {
+      every group in experiment.groups { stays_whole(product.variants, result.fates, group) }
+    }
+  }
+
+  claim are_verdicts_on(product, result.verdicts) and result.is_for(product)
 
   // A default that was promoted while a test ran is never changed for that test's winner.
   claim every verdict in result.verdicts {

@@ -149,15 +149,6 @@ pub spec fn stays_whole(variants: [Variant], fates: [Fate], group: Group) -> Boo
   base < at and stays_whole(variants, fates, base)
 }
 
-// Whether some running group is shown this path, and gets it from the defaults.
-pub spec fn shows_through(product: Product, path: Str) -> Bool {
-  any experiment in product.experiments {
-    experiment.stage is :running
-      and in_scope(experiment.scope, path)
-      and any group in experiment.groups { override_at(product.variants, group, path) is none }
-  }
-}
-
 pub spec fn group_stays(fates: [Fate], group: Group) -> Bool {
   if group is some(at) { stays(fates, at) } else { true }
 }
