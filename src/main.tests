@@ -2,65 +2,17 @@
 import file_details
 import json
 import server/scenarios { CommandResult, main_host, read_file, run_command, write_file }
-
-const assets: List<(Text, Text)> = [
-  ("default/title.txt", "Join us"),
-  ("default/img/hero.svg", "crowd"),
-  ("default/legal.txt", "Terms"),
-  ("variants/short/title.txt", "Join"),
-  ("variants/bold/style.css", "bold"),
-  ("variants/long/title.txt", "Join us today"),
-  ("variants/cats/img/hero.svg", "cats"),
-]
-
-const variants =
-  `"bold": {"base": "short", "hides": ["legal.txt"]}, "short": {}, "long": {}, "cats": {}`
-
-const choice_hint = "To settle one, run: expfold choose PRODUCT PATH EXPERIMENT"
-
-fn write_register(experiments: [Text], declared: Str = variants) {
-  write_file(
-    "p/experiments.json",
-    "\{\"variants\": \{{declared}}, \"experiments\": \{{experiments.join(", ")}}}",
-  )
+import ./fixtures {
+  Named, choice_hint, finished, lines_of, previewed, refusal, running, sample, sample_variants,
+  write_register,
 }
 
-fn running(name: Str, groups: Str) -> Text {
-  "\"{name}\": \{\"status\": \"running\", \"groups\": {json.encode(groups.words().list())}}"
-}
-
-// The first group is the winner.
-fn finished(name: Str, groups: Str) -> Text {
-  winner = groups.cut(' ').0
-  running(name, groups).replace(`"running"`, "\"finished\", \"winner\": \"{winner}\"")
-}
-
-fn with_product(experiments: [Text], scene: fn()) {
+fn with_product(experiments: [Named], scene: fn()) {
   scenarios.run(main, autostart: false, () => {
-    for (path, contents) in assets { write_file("p/{path}", contents) }
+    for (path, contents) in sample { write_file("p/{path}", contents) }
     write_register(experiments)
     scene()
   })
-}
-
-// Runs a command that has to succeed, and returns the lines that it prints.
-fn lines_of(arguments: Str) -> List<Text> {
-  result = run_command(arguments)
-  expect (result.exit_code, result.stderr) == (0, "")
-  result.stdout.lines().map(line => Text(line))
-}
-
-// Returns the lines of one section of the preview, without their first indent.
-fn previewed(title: Str) -> List<Text> {
-  for section in lines_of("preview p").split_where(line => line == "") {
-    if section[0] == title { return section[1..].map(line => Text(line[2..])) }
-  }
-
-  []
-}
-
-fn refusal(message: Str) -> CommandResult {
-  CommandResult { exit_code: 1, stderr: "expfold: {message}\n" }
 }
 
 test "a variant overrides, adds and hides files, on top of its base" with scenarios {
@@ -81,11 +33,11 @@ test "a variant overrides, adds and hides files, on top of its base" with scenar
 
 test "a variant's folder has to agree with the register" with scenarios {
   with_product([], () => {
-    write_register([], variants + `, "dogs": {}`)
+    write_register([], sample_variants + `, "dogs": {}`)
     expect run_command("show p default")
       == refusal(`experiments.json: variant "dogs" has no folder, and hides nothing`)
 
-    write_register([], variants + `, "dogs": {"hides": ["legal.txt", "title.txt"]}`)
+    write_register([], sample_variants + `, "dogs": {"hides": ["legal.txt", "title.txt"]}`)
     expect lines_of("show p dogs") == ["5b4535bdd79f  img/hero.svg  (from default)"]
 
     write_register([], `"short": {"hides": ["title.txt"]}`)
@@ -111,46 +63,61 @@ test "a missing product and a wrong command are reported" with scenarios {
 }
 
 test "a winner is promoted with what it inherits" with scenarios {
-  with_product([finished("copy", "bold long default"), finished("pets", "default cats")], () => {
-    write_file("p/variants/bold/img/hero.svg", "crowd")
-    expect previewed("Safe promotions") == [
-      "copy, won by bold",
-      "  no change img/hero.svg",
-      "  remove    legal.txt",
-      "  add       style.css",
-      "  replace   title.txt",
-      "pets, won by default",
-    ]
-    expect previewed("Held back").is_empty()
-  })
+  with_product(
+    [
+      finished("copy", "bold", among: "bold long default"),
+      finished("pets", "default", among: "default cats"),
+    ],
+    () => {
+      write_file("p/variants/bold/img/hero.svg", "crowd")
+      expect previewed("Safe promotions") == [
+        "copy, won by bold",
+        "  no change img/hero.svg",
+        "  remove    legal.txt",
+        "  add       style.css",
+        "  replace   title.txt",
+        "pets, won by default",
+      ]
+      expect previewed("Held back").is_empty()
+    },
+  )
 }
 
 test "each running group that would see a change blocks the whole winner" with scenarios {
-  with_product([finished("copy", "bold default"), running("pets", "cats long")], () => {
-    write_file("p/variants/bold/a.txt", "new")
-    expect previewed("Safe promotions").is_empty()
-    expect previewed("Held back") == [
-      "copy, won by bold",
-      "  blocked by pets: its group cats would see a change to a.txt, legal.txt, style.css and 1 more",
-      "  blocked by pets: its group long would see a change to a.txt, legal.txt, style.css",
-    ]
-  })
+  with_product(
+    [finished("copy", "bold", among: "bold default"), running("pets", "cats long")],
+    () => {
+      write_file("p/variants/bold/a.txt", "new")
+      expect previewed("Safe promotions").is_empty()
+      expect previewed("Held back") == [
+        "copy, won by bold",
+        "  blocked by pets: its group cats would see a change to a.txt, legal.txt, style.css and 1 more",
+        "  blocked by pets: its group long would see a change to a.txt, legal.txt, style.css",
+      ]
+    },
+  )
 }
 
 test "a group that overrides or inherits a path doesn't block it, but a control does"
     with scenarios {
-  with_product([finished("copy", "long default"), running("weight", "short bold")], () => {
-    expect previewed("Safe promotions") == ["copy, won by long", "  replace   title.txt"]
+  with_product(
+    [finished("copy", "long", among: "long default"), running("weight", "short bold")],
+    () => {
+      expect previewed("Safe promotions") == ["copy, won by long", "  replace   title.txt"]
 
-    write_register([finished("copy", "long default"), running("weight", "default bold")])
-    expect previewed("Held back") == [
-      "copy, won by long",
-      "  blocked by weight: its group default would see a change to title.txt",
-    ]
+      write_register([
+        finished("copy", "long", among: "long default"),
+        running("weight", "default bold"),
+      ])
+      expect previewed("Held back") == [
+        "copy, won by long",
+        "  blocked by weight: its group default would see a change to title.txt",
+      ]
 
-    write_file("p/variants/long/title.txt", "Join us")
-    expect previewed("Safe promotions") == ["copy, won by long", "  no change title.txt"]
-  })
+      write_file("p/variants/long/title.txt", "Join us")
+      expect previewed("Safe promotions") == ["copy, won by long", "  no change title.txt"]
+    },
+  )
 }
 
 test "winners that change one path differently both wait, and others go ahead" with scenarios {
@@ -215,11 +182,14 @@ test "a winner waits if it would leave a file and a folder with one name" with s
 }
 
 test "losers and promoted winners are retired, but not a winner that waits" with scenarios {
-  with_product([finished("copy", "bold short long")], () => {
+  with_product([finished("copy", "bold", among: "bold short long")], () => {
     expect previewed("Variants")
       == ["keep   cats: it's in no experiment", "retire bold", "retire long", "retire short"]
 
-    write_register([finished("copy", "bold short long"), running("pets", "default cats")])
+    write_register([
+      finished("copy", "bold", among: "bold short long"),
+      running("pets", "default cats"),
+    ])
     expect previewed("Variants") == [
       "keep   bold: it won copy, and is held back",
       "keep   cats: it's running in pets",
@@ -232,7 +202,7 @@ test "losers and promoted winners are retired, but not a winner that waits" with
 test "a loser stays while a running variant inherits from it, however distantly" with scenarios {
   with_product([], () => {
     write_register(
-      [running("pets", "cats"), finished("copy", "default long bold short")],
+      [running("pets", "cats"), finished("copy", "default", among: "default long bold short")],
       `"cats": {"base": "bold"}, "bold": {"base": "short"}, "short": {}, "long": {"base": "short"}`,
     )
     expect previewed("Variants") == [
@@ -245,52 +215,61 @@ test "a loser stays while a running variant inherits from it, however distantly"
 }
 
 test "a loser stays if it's running elsewhere, or a draft is built on it" with scenarios {
-  with_product([running("again", "long"), finished("copy", "default long short cats")], () => {
-    expect previewed("Variants") == [
-      "keep   bold: it's in no experiment",
-      "keep   long: it's running in again",
-      "keep   short: bold is built on it",
-      "retire cats",
-    ]
-  })
+  with_product(
+    [running("again", "long"), finished("copy", "default", among: "default long short cats")],
+    () => {
+      expect previewed("Variants") == [
+        "keep   bold: it's in no experiment",
+        "keep   long: it's running in again",
+        "keep   short: bold is built on it",
+        "retire cats",
+      ]
+    },
+  )
 }
 
 test "the preview and show --after say what the remaining groups would see" with scenarios {
-  with_product([finished("copy", "long default"), running("weight", "short bold")], () => {
-    write_file("p/variants/short/extra.txt", "more")
-    expect previewed("Running groups afterward") == [
-      "weight: short on default sees the same 4 files",
-      "weight: bold on short on default sees the same 4 files",
-    ]
-    expect lines_of("show p bold --after") == lines_of("show p bold")
-    expect lines_of("show p cats --after") == [
-      "d936608baaac  img/hero.svg  (from cats)",
-      "ede548996483  legal.txt  (from default)",
-      "deefeb2e4b7f  title.txt  (from default)",
-    ]
-    expect run_command("show p long --after") == refusal(`the cleanup would retire "long"`)
-  })
+  with_product(
+    [finished("copy", "long", among: "long default"), running("weight", "short bold")],
+    () => {
+      write_file("p/variants/short/extra.txt", "more")
+      expect previewed("Running groups afterward") == [
+        "weight: short on default sees the same 4 files",
+        "weight: bold on short on default sees the same 4 files",
+      ]
+      expect lines_of("show p bold --after") == lines_of("show p bold")
+      expect lines_of("show p cats --after") == [
+        "d936608baaac  img/hero.svg  (from cats)",
+        "ede548996483  legal.txt  (from default)",
+        "deefeb2e4b7f  title.txt  (from default)",
+      ]
+      expect run_command("show p long --after") == refusal(`the cleanup would retire "long"`)
+    },
+  )
 }
 
 test "apply does what the preview said, and then has nothing to do" with scenarios {
-  with_product([finished("copy", "bold short long"), finished("pets", "cats")], () => {
-    preview = lines_of("preview p")
-    expect preview.last()
-      == "Preview only. Applying it would leave 2 winners promoted, 0 held back, 4 variants retired."
-    expect read_file("p/default/title.txt") == "Join us"
+  with_product(
+    [finished("copy", "bold", among: "bold short long"), finished("pets", "cats")],
+    () => {
+      preview = lines_of("preview p")
+      expect preview.last()
+        == "Preview only. Applying it would leave 2 winners promoted, 0 held back, 4 variants retired."
+      expect read_file("p/default/title.txt") == "Join us"
 
-    expect lines_of("apply p")
-      == preview[..preview.size - 1]
-        + ["Done: 2 winners promoted, 0 held back, 4 variants retired."]
-    expect lines_of("show p default") == [
-      "d936608baaac  img/hero.svg  (from default)",
-      "e0007a5bca8d  style.css  (from default)",
-      "fd30fe681b4b  title.txt  (from default)",
-    ]
-    expect assets.all(((path, _)) => path.starts_with("default") or read_file("p/{path}") is none)
-    expect read_file("p/experiments.json") == "\{\n  \"experiments\": \{}\n}\n"
-    expect lines_of("apply p") == ["Done: 0 winners promoted, 0 held back, 0 variants retired."]
-  })
+      expect lines_of("apply p")
+        == preview[..preview.size - 1]
+          + ["Done: 2 winners promoted, 0 held back, 4 variants retired."]
+      expect lines_of("show p default") == [
+        "d936608baaac  img/hero.svg  (from default)",
+        "e0007a5bca8d  style.css  (from default)",
+        "fd30fe681b4b  title.txt  (from default)",
+      ]
+      expect sample.all(((path, _)) => path.starts_with("default") or read_file("p/{path}") is none)
+      expect read_file("p/experiments.json") == "\{\n  \"experiments\": \{}\n}\n"
+      expect lines_of("apply p") == ["Done: 0 winners promoted, 0 held back, 0 variants retired."]
+    },
+  )
 }
 
 test "what an interrupted cleanup left to clear is reported, and then removed" with scenarios {
@@ -305,17 +284,23 @@ test "what an interrupted cleanup left to clear is reported, and then removed" w
 }
 
 test "what a running test held back goes ahead once it has finished" with scenarios {
-  with_product([finished("copy", "long short"), running("weight", "default bold")], () => {
-    before = (lines_of("show p default"), lines_of("show p bold"))
-    expect lines_of("apply p").last()
-      == "Done: 0 winners promoted, 1 held back, 0 variants retired."
-    expect (lines_of("show p default"), lines_of("show p bold")) == before
+  with_product(
+    [finished("copy", "long", among: "long short"), running("weight", "default bold")],
+    () => {
+      before = (lines_of("show p default"), lines_of("show p bold"))
+      expect lines_of("apply p").last()
+        == "Done: 0 winners promoted, 1 held back, 0 variants retired."
+      expect (lines_of("show p default"), lines_of("show p bold")) == before
 
-    write_register([finished("copy", "long short"), finished("weight", "default bold")])
-    expect lines_of("apply p").last()
-      == "Done: 2 winners promoted, 0 held back, 3 variants retired."
-    expect read_file("p/default/title.txt") == "Join us today"
-  })
+      write_register([
+        finished("copy", "long", among: "long short"),
+        finished("weight", "default", among: "default bold"),
+      ])
+      expect lines_of("apply p").last()
+        == "Done: 2 winners promoted, 0 held back, 3 variants retired."
+      expect read_file("p/default/title.txt") == "Join us today"
+    },
+  )
 }
 
 test "a file can take a folder's place, and a folder a file's" with scenarios {
@@ -425,9 +410,9 @@ test "a later winner doesn't undo a promotion or a choice with nobody asked" wit
   with_files(files, () => {
     write_register(
       [
-        finished("headline", "short long"),
-        finished("spring", "cats default"),
-        finished("summer", "dogs default"),
+        finished("headline", "short", among: "short long"),
+        finished("spring", "cats", among: "cats default"),
+        finished("summer", "dogs", among: "dogs default"),
         running("color", "long green"),
       ],
       `"short": {}, "long": {}, "green": {"base": "long"}, "cats": {}, "dogs": {}`,
@@ -458,7 +443,7 @@ test "a promotion is noted on a running experiment that tests the same path" wit
 
   with_files(files, () => {
     write_register(
-      [finished("headline", "short long"), running("color", "long green")],
+      [finished("headline", "short", among: "short long"), running("color", "long green")],
       `"short": {}, "long": {}, "green": {"base": "long"}`,
     )
     expect lines_of("apply p") == [
@@ -493,7 +478,10 @@ test "a hidden path with no change is noted too, under the last promotion's name
   with_product(experiments, () => {
     write_file("p/variants/long/title.txt", "Join us")
     write_file("p/variants/bold/gone.txt", "back")
-    write_register(experiments, variants.replace(`"long": {}`, `"long": {"hides": ["gone.txt"]}`))
+    write_register(
+      experiments,
+      sample_variants.replace(`"long": {}`, `"long": {"hides": ["gone.txt"]}`),
+    )
     _ = lines_of("apply p")
     expect overtaken("weight") == ["gone.txt: a"] and overtaken("pets").is_empty()
 
@@ -573,16 +561,12 @@ test "a winner that's chosen over an earlier promotion replaces it" with scenari
   })
 }
 
-fn overtaken_by(promoter: Str, path: Str, experiment: Str) -> Text {
-  experiment.replace(`"groups"`, "\"overtaken\": \{\"{path}\": \"{promoter}\"}, \"groups\"")
-}
-
 test "each earlier promotion is named once, in order, after the winners" with scenarios {
   experiments = [
-    overtaken_by("zed", "faq", finished("a", "short")),
-    overtaken_by("old", "faq", finished("b", "cats")),
-    overtaken_by("zed", "faq", finished("c", "cats")),
-    overtaken_by("moot", "faq", finished("d", "default")),
+    finished("a", "short", overtaken: [("faq", "zed")]),
+    finished("b", "cats", overtaken: [("faq", "old")]),
+    finished("c", "cats", overtaken: [("faq", "zed")]),
+    finished("d", "default", overtaken: [("faq", "moot")]),
   ]
 
   with_product(experiments, () => {
@@ -626,7 +610,7 @@ test "choosing the defaults keeps an earlier promotion, and the rest goes ahead"
 
 test "choosing the defaults also stops a winner that wasn't overtaken" with scenarios {
   with_product(
-    [overtaken_by("old", "title.txt", finished("a", "long")), finished("b", "long")],
+    [finished("a", "long", overtaken: [("title.txt", "old")]), finished("b", "long")],
     () => {
       expect previewed("Safe promotions") == ["b, won by long", "  replace   title.txt"]
       _ = lines_of("choose p title.txt default")
@@ -638,7 +622,7 @@ test "choosing the defaults also stops a winner that wasn't overtaken" with scen
 }
 
 test "the name default means a finished experiment, if there's one" with scenarios {
-  waiting = overtaken_by("old", "title.txt", finished("a", "long"))
+  waiting = finished("a", "long", overtaken: [("title.txt", "old")])
   with_product([waiting, finished("default", "short")], () => {
     expect lines_of("choose p title.txt default")
       == ["Recorded: the winner of default has its way at title.txt."]
@@ -656,7 +640,10 @@ test "the name default means a finished experiment, if there's one" with scenari
 test "a winner that hides a folder waits, unless it lists the files too" with scenarios {
   with_files([("default/promo/a.txt", "Sale\n"), ("default/tips/a.txt", "Tip\n")], () => {
     write_register(
-      [finished("banner", "quiet default"), finished("help", "bare default")],
+      [
+        finished("banner", "quiet", among: "quiet default"),
+        finished("help", "bare", among: "bare default"),
+      ],
       `"quiet": {"hides": ["promo"]}, "bare": {"hides": ["gone.txt", "tips", "tips/a.txt"]}`,
     )
     expect lines_of("apply p") == [
@@ -713,8 +700,7 @@ test "hidden folders are a winner's last reason, unless it leaves them out" with
     ]
     expect lines_of("show p short").has("5b4535bdd79f  img/hero.svg  (from default)")
 
-    left_out = `"leave_out": ["a", "a/b", "c", "legal.txt/en"], "groups"`
-    write_register([finished("a", "short").replace(`"groups"`, left_out)], hider)
+    write_register([finished("a", "short", leave_out: "a a/b c legal.txt/en")], hider)
     expect previewed("Held back")
       == ["a, won by short", "  hides a folder at img: list its files instead"]
   })
@@ -731,7 +717,7 @@ test "every command refuses a product in which a variant's folder is misnamed" w
   command = each("apply p", "preview p", "show p long", "choose p title.txt headline")
   with_files(files, () => {
     write_register(
-      [finished("headline", "short long")],
+      [finished("headline", "short", among: "short long")],
       `"short": {"hides": ["legal.txt"]}, "long": {}`,
     )
     expect run_command(command) == refusal(
@@ -756,17 +742,13 @@ test "a plain file, or a folder that's being cleared, isn't a misnamed folder" w
   })
 }
 
-fn scoped(entries: Str, experiment: Str) -> Text {
-  experiment.replace(`"groups"`, "\"scope\": {json.encode(entries.words().list())}, \"groups\"")
-}
-
 fn saved_scope(name: Str) -> Text? { saved_register().experiments[name].scope?.join(" ") }
 
 test "commands keep a scope as written, until its experiment is promoted" with scenarios {
   experiments = [
-    scoped("title.txt gone", finished("a", "bold")),
-    scoped("title.txt", finished("b", "long short")),
-    scoped("title.txt legal.txt img/hero.svg img legal.txt", running("c", "short")),
+    finished("a", "bold", scope: "title.txt gone"),
+    finished("b", "long", among: "long short", scope: "title.txt"),
+    running("c", "short", scope: "title.txt legal.txt img/hero.svg img legal.txt"),
   ]
 
   with_product(experiments, () => {
@@ -809,9 +791,9 @@ fn with_color_test(entries: Str, scene: fn()) {
   with_site(files, () => {
     write_register(
       [
-        scoped(entries, running("color", "default green")),
-        finished("empty", "friendly default"),
-        finished("logo", "owl default"),
+        running("color", "default green", scope: entries),
+        finished("empty", "friendly", among: "friendly default"),
+        finished("logo", "owl", among: "owl default"),
       ],
       `"green": {}, "friendly": {}, "owl": {}`,
     )
@@ -844,12 +826,12 @@ test "every command refuses a slip in a scope, and changes nothing" with scenari
 test "a scope has to cover what a group has or hides through a base" with scenarios {
   declared = `"long": {"hides": ["shared/logo.svg"]}, "green": {"base": "long"}`
   with_site([("long/signup/title.txt", "Join millions\n")], () => {
-    write_register([scoped("signup", running("color", "default green"))], declared)
+    write_register([running("color", "default green", scope: "signup")], declared)
     expect run_command("apply p") == refusal(
       `experiments.json: experiment "color" has a scope that leaves out what it tests at shared/logo.svg`
     )
 
-    write_register([scoped("signup shared", running("color", "default green"))], declared)
+    write_register([running("color", "default green", scope: "signup shared")], declared)
     expect run_command("apply p").exit_code == 0
   })
 }
@@ -858,7 +840,7 @@ test "an entry may name a path that's only there for one of the groups" with sce
   with_site([("green/faq/en/1.txt", "Why?\n")], () => {
     entries = each("signup faq gone", "signup faq/en/1.txt gone/a")
     write_register(
-      [scoped(entries, running("color", "default green"))],
+      [running("color", "default green", scope: entries)],
       `"green": {"hides": ["gone/a"]}`,
     )
     expect run_command("preview p").exit_code == 0
@@ -867,10 +849,13 @@ test "an entry may name a path that's only there for one of the groups" with sce
 
 test "a finished experiment's scope is only refused for its form" with scenarios {
   with_site([], () => {
-    write_register([scoped("gone", finished("nudge", "green default"))], `"green": {}`)
+    write_register(
+      [finished("nudge", "green", among: "green default", scope: "gone")],
+      `"green": {}`,
+    )
     expect previewed("Safe promotions") == ["nudge, won by green", "  replace   signup/button.txt"]
 
-    write_register([scoped("", finished("nudge", "green default"))], `"green": {}`)
+    write_register([finished("nudge", "green", among: "green default", scope: "")], `"green": {}`)
     expect run_command("preview p")
       == refusal(`experiments.json: experiment "nudge" has an empty scope`)
   })
@@ -954,10 +939,12 @@ test "a scope doesn't change clashes, what's overtaken or which variants stay" w
   with_site(files, () => {
     write_register(
       [
-        scoped("signup gone", finished("headline", "short long")),
-        scoped("signup", running("color", "long green")),
-        scoped("feed", overtaken_by("mascot", "shared/logo.svg", finished("logo", "owl default"))),
-        finished("old", "hi default"),
+        finished("headline", "short", among: "short long", scope: "signup gone"),
+        running("color", "long green", scope: "signup"),
+        finished("logo", "owl", among: "owl default", scope: "feed", overtaken: [
+          ("shared/logo.svg", "mascot"),
+        ]),
+        finished("old", "hi", among: "hi default"),
       ],
       `"short": {}, "long": {}, "green": {"base": "long"}, "owl": {}, "hi": {}`,
     )
@@ -1007,14 +994,14 @@ test "the report says which tests block most, and judges a variant for each test
   with_site(files, () => {
     write_register(
       [
-        scoped("signup signup/title.txt signup feed signup/button.txt", running("phone", "green")),
-        scoped("shared", running("brand", "default")),
+        running("phone", "green", scope: "signup signup/title.txt signup feed signup/button.txt"),
+        running("brand", "default", scope: "shared"),
         running("color", "green"),
-        finished("hints", "hint default"),
-        finished("empty", "bare default"),
-        finished("logo", "owl default"),
-        finished("mascot", "fox default"),
-        finished("old", "hi default"),
+        finished("hints", "hint", among: "hint default"),
+        finished("empty", "bare", among: "bare default"),
+        finished("logo", "owl", among: "owl default"),
+        finished("mascot", "fox", among: "fox default"),
+        finished("old", "hi", among: "hi default"),
       ],
       `"green": {}, "hint": {}, "bare": {"hides": ["feed/empty.txt"]}, "owl": {}, "fox": {}, "hi": {}`,
     )
@@ -1090,17 +1077,15 @@ fn copy_and_edit(variant: Str, edited: Str, contents: Str) {
   write_file("p/variants/{variant}/signup/{edited}", contents)
 }
 
-// The first group is the control, and the second is the winner.
-fn won_by(name: Str, winner: Str) -> Text {
-  running(name, "default {winner}").replace(`"running"`, "\"finished\", \"winner\": \"{winner}\"")
-}
-
 test "winners that edited different files of a copied folder both go in" with scenarios {
   with_signup([], () => {
     copy_and_edit("short", "title.txt", "Join us\n")
     copy_and_edit("start", "button.txt", "Start\n")
     write_register(
-      [won_by("headline", "short"), won_by("button", "start")],
+      [
+        finished("headline", "short", among: "default short"),
+        finished("button", "start", among: "default start"),
+      ],
       `"short": {}, "start": {}`,
     )
     expect lines_of("apply p") == [
@@ -1142,7 +1127,10 @@ test "an inherited copy gives way to a winner that replaces it, hides it or want
     write_file("p/default/faq", "Ask us\n")
     copy_and_edit("long", "title.txt", "Join millions\n")
     write_register(
-      [finished("color", "green long"), won_by("headline", "short")],
+      [
+        finished("color", "green", among: "green long"),
+        finished("headline", "short", among: "default short"),
+      ],
       `"long": {}, "green": {"base": "long"}, "short": {"hides": ["signup/legal.txt", "faq"]}`,
     )
     expect lines_of("apply p") == [
@@ -1178,7 +1166,10 @@ test "copies give way to a file in their folder's place, and a choice doesn't ta
   with_signup([("flat/signup", "Join")], () => {
     copy_and_edit("start", "button.txt", "Go\n")
     write_register(
-      [won_by("button", "start"), won_by("layout", "flat")],
+      [
+        finished("button", "start", among: "default start"),
+        finished("layout", "flat", among: "default flat"),
+      ],
       `"start": {}, "flat": {"hides": ["signup/title.txt", "signup/button.txt", "signup/legal.txt"]}`,
     )
     expect previewed("Held back").is_empty()
@@ -1201,7 +1192,11 @@ test "a winner with a copy has no part in a clash between others" with scenarios
   with_signup(files, () => {
     copy_and_edit("start", "button.txt", "Start\n")
     write_register(
-      [won_by("spring", "short"), won_by("summer", "long"), won_by("button", "start")],
+      [
+        finished("spring", "short", among: "default short"),
+        finished("summer", "long", among: "default long"),
+        finished("button", "start", among: "default start"),
+      ],
       `"short": {}, "long": {}, "start": {}`,
     )
     expect lines_of("preview p") == [
@@ -1236,12 +1231,14 @@ test "a winner with a copy has no part in a clash between others" with scenarios
 }
 
 // `headline` has won with a copied folder, while `color` tests the button.
-fn with_button_test(others: [Text], other_variants: Str, scene: fn()) {
+fn with_button_test(others: [Named], other_variants: Str, scene: fn()) {
   with_signup([("green/signup/button.txt", "Go green\n")], () => {
     copy_and_edit("short", "title.txt", "Join us\n")
     write_register(
-      [won_by("headline", "short"), scoped("signup/button.txt", running("color", "default green"))]
-        + others,
+      [
+        finished("headline", "short", among: "default short"),
+        running("color", "default green", scope: "signup/button.txt"),
+      ] + others,
       `"short": {}, "green": {}` + other_variants,
     )
     scene()
@@ -1272,7 +1269,7 @@ test "promoting a copy doesn't overtake a running test" with scenarios {
 }
 
 test "a winner with a copy doesn't wait for one whose edit is blocked" with scenarios {
-  with_button_test([won_by("button", "start")], `, "start": {}`, () => {
+  with_button_test([finished("button", "start", among: "default start")], `, "start": {}`, () => {
     write_file("p/variants/start/signup/button.txt", "Start\n")
     expect lines_of("preview p") == [
       "Safe promotions",
@@ -1303,7 +1300,7 @@ test "a winner with a copy doesn't wait for one whose edit is blocked" with scen
 }
 
 test "a winner that waited doesn't bring back the file that it had a copy of" with scenarios {
-  with_button_test([won_by("button", "start")], `, "start": {}`, () => {
+  with_button_test([finished("button", "start", among: "default start")], `, "start": {}`, () => {
     copy_and_edit("start", "button.txt", "Start\n")
     expect lines_of("apply p").last() == "Done: 1 winner promoted, 1 held back, 1 variant retired."
     expect lines_of("show p start").has("0e90e1aa3648  signup/title.txt  (from start)")
@@ -1322,10 +1319,6 @@ test "a winner that waited doesn't bring back the file that it had a copy of" wi
   })
 }
 
-fn leaving_out(paths: Str, experiment: Str) -> Text {
-  experiment.replace(`"groups"`, "\"leave_out\": {json.encode(paths.words().list())}, \"groups\"")
-}
-
 test "every command refuses to leave out a path that the winner doesn't have or hide"
     with scenarios {
   command = each("apply p", "preview p", "show p short", "choose p signup/title.txt headline")
@@ -1340,7 +1333,10 @@ test "every command refuses to leave out a path that the winner doesn't have or 
   with_signup(
     [("short/signup/title.txt", "Join us\n"), ("short/signup/button.txt", "Start\n")],
     () => {
-      write_register([leaving_out(paths, won_by("headline", winner))], `"short": {}`)
+      write_register(
+        [finished("headline", winner, among: "default {winner}", leave_out: paths)],
+        `"short": {}`,
+      )
       expect run_command(command) == refusal(
         "experiments.json: experiment \"headline\" leaves out \"{stray}\", "
           + "which isn't a path that its winner has or hides"
@@ -1358,7 +1354,14 @@ test "a winner can leave out what it has or hides through a base" with scenarios
 
   with_signup(files, () => {
     write_register(
-      [leaving_out("signup/title.txt signup/legal.txt", finished("color", "green long"))],
+      [
+        finished(
+          "color",
+          "green",
+          among: "green long",
+          leave_out: "signup/title.txt signup/legal.txt",
+        ),
+      ],
       `"long": {"hides": ["signup/legal.txt"]}, "green": {"base": "long"}`,
     )
     expect lines_of("apply p") == [
@@ -1391,7 +1394,13 @@ const faq_variants = `"merged": {"hides": ["faq/1.txt", "faq/2.txt", "banner.txt
 
 test "choosing a folder over a file that merged it keeps the folder's files" with scenarios {
   with_files(faq_files, () => {
-    write_register([won_by("single", "merged"), won_by("extra", "more")], faq_variants)
+    write_register(
+      [
+        finished("single", "merged", among: "default merged"),
+        finished("extra", "more", among: "default more"),
+      ],
+      faq_variants,
+    )
     expect lines_of("choose p faq extra") == ["Recorded: the winner of extra has its way at faq."]
     expect lines_of("apply p") == [
       "Safe promotions",
@@ -1419,7 +1428,7 @@ test "choosing a folder over a file that merged it keeps the folder's files" wit
 test "choosing the defaults over a file that merged their folder keeps its files" with scenarios {
   with_files(faq_files, () => {
     write_register(
-      [overtaken_by("split", "faq", won_by("single", "merged"))],
+      [finished("single", "merged", among: "default merged", overtaken: [("faq", "split")])],
       `"merged": {"hides": ["faq/1.txt", "faq/2.txt", "banner.txt"]}`,
     )
     expect lines_of("choose p faq default") == ["Recorded: the defaults stay as they are at faq."]
@@ -1477,7 +1486,7 @@ test "a command stops if the register can't keep its permissions" with scenarios
     // The only winner that can go ahead has no file to write, so nothing is saved before it does.
     write_register(
       [finished("a", "short"), finished("b", "long"), finished("c", "bare")],
-      variants + `, "bare": {"hides": ["legal.txt"]}`,
+      sample_variants + `, "bare": {"hides": ["legal.txt"]}`,
     )
     share_with_server("p/experiments.json", 0o664)
     before = main_host().edit_disk(disk => copy disk.files)
@@ -1521,7 +1530,10 @@ fn with_old_draft(scene: fn()) {
   with_signup([], () => {
     copy_and_edit("short", "title.txt", "Join us\n")
     copy_and_edit("draft", "button.txt", "Start\n")
-    write_register([won_by("headline", "short")], `"short": {}, "draft": {}`)
+    write_register(
+      [finished("headline", "short", among: "default short")],
+      `"short": {}, "draft": {}`,
+    )
     _ = lines_of("apply p")
     scene()
   })
@@ -1554,7 +1566,7 @@ test "a draft's old copy waits for a choice, which settles it either way" with s
 }
 
 test "a follow-up test that's built on a waiting winner waits at its old copy" with scenarios {
-  with_button_test([won_by("button", "start")], `, "start": {}`, () => {
+  with_button_test([finished("button", "start", among: "default start")], `, "start": {}`, () => {
     copy_and_edit("start", "button.txt", "Start\n")
     _ = lines_of("apply p")
     write_file("p/variants/next/signup/legal.txt", "New terms\n")
@@ -1594,7 +1606,7 @@ test "a test that ran meanwhile needs just one choice for its old copy" with sce
     copy_and_edit("short", "title.txt", "Join us\n")
     copy_and_edit("start", "button.txt", "Start\n")
     write_register(
-      [won_by("headline", "short"), running("button", "start")],
+      [finished("headline", "short", among: "default short"), running("button", "start")],
       `"short": {}, "start": {}`,
     )
     _ = lines_of("apply p")
@@ -1627,7 +1639,7 @@ test "a file isn't an old copy once it's edited, or if an heir has its own" with
 
 // `start` has won `button` with a copied page, and was blocked while `headline` replaced the title.
 fn with_waiting_copy(scene: fn()) {
-  with_button_test([won_by("button", "start")], `, "start": {}`, () => {
+  with_button_test([finished("button", "start", among: "default start")], `, "start": {}`, () => {
     copy_and_edit("start", "button.txt", "Start\n")
     _ = lines_of("apply p")
     scene()
@@ -1686,7 +1698,7 @@ test "an edit to a waiting winner's old copy waits for a choice" with scenarios 
 test "a waiting winner's old copy is left out once, whatever leave_out has had" with scenarios {
   (at_first, at_last) = (each(true, false), each(true, false))
   listed = [Text("signup/title.txt")]
-  with_button_test([won_by("button", "start")], `, "start": {}`, () => {
+  with_button_test([finished("button", "start", among: "default start")], `, "start": {}`, () => {
     copy_and_edit("start", "button.txt", "Start\n")
     if at_first {
       edit_experiment("button", button => button.leave_out = listed)
@@ -1759,7 +1771,7 @@ test "an old copy that's inherited from a draft can be chosen, and the draft sta
     `
 
   with_files(files, () => {
-    write_register([won_by("button", "next")], declared)
+    write_register([finished("button", "next", among: "default next")], declared)
     expect lines_of("apply p") == [
       "Clashing winners",
       "  signup/title.txt",
@@ -1876,9 +1888,9 @@ test "a win by the defaults retires just the losers that no running group is bui
   with_files(files, () => {
     write_register(
       [
-        finished("headline", "default long bold plain"),
-        won_by("help", "pages"),
-        scoped("signup", running("color", "default green")),
+        finished("headline", "default", among: "default long bold plain"),
+        finished("help", "pages", among: "default pages"),
+        running("color", "default green", scope: "signup"),
       ],
       `"green": {"base": "bold"}, "bold": {"base": "long"}, "long": {}, "plain": {}, "pages": {}`,
     )

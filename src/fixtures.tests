@@ -1,0 +1,84 @@
+// What the tests share. They run the real main on a simulated machine, where the product's folder
+// is p.
+import json
+import server/scenarios { CommandResult, run_command, write_file }
+import ./register { Experiment }
+
+// Most tests start with this product.
+pub const sample: List<(Text, Text)> = [
+  ("default/title.txt", "Join us"),
+  ("default/img/hero.svg", "crowd"),
+  ("default/legal.txt", "Terms"),
+  ("variants/short/title.txt", "Join"),
+  ("variants/bold/style.css", "bold"),
+  ("variants/long/title.txt", "Join us today"),
+  ("variants/cats/img/hero.svg", "cats"),
+]
+
+pub const sample_variants =
+  `"bold": {"base": "short", "hides": ["legal.txt"]}, "short": {}, "long": {}, "cats": {}`
+
+// An experiment, with its name in the register.
+pub type Named = (Text, Experiment)
+
+// A list of groups or paths is written as words.
+fn list_of(words: Str) -> List<Text> { words.words().map(word => Text(word)) }
+
+pub fn running(name: Str, groups: Str, scope: Str? = none) -> Named {
+  (
+    name,
+    Experiment {
+      status: :running,
+      groups: list_of(groups),
+      scope: scope.map(words => list_of(words)),
+    },
+  )
+}
+
+// `among` has all of its groups, unless the winner is the only one.
+pub fn finished(
+  name: Str,
+  winner: Str,
+  among: Str? = none,
+  scope: Str? = none,
+  leave_out: Str = "",
+  overtaken: [(Text, Text)] = [],
+) -> Named {
+  experiment = Experiment {
+    ..running(name, among else winner, scope).1,
+    status: :finished,
+    winner,
+    leave_out: list_of(leave_out),
+    overtaken: Map.of_pairs(overtaken),
+  }
+
+  (name, experiment)
+}
+
+// `variants` is the JSON between the braces of the register's "variants".
+pub fn write_register(experiments: [Named], variants: Str = sample_variants) {
+  listed = json.encode(Map.of_pairs(experiments))
+  write_file("p/experiments.json", "\{\"variants\": \{{variants}}, \"experiments\": {listed}}")
+}
+
+pub const choice_hint = "To settle one, run: expfold choose PRODUCT PATH EXPERIMENT"
+
+// Runs a command that has to succeed, and returns the lines that it prints.
+pub fn lines_of(arguments: Str) -> List<Text> {
+  result = run_command(arguments)
+  expect (result.exit_code, result.stderr) == (0, "")
+  result.stdout.lines().map(line => Text(line))
+}
+
+// Returns the lines of one section of the preview, without their first indent.
+pub fn previewed(title: Str) -> List<Text> {
+  for section in lines_of("preview p").split_where(line => line == "") {
+    if section[0] == title { return section[1..].map(line => Text(line[2..])) }
+  }
+
+  []
+}
+
+pub fn refusal(message: Str) -> CommandResult {
+  CommandResult { exit_code: 1, stderr: "expfold: {message}\n" }
+}
