@@ -6,7 +6,7 @@ import server/scenarios {
   check_all_or_nothing, check_concurrent, read_file, run_command, write_file,
 }
 import system { FakeDisk }
-import ./main
+import ./fixtures { Layout, with_product }
 import ./model { Layer, ModelTest, ModelVariant, World, paths, random_world }
 
 // `won` is safe to promote, `x` and `y` clash, and `live` is running on the loser `lost`.
@@ -28,7 +28,8 @@ const declared = `
   }
   `
 
-const assets: List<(Text, Text)> = [
+const layout: Layout = [
+  ("experiments.json", declared),
   ("default/title", "old"),
   ("default/kept", "kept"),
   ("default/old/gone", "gone"),
@@ -39,20 +40,15 @@ const assets: List<(Text, Text)> = [
   ("variants/y/kept", "y"),
 ]
 
-fn with_product(scene: fn()) {
-  files = assets.map(((path, contents)) => ("p/{path}", copy contents))
-  scenarios.run(
-    main.main,
-    autostart: false,
-    files: files.map(((path, contents)) => (path[..], contents.bytes))
-      + [("p/experiments.json", declared.bytes)],
-    scene,
-  )
+fn laid_out_disk() -> FakeDisk {
+  var disk = FakeDisk.new()
+  for (path, contents) in layout { disk.files["p/{path}"] = copy contents.bytes }
+  disk
 }
 
 test "whatever fails, the running group sees the same, and a second run finishes" with scenarios {
   set_time_limit(120s)
-  with_product(() => {
+  with_product(layout, () => {
     before = run_command("show p live")
     simulate(() => _ = run_command("apply p"))
     expect before.exit_code == 0 and run_command("show p live") == before
@@ -72,7 +68,7 @@ test "whatever fails, the running group sees the same, and a second run finishes
 
 test "whatever fails, a choice is recorded whole or not at all" with scenarios {
   set_time_limit(120s)
-  with_product(() => check_all_or_nothing("choose p kept why", reads: ["preview p"]))
+  with_product(layout, () => check_all_or_nothing("choose p kept why", reads: ["preview p"]))
 }
 
 table Command | arguments: Str {
@@ -86,13 +82,11 @@ test "two commands at once act as if one ran after the other" with scenarios {
   set_time_limit(120s)
   first = each(Command.apply, Command.choose_ex, Command.preview)
   second = each(Command.apply, Command.choose_why)
-  with_product(() => check_concurrent(first.arguments, second.arguments))
+  with_product(layout, () => check_concurrent(first.arguments, second.arguments))
 }
 
 test "an edit made after the plan stops the cleanup before the defaults change"
-    with Fs, Disk, FileInfo, FileControl = FakeDisk.new() {
-  for (path, contents) in assets { Fs.files["p/{path}"] = copy contents.bytes }
-  Fs.files["p/experiments.json"] = copy declared.bytes
+    with Fs, Disk, FileInfo, FileControl = laid_out_disk() {
   (edited, new_contents) = each(
     ("p/experiments.json", declared.replace(`["live"]`, `["live", "default"]`)),
     ("p/variants/won/new/added", Text("untested")),
@@ -110,9 +104,7 @@ test "an edit made after the plan stops the cleanup before the defaults change"
 }
 
 test "an edit to a winner's file is noticed, even if a loser had the same bytes"
-    with Fs, Disk, FileInfo, FileControl = FakeDisk.new() {
-  for (path, contents) in assets { Fs.files["p/{path}"] = copy contents.bytes }
-  Fs.files["p/experiments.json"] = copy declared.bytes
+    with Fs, Disk, FileInfo, FileControl = laid_out_disk() {
   Fs.files["p/variants/lost/title"] = copy "won".bytes
   expect store.change("p", (edit session) => {
     plan = Plan(session.product)
@@ -125,9 +117,7 @@ test "an edit to a winner's file is noticed, even if a loser had the same bytes"
 }
 
 test "an edit to the register isn't overwritten, however late it comes"
-    with Fs, Disk, FileInfo, FileControl = FakeDisk.new() {
-  for (path, contents) in assets { Fs.files["p/{path}"] = copy contents.bytes }
-  Fs.files["p/experiments.json"] = copy declared.bytes
+    with Fs, Disk, FileInfo, FileControl = laid_out_disk() {
   edited = declared.replace(`["live"]`, `["live", "won"]`)
   expect store.change("p", (edit session) => {
     plan = Plan(session.product)
@@ -176,9 +166,7 @@ test "on a disk that ignores case, one winner's file doesn't overwrite another's
 }
 
 test "a default that's added by hand after the plan isn't overwritten"
-    with Fs, Disk, FileInfo, FileControl = FakeDisk.new() {
-  for (path, contents) in assets { Fs.files["p/{path}"] = copy contents.bytes }
-  Fs.files["p/experiments.json"] = copy declared.bytes
+    with Fs, Disk, FileInfo, FileControl = laid_out_disk() {
   expect store.change("p", (edit session) => {
     plan = Plan(session.product)
     Fs.files["p/default/new/added"] = copy "by hand".bytes

@@ -2,10 +2,14 @@
 // is p.
 import json
 import server/scenarios { CommandResult, run_command, write_file }
+import ./main
 import ./register { Experiment }
 
+// Each file's path in the product's folder, and its contents.
+pub type Layout = List<(Str, Str)>
+
 // Most tests start with this product.
-pub const sample: List<(Text, Text)> = [
+pub const sample: Layout = [
   ("default/title.txt", "Join us"),
   ("default/img/hero.svg", "crowd"),
   ("default/legal.txt", "Terms"),
@@ -17,6 +21,28 @@ pub const sample: List<(Text, Text)> = [
 
 pub const sample_variants =
   `"bold": {"base": "short", "hides": ["legal.txt"]}, "short": {}, "long": {}, "cats": {}`
+
+// A site with several pages, and a variant of its sign-up button.
+pub const site: Layout = [
+  ("default/signup/title.txt", "Welcome\n"),
+  ("default/signup/button.txt", "Go\n"),
+  ("default/signup-old/title.txt", "Hello\n"),
+  ("default/feed/empty.txt", "Nothing yet\n"),
+  ("default/shared/logo.svg", "bird\n"),
+  ("variants/green/signup/button.txt", "Go green\n"),
+]
+
+pub const signup_page: Layout = [
+  ("default/signup/title.txt", "Welcome\n"),
+  ("default/signup/button.txt", "Go\n"),
+  ("default/signup/legal.txt", "Terms\n"),
+]
+
+pub fn with_product(layout: Layout, scene: fn()) {
+  placed = layout.map(((path, contents)) => ("p/{path}", contents))
+  files = placed.map(((path, contents)) => (path[..], contents.bytes))
+  scenarios.run(main.main, autostart: false, files: files, scene)
+}
 
 // An experiment, with its name in the register.
 pub type Named = (Text, Experiment)

@@ -3,20 +3,13 @@ import file_details
 import json
 import server/scenarios { CommandResult, main_host, read_file, run_command, write_file }
 import ./fixtures {
-  Named, choice_hint, finished, lines_of, previewed, refusal, running, sample, sample_variants,
-  write_register,
-}
-
-fn with_product(experiments: [Named], scene: fn()) {
-  scenarios.run(main, autostart: false, () => {
-    for (path, contents) in sample { write_file("p/{path}", contents) }
-    write_register(experiments)
-    scene()
-  })
+  Layout, site, signup_page, with_product, Named, choice_hint, finished, lines_of, previewed,
+  refusal, running, sample, sample_variants, write_register,
 }
 
 test "a variant overrides, adds and hides files, on top of its base" with scenarios {
-  with_product([], () => {
+  with_product(sample, () => {
+    write_register([])
     expect lines_of("show p default") == [
       "5b4535bdd79f  img/hero.svg  (from default)",
       "ede548996483  legal.txt  (from default)",
@@ -32,7 +25,7 @@ test "a variant overrides, adds and hides files, on top of its base" with scenar
 }
 
 test "a variant's folder has to agree with the register" with scenarios {
-  with_product([], () => {
+  with_product(sample, () => {
     write_register([], sample_variants + `, "dogs": {}`)
     expect run_command("show p default")
       == refusal(`experiments.json: variant "dogs" has no folder, and hides nothing`)
@@ -47,14 +40,16 @@ test "a variant's folder has to agree with the register" with scenarios {
 }
 
 test "a file's name can't forge a line" with scenarios {
-  with_product([], () => {
+  with_product(sample, () => {
+    write_register([])
     write_file("p/default/a\nb", "Join")
     expect lines_of("show p default")[0] == "fd30fe681b4b  a\u{fffd}b  (from default)"
   })
 }
 
 test "a missing product and a wrong command are reported" with scenarios {
-  with_product([], () => {
+  with_product(sample, () => {
+    write_register([])
     expect run_command("show q default") == refusal("q: no such file or folder")
     expect run_command("shew p default").exit_code == 2
     expect run_command("--help").stdout.contains("usage")
@@ -63,66 +58,64 @@ test "a missing product and a wrong command are reported" with scenarios {
 }
 
 test "a winner is promoted with what it inherits" with scenarios {
-  with_product(
-    [
+  with_product(sample, () => {
+    write_register([
       finished("copy", "bold", among: "bold long default"),
       finished("pets", "default", among: "default cats"),
-    ],
-    () => {
-      write_file("p/variants/bold/img/hero.svg", "crowd")
-      expect previewed("Safe promotions") == [
-        "copy, won by bold",
-        "  no change img/hero.svg",
-        "  remove    legal.txt",
-        "  add       style.css",
-        "  replace   title.txt",
-        "pets, won by default",
-      ]
-      expect previewed("Held back").is_empty()
-    },
-  )
+    ])
+    write_file("p/variants/bold/img/hero.svg", "crowd")
+    expect previewed("Safe promotions") == [
+      "copy, won by bold",
+      "  no change img/hero.svg",
+      "  remove    legal.txt",
+      "  add       style.css",
+      "  replace   title.txt",
+      "pets, won by default",
+    ]
+    expect previewed("Held back").is_empty()
+  })
 }
 
 test "each running group that would see a change blocks the whole winner" with scenarios {
-  with_product(
-    [finished("copy", "bold", among: "bold default"), running("pets", "cats long")],
-    () => {
-      write_file("p/variants/bold/a.txt", "new")
-      expect previewed("Safe promotions").is_empty()
-      expect previewed("Held back") == [
-        "copy, won by bold",
-        "  blocked by pets: its group cats would see a change to a.txt, legal.txt, style.css and 1 more",
-        "  blocked by pets: its group long would see a change to a.txt, legal.txt, style.css",
-      ]
-    },
-  )
+  with_product(sample, () => {
+    write_register([finished("copy", "bold", among: "bold default"), running("pets", "cats long")])
+    write_file("p/variants/bold/a.txt", "new")
+    expect previewed("Safe promotions").is_empty()
+    expect previewed("Held back") == [
+      "copy, won by bold",
+      "  blocked by pets: its group cats would see a change to a.txt, legal.txt, style.css and 1 more",
+      "  blocked by pets: its group long would see a change to a.txt, legal.txt, style.css",
+    ]
+  })
 }
 
 test "a group that overrides or inherits a path doesn't block it, but a control does"
     with scenarios {
-  with_product(
-    [finished("copy", "long", among: "long default"), running("weight", "short bold")],
-    () => {
-      expect previewed("Safe promotions") == ["copy, won by long", "  replace   title.txt"]
+  with_product(sample, () => {
+    write_register([
+      finished("copy", "long", among: "long default"),
+      running("weight", "short bold"),
+    ])
+    expect previewed("Safe promotions") == ["copy, won by long", "  replace   title.txt"]
 
-      write_register([
-        finished("copy", "long", among: "long default"),
-        running("weight", "default bold"),
-      ])
-      expect previewed("Held back") == [
-        "copy, won by long",
-        "  blocked by weight: its group default would see a change to title.txt",
-      ]
+    write_register([
+      finished("copy", "long", among: "long default"),
+      running("weight", "default bold"),
+    ])
+    expect previewed("Held back") == [
+      "copy, won by long",
+      "  blocked by weight: its group default would see a change to title.txt",
+    ]
 
-      write_file("p/variants/long/title.txt", "Join us")
-      expect previewed("Safe promotions") == ["copy, won by long", "  no change title.txt"]
-    },
-  )
+    write_file("p/variants/long/title.txt", "Join us")
+    expect previewed("Safe promotions") == ["copy, won by long", "  no change title.txt"]
+  })
 }
 
 test "winners that change one path differently both wait, and others go ahead" with scenarios {
   experiments = [finished("a", "short"), finished("b", "long"), finished("c", "cats")]
-  with_product(experiments, () => {
+  with_product(sample, () => {
+    write_register(experiments)
     expect previewed("Safe promotions") == ["c, won by cats", "  replace   img/hero.svg"]
     expect previewed("Clashing winners") == [
       "title.txt",
@@ -144,7 +137,8 @@ test "winners that change one path differently both wait, and others go ahead" w
 
 test "hiding clashes with replacing, even if the rival is blocked" with scenarios {
   experiments = [finished("a", "bold"), finished("b", "cats"), running("c", "bold")]
-  with_product(experiments, () => {
+  with_product(sample, () => {
+    write_register(experiments)
     write_file("p/variants/cats/legal.txt", "cats")
     expect previewed("Safe promotions").is_empty()
     expect previewed("Clashing winners") == [
@@ -157,7 +151,8 @@ test "hiding clashes with replacing, even if the rival is blocked" with scenario
 }
 
 test "one winner's file clashes with another's folder" with scenarios {
-  with_product([finished("a", "short"), finished("b", "cats")], () => {
+  with_product(sample, () => {
+    write_register([finished("a", "short"), finished("b", "cats")])
     write_file("p/variants/short/faq", "Join")
     write_file("p/variants/cats/faq/en/1.txt", "Why cats?")
     expect previewed("Clashing winners") == [
@@ -171,7 +166,8 @@ test "one winner's file clashes with another's folder" with scenarios {
 
 test "a winner waits if it would leave a file and a folder with one name" with scenarios {
   (added, path) = each(("img", "img"), ("legal.txt/en", "legal.txt"))
-  with_product([finished("a", "short")], () => {
+  with_product(sample, () => {
+    write_register([finished("a", "short")])
     write_file("p/variants/short/{added}", "new")
     expect previewed("Held back")
       == ["a, won by short", "  would need both a file and a folder at {path}"]
@@ -182,7 +178,8 @@ test "a winner waits if it would leave a file and a folder with one name" with s
 }
 
 test "losers and promoted winners are retired, but not a winner that waits" with scenarios {
-  with_product([finished("copy", "bold", among: "bold short long")], () => {
+  with_product(sample, () => {
+    write_register([finished("copy", "bold", among: "bold short long")])
     expect previewed("Variants")
       == ["keep   cats: it's in no experiment", "retire bold", "retire long", "retire short"]
 
@@ -200,7 +197,7 @@ test "losers and promoted winners are retired, but not a winner that waits" with
 }
 
 test "a loser stays while a running variant inherits from it, however distantly" with scenarios {
-  with_product([], () => {
+  with_product(sample, () => {
     write_register(
       [running("pets", "cats"), finished("copy", "default", among: "default long bold short")],
       `"cats": {"base": "bold"}, "bold": {"base": "short"}, "short": {}, "long": {"base": "short"}`,
@@ -215,65 +212,65 @@ test "a loser stays while a running variant inherits from it, however distantly"
 }
 
 test "a loser stays if it's running elsewhere, or a draft is built on it" with scenarios {
-  with_product(
-    [running("again", "long"), finished("copy", "default", among: "default long short cats")],
-    () => {
-      expect previewed("Variants") == [
-        "keep   bold: it's in no experiment",
-        "keep   long: it's running in again",
-        "keep   short: bold is built on it",
-        "retire cats",
-      ]
-    },
-  )
+  with_product(sample, () => {
+    write_register([
+      running("again", "long"),
+      finished("copy", "default", among: "default long short cats"),
+    ])
+    expect previewed("Variants") == [
+      "keep   bold: it's in no experiment",
+      "keep   long: it's running in again",
+      "keep   short: bold is built on it",
+      "retire cats",
+    ]
+  })
 }
 
 test "the preview and show --after say what the remaining groups would see" with scenarios {
-  with_product(
-    [finished("copy", "long", among: "long default"), running("weight", "short bold")],
-    () => {
-      write_file("p/variants/short/extra.txt", "more")
-      expect previewed("Running groups afterward") == [
-        "weight: short on default sees the same 4 files",
-        "weight: bold on short on default sees the same 4 files",
-      ]
-      expect lines_of("show p bold --after") == lines_of("show p bold")
-      expect lines_of("show p cats --after") == [
-        "d936608baaac  img/hero.svg  (from cats)",
-        "ede548996483  legal.txt  (from default)",
-        "deefeb2e4b7f  title.txt  (from default)",
-      ]
-      expect run_command("show p long --after") == refusal(`the cleanup would retire "long"`)
-    },
-  )
+  with_product(sample, () => {
+    write_register([
+      finished("copy", "long", among: "long default"),
+      running("weight", "short bold"),
+    ])
+    write_file("p/variants/short/extra.txt", "more")
+    expect previewed("Running groups afterward") == [
+      "weight: short on default sees the same 4 files",
+      "weight: bold on short on default sees the same 4 files",
+    ]
+    expect lines_of("show p bold --after") == lines_of("show p bold")
+    expect lines_of("show p cats --after") == [
+      "d936608baaac  img/hero.svg  (from cats)",
+      "ede548996483  legal.txt  (from default)",
+      "deefeb2e4b7f  title.txt  (from default)",
+    ]
+    expect run_command("show p long --after") == refusal(`the cleanup would retire "long"`)
+  })
 }
 
 test "apply does what the preview said, and then has nothing to do" with scenarios {
-  with_product(
-    [finished("copy", "bold", among: "bold short long"), finished("pets", "cats")],
-    () => {
-      preview = lines_of("preview p")
-      expect preview.last()
-        == "Preview only. Applying it would leave 2 winners promoted, 0 held back, 4 variants retired."
-      expect read_file("p/default/title.txt") == "Join us"
+  with_product(sample, () => {
+    write_register([finished("copy", "bold", among: "bold short long"), finished("pets", "cats")])
+    preview = lines_of("preview p")
+    expect preview.last()
+      == "Preview only. Applying it would leave 2 winners promoted, 0 held back, 4 variants retired."
+    expect read_file("p/default/title.txt") == "Join us"
 
-      expect lines_of("apply p")
-        == preview[..preview.size - 1]
-          + ["Done: 2 winners promoted, 0 held back, 4 variants retired."]
-      expect lines_of("show p default") == [
-        "d936608baaac  img/hero.svg  (from default)",
-        "e0007a5bca8d  style.css  (from default)",
-        "fd30fe681b4b  title.txt  (from default)",
-      ]
-      expect sample.all(((path, _)) => path.starts_with("default") or read_file("p/{path}") is none)
-      expect read_file("p/experiments.json") == "\{\n  \"experiments\": \{}\n}\n"
-      expect lines_of("apply p") == ["Done: 0 winners promoted, 0 held back, 0 variants retired."]
-    },
-  )
+    expect lines_of("apply p")
+      == preview[..preview.size - 1]
+        + ["Done: 2 winners promoted, 0 held back, 4 variants retired."]
+    expect lines_of("show p default") == [
+      "d936608baaac  img/hero.svg  (from default)",
+      "e0007a5bca8d  style.css  (from default)",
+      "fd30fe681b4b  title.txt  (from default)",
+    ]
+    expect sample.all(((path, _)) => path.starts_with("default") or read_file("p/{path}") is none)
+    expect read_file("p/experiments.json") == "\{\n  \"experiments\": \{}\n}\n"
+    expect lines_of("apply p") == ["Done: 0 winners promoted, 0 held back, 0 variants retired."]
+  })
 }
 
 test "what an interrupted cleanup left to clear is reported, and then removed" with scenarios {
-  with_product([], () => {
+  with_product(sample, () => {
     write_file("p/experiments.json", `{"experiments": {}, "clearing": ["long"]}`)
     expect previewed("Variants") == ["retire long"]
     expect lines_of("apply p").last() == "Done: 0 winners promoted, 0 held back, 1 variant retired."
@@ -284,27 +281,28 @@ test "what an interrupted cleanup left to clear is reported, and then removed" w
 }
 
 test "what a running test held back goes ahead once it has finished" with scenarios {
-  with_product(
-    [finished("copy", "long", among: "long short"), running("weight", "default bold")],
-    () => {
-      before = (lines_of("show p default"), lines_of("show p bold"))
-      expect lines_of("apply p").last()
-        == "Done: 0 winners promoted, 1 held back, 0 variants retired."
-      expect (lines_of("show p default"), lines_of("show p bold")) == before
+  with_product(sample, () => {
+    write_register([
+      finished("copy", "long", among: "long short"),
+      running("weight", "default bold"),
+    ])
+    before = (lines_of("show p default"), lines_of("show p bold"))
+    expect lines_of("apply p").last()
+      == "Done: 0 winners promoted, 1 held back, 0 variants retired."
+    expect (lines_of("show p default"), lines_of("show p bold")) == before
 
-      write_register([
-        finished("copy", "long", among: "long short"),
-        finished("weight", "default", among: "default bold"),
-      ])
-      expect lines_of("apply p").last()
-        == "Done: 2 winners promoted, 0 held back, 3 variants retired."
-      expect read_file("p/default/title.txt") == "Join us today"
-    },
-  )
+    write_register([
+      finished("copy", "long", among: "long short"),
+      finished("weight", "default", among: "default bold"),
+    ])
+    expect lines_of("apply p").last()
+      == "Done: 2 winners promoted, 0 held back, 3 variants retired."
+    expect read_file("p/default/title.txt") == "Join us today"
+  })
 }
 
 test "a file can take a folder's place, and a folder a file's" with scenarios {
-  with_product([], () => {
+  with_product(sample, () => {
     write_register([finished("a", "short")], `"short": {"hides": ["img/hero.svg", "legal.txt"]}`)
     write_file("p/variants/short/img", "Join")
     write_file("p/variants/short/legal.txt/en", "Terms")
@@ -321,7 +319,7 @@ test "a file can take a folder's place, and a folder a file's" with scenarios {
 }
 
 test "hiding a path that no disk could hold doesn't stop a promotion halfway" with scenarios {
-  with_product([], () => {
+  with_product(sample, () => {
     hides = json.encode([Text("legal.txt"), "{"n".repeat(300)}/x"])
     write_register([finished("a", "short")], "\"short\": \{\"hides\": {hides}}")
     expect lines_of("apply p").last() == "Done: 1 winner promoted, 0 held back, 1 variant retired."
@@ -330,7 +328,8 @@ test "hiding a path that no disk could hold doesn't stop a promotion halfway" wi
 }
 
 test "a choice settles a clash, and the rest of the other winner is promoted too" with scenarios {
-  with_product([finished("a", "bold"), finished("b", "long")], () => {
+  with_product(sample, () => {
+    write_register([finished("a", "bold"), finished("b", "long")])
     expect run_command("choose p title.txt c") == refusal(`there's no finished experiment "c"`)
     expect run_command("choose p style.css a")
       == refusal(`the winner of "a" has no clash at "style.css"`)
@@ -352,7 +351,8 @@ test "a choice settles a clash, and the rest of the other winner is promoted too
 }
 
 test "a choice still holds when the other winner is promoted later" with scenarios {
-  with_product([finished("a", "bold"), finished("b", "long"), running("c", "short")], () => {
+  with_product(sample, () => {
+    write_register([finished("a", "bold"), finished("b", "long"), running("c", "short")])
     _ = lines_of("choose p title.txt b")
     expect lines_of("apply p").last() == "Done: 1 winner promoted, 1 held back, 1 variant retired."
 
@@ -367,19 +367,13 @@ test "a choice still holds when the other winner is promoted later" with scenari
 
 test "a choice can be between a file and a folder" with scenarios {
   (chosen, kept) = each(("a", "faq"), ("b", "faq/en/1.txt"))
-  with_product([finished("a", "short"), finished("b", "cats")], () => {
+  with_product(sample, () => {
+    write_register([finished("a", "short"), finished("b", "cats")])
     write_file("p/variants/short/faq", "faq")
     write_file("p/variants/cats/faq/en/1.txt", "faq/en/1.txt")
     _ = lines_of("choose p faq {chosen}")
     expect lines_of("apply p").last() == "Done: 2 winners promoted, 0 held back, 1 variant retired."
     expect read_file("p/default/{kept}") == kept
-  })
-}
-
-fn with_files(files: [(Str, Str)], scene: fn()) {
-  scenarios.run(main, autostart: false, () => {
-    for (path, contents) in files { write_file("p/{path}", contents) }
-    scene()
   })
 }
 
@@ -396,7 +390,7 @@ fn finish(name: Str, winner: Str) {
 }
 
 test "a later winner doesn't undo a promotion or a choice with nobody asked" with scenarios {
-  files: List<(Str, Str)> = [
+  files: Layout = [
     ("default/title.txt", "Welcome"),
     ("default/hero.svg", "crowd"),
     ("variants/short/title.txt", "Join us"),
@@ -407,7 +401,7 @@ test "a later winner doesn't undo a promotion or a choice with nobody asked" wit
     ("variants/dogs/hero.svg", "dogs"),
   ]
 
-  with_files(files, () => {
+  with_product(files, () => {
     write_register(
       [
         finished("headline", "short", among: "short long"),
@@ -433,7 +427,7 @@ fn overtaken(name: Str) -> List<Text> {
 }
 
 test "a promotion is noted on a running experiment that tests the same path" with scenarios {
-  files: List<(Str, Str)> = [
+  files: Layout = [
     ("default/title.txt", "Welcome\n"),
     ("default/button.txt", "Go\n"),
     ("variants/short/title.txt", "Join us\n"),
@@ -441,7 +435,7 @@ test "a promotion is noted on a running experiment that tests the same path" wit
     ("variants/green/button.txt", "Go green\n"),
   ]
 
-  with_files(files, () => {
+  with_product(files, () => {
     write_register(
       [finished("headline", "short", among: "short long"), running("color", "long green")],
       `"short": {}, "long": {}, "green": {"base": "long"}`,
@@ -475,7 +469,7 @@ test "a hidden path with no change is noted too, under the last promotion's name
     running("pets", "cats"),
   ]
 
-  with_product(experiments, () => {
+  with_product(sample, () => {
     write_file("p/variants/long/title.txt", "Join us")
     write_file("p/variants/bold/gone.txt", "back")
     write_register(
@@ -492,7 +486,7 @@ test "a hidden path with no change is noted too, under the last promotion's name
 }
 
 // `headline` and `spring` were promoted while `color` ran.
-const overtaken_product: List<(Str, Str)> = [
+const overtaken_product: Layout = [
   ("default/title.txt", "Join us\n"),
   ("default/button.txt", "Go\n"),
   ("default/hero.svg", "cats\n"),
@@ -517,7 +511,7 @@ const overtaken_product: List<(Str, Str)> = [
 ]
 
 test "a winner clashes where it's overtaken, unless it agrees with the defaults" with scenarios {
-  with_files(overtaken_product, () => {
+  with_product(overtaken_product, () => {
     expect lines_of("apply p") == [
       "Clashing winners",
       "  title.txt",
@@ -541,7 +535,7 @@ test "a winner clashes where it's overtaken, unless it agrees with the defaults"
 }
 
 test "a winner that's chosen over an earlier promotion replaces it" with scenarios {
-  with_files(overtaken_product, () => {
+  with_product(overtaken_product, () => {
     expect lines_of("choose p title.txt color")
       == ["Recorded: the winner of color has its way at title.txt."]
     expect overtaken("color") == ["hero.svg: spring"]
@@ -569,7 +563,8 @@ test "each earlier promotion is named once, in order, after the winners" with sc
     finished("d", "default", overtaken: [("faq", "moot")]),
   ]
 
-  with_product(experiments, () => {
+  with_product(sample, () => {
+    write_register(experiments)
     write_file("p/variants/short/faq", "Join")
     write_file("p/variants/cats/faq", "cats")
     expect previewed("Clashing winners") == [
@@ -586,7 +581,7 @@ test "each earlier promotion is named once, in order, after the winners" with sc
 }
 
 test "choosing the defaults keeps an earlier promotion, and the rest goes ahead" with scenarios {
-  with_files(overtaken_product, () => {
+  with_product(overtaken_product, () => {
     expect run_command("choose p hero.svg default")
       == refusal(`no winner clashes with the defaults at "hero.svg"`)
     expect lines_of("choose p title.txt default")
@@ -609,21 +604,22 @@ test "choosing the defaults keeps an earlier promotion, and the rest goes ahead"
 }
 
 test "choosing the defaults also stops a winner that wasn't overtaken" with scenarios {
-  with_product(
-    [finished("a", "long", overtaken: [("title.txt", "old")]), finished("b", "long")],
-    () => {
-      expect previewed("Safe promotions") == ["b, won by long", "  replace   title.txt"]
-      _ = lines_of("choose p title.txt default")
-      expect lines_of("apply p").last()
-        == "Done: 2 winners promoted, 0 held back, 1 variant retired."
-      expect read_file("p/default/title.txt") == "Join us"
-    },
-  )
+  with_product(sample, () => {
+    write_register([
+      finished("a", "long", overtaken: [("title.txt", "old")]),
+      finished("b", "long"),
+    ])
+    expect previewed("Safe promotions") == ["b, won by long", "  replace   title.txt"]
+    _ = lines_of("choose p title.txt default")
+    expect lines_of("apply p").last() == "Done: 2 winners promoted, 0 held back, 1 variant retired."
+    expect read_file("p/default/title.txt") == "Join us"
+  })
 }
 
 test "the name default means a finished experiment, if there's one" with scenarios {
   waiting = finished("a", "long", overtaken: [("title.txt", "old")])
-  with_product([waiting, finished("default", "short")], () => {
+  with_product(sample, () => {
+    write_register([waiting, finished("default", "short")])
     expect lines_of("choose p title.txt default")
       == ["Recorded: the winner of default has its way at title.txt."]
 
@@ -638,7 +634,7 @@ test "the name default means a finished experiment, if there's one" with scenari
 }
 
 test "a winner that hides a folder waits, unless it lists the files too" with scenarios {
-  with_files([("default/promo/a.txt", "Sale\n"), ("default/tips/a.txt", "Tip\n")], () => {
+  with_product([("default/promo/a.txt", "Sale\n"), ("default/tips/a.txt", "Tip\n")], () => {
     write_register(
       [
         finished("banner", "quiet", among: "quiet default"),
@@ -668,7 +664,7 @@ test "a winner that hides a folder waits, unless it lists the files too" with sc
 
 test "a hidden folder's files count if they're from a base, but not the hider's or an heir's"
     with scenarios {
-  with_product([], () => {
+  with_product(sample, () => {
     write_file("p/variants/short/faq/en/1.txt", "Why?")
     write_register(
       [finished("a", "bold")],
@@ -689,7 +685,7 @@ test "a hidden folder's files count if they're from a base, but not the hider's 
 
 test "hidden folders are a winner's last reason, unless it leaves them out" with scenarios {
   hider = `"short": {"hides": ["img", "c", "a/b", "a"]}`
-  with_product([], () => {
+  with_product(sample, () => {
     for path in ["a/b/x", "c/x"] { write_file("p/default/{path}", "old") }
     write_file("p/variants/short/legal.txt/en", "Terms")
     write_register([finished("a", "short")], hider)
@@ -707,7 +703,7 @@ test "hidden folders are a winner's last reason, unless it leaves them out" with
 }
 
 test "every command refuses a product in which a variant's folder is misnamed" with scenarios {
-  files: List<(Str, Str)> = [
+  files: Layout = [
     ("default/title.txt", "Welcome\n"),
     ("default/legal.txt", "Terms\n"),
     ("variants/shrot/title.txt", "Join us\n"),
@@ -715,7 +711,7 @@ test "every command refuses a product in which a variant's folder is misnamed" w
   ]
 
   command = each("apply p", "preview p", "show p long", "choose p title.txt headline")
-  with_files(files, () => {
+  with_product(files, () => {
     write_register(
       [finished("headline", "short", among: "short long")],
       `"short": {"hides": ["legal.txt"]}, "long": {}`,
@@ -728,7 +724,7 @@ test "every command refuses a product in which a variant's folder is misnamed" w
 }
 
 test "a plain file, or a folder that's being cleared, isn't a misnamed folder" with scenarios {
-  with_files([("default/a", ""), ("variants/notes.txt", ""), ("variants/old/a", "")], () => {
+  with_product([("default/a", ""), ("variants/notes.txt", ""), ("variants/old/a", "")], () => {
     source = `{"variants": {"bare": {"hides": ["a"]}}, "experiments": {}, "clearing": ["old"]}`
     write_file("p/experiments.json", source)
     expect lines_of("apply p").last() == "Done: 0 winners promoted, 0 held back, 1 variant retired."
@@ -751,7 +747,8 @@ test "commands keep a scope as written, until its experiment is promoted" with s
     running("c", "short", scope: "title.txt legal.txt img/hero.svg img legal.txt"),
   ]
 
-  with_product(experiments, () => {
+  with_product(sample, () => {
+    write_register(experiments)
     _ = lines_of("choose p title.txt b")
     expect saved_scope("b") == "title.txt"
 
@@ -762,33 +759,16 @@ test "commands keep a scope as written, until its experiment is promoted" with s
   })
 }
 
-// Writes the defaults of a site with several pages, and these files of its variants.
-fn with_site(variant_files: [(Str, Str)], scene: fn()) {
-  defaults: List<(Str, Str)> = [
-    ("default/signup/title.txt", "Welcome\n"),
-    ("default/signup/button.txt", "Go\n"),
-    ("default/signup-old/title.txt", "Hello\n"),
-    ("default/feed/empty.txt", "Nothing yet\n"),
-    ("default/shared/logo.svg", "bird\n"),
-    ("variants/green/signup/button.txt", "Go green\n"),
-  ]
-
-  with_files(defaults, () => {
-    for (path, contents) in variant_files { write_file("p/variants/{path}", contents) }
-    scene()
-  })
-}
-
 // `color` runs with this scope, while `empty` and `logo` have winners.
 fn with_color_test(entries: Str, scene: fn()) {
-  files: List<(Str, Str)> = [
-    ("friendly/feed/empty.txt", "Find your friends\n"),
-    ("friendly/signup-old/title.txt", "Hi\n"),
-    ("owl/shared/logo.svg", "owl\n"),
-    ("owl/feed/badge.svg", "owl\n"),
+  files: Layout = [
+    ("variants/friendly/feed/empty.txt", "Find your friends\n"),
+    ("variants/friendly/signup-old/title.txt", "Hi\n"),
+    ("variants/owl/shared/logo.svg", "owl\n"),
+    ("variants/owl/feed/badge.svg", "owl\n"),
   ]
 
-  with_site(files, () => {
+  with_product(site + files, () => {
     write_register(
       [
         running("color", "default green", scope: entries),
@@ -825,7 +805,7 @@ test "every command refuses a slip in a scope, and changes nothing" with scenari
 
 test "a scope has to cover what a group has or hides through a base" with scenarios {
   declared = `"long": {"hides": ["shared/logo.svg"]}, "green": {"base": "long"}`
-  with_site([("long/signup/title.txt", "Join millions\n")], () => {
+  with_product(site + [("variants/long/signup/title.txt", "Join millions\n")], () => {
     write_register([running("color", "default green", scope: "signup")], declared)
     expect run_command("apply p") == refusal(
       `experiments.json: experiment "color" has a scope that leaves out what it tests at shared/logo.svg`
@@ -837,7 +817,7 @@ test "a scope has to cover what a group has or hides through a base" with scenar
 }
 
 test "an entry may name a path that's only there for one of the groups" with scenarios {
-  with_site([("green/faq/en/1.txt", "Why?\n")], () => {
+  with_product(site + [("variants/green/faq/en/1.txt", "Why?\n")], () => {
     entries = each("signup faq gone", "signup faq/en/1.txt gone/a")
     write_register(
       [running("color", "default green", scope: entries)],
@@ -848,7 +828,7 @@ test "an entry may name a path that's only there for one of the groups" with sce
 }
 
 test "a finished experiment's scope is only refused for its form" with scenarios {
-  with_site([], () => {
+  with_product(site, () => {
     write_register(
       [finished("nudge", "green", among: "green default", scope: "gone")],
       `"green": {}`,
@@ -882,7 +862,8 @@ test "show --experiment lists just the files in a running experiment's scope" wi
 }
 
 test "show --experiment lists every file if there's no scope, but only for a group" with scenarios {
-  with_product([running("pets", "cats")], () => {
+  with_product(sample, () => {
+    write_register([running("pets", "cats")])
     expect lines_of("show p cats --experiment pets") == lines_of("show p cats")
     expect run_command("show p default --experiment pets")
       == refusal(`"default" isn't one of the groups of "pets"`)
@@ -928,15 +909,15 @@ test "a scoped test only blocks a winner for changes in its scope" with scenario
 }
 
 test "a scope doesn't change clashes, what's overtaken or which variants stay" with scenarios {
-  files: List<(Str, Str)> = [
-    ("short/signup/title.txt", "Join us\n"),
-    ("short/feed/empty.txt", "Invite a friend\n"),
-    ("long/signup/title.txt", "Join millions\n"),
-    ("owl/shared/logo.svg", "owl\n"),
-    ("hi/signup-old/title.txt", "Hi\n"),
+  files: Layout = [
+    ("variants/short/signup/title.txt", "Join us\n"),
+    ("variants/short/feed/empty.txt", "Invite a friend\n"),
+    ("variants/long/signup/title.txt", "Join millions\n"),
+    ("variants/owl/shared/logo.svg", "owl\n"),
+    ("variants/hi/signup-old/title.txt", "Hi\n"),
   ]
 
-  with_site(files, () => {
+  with_product(site + files, () => {
     write_register(
       [
         finished("headline", "short", among: "short long", scope: "signup gone"),
@@ -984,14 +965,14 @@ test "a scope doesn't change clashes, what's overtaken or which variants stay" w
 }
 
 test "the report says which tests block most, and judges a variant for each test" with scenarios {
-  files: List<(Str, Str)> = [
-    ("hint/signup/hint.txt", "Free\n"),
-    ("owl/shared/logo.svg", "owl\n"),
-    ("fox/shared/logo.svg", "fox\n"),
-    ("hi/signup-old/title.txt", "Hi\n"),
+  files: Layout = [
+    ("variants/hint/signup/hint.txt", "Free\n"),
+    ("variants/owl/shared/logo.svg", "owl\n"),
+    ("variants/fox/shared/logo.svg", "fox\n"),
+    ("variants/hi/signup-old/title.txt", "Hi\n"),
   ]
 
-  with_site(files, () => {
+  with_product(site + files, () => {
     write_register(
       [
         running("phone", "green", scope: "signup signup/title.txt signup feed signup/button.txt"),
@@ -1053,20 +1034,6 @@ test "the report says which tests block most, and judges a variant for each test
   })
 }
 
-// Writes the sign-up page's defaults, and these files of its variants.
-fn with_signup(variant_files: [(Str, Str)], scene: fn()) {
-  defaults: List<(Str, Str)> = [
-    ("default/signup/title.txt", "Welcome\n"),
-    ("default/signup/button.txt", "Go\n"),
-    ("default/signup/legal.txt", "Terms\n"),
-  ]
-
-  with_files(defaults, () => {
-    for (path, contents) in variant_files { write_file("p/variants/{path}", contents) }
-    scene()
-  })
-}
-
 // Starts a variant as a designer does, by copying the page's whole folder and editing one file.
 fn copy_and_edit(variant: Str, edited: Str, contents: Str) {
   for name in ["title.txt", "button.txt", "legal.txt"] {
@@ -1078,7 +1045,7 @@ fn copy_and_edit(variant: Str, edited: Str, contents: Str) {
 }
 
 test "winners that edited different files of a copied folder both go in" with scenarios {
-  with_signup([], () => {
+  with_product(signup_page, () => {
     copy_and_edit("short", "title.txt", "Join us\n")
     copy_and_edit("start", "button.txt", "Start\n")
     write_register(
@@ -1115,15 +1082,15 @@ test "winners that edited different files of a copied folder both go in" with sc
 
 test "an inherited copy gives way to a winner that replaces it, hides it or wants a folder"
     with scenarios {
-  files: List<(Str, Str)> = [
-    ("long/faq", "Ask us\n"),
-    ("green/signup/title.txt", "Welcome\n"),
-    ("green/signup/button.txt", "Go green\n"),
-    ("short/signup/title.txt", "Join us\n"),
-    ("short/faq/1.txt", "Why?\n"),
+  files: Layout = [
+    ("variants/long/faq", "Ask us\n"),
+    ("variants/green/signup/title.txt", "Welcome\n"),
+    ("variants/green/signup/button.txt", "Go green\n"),
+    ("variants/short/signup/title.txt", "Join us\n"),
+    ("variants/short/faq/1.txt", "Why?\n"),
   ]
 
-  with_signup(files, () => {
+  with_product(signup_page + files, () => {
     write_file("p/default/faq", "Ask us\n")
     copy_and_edit("long", "title.txt", "Join millions\n")
     write_register(
@@ -1163,7 +1130,7 @@ test "an inherited copy gives way to a winner that replaces it, hides it or want
 
 test "copies give way to a file in their folder's place, and a choice doesn't take them"
     with scenarios {
-  with_signup([("flat/signup", "Join")], () => {
+  with_product(signup_page + [("variants/flat/signup", "Join")], () => {
     copy_and_edit("start", "button.txt", "Go\n")
     write_register(
       [
@@ -1185,11 +1152,11 @@ test "copies give way to a file in their folder's place, and a choice doesn't ta
 }
 
 test "a winner with a copy has no part in a clash between others" with scenarios {
-  files: List<(Str, Str)> = [
-    ("short/signup/title.txt", "Join us\n"),
-    ("long/signup/title.txt", "Join millions\n"),
+  files: Layout = [
+    ("variants/short/signup/title.txt", "Join us\n"),
+    ("variants/long/signup/title.txt", "Join millions\n"),
   ]
-  with_signup(files, () => {
+  with_product(signup_page + files, () => {
     copy_and_edit("start", "button.txt", "Start\n")
     write_register(
       [
@@ -1232,7 +1199,7 @@ test "a winner with a copy has no part in a clash between others" with scenarios
 
 // `headline` has won with a copied folder, while `color` tests the button.
 fn with_button_test(others: [Named], other_variants: Str, scene: fn()) {
-  with_signup([("green/signup/button.txt", "Go green\n")], () => {
+  with_product(signup_page + [("variants/green/signup/button.txt", "Go green\n")], () => {
     copy_and_edit("short", "title.txt", "Join us\n")
     write_register(
       [
@@ -1330,8 +1297,11 @@ test "every command refuses to leave out a path that the winner doesn't have or 
     ("default", "signup/title.txt", "signup/title.txt"),
   )
 
-  with_signup(
-    [("short/signup/title.txt", "Join us\n"), ("short/signup/button.txt", "Start\n")],
+  with_product(
+    signup_page + [
+      ("variants/short/signup/title.txt", "Join us\n"),
+      ("variants/short/signup/button.txt", "Start\n"),
+    ],
     () => {
       write_register(
         [finished("headline", winner, among: "default {winner}", leave_out: paths)],
@@ -1347,12 +1317,12 @@ test "every command refuses to leave out a path that the winner doesn't have or 
 }
 
 test "a winner can leave out what it has or hides through a base" with scenarios {
-  files: List<(Str, Str)> = [
-    ("long/signup/title.txt", "Join millions\n"),
-    ("green/signup/button.txt", "Go green\n"),
+  files: Layout = [
+    ("variants/long/signup/title.txt", "Join millions\n"),
+    ("variants/green/signup/button.txt", "Go green\n"),
   ]
 
-  with_signup(files, () => {
+  with_product(signup_page + files, () => {
     write_register(
       [
         finished(
@@ -1380,7 +1350,7 @@ test "a winner can leave out what it has or hides through a base" with scenarios
   })
 }
 
-const faq_files: List<(Str, Str)> = [
+const faq_files: Layout = [
   ("default/faq/1.txt", "Why join?\n"),
   ("default/faq/2.txt", "Is it free?\n"),
   ("default/banner.txt", "Sale\n"),
@@ -1393,7 +1363,7 @@ const faq_files: List<(Str, Str)> = [
 const faq_variants = `"merged": {"hides": ["faq/1.txt", "faq/2.txt", "banner.txt"]}, "more": {}`
 
 test "choosing a folder over a file that merged it keeps the folder's files" with scenarios {
-  with_files(faq_files, () => {
+  with_product(faq_files, () => {
     write_register(
       [
         finished("single", "merged", among: "default merged"),
@@ -1426,7 +1396,7 @@ test "choosing a folder over a file that merged it keeps the folder's files" wit
 }
 
 test "choosing the defaults over a file that merged their folder keeps its files" with scenarios {
-  with_files(faq_files, () => {
+  with_product(faq_files, () => {
     write_register(
       [finished("single", "merged", among: "default merged", overtaken: [("faq", "split")])],
       `"merged": {"hides": ["faq/1.txt", "faq/2.txt", "banner.txt"]}`,
@@ -1473,7 +1443,8 @@ fn permissions_refusal(path: Str) -> CommandResult {
 }
 
 test "apply stops if a replaced default can't keep its permissions" with scenarios {
-  with_product([finished("copy", "bold")], () => {
+  with_product(sample, () => {
+    write_register([finished("copy", "bold")])
     share_with_server("p/default/title.txt", each(0o640, 0o664))
     before = main_host().edit_disk(disk => copy disk.files)
     expect run_command("apply p") == permissions_refusal("p/default/title.txt")
@@ -1482,7 +1453,7 @@ test "apply stops if a replaced default can't keep its permissions" with scenari
 }
 
 test "a command stops if the register can't keep its permissions" with scenarios {
-  with_product([], () => {
+  with_product(sample, () => {
     // The only winner that can go ahead has no file to write, so nothing is saved before it does.
     write_register(
       [finished("a", "short"), finished("b", "long"), finished("c", "bare")],
@@ -1497,7 +1468,8 @@ test "a command stops if the register can't keep its permissions" with scenarios
 }
 
 test "a file that anyone may read needn't keep its group" with scenarios {
-  with_product([finished("copy", "bold")], () => {
+  with_product(sample, () => {
+    write_register([finished("copy", "bold")])
     share_with_server(each("p/default/title.txt", "p/experiments.json"), 0o644)
     expect lines_of("apply p").last() == "Done: 1 winner promoted, 0 held back, 1 variant retired."
   })
@@ -1527,7 +1499,7 @@ fn promote_tagline() {
 
 // `draft` copied the page and was in no experiment, while `headline` replaced the title.
 fn with_old_draft(scene: fn()) {
-  with_signup([], () => {
+  with_product(signup_page, () => {
     copy_and_edit("short", "title.txt", "Join us\n")
     copy_and_edit("draft", "button.txt", "Start\n")
     write_register(
@@ -1602,7 +1574,7 @@ test "an old copy's clash names the latest promotion there" with scenarios {
 }
 
 test "a test that ran meanwhile needs just one choice for its old copy" with scenarios {
-  with_signup([], () => {
+  with_product(signup_page, () => {
     copy_and_edit("short", "title.txt", "Join us\n")
     copy_and_edit("start", "button.txt", "Start\n")
     write_register(
@@ -1751,7 +1723,7 @@ test "a waiting experiment with an old copy can be given to the defaults" with s
 }
 
 test "an old copy that's inherited from a draft can be chosen, and the draft stays" with scenarios {
-  files: List<(Str, Str)> = [
+  files: Layout = [
     ("default/signup/title.txt", "Join us\n"),
     ("default/signup/button.txt", "Go\n"),
     ("variants/draft/signup/title.txt", "Welcome\n"),
@@ -1770,7 +1742,7 @@ test "an old copy that's inherited from a draft can be chosen, and the draft sta
     "next": {"base": "draft"}
     `
 
-  with_files(files, () => {
+  with_product(files, () => {
     write_register([finished("button", "next", among: "default next")], declared)
     expect lines_of("apply p") == [
       "Clashing winners",
@@ -1808,7 +1780,7 @@ test "an old copy that's inherited from a draft can be chosen, and the draft sta
 
 test "an interrupted cleanup's marks are honored by the next, even if a rival has come"
     with scenarios {
-  files: List<(Str, Str)> = [
+  files: Layout = [
     ("default/title.txt", "Join us\n"),
     ("default/promo/new.txt", "New\n"),
     ("default/legal.txt", "Terms\n"),
@@ -1839,7 +1811,7 @@ test "an interrupted cleanup's marks are honored by the next, even if a rival ha
     }
     `
 
-  with_files(files, () => {
+  with_product(files, () => {
     write_file("p/experiments.json", source)
     expect lines_of("apply p") == [
       "Safe promotions",
@@ -1875,7 +1847,7 @@ test "an interrupted cleanup's marks are honored by the next, even if a rival ha
 
 test "a win by the defaults retires just the losers that no running group is built on"
     with scenarios {
-  files: List<(Str, Str)> = [
+  files: Layout = [
     ("default/signup/title.txt", "Welcome\n"),
     ("default/faq", "Ask us\n"),
     ("variants/long/signup/title.txt", "Join millions\n"),
@@ -1885,7 +1857,7 @@ test "a win by the defaults retires just the losers that no running group is bui
     ("variants/pages/faq/1.txt", "Why?\n"),
   ]
 
-  with_files(files, () => {
+  with_product(files, () => {
     write_register(
       [
         finished("headline", "default", among: "default long bold plain"),
