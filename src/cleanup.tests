@@ -6,7 +6,7 @@ import server/scenarios {
   check_all_or_nothing, check_concurrent, read_file, run_command, write_file,
 }
 import system { FakeDisk }
-import ./fixtures { Layout, with_product }
+import ./fixtures { Layout, clean_up, declare_winner, register_on, with_product }
 import ./model { Layer, ModelTest, ModelVariant, World, paths, random_world }
 
 // `won` is safe to promote, `x` and `y` clash, and `live` is running on the loser `lost`.
@@ -129,10 +129,8 @@ test "an edit to the register isn't overwritten, however late it comes"
   expect Fs.files["p/experiments.json"] == edited.bytes
 }
 
-fn clean_up(edit disk: FakeDisk) {
-  with Fs, Disk, FileInfo, FileControl = edit disk {
-    store.change("p", (edit session) => carry_out(edit session, Plan(session.product)))
-  }
+fn clean_up_on(edit disk: FakeDisk) {
+  with Fs, Disk, FileInfo, FileControl = edit disk { clean_up() }
 }
 
 test "on a disk that ignores case, one winner's file doesn't overwrite another's" {
@@ -153,15 +151,15 @@ test "on a disk that ignores case, one winner's file doesn't overwrite another's
 
   var expected = copy disk.files
   expected["p/default/Hero.svg"] = copy "cats".bytes
-  var marked = saved_register(disk)
+  var marked = register_on(disk)
   marked.experiments["spring"].writing = ["Hero.svg"]
   marked.experiments["summer"].writing = ["hero.svg"]
   expected["p/experiments.json"] = marked.text().into_bytes()
-  expect clean_up(edit disk) fails io.Error { reason: :exists, .. }
+  expect clean_up_on(edit disk) fails io.Error { reason: :exists, .. }
   expect disk.files == expected
 
   // Trying again doesn't mark anything twice.
-  expect clean_up(edit disk) fails io.Error { reason: :exists, .. }
+  expect clean_up_on(edit disk) fails io.Error { reason: :exists, .. }
   expect disk.files == expected
 }
 
@@ -197,7 +195,7 @@ fn expect_recovery(edit disk: FakeDisk, world: World) {
   // One promotion can make room for another, so it takes as many runs as it would have anyway.
   var expected = copy world
   while expected.cleaned() != expected {
-    clean_up(edit disk)
+    clean_up_on(edit disk)
     expected = expected.cleaned()
   }
 
@@ -243,18 +241,18 @@ fn busy_world(edit rng: random.Rng, with_swap: Bool = false) -> World {
 
 fn expect_recovery_from_any_cut(world: World) {
   var uninterrupted = world.disk()
-  clean_up(edit uninterrupted)
+  clean_up_on(edit uninterrupted)
   for change in 0..uninterrupted.changes_tried {
     var failing = world.disk()
     failing.failing_changes = [change]
-    clean_up(edit failing) catch _ {}
+    clean_up_on(edit failing) catch _ {}
     expect_recovery(edit failing, world)
 
     // Each seed loses a different part of what wasn't synced.
     for seed in 0..10 {
       var unplugged = world.disk()
       unplugged.power_loss_after = change
-      clean_up(edit unplugged) catch _ {}
+      clean_up_on(edit unplugged) catch _ {}
       unplugged.restart(seed)
       expect_recovery(edit unplugged, world)
     }
@@ -374,30 +372,25 @@ test "a cleanup that's killed can lose power while it's run again" {
   while world.cleaned().variants == world.variants { world = busy_world(edit rng, with_swap: true) }
 
   var uninterrupted = world.disk()
-  clean_up(edit uninterrupted)
+  clean_up_on(edit uninterrupted)
   for killed_at in 0..uninterrupted.changes_tried {
     for unplugged_at in 0..uninterrupted.changes_tried {
       var first = world.disk()
       first.snapshot_at = killed_at
-      clean_up(edit first)
+      clean_up_on(edit first)
 
       var second = first.at_snapshot()
       second.power_loss_after = unplugged_at
-      clean_up(edit second) catch _ {}
+      clean_up_on(edit second) catch _ {}
       second.restart(rng.below(10))
       expect_recovery(edit second, world)
     }
   }
 }
 
-fn saved_register(disk: FakeDisk) -> register.Register {
-  register.parse(disk.files["p/experiments.json"])
-}
-
-fn finish(edit disk: FakeDisk, name: Str, winner: Str) {
-  var edited = saved_register(disk)
-  edited.experiments[name].status = :finished
-  edited.experiments[name].winner = winner
+fn finish_on(edit disk: FakeDisk, name: Str, winner: Str) {
+  var edited = register_on(disk)
+  declare_winner(edit edited.experiments[name], winner)
   with Fs, Disk, FileInfo, FileControl = edit disk { io.save("p/experiments.json", edited.text()) }
 }
 
@@ -424,17 +417,17 @@ test "tests that overlapped never undo each other, in any order, even if cleanup
       })
 
       if is_late_rival { late_rivals += 1 }
-      finish(edit disk, name, winner)
+      finish_on(edit disk, name, winner)
       if rng.below(2) == 0 {
         disk.power_loss_after = rng.below(25)
-        clean_up(edit disk) catch _ {}
+        clean_up_on(edit disk) catch _ {}
         disk.restart(rng.below(10))
         disk.power_loss_after = -1
       }
 
       // Sometimes the next test finishes before the cleanup is run again.
-      if rng.below(4) > 0 { clean_up(edit disk) }
-      saved = saved_register(disk)
+      if rng.below(4) > 0 { clean_up_on(edit disk) }
+      saved = register_on(disk)
       for other, each_test in world.tests {
         if saved.experiments.get(other)?.status is none | some(:promoted) {
           promoted[other] = edits(world, each_test.groups[0])
@@ -489,18 +482,18 @@ test "a cleanup of copied folders can be cut short at any change" {
 test "an edit that a cut-short cleanup has written isn't taken for a copy" {
   world = copied_world()
   var uninterrupted = world.disk()
-  clean_up(edit uninterrupted)
+  clean_up_on(edit uninterrupted)
   for change in 0..uninterrupted.changes_tried {
     var disk = world.disk()
     disk.snapshot_at = change
-    clean_up(edit disk)
+    clean_up_on(edit disk)
 
     var killed = disk.at_snapshot()
     left = copy killed.files["p/default/a"]
-    finish(edit killed, "live", "live")
-    clean_up(edit killed)
+    finish_on(edit killed, "live", "live")
+    clean_up_on(edit killed)
     expect killed.files["p/default/a"] == left
-    expect saved_register(killed).experiments["live"].status is :finished
+    expect register_on(killed).experiments["live"].status is :finished
     expect seen_on(edit killed, "default").get("b") is none
     expect killed.files["p/default/d/x"] == "2".bytes
   }
@@ -536,7 +529,7 @@ test "whichever variant's folder is misnamed, a cleanup refuses and changes noth
       }
 
       before = copy disk.files
-      expect clean_up(edit disk) fails register.Invalid { .. }
+      expect clean_up_on(edit disk) fails register.Invalid { .. }
       expect disk.files == before
       if variant.layer.values().has("") { hiding_variants += 1 }
     }

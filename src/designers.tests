@@ -4,6 +4,7 @@
 import io
 import random
 import server/scenarios { main_host, read_file, run_command, write_file }
+import ./fixtures { declare_winner, edit_register, saved_register }
 import ./main
 import ./register { Experiment, Register, Variant }
 
@@ -22,16 +23,6 @@ data Team {
   restored: Int = 0,
   cut_short: Int = 0,
   edits_over_old_copies: Int = 0,
-}
-
-fn saved_register() -> Register {
-  register.parse(read_file("p/experiments.json") else panic("no command removes the register"))
-}
-
-fn edit_register(change: fn(edit Register)) {
-  var declared = saved_register()
-  change(edit declared)
-  write_file("p/experiments.json", declared.text())
 }
 
 // The bytes that a variant has at this path, itself or through a base, or "" if it hides that.
@@ -95,8 +86,7 @@ fn Team.finish_test(edit self) {
   name = @pick_test(:running) else return
   edit_register(declared => {
     edit experiment = declared.experiments[name]
-    experiment.status = :finished
-    experiment.winner = copy experiment.groups[0]
+    declare_winner(edit experiment, copy experiment.groups[0])
   })
 }
 

@@ -1,9 +1,13 @@
 // What the tests share. They run the real main on a simulated machine, where the product's folder
 // is p.
 import json
-import server/scenarios { CommandResult, run_command, write_file }
+import system { FakeDisk }
+import server/scenarios { CommandResult, main_host, run_command, write_file }
+import ./cleanup
 import ./main
-import ./register { Experiment }
+import ./plan { Plan }
+import ./register { Experiment, Register }
+import ./store
 
 // Each file's path in the product's folder, and its contents.
 pub type Layout = List<(Str, Str)>
@@ -89,11 +93,40 @@ pub fn write_register(experiments: [Named], variants: Str = sample_variants) {
 
 pub const choice_hint = "To settle one, run: expfold choose PRODUCT PATH EXPERIMENT"
 
-// Runs a command that has to succeed, and returns the lines that it prints.
-pub fn lines_of(arguments: Str) -> List<Text> {
+pub fn register_on(disk: FakeDisk) -> Register { register.parse(disk.files["p/experiments.json"]) }
+
+pub fn saved_register() -> Register { main_host().edit_disk(disk => register_on(disk)) }
+
+// Edits the register as a person would, and leaves the rest of it as the commands wrote it.
+pub fn edit_register(change: fn(edit Register)) {
+  var declared = saved_register()
+  change(edit declared)
+  write_file("p/experiments.json", declared.text())
+}
+
+pub fn declare_winner(edit experiment: Experiment, winner: Str) {
+  experiment.status = :finished
+  experiment.winner = winner
+}
+
+pub fn finish(name: Str, winner: Str) {
+  edit_register(declared => declare_winner(edit declared.experiments[name], winner))
+}
+
+// Does what `apply` does, for a test that provides a disk of its own.
+pub fn clean_up() {
+  store.change("p", (edit session) => cleanup.carry_out(edit session, Plan(session.product)))
+}
+
+// Runs a command that has to succeed, and returns what it prints.
+pub fn output_of(arguments: Str) -> Text {
   result = run_command(arguments)
   expect (result.exit_code, result.stderr) == (0, "")
-  result.stdout.lines().map(line => Text(line))
+  result.stdout
+}
+
+pub fn lines_of(arguments: Str) -> List<Text> {
+  output_of(arguments).lines().map(line => Text(line))
 }
 
 // Returns the lines of one section of the preview, without their first indent.

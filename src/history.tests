@@ -5,6 +5,7 @@ import io
 import random
 import sha256
 import server/scenarios { main_host, read_file, run_command, write_file }
+import ./fixtures { output_of }
 import ./main
 import ./model { Layer, ModelTest, ModelVariant, ModelOldCopy, World, paths, random_world }
 import ./register { Register }
@@ -21,12 +22,6 @@ data Reached {
   late_retirements: Int = 0,
   old_copies_noted: Int = 0,
   choices_for_an_old_copy: Int = 0,
-}
-
-fn output_of(arguments: Str) -> Text {
-  result = run_command(arguments)
-  expect (result.exit_code, result.stderr) == (0, "")
-  result.stdout
 }
 
 // Returns the lines that `show` prints, without where each file comes from.
@@ -55,12 +50,12 @@ fn expect_disk_holds(world: World) {
   expect files == world.files()
 }
 
-fn write_register(world: World) { write_file("p/experiments.json", world.register_text()) }
+fn write_model_register(world: World) { write_file("p/experiments.json", world.register_text()) }
 
 fn write_product(world: World) {
   main_host().run_function(() => io.remove_tree("p"))
   for path, contents in world.files() { write_file(path, contents) }
-  write_register(world)
+  write_model_register(world)
 }
 
 fn apply(edit world: World, edit reached: Reached) {
@@ -186,7 +181,7 @@ fn undo_choice(edit world: World, edit rng: random.Rng) {
   names = world.tests.keys()
   name = rng.choice(names) else return
   _ = world.tests[name].leave_out.pop()
-  write_register(world)
+  write_model_register(world)
 }
 
 // Changes the contents of a file that some variant has as an old copy, or had.
@@ -207,7 +202,7 @@ fn start_test(edit world: World, edit rng: random.Rng, name: Str) {
     if contents != "" { write_file("p/variants/{name}/{path}", contents) }
   }
 
-  write_register(world)
+  write_model_register(world)
 }
 
 fn finish_test(edit world: World, edit rng: random.Rng) {
@@ -215,7 +210,7 @@ fn finish_test(edit world: World, edit rng: random.Rng) {
   name = rng.choice(running) else return
   candidates = world.tests[name].groups + [Text("default")]
   world.tests[name].winner = candidates[rng.below(candidates.size)]
-  write_register(world)
+  write_model_register(world)
 }
 
 const steps: List<Step> = [

@@ -3,8 +3,8 @@ import file_details
 import json
 import server/scenarios { CommandResult, main_host, read_file, run_command, write_file }
 import ./fixtures {
-  Layout, site, signup_page, with_product, Named, choice_hint, finished, lines_of, previewed,
-  refusal, running, sample, sample_variants, write_register,
+  Layout, Named, choice_hint, edit_register, finish, finished, lines_of, previewed, refusal,
+  running, sample, sample_variants, saved_register, signup_page, site, with_product, write_register,
 }
 
 test "a variant overrides, adds and hides files, on top of its base" with scenarios {
@@ -356,8 +356,7 @@ test "a choice still holds when the other winner is promoted later" with scenari
     _ = lines_of("choose p title.txt b")
     expect lines_of("apply p").last() == "Done: 1 winner promoted, 1 held back, 1 variant retired."
 
-    saved = read_file("p/experiments.json") else panic("apply keeps the register")
-    write_file("p/experiments.json", saved.replace(`"running"`, `"finished", "winner": "default"`))
+    finish("c", "default")
     expect lines_of("apply p").last()
       == "Done: 2 winners promoted, 0 held back, 2 variants retired."
     expect read_file("p/default/title.txt") == "Join us today"
@@ -375,18 +374,6 @@ test "a choice can be between a file and a folder" with scenarios {
     expect lines_of("apply p").last() == "Done: 2 winners promoted, 0 held back, 1 variant retired."
     expect read_file("p/default/{kept}") == kept
   })
-}
-
-fn saved_register() -> register.Register {
-  register.parse(read_file("p/experiments.json") else panic("no command removes the register"))
-}
-
-// Edits the register as a person would, and leaves the rest of it as the commands wrote it.
-fn finish(name: Str, winner: Str) {
-  var declared = saved_register()
-  declared.experiments[name].status = :finished
-  declared.experiments[name].winner = winner
-  write_file("p/experiments.json", declared.text())
 }
 
 test "a later winner doesn't undo a promotion or a choice with nobody asked" with scenarios {
@@ -472,10 +459,8 @@ test "a hidden path with no change is noted too, under the last promotion's name
   with_product(sample, () => {
     write_file("p/variants/long/title.txt", "Join us")
     write_file("p/variants/bold/gone.txt", "back")
-    write_register(
-      experiments,
-      sample_variants.replace(`"long": {}`, `"long": {"hides": ["gone.txt"]}`),
-    )
+    write_register(experiments)
+    edit_register(declared => declared.variants["long"].hides = ["gone.txt"])
     _ = lines_of("apply p")
     expect overtaken("weight") == ["gone.txt: a"] and overtaken("pets").is_empty()
 
@@ -1475,18 +1460,13 @@ test "a file that anyone may read needn't keep its group" with scenarios {
   })
 }
 
-// Registers a variant as a person would, and leaves the rest as the commands wrote it.
 fn add_variant(name: Str, base: Text? = none, hides: List<Text> = []) {
-  var declared = saved_register()
-  declared.variants[name] = register.Variant { base, hides }
-  write_file("p/experiments.json", declared.text())
+  edit_register(declared => declared.variants[name] = register.Variant { base, hides })
 }
 
 // Adds a test that this variant has won.
 fn add_win(name: Str, winner: Str) {
-  var declared = saved_register()
-  declared.experiments[name] = register.Experiment { status: :finished, groups: [winner], winner }
-  write_file("p/experiments.json", declared.text())
+  edit_register(declared => declared.experiments[name] = finished(name, winner).1)
 }
 
 // Promotes another title, which is 5f0aa2c493d9.
@@ -1618,12 +1598,6 @@ fn with_waiting_copy(scene: fn()) {
   })
 }
 
-fn edit_experiment(name: Str, change: fn(edit register.Experiment)) {
-  var declared = saved_register()
-  change(edit declared.experiments[name])
-  write_file("p/experiments.json", declared.text())
-}
-
 test "an edit to a waiting winner's old copy waits for a choice" with scenarios {
   (chosen, message, title) = each(
     ("button", "the winner of button has its way", "Start here\n"),
@@ -1673,11 +1647,13 @@ test "a waiting winner's old copy is left out once, whatever leave_out has had" 
   with_button_test([finished("button", "start", among: "default start")], `, "start": {}`, () => {
     copy_and_edit("start", "button.txt", "Start\n")
     if at_first {
-      edit_experiment("button", button => button.leave_out = listed)
+      edit_register(declared => declared.experiments["button"].leave_out = listed)
     }
 
     _ = lines_of("apply p")
-    edit_experiment("button", button => button.leave_out = if at_last { listed } else { [] })
+    edit_register(
+      declared => declared.experiments["button"].leave_out = if at_last { listed } else { [] }
+    )
     finish("color", "default")
     expect previewed("Safe promotions")[2..] == [
       "  replace   signup/button.txt",
@@ -1697,7 +1673,7 @@ test "another winner of a waiting experiment waits if it edits or hides the old 
     }
 
     add_variant("other", hides: if hides { ["signup/title.txt"] } else { [] })
-    edit_experiment("button", button => button.groups.push("other"))
+    edit_register(declared => declared.experiments["button"].groups.push("other"))
     finish("button", "other")
     expect previewed("Clashing winners")[..3] == [
       "signup/title.txt",

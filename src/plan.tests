@@ -3,15 +3,11 @@ import file_details
 import io
 import random
 import ./choices { after_choice }
-import ./cleanup
 import ./concessions { Side }
+import ./fixtures { clean_up }
 import ./model { Layer, World, random_world }
 import ./register
 import ./store
-
-fn clean_up() {
-  store.change("p", (edit session) => cleanup.carry_out(edit session, Plan(session.product)))
-}
 
 test "a cleanup leaves the files that the model does" {
   set_time_limit(120s)
