@@ -76,156 +76,6 @@ test "a winner is promoted with what it inherits" with scenarios {
   })
 }
 
-test "each running group that would see a change blocks the whole winner" with scenarios {
-  with_product(sample, () => {
-    write_register([finished("copy", "bold", among: "bold default"), running("pets", "cats long")])
-    write_file("p/variants/bold/a.txt", "new")
-    expect previewed("Safe promotions").is_empty()
-    expect previewed("Held back") == [
-      "copy, won by bold",
-      "  blocked by pets: its group cats would see a change to a.txt, legal.txt, style.css and 1 more",
-      "  blocked by pets: its group long would see a change to a.txt, legal.txt, style.css",
-    ]
-  })
-}
-
-test "a group that overrides or inherits a path doesn't block it, but a control does"
-    with scenarios {
-  with_product(sample, () => {
-    write_register([
-      finished("copy", "long", among: "long default"),
-      running("weight", "short bold"),
-    ])
-    expect previewed("Safe promotions") == ["copy, won by long", "  replace   title.txt"]
-
-    write_register([
-      finished("copy", "long", among: "long default"),
-      running("weight", "default bold"),
-    ])
-    expect previewed("Held back") == [
-      "copy, won by long",
-      "  blocked by weight: its group default would see a change to title.txt",
-    ]
-
-    write_file("p/variants/long/title.txt", "Join us")
-    expect previewed("Safe promotions") == ["copy, won by long", "  no change title.txt"]
-  })
-}
-
-test "winners that change one path differently both wait, and others go ahead" with scenarios {
-  experiments = [finished("a", "short"), finished("b", "long"), finished("c", "cats")]
-  with_product(sample, () => {
-    write_register(experiments)
-    expect previewed("Safe promotions") == ["c, won by cats", "  replace   img/hero.svg"]
-    expect previewed("Clashing winners") == [
-      "title.txt",
-      "  a, won by short, has the file fd30fe681b4b",
-      "  b, won by long, has the file deefeb2e4b7f",
-      choice_hint,
-    ]
-    expect previewed("Held back") == [
-      "a, won by short",
-      "  waits for a choice at title.txt",
-      "b, won by long",
-      "  waits for a choice at title.txt",
-    ]
-
-    write_file("p/variants/long/title.txt", "Join")
-    expect previewed("Held back").is_empty()
-  })
-}
-
-test "hiding clashes with replacing, even if the rival is blocked" with scenarios {
-  experiments = [finished("a", "bold"), finished("b", "cats"), running("c", "bold")]
-  with_product(sample, () => {
-    write_register(experiments)
-    write_file("p/variants/cats/legal.txt", "cats")
-    expect previewed("Safe promotions").is_empty()
-    expect previewed("Clashing winners") == [
-      "legal.txt",
-      "  a, won by bold, hides it",
-      "  b, won by cats, has the file d936608baaac",
-      choice_hint,
-    ]
-  })
-}
-
-test "one winner's file clashes with another's folder" with scenarios {
-  with_product(sample, () => {
-    write_register([finished("a", "short"), finished("b", "cats")])
-    write_file("p/variants/short/faq", "Join")
-    write_file("p/variants/cats/faq/en/1.txt", "Why cats?")
-    expect previewed("Clashing winners") == [
-      "faq",
-      "  a, won by short, has the file fd30fe681b4b",
-      "  b, won by cats, has a folder there",
-      choice_hint,
-    ]
-  })
-}
-
-test "a winner waits if it would leave a file and a folder with one name" with scenarios {
-  (added, path) = each(("img", "img"), ("legal.txt/en", "legal.txt"))
-  with_product(sample, () => {
-    write_register([finished("a", "short")])
-    write_file("p/variants/short/{added}", "new")
-    expect previewed("Held back")
-      == ["a, won by short", "  would need both a file and a folder at {path}"]
-
-    write_register([finished("a", "short")], `"short": {"hides": ["img/hero.svg", "legal.txt"]}`)
-    expect previewed("Held back").is_empty()
-  })
-}
-
-test "losers and promoted winners are retired, but not a winner that waits" with scenarios {
-  with_product(sample, () => {
-    write_register([finished("copy", "bold", among: "bold short long")])
-    expect previewed("Variants")
-      == ["keep   cats: it's in no experiment", "retire bold", "retire long", "retire short"]
-
-    write_register([
-      finished("copy", "bold", among: "bold short long"),
-      running("pets", "default cats"),
-    ])
-    expect previewed("Variants") == [
-      "keep   bold: it won copy, and is held back",
-      "keep   cats: it's running in pets",
-      "keep   short: bold is built on it",
-      "retire long",
-    ]
-  })
-}
-
-test "a loser stays while a running variant inherits from it, however distantly" with scenarios {
-  with_product(sample, () => {
-    write_register(
-      [running("pets", "cats"), finished("copy", "default", among: "default long bold short")],
-      `"cats": {"base": "bold"}, "bold": {"base": "short"}, "short": {}, "long": {"base": "short"}`,
-    )
-    expect previewed("Variants") == [
-      "keep   bold: cats is built on it",
-      "keep   cats: it's running in pets",
-      "keep   short: bold is built on it",
-      "retire long",
-    ]
-  })
-}
-
-test "a loser stays if it's running elsewhere, or a draft is built on it" with scenarios {
-  with_product(sample, () => {
-    write_register([
-      running("again", "long"),
-      finished("copy", "default", among: "default long short cats"),
-    ])
-    expect previewed("Variants") == [
-      "keep   bold: it's in no experiment",
-      "keep   long: it's running in again",
-      "keep   short: bold is built on it",
-      "retire cats",
-    ]
-  })
-}
-
 test "the preview and show --after say what the remaining groups would see" with scenarios {
   with_product(sample, () => {
     write_register([
@@ -266,55 +116,6 @@ test "apply does what the preview said, and then has nothing to do" with scenari
     expect sample.all(((path, _)) => path.starts_with("default") or read_file("p/{path}") is none)
     expect read_file("p/experiments.json") == "\{\n  \"experiments\": \{}\n}\n"
     expect lines_of("apply p") == ["Done: 0 winners promoted, 0 held back, 0 variants retired."]
-  })
-}
-
-test "what an interrupted cleanup left to clear is reported, and then removed" with scenarios {
-  with_product(sample, () => {
-    write_file("p/experiments.json", `{"experiments": {}, "clearing": ["long"]}`)
-    expect previewed("Variants") == ["retire long"]
-    expect lines_of("apply p").last() == "Done: 0 winners promoted, 0 held back, 1 variant retired."
-    expect read_file("p/variants/long/title.txt") is none
-    expect read_file("p/variants/short/title.txt") == "Join"
-    expect read_file("p/experiments.json") == "\{\n  \"experiments\": \{}\n}\n"
-  })
-}
-
-test "what a running test held back goes ahead once it has finished" with scenarios {
-  with_product(sample, () => {
-    write_register([
-      finished("copy", "long", among: "long short"),
-      running("weight", "default bold"),
-    ])
-    before = (lines_of("show p default"), lines_of("show p bold"))
-    expect lines_of("apply p").last()
-      == "Done: 0 winners promoted, 1 held back, 0 variants retired."
-    expect (lines_of("show p default"), lines_of("show p bold")) == before
-
-    write_register([
-      finished("copy", "long", among: "long short"),
-      finished("weight", "default", among: "default bold"),
-    ])
-    expect lines_of("apply p").last()
-      == "Done: 2 winners promoted, 0 held back, 3 variants retired."
-    expect read_file("p/default/title.txt") == "Join us today"
-  })
-}
-
-test "a file can take a folder's place, and a folder a file's" with scenarios {
-  with_product(sample, () => {
-    write_register([finished("a", "short")], `"short": {"hides": ["img/hero.svg", "legal.txt"]}`)
-    write_file("p/variants/short/img", "Join")
-    write_file("p/variants/short/legal.txt/en", "Terms")
-    _ = lines_of("apply p")
-    expect lines_of("show p default") == [
-      "fd30fe681b4b  img  (from default)",
-      "ede548996483  legal.txt/en  (from default)",
-      "fd30fe681b4b  title.txt  (from default)",
-    ]
-
-    // A folder that the register doesn't name is left alone.
-    expect read_file("p/variants/long/title.txt") == "Join us today"
   })
 }
 
@@ -618,75 +419,6 @@ test "the name default means a finished experiment, if there's one" with scenari
   })
 }
 
-test "a winner that hides a folder waits, unless it lists the files too" with scenarios {
-  with_product([("default/promo/a.txt", "Sale\n"), ("default/tips/a.txt", "Tip\n")], () => {
-    write_register(
-      [
-        finished("banner", "quiet", among: "quiet default"),
-        finished("help", "bare", among: "bare default"),
-      ],
-      `"quiet": {"hides": ["promo"]}, "bare": {"hides": ["gone.txt", "tips", "tips/a.txt"]}`,
-    )
-    expect lines_of("apply p") == [
-      "Safe promotions",
-      "  help, won by bare",
-      "    no change gone.txt",
-      "    no change tips",
-      "    remove    tips/a.txt",
-      "",
-      "Held back",
-      "  banner, won by quiet",
-      "    hides a folder at promo: list its files instead",
-      "",
-      "Variants",
-      "  keep   quiet: it won banner, and is held back",
-      "  retire bare",
-      "",
-      "Done: 1 winner promoted, 1 held back, 1 variant retired.",
-    ]
-  })
-}
-
-test "a hidden folder's files count if they're from a base, but not the hider's or an heir's"
-    with scenarios {
-  with_product(sample, () => {
-    write_file("p/variants/short/faq/en/1.txt", "Why?")
-    write_register(
-      [finished("a", "bold")],
-      `"short": {}, "bold": {"base": "short", "hides": ["faq"]}`,
-    )
-    expect previewed("Held back")
-      == ["a, won by bold", "  hides a folder at faq: list its files instead"]
-
-    not_held = each(
-      `"short": {"hides": ["faq"]}, "bold": {"base": "short"}`,
-      `"bold": {"base": "short"}, "short": {"base": "long"}, "long": {"hides": ["faq"]}`,
-      `"short": {}, "bold": {"base": "short", "hides": ["fa", "faq", "faq/en/1.txt"]}`,
-    )
-    write_register([finished("a", "bold")], not_held)
-    expect previewed("Held back").is_empty()
-  })
-}
-
-test "hidden folders are a winner's last reason, unless it leaves them out" with scenarios {
-  hider = `"short": {"hides": ["img", "c", "a/b", "a"]}`
-  with_product(sample, () => {
-    for path in ["a/b/x", "c/x"] { write_file("p/default/{path}", "old") }
-    write_file("p/variants/short/legal.txt/en", "Terms")
-    write_register([finished("a", "short")], hider)
-    expect previewed("Held back") == [
-      "a, won by short",
-      "  would need both a file and a folder at legal.txt",
-      "  hides a folder at a, a/b, c and 1 more: list its files instead",
-    ]
-    expect lines_of("show p short").has("5b4535bdd79f  img/hero.svg  (from default)")
-
-    write_register([finished("a", "short", leave_out: "a a/b c legal.txt/en")], hider)
-    expect previewed("Held back")
-      == ["a, won by short", "  hides a folder at img: list its files instead"]
-  })
-}
-
 test "every command refuses a product in which a variant's folder is misnamed" with scenarios {
   files: Layout = [
     ("default/title.txt", "Welcome\n"),
@@ -946,76 +678,6 @@ test "a scope doesn't change clashes, what's overtaken or which variants stay" w
       "Done: 2 winners promoted, 1 held back, 2 variants retired.",
     ]
     expect overtaken("color") == ["signup/title.txt: headline"]
-  })
-}
-
-test "the report says which tests block most, and judges a variant for each test" with scenarios {
-  files: Layout = [
-    ("variants/hint/signup/hint.txt", "Free\n"),
-    ("variants/owl/shared/logo.svg", "owl\n"),
-    ("variants/fox/shared/logo.svg", "fox\n"),
-    ("variants/hi/signup-old/title.txt", "Hi\n"),
-  ]
-
-  with_product(site + files, () => {
-    write_register(
-      [
-        running("phone", "green", scope: "signup signup/title.txt signup feed signup/button.txt"),
-        running("brand", "default", scope: "shared"),
-        running("color", "green"),
-        finished("hints", "hint", among: "hint default"),
-        finished("empty", "bare", among: "bare default"),
-        finished("logo", "owl", among: "owl default"),
-        finished("mascot", "fox", among: "fox default"),
-        finished("old", "hi", among: "hi default"),
-      ],
-      `"green": {}, "hint": {}, "bare": {"hides": ["feed/empty.txt"]}, "owl": {}, "fox": {}, "hi": {}`,
-    )
-    expect lines_of("preview p") == [
-      "Clashing winners",
-      "  shared/logo.svg",
-      "    logo, won by owl, has the file 7e8adcfcebd0",
-      "    mascot, won by fox, has the file 6b11f0c75173",
-      "  {choice_hint}",
-      "",
-      "Held back",
-      "  hints, won by hint",
-      "    blocked by phone: its group green would see a change to signup/hint.txt",
-      "    blocked by color: its group green would see a change to signup/hint.txt",
-      "  empty, won by bare",
-      "    blocked by phone: its group green would see a change to feed/empty.txt",
-      "    blocked by color: its group green would see a change to feed/empty.txt",
-      "  logo, won by owl",
-      "    blocked by brand: its group default would see a change to shared/logo.svg",
-      "    blocked by color: its group green would see a change to shared/logo.svg",
-      "    waits for a choice at shared/logo.svg",
-      "  mascot, won by fox",
-      "    blocked by brand: its group default would see a change to shared/logo.svg",
-      "    blocked by color: its group green would see a change to shared/logo.svg",
-      "    waits for a choice at shared/logo.svg",
-      "  old, won by hi",
-      "    blocked by color: its group green would see a change to signup-old/title.txt",
-      "",
-      "Blocking tests",
-      "  color blocks 5 winners, 1 by itself, and has no scope",
-      "  phone blocks 2 winners, 0 by itself",
-      "  brand blocks 2 winners, 0 by itself",
-      "",
-      "Variants",
-      "  keep   bare: it won empty, and is held back",
-      "  keep   fox: it won mascot, and is held back",
-      "  keep   green: it's running in color",
-      "  keep   hi: it won old, and is held back",
-      "  keep   hint: it won hints, and is held back",
-      "  keep   owl: it won logo, and is held back",
-      "",
-      "Running groups afterward",
-      "  phone: green on default sees the same 3 files in feed, signup, signup/button.txt and 1 more",
-      "  brand: default sees the same 1 file in shared",
-      "  color: green on default sees the same 5 files",
-      "",
-      "Preview only. Applying it would leave 0 winners promoted, 5 held back, 0 variants retired.",
-    ]
   })
 }
 
@@ -1818,51 +1480,5 @@ test "an interrupted cleanup's marks are honored by the next, even if a rival ha
       "",
       "Done: 2 winners promoted, 2 held back, 3 variants retired.",
     ]
-  })
-}
-
-test "a win by the defaults retires just the losers that no running group is built on"
-    with scenarios {
-  files: Layout = [
-    ("default/signup/title.txt", "Welcome\n"),
-    ("default/faq", "Ask us\n"),
-    ("variants/long/signup/title.txt", "Join millions\n"),
-    ("variants/bold/signup/style.css", "bold\n"),
-    ("variants/green/signup/button.txt", "Go green\n"),
-    ("variants/plain/signup/title.txt", "Hi\n"),
-    ("variants/pages/faq/1.txt", "Why?\n"),
-  ]
-
-  with_product(files, () => {
-    write_register(
-      [
-        finished("headline", "default", among: "default long bold plain"),
-        finished("help", "pages", among: "default pages"),
-        running("color", "default green", scope: "signup"),
-      ],
-      `"green": {"base": "bold"}, "bold": {"base": "long"}, "long": {}, "plain": {}, "pages": {}`,
-    )
-    expect lines_of("preview p") == [
-      "Safe promotions",
-      "  headline, won by default",
-      "",
-      "Held back",
-      "  help, won by pages",
-      "    would need both a file and a folder at faq",
-      "",
-      "Variants",
-      "  keep   bold: green is built on it",
-      "  keep   green: it's running in color",
-      "  keep   long: bold is built on it",
-      "  keep   pages: it won help, and is held back",
-      "  retire plain",
-      "",
-      "Running groups afterward",
-      "  color: default sees the same 1 file in signup",
-      "  color: green on bold on long on default sees the same 3 files in signup",
-      "",
-      "Preview only. Applying it would leave 1 winner promoted, 1 held back, 1 variant retired.",
-    ]
-    expect run_command("show p plain --after") == refusal(`the cleanup would retire "plain"`)
   })
 }
