@@ -141,3 +141,7 @@ pub fn previewed(title: Str) -> List<Text> {
 pub fn refusal(message: Str) -> CommandResult {
   CommandResult { exit_code: 1, stderr: "expfold: {message}\n" }
 }
+
+pub fn overtaken(name: Str) -> List<Text> {
+  saved_register().experiments[name].overtaken.map((path, by) => "{path}: {by}").sorted()
+}

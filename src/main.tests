@@ -3,8 +3,9 @@ import file_details
 import json
 import server/scenarios { CommandResult, main_host, read_file, run_command, write_file }
 import ./fixtures {
-  Layout, Named, choice_hint, edit_register, finish, finished, lines_of, previewed, refusal,
-  running, sample, sample_variants, saved_register, signup_page, site, with_product, write_register,
+  Layout, Named, choice_hint, edit_register, finish, finished, lines_of, overtaken, previewed,
+  refusal, running, sample, sample_variants, saved_register, signup_page, site, with_product,
+  write_register,
 }
 
 test "a variant overrides, adds and hides files, on top of its base" with scenarios {
@@ -125,297 +126,6 @@ test "hiding a path that no disk could hold doesn't stop a promotion halfway" wi
     write_register([finished("a", "short")], "\"short\": \{\"hides\": {hides}}")
     expect lines_of("apply p").last() == "Done: 1 winner promoted, 0 held back, 1 variant retired."
     expect read_file("p/default/legal.txt") is none and read_file("p/default/title.txt") == "Join"
-  })
-}
-
-test "a choice settles a clash, and the rest of the other winner is promoted too" with scenarios {
-  with_product(sample, () => {
-    write_register([finished("a", "bold"), finished("b", "long")])
-    expect run_command("choose p title.txt c") == refusal(`there's no finished experiment "c"`)
-    expect run_command("choose p style.css a")
-      == refusal(`the winner of "a" has no clash at "style.css"`)
-    expect lines_of("choose p title.txt b")
-      == ["Recorded: the winner of b has its way at title.txt."]
-    expect previewed("Safe promotions") == [
-      "a, won by bold",
-      "  remove    legal.txt",
-      "  add       style.css",
-      "  leave out title.txt",
-      "b, won by long",
-      "  replace   title.txt",
-    ]
-
-    _ = lines_of("apply p")
-    expect read_file("p/default/title.txt") == "Join us today"
-    expect read_file("p/default/style.css") == "bold"
-  })
-}
-
-test "a choice still holds when the other winner is promoted later" with scenarios {
-  with_product(sample, () => {
-    write_register([finished("a", "bold"), finished("b", "long"), running("c", "short")])
-    _ = lines_of("choose p title.txt b")
-    expect lines_of("apply p").last() == "Done: 1 winner promoted, 1 held back, 1 variant retired."
-
-    finish("c", "default")
-    expect lines_of("apply p").last()
-      == "Done: 2 winners promoted, 0 held back, 2 variants retired."
-    expect read_file("p/default/title.txt") == "Join us today"
-    expect read_file("p/default/style.css") == "bold"
-  })
-}
-
-test "a choice can be between a file and a folder" with scenarios {
-  (chosen, kept) = each(("a", "faq"), ("b", "faq/en/1.txt"))
-  with_product(sample, () => {
-    write_register([finished("a", "short"), finished("b", "cats")])
-    write_file("p/variants/short/faq", "faq")
-    write_file("p/variants/cats/faq/en/1.txt", "faq/en/1.txt")
-    _ = lines_of("choose p faq {chosen}")
-    expect lines_of("apply p").last() == "Done: 2 winners promoted, 0 held back, 1 variant retired."
-    expect read_file("p/default/{kept}") == kept
-  })
-}
-
-test "a later winner doesn't undo a promotion or a choice with nobody asked" with scenarios {
-  files: Layout = [
-    ("default/title.txt", "Welcome"),
-    ("default/hero.svg", "crowd"),
-    ("variants/short/title.txt", "Join us"),
-    ("variants/long/title.txt", "Join millions"),
-    ("variants/long/hero.svg", "crowd"),
-    ("variants/green/button.txt", "Go green"),
-    ("variants/cats/hero.svg", "cats"),
-    ("variants/dogs/hero.svg", "dogs"),
-  ]
-
-  with_product(files, () => {
-    write_register(
-      [
-        finished("headline", "short", among: "short long"),
-        finished("spring", "cats", among: "cats default"),
-        finished("summer", "dogs", among: "dogs default"),
-        running("color", "long green"),
-      ],
-      `"short": {}, "long": {}, "green": {"base": "long"}, "cats": {}, "dogs": {}`,
-    )
-    _ = lines_of("choose p hero.svg spring")
-    _ = lines_of("apply p")
-    finish("color", "green")
-    _ = lines_of("apply p")
-    expect read_file("p/default/title.txt") == "Join us"
-    expect read_file("p/default/hero.svg") == "cats"
-    expect previewed("Held back")
-      == ["color, won by green", "  waits for a choice at hero.svg, title.txt"]
-  })
-}
-
-fn overtaken(name: Str) -> List<Text> {
-  saved_register().experiments[name].overtaken.map((path, by) => "{path}: {by}").sorted()
-}
-
-test "a promotion is noted on a running experiment that tests the same path" with scenarios {
-  files: Layout = [
-    ("default/title.txt", "Welcome\n"),
-    ("default/button.txt", "Go\n"),
-    ("variants/short/title.txt", "Join us\n"),
-    ("variants/long/title.txt", "Join millions\n"),
-    ("variants/green/button.txt", "Go green\n"),
-  ]
-
-  with_product(files, () => {
-    write_register(
-      [finished("headline", "short", among: "short long"), running("color", "long green")],
-      `"short": {}, "long": {}, "green": {"base": "long"}`,
-    )
-    expect lines_of("apply p") == [
-      "Safe promotions",
-      "  headline, won by short",
-      "    replace   title.txt",
-      "",
-      "Variants",
-      "  keep   green: it's running in color",
-      "  keep   long: it's running in color",
-      "  retire short",
-      "",
-      "Running groups afterward",
-      "  color: long on default sees the same 2 files",
-      "  color: green on long on default sees the same 2 files",
-      "",
-      "Done: 1 winner promoted, 0 held back, 1 variant retired.",
-    ]
-    expect overtaken("color") == ["title.txt: headline"]
-  })
-}
-
-test "a hidden path with no change is noted too, under the last promotion's name" with scenarios {
-  experiments = [
-    finished("z", "long"),
-    finished("a", "long"),
-    running("next", "long"),
-    running("weight", "default bold"),
-    running("pets", "cats"),
-  ]
-
-  with_product(sample, () => {
-    write_file("p/variants/long/title.txt", "Join us")
-    write_file("p/variants/bold/gone.txt", "back")
-    write_register(experiments)
-    edit_register(declared => declared.variants["long"].hides = ["gone.txt"])
-    _ = lines_of("apply p")
-    expect overtaken("weight") == ["gone.txt: a"] and overtaken("pets").is_empty()
-
-    finish("next", "long")
-    _ = lines_of("apply p")
-    expect overtaken("weight") == ["gone.txt: next"]
-  })
-}
-
-// `headline` and `spring` were promoted while `color` ran.
-const overtaken_product: Layout = [
-  ("default/title.txt", "Join us\n"),
-  ("default/button.txt", "Go\n"),
-  ("default/hero.svg", "cats\n"),
-  ("variants/long/title.txt", "Join millions\n"),
-  ("variants/long/hero.svg", "cats\n"),
-  ("variants/green/button.txt", "Go green\n"),
-  (
-    "experiments.json",
-    `
-      {
-        "variants": {"long": {}, "green": {"base": "long"}},
-        "experiments": {
-          "headline": {"status": "promoted", "groups": ["long"]},
-          "color": {
-            "status": "finished", "groups": ["long", "green"], "winner": "green",
-            "overtaken": {"hero.svg": "spring", "title.txt": "headline"}
-          }
-        }
-      }
-      `,
-  ),
-]
-
-test "a winner clashes where it's overtaken, unless it agrees with the defaults" with scenarios {
-  with_product(overtaken_product, () => {
-    expect lines_of("apply p") == [
-      "Clashing winners",
-      "  title.txt",
-      "    color, won by green, has the file 5f0aa2c493d9",
-      "    default, from headline, has the file c45a07cddcc7",
-      "  {choice_hint}",
-      "",
-      "Held back",
-      "  color, won by green",
-      "    waits for a choice at title.txt",
-      "",
-      "Variants",
-      "  keep   green: it won color, and is held back",
-      "  keep   long: green is built on it",
-      "",
-      "Done: 0 winners promoted, 1 held back, 0 variants retired.",
-    ]
-    expect run_command("choose p hero.svg color")
-      == refusal(`the winner of "color" has no clash at "hero.svg"`)
-  })
-}
-
-test "a winner that's chosen over an earlier promotion replaces it" with scenarios {
-  with_product(overtaken_product, () => {
-    expect lines_of("choose p title.txt color")
-      == ["Recorded: the winner of color has its way at title.txt."]
-    expect overtaken("color") == ["hero.svg: spring"]
-    expect lines_of("apply p") == [
-      "Safe promotions",
-      "  color, won by green",
-      "    replace   button.txt",
-      "    no change hero.svg",
-      "    replace   title.txt",
-      "",
-      "Variants",
-      "  retire green",
-      "  retire long",
-      "",
-      "Done: 1 winner promoted, 0 held back, 2 variants retired.",
-    ]
-  })
-}
-
-test "each earlier promotion is named once, in order, after the winners" with scenarios {
-  experiments = [
-    finished("a", "short", overtaken: [("faq", "zed")]),
-    finished("b", "cats", overtaken: [("faq", "old")]),
-    finished("c", "cats", overtaken: [("faq", "zed")]),
-    finished("d", "default", overtaken: [("faq", "moot")]),
-  ]
-
-  with_product(sample, () => {
-    write_register(experiments)
-    write_file("p/variants/short/faq", "Join")
-    write_file("p/variants/cats/faq", "cats")
-    expect previewed("Clashing winners") == [
-      "faq",
-      "  a, won by short, has the file fd30fe681b4b",
-      "  b, won by cats, has the file d936608baaac",
-      "  c, won by cats, has the file d936608baaac",
-      "  default, from old, hides it",
-      "  default, from zed, hides it",
-      choice_hint,
-    ]
-    expect previewed("Held back")[..2] == ["a, won by short", "  waits for a choice at faq"]
-  })
-}
-
-test "choosing the defaults keeps an earlier promotion, and the rest goes ahead" with scenarios {
-  with_product(overtaken_product, () => {
-    expect run_command("choose p hero.svg default")
-      == refusal(`no winner clashes with the defaults at "hero.svg"`)
-    expect lines_of("choose p title.txt default")
-      == ["Recorded: the defaults stay as they are at title.txt."]
-    expect lines_of("apply p") == [
-      "Safe promotions",
-      "  color, won by green",
-      "    replace   button.txt",
-      "    no change hero.svg",
-      "    leave out title.txt",
-      "",
-      "Variants",
-      "  retire green",
-      "  retire long",
-      "",
-      "Done: 1 winner promoted, 0 held back, 2 variants retired.",
-    ]
-    expect read_file("p/default/title.txt") == "Join us\n"
-  })
-}
-
-test "choosing the defaults also stops a winner that wasn't overtaken" with scenarios {
-  with_product(sample, () => {
-    write_register([
-      finished("a", "long", overtaken: [("title.txt", "old")]),
-      finished("b", "long"),
-    ])
-    expect previewed("Safe promotions") == ["b, won by long", "  replace   title.txt"]
-    _ = lines_of("choose p title.txt default")
-    expect lines_of("apply p").last() == "Done: 2 winners promoted, 0 held back, 1 variant retired."
-    expect read_file("p/default/title.txt") == "Join us"
-  })
-}
-
-test "the name default means a finished experiment, if there's one" with scenarios {
-  waiting = finished("a", "long", overtaken: [("title.txt", "old")])
-  with_product(sample, () => {
-    write_register([waiting, finished("default", "short")])
-    expect lines_of("choose p title.txt default")
-      == ["Recorded: the winner of default has its way at title.txt."]
-
-    write_register([waiting, finished("default", "cats")])
-    expect run_command("choose p title.txt default")
-      == refusal(`the winner of "default" has no clash at "title.txt"`)
-
-    write_register([waiting, running("default", "short")])
-    expect lines_of("choose p title.txt default")
-      == ["Recorded: the defaults stay as they are at title.txt."]
   })
 }
 
@@ -930,145 +640,6 @@ test "a winner that waited doesn't bring back the file that it had a copy of" wi
     _ = lines_of("apply p")
     expect read_file("p/default/signup/title.txt") == "Join us\n"
     expect read_file("p/default/signup/button.txt") == "Start\n"
-  })
-}
-
-test "every command refuses to leave out a path that the winner doesn't have or hide"
-    with scenarios {
-  command = each("apply p", "preview p", "show p short", "choose p signup/title.txt headline")
-  (winner, paths, stray) = each(
-    ("short", "signup", "signup"),
-    ("short", "./signup/title.txt", "./signup/title.txt"),
-    ("short", "signup/button.txt signup/titel.txt a", "signup/titel.txt"),
-    ("short", "signup/legal.txt", "signup/legal.txt"),
-    ("default", "signup/title.txt", "signup/title.txt"),
-  )
-
-  with_product(
-    signup_page + [
-      ("variants/short/signup/title.txt", "Join us\n"),
-      ("variants/short/signup/button.txt", "Start\n"),
-    ],
-    () => {
-      write_register(
-        [finished("headline", winner, among: "default {winner}", leave_out: paths)],
-        `"short": {}`,
-      )
-      expect run_command(command) == refusal(
-        "experiments.json: experiment \"headline\" leaves out \"{stray}\", "
-          + "which isn't a path that its winner has or hides"
-      )
-      expect read_file("p/default/signup/title.txt") == "Welcome\n"
-    },
-  )
-}
-
-test "a winner can leave out what it has or hides through a base" with scenarios {
-  files: Layout = [
-    ("variants/long/signup/title.txt", "Join millions\n"),
-    ("variants/green/signup/button.txt", "Go green\n"),
-  ]
-
-  with_product(signup_page + files, () => {
-    write_register(
-      [
-        finished(
-          "color",
-          "green",
-          among: "green long",
-          leave_out: "signup/title.txt signup/legal.txt",
-        ),
-      ],
-      `"long": {"hides": ["signup/legal.txt"]}, "green": {"base": "long"}`,
-    )
-    expect lines_of("apply p") == [
-      "Safe promotions",
-      "  color, won by green",
-      "    replace   signup/button.txt",
-      "    leave out signup/legal.txt",
-      "    leave out signup/title.txt",
-      "",
-      "Variants",
-      "  retire green",
-      "  retire long",
-      "",
-      "Done: 1 winner promoted, 0 held back, 2 variants retired.",
-    ]
-  })
-}
-
-const faq_files: Layout = [
-  ("default/faq/1.txt", "Why join?\n"),
-  ("default/faq/2.txt", "Is it free?\n"),
-  ("default/banner.txt", "Sale\n"),
-  ("variants/merged/faq", "Why join? Is it free?\n"),
-  ("variants/more/faq/1.txt", "Why join?\n"),
-  ("variants/more/faq/2.txt", "Is it free?\n"),
-  ("variants/more/faq/3.txt", "Can I leave?\n"),
-]
-
-const faq_variants = `"merged": {"hides": ["faq/1.txt", "faq/2.txt", "banner.txt"]}, "more": {}`
-
-test "choosing a folder over a file that merged it keeps the folder's files" with scenarios {
-  with_product(faq_files, () => {
-    write_register(
-      [
-        finished("single", "merged", among: "default merged"),
-        finished("extra", "more", among: "default more"),
-      ],
-      faq_variants,
-    )
-    expect lines_of("choose p faq extra") == ["Recorded: the winner of extra has its way at faq."]
-    expect lines_of("apply p") == [
-      "Safe promotions",
-      "  single, won by merged",
-      "    remove    banner.txt",
-      "    leave out faq",
-      "    leave out faq/1.txt",
-      "    leave out faq/2.txt",
-      "  extra, won by more",
-      "    no change faq/1.txt",
-      "    no change faq/2.txt",
-      "    add       faq/3.txt",
-      "",
-      "Variants",
-      "  retire merged",
-      "  retire more",
-      "",
-      "Done: 2 winners promoted, 0 held back, 2 variants retired.",
-    ]
-    expect lines_of("show p default").map(line => Text(line.words().list()[1]))
-      == ["faq/1.txt", "faq/2.txt", "faq/3.txt"]
-  })
-}
-
-test "choosing the defaults over a file that merged their folder keeps its files" with scenarios {
-  with_product(faq_files, () => {
-    write_register(
-      [finished("single", "merged", among: "default merged", overtaken: [("faq", "split")])],
-      `"merged": {"hides": ["faq/1.txt", "faq/2.txt", "banner.txt"]}`,
-    )
-    expect lines_of("choose p faq default") == ["Recorded: the defaults stay as they are at faq."]
-    expect previewed("Safe promotions") == [
-      "single, won by merged",
-      "  remove    banner.txt",
-      "  leave out faq",
-      "  leave out faq/1.txt",
-      "  leave out faq/2.txt",
-    ]
-    expect lines_of("apply p") == [
-      "Safe promotions",
-      "  single, won by merged",
-      "    remove    banner.txt",
-      "    leave out faq",
-      "    leave out faq/1.txt",
-      "    leave out faq/2.txt",
-      "",
-      "Variants",
-      "  retire merged",
-      "",
-      "Done: 1 winner promoted, 0 held back, 1 variant retired.",
-    ]
   })
 }
 

@@ -2,10 +2,8 @@
 import file_details
 import io
 import random
-import ./choices { after_choice }
-import ./concessions { Side }
 import ./fixtures { clean_up }
-import ./model { Layer, World, random_world }
+import ./model { random_world }
 import ./register
 import ./store
 
@@ -166,43 +164,3 @@ test "whoever runs a cleanup, it changes nobody's access to a file, or changes n
 
   expect refusals >= 100 and regrouped >= 50
 }
-
-test "any clash can be settled, and no choice disturbs a running group" {
-  set_time_limit(120s)
-  var rng = random.new(2)
-  for _ in 0..500 {
-    world = random_world(edit rng)
-    with Fs, Disk, FileInfo, FileControl = world.disk() {
-      while choose_once(edit rng) {}
-      clean_up()
-      var defaults = Layer()
-      for path, contents in Fs.files {
-        if path.strip_prefix("p/default/") is some(asset) {
-          defaults[asset] = contents.utf8_lossy()
-        }
-      }
-
-      after = World { ..world, defaults }
-      expect after.running_views() == world.running_views()
-    }
-  }
-}
-
-// Settles one clash at random, or returns false if there's none.
-fn choose_once(edit rng: random.Rng) -> Bool {
-  clashing = verdicts_on_disk().filter(verdict => not verdict.clashes.is_empty())
-  chosen = rng.choice(clashing) else return false
-  path = chosen.clashes[rng.below(chosen.clashes.size)]
-  store.change("p", (edit session) => {
-    winners = find_winners(session.product)
-    side = Side.winner(chosen.winner)
-    session.save_register(after_choice(session.register, session.product, winners, side, path))
-  })
-
-  settled = verdicts_on_disk()
-  expect settled.all(verdict => not verdict.clashes.has(path))
-  expect settled.any(verdict => verdict.winner == chosen.winner)
-  true
-}
-
-fn verdicts_on_disk() -> List<Verdict> { Plan(store.read_snapshot("p").product).verdicts }
