@@ -2,7 +2,7 @@
 // is p.
 import json
 import system { FakeDisk }
-import server/scenarios { CommandResult, main_host, run_command, write_file }
+import server/scenarios { CommandResult, main_host, read_file, run_command, write_file }
 import ./cleanup
 import ./main
 import ./plan { Plan }
@@ -144,4 +144,29 @@ pub fn refusal(message: Str) -> CommandResult {
 
 pub fn overtaken(name: Str) -> List<Text> {
   saved_register().experiments[name].overtaken.map((path, by) => "{path}: {by}").sorted()
+}
+
+// Starts a variant as a designer does, by copying the page's whole folder and editing one file.
+pub fn copy_and_edit(variant: Str, edited: Str, contents: Str) {
+  for name in ["title.txt", "button.txt", "legal.txt"] {
+    original = read_file("p/default/signup/{name}") else panic("the page has these files")
+    write_file("p/variants/{variant}/signup/{name}", original)
+  }
+
+  write_file("p/variants/{variant}/signup/{edited}", contents)
+}
+
+// `headline` has won with a copied folder, while `color` tests the button.
+pub fn with_button_test(others: [Named], other_variants: Str, scene: fn()) {
+  with_product(signup_page + [("variants/green/signup/button.txt", "Go green\n")], () => {
+    copy_and_edit("short", "title.txt", "Join us\n")
+    write_register(
+      [
+        finished("headline", "short", among: "default short"),
+        running("color", "default green", scope: "signup/button.txt"),
+      ] + others,
+      `"short": {}, "green": {}` + other_variants,
+    )
+    scene()
+  })
 }
