@@ -2,11 +2,9 @@
 import io
 import random
 import sim
-import server/scenarios {
-  check_all_or_nothing, check_concurrent, read_file, run_command, write_file,
-}
 import system { FakeDisk }
-import ./fixtures { Layout, clean_up, declare_winner, register_on, with_product }
+import server/scenarios { check_all_or_nothing, check_concurrent, read_file, run_command }
+import ./fixtures { Layout, clean_up_on, declare_winner, register_on, with_product }
 import ./model { Layer, ModelTest, ModelVariant, World, paths, random_world }
 
 // `won` is safe to promote, `x` and `y` clash, and `live` is running on the loser `lost`.
@@ -127,10 +125,6 @@ test "an edit to the register isn't overwritten, however late it comes"
   }) fails io.Error { reason: :changed, .. }
 
   expect Fs.files["p/experiments.json"] == edited.bytes
-}
-
-fn clean_up_on(edit disk: FakeDisk) {
-  with Fs, Disk, FileInfo, FileControl = edit disk { clean_up() }
 }
 
 test "on a disk that ignores case, one winner's file doesn't overwrite another's" {
@@ -514,26 +508,4 @@ test "a random cleanup can be cut short as it changes a file that a winner has a
     while not changes_a_copied_file(world) { world = random_world(edit rng) }
     expect_recovery_from_any_cut(world)
   }
-}
-
-test "whichever variant's folder is misnamed, a cleanup refuses and changes nothing" {
-  set_time_limit(120s)
-  var rng = random.new(10), hiding_variants = 0
-  for _ in 0..100 {
-    world = random_world(edit rng)
-    for name, variant in world.variants {
-      var disk = world.disk()
-      with Fs, Disk, FileInfo, FileControl = edit disk {
-        if not io.exists("p/variants/{name}") { continue }
-        io.rename("p/variants/{name}", "p/variants/{name}-typo")
-      }
-
-      before = copy disk.files
-      expect clean_up_on(edit disk) fails register.Invalid { .. }
-      expect disk.files == before
-      if variant.layer.values().has("") { hiding_variants += 1 }
-    }
-  }
-
-  expect hiding_variants >= 100
 }

@@ -170,3 +170,7 @@ pub fn with_button_test(others: [Named], other_variants: Str, scene: fn()) {
     scene()
   })
 }
+
+pub fn clean_up_on(edit disk: FakeDisk) {
+  with Fs, Disk, FileInfo, FileControl = edit disk { clean_up() }
+}

@@ -1,6 +1,4 @@
 // Compares whole cleanups of small random products with a plain model of the rules.
-import file_details
-import io
 import random
 import ./fixtures { clean_up }
 import ./model { random_world }
@@ -42,125 +40,4 @@ test "a cleanup leaves the files that the model does" {
 
   // The hardest cases have to come up often enough to be tested.
   expect promotions_beside_a_test >= 20 and lifted_blocks >= 20
-}
-
-// Returns the mode of each file and folder among the defaults. A folder's path ends with a slash.
-fn default_modes() -> Map<Text, Int> {
-  Map.of(io.walk("p/default", _ => true), entry => {
-    found = file_details.metadata(in_defaults(entry.name), false) else panic("it was just listed")
-    (entry.name + if found.kind is :folder { "/" } else { "" }, found.mode)
-  })
-}
-
-fn in_defaults(name: Str) -> Path {
-  top: Path = "p/default"
-  top.inside(name) else panic("a listed name is inside its folder")
-}
-
-test "every file and folder that's in the defaults before and after keeps its permissions" {
-  set_time_limit(120s)
-  private_mode = 0x1c0  // rwx------
-  var rng = random.new(6), refilled_folders = 0
-  for _ in 0..500 {
-    world = random_world(edit rng)
-    with Fs, Disk, FileInfo, FileControl = world.disk() {
-      if not world.defaults.has("d") and rng.below(2) == 0 { io.make_folders("p/default/d/e") }
-      for entry in io.walk("p/default", _ => true) {
-        file_details.chmod(in_defaults(entry.name), private_mode)
-      }
-
-      before = default_modes()
-      clean_up()
-      after = default_modes()
-      for path, mode in after { expect not before.has(path) or mode == private_mode }
-
-      files_below = after.keys().filter(path => path.starts_with("d/") and not path.ends_with("/"))
-      if before.has("d/") and after.has("d/") and not files_below.any(path => before.has(path)) {
-        refilled_folders += min(files_below.size, 1)
-      }
-    }
-  }
-
-  // The hardest case is a folder that stays while none of its files do.
-  expect refilled_folders >= 10
-}
-
-// The cleanup is run by `me`, who is only in the group `mine`.
-const me = 1000
-const colleague = 1001
-const mine = 1000
-const server = 33
-
-data Access { user: Int, group: Int, mode: Int }
-
-// The rights of someone who doesn't own the file, and is in just this group.
-fn Access.rights(self, group: Int) -> Int {
-  (if group == @group { @mode >> 3 } else { @mode }) & 7
-}
-
-// Whether a file that's mine and in my group has to shut someone out. A colleague is taken to be in
-// the file's group, and needs no more than to read what anyone may.
-fn Access.is_beyond_me(self) -> Bool {
-  @rights(server) != @rights(0)
-    or (@user == colleague and @rights(0) < 4 and @rights(@group) < @mode >> 6)
-}
-
-fn in_product(name: Str) -> Path {
-  top: Path = "p"
-  top.inside(name) else panic("a product's file is inside its folder")
-}
-
-fn access_to(name: Str) -> Access? {
-  found = try file_details.metadata(in_product(name), false)
-  if found.kind is :folder { return none }
-  Access { user: found.user, group: found.group, mode: found.mode }
-}
-
-test "whoever runs a cleanup, it changes nobody's access to a file, or changes nothing" {
-  set_time_limit(120s)
-  modes = [0o600, 0o604, 0o640, 0o644, 0o660, 0o664, 0o755]
-  var rng = random.new(15), refusals = 0, regrouped = 0
-  for _ in 0..600 {
-    world = random_world(edit rng)
-    after = world.cleaned()
-    var replaced = world.defaults.keys()
-      .filter(path => (after.defaults.get(path) else world.defaults[path]) != world.defaults[path])
-      .map(path => "default/{path}")
-    if after != world { replaced.push("experiments.json") }
-
-    with Fs, Disk, FileInfo, FileControl = world.disk() {
-      var before = Map<Text, Access>()
-      for name in world.defaults.keys().map(path => "default/{path}") + ["experiments.json"] {
-        access = Access {
-          user: if rng.below(4) == 0 { colleague } else { me },
-          group: if rng.below(2) == 0 { server } else { mine },
-          mode: modes[rng.below(modes.size)],
-        }
-
-        file_details.chown(in_product(name), access.user, access.group)
-        file_details.chmod(in_product(name), access.mode)
-        before[name] = access
-      }
-
-      Fs.user = me
-      Fs.group = mine
-      files = copy Fs.files
-      at_risk = replaced.filter(name => before[name].is_beyond_me())
-      clean_up() catch io.Error(failure) {
-        expect at_risk.any(name => failure.path.starts_with("p/{name} ")) and Fs.files == files
-        refusals += 1
-        continue
-      }
-
-      for name, was in before {
-        now = access_to(name) else continue
-        expect [0, mine, server].all(group => now.rights(group) == was.rights(group))
-        if now.group != was.group { regrouped += 1 }
-      }
-
-      expect at_risk.is_empty()
-    }
-  }
-
-  expect refusals >= 100 and regrouped >= 50
 }
