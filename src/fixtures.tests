@@ -91,11 +91,14 @@ pub fn write_register(experiments: [Named], variants: Str = sample_variants) {
   write_file("p/experiments.json", "\{\"variants\": \{{variants}}, \"experiments\": {listed}}")
 }
 
-pub const choice_hint = "To settle one, run: expfold choose PRODUCT PATH EXPERIMENT"
-
 pub fn register_on(disk: FakeDisk) -> Register { register.parse(disk.files["p/experiments.json"]) }
 
 pub fn saved_register() -> Register { main_host().edit_disk(disk => register_on(disk)) }
+
+// Returns where this experiment is overtaken, and by which other.
+pub fn overtaken(name: Str) -> List<Text> {
+  saved_register().experiments[name].overtaken.map((path, by) => "{path}: {by}").sorted()
+}
 
 // Edits the register as a person would, and leaves the rest of it as the commands wrote it.
 pub fn edit_register(change: fn(edit Register)) {
@@ -111,11 +114,6 @@ pub fn declare_winner(edit experiment: Experiment, winner: Str) {
 
 pub fn finish(name: Str, winner: Str) {
   edit_register(declared => declare_winner(edit declared.experiments[name], winner))
-}
-
-// Does what `apply` does, for a test that provides a disk of its own.
-pub fn clean_up() {
-  store.change("p", (edit session) => cleanup.carry_out(edit session, Plan(session.product)))
 }
 
 // Runs a command that has to succeed, and returns what it prints.
@@ -138,12 +136,10 @@ pub fn previewed(title: Str) -> List<Text> {
   []
 }
 
+pub const choice_hint = "To settle one, run: expfold choose PRODUCT PATH EXPERIMENT"
+
 pub fn refusal(message: Str) -> CommandResult {
   CommandResult { exit_code: 1, stderr: "expfold: {message}\n" }
-}
-
-pub fn overtaken(name: Str) -> List<Text> {
-  saved_register().experiments[name].overtaken.map((path, by) => "{path}: {by}").sorted()
 }
 
 // Starts a variant as a designer does, by copying the page's whole folder and editing one file.
@@ -169,6 +165,11 @@ pub fn with_button_test(others: [Named], other_variants: Str, scene: fn()) {
     )
     scene()
   })
+}
+
+// Does what `apply` does, for a test that provides a disk of its own.
+pub fn clean_up() {
+  store.change("p", (edit session) => cleanup.carry_out(edit session, Plan(session.product)))
 }
 
 pub fn clean_up_on(edit disk: FakeDisk) {
