@@ -1,25 +1,21 @@
 #!/usr/bin/env python3
 # Previews products with many winners, which pile up while a control group blocks them all.
-import json
-import os
 import resource
-import subprocess
 from pathlib import Path
 
+from products import Product, finished
 
-def write_product(name, variants, files):
-    for path, contents in files.items():
-        target = Path(name, "variants", path)
-        target.parent.mkdir(parents=True, exist_ok=True)
-        target.write_text(contents)
-    Path(name, "default").mkdir(parents=True)
-    experiments = {
-        f"test-{variant}": {"status": "finished", "groups": [variant], "winner": variant}
-        for variant in variants
-        if variant != "base"
-    }
-    register = {"variants": variants, "experiments": experiments}
-    Path(name, "experiments.json").write_text(json.dumps(register))
+
+# Every variant but the base has won a test. The files' paths start with their variant's name.
+def with_winners(name, variants, files):
+    product = Product(name)
+    product.register["variants"] = variants
+    product.write("variants", files)
+    for variant in variants:
+        if variant != "base":
+            product.experiments[f"test-{variant}"] = finished(variant)
+    product.save_register()
+    return product
 
 
 def on_one_base(count, file_count=500):
@@ -46,17 +42,13 @@ def all_at_odds(count):
     return {name: {} for name in names}, {f"{name}/title": name for name in names}
 
 
-def preview(name):
-    return subprocess.check_output([os.environ["PROGRAM"], "preview", name], text=True, timeout=60)
+report = with_winners("redesign", *on_one_base(300, 5000)).run("preview", timeout=60)
+assert report.endswith("300 winners promoted, 0 held back, 300 variants retired.\n")
 
 
-write_product("redesign", *on_one_base(300, 5000))
-assert preview("redesign").endswith("300 winners promoted, 0 held back, 300 variants retired.\n")
-
-
-def processor_time(name):
+def processor_time(product):
     before = resource.getrusage(resource.RUSAGE_CHILDREN)
-    preview(name)
+    product.run("preview", timeout=60)
     after = resource.getrusage(resource.RUSAGE_CHILDREN)
     return after.ru_utime + after.ru_stime - before.ru_utime - before.ru_stime
 
@@ -67,9 +59,7 @@ too_slow = []
 for shape in on_one_base, with_a_rival, with_rival_folders, on_separate_pages, all_at_odds:
     times = []
     for count in 25, 400:
-        name = f"{shape.__name__}{count}"
-        write_product(name, *shape(count))
-        times.append(processor_time(name))
+        times.append(processor_time(with_winners(f"{shape.__name__}{count}", *shape(count))))
     if times[1] > 64 * times[0]:
         too_slow.append(f"{shape.__name__}: {times[0]:.2f} s, then {times[1]:.2f} s")
 assert not too_slow, too_slow
