@@ -159,8 +159,17 @@ through a base, and each entry needs such a path or a default file at or below i
   has yet to copy. A file that's added to a winner meanwhile is deleted with it, without a word.
 - **A colleague's file.** Unless you're root, a file that you replace becomes yours. With a mode
   such as 660, its old owner then has to be in its group to read it, which isn't checked.
-- **A setgid folder.** A new default doesn't take its folder's group, since it's made beside the
-  register. If a server reads the assets through that group, set the group after `apply`.
+- **A new default's permissions.** It's made beside the register, so it takes neither a setgid
+  folder's group nor its folder's default ACL. If you rely on those, set them after `apply`.
+- **A misnamed variants/.** If every variant hides something, that goes unnoticed. A winner's hidden
+  paths are then removed from the defaults, and its files don't go in.
+- **A name under `clearing`.** If an interrupted `apply` left a name there, the next one deletes any
+  new folder of that name in variants/.
+- **Previews that overlap.** Commands on one product take turns, but previews can share one. A steady
+  stream of them keeps `apply` and `choose` waiting.
+- **Choosing `default` over a new folder.** If a winner hides the file `faq` and adds faq/1.txt,
+  choosing `default` at `faq` leaves it needing a file and a folder of one name. That takes an edit
+  by hand.
 - **Older promotions.** One that was made before `overtaken` existed isn't noted anywhere. To guard
   it, add the entry by hand. If an `apply` was cut short before `writing` existed, finish it with
   that build, since this one takes the files that it wrote for copies.
