@@ -1,57 +1,18 @@
 # expfold
 
-Folds the winners of finished experiments into a product's default assets and clears the losers. It
-holds back any winner that would change what a running test sees.
+expfold is for a team that tests its sign-up text and pictures on different groups of people. When
+experiments finish, it makes the winning files the ones that everybody gets, and deletes the losers.
+It holds back any winner that would change what a running experiment's people see.
 
-    stet build -o tmp/expfold
+## What it works on
 
-    cp -R demo tmp/shop
-    tmp/expfold preview tmp/shop                  # what would happen; changes nothing
-    tmp/expfold show tmp/shop long-green --after  # the files that one group would then see
-    tmp/expfold choose tmp/shop hero.svg spring   # settle a clash in favor of an experiment
-    tmp/expfold apply tmp/shop                    # do it
+A *product* is a folder with three things in it:
 
-The preview begins:
+    default/            the defaults, which are the files that people normally get
+    variants/NAME/      each variant's files, which replace defaults or add to them
+    experiments.json    the register, which lists the variants and the experiments
 
-    Safe promotions
-      headline, won by short
-        replace   title.txt
-
-    Clashing winners
-      hero.svg
-        spring, won by cats, has the file 67df1325af8b
-        summer, won by dogs, has the file 41d5a647c58b
-      To settle one, run: expfold choose PRODUCT PATH EXPERIMENT
-
-    Held back
-      spring, won by cats
-        waits for a choice at hero.svg
-      summer, won by dogs
-        waits for a choice at hero.svg
-      button, won by start
-        blocked by color: its group long would see a change to button.txt
-        blocked by color: its group long-green would see a change to button.txt
-
-    Blocking tests
-      color blocks 1 winner, 1 by itself, and has no scope
-
-"By itself" counts the winners that no other test blocks, and that have no other reason to wait. The
-preview goes on to say which variants are retired, why each of the others stays, and what the
-running groups see afterward. `apply` deletes retired variants for good, so keep the product in
-version control. If it's interrupted, run it again.
-
-The exit code is 0 on success, even if winners are held back. It's 1 if the product or the request
-is refused or a file can't be read or written, 2 for a wrong command line, and 3 if the work was
-done but its report couldn't be printed.
-
-A replaced default keeps its permissions, and so does the register. If one can't, as when it has
-mode 640 and a group that you aren't in, the command names it, changes nothing and exits with 1.
-
-## A product's folder
-
-    default/            the default assets
-    variants/NAME/      each variant's files, which override the defaults or add to them
-    experiments.json    the register
+You write the register, and the commands keep it up to date:
 
 ```json
 {
@@ -67,221 +28,270 @@ mode 640 and a group that you aren't in, the command names it, changes nothing a
 }
 ```
 
-A group is named after the variant that it sees, and `default` is a control group. At each path it
-gets what its variant has or hides there, or else what that one's `base` does, and so on down to the
-defaults. `hides` lists files, and not folders: a winner that hides a folder is held back until it
-lists the files in it. If nothing won, the `winner` is `default`.
+A variant can be built on another, its `base`, and can list files that it `hides`. Each of an
+experiment's `groups` is named after the variant that its people see, and `default` is a control
+group. At each path a group gets what its variant has or hides, or else what the base does, and so
+on down to the defaults. When an experiment ends, set its `status` to `finished` and name its
+`winner`, which is `default` if nothing won.
 
-A variant that only hides files needs no folder. But then variants/ can't have a folder that the
-register doesn't name, since that may be the variant's own, misspelled.
+A *cleanup* then does two things. It *promotes* each winner that's safe, by making its changes to
+the defaults. It also *retires* the variants that are no longer needed, by deleting them for good,
+so keep your product in version control.
 
-The commands rewrite the register. `choose` adds the path to the `leave_out` of the winners that
-lost it, and removing it there undoes the choice. If you choose a folder over a file, a winner that
-wanted the file also loses the paths that it hides below there, so the folder keeps its files. Every
-command refuses a `leave_out` entry that isn't a path which that winner has or hides, itself or
-through a base, so list a folder's files one by one.
+## A first cleanup
 
-`apply` drops retired variants, and marks an experiment `promoted` once its winner is in. The
-experiment is dropped with its last variant. An interrupted `apply` may leave `clearing`,
-`promoting` or `writing` in the register, for the next to finish.
+From this project's folder, build the program with `stet build -o tmp/expfold`. Then copy the demo
+product, and ask what a cleanup would do. A preview changes nothing.
 
-A test that's running may have or hide a path that's promoted. `apply` then notes on it which
-experiment that was, as in `"overtaken": {"title.txt": "headline"}`. If its winner wants something
-other than the present default there, that's a clash:
+```console
+$ cp -R demo tmp/shop
+$ tmp/expfold preview tmp/shop
+Safe promotions
+  headline, won by short
+    replace   title.txt
 
-    title.txt
-      color, won by green, has the file 5f0aa2c493d9
-      default, from headline, has the file c45a07cddcc7
+Clashing winners
+  hero.svg
+    spring, won by cats, has the file 67df1325af8b
+    summer, won by dogs, has the file 41d5a647c58b
+  To settle one, run: expfold choose PRODUCT PATH EXPERIMENT
 
-Choosing `color` removes the path from its `overtaken`. To keep what's there, run
-`expfold choose PRODUCT title.txt default`.
+Held back
+  spring, won by cats
+    waits for a choice at hero.svg
+  summer, won by dogs
+    waits for a choice at hero.svg
+  button, won by start
+    blocked by color: its group long would see a change to button.txt
+    blocked by color: its group long-green would see a change to button.txt
 
-## Copies
+Blocking tests
+  color blocks 1 winner, 1 by itself, and has no scope
 
-You can start a variant by copying a page's whole folder. A winner's file that has the same bytes as
-the default at that path is a *copy*, whether it's the variant's own or comes from a base. A copy
-asks for nothing. It's listed as `no change`, clashes with nobody, and isn't noted in `overtaken`.
-So if two winners edited different files of one folder, one `apply` puts both edits in.
+Variants
+  keep   cats: it won spring, and is held back
+  keep   dogs: it won summer, and is held back
+  keep   long-green: it's running in color
+  keep   long: it's running in color
+  keep   start: it won button, and is held back
+  retire plain
+  retire short
 
-A variant's file is an *old copy* if it matched a default when `apply` replaced or removed that, and
-hasn't changed since. `apply` notes it in the variant's `old_copies`, even if that's a draft in no
-experiment. A winner that would bring one back, its own or a base's, waits for a choice, as it does
-where it's overtaken. Choosing `default` leaves the file out. Choosing the winner lets it in, and is
-recorded in that experiment's `restore`.
+Running groups afterward
+  color: long on default sees the same 4 files
+  color: long-green on long on default sees the same 4 files
 
-An experiment that was already finished at that `apply` isn't asked. Its winner's file goes in the
-experiment's own `old_copies`, and is reported as `leave out`. If you then edit it or name another
-winner, and that wants anything else there but the present default, it waits for a choice.
-
-## Scopes
-
-A running test with a control group blocks changes to every page, unless it has a scope. That lists
-the files and folders that its people are shown:
-
-```json
-"color": {
-  "status": "running",
-  "groups": ["default", "green"],
-  "scope": ["signup", "shared/logo.svg"]
-}
+Preview only. Applying it would leave 1 winner promoted, 3 held back, 2 variants retired.
 ```
 
-It then only blocks a winner that would add, replace or remove a file there. A path is in scope if
-it's an entry or lies below one, so `signup` doesn't cover signup-old/title.txt. There are no
-wildcards. Once the experiment has finished its scope has no effect, and it goes with the promotion.
+`short` is safe to promote. `cats` and `dogs` *clash*, which means that they want different things
+at one path, so both wait for you to choose. `start` is *blocked*, because the running experiment
+`color` would see its button. "By itself" counts the winners that wait for nothing else.
 
-**The program can't know what a page loads, so list the shared files too,** such as logos, styles
-and fonts. One that you leave out can change in the middle of the test, with no warning. To check a
-scope, list what a group sees in it, with or without `--after`:
+Settle the clash by naming the experiment that should have its way, and then do the cleanup:
 
-    expfold show PRODUCT green --experiment color
+```console
+$ tmp/expfold choose tmp/shop hero.svg spring
+Recorded: the winner of spring has its way at hero.svg.
+$ tmp/expfold apply tmp/shop
+Safe promotions
+  headline, won by short
+    replace   title.txt
+  spring, won by cats
+    replace   hero.svg
+  summer, won by dogs
+    leave out hero.svg
 
-Every command refuses a scope that's empty, has an invalid path or is on a promoted experiment. A
-running experiment's scope also has to cover every path that its groups have or hide, themselves or
-through a base, and each entry needs such a path or a default file at or below it.
+Held back
+  button, won by start
+    blocked by color: its group long would see a change to button.txt
+    blocked by color: its group long-green would see a change to button.txt
+
+Blocking tests
+  color blocks 1 winner, 1 by itself, and has no scope
+
+Variants
+  keep   long-green: it's running in color
+  keep   long: it's running in color
+  keep   start: it won button, and is held back
+  retire cats
+  retire dogs
+  retire plain
+  retire short
+
+Running groups afterward
+  color: long on default sees the same 4 files
+  color: long-green on long on default sees the same 4 files
+
+Done: 3 winners promoted, 1 held back, 4 variants retired.
+```
+
+`start` will go ahead in a cleanup after `color` has finished. In the register, an experiment whose
+winner is in gets the status `promoted`, and is dropped with its last variant.
+
+To list the files that a group sees, each with the start of its SHA-256, use `show`. Add `--after`
+for what it would see after a cleanup.
+
+```console
+$ tmp/expfold show tmp/shop long-green
+25704f802a26  button.css  (from long-green)
+4d97a1f34f99  button.txt  (from default)
+1b147e8161b2  hero.svg  (from long)
+d49dc5fddbc5  title.txt  (from long)
+```
+
+The exit code is 0 on success, even if winners are held back. It's 1 if the product or the request
+is refused or a file can't be read or written, 2 for a wrong command line, and 3 if the work was
+done but its report couldn't be printed.
+
+## Everyday use
+
+**Choices.** `choose` adds the path to a list named `leave_out` in each experiment that lost it, and
+the rest of those winners can still be promoted. To undo a choice, remove the path from that list.
+
+**Scopes.** A running experiment with a control group blocks changes to every page. To avoid that,
+give it a *scope*, which lists the files and folders that its people are shown:
+
+```json
+"color": {"status": "running", "groups": ["default", "green"], "scope": ["signup", "logo.svg"]}
+```
+
+It then only blocks changes at or below those paths. The scope has to cover all that its groups have
+or hide, and there are no wildcards. **The program can't know what a page loads, so list the shared
+files too,** such as logos, styles and fonts. One that you omit can change in the middle of the
+experiment, with no warning. To check a scope, add `--experiment color` to `show`, which then lists
+just the files in it.
+
+**Copies.** You can start a variant by copying a page's whole folder. A winner's file with the same
+bytes as the default is a *copy*. It asks for nothing, and is reported as `no change`. So if two
+winners edited different files of one folder, one cleanup puts both edits in.
+
+## Rarer cases
+
+**A winner would undo an earlier promotion.** That's reported as a clash with `default`. Choose the
+experiment to let its winner in, or choose `default` to keep what's there. It comes up in two ways:
+
+- An experiment is *overtaken* if a path that it tests is promoted while it runs. `apply` notes that
+  in its `overtaken`, and its winner has to wait if it wants something else there.
+- A variant's copy becomes an *old copy* when a cleanup replaces or removes that default. `apply`
+  notes it in the variant's `old_copies`, and a winner that would bring it back has to wait. But if
+  the experiment had already finished by then, the untouched file is just left out. A later edit to
+  it waits for a choice.
+
+**A winner doesn't fit.** It waits if the defaults would need a file and a folder of one name. It
+also waits if it hides a folder that has files in it, since `hides` has to list the files.
+
+**`apply` is interrupted.** Run it again. Meanwhile the register may have three *marks* for the next
+run, which you should leave alone. `writing` lists the files that were going in, so that they aren't
+taken for copies. `promoting` says that a winner had already passed the check on hidden folders.
+`clearing` lists the retired variants that are still to be deleted.
+
+**A file can't keep its permissions.** If a default or the register would lose them by being
+replaced, the command names it and changes nothing. That happens with mode 640 and a group that you
+aren't in.
+
+NOTES.md has the finer rules.
 
 ## Limits
 
-- **Case.** Paths are compared byte for byte, so on a disk that ignores case, spell each one way.
-  There the preview misses a clash between Hero.svg and hero.svg. `apply` stops when it finds the
-  name taken, with the first winner's file already in the defaults, and keeps every variant. The
-  scope `signup` doesn't block a new Signup/hint.txt, though such a disk puts it in that folder.
-- **A new file above a scope's entry.** With the scope `faq/1.txt`, a winner's new file named `faq`
-  is out of scope, so it's promoted. If that test's winner has faq/1.txt, it later waits for needing
-  a file and a folder of one name, which `choose` can't settle. The scope `faq` prevents it.
-- **Old files that `apply` didn't see.** If a default is changed by hand, or a variant is only
-  registered after `apply` changed it, the old file counts as an edit and can be promoted. So
-  register a draft as soon as you copy it.
-- **Copies that an earlier build left out.** It put them in `leave_out`, where they now count as
-  choices, and noted no old copies. If you remove such an entry, update or delete the file too. Nor
-  can that build open a register that has `old_copies`.
 - **Edits during `apply`.** It only notices an edit to the register, or to a winner's file that it
-  has yet to copy. A file that's added to a winner meanwhile is deleted with it, without a word.
+  has yet to read for promotion. A file that's added to a winner meanwhile is deleted with it.
+- **Old files that `apply` didn't see.** If a default is changed by hand, or a variant is registered
+  after `apply` changed it, the old file counts as an edit. So register a draft when you copy it.
+- **A misnamed variants/.** If every variant hides something, this goes unnoticed. What a winner
+  hides is then removed from the defaults, and its files don't go in.
+- **A name under `clearing`.** The next `apply` deletes even a new folder of that name in variants/.
+- **Previews that overlap.** Commands on one product take turns, but previews can run together. A
+  steady stream of them keeps `apply` and `choose` waiting.
+- **Case.** Paths are compared byte for byte, so spell each one way. On a disk that ignores case,
+  the preview misses a clash between Hero.svg and hero.svg. `apply` puts the first in, stops at the
+  second, and keeps every variant. Nor does the scope `signup` block a new Signup/hint.txt.
+- **A file and a folder that `choose` can't settle.** Two cases take an edit by hand. If a winner
+  hides the file `faq` and adds faq/1.txt, choosing `default` at `faq` leaves it needing both. And
+  the scope `faq/1.txt` doesn't block a new file named `faq`, which is then in the way of that
+  experiment's own faq/1.txt. The scope `faq` prevents that.
+- **A new default's permissions.** It takes neither a setgid folder's group nor its folder's default
+  ACL. If you rely on those, set them after `apply`.
 - **A colleague's file.** Unless you're root, a file that you replace becomes yours. With a mode
   such as 660, its old owner then has to be in its group to read it, which isn't checked.
-- **A new default's permissions.** It's made beside the register, so it takes neither a setgid
-  folder's group nor its folder's default ACL. If you rely on those, set them after `apply`.
-- **A misnamed variants/.** If every variant hides something, that goes unnoticed. A winner's hidden
-  paths are then removed from the defaults, and its files don't go in.
-- **A name under `clearing`.** If an interrupted `apply` left a name there, the next one deletes any
-  new folder of that name in variants/.
-- **Previews that overlap.** Commands on one product take turns, but previews can share one. A steady
-  stream of them keeps `apply` and `choose` waiting.
-- **Choosing `default` over a new folder.** If a winner hides the file `faq` and adds faq/1.txt,
-  choosing `default` at `faq` leaves it needing a file and a folder of one name. That takes an edit
-  by hand.
-- **Older promotions.** One that was made before `overtaken` existed isn't noted anywhere. To guard
-  it, add the entry by hand. If an `apply` was cut short before `writing` existed, finish it with
-  that build, since this one takes the files that it wrote for copies.
+- **Registers from earlier builds.** Promotions from before `overtaken` existed aren't noted, so add
+  those by hand. A build from before `old_copies` can't open a register that has them. It put old
+  copies in `leave_out`, so if you remove such an entry, update or delete the file too. If a build
+  from before `writing` was interrupted, finish that cleanup with the same build.
 
-## What's proved, and what's tested
+## What's proved
 
-The proofs hold for every product, and compare files by their SHA-256. They compare paths byte for
-byte, so they miss two spellings of one name on a disk that ignores case. They're about calls that
-return, so they don't rule out a crash.
+The proofs hold for every product. They compare files by SHA-256 and paths byte for byte, and only
+know of the old copies that the register notes. They don't rule out a crash.
 
-They also take the files and the register as they are now. A file is only an old copy if the
-register says so, so they don't rule out the old files that `apply` didn't see, under "Limits".
+**The plan,** which `preview` prints and `apply` carries out:
 
-**Proved of scopes.** The check on running experiments' scopes passes exactly when each covers all
-that its groups have or hide, and has something at or below every entry. No product is opened
-without passing it.
-
-**Proved of `leave_out`.** Its check passes exactly when each entry is a path that the winner has or
-hides. No product is opened without passing it. That no command writes an entry which is then
-refused is only tested.
-
-**Proved of the plan,** which `preview` prints and `apply` carries out. It's made from just the
-register's variants and experiments, and the files that were read.
-
-- Every running group sees the same file, or none, at every path in its experiment's scope after the
-  planned cleanup. Its variant stays, and so does every variant that this is built on.
-- It also sees the same there if the cleanup stops partway. Finished or not, a cleanup leaves
-  something at or below each entry of a running experiment's scope.
-- A winner asks for just what its group has or hides, apart from its copies, the paths in its
-  `leave_out`, and the files that still have the bytes in its experiment's `old_copies`. A file
-  that's listed under `writing` isn't a copy.
-- Two winners that ask for different things at one path are both held back. That includes a file
-  against a folder. They only clash if both edit, add or hide something at or below that path.
-- A winner is held back exactly when one of these is true, and the plan names just the paths and
-  groups that make it so:
-  - It has such a clash.
-  - It would change a default at a path in its experiment's `overtaken` or `old_copies`.
-  - It would change a default to an old copy, its own or a base's, whose bytes aren't in `restore`.
-  - It would change what a running group sees in its scope. No other reason depends on a scope.
-  - It would need a file and a folder of one name.
-  - It hides a folder, but still sees a file in it from the defaults or from a base of the hiding
-    variant. This is skipped for a winner that's marked `promoting`.
-- The files that a promoted winner asks for are all in the defaults afterward, and those that it
-  asks to hide are gone. A winner that's held back keeps its variant and all its bases.
+- Every running group sees the same files in its experiment's scope afterward, even if the cleanup
+  stops partway. Its variant and all of that one's bases stay.
+- Two winners that want different things at one path are both held back. They only clash if both
+  edit, add or hide something at or below it.
+- A winner asks for just what its group has or hides, apart from its copies and what's left out. It
+  gets all of that, or it's held back and keeps its variant and its bases.
+- A winner is held back exactly when it clashes, is blocked, would undo an earlier promotion without
+  a choice, or doesn't fit. The plan names just the paths and groups at fault. After an
+  interruption, the marks have the effects that are described above.
 - The defaults only change as a promoted winner asks, and never come to need a file and a folder of
   one name.
 - A variant stays exactly when it's running, is a winner that's held back, is in no experiment, or
-  is the base of one that stays. The plan's reason for keeping it is true.
+  is the base of one that stays.
 
-**Proved of the register** that each command works out. These stop short of its JSON.
+**The register** that a command works out, short of writing it as JSON:
 
-- In a running experiment, a cleanup changes nothing but `overtaken`. There it notes just the
-  promoted paths that a group has or hides, each with an experiment that was promoted at that path.
-  A copy doesn't count as promoted.
-- It drops just the retired variants, and adds just those to `clearing`. Every other variant keeps
-  its base, its hides and its experiments.
-- A promoted winner's experiment is marked `promoted`, or dropped. One that waits keeps its winner,
-  its scope, its `overtaken` and its `leave_out`. Only one that's being promoted gets marked
-  `promoting`.
-- Both before and after the defaults change, each variant's `old_copies` gains just its files that
-  match a default which changes, and each finished experiment's gains just its winner's copies of
-  those. No path that was noted is dropped.
-- If `apply` stops while it's changing the defaults, the winners that it planned with ask for
-  nothing new in the next run. Those that it was promoting still ask for all that they did. This
-  doesn't cover a test that finishes in between.
-- Choosing a winner removes the path from its experiment's `overtaken` and `old_copies`, and puts
-  any old copy that it has there in `restore`. Otherwise it only adds to the `leave_out` of the
-  winners that disagree at that path. It adds the path itself, and the files that they ask for below
-  it if it's to be a file. If it's to be a folder, it adds what those that wanted a file hide below
-  it. What they have left doesn't clash there with the chosen winner.
-- Choosing `default` only adds to the `leave_out` of the winners that would change the path. It adds
-  the path, and if the defaults have a folder there, what those that wanted a file hide below it.
-- Every register that's saved passes the checks on a register's own contents. That it still
-  matches the folders in variants/ is only tested.
+- A cleanup drops just the retired variants, and never leaves a promoted winner to be promoted
+  again. A waiting experiment keeps its winner, its scope and its `leave_out`.
+- A cleanup's only change to a running experiment is to note each path at which it's overtaken.
+- A cleanup notes just the files that become old copies, and does so before the defaults change.
+- If a cleanup is interrupted, its winners ask for nothing new in the next one, and those that it
+  was promoting ask for all that they did. This doesn't cover an experiment that ends in between.
+- A choice only adds to the `leave_out` of the winners that lost it. They lose nothing but that path
+  and, where a file meets a folder, paths below it. What they have left doesn't clash there with a
+  chosen winner. The only other change is to let that winner undo an earlier promotion at the path.
+- A product is refused if a running scope omits something that's tested or has an entry with nothing
+  there, or if a `leave_out` has a path that its winner doesn't. Those checks refuse nothing else,
+  and no cleanup empties a scope's entry. Every register that's saved is valid in itself.
 
-**Proved of what's shown.** These stop short of the printed text.
+**What's shown,** short of the printed text:
 
-- The list of files behind `show` is just what the group sees, or with `--after` what it would see.
-  Cutting that down to a scope keeps just the files in it.
-- The report can only say that a group "sees the same" if it does in its experiment's scope, and its
-  count of the files there is right.
-- The list behind "Blocking tests" has each experiment that blocks a winner once, with the right two
-  counts, and in the right order.
+- `show` works from just the files that the group sees, or would see.
+- The report only says that a group "sees the same" if it does, and its count of files is right. So
+  are the counts and the order under "Blocking tests".
 
-**Proved of the disk.** These limit what's done, and don't show that it all gets done. They leave
-out the code that saves the register, handles the temporary files in .expfold-staging, or removes
-empty folders.
+**The disk.** These limit what's done, and don't show that it all gets done. They leave out saving
+the register, the temporary files in .expfold-staging, and removing empty folders.
 
-- `apply` only removes or replaces a default file that the plan changes. Before that, the steps that
-  prepare the new files and save `promoting`, `writing` and `old_copies` have to succeed. It saves
-  the rest of the register afterward.
-- It only overwrites a default at a path where it read one.
-- It only removes a variant's folder after saving the register, and only if that has the name under
-  `clearing` and not among its variants.
-- `preview` and `show` do nothing to files but read and lock them. `choose` only opens the product
-  and saves its register.
+- `preview` and `show` only read and lock files. `choose` only opens the product and saves its
+  register.
+- `apply` only removes or replaces a default that the plan changes, and only overwrites one that it
+  read. It first gets the new files ready and saves the marks on their winners. It records the
+  promotions afterward.
+- It only deletes a variant's folder once the saved register has retired that variant.
 
-**Checked at run time.** Each register's JSON is read back before it's saved. Before `apply` changes
-the defaults, it checks that the register and the files that it will put there haven't changed since
-it made the plan. It doesn't check a winner's copies again, or the defaults that it replaces. Each
-path that it notes in `overtaken` has to be valid.
+## What's only tested
 
-**Only tested:** reading the JSON and the folders, which names and paths are allowed, refusing a
-misnamed folder, finding the experiment or group that a command names, when a choice is refused,
-which promotion a clash names, when `restore` lapses, the report's text, that the right bytes and
-register reach the disk, that files and folders keep their permissions or else the command stops,
-and taking turns and recovering from a crash. So is that `show --experiment` uses that experiment's
-scope. Each proof is about one command, so it's also only tested that, over several cleanups,
-experiments which overlapped never undo each other, no old copy comes back without a choice, and no
-edit is left out without one.
+Three things are checked on every run. A register's JSON is read back before it's saved, and each
+path that's noted in `overtaken` has to be valid. Before the defaults change, the register and the
+files that are going in have to be as they were when the plan was made.
+
+The rest is only tested:
+
+- Reading the JSON and the folders, which names and paths are allowed, and refusing a misnamed
+  folder.
+- Finding the experiment, group or scope that a command names, and when a choice is refused.
+- The report's text, including which promotion a clash names.
+- That the right bytes and register reach the disk, that the next command accepts them, and that
+  files and folders keep their permissions.
+- Taking turns, and recovering from a crash.
+- Anything that spans several commands. That includes when a choice for an old copy lapses, that
+  experiments which overlapped never undo each other, and that no old copy comes back and no edit is
+  left out without a choice.
 
 The tests compare random products with a plain model, through histories of choices, cleanups and new
-experiments, with and without scopes. They also simulate kills, power cuts, failing disks and two
-runs at once, and run the built program on a real disk, with hundreds of winners and a hundred
-scoped tests too. Users other than root are only tried on a simulated disk.
+experiments. They simulate kills, power cuts, failing disks, other users and two runs at once. The
+scripts in test/ run the built program on a real disk, with large products and the example above.
+
+To check it all, run `stet prove --thorough` and then `stet test --thorough --scripts`.
