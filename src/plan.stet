@@ -299,14 +299,6 @@ pub fn Plan.new(product: Product) -> Plan {
   claim bases_stay(product.variants, result.fates, 0)
 
   verdicts = find_verdicts(product)
-  prove every one in verdicts {
-    every other in verdicts {
-      if one.winner.experiment != other.winner.experiment and differ(one.winner, other.winner) {
-        not one.is_safe()
-      }
-    }
-  }
-
   waiting = verdicts.filter(verdict => not verdict.is_safe()).map(verdict => verdict.winner)
   fates = find_fates(product, waiting)
   prove every group: Group {

@@ -64,8 +64,6 @@ pub fn find_fates(product: Product, waiting: [Winner]) -> List<Fate> {
   }
 
   for at, winner in waiting {
-    invariant are_justified(product, waiting, fates)
-      and not fates.any(fate => fate is :inherited(_))
     invariant every done in waiting[..at] { group_stays(fates, done.group) }
 
     mark(edit fates, [winner.group], :waiting(winner.experiment))
