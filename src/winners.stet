@@ -89,7 +89,11 @@ pub fn find_winners(product: Product) -> List<Winner> {
     wishes.retain((path, _) => not skipped.has(path))
     copies = remove_copies(edit wishes, product, experiment)
     folders = folders_above(wishes.keys().filter(path => wishes[path] is :file(_)))
-    winners.push(Winner { experiment: at, group, wishes, folders, copies, skipped })
+    winner = Winner { experiment: at, group, wishes, folders, copies, skipped }
+
+    // Without this step, the invariant takes a long search.
+    prove is_winner_of(product, winner)
+    winners.push(winner)
   }
 
   winners
